@@ -1,0 +1,31 @@
+type Divisor = i16 where it != 0
+
+fn over(top: Int, bottom: Int) -> Ratio {
+  fraction(Integer.from_int(top), Integer.from_int(bottom))
+}
+
+test "a fraction is in lowest terms, with its sign on top" {
+  expect "{over(6, -4)}" == "-3/2"
+  expect "{over(-6, -3)}" == "2"
+  expect over(0, -7) == of(0)
+}
+
+test "equal fractions are ==" (top: i16, bottom: Divisor, factor: Divisor) {
+  expect over(Int(top) * factor, Int(bottom) * factor) == over(top, bottom)
+}
+
+test "decimals are read exactly" {
+  expect parse("0.1") == over(1, 10)
+  expect parse(".50") == over(1, 2)
+  expect parse("007") == of(7)
+  expect parse(each("", ".", "1.2.3", "-1")) is none
+}
+
+test "arithmetic goes past 64 bits" {
+  large = parse("100000000000000000001") else panic("it's a number")
+  expect "{large.mul(large).inverse()}" == "1/10000000000000000000200000000000000000001"
+  expect large.add(large.neg()) == of(0)
+  expect large.compare(large.add(over(1, 3))) == -1
+}
+
+expect over(-7, 2).floor() == Integer.from_int(-4)
