@@ -88,6 +88,11 @@ pub fn Ratio.floor(self) -> Integer {
   division.quotient
 }
 
+// A half is rounded away from zero.
+pub fn Ratio.round(self) -> Integer {
+  @top.div_rounded(@bottom, :half_up) else panic("a denominator is never zero")
+}
+
 pub Ratio is Equal
 
 pub Ratio is Shown {

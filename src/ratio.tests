@@ -29,3 +29,4 @@ test "arithmetic goes past 64 bits" {
 }
 
 expect over(-7, 2).floor() == Integer.from_int(-4)
+expect over(-5, 2).round() == Integer.from_int(-3) and over(7, 3).round() == Integer.from_int(2)
