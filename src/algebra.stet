@@ -1,0 +1,188 @@
+// What a line of algebra says, and what happens when a number is put into it.
+import ./number { Number }
+import ./polynomial { Polynomial }
+import ./ratio { Ratio }
+
+// It keeps the shape that the student wrote, since slips are replayed on that shape.
+pub type Expr =
+  | literal(Ratio)  // a decimal numeral, which is never negative
+  | unknown
+  | sum(List<Expr>)
+  | negative(Expr)
+  | product(Expr, Expr)
+  | quotient(Expr, Expr)
+  | power(Expr, Int)
+  | absolute(Expr)
+  | square_root(Expr)
+
+pub table Relation | symbol: Str | if_less: Bool | if_equal: Bool | if_greater: Bool {
+  equal            | "="         | false         | true           | false
+  unequal          | "!="        | true          | false          | true
+  less             | "<"         | true          | false          | false
+  at_most          | "<="        | true          | true           | false
+  greater          | ">"         | false         | false          | true
+  at_least         | ">="        | false         | true           | true
+}
+
+// Whether it holds when the left side minus the right has this sign.
+pub fn Relation.accepts(self, sign: Int) -> Bool {
+  claim result == match self {
+    :equal => sign == 0
+    :unequal => sign != 0
+    :less => sign < 0
+    :at_most => sign <= 0
+    :greater => sign > 0
+    :at_least => sign >= 0
+  }
+
+  if sign < 0 { @if_less } else if sign == 0 { @if_equal } else { @if_greater }
+}
+
+// The relation that says the same with the sides swapped.
+pub fn Relation.reversed(self) -> Relation {
+  claim every sign in -1..=1 { result.accepts(-sign) == @accepts(sign) }
+
+  match self {
+    :equal | :unequal => self
+    :less => :greater
+    :at_most => :at_least
+    :greater => :less
+    :at_least => :at_most
+  }
+}
+
+pub fn Relation.has_direction(self) -> Bool { @if_less != @if_greater }
+
+pub data Comparison { left: Expr, relation: Relation, right: Expr }
+
+// An empty `all` is "all real numbers", and an empty `any` is "no solution".
+pub type Statement = compare(Comparison) | all(List<Statement>) | any(List<Statement>)
+
+pub fn compare(take left: Expr, relation: Relation, take right: Expr) -> Statement {
+  :compare(Comparison { left, relation, right })
+}
+
+pub fn all_of(take parts: List<Statement>) -> Statement {
+  if parts is [only] { only } else { :all(parts) }
+}
+
+pub fn any_of(take parts: List<Statement>) -> Statement {
+  if parts is [only] { only } else { :any(parts) }
+}
+
+pub fn sum_of(take terms: List<Expr>) -> Expr {
+  match terms {
+    [] => :literal(ratio.of(0))
+    [only] => only
+    else => :sum(terms)
+  }
+}
+
+pub fn Expr.negated(self) -> Expr {
+  if self is :negative(inner) { inner } else { :negative(self) }
+}
+
+// The value for the unknown x. It's none if that divides by zero or takes a negative's square root.
+pub fn Expr.value(self, x: Number) -> Number? {
+  match self {
+    :literal(r) => Number.rational(r)
+    :unknown => copy x
+    :sum(terms) => {
+      var total = number.of(0)
+      for term in terms { total = total.add(try term.value(x)) }
+      total
+    }
+    :negative(inner) => (try inner.value(x)).neg()
+    :product(a, b) => (try a.value(x)).mul(try b.value(x))
+    :quotient(top, bottom) => divide(try top.value(x), try bottom.value(x))
+    :power(base, exponent) => {
+      raised = (try base.value(x)).pow(exponent.abs())
+      if exponent < 0 { divide(number.of(1), raised) } else { raised }
+    }
+    :absolute(inner) => (try inner.value(x)).abs()
+    :square_root(inner) => (try inner.value(x)).sqrt()
+  }
+}
+
+fn divide(top: Number, bottom: Number) -> Number? {
+  if bottom.is_zero() { none } else { top.div(bottom) }
+}
+
+// A comparison is false if either side has no value.
+pub fn Statement.is_true_for(self, x: Number) -> Bool {
+  match self {
+    :compare(Comparison { left, relation, right }) =>
+      left.value(x) is some(a) and right.value(x) is some(b) and relation.accepts(a.compare(b))
+    :all(parts) => parts.all(part => part.is_true_for(x))
+    :any(parts) => parts.any(part => part.is_true_for(x))
+  }
+}
+
+pub fn Expr.children(self) -> List<Expr> {
+  match self {
+    :literal(_) | :unknown => []
+    :sum(terms) => copy terms
+    :negative(a) | :power(a, _) | :absolute(a) | :square_root(a) => [copy a]
+    :product(a, b) | :quotient(a, b) => [copy a, copy b]
+  }
+}
+
+pub fn Expr.is_constant(self) -> Bool {
+  self is not :unknown and @children().all(child => child.is_constant())
+}
+
+pub fn Expr.denominators(self) -> List<Expr> {
+  var found = @children().flat_map(child => child.denominators())
+  if self is :quotient(_, bottom) { found.push(copy bottom) }
+  if self is :power(base, exponent) and exponent < 0 { found.push(copy base) }
+  found
+}
+
+pub fn Statement.comparisons(self) -> List<Comparison> {
+  match self {
+    :compare(comparison) => [copy comparison]
+    :all(parts) | :any(parts) => parts.flat_map(part => part.comparisons())
+  }
+}
+
+pub fn Statement.denominators(self) -> List<Expr> {
+  @comparisons().flat_map(each => each.left.denominators() + each.right.denominators())
+}
+
+// Writes a number over one denominator, as in (1 + sqrt(5))/2.
+pub fn of_number(value: Number) -> Expr {
+  terms = value.terms()
+  var denominator = ratio.of(1)
+  for term in terms {
+    denominator = denominator.mul(ratio.whole(term.multiple.mul(denominator).bottom))
+  }
+
+  top = sum_of(terms.map(term => of_term(term.multiple.mul(denominator), term.radicand)))
+  if denominator == ratio.of(1) { return top }
+  if top is :negative(size) { return :negative(:quotient(size, :literal(denominator))) }
+  :quotient(top, :literal(denominator))
+}
+
+fn of_term(multiple: Ratio, radicand: Number) -> Expr {
+  if multiple.sign() < 0 { return :negative(of_term(multiple.neg(), radicand)) }
+  if radicand == number.of(1) { return :literal(multiple) }
+  root = Expr.square_root(of_number(radicand))
+  if multiple == ratio.of(1) { root } else { :product(:literal(multiple), root) }
+}
+
+// Writes a polynomial with its highest power first.
+pub fn of_polynomial(value: Polynomial) -> Expr {
+  var terms = List<Expr>()
+  for power, coefficient in reverse value.coefficients {
+    if coefficient.is_zero() { continue }
+    var term = of_number(coefficient.abs())
+    if power > 0 {
+      raised: Expr = if power == 1 { :unknown } else { :power(:unknown, power) }
+      term = if coefficient.abs() == number.of(1) { raised } else { :product(term, raised) }
+    }
+
+    terms.push(if coefficient.sign() < 0 { :negative(term) } else { term })
+  }
+
+  sum_of(terms)
+}
