@@ -1,0 +1,100 @@
+// Splits a typed line into tokens.
+import scan
+import ./algebra { Relation }
+import ./ratio { Ratio }
+
+pub type Unreadable { pub reason: Text }
+
+pub type Kind =
+  | numeral(Ratio)
+  | unknown
+  | relation(Relation)
+  | superscript(Int)
+  | plus
+  | minus
+  | times
+  | over
+  | caret
+  | open
+  | close
+  | bar
+  | sqrt
+  | abs
+  | either
+  | both
+  | nothing
+  | everything
+
+pub data Token { kind: Kind, text: Text }
+
+// The first spelling that matches wins, so a longer one comes before any that it begins with.
+const spellings: List<(Kind, List<Text>)> = [
+  (:relation(:unequal), ["!=", "<>", "=/=", "≠"]),
+  (:relation(:at_most), ["<=", "≤"]),
+  (:relation(:at_least), [">=", "≥"]),
+  (:relation(:equal), ["="]),
+  (:relation(:less), ["<"]),
+  (:relation(:greater), [">"]),
+  (:superscript(2), ["²"]),
+  (:superscript(3), ["³"]),
+  (:superscript(4), ["⁴"]),
+  (:plus, ["+"]),
+  (:minus, ["-", "−", "–"]),
+  (:caret, ["^", "**"]),
+  (:times, ["*", "×", "·", "⋅"]),
+  (:over, ["/", "÷"]),
+  (:open, ["(", "["]),
+  (:close, [")", "]"]),
+  (:bar, ["|"]),
+  (:sqrt, ["sqrt", "√"]),
+  (:abs, ["abs"]),
+  (:either, ["or"]),
+  (:both, ["and"]),
+  (:nothing, ["no solutions", "no solution", "no real solutions", "no real solution", "none", "∅"]),
+  (:everything, ["all real numbers", "all reals", "infinitely many solutions", "ℝ"]),
+]
+
+const letters = ascii_set("abcdefghijklmnopqrstuvwxyz")
+const numeral_bytes = ascii_set("0123456789.")
+
+// `unknown` is the letter that the problem uses. The first letter that's read sets it.
+pub fn read(line: Str, edit unknown: Text?) -> List<Token> {
+  // A word processor may type a space that doesn't break, or capitalize the first letter.
+  text = line.replace("\u{a0}", " ").lower_ascii()
+  var input = scan.new(text), found = List<Token>()
+  while input.skip_to_token() is not none {
+    start = input.offset()
+    kind = read_kind(edit input, edit unknown)
+    found.push(Token { kind, text: input.text_since(start) })
+  }
+
+  found
+}
+
+fn read_kind(edit input: scan.Scanner, edit unknown: Text?) -> Kind {
+  for (kind, texts) in spellings {
+    for text in texts {
+      is_eaten = if letters.has(text[0]) { input.eat_keyword(text, letters) } else { input.eat(text) }
+      if is_eaten { return kind }
+    }
+  }
+
+  digits = input.eat_while(numeral_bytes)
+  if not digits.is_empty() {
+    return :numeral(ratio.parse(digits) else fail Unreadable { reason: "`{digits}` isn't a number" })
+  }
+
+  word = input.eat_while(letters)
+  if word.is_empty() {
+    symbol = input.peek() else panic("the line hasn't ended")
+    fail Unreadable { reason: "`{symbol}` isn't a known symbol" }
+  }
+
+  if word.size > 1 { fail Unreadable { reason: "`{word}` isn't a known word" } }
+  if unknown is some(letter) and letter != word {
+    fail Unreadable { reason: "there are two unknowns, {letter} and {word}" }
+  }
+
+  unknown = word
+  :unknown
+}
