@@ -12,6 +12,7 @@ pub type Kind =
   | superscript(Int)
   | plus
   | minus
+  | plus_or_minus
   | times
   | over
   | caret
@@ -22,6 +23,7 @@ pub type Kind =
   | abs
   | either
   | both
+  | comma
   | nothing
   | everything
 
@@ -38,6 +40,7 @@ const spellings: List<(Kind, List<Text>)> = [
   (:superscript(2), ["²"]),
   (:superscript(3), ["³"]),
   (:superscript(4), ["⁴"]),
+  (:plus_or_minus, ["±", "+/-", "+-"]),
   (:plus, ["+"]),
   (:minus, ["-", "−", "–"]),
   (:caret, ["^", "**"]),
@@ -50,6 +53,7 @@ const spellings: List<(Kind, List<Text>)> = [
   (:abs, ["abs"]),
   (:either, ["or"]),
   (:both, ["and"]),
+  (:comma, [",", ";"]),
   (:nothing, ["no solutions", "no solution", "no real solutions", "no real solution", "none", "∅"]),
   (:everything, ["all real numbers", "all reals", "infinitely many solutions", "ℝ"]),
 ]
@@ -65,10 +69,24 @@ pub fn read(line: Str, edit unknown: Text?) -> List<Token> {
   while input.skip_to_token() is not none {
     start = input.offset()
     kind = read_kind(edit input, edit unknown)
-    found.push(Token { kind, text: input.text_since(start) })
+    token = Token { kind, text: input.text_since(start) }
+    if found.last() is some(previous) { refuse_if_ambiguous(previous, token, input.peek_byte()) }
+    found.push(token)
   }
 
   found
+}
+
+// These are the cases that turn on whether a space follows.
+fn refuse_if_ambiguous(previous: Token, token: Token, next: u8?) {
+  byte = next else return
+  if token.text == "," and previous.kind is :numeral(_) and byte.is_digit() {
+    fail Unreadable { reason: "a comma between digits could be part of a number, so it needs a space" }
+  }
+
+  if token.text == "+-" and previous.kind is :numeral(_) | :unknown | :close and not byte.is_space() {
+    fail Unreadable { reason: "`+-` could mean two things, so it needs to be `+/-` or `+ -`" }
+  }
 }
 
 fn read_kind(edit input: scan.Scanner, edit unknown: Text?) -> Kind {

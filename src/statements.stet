@@ -1,0 +1,129 @@
+// Reads a whole line: comparisons, and the words and commas that join them.
+import ./algebra { Statement }
+import ./expressions
+import ./tokens { Kind, Token, Unreadable }
+
+// `unknown` is the letter that the problem uses. The first letter that's read sets it.
+pub fn parse(line: Str, edit unknown: Text?) -> Statement {
+  statement(tokens.read(line, edit unknown)) catch TooDeep(_) {
+    fail Unreadable { reason: "it's nested too deeply" }
+  }
+}
+
+// Splits at the separators that are outside all brackets.
+fn split(line: [Token], is_separator: fn(Kind) -> Bool) -> (List<[Token]>, List<Token>) {
+  var parts = List<[Token]>(), separators = List<Token>(), depth = 0, start = 0
+  for at, token in line {
+    if token.kind is :open { depth += 1 }
+    if token.kind is :close { depth -= 1 }
+    if depth == 0 and is_separator(token.kind) {
+      parts.push(line[start..at])
+      separators.push(copy token)
+      start = at + 1
+    }
+  }
+
+  parts.push(line[start..])
+  (parts, separators)
+}
+
+// A comma binds most loosely, then `or`, and then `and`.
+fn statement(line: [Token]) -> Statement {
+  max_depth expressions.max_nesting
+
+  (clauses, separators) = split(line, kind => kind is :comma | :either | :both)
+  var items = List<Statement>(), cases = List<Statement>(), conditions = List<Statement>()
+  var lead = List<Token>()
+  for at, words in clauses {
+    // In "x = 2 or 3", the 3 borrows "x =" from the clause before it.
+    if not is_value(words) { lead = lead_of(words) }
+    conditions.push(clause(if is_value(words) { copy lead + words } else { copy words }))
+
+    // "x != 1 or 2" rules out both values.
+    separator = separators.get(at)?.kind
+    is_neither = separator is some(:either)
+      and lead.last()?.kind is some(:relation(:unequal))
+      and is_value(clauses[at + 1])
+    if separator is some(:both) or is_neither { continue }
+    cases.push(listed(replace(edit conditions, [])))
+    if separator is not some(:either) { items.push(algebra.any_of(replace(edit cases, []))) }
+  }
+
+  unrestricted = items.filter(item => not item.comparisons().all(each => each.relation is :unequal))
+  if unrestricted.size > 1 and not unrestricted.all(item => is_equation(item)) {
+    fail Unreadable { reason: "a comma beside an inequality needs to be `and` or `or`" }
+  }
+
+  listed(items)
+}
+
+fn is_value(words: [Token]) -> Bool {
+  not words.any(token => token.kind is :relation(_) | :nothing | :everything)
+}
+
+// The "x =" or "x !=" that a clause begins with, if any.
+fn lead_of(words: [Token]) -> List<Token> {
+  at = words.find_where(token => token.kind is :relation(_)) else return []
+  if words[at].kind is :relation(:equal | :unequal) and words[0].kind is not :open {
+    copy words[..at + 1]
+  } else {
+    []
+  }
+}
+
+fn is_equation(line: Statement) -> Bool {
+  comparisons = line.comparisons()
+  not comparisons.is_empty() and comparisons.all(each => each.relation is :equal)
+}
+
+// Joins by `and` or by commas. A student who writes "x = 2 and x = 3" is listing solutions.
+fn listed(parts: [Statement]) -> Statement {
+  equations = parts.filter(part => is_equation(part))
+  var conditions = parts.filter(part => not is_equation(part))
+  if not equations.is_empty() { conditions.insert(0, algebra.any_of(equations)) }
+  algebra.all_of(conditions)
+}
+
+fn clause(words: [Token]) -> Statement {
+  if words is [only] and only.kind is :nothing { return :any([]) }
+  if words is [only] and only.kind is :everything { return :all([]) }
+
+  (sides, relations) = split(words, kind => kind is :relation(_))
+  if relations.is_empty() and words.any(token => token.kind is :relation(_)) {
+    if words[0].kind is :open and words[words.size - 1].kind is :close {
+      return statement(words[1..words.size - 1])
+    }
+
+    fail Unreadable { reason: "its brackets don't match" }
+  }
+
+  if words.find_where(token => token.kind is :plus_or_minus) is some(at) {
+    return both_signs(words, at)
+  }
+
+  values = sides.map(side => expressions.parse(side))
+  if relations.is_empty() {
+    fail Unreadable { reason: "it isn't an equation or an inequality" }
+  }
+
+  var links = List<Statement>()
+  for at, token in relations {
+    :relation(relation) = token.kind else panic("it was split at relations")
+    links.push(algebra.compare(values[at], relation, values[at + 1]))
+  }
+
+  algebra.all_of(links)
+}
+
+// Reads the clause once for each sign of the ± at this position.
+fn both_signs(words: [Token], at: Size) -> Statement {
+  max_depth expressions.max_nesting
+
+  cases = [Kind.plus, Kind.minus].map(kind => {
+    var signed = copy words
+    signed[at].kind = kind
+    clause(signed)
+  })
+
+  if words.any(token => token.kind is :relation(:unequal)) { :all(cases) } else { :any(cases) }
+}
