@@ -1,6 +1,10 @@
 // Writes algebra in the notation that the command reads.
+import big { Integer }
 import ./algebra { Expr, Statement }
+import ./number { Number }
+import ./point { Point }
 import ./ratio { Ratio }
+import ./sets { Bound, Piece, RealSet }
 
 pub fn statement(line: Statement, letter: Str) -> Text {
   match line {
@@ -86,4 +90,43 @@ pub fn decimal(value: Ratio) -> Text {
   } else {
     "{digits[..digits.size - places]}.{digits[digits.size - places..]}"
   }
+}
+
+// Writes a value as "x = 3/2", or as "x ≈ 1.259921" if it has no form with square roots.
+pub fn assignment(x: Point, letter: Str) -> Text {
+  if x is :exact(exact) { "{letter} = {of_number(exact)}" } else { "{letter} ≈ {rounded(x)}" }
+}
+
+pub fn of_number(exact: Number) -> Text { expr(algebra.of_number(exact), "") }
+
+fn rounded(x: Point) -> Text {
+  million = Integer.from_int(1_000_000)
+  decimal(ratio.fraction(x.floor_times(million.mul_int(2)).add_int(1).shr(1), million))
+}
+
+pub fn solutions(set: RealSet, letter: Str) -> Text {
+  if set.is_empty() { return "no solution" }
+  gaps = sets.of(true, []).without(set).pieces()
+  if not gaps.is_empty() and gaps.all(gap => gap is :single(_)) {
+    return "all real numbers except " + gaps.map(gap => piece(gap, letter)).join(", ")
+  }
+
+  set.pieces().map(each => piece(each, letter)).join(" or ")
+}
+
+fn piece(part: Piece, letter: Str) -> Text {
+  match part {
+    :single(x) => assignment(x, letter)
+    :interval(none, none) => "all real numbers"
+    :interval(none, some(high)) => "{letter} <{or_equal(high)} {end(high)}"
+    :interval(some(low), none) => "{letter} >{or_equal(low)} {end(low)}"
+    :interval(some(low), some(high)) =>
+      "{end(low)} <{or_equal(low)} {letter} <{or_equal(high)} {end(high)}"
+  }
+}
+
+fn or_equal(bound: Bound) -> Str { if bound.is_included { "=" } else { "" } }
+
+fn end(bound: Bound) -> Text {
+  if bound.at is :exact(exact) { of_number(exact) } else { "about {rounded(bound.at)}" }
 }
