@@ -79,7 +79,7 @@ pub data Division { quotient: Polynomial, remainder: Polynomial }
 pub fn Polynomial.divide(self, divisor: Polynomial) -> Division {
   require not divisor.is_zero()
 
-  if @degree() < divisor.degree() { return Division { quotient: of([]), remainder: self } }
+  if @degree() < divisor.degree() { return Division { quotient: of([]), remainder: copy self } }
   scale = divisor.leading().inverse()
   var rest = copy @coefficients
   var quotient = List.filled(@degree() - divisor.degree() + 1, number.of(0))

@@ -1,0 +1,120 @@
+// Compares each line of a problem with the one before.
+import ./algebra { Expr, Statement }
+import ./point { Point }
+import ./ratio
+import ./sets { RealSet }
+import ./solver
+
+// The step from the line before `at`. Each value is one example.
+pub data WrongStep { at: Size, before: RealSet, after: RealSet, lost: Point?, gained: Point? }
+
+// An unsolved line has a radical that the solver doesn't handle.
+pub type Finding = right(RealSet) | wrong(WrongStep) | unsolved(Size)
+
+fn is_zero(take expr: Expr) -> Statement { algebra.compare(expr, :equal, :literal(ratio.of(0))) }
+
+// True for just the values that make one of the original line's denominators zero.
+fn ban_of(original: Statement) -> Statement {
+  :any(original.denominators().map(denominator => is_zero(denominator)))
+}
+
+// A line's solutions, apart from those that the original denominators rule out, if it can be
+// solved.
+fn answers(line: Statement, original: Statement) -> RealSet? {
+  solver.solve(line).without(solver.solve(ban_of(original))) catch _ { return none }
+}
+
+// Whether a line and the one before it are both solved, and have the same answers.
+spec fn keeps_answers(lines: [Statement], at: Int) -> Bool {
+  answers(lines[at - 1], lines[0]) is some(before)
+    and answers(lines[at], lines[0]) is some(after)
+    and before.equals(after)
+}
+
+// Puts the value into the lines, so that a mistake in solving them can't blame a good step.
+fn exposes(x: Point, original: Statement, true_line: Statement, false_line: Statement) -> Bool {
+  {
+    solver.is_true_at(true_line, x)
+      and not solver.is_true_at(false_line, x)
+      and not solver.is_true_at(ban_of(original), x)
+  } catch _ {
+    panic("a line that was solved can be tried at any value")
+  }
+}
+
+fn WrongStep.is_exposed(self, lines: [Statement]) -> Bool {
+  (before, after) = (lines[@at - 1], lines[@at])
+  if @lost is some(x) and not exposes(x, lines[0], before, after) { return false }
+  if @gained is some(x) and not exposes(x, lines[0], after, before) { return false }
+  @lost is not none or @gained is not none
+}
+
+// Lines after a wrong step aren't solved, so one that's too hard can't hide it.
+pub fn compare(lines: [Statement]) -> Finding {
+  require not lines.is_empty()
+  claim if result is :right(_) {
+    every at in 1..lines.size { keeps_answers(lines, at) }
+  }
+
+  claim if result is :wrong(step) {
+    1 <= step.at < lines.size
+      and answers(lines[step.at - 1], lines[0]) == step.before
+      and answers(lines[step.at], lines[0]) == step.after
+      and not step.before.equals(step.after)
+      and every at in 1..step.at { keeps_answers(lines, at) }
+  }
+
+  claim if result is :unsolved(line) {
+    line < lines.size
+      and answers(lines[line], lines[0]) is none
+      and every at in 1..line { keeps_answers(lines, at) }
+  }
+
+  // The harm: no student is blamed without a value that shows it.
+  claim if result is :wrong(step) { step.is_exposed(lines) }
+
+  var before = answers(lines[0], lines[0]) else return :unsolved(0)
+  for at in 1..lines.size {
+    invariant answers(lines[at - 1], lines[0]) == before
+    invariant every done in 1..at { keeps_answers(lines, done) }
+
+    after = answers(lines[at], lines[0]) else return :unsolved(at)
+    if not before.equals(after) {
+      lost = before.without(after).example()
+      gained = after.without(before).example()
+      step = WrongStep { at, before, after, lost, gained }
+      if not step.is_exposed(lines) { panic("the solver and substitution disagree") }
+      return :wrong(step)
+    }
+
+    before = after
+  }
+
+  :right(before)
+}
+
+// A value in the final answer that makes this denominator of the first line zero.
+pub data BannedAnswer { value: Point, denominator: Expr }
+
+// Clearing a denominator is a fair step, as long as the values that it lets in are dropped by the
+// end. The first and last lines have to be ones that `answers` can solve.
+pub fn banned_answer(original: Statement, last: Statement) -> BannedAnswer? {
+  if not is_answer(last) { return none }
+  for denominator in original.denominators() {
+    banned = solver.solve(last).within(solver.solve(is_zero(denominator))) catch _ {
+      panic("these lines were solved before")
+    }
+
+    if banned.example() is some(value) { return BannedAnswer { value, denominator } }
+  }
+
+  none
+}
+
+// Whether the unknown stands alone, opposite a number, in each of the line's comparisons.
+fn is_answer(line: Statement) -> Bool {
+  line.comparisons().all(each => {
+    (each.left is :unknown and each.right.is_constant())
+      or (each.right is :unknown and each.left.is_constant())
+  })
+}

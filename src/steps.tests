@@ -1,0 +1,99 @@
+import ./number
+import ./samples { Line, Recipe, read }
+import ./writing
+
+fn verdict(typed: [Str]) -> Text {
+  finding = compare(typed.map(line => read(line)))
+  if finding is :unsolved(at) { return "line {at + 1} is unsolved" }
+  :wrong(step) = finding else return "right"
+  var text = "line {step.at + 1}"
+  if step.lost is some(x) { text += " loses {writing.assignment(x, "x")}" }
+  if step.gained is some(x) { text += " gains {writing.assignment(x, "x")}" }
+  text
+}
+
+test "the first wrong step is found, even if a later one undoes it" {
+  expect verdict(["2x + 3 = 7", "2x = 4", "x = 2"]) == "right"
+  expect verdict(["2x + 3 = 7", "2x = 4", "x = -2", "x = 2"]) == "line 3 loses x = 2 gains x = -2"
+  expect verdict(["x^2 = 3x", "x = 3"]) == "line 2 loses x = 0"
+  expect verdict(["x < 3", "x <= 3"]) == "line 2 gains x = 3"
+  expect verdict(["x^2 < 2", "x < sqrt(2)"]) == "line 2 gains x = -2"
+  expect verdict(["x^2 = 2", "x = ±1.41421356237309504880"])
+    .starts_with("line 2 loses x = -sqrt(2)")
+  expect verdict(["x^3 = 2", "x^6 = 4"]) == "line 2 gains x ≈ -1.259921"
+}
+
+test "unusual steps that keep the solutions are right" {
+  expect verdict(["x = 2", "x^3 = 8", "(x - 2)^2 <= 0", "|x - 2| = 0", "1/x = 0.5"]) == "right"
+  expect verdict(["x^2 + 1 = 0", "|x| < 0", "1 = 2", "x = 5/0", "no solution"]) == "right"
+  expect verdict(["x >= 0", "|x| = x", "x^3 + x >= 0", "x = 0 or 1/x > 0"]) == "right"
+  expect verdict(["x^3 = 2", "x^9 = 8", "x^6 = 4 and x > 0"]) == "right"
+  expect verdict(["x = sqrt(2) + sqrt(3)", "x = sqrt(5 + 2sqrt(6))"]) == "right"
+}
+
+test "a value that makes an original denominator zero is neither gained nor lost" {
+  expect verdict(["x^2/(x - 1) = 1/(x - 1)", "x^2 = 1", "x = ±1", "x = -1"]) == "right"
+  expect verdict(["x^2/(x - 1) = 1/(x - 1)", "x^2 = 1", "x = 1"]) == "line 3 loses x = -1"
+  expect verdict(["x^2 = x", "x^2/x = x/x"]) == "line 2 loses x = 0"
+}
+
+fn banned(original: Str, last: Str) -> Text? {
+  found = try banned_answer(read(original), read(last))
+  "{writing.assignment(found.value, "x")} in {writing.expr(found.denominator, "x")}"
+}
+
+test "but it can't be in the final answer" {
+  expect banned("x^2/(x - 1) = 1/(x - 1)", "x = ±1") == "x = 1 in x - 1"
+  expect banned("(x + 2)/(x - 1) >= 0", "x <= -2 or 1 <= x") == "x = 1 in x - 1"
+  expect banned("x^-2 > 0", "all real numbers") == "x = 0 in x"
+  expect banned("x^2/(x - 1) = 1/(x - 1)", each("x = -1", "x^2 = 1", "x = ±1, x != 1")) is none
+}
+
+test "a line that can't be solved is named, unless a wrong step comes first" {
+  expect verdict(["x = 4", "x = 4", "sqrt(x) = 2"]) == "line 3 is unsolved"
+  expect verdict(["x = 4", "x = 5", "sqrt(x) = 2"]) == "line 2 loses x = 4 gains x = 5"
+}
+
+type Move = swap | add(Recipe) | negate | times_positive(Recipe) | cube | gather
+
+// Makes a move that algebra says keeps the solutions.
+fn moved(line: Statement, move: Move) -> Statement {
+  :compare(algebra.Comparison { left, relation, right }) = line else panic("it's one comparison")
+  match move {
+    :swap => algebra.compare(right, relation.reversed(), left)
+    :add(recipe) => {
+      term = everywhere_defined(recipe)
+      algebra.compare(:sum([left, term]), relation, :sum([term, right]))
+    }
+    :negate => algebra.compare(:negative(left), relation.reversed(), :negative(right))
+    :times_positive(recipe) => {
+      factor = Expr.sum([:absolute(everywhere_defined(recipe)), :literal(ratio.of(1))])
+      algebra.compare(:product(left, factor), relation, :product(factor, right))
+    }
+    :cube => algebra.compare(:power(left, 3), relation, :power(right, 3))
+    :gather => algebra.compare(:sum([left, :negative(right)]), relation, :literal(ratio.of(0)))
+  }
+}
+
+fn everywhere_defined(recipe: Recipe) -> Expr {
+  samples.expr(recipe.filter(step => step is not :divide))
+}
+
+test "moves that keep the solutions are never marked wrong" (
+  start: Line,
+  first: Move,
+  second: Move,
+) {
+  original = start.statement()
+  expect compare([original, moved(original, first), moved(original, second)]) is :right(_)
+}
+
+test "a step that some value exposes is always marked wrong" (first: Line, second: Line) {
+  lines = [first.statement(), second.statement()]
+  is_marked = compare(lines) is :wrong(_)
+  for halves in -12..=12 {
+    x = number.of(halves).div(number.of(2))
+    if lines[0].denominators().any(each => each.value(x) == number.of(0)) { continue }
+    if lines[0].is_true_for(x) != lines[1].is_true_for(x) { expect is_marked }
+  }
+}
