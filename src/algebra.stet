@@ -127,6 +127,20 @@ pub fn Expr.children(self) -> List<Expr> {
   }
 }
 
+// The same operation on other operands, of which there have to be as many.
+pub fn Expr.with_children(self, take children: List<Expr>) -> Expr {
+  match self {
+    :literal(_) | :unknown => self
+    :sum(_) => :sum(children)
+    :negative(_) => :negative(children[0])
+    :product(_, _) => :product(children[0], children[1])
+    :quotient(_, _) => :quotient(children[0], children[1])
+    :power(_, exponent) => :power(children[0], exponent)
+    :absolute(_) => :absolute(children[0])
+    :square_root(_) => :square_root(children[0])
+  }
+}
+
 pub fn Expr.is_constant(self) -> Bool {
   self is not :unknown and @children().all(child => child.is_constant())
 }

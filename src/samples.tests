@@ -25,7 +25,11 @@ pub fn expr(recipe: Recipe) -> Expr {
       :subtract => :sum([pop(edit stack), :negative(pop(edit stack))])
       :multiply => :product(pop(edit stack), pop(edit stack))
       :divide => :quotient(pop(edit stack), pop(edit stack))
-      :square => if stack.last() is some(:power(_, _)) { :unknown } else { :power(pop(edit stack), 2) }
+      :square => if stack.last() is some(:power(_, _)) {
+        :unknown
+      } else {
+        :power(pop(edit stack), 2)
+      }
       :negate => :negative(pop(edit stack))
       :bars => :absolute(pop(edit stack))
     }

@@ -81,10 +81,14 @@ pub fn read(line: Str, edit unknown: Text?) -> List<Token> {
 fn refuse_if_ambiguous(previous: Token, token: Token, next: u8?) {
   byte = next else return
   if token.text == "," and previous.kind is :numeral(_) and byte.is_digit() {
-    fail Unreadable { reason: "a comma between digits could be part of a number, so it needs a space" }
+    fail Unreadable {
+      reason: "a comma between digits could be part of a number, so it needs a space",
+    }
   }
 
-  if token.text == "+-" and previous.kind is :numeral(_) | :unknown | :close and not byte.is_space() {
+  if token.text == "+-"
+      and previous.kind is :numeral(_) | :unknown | :close
+      and not byte.is_space() {
     fail Unreadable { reason: "`+-` could mean two things, so it needs to be `+/-` or `+ -`" }
   }
 }
@@ -92,14 +96,20 @@ fn refuse_if_ambiguous(previous: Token, token: Token, next: u8?) {
 fn read_kind(edit input: scan.Scanner, edit unknown: Text?) -> Kind {
   for (kind, texts) in spellings {
     for text in texts {
-      is_eaten = if letters.has(text[0]) { input.eat_keyword(text, letters) } else { input.eat(text) }
+      is_eaten = if letters.has(text[0]) {
+        input.eat_keyword(text, letters)
+      } else {
+        input.eat(text)
+      }
+
       if is_eaten { return kind }
     }
   }
 
   digits = input.eat_while(numeral_bytes)
   if not digits.is_empty() {
-    return :numeral(ratio.parse(digits) else fail Unreadable { reason: "`{digits}` isn't a number" })
+    return :numeral(ratio.parse(digits)
+      else fail Unreadable { reason: "`{digits}` isn't a number" })
   }
 
   word = input.eat_while(letters)

@@ -125,7 +125,9 @@ fn piece(part: Piece, letter: Str) -> Text {
   }
 }
 
-fn or_equal(bound: Bound) -> Str { if bound.is_included { "=" } else { "" } }
+fn or_equal(bound: Bound) -> Str {
+  if bound.is_included { "=" } else { "" }
+}
 
 fn end(bound: Bound) -> Text {
   if bound.at is :exact(exact) { of_number(exact) } else { "about {rounded(bound.at)}" }

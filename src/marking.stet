@@ -1,0 +1,137 @@
+// Marks one problem, and words the result for the tutor.
+import ./algebra { Expr, Statement }
+import ./homework { Line, Problem }
+import ./number { Number }
+import ./point { Point }
+import ./sets { RealSet }
+import ./statements
+import ./steps { BannedAnswer, WrongStep }
+import ./writing
+
+pub type Outcome = right | wrong | unchecked
+
+pub data Mark { outcome: Outcome, line_number: Int, summary: Text, details: List<Text> = [] }
+
+// The lines of a problem, as far as they could be read. `refusal` says why the next one couldn't.
+type Work { typed: List<Line>, lines: List<Statement>, letter: Text, refusal: Text? }
+
+fn read(problem: Problem) -> Work {
+  var lines = List<Statement>()
+  var unknown: Text? = none
+  var refusal: Text? = none
+  for line in problem.lines {
+    lines.push(statements.parse(line.text, edit unknown) catch e {
+      refusal = e.reason
+      break
+    })
+  }
+
+  Work { typed: problem.lines, lines, letter: unknown else "x", refusal }
+}
+
+pub fn mark(problem: Problem) -> Mark {
+  work = read(problem)
+  if work.lines.is_empty() {
+    return work.unchecked(0, work.refusal else panic("a line was refused"))
+  }
+
+  match steps.compare(work.lines) {
+    :wrong(step) => work.wrong(step)
+    :unsolved(at) => work.unchecked(at, "the unknown is under a square root")
+    :right(answers) => work.finish(answers)
+  }
+}
+
+// Marks a problem in which every line that was read keeps the answers.
+fn Work.finish(self, answers: RealSet) -> Mark {
+  if @refusal is some(reason) { return @unchecked(@lines.size, reason) }
+  if @lines.size == 1 { return @unchecked(0, "it has only one line") }
+  if steps.banned_answer(@lines[0], @lines[@lines.size - 1]) is some(banned) {
+    return @banned(banned, answers)
+  }
+
+  summary = "right: {writing.solutions(answers, @letter)}"
+  Mark { outcome: :right, line_number: @typed[0].number, summary }
+}
+
+fn Work.quote(self, positions: [Size]) -> List<Text> {
+  width = "{@typed[@typed.size - 1].number}".size
+  positions.map(at => "  {"{@typed[at].number}".pad_start(width)} | {@typed[at].text}")
+}
+
+fn Work.name(self, at: Size) -> Text { "line {@typed[at].number}" }
+
+fn Work.unchecked(self, at: Size, reason: Str) -> Mark {
+  summary = if at > 1 { "right so far, but not checked from here" } else { "not checked" }
+  Mark {
+    outcome: :unchecked,
+    line_number: @typed[at].number,
+    summary: "{summary}: {reason}",
+    details: @quote([at]),
+  }
+}
+
+fn Work.wrong(self, step: WrongStep) -> Mark {
+  (before, after) = (step.at - 1, step.at)
+  var details = @quote([before, after]), harms = List<Text>()
+  if step.lost is some(x) {
+    harms.push("loses a solution")
+    details.push(@trial(x, before, after))
+  }
+
+  if step.gained is some(x) {
+    harms.push("gains a false solution")
+    details.push(@trial(x, after, before))
+  }
+
+  details.push("Solutions before: {writing.solutions(step.before, @letter)}")
+  details.push("Solutions after: {writing.solutions(step.after, @letter)}")
+  Mark {
+    outcome: :wrong,
+    line_number: @typed[after].number,
+    summary: "wrong: this step {harms.join(" and ")}",
+    details,
+  }
+}
+
+fn Work.trial(self, x: Point, true_at: Size, false_at: Size) -> Text {
+  truth = "{@name(true_at)} is true{@substituted(true_at, x)}"
+  falsehood = "{@name(false_at)} is false{@substituted(false_at, x)}"
+  "Try {writing.assignment(x, @letter)}: {truth}, but {falsehood}"
+}
+
+// The line with the value put in, such as " (4 = 10)", or nothing if the value can't be written.
+fn Work.substituted(self, at: Size, x: Point) -> Text {
+  :exact(value) = x else return ""
+  " ({writing.statement(with_value(@lines[at], value), @letter)})"
+}
+
+fn with_value(line: Statement, x: Number) -> Statement {
+  match line {
+    :compare(each) =>
+      algebra.compare(worked_out(each.left, x), each.relation, worked_out(each.right, x))
+    :all(parts) => :all(parts.map(part => with_value(part, x)))
+    :any(parts) => :any(parts.map(part => with_value(part, x)))
+  }
+}
+
+// What has no value is worked out as far as it goes, so that the reader sees 9/0 or sqrt(-4).
+fn worked_out(expr: Expr, x: Number) -> Expr {
+  if expr.value(x) is some(value) { return algebra.of_number(value) }
+  expr.with_children(expr.children().map(child => worked_out(child, x)))
+}
+
+fn Work.banned(self, banned: BannedAnswer, answers: RealSet) -> Mark {
+  last = @lines.size - 1
+  value = writing.assignment(banned.value, @letter)
+  denominator = writing.expr(banned.denominator, @letter)
+  Mark {
+    outcome: :wrong,
+    line_number: @typed[last].number,
+    summary: "wrong: the answer keeps a false solution",
+    details: @quote([0, last]) + [
+      "Try {value}: it makes the denominator {denominator} on {@name(0)} zero",
+      "Solutions: {writing.solutions(answers, @letter)}",
+    ],
+  }
+}
