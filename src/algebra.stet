@@ -55,6 +55,10 @@ pub fn Relation.has_direction(self) -> Bool { @if_less != @if_greater }
 
 pub data Comparison { left: Expr, relation: Relation, right: Expr }
 
+pub fn Comparison.mirrored(self) -> Comparison {
+  Comparison { left: @right, relation: @relation.reversed(), right: @left }
+}
+
 // An empty `all` is "all real numbers", and an empty `any` is "no solution".
 pub type Statement = compare(Comparison) | all(List<Statement>) | any(List<Statement>)
 
@@ -75,6 +79,15 @@ pub fn sum_of(take terms: List<Expr>) -> Expr {
     [] => :literal(ratio.of(0))
     [only] => only
     else => :sum(terms)
+  }
+}
+
+// What's added up at the top level. A lone 0 has no terms.
+pub fn Expr.terms(self) -> List<Expr> {
+  match self {
+    :sum(terms) => copy terms
+    :literal(value) if value.sign() == 0 => []
+    else => [copy self]
   }
 }
 
@@ -150,6 +163,16 @@ pub fn Expr.denominators(self) -> List<Expr> {
   if self is :quotient(_, bottom) { found.push(copy bottom) }
   if self is :power(base, exponent) and exponent < 0 { found.push(copy base) }
   found
+}
+
+// The cases of an `or`, or the conditions of an `and`, however they're nested. A comparison is its
+// own only part.
+pub fn Statement.parts(self) -> List<Statement> {
+  match self {
+    :compare(_) => [copy self]
+    :all(parts) => parts.flat_map(part => if part is :all(_) { part.parts() } else { [copy part] })
+    :any(parts) => parts.flat_map(part => if part is :any(_) { part.parts() } else { [copy part] })
+  }
 }
 
 pub fn Statement.comparisons(self) -> List<Comparison> {

@@ -26,6 +26,8 @@ test "a wrong step, with the values that expose it" with scenarios {
           stdin:4: Ann: wrong: this step loses a solution and gains a false solution
               3 | 2t + 3 = 7
               4 | 2t = 10
+            Likely slip: moved 3 to the other side without changing its sign
+            Replaying it gives: 2t = 7 + 3
             Try t = 2: line 3 is true (7 = 7), but line 4 is false (4 = 10)
             Try t = 5: line 4 is true (10 = 10), but line 3 is false (13 = 7)
             Solutions before: t = 2

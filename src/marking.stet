@@ -4,6 +4,7 @@ import ./homework { Line, Problem }
 import ./number { Number }
 import ./point { Point }
 import ./sets { RealSet }
+import ./slips
 import ./statements
 import ./steps { BannedAnswer, WrongStep }
 import ./writing
@@ -74,6 +75,7 @@ fn Work.unchecked(self, at: Size, reason: Str) -> Mark {
 fn Work.wrong(self, step: WrongStep) -> Mark {
   (before, after) = (step.at - 1, step.at)
   var details = @quote([before, after]), harms = List<Text>()
+  details.append(@diagnosis(@lines[before], @lines[after]))
   if step.lost is some(x) {
     harms.push("loses a solution")
     details.push(@trial(x, before, after))
@@ -92,6 +94,16 @@ fn Work.wrong(self, step: WrongStep) -> Mark {
     summary: "wrong: this step {harms.join(" and ")}",
     details,
   }
+}
+
+fn Work.diagnosis(self, before: Statement, after: Statement) -> List<Text> {
+  found = slips.likely_slip(before, after) else return ["No familiar slip gives this line"]
+  var wording: Text = found.slip.wording
+  if found.subject is some(subject) {
+    wording = wording.replace("%", writing.expr(subject, @letter))
+  }
+
+  ["Likely slip: {wording}", "Replaying it gives: {writing.statement(found.line, @letter)}"]
 }
 
 fn Work.trial(self, x: Point, true_at: Size, false_at: Size) -> Text {

@@ -1,0 +1,33 @@
+import ./samples { Line, read }
+
+fn same(a: Str, b: Str) -> Bool { is_same_line(read(a), read(b)) }
+
+test "sides are compared after simplifying, in either order" {
+  expect same("2(x + 1) = 7 + 3", "2x + 2 = 10")
+  expect same("x < 3", "3 > x")
+  expect same("|2x| = 4", "2|-x| = 4")
+  expect same("x = ±2", "x = -2 or x = 2")
+  expect same("x = 2 ± 0", "x = 2")
+}
+
+test "the same solutions aren't enough" {
+  expect not same("2x = 10", "x = 5")
+  expect not same("x - 5 = 0", "x = 5")
+  expect not same("x^2/x = 5", "x = 5")
+  expect not same("|x| = 5 and x > 0", "x = 5")
+}
+
+test "lines that differ aren't the same" {
+  expect not same("|x| = 5", "x = 5")
+  expect not same("x < 3", each("3 < x", "x <= 3"))
+  expect not same("x > 1 or x < 3", "x > 1 and x < 3")
+  expect not same("x = ±2", "x = 2")
+  expect not same("no solution", each("all real numbers", "x = 1"))
+}
+
+test "lines that are the same have the same solutions" (a: Line, b: Line) {
+  expect is_same_line(a.statement(), a.statement())
+  if is_same_line(a.statement(), b.statement()) {
+    expect solver.solve(a.statement()).equals(solver.solve(b.statement()))
+  }
+}

@@ -1,0 +1,36 @@
+import ./samples { Line, read }
+import ./solver
+import ./writing
+
+// The slip's name, its subject and the replayed line.
+fn slip(before: Str, after: Str) -> Text {
+  found = likely_slip(read(before), read(after)) else return "none"
+  subject = if found.subject is some(expr) { " {writing.expr(expr, "x")}" } else { "" }
+  "{found.slip.name}{subject}: {writing.statement(found.line, "x")}"
+}
+
+test "signs and terms that are copied wrongly" {
+  expect slip("5 - 2x = 9", "5 + 2x = 9") == "dropped_sign -2x: 5 + 2x = 9"
+  expect slip("2x = 3 - 7", "2x = 10") == "dropped_sign -7: 2x = 3 + 7"
+  expect slip("x = 2", "x = -2") == "changed_sign 2: x = -2"
+  expect slip("2x + 3 < 7", "2x < 7") == "dropped_term 3: 2x < 7"
+}
+
+test "terms that cross without changing sign" {
+  expect slip("2x + 3 = 7", "2x = 10") == "moved_with_its_sign 3: 2x = 7 + 3"
+  expect slip("x + 3 = 0", "x = 3") == "moved_with_its_sign 3: x = 3"
+  expect slip("5x + 3 = 2x + 9", "7x = 6") == "moved_with_its_sign 2x: 5x + 2x = 9 - 3"
+  expect slip("x^2 = 5x - 6", "x^2 + 5x - 6 = 0") == "moved_with_its_sign 5x - 6: x^2 + 5x - 6 = 0"
+}
+
+test "no slip is named unless it gives the student's line" {
+  expect slip("2x + 3 = 7", "2x = 5") == "none"
+
+  // Moving the 3 with its sign has this solution, but it gives 2x = 10.
+  expect slip("2x + 3 = 7", "x = 5") == "none"
+}
+
+test "a named slip has the solutions of the student's line" (before: Line, after: Line) {
+  found = likely_slip(before.statement(), after.statement()) else return
+  expect solver.solve(found.line).equals(solver.solve(after.statement()))
+}
