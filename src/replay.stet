@@ -4,11 +4,17 @@ import ./number
 import ./solver
 
 // If several slips give the same line, the earliest here is named. A % stands for the subject.
-pub table Slip        | wording: Str {
-  dropped_sign        | "dropped the minus sign of %"
-  changed_sign        | "changed the sign of %"
-  dropped_term        | "dropped the term % from one side"
-  moved_with_its_sign | "moved % to the other side without changing its sign"
+pub table Slip          | wording: Str {
+  minus_on_first_term   | "applied the minus in % to the first term only"
+  multiplied_first_term | "multiplied only the first term in the brackets of %"
+  divided_top_term      | "divided only one term on top of %"
+  squared_each_term     | "squared % term by term"
+  missed_cross_terms    | "left out the middle terms when expanding %"
+  added_denominators    | "added the tops and the bottoms of %"
+  dropped_sign          | "dropped the minus sign of %"
+  changed_sign          | "changed the sign of %"
+  dropped_term          | "dropped the term % from one side"
+  moved_with_its_sign   | "moved % to the other side without changing its sign"
 }
 
 // The line that a slip leads to.

@@ -23,6 +23,24 @@ test "terms that cross without changing sign" {
   expect slip("x^2 = 5x - 6", "x^2 + 5x - 6 = 0") == "moved_with_its_sign 5x - 6: x^2 + 5x - 6 = 0"
 }
 
+test "brackets that are opened wrongly" {
+  expect slip("3(x + 2) = 12", "3x + 2 = 12") == "multiplied_first_term 3(x + 2): 3x + 2 = 12"
+  expect slip("7 - 3(x + 2) = 0", "9 - 3x = 0")
+    == "multiplied_first_term -3(x + 2): 7 + (-3x + 2) = 0"
+  expect slip("5 - (x - 2) = 1", "3 - x = 1") == "minus_on_first_term -(x - 2): 5 + (-x - 2) = 1"
+  expect slip("-2(x - 4) > 6", "-2x - 8 > 6") == "minus_on_first_term -2(x - 4): 2(-x - 4) > 6"
+  expect slip("x - (x + 4)/2 = 1", "x/2 + 2 = 1").starts_with("minus_on_first_term -(x + 4)/2:")
+  expect slip("(x + 3)^2 = 25", "x^2 + 9 = 25") == "squared_each_term (x + 3)^2: x^2 + 3^2 = 25"
+  expect slip("(x - 3)^2 = 25", "x^2 - 9 = 25") == "squared_each_term (x - 3)^2: x^2 - 3^2 = 25"
+  expect slip("(x + 1)(x - 3) = 5", "x^2 - 3 = 5")
+    == "missed_cross_terms (x + 1)(x - 3): x * x - 1 * 3 = 5"
+}
+
+test "fractions that are simplified wrongly" {
+  expect slip("(2x + 6)/2 = 5", "x + 6 = 5") == "divided_top_term (2x + 6)/2: 2x/2 + 6 = 5"
+  expect slip("x/2 + x/3 = 10", "2x/5 = 10") == "added_denominators x/2 + x/3: (x + x)/(2 + 3) = 10"
+}
+
 test "no slip is named unless it gives the student's line" {
   expect slip("2x + 3 = 7", "2x = 5") == "none"
 
