@@ -51,6 +51,17 @@ pub fn Relation.reversed(self) -> Relation {
   }
 }
 
+// Turns < into <=, and <= into <. It leaves = and != alone.
+pub fn Relation.with_other_strictness(self) -> Relation {
+  match self {
+    :equal | :unequal => self
+    :less => :at_most
+    :at_most => :less
+    :greater => :at_least
+    :at_least => :greater
+  }
+}
+
 pub fn Relation.has_direction(self) -> Bool { @if_less != @if_greater }
 
 pub data Comparison { left: Expr, relation: Relation, right: Expr }

@@ -98,12 +98,10 @@ fn Work.wrong(self, step: WrongStep) -> Mark {
 
 fn Work.diagnosis(self, before: Statement, after: Statement) -> List<Text> {
   found = slips.likely_slip(before, after) else return ["No familiar slip gives this line"]
-  var wording: Text = found.slip.wording
-  if found.subject is some(subject) {
-    wording = wording.replace("%", writing.expr(subject, @letter))
-  }
-
-  ["Likely slip: {wording}", "Replaying it gives: {writing.statement(found.line, @letter)}"]
+  [
+    "Likely slip: {found.wording(@letter)}",
+    "Replaying it gives: {writing.statement(found.line, @letter)}",
+  ]
 }
 
 fn Work.trial(self, x: Point, true_at: Size, false_at: Size) -> Text {

@@ -2,23 +2,48 @@
 import ./algebra { Comparison, Expr, Statement }
 import ./number
 import ./solver
+import ./writing
 
-// If several slips give the same line, the earliest here is named. A % stands for the subject.
-pub table Slip          | wording: Str {
-  minus_on_first_term   | "applied the minus in % to the first term only"
-  multiplied_first_term | "multiplied only the first term in the brackets of %"
-  divided_top_term      | "divided only one term on top of %"
-  squared_each_term     | "squared % term by term"
-  missed_cross_terms    | "left out the middle terms when expanding %"
-  added_denominators    | "added the tops and the bottoms of %"
-  dropped_sign          | "dropped the minus sign of %"
-  changed_sign          | "changed the sign of %"
-  dropped_term          | "dropped the term % from one side"
-  moved_with_its_sign   | "moved % to the other side without changing its sign"
+// If several slips give the same line, the earliest here is named. A % stands for the subject, and
+// a * for "multiplied" or "divided".
+pub table Slip           | wording: Str {
+  minus_on_first_term    | "applied the minus in % to the first term only"
+  multiplied_first_term  | "multiplied only the first term in the brackets of %"
+  divided_top_term       | "divided only one term on top of %"
+  squared_each_term      | "squared % term by term"
+  missed_cross_terms     | "left out the middle terms when expanding %"
+  added_denominators     | "added the tops and the bottoms of %"
+  dropped_sign           | "dropped the minus sign of %"
+  changed_sign           | "changed the sign of %"
+  dropped_term           | "dropped the term % from one side"
+  not_reversed           | "* by %, which is negative, without reversing the inequality"
+  turned_round           | "turned the inequality round"
+  needlessly_reversed    | "reversed the inequality, but * by %, which is positive"
+  changed_strictness     | "changed whether the end point is included"
+  scaled_without_sign    | "* by %, and dropped a sign"
+  divided_by_zero        | "divided by %, which can be zero"
+  multiplied_by_zero     | "multiplied by %, which can be zero"
+  scaled_by_any_sign     | "* an inequality by %, which isn't always positive"
+  squared_both_sides     | "squared both sides, which loses their signs"
+  moved_with_its_sign    | "moved % to the other side without changing its sign"
+  scaled_one_side        | "* only one side by %"
+  missed_a_term          | "* by %, but missed a term"
+  scaled_opposite_ways   | "* one side by %, but did the opposite to the other"
+  divided_upside_down    | "divided upside down, with % on top"
+  subtracted_coefficient | "subtracted the coefficient % instead of dividing by it"
 }
 
 // The line that a slip leads to.
-pub data Replay { slip: Slip, subject: Expr? = none, line: Statement }
+pub data Replay { slip: Slip, subject: Expr? = none, is_division: Bool = false, line: Statement }
+
+pub fn Replay.wording(self, letter: Str) -> Text {
+  wording = @slip.wording.replace("*", if @is_division { "divided" } else { "multiplied" })
+  if @subject is some(subject) {
+    wording.replace("%", writing.expr(subject, letter))
+  } else {
+    wording
+  }
+}
 
 // Whether two lines are the same, once each side is simplified. The order of the cases doesn't
 // matter, and nor does which side is written first. It isn't enough to have the same solutions.
@@ -48,8 +73,7 @@ fn is_same_side(a: Expr, b: Expr) -> Bool {
 
   {
     solver.solve(algebra.compare(a, :unequal, b)).is_empty()
-      and solver.solve(algebra.compare(a, :equal, a))
-        .equals(solver.solve(algebra.compare(b, :equal, b)))
+      and solver.domain(a).equals(solver.domain(b))
   } catch solver.HasRadical(_) {
     false
   }

@@ -4,6 +4,7 @@
 // line.
 import ./algebra { Statement }
 import ./replay { Replay }
+import ./slips/both_sides
 import ./slips/moving
 import ./slips/one_side
 
@@ -11,7 +12,7 @@ pub fn likely_slip(before: Statement, after: Statement) -> Replay? {
   claim if result is some(named) { replay.is_same_line(named.line, after) }
 
   // From x + 3 = 0 to x = 3, it's likelier that the 3 was moved than the x, which gives 3 = x.
-  ranked = proposals(before).sorted_by(each => {
+  ranked = proposals(before, after).sorted_by(each => {
     (Int(each.slip), starts_with_number(each.line) != starts_with_number(after))
   })
 
@@ -26,7 +27,7 @@ fn starts_with_number(line: Statement) -> Bool {
   line is :compare(each) and each.left.is_constant()
 }
 
-fn proposals(before: Statement) -> List<Replay> {
+fn proposals(before: Statement, after: Statement) -> List<Replay> {
   :compare(line) = before else return []
-  one_side.replays(line) + moving.replays(line)
+  one_side.replays(line) + moving.replays(line) + both_sides.replays(line, after)
 }

@@ -41,6 +41,43 @@ test "fractions that are simplified wrongly" {
   expect slip("x/2 + x/3 = 10", "2x/5 = 10") == "added_denominators x/2 + x/3: (x + x)/(2 + 3) = 10"
 }
 
+test "inequalities that point the wrong way" {
+  expect slip("-2x < 6", "x < -3") == "not_reversed -2: x < -3"
+  expect slip("4 - x/3 >= 2", "x - 12 >= -6") == "not_reversed -3: x - 12 >= -6"
+  expect slip("2x < -6", "x > -3") == "needlessly_reversed 2: x > -3"
+  expect slip("3 < x", "x < 3") == "turned_round: 3 > x"
+  expect slip("2x <= 6", "x < 3") == "changed_strictness 2: x < 3"
+}
+
+test "multiplying or dividing by what may be zero or negative" {
+  expect slip("x^2 = 3x", "x = 3") == "divided_by_zero x: x = 3"
+  expect slip("x^2 = 3x", "x^2/x = 3x/x") == "divided_by_zero x: x^2/x = 3x/x"
+  expect slip("2(x - 1) = 3(x - 1)", "2 = 3") == "divided_by_zero x - 1: 2 = 3"
+  expect slip("x(x - 3) = 0", "x - 3 = 0") == "divided_by_zero x: x - 3 = 0"
+  expect slip("0x = 0", "x = 0/0") == "divided_by_zero 0: x = 0/0"
+  expect slip("x = 2", "x^2 = 2x") == "multiplied_by_zero x: x^2 = 2x"
+  expect slip("1/(x - 1) < 2", "1 < 2(x - 1)") == "scaled_by_any_sign x - 1: 1 < 2x - 2"
+  expect slip("x - 1 = 2", "(x - 1)^2 = 4") == "squared_both_sides: (x - 1)^2 = 2^2"
+}
+
+test "multiplying or dividing only part of a line" {
+  expect slip("-2x = 6", "x = 3") == "scaled_without_sign -2: x = 3"
+  expect slip("x/2 + x/3 = 5", "3x + 2x = 5") == "scaled_one_side 6: 5x = 5"
+  expect slip("x/2 + 3 = 5", "x + 3 = 10") == "missed_a_term 2: x + 3 = 10"
+  expect slip("2|x| + 4 = 10", "|x| + 4 = 5").starts_with("missed_a_term 2:")
+  expect slip("6/x + 1 = 3", "6 + 1 = 3x") == "missed_a_term x: 6 + 1 = 3x"
+  expect slip("2x = 6", "x = 12") == "scaled_opposite_ways 2: x = 12"
+  expect slip("2x = 6", "x = 1/3") == "divided_upside_down 2: x = 2/6"
+  expect slip("2x = 6", "x = 4") == "subtracted_coefficient 2: x = 6 - 2"
+}
+
+test "a slip's wording says which way the line was scaled" {
+  expect likely_slip(read("-2x < 6"), read("x < -3"))?.wording("x")
+    == "divided by -2, which is negative, without reversing the inequality"
+  expect likely_slip(read("x/2 + 3 = 5"), read("x + 3 = 10"))?.wording("x")
+    == "multiplied by 2, but missed a term"
+}
+
 test "no slip is named unless it gives the student's line" {
   expect slip("2x + 3 = 7", "2x = 5") == "none"
 

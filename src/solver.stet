@@ -138,3 +138,28 @@ pub fn solve(line: Statement) -> RealSet {
     return sets.of(stretches[0], edges)
   }
 }
+
+// The values for which the expression is defined.
+pub fn domain(expr: Expr) -> RealSet { solve(algebra.compare(expr, :equal, expr)) }
+
+// The expression as one fraction, with common factors canceled. It's none if the expression is
+// defined nowhere, or has the unknown inside bars or a root.
+pub fn as_fraction(expr: Expr) -> Fraction? {
+  if is_piecewise(expr) { return none }
+  {
+    var probe = Probe { at: try domain(expr).example() }
+    probe.fraction_of(expr)
+  } catch HasRadical(_) {
+    panic("there's no unknown under a root")
+  }
+}
+
+pub fn as_polynomial(expr: Expr) -> Polynomial? {
+  value = try as_fraction(expr)
+  if value.bottom.degree() == 0 { value.top } else { none }
+}
+
+fn is_piecewise(expr: Expr) -> Bool {
+  if expr is :absolute(inner) | :square_root(inner) { return not inner.is_constant() }
+  expr.children().any(child => is_piecewise(child))
+}
