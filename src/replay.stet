@@ -6,31 +6,38 @@ import ./writing
 
 // If several slips give the same line, the earliest here is named. A % stands for the subject, and
 // a * for "multiplied" or "divided".
-pub table Slip           | wording: Str {
-  minus_on_first_term    | "applied the minus in % to the first term only"
-  multiplied_first_term  | "multiplied only the first term in the brackets of %"
-  divided_top_term       | "divided only one term on top of %"
-  squared_each_term      | "squared % term by term"
-  missed_cross_terms     | "left out the middle terms when expanding %"
-  added_denominators     | "added the tops and the bottoms of %"
-  dropped_sign           | "dropped the minus sign of %"
-  changed_sign           | "changed the sign of %"
-  dropped_term           | "dropped the term % from one side"
-  not_reversed           | "* by %, which is negative, without reversing the inequality"
-  turned_round           | "turned the inequality round"
-  needlessly_reversed    | "reversed the inequality, but * by %, which is positive"
-  changed_strictness     | "changed whether the end point is included"
-  scaled_without_sign    | "* by %, and dropped a sign"
-  divided_by_zero        | "divided by %, which can be zero"
-  multiplied_by_zero     | "multiplied by %, which can be zero"
-  scaled_by_any_sign     | "* an inequality by %, which isn't always positive"
-  squared_both_sides     | "squared both sides, which loses their signs"
-  moved_with_its_sign    | "moved % to the other side without changing its sign"
-  scaled_one_side        | "* only one side by %"
-  missed_a_term          | "* by %, but missed a term"
-  scaled_opposite_ways   | "* one side by %, but did the opposite to the other"
-  divided_upside_down    | "divided upside down, with % on top"
-  subtracted_coefficient | "subtracted the coefficient % instead of dividing by it"
+pub table Slip               | wording: Str {
+  minus_on_first_term        | "applied the minus in % to the first term only"
+  multiplied_first_term      | "multiplied only the first term in the brackets of %"
+  divided_top_term           | "divided only one term on top of %"
+  squared_each_term          | "squared % term by term"
+  missed_cross_terms         | "left out the middle terms when expanding %"
+  added_denominators         | "added the tops and the bottoms of %"
+  dropped_bars               | "removed the bars or the root from %, though what's inside can be negative"
+  dropped_sign               | "dropped the minus sign of %"
+  changed_sign               | "changed the sign of %"
+  dropped_term               | "dropped the term % from one side"
+  not_reversed               | "* by %, which is negative, without reversing the inequality"
+  turned_round               | "turned the inequality round"
+  needlessly_reversed        | "reversed the inequality, but * by %, which is positive"
+  changed_strictness         | "changed whether the end point is included"
+  scaled_without_sign        | "* by %, and dropped a sign"
+  only_positive_case         | "kept the positive case, and forgot the negative one"
+  negative_case_not_reversed | "didn't reverse the inequality for the negative case"
+  and_for_or                 | "mixed up `and` with `or`"
+  ignored_negative_side      | "split an absolute value, though the other side can be negative"
+  root_of_negative           | "took the square root of a negative, as if it were positive"
+  split_product              | "split a product into its factors, which only works for = 0"
+  divided_by_zero            | "divided by %, which can be zero"
+  multiplied_by_zero         | "multiplied by %, which can be zero"
+  scaled_by_any_sign         | "* an inequality by %, which isn't always positive"
+  squared_both_sides         | "squared both sides, which loses their signs"
+  moved_with_its_sign        | "moved % to the other side without changing its sign"
+  scaled_one_side            | "* only one side by %"
+  missed_a_term              | "* by %, but missed a term"
+  scaled_opposite_ways       | "* one side by %, but did the opposite to the other"
+  divided_upside_down        | "divided upside down, with % on top"
+  subtracted_coefficient     | "subtracted the coefficient % instead of dividing by it"
 }
 
 // The line that a slip leads to.

@@ -5,6 +5,7 @@
 import ./algebra { Statement }
 import ./replay { Replay }
 import ./slips/both_sides
+import ./slips/cases
 import ./slips/moving
 import ./slips/one_side
 
@@ -29,5 +30,8 @@ fn starts_with_number(line: Statement) -> Bool {
 
 fn proposals(before: Statement, after: Statement) -> List<Replay> {
   :compare(line) = before else return []
-  one_side.replays(line) + moving.replays(line) + both_sides.replays(line, after)
+  one_side.replays(line)
+    + moving.replays(line)
+    + cases.replays(line)
+    + both_sides.replays(line, after)
 }

@@ -78,6 +78,25 @@ test "a slip's wording says which way the line was scaled" {
     == "multiplied by 2, but missed a term"
 }
 
+test "absolute values that are split wrongly" {
+  expect slip("|x - 1| = 3", "x - 1 = 3") == "dropped_bars |x - 1|: x - 1 = 3"
+  expect slip("|x| > 3", "x > 3 or x > -3") == "negative_case_not_reversed: x > 3 or x > -3"
+  expect slip("|x| < 3", "x < 3 or x > -3") == "and_for_or: x < 3 or x > -3"
+  expect slip("|x| > 3", "-3 > x > 3") == "and_for_or: x > 3 and x < -3"
+  expect slip("|x| = -3", "x = ±3") == "ignored_negative_side: x = -3 or x = 3"
+  expect slip("2x = |x - 1|", "x - 1 = ±2x") == "ignored_negative_side: x - 1 = 2x or x - 1 = -2x"
+  expect slip("|x| = 2x + 1", "x = 2x + 1 or x = -2x + 1")
+    .starts_with("minus_on_first_term -(2x + 1):")
+}
+
+test "square roots and products that are split wrongly" {
+  expect slip("(x - 1)^2 = 8", "x - 1 = sqrt(8)") == "only_positive_case: x - 1 = 2sqrt(2)"
+  expect slip("4x^2 < 9", "2x < 3") == "only_positive_case: 2x < 3"
+  expect slip("x^2 > 9", "x > ±3") == "negative_case_not_reversed: x > 3 or x > -3"
+  expect slip("x^2 = -4", "x = ±2") == "root_of_negative: x = 2 or x = -2"
+  expect slip("x(x - 1) = 6", "x = 6 or x - 1 = 6") == "split_product: x = 6 or x - 1 = 6"
+}
+
 test "no slip is named unless it gives the student's line" {
   expect slip("2x + 3 = 7", "2x = 5") == "none"
 

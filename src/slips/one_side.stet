@@ -75,6 +75,8 @@ fn in_brackets(expr: Expr) -> List<(Slip, Expr)> {
       (Slip.divided_top_term, Expr.sum(replaced(terms, at, :quotient(terms[at], bottom))))
     })
 
+    :absolute(inner) | :square_root(:power(inner, 2)) => [(:dropped_bars, inner)]
+
     // (x - 3)^2 may become x^2 + 9, or x^2 - 9.
     :power(:sum(terms), 2) => [
       (:squared_each_term, :sum(terms.map(term => Expr.power(term, 2)))),
