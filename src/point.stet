@@ -81,6 +81,11 @@ pub fn Point.floor_times(self, scale: Integer) -> Integer {
   low
 }
 
+// The nearest n / scale, with a tie going up.
+pub fn Point.round_times(self, scale: Integer) -> Integer {
+  @floor_times(scale.shl(1)).add_int(1).shr(1)
+}
+
 fn Point.is_below(self, top: Integer, bottom: Integer) -> Bool {
   @compare(of_ratio(ratio.fraction(top, bottom))) < 0
 }

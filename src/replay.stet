@@ -32,6 +32,12 @@ pub table Slip               | wording: Str {
   multiplied_by_zero         | "multiplied by %, which can be zero"
   scaled_by_any_sign         | "* an inequality by %, which isn't always positive"
   squared_both_sides         | "squared both sides, which loses their signs"
+  rounded                    | "rounded an exact answer"
+  misread_factors            | "read a root off its factor with the wrong sign"
+  left_out_solution          | "solved it, but left out the solution %"
+  formula_sign_of_b          | "used b for -b in the quadratic formula"
+  formula_sign_of_4ac        | "got the sign of 4ac wrong in the quadratic formula"
+  formula_denominator        | "didn't divide by 2a in the quadratic formula"
   moved_with_its_sign        | "moved % to the other side without changing its sign"
   scaled_one_side            | "* only one side by %"
   missed_a_term              | "* by %, but missed a term"

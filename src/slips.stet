@@ -4,6 +4,7 @@
 // line.
 import ./algebra { Statement }
 import ./replay { Replay }
+import ./slips/answers
 import ./slips/both_sides
 import ./slips/cases
 import ./slips/moving
@@ -32,6 +33,7 @@ fn proposals(before: Statement, after: Statement) -> List<Replay> {
   :compare(line) = before else return []
   one_side.replays(line)
     + moving.replays(line)
+    + answers.replays(line)
     + cases.replays(line)
     + both_sides.replays(line, after)
 }

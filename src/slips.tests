@@ -97,6 +97,24 @@ test "square roots and products that are split wrongly" {
   expect slip("x(x - 1) = 6", "x = 6 or x - 1 = 6") == "split_product: x = 6 or x - 1 = 6"
 }
 
+test "the quadratic formula" {
+  line = "2x^2 - 3x - 1 = 0"
+  expect slip(line, "x = (-3 ± sqrt(9 + 8))/4")
+    == "formula_sign_of_b: x = (-3 + sqrt(17))/4 or x = (-3 - sqrt(17))/4"
+  expect slip(line, "x = (3 ± sqrt(9 - 8))/4") == "formula_sign_of_4ac: x = 1 or x = 1/2"
+  expect slip(line, "x = (3 ± sqrt(17))/2").starts_with("formula_denominator:")
+}
+
+test "answers that are misread, left out or rounded" {
+  expect slip("(x - 2)(x + 3) = 0", "x = -2, 3") == "misread_factors: x = 3 or x = -2"
+  expect slip("(x - 2)(x + 3) = 0", "x = 2, 3") == "misread_factors: x = 3 or x = 2"
+  expect slip("(x - 1)^2 = 9", "x = 4") == "left_out_solution -2: x = 4"
+  expect slip("3x = 2", "x = 0.67") == "rounded: x = 0.67"
+  expect slip("3x = 2", "x = 0.666") == "rounded: x = 0.666"
+  expect slip("x^2 = 2", "x = ±1.414") == "rounded: x = -1.414 or x = 1.414"
+  expect slip("3x = 2", "x = 0.68") == "none"
+}
+
 test "no slip is named unless it gives the student's line" {
   expect slip("2x + 3 = 7", "2x = 5") == "none"
 

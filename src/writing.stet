@@ -101,7 +101,7 @@ pub fn of_number(exact: Number) -> Text { expr(algebra.of_number(exact), "") }
 
 fn rounded(x: Point) -> Text {
   million = Integer.from_int(1_000_000)
-  decimal(ratio.fraction(x.floor_times(million.mul_int(2)).add_int(1).shr(1), million))
+  decimal(ratio.fraction(x.round_times(million), million))
 }
 
 pub fn solutions(set: RealSet, letter: Str) -> Text {
