@@ -24,6 +24,7 @@ pub table Slip               | wording: Str {
   scaled_without_sign        | "* by %, and dropped a sign"
   only_positive_case         | "kept the positive case, and forgot the negative one"
   negative_case_not_reversed | "didn't reverse the inequality for the negative case"
+  dropped_case               | "left out one of the cases or conditions"
   and_for_or                 | "mixed up `and` with `or`"
   ignored_negative_side      | "split an absolute value, though the other side can be negative"
   root_of_negative           | "took the square root of a negative, as if it were positive"

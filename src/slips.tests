@@ -115,6 +115,18 @@ test "answers that are misread, left out or rounded" {
   expect slip("3x = 2", "x = 0.68") == "none"
 }
 
+test "lines with several cases or conditions" {
+  expect slip("x - 2 = 0 or x + 3 = 0", "x = 2 or x = 3") == "moved_with_its_sign 3: x = 2 or x = 3"
+  expect slip("x - 1 = ±3", "x = 2, -4") == "moved_with_its_sign -1: x = 3 - 1 or x = -3 - 1"
+  expect slip("-4 < -2x < 6", "2 < x < -3") == "not_reversed -2: 2 < x < -3"
+  expect slip("-1 < 2x + 3 < 7", "-1 < 2x < 4").starts_with("dropped_term 3:")
+  expect slip("x = 0 or x^2 = 4", "x = 0 or x = 2") == "only_positive_case: x = 0 or x = 2"
+  expect slip("2x = ±4", "x = 2") == "dropped_case: x = 2"
+  expect slip("2x < -2 or x > 3", "x < -1 and x > 3") == "and_for_or: x < -1 and x > 3"
+  expect slip("x = 1 or x = 2", each("x = 1 or x = 7", "x = 1, 2, 3", "no solution")) == "none"
+  expect slip(each("no solution", "all real numbers"), "x = 1") == "none"
+}
+
 test "no slip is named unless it gives the student's line" {
   expect slip("2x + 3 = 7", "2x = 5") == "none"
 
