@@ -27,12 +27,14 @@ pub table Slip               | wording: Str {
   dropped_case               | "left out one of the cases or conditions"
   and_for_or                 | "mixed up `and` with `or`"
   ignored_negative_side      | "split an absolute value, though the other side can be negative"
+  negated_part_of_bars       | "changed only some of the signs inside % for the negative case"
   root_of_negative           | "took the square root of a negative, as if it were positive"
   split_product              | "split a product into its factors, which only works for = 0"
   divided_by_zero            | "divided by %, which can be zero"
   multiplied_by_zero         | "multiplied by %, which can be zero"
   scaled_by_any_sign         | "* an inequality by %, which isn't always positive"
   squared_both_sides         | "squared both sides, which loses their signs"
+  solved_reversed            | "solved it as if the inequality pointed the other way"
   rounded                    | "rounded an exact answer"
   misread_factors            | "read a root off its factor with the wrong sign"
   left_out_solution          | "solved it, but left out the solution %"
@@ -40,6 +42,7 @@ pub table Slip               | wording: Str {
   formula_sign_of_4ac        | "got the sign of 4ac wrong in the quadratic formula"
   formula_denominator        | "didn't divide by 2a in the quadratic formula"
   moved_with_its_sign        | "moved % to the other side without changing its sign"
+  added_to_one_side          | "added % to one side only"
   scaled_one_side            | "* only one side by %"
   missed_a_term              | "* by %, but missed a term"
   scaled_opposite_ways       | "* one side by %, but did the opposite to the other"

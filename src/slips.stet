@@ -33,6 +33,7 @@ fn numbers_on_left(line: Statement) -> Int {
 fn proposals(before: Statement, after: Statement) -> List<Replay> {
   :compare(line) = before else return case_by_case(before, after)
   one_side.replays(line)
+    + one_side.additions(line, after)
     + moving.replays(line)
     + answers.replays(line)
     + cases.replays(line)

@@ -13,6 +13,7 @@ test "signs and terms that are copied wrongly" {
   expect slip("5 - 2x = 9", "5 + 2x = 9") == "dropped_sign -2x: 5 + 2x = 9"
   expect slip("2x = 3 - 7", "2x = 10") == "dropped_sign -7: 2x = 3 + 7"
   expect slip("x = 2", "x = -2") == "changed_sign 2: x = -2"
+  expect slip("x^2 + 6x = 7", "x^2 + 6x + 9 = 7") == "added_to_one_side 9: x^2 + 6x + 9 = 7"
   expect slip("2x + 3 < 7", "2x < 7") == "dropped_term 3: 2x < 7"
 }
 
@@ -45,6 +46,8 @@ test "inequalities that point the wrong way" {
   expect slip("-2x < 6", "x < -3") == "not_reversed -2: x < -3"
   expect slip("4 - x/3 >= 2", "x - 12 >= -6") == "not_reversed -3: x - 12 >= -6"
   expect slip("2x < -6", "x > -3") == "needlessly_reversed 2: x > -3"
+  expect slip("(x - 3)(x + 3) > 0", "-3 < x < 3") == "solved_reversed: -3 < x < 3"
+  expect slip("3 - 2x <= 7", "x <= -2") == "solved_reversed: x <= -2"
   expect slip("3 < x", "x < 3") == "turned_round: 3 > x"
   expect slip("2x <= 6", "x < 3") == "changed_strictness 2: x < 3"
 }
@@ -83,6 +86,7 @@ test "absolute values that are split wrongly" {
   expect slip("|x| > 3", "x > 3 or x > -3") == "negative_case_not_reversed: x > 3 or x > -3"
   expect slip("|x| < 3", "x < 3 or x > -3") == "and_for_or: x < 3 or x > -3"
   expect slip("|x| > 3", "-3 > x > 3") == "and_for_or: x > 3 and x < -3"
+  expect slip("|x - 3| = 5", "x ± 3 = 5") == "negated_part_of_bars |x - 3|: x - 3 = 5 or x + 3 = 5"
   expect slip("|x| = -3", "x = ±3") == "ignored_negative_side: x = -3 or x = 3"
   expect slip("2x = |x - 1|", "x - 1 = ±2x") == "ignored_negative_side: x - 1 = 2x or x - 1 = -2x"
   expect slip("|x| = 2x + 1", "x = 2x + 1 or x = -2x + 1")

@@ -1,10 +1,11 @@
 // Slips in going straight from a line to its answers.
 import big { Integer }
-import ../algebra { Comparison, Expr, Statement }
+import ../algebra { Comparison, Expr, Relation, Statement }
 import ../number { Number }
 import ../point { Point }
 import ../ratio
 import ../replay { Replay, Slip }
+import ../sets { Bound, Piece }
 import ../solver
 import ./cases
 
@@ -12,9 +13,48 @@ import ./cases
 const most_places = 12
 
 pub fn replays(line: Comparison) -> List<Replay> {
-  if line.relation is not :equal { return [] }
+  if line.relation.has_direction() {
+    return if solved_reversed(line) is some(replay) { [replay] } else { [] }
+  }
+
+  if line.relation is :unequal { return [] }
   roots = listed_solutions(line) else []
   of_formula(line) + misread(line, roots) + left_out(roots) + rounded(roots)
+}
+
+// Picks the wrong side of the roots, or forgets to reverse the inequality on the way to the answer.
+fn solved_reversed(line: Comparison) -> Replay? {
+  reversed = algebra.compare(line.left, line.relation.reversed(), line.right)
+  solutions = solver.solve(reversed) catch solver.HasRadical(_) { return none }
+  var parts = List<Statement>()
+  for piece in solutions.pieces() { parts.push(try statement_of(piece)) }
+  Replay { slip: :solved_reversed, line: algebra.any_of(parts) }
+}
+
+fn statement_of(piece: Piece) -> Statement? {
+  match piece {
+    :single(x) => algebra.compare(:unknown, :equal, try expr_of(x))
+    :interval(low, high) => {
+      var limits = List<Statement>()
+      if low is some(bound) {
+        limits.push(algebra.compare(try expr_of(bound.at), below(bound), :unknown))
+      }
+
+      if high is some(bound) {
+        limits.push(algebra.compare(:unknown, below(bound), try expr_of(bound.at)))
+      }
+
+      algebra.all_of(limits)
+    }
+  }
+}
+
+fn below(bound: Bound) -> Relation {
+  if bound.is_included { :at_most } else { :less }
+}
+
+fn expr_of(x: Point) -> Expr? {
+  if x is :exact(value) { algebra.of_number(value) } else { none }
 }
 
 // The solutions, if they can be listed and written with square roots.

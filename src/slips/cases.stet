@@ -21,6 +21,14 @@ fn of_bars(line: Comparison) -> List<Replay> {
 
   // This is the proper split, which goes wrong only where the other side is negative.
   found.push(split(:ignored_negative_side, plain, opposite_case(plain), needs_both(line.relation)))
+  if inner is :sum([first, second]) {
+    for left in [Expr.sum([first, second.negated()]), Expr.sum([first.negated(), second])] {
+      replay =
+        split(:negated_part_of_bars, plain, Comparison { ..plain, left }, needs_both(line.relation))
+      found.push(Replay { ..replay, subject: copy line.left })
+    }
+  }
+
   if line.right is :sum(terms) {
     partly = Comparison { ..opposite_case(plain), right: :sum([terms[0].negated()] + terms[1..]) }
     replay = split(:minus_on_first_term, plain, partly, needs_both(line.relation))

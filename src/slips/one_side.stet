@@ -1,5 +1,5 @@
 // Slips in copying or simplifying one side of a line.
-import ../algebra { Comparison, Expr }
+import ../algebra { Comparison, Expr, Statement }
 import ../replay { Replay, Slip }
 
 data Rewrite { slip: Slip, subject: Expr, result: Expr }
@@ -8,6 +8,16 @@ pub fn replays(line: Comparison) -> List<Replay> {
   on_right = of_side(line.right).map(each => each.replay(Comparison { ..line, right: each.result }))
   on_left = of_side(line.left).map(each => each.replay(Comparison { ..line, left: each.result }))
   on_right + on_left
+}
+
+// Adds a term that the student wrote to just one side, as in completing a square.
+pub fn additions(line: Comparison, student: Statement) -> List<Replay> {
+  :compare(written) = student else return []
+  (written.left.terms() + written.right.terms()).flat_map(term => {
+    on_left = algebra.compare(:sum(line.left.terms() + [term]), line.relation, line.right)
+    on_right = algebra.compare(line.left, line.relation, :sum(line.right.terms() + [term]))
+    [on_left, on_right].map(each => Replay { slip: :added_to_one_side, subject: term, line: each })
+  })
 }
 
 fn Rewrite.replay(self, take line: Comparison) -> Replay {
