@@ -23,9 +23,9 @@ fn report(source: Str, title: Str, mark: Mark) -> Text {
 }
 
 fn tally(outcomes: [Outcome]) -> Text {
-  right = outcomes.count(each => each is :right)
-  wrong = outcomes.count(each => each is :wrong)
-  unchecked = outcomes.count(each => each is :unchecked)
+  right = outcomes.count(each => each is :right).with_commas()
+  wrong = outcomes.count(each => each is :wrong).with_commas()
+  unchecked = outcomes.count(each => each is :unchecked).with_commas()
   "{outcomes.size.with_noun("problem", "problems")}: {right} right, {wrong} wrong, {unchecked} not checked\n"
 }
 

@@ -1,4 +1,5 @@
 // Marks one problem, and words the result for the tutor.
+import tasks
 import ./algebra { Expr, Statement }
 import ./homework { Line, Problem }
 import ./number { Number }
@@ -8,6 +9,11 @@ import ./slips
 import ./statements
 import ./steps { BannedAnswer, WrongStep }
 import ./writing
+
+// Homework takes milliseconds, but a line such as (x + 1)^99999 = 2 would hold up the whole pile.
+// The search for a slip has its own limits, so that giving it up doesn't lose the verdict.
+const problem_limits = tasks.Limits { cpu: :total(10s), memory: 1 << 30 }
+const slip_limits = tasks.Limits { cpu: :total(2s), memory: 1 << 30 }
 
 pub type Outcome = right | wrong | unchecked
 
@@ -31,6 +37,28 @@ fn read(problem: Problem) -> Work {
 }
 
 pub fn mark(problem: Problem) -> Mark {
+  tasks.isolated(
+    limits: problem_limits,
+    count_nested: false,
+    () => work_through(problem),
+  ) catch tasks.StopReport(stop) {
+    Mark {
+      outcome: :unchecked,
+      line_number: problem.lines[0].number,
+      summary: "not checked: {why(stop)}",
+    }
+  }
+}
+
+fn why(stop: tasks.StopReport) -> Str {
+  match stop.reason {
+    :cpu | :memory => "it's too large to work through"
+    :panic => "this program has a bug"
+    :canceled | :shutdown => "it was interrupted"
+  }
+}
+
+fn work_through(problem: Problem) -> Mark {
   work = read(problem)
   if work.lines.is_empty() {
     return work.unchecked(0, work.refusal else panic("a line was refused"))
@@ -97,7 +125,14 @@ fn Work.wrong(self, step: WrongStep) -> Mark {
 }
 
 fn Work.diagnosis(self, before: Statement, after: Statement) -> List<Text> {
-  found = slips.likely_slip(before, after) else return ["No familiar slip gives this line"]
+  search = tasks.isolated(
+    limits: slip_limits,
+    () => slips.likely_slip(before, after),
+  ) catch tasks.StopReport(stop) {
+    return ["The search for a slip was given up: {why(stop)}"]
+  }
+
+  found = search else return ["No familiar slip gives this line"]
   [
     "Likely slip: {found.wording(@letter)}",
     "Replaying it gives: {writing.statement(found.line, @letter)}",

@@ -1,0 +1,34 @@
+#!/bin/sh
+# Runs a large pile, and lines that are too large to work through, through the built program.
+set -eu
+
+repeat() { awk -v count="$1" -v text="$2" 'BEGIN { while (count-- > 0) printf "%s", text }'; }
+
+# Marks a file, and checks the exit code and one line of the report.
+expect_report() {
+  code=0
+  "$PROGRAM" "$1" > out 2> err || code=$?
+  if [ "$code" != "$2" ] || ! grep -qF -- "$3" out; then
+    echo "$1: expected exit code $2 and '$3', but got $code: $(tail -n 9 out | cut -c -200; cat err)"
+    exit 1
+  fi
+}
+
+awk 'BEGIN {
+  for (n = 1; n <= 1000; n++) {
+    printf "|2x - %d| = 3\n2x - %d = ±3\nx = (%d ± 3)/2\n\n", n, n, n
+    printf "x^2 = %dx\nx = %d\n\n", n, n
+  }
+}' > pile
+expect_report pile 1 '2,000 problems: 1,000 right, 1,000 wrong, 0 not checked'
+
+printf 'x = 1%s/3\n3x = 1%s1\n' "$(repeat 2000 0)" "$(repeat 1999 0)" > digits
+expect_report digits 1 'digits:2: wrong: this step loses a solution'
+
+# The verdict stands, though there are too many slips to try.
+printf '%s1 = 0\nx = 5\n' "$(repeat 5000 'x + ')" > terms
+expect_report terms 1 'The search for a slip was given up'
+
+printf '(x + 1)^999999999999 = 2\nx = 0\n\n2x = 2\nx = 1\n' > power
+expect_report power 2 "power:1: not checked: it's too large to work through"
+grep -qF 'power:4: right: x = 1' out
