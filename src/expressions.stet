@@ -113,7 +113,11 @@ fn Reader.operand(edit self) -> Expr {
   token = @next() else panic("there's a token")
   match token.kind {
     :numeral(value) => :literal(value)
-    :open => @enclosed(if token.text == "(" { ")" } else { "]" })
+    :open => @enclosed(match token.text {
+      "(" => ")"
+      "[" => "]"
+      else => "}"
+    })
     :bar => {
       inner = @enclosed("|")
 

@@ -58,7 +58,7 @@ fn statement(line: [Token]) -> Statement {
 }
 
 fn is_value(words: [Token]) -> Bool {
-  not words.any(token => token.kind is :relation(_) | :nothing | :everything)
+  not words.any(token => token.kind is :relation(_) | :member | :comma | :nothing | :everything)
 }
 
 // The "x =" or "x !=" that a clause begins with, if any.
@@ -84,10 +84,10 @@ fn listed(parts: [Statement]) -> Statement {
   algebra.all_of(conditions)
 }
 
-fn clause(words: [Token]) -> Statement {
-  if words is [only] and only.kind is :nothing { return :any([]) }
-  if words is [only] and only.kind is :everything { return :all([]) }
+fn clause(words: [Token]) -> Statement { set_notation(words) else comparisons(words) }
 
+// Reads a chain such as 1 < x <= 3, or a whole statement in brackets.
+fn comparisons(words: [Token]) -> Statement {
   (sides, relations) = split(words, kind => kind is :relation(_))
   if relations.is_empty() and words.any(token => token.kind is :relation(_)) {
     if words[0].kind is :open and words[words.size - 1].kind is :close {
@@ -122,8 +122,59 @@ fn both_signs(words: [Token], at: Size) -> Statement {
   cases = [Kind.plus, Kind.minus].map(kind => {
     var signed = copy words
     signed[at].kind = kind
-    clause(signed)
+    comparisons(signed)
   })
 
   if words.any(token => token.kind is :relation(:unequal)) { :all(cases) } else { :any(cases) }
+}
+
+// Reads "x in (1, 2] U {5, 6}", with or without the "x in", and "x = {1, 2}".
+fn set_notation(words: [Token]) -> Statement? {
+  var rest = words
+  if words is [first, second, third, ..] and first.kind is :unknown {
+    is_set = third.text == "\{" or third.kind is :nothing
+    if second.kind is :member or (second.kind is :relation(:equal) and is_set) { rest = words[2..] }
+  }
+
+  var members = List<Statement>()
+  for piece in split(rest, kind => kind is :union).0 { members.push(try set_piece(piece)) }
+  algebra.any_of(members)
+}
+
+fn set_piece(words: [Token]) -> Statement? {
+  if words is [only] and only.kind is :nothing { return Statement.any([]) }
+  if words is [only] and only.kind is :everything { return Statement.all([]) }
+  if words.size < 3 or words.any(token => token.kind is :relation(_)) { return none }
+  (open, close) = (words[0], words[words.size - 1])
+  if open.kind is not :open or close.kind is not :close { return none }
+  items = split(words[1..words.size - 1], kind => kind is :comma).0
+  if open.text == "\{" and close.text == "}" {
+    lead = [Token { kind: :unknown, text: "" }, Token { kind: :relation(:equal), text: "=" }]
+    return algebra.any_of(items.map(item => comparisons(lead + item)))
+  }
+
+  [low, high] = items else return none
+  if open.text == "\{" or close.text == "}" { return none }
+  var limits = List<Statement>()
+  if low.map(token => token.kind) != [:minus, :infinity] {
+    limits.push(
+      algebra.compare(
+        expressions.parse(low),
+        if open.text == "[" { :at_most } else { :less },
+        :unknown,
+      )
+    )
+  }
+
+  if high.map(token => token.kind) is not ([:infinity] | [:plus, :infinity]) {
+    limits.push(
+      algebra.compare(
+        :unknown,
+        if close.text == "]" { :at_most } else { :less },
+        expressions.parse(high),
+      )
+    )
+  }
+
+  algebra.all_of(limits)
 }

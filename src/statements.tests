@@ -45,6 +45,16 @@ test "each ± takes both signs" {
   expect true_for("x = ±2 ± 1") == [-3, -1, 1, 3]
 }
 
+test "intervals and sets" {
+  expect true_for(each("x in (-1, 2]", "(-1,2]", "x ∈ [0, 1] ∪ \{2}")) == [0, 1, 2]
+  expect true_for("x in (-inf, -2) U [2, +∞)") == [-3, 2, 3]
+  expect true_for(each("x = \{1, -1}", "\{±1}", "x in \{-1,1}")) == [-1, 1]
+  expect true_for(each("\{}", "x = ∅", "x in \{ }")) == []
+  expect true_for(each("x ∈ ℝ", "(-oo, infinity)")).size == 7
+  expect refusal(each("x = (1, 2)", "x in (1, 2, 3)", "x in 2", "(inf, 2)", "\{1, 2)"))
+    != "it was read"
+}
+
 test "a line that could mean two things, or nothing, is refused" {
   expect refusal("x > 1, x < 3") == "a comma beside an inequality needs to be `and` or `or`"
   expect refusal("x = 1,500")
@@ -72,6 +82,10 @@ table Piece   | text: Str {
   less        | "<"
   comma       | ","
   either      | " or "
+  member      | " in "
+  brace       | "\{"
+  end_brace   | "}"
+  union       | "∪"
   nothing     | "∅"
 }
 

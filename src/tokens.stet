@@ -24,6 +24,9 @@ pub type Kind =
   | either
   | both
   | comma
+  | member
+  | union
+  | infinity
   | nothing
   | everything
 
@@ -46,14 +49,18 @@ const spellings: List<(Kind, List<Text>)> = [
   (:caret, ["^", "**"]),
   (:times, ["*", "×", "·", "⋅"]),
   (:over, ["/", "÷"]),
-  (:open, ["(", "["]),
-  (:close, [")", "]"]),
+  (:nothing, ["\{}", "\{ }"]),
+  (:open, ["(", "[", "\{"]),
+  (:close, [")", "]", "}"]),
   (:bar, ["|"]),
   (:sqrt, ["sqrt", "√"]),
   (:abs, ["abs"]),
   (:either, ["or"]),
   (:both, ["and"]),
   (:comma, [",", ";"]),
+  (:member, ["in", "∈"]),
+  (:union, ["∪"]),
+  (:infinity, ["infinity", "inf", "oo", "∞"]),
   (:nothing, ["no solutions", "no solution", "no real solutions", "no real solution", "none", "∅"]),
   (:everything, ["all real numbers", "all reals", "infinitely many solutions", "ℝ"]),
 ]
@@ -65,12 +72,25 @@ const numeral_bytes = ascii_set("0123456789.")
 pub fn read(line: Str, edit unknown: Text?) -> List<Token> {
   // A word processor may type a space that doesn't break, or capitalize the first letter.
   text = line.replace("\u{a0}", " ").lower_ascii()
-  var input = scan.new(text), found = List<Token>()
+  var input = scan.new(text), found = List<Token>(), depth = 0
   while input.skip_to_token() is not none {
     start = input.offset()
-    kind = read_kind(edit input, edit unknown)
+
+    // A U after a bracket is a union, unless it's the unknown.
+    may_be_union = found.last()?.kind is some(:close) and unknown is some(letter) and letter != "u"
+    kind: Kind = if may_be_union and input.eat_keyword("u", letters) {
+      :union
+    } else {
+      read_kind(edit input, edit unknown)
+    }
+
+    if kind is :open { depth += 1 }
+    if kind is :close { depth -= 1 }
     token = Token { kind, text: input.text_since(start) }
-    if found.last() is some(previous) { refuse_if_ambiguous(previous, token, input.peek_byte()) }
+    if found.last() is some(previous) {
+      refuse_if_ambiguous(previous, token, input.peek_byte(), depth)
+    }
+
     found.push(token)
   }
 
@@ -78,9 +98,9 @@ pub fn read(line: Str, edit unknown: Text?) -> List<Token> {
 }
 
 // These are the cases that turn on whether a space follows.
-fn refuse_if_ambiguous(previous: Token, token: Token, next: u8?) {
+fn refuse_if_ambiguous(previous: Token, token: Token, next: u8?, depth: Int) {
   byte = next else return
-  if token.text == "," and previous.kind is :numeral(_) and byte.is_digit() {
+  if token.text == "," and depth == 0 and previous.kind is :numeral(_) and byte.is_digit() {
     fail Unreadable {
       reason: "a comma between digits could be part of a number, so it needs a space",
     }
