@@ -100,15 +100,18 @@ pub data BannedAnswer { value: Point, denominator: Expr }
 // end. The first and last lines have to be ones that `answers` can solve.
 pub fn banned_answer(original: Statement, last: Statement) -> BannedAnswer? {
   if not is_answer(last) { return none }
-  for denominator in original.denominators() {
-    banned = solver.solve(last).within(solver.solve(is_zero(denominator))) catch _ {
-      panic("these lines were solved before")
+  {
+    value = try solver.solve(last).within(solver.solve(ban_of(original))).example()
+    for denominator in original.denominators() {
+      if solver.is_true_at(is_zero(denominator), value) {
+        return BannedAnswer { value, denominator }
+      }
     }
-
-    if banned.example() is some(value) { return BannedAnswer { value, denominator } }
+  } catch _ {
+    panic("these lines were solved before")
   }
 
-  none
+  panic("the solver and substitution disagree")
 }
 
 // Whether the unknown stands alone, opposite a number, in each of the line's comparisons.

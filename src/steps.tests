@@ -49,6 +49,21 @@ test "but it can't be in the final answer" {
   expect banned("x^2/(x - 1) = 1/(x - 1)", each("x = -1", "x^2 = 1", "x = ±1, x != 1")) is none
 }
 
+test "a denominator that solving never reached isn't solved for the answer" {
+  expect verdict(["1/0 + 1/sqrt(x) = 1", "no solution"]) == "right"
+  expect banned("1/0 + 1/sqrt(x) = 1", "no solution") is none
+}
+
+test "no answer makes an original denominator zero" (first: Line, second: Line) {
+  line = Statement.any([first.statement(), second.statement()])
+  :right(found) = compare([line]) else panic("it has no step and no radical")
+  for halves in -12..=12 {
+    x = number.of(halves).div(number.of(2))
+    is_banned = line.denominators().any(each => each.value(x) == number.of(0))
+    expect found.has(:exact(x)) == (line.is_true_for(x) and not is_banned)
+  }
+}
+
 test "a line that can't be solved is named, unless a wrong step comes first" {
   expect verdict(["x = 4", "x = 4", "sqrt(x) = 2"]) == "line 3 is unsolved"
   expect verdict(["x = 4", "x = 5", "sqrt(x) = 2"]) == "line 2 loses x = 4 gains x = 5"
