@@ -42,6 +42,7 @@ test "the ways to rule values out" {
 test "each ± takes both signs" {
   expect true_for(each("x = ±2", "x = +-2", "x = +/-2", "±x = ±2")) == [-2, 2]
   expect true_for("x = (2 +- 4)/2 = 1 ± 2") == [-1, 3]
+  expect true_for(each("x = (2+-sqrt(16))/2", "x = 1+-√4")) == [-1, 3]
   expect true_for("x = ±2 ± 1") == [-3, -1, 1, 3]
 }
 

@@ -87,9 +87,7 @@ pub fn read(line: Str, edit unknown: Text?) -> List<Token> {
     if kind is :open { depth += 1 }
     if kind is :close { depth -= 1 }
     token = Token { kind, text: input.text_since(start) }
-    if found.last() is some(previous) {
-      refuse_if_ambiguous(previous, token, input.peek_byte(), depth)
-    }
+    if found.last() is some(previous) { refuse_if_ambiguous(previous, token, input.rest, depth) }
 
     found.push(token)
   }
@@ -97,18 +95,18 @@ pub fn read(line: Str, edit unknown: Text?) -> List<Token> {
   found
 }
 
-// These are the cases that turn on whether a space follows.
-fn refuse_if_ambiguous(previous: Token, token: Token, next: u8?, depth: Int) {
-  byte = next else return
+// These are the cases that turn on what follows without a space.
+fn refuse_if_ambiguous(previous: Token, token: Token, rest: Str, depth: Int) {
+  byte = rest.get(0) else return
   if token.text == "," and depth == 0 and previous.kind is :numeral(_) and byte.is_digit() {
     fail Unreadable {
       reason: "a comma between digits could be part of a number, so it needs a space",
     }
   }
 
-  if token.text == "+-"
-      and previous.kind is :numeral(_) | :unknown | :close
-      and not byte.is_space() {
+  // In -b+-sqrt(d) it's surely ±, but 2x+-3 may add a negative.
+  is_clear = byte.is_space() or rest.starts_with("sqrt") or rest.starts_with("√")
+  if token.text == "+-" and previous.kind is :numeral(_) | :unknown | :close and not is_clear {
     fail Unreadable { reason: "`+-` could mean two things, so it needs to be `+/-` or `+ -`" }
   }
 }
