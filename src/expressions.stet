@@ -51,14 +51,16 @@ fn Reader.sum(edit self) -> Expr {
 fn Reader.term_from(edit self, take left: Expr) -> Expr {
   max_depth max_nesting
 
-  if @eat(:over) {
-    bottom = @factor()
+  is_wide = @eat(:wide_over)
+  if is_wide or @eat(:over) {
+    var bottom = @factor()
 
     // 2/3x is two thirds of x, as in a textbook. But 6x/2x and 1/(x - 1)(x + 1) are anyone's guess.
     if @is_at_implied_factor() and not (left is :literal(_) and bottom is :literal(_)) {
       fail Unreadable { reason: "it's unclear where a denominator ends, so it needs brackets" }
     }
 
+    while is_wide and @is_at_implied_factor() { bottom = :product(bottom, @factor()) }
     return @term_from(:quotient(left, bottom))
   }
 

@@ -81,6 +81,15 @@ test "what can't be checked is said, and the rest is still marked" with scenario
   })
 }
 
+test "a step that's right under another reading of 1/2x isn't marked wrong" with scenarios {
+  with_tool(() => {
+    expect marked("1/2x + 1 = 3\nx = 4").starts_with("stdin:1: right: x = 4\n")
+    expect marked("1/2x + 1 = 3\n1/2x = 4").starts_with("stdin:2: wrong:")
+    expect marked("1/x + 1/2x = 3\n2 + 1 = 6x")
+      .starts_with("stdin:2: not checked: it's right only if")
+  })
+}
+
 test "a missing file doesn't stop the others" with scenarios {
   with_tool(() => {
     result = run_command("ann missing ben")

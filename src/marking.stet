@@ -6,7 +6,7 @@ import ./number { Number }
 import ./point { Point }
 import ./sets { RealSet }
 import ./slips
-import ./statements
+import ./statements { Reading }
 import ./steps { BannedAnswer, WrongStep }
 import ./writing
 
@@ -22,12 +22,12 @@ pub data Mark { outcome: Outcome, line_number: Int, summary: Text, details: List
 // The lines of a problem, as far as they could be read. `refusal` says why the next one couldn't.
 type Work { typed: List<Line>, lines: List<Statement>, letter: Text, refusal: Text? }
 
-fn read(problem: Problem) -> Work {
+fn read(problem: Problem, reading: Reading) -> Work {
   var lines = List<Statement>()
   var unknown: Text? = none
   var refusal: Text? = none
   for line in problem.lines {
-    lines.push(statements.parse(line.text, edit unknown) catch e {
+    lines.push(statements.parse(line.text, edit unknown, reading) catch e {
       refusal = e.reason
       break
     })
@@ -59,16 +59,27 @@ fn why(stop: tasks.StopReport) -> Str {
 }
 
 fn work_through(problem: Problem) -> Mark {
-  work = read(problem)
+  work = read(problem, :coefficient)
   if work.lines.is_empty() {
     return work.unchecked(0, work.refusal else panic("a line was refused"))
   }
 
   match steps.compare(work.lines) {
+    :wrong(step) if is_right_if_reread(problem, work, step.at) => work.unchecked(
+      step.at,
+      "it's right only if a term like 1/2x means 1/(2x), so that needs brackets",
+    )
     :wrong(step) => work.wrong(step)
     :unsolved(at) => work.unchecked(at, "the unknown is under a square root")
     :right(answers) => work.finish(answers)
   }
+}
+
+// Students type 1/2x for both (1/2)x and 1/(2x), so a step isn't wrong unless it's wrong both ways.
+fn is_right_if_reread(problem: Problem, work: Work, at: Size) -> Bool {
+  lines = read(problem, :denominator).lines.first_items(at + 1)
+  if lines.size <= at or lines == work.lines[..at + 1] { return false }
+  steps.compare(lines) is :right(_)
 }
 
 // Marks a problem in which every line that was read keeps the answers.

@@ -3,11 +3,17 @@ import ./algebra { Statement }
 import ./expressions
 import ./tokens { Kind, Token, Unreadable }
 
+// What 1/2x means: (1/2)x or 1/(2x).
+pub type Reading = coefficient | denominator
+
 // `unknown` is the letter that the problem uses. The first letter that's read sets it.
-pub fn parse(line: Str, edit unknown: Text?) -> Statement {
-  statement(tokens.read(line, edit unknown)) catch TooDeep(_) {
-    fail Unreadable { reason: "it's nested too deeply" }
+pub fn parse(line: Str, edit unknown: Text?, reading: Reading = :coefficient) -> Statement {
+  var words = tokens.read(line, edit unknown)
+  for edit word in words {
+    if reading is :denominator and word.kind is :over { word.kind = :wide_over }
   }
+
+  statement(words) catch TooDeep(_) { fail Unreadable { reason: "it's nested too deeply" } }
 }
 
 // Splits at the separators that are outside all brackets.

@@ -15,6 +15,7 @@ pub type Kind =
   | plus_or_minus
   | times
   | over
+  | wide_over  // a slash that makes 1/2x mean 1/(2x)
   | caret
   | open
   | close
