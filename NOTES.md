@@ -16,3 +16,24 @@
 5. A slip is named only if replaying it gives the student's line.
 6. A line that can't be read or solved is never passed or marked wrong. I'm told that it wasn't
    checked, and the rest of the pile is still marked.
+
+## Other rules
+- The original denominators are those on a problem's first line, including the base of a negative
+  power. A denominator that a later line brings in can lose a solution, which makes that step wrong.
+- A comparison is false where a side divides by zero or takes a negative's square root. So after
+  `x^2 = -4`, the line `x = ±sqrt(-4)` is right. Anything to the power 0 is 1.
+- Decimals are exact, so going from `3x = 1` to `x = 0.33` is wrong. A line with `≈` isn't checked.
+- Equations that are joined by `and` or by commas are cases, so `x = 2 and x = 3` lists two
+  solutions. After a comma, `x != 1` restricts the whole line. A comma between an inequality and
+  another comparison isn't guessed at.
+- Each `±` takes both signs, independently of any other. `x != ±1` rules out both values.
+- `1/2x` means `(1/2)x`. A step that's right only if it means `1/(2x)` isn't checked.
+- A step may open with an arrow, `so`, `therefore` or `Answer:`, and end with a full stop. Capitals
+  don't matter.
+- A problem needn't reach an answer to be right, but one with a single line isn't checked.
+- Checking stops at the first line that can't be read or solved. A wrong step before it is still
+  reported.
+- A root that the command can't write with square roots is shown to six places, but compared exactly.
+- A problem that takes over 10 seconds or 1 GiB isn't checked, and nor is a line that's nested, or
+  has a run of factors, over 200 deep. The search for a slip gives up after 2 seconds, and the step
+  is still reported.

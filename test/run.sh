@@ -35,3 +35,8 @@ expect_text err 'no such file or folder'
 
 expect_exit 0 "$PROGRAM" --help
 expect_text out usage
+
+# This is the example in README.md.
+cp "$(dirname "$0")/homework.txt" .
+expect_exit 1 "$PROGRAM" homework.txt
+diff "$(dirname "$0")/homework.out" out
