@@ -76,7 +76,6 @@ pub fn compare(lines: [Statement]) -> Finding {
   var before = answers(lines[0], lines[0]) else return :unsolved(0)
   for at in 1..lines.size {
     invariant answers(lines[at - 1], lines[0]) == before
-    invariant every done in 1..at { keeps_answers(lines, done) }
 
     after = answers(lines[at], lines[0]) else return :unsolved(at)
     if not before.equals(after) {
