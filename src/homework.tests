@@ -24,6 +24,80 @@ test "words that open a step are dropped" {
     == ["[] 1: 2x = 4, 2: x = 2, 3: x = 2, 4: x = 2, 6: x = 2"]
 }
 
+test "a bracket ends a label even with no space after it, but a decimal point doesn't" {
+  expect outline("1) x^2 = 4\nx = 2\n2)2x = 4\nx = 3")
+    == ["[1] 1: x^2 = 4, 2: x = 2", "[2] 3: 2x = 4, 4: x = 3"]
+  expect outline("1. 4.4x = 8\n2.2x = 4\n2.\u{a0}x = 1")
+    == ["[1] 1: 4.4x = 8, 2: 2.2x = 4", "[2] 3: x = 1"]
+}
+
+test "a step isn't taken for a label or a heading" {
+  expect outline("2x = 6\nx = 3\nAnswer: 4.") == ["[] 1: 2x = 6, 2: x = 3, 3: 4"]
+  expect outline("Solve 2x + 3 = 7:\n2x = 10") == ["[] 1: Solve 2x + 3 = 7:, 2: 2x = 10"]
+}
+
+// Several of these start much as a label does.
+table Step     | text: Str {
+  plain        | "x = 2"
+  coefficient  | "2x = 4"
+  decimal      | "2.5x = 5"
+  bare_decimal | ".5 < x"
+  bracket      | "(2)x = 4"
+  interval     | "[1, 2)"
+  words        | "no solution"
+  unreadable   | "2 ? é"
+  colon        | "x ≥ 1:"
+}
+
+table Dressing | before: Str | after: Str     | lines_below: List<Text> {
+  bare         | ""          | ""             | []
+  indented     | " \t"       | "\u{a0}"       | []
+  arrow        | "=> "       | ""             | []
+  sentence     | "So "       | "."            | []
+  answer       | "Answer: "  | ""             | []
+  remark       | ""          | " # 2) check:" | []
+  note_below   | ""          | ""             | ["  # x = 9"]
+  answer_below | ""          | ""             | ["Answer:"]
+}
+
+// What comes before a problem's first step: whole lines, and then the start of its own line.
+table Opening            | lines: List<Text>       | prefix: Str | heading: Str | label: Str {
+  blank                  | [""]                    | ""          | ""           | ""
+  blanks                 | [" \t", "# next", ""]   | ""          | ""           | ""
+  name                   | ["Ann:"]                | ""          | "Ann"        | ""
+  heading_and_label      | ["Ben Lee: # late", ""] | "1) "       | "Ben Lee"    | "1"
+  tight_number           | []                      | "2)"        | ""           | "2"
+  tight_letter           | []                      | " b)"       | ""           | "b"
+  full_stop              | []                      | "13a. "     | ""           | "13a"
+  own_line               | ["4."]                  | ""          | ""           | "4"
+  after_skipped          | ["5)", "6)", ""]        | ""          | ""           | "6"
+  skipped_before_heading | ["7)", "Cy:"]           | ""          | "Cy"         | ""
+}
+
+type Steps = List<(Step, Dressing)> where 1 <= it.size <= 4
+
+test "problems that are typed out are split into the same problems" (
+  pile: List<(Opening, Steps)>,
+  is_crlf: Bool,
+) {
+  var typed = List<Text>(), expected = List<Problem>(), heading = ""
+  for (opening, steps) in pile {
+    typed.extend(opening.lines)
+    if not opening.heading.is_empty() { heading = opening.heading }
+    var lines = List<Line>()
+    for at, (step, dressing) in steps {
+      prefix = if at == 0 { opening.prefix } else { "" }
+      typed.push("{prefix}{dressing.before}{step.text}{dressing.after}")
+      lines.push(Line { number: typed.size, text: step.text })
+      typed.extend(dressing.lines_below)
+    }
+
+    expected.push(Problem { title: "{heading} {opening.label}".trim(), lines })
+  }
+
+  expect problems(typed.join(if is_crlf { "\r\n" } else { "\n" })) == expected
+}
+
 test "any text can be split" (text: Text) {
   expect problems(text).sum(problem => problem.lines.size) <= text.lines().size
 }

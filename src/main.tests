@@ -90,6 +90,14 @@ test "a step that's right under another reading of 1/2x isn't marked wrong" with
   })
 }
 
+test "a label with no space after it starts a problem" with scenarios {
+  with_tool(() => {
+    stdout = marked("1) x^2 = 4\nx = 2\n2)2x = 4\nx = 3")
+    expect stdout.starts_with("stdin:2: 1: wrong:") and stdout.contains("\nstdin:4: 2: wrong:")
+    expect stdout.ends_with("2 problems: 0 right, 2 wrong, 0 not checked\n")
+  })
+}
+
 test "a missing file doesn't stop the others" with scenarios {
   with_tool(() => {
     result = run_command("ann missing ben")

@@ -60,6 +60,7 @@ test "a line that could mean two things, or nothing, is refused" {
   expect refusal("x > 1, x < 3") == "a comma beside an inequality needs to be `and` or `or`"
   expect refusal("x = 1,500")
     == "a comma between digits could be part of a number, so it needs a space"
+  expect refusal(each("2.x = 4", "2.(x + 1) = 4")) == "`2.` could be a label or a number"
   expect refusal("2x+-3 = 5") == "`+-` could mean two things, so it needs to be `+/-` or `+ -`"
   expect refusal(each("2x + 3", "x < 1 or 2")) == "it isn't an equation or an inequality"
   expect refusal(each("2(x + 3 = 4", "x + 3) = 4")) == "its brackets don't match"

@@ -88,7 +88,11 @@ pub fn read(line: Str, edit unknown: Text?) -> List<Token> {
     if kind is :open { depth += 1 }
     if kind is :close { depth -= 1 }
     token = Token { kind, text: input.text_since(start) }
-    if found.last() is some(previous) { refuse_if_ambiguous(previous, token, input.rest, depth) }
+    if found.last() is some(previous) {
+      refuse_if_ambiguous(previous, token, input.rest, depth)
+    } else if token.text.ends_with(".") {
+      fail Unreadable { reason: "`{token.text}` could be a label or a number" }
+    }
 
     found.push(token)
   }
