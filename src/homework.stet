@@ -10,24 +10,73 @@ pub data Problem { title: Text, lines: List<Line> } where not lines.is_empty()
 const openers: List<Text> = ["<=>", "=>", "->", "⇔", "⇒", "→", "∴", "so ", "therefore ", "answer:"]
 
 // A blank line, a heading ("Ann:") or a label ("3)" or "3.") starts a new problem.
-pub fn problems(text: Str) -> List<Problem> {
+type Divider = blank | heading(Text) | label(Text)
+
+// What one typed line holds. A comment has neither part.
+data Entry { divider: Divider? = none, step: Text? = none }
+
+// The numbers of the lines that hold a step.
+spec fn step_numbers(entries: [Entry]) -> [Int] {
+  last = entries.last() else return []
+  step_numbers(entries[..entries.size - 1]) + if last.step is none { [] } else { [entries.size] }
+}
+
+spec fn line_numbers(found: [Problem]) -> [Int] {
+  last = found.last() else return []
+  line_numbers(found[..found.size - 1]) + last.lines.map(line => line.number)
+}
+
+// Whether there's a divider after the line numbered `above`, and no later than `below`.
+spec fn is_divided(entries: [Entry], above: Int, below: Int) -> Bool {
+  any index, entry in entries { above <= index < below and entry.divider is not none }
+}
+
+spec fn Problem.start(self) -> Int { @lines[0].number }
+
+spec fn Problem.end(self) -> Int { @lines[@lines.size - 1].number }
+
+spec fn Problem.is_quoted_from(self, entries: [Entry]) -> Bool {
+  every line in @lines {
+    1 <= line.number <= entries.size and entries[line.number - 1].step == line.text
+  }
+}
+
+pub fn problems(text: Str) -> List<Problem> { grouped(text.lines().map(typed => entry_of(typed))) }
+
+fn grouped(entries: [Entry]) -> List<Problem> {
+  // Each step is in exactly one problem, in order and as it was typed.
+  claim line_numbers(result) == step_numbers(entries)
+  claim every problem in result { problem.is_quoted_from(entries) }
+
+  // Two problems are never joined, and one is never cut in two.
+  claim every problem in result { not is_divided(entries, problem.start(), problem.end()) }
+  claim every at in 1..result.size {
+    is_divided(entries, result[at - 1].end(), result[at].start())
+  }
+
   var found = List<Problem>(), heading = "", label = "", is_open = false
-  for index, typed in text.lines() {
-    if unicode.trim(typed).is_empty() { is_open = false }
-    var rest = unicode.trim(typed.cut('#').0)
-    if heading_of(rest) is some(name) {
-      (heading, label, is_open) = (copy name, "", false)
-      continue
+  for index, entry in entries {
+    invariant line_numbers(found) == step_numbers(entries[..index])
+    invariant every problem in found { problem.is_quoted_from(entries) }
+    invariant every problem in found { not is_divided(entries, problem.start(), problem.end()) }
+    invariant every at in 1..found.size {
+      is_divided(entries, found[at - 1].end(), found[at].start())
     }
 
-    if label_of(rest) is some(name) {
-      (label, is_open) = (copy name, false)
-      rest = unicode.trim(rest[name.size + 1..])
+    invariant if found.last() is some(last) { last.end() <= index }
+    invariant is_open == (found.last() is some(last) and not is_divided(entries, last.end(), index))
+
+    if entry.divider is some(divider) {
+      is_open = false
+      match divider {
+        :blank => {}
+        :heading(name) => (heading, label) = (copy name, "")
+        :label(name) => label = copy name
+      }
     }
 
-    rest = without_opener(rest)
-    if rest.is_empty() { continue }
-    line = Line { number: index + 1, text: rest.trim_suffix(".") }
+    text = entry.step else continue
+    line = Line { number: index + 1, text }
     if is_open {
       found[found.size - 1].lines.push(line)
     } else {
@@ -37,6 +86,19 @@ pub fn problems(text: Str) -> List<Problem> {
   }
 
   found
+}
+
+fn entry_of(typed: Str) -> Entry {
+  if unicode.trim(typed).is_empty() { return Entry { divider: :blank } }
+  line = unicode.trim(typed.cut('#').0)
+  if heading_of(line) is some(name) { return Entry { divider: :heading(name) } }
+  name = label_of(line) else return Entry { step: step_of(line) }
+  Entry { divider: :label(name), step: step_of(unicode.trim(line[name.size + 1..])) }
+}
+
+fn step_of(line: Str) -> Text? {
+  rest = without_opener(line)
+  if rest.is_empty() { none } else { rest.trim_suffix(".") }
 }
 
 fn without_opener(line: Str) -> Str {
