@@ -1,5 +1,6 @@
 // Lines for tests to use, typed or generated.
 import ./algebra { Expr, Relation, Statement }
+import ./number { Number }
 import ./ratio
 import ./statements
 
@@ -10,28 +11,51 @@ pub fn read(line: Str) -> Statement {
 
 pub type Digit = Int where 0 <= it <= 4
 
+const decimals: List<Text> = ["0.5", "1.5", "2.5", "0.25", "0.1"]
+
 // A step of a stack machine that builds an expression.
-pub type Build = x | digit(Digit) | add | subtract | multiply | divide | square | negate | bars
+pub type Build =
+  | x
+  | digit(Digit)
+  | decimal(Digit)
+  | add
+  | subtract
+  | multiply
+  | divide
+  | square
+  | inverse
+  | inverse_square
+  | zero_power
+  | negate
+  | bars
+  | surd(Digit)
+  | root
 
 pub type Recipe = List<Build> where it.size <= 8
 
+// The unknown is under a root only in a square, so the solver has to handle all of these.
 pub fn expr(recipe: Recipe) -> Expr {
   var stack = List<Expr>()
   for step in recipe {
     built: Expr = match step {
       :x => :unknown
       :digit(n) => :literal(ratio.of(n))
+      :decimal(n) => :literal(ratio.parse(decimals[n]) else panic("it's a decimal"))
       :add => :sum([pop(edit stack), pop(edit stack)])
       :subtract => :sum([pop(edit stack), :negative(pop(edit stack))])
       :multiply => :product(pop(edit stack), pop(edit stack))
       :divide => :quotient(pop(edit stack), pop(edit stack))
-      :square => if stack.last() is some(:power(_, _)) {
-        :unknown
-      } else {
-        :power(pop(edit stack), 2)
-      }
+      :square => squared(edit stack, 2)
+      :inverse => :power(pop(edit stack), -1)
+      :inverse_square => squared(edit stack, -2)
+      :zero_power => :power(pop(edit stack), 0)
       :negate => :negative(pop(edit stack))
       :bars => :absolute(pop(edit stack))
+      :surd(n) => :square_root(:literal(ratio.of(n + 2)))
+      :root => {
+        inner = pop(edit stack)
+        :square_root(if inner.is_constant() { inner } else { :power(inner, 2) })
+      }
     }
 
     stack.push(built)
@@ -40,9 +64,20 @@ pub fn expr(recipe: Recipe) -> Expr {
   algebra.sum_of(stack)
 }
 
+// A power isn't squared again, which keeps the degree low.
+fn squared(edit stack: List<Expr>, exponent: Int) -> Expr {
+  if stack.last() is some(:power(_, 2 | -2)) { :unknown } else { :power(pop(edit stack), exponent) }
+}
+
 // An empty stack gives the unknown, so that every recipe makes an expression.
 fn pop(edit stack: List<Expr>) -> Expr { stack.pop() else :unknown }
 
 pub data Line { left: Recipe, relation: Relation, right: Recipe }
 
 pub fn Line.statement(self) -> Statement { algebra.compare(expr(@left), @relation, expr(@right)) }
+
+// The halves from -6 to 6, and the surds that a recipe can have, with either sign.
+pub fn values() -> List<Number> {
+  surds = [2, 3, 5, 6].map(n => number.of(n).sqrt() else panic("it isn't negative"))
+  List.filled_by(25, n => number.of(n - 12).div(number.of(2))) + surds + surds.map(x => x.neg())
+}

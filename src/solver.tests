@@ -50,19 +50,9 @@ test "higher degrees" {
   expect solved("|x^3 - 2|/(x^6 - 4) > 0") == "x < about -1.259921 or x > about 1.259921"
 }
 
-test "the solutions are the values that make the line true" (
-  first: Line,
-  second: Line,
-  is_both: Bool,
-) {
-  parts: List<Statement> = [first.statement(), second.statement()]
-  line: Statement = if is_both { :all(parts) } else { :any(parts) }
-  solutions = solve(line)
-  for sixths in -30..=30 {
-    x = number.of(sixths).div(number.of(6))
-    expect solutions.has(:exact(x)) == line.is_true_for(x)
-  }
-
+fn expect_same_truth(line: Statement, solutions: RealSet) {
+  sixths = List.filled_by(61, n => number.of(n - 30).div(number.of(6)))
+  for x in sixths + samples.values() { expect solutions.has(:exact(x)) == line.is_true_for(x) }
   for piece in solutions.pieces() {
     match piece {
       :single(x) => expect is_true_at(line, x)
@@ -71,4 +61,30 @@ test "the solutions are the values that make the line true" (
       }
     }
   }
+}
+
+test "the solutions are the values that make the line true" (
+  first: Line,
+  second: Line,
+  is_both: Bool,
+) {
+  parts: List<Statement> = [first.statement(), second.statement()]
+  line: Statement = if is_both { :all(parts) } else { :any(parts) }
+  expect_same_truth(line, solve(line))
+}
+
+test "a line with any root is solved truly, or else refused" (
+  sample: Line,
+  other: Line,
+  is_both: Bool,
+) {
+  root = Expr.square_root(samples.expr(sample.left))
+  parts = [other.statement(), algebra.compare(root, sample.relation, samples.expr(sample.right))]
+  line = if is_both { algebra.all_of(parts) } else { algebra.any_of(parts) }
+  solutions = solve(line) catch HasRadical(_) {
+    expect not root.is_constant()
+    return
+  }
+
+  expect_same_truth(line, solutions)
 }

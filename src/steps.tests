@@ -57,8 +57,7 @@ test "a denominator that solving never reached isn't solved for the answer" {
 test "no answer makes an original denominator zero" (first: Line, second: Line) {
   line = Statement.any([first.statement(), second.statement()])
   :right(found) = compare([line]) else panic("it has no step and no radical")
-  for halves in -12..=12 {
-    x = number.of(halves).div(number.of(2))
+  for x in samples.values() {
     is_banned = line.denominators().any(each => each.value(x) == number.of(0))
     expect found.has(:exact(x)) == (line.is_true_for(x) and not is_banned)
   }
@@ -91,7 +90,7 @@ fn moved(line: Statement, move: Move) -> Statement {
 }
 
 fn everywhere_defined(recipe: Recipe) -> Expr {
-  samples.expr(recipe.filter(step => step is not :divide))
+  samples.expr(recipe.filter(step => step is not (:divide | :inverse | :inverse_square | :root)))
 }
 
 test "moves that keep the solutions are never marked wrong" (
@@ -106,8 +105,7 @@ test "moves that keep the solutions are never marked wrong" (
 test "a step that some value exposes is always marked wrong" (first: Line, second: Line) {
   lines = [first.statement(), second.statement()]
   is_marked = compare(lines) is :wrong(_)
-  for halves in -12..=12 {
-    x = number.of(halves).div(number.of(2))
+  for x in samples.values() {
     if lines[0].denominators().any(each => each.value(x) == number.of(0)) { continue }
     if lines[0].is_true_for(x) != lines[1].is_true_for(x) { expect is_marked }
   }
