@@ -3,6 +3,7 @@
 // Where typed algebra can be read two ways, it's refused, since a guess could mark a good step
 // wrong.
 import ./algebra { Expr }
+import ./ratio { Ratio }
 import ./tokens { Kind, Token, Unreadable }
 
 // This is far beyond any homework, and keeps every later walk of the tree within the stack.
@@ -100,12 +101,14 @@ fn Reader.raised(edit self, take base: Expr) -> Expr {
   if @next()?.kind is some(:numeral(size))
       and size.is_whole()
       and (not has_brackets or @eat(:close)) {
-    exponent = size.top.to_int() else fail Unreadable { reason: "a power is too large" }
+    exponent = as_size(size) else fail Unreadable { reason: "a power is too large" }
     return :power(base, sign * exponent)
   }
 
   fail Unreadable { reason: "a power has to be a whole number" }
 }
+
+fn as_size(whole: Ratio) -> Size? { Size.of(try whole.top.to_int()) }
 
 fn Reader.operand(edit self) -> Expr {
   if @rest.first()?.kind is not some(:numeral(_) | :unknown | :open | :bar) {

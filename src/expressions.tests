@@ -57,7 +57,7 @@ test "a refusal says what's wrong" {
   expect refusal("5%") == "`%` isn't a known symbol"
   expect refusal("1.2.3") == "`1.2.3` isn't a number"
   expect refusal(each("2^x", "x^0.5", "x^(1/2)")) == "a power has to be a whole number"
-  expect refusal("x^99999999999999999999") == "a power is too large"
+  expect refusal(each("x^99999999999999999999", "x^92233720368547758")) == "a power is too large"
 }
 
 expect read("(".repeat(1000)) fails TooDeep {}
