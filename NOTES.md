@@ -26,7 +26,9 @@
 - Equations that are joined by `and` or by commas are cases, so `x = 2 and x = 3` lists two
   solutions. After a comma, `x != 1` restricts the whole line. A comma between an inequality and
   another comparison isn't guessed at.
-- Each `±` takes both signs, independently of any other. `x != ±1` rules out both values.
+- Each `±` takes both signs, independently of any other. `x != ±1` rules out both values. A chain
+  with a `±` between `!=` and another sign, such as `x = ±1 != 0`, isn't checked.
+- In `x = 2 or 3`, the 3 borrows `x =`. `2 = x or 3` isn't checked.
 - `1/2x` means `(1/2)x`. A step that's right only if it means `1/(2x)` isn't checked.
 - A step may open with an arrow, `so`, `therefore` or `Answer:`, and end with a full stop. Capitals
   don't matter.

@@ -43,7 +43,7 @@ fn statement(line: [Token]) -> Statement {
   for at, words in clauses {
     // In "x = 2 or 3", the 3 borrows "x =" from the clause before it.
     if not is_value(words) { lead = lead_of(words) }
-    conditions.push(clause(if is_value(words) { copy lead + words } else { copy words }))
+    conditions.push(clause(with_lead(lead, words)))
 
     // "x != 1 or 2" rules out both values.
     separator = separators.get(at)?.kind
@@ -75,6 +75,12 @@ fn lead_of(words: [Token]) -> List<Token> {
   } else {
     []
   }
+}
+
+// Nothing is borrowed in "2 = x or 3", since the student can't have meant 2 = 3.
+fn with_lead(lead: [Token], words: [Token]) -> List<Token> {
+  whole = lead + words
+  if is_value(words) and whole.any(token => token.kind is :unknown) { whole } else { copy words }
 }
 
 fn is_equation(line: Statement) -> Bool {
@@ -131,7 +137,19 @@ fn both_signs(words: [Token], at: Size) -> Statement {
     comparisons(signed)
   })
 
-  if words.any(token => token.kind is :relation(:unequal)) { :all(cases) } else { :any(cases) }
+  if rules_out_both(words, at) { :all(cases) } else { :any(cases) }
+}
+
+// The ± at this position rules out two values in 0 < x != ±1, and offers two in 0 != x = ±1.
+fn rules_out_both(words: [Token], at: Size) -> Bool {
+  before = words[..at].last_where(token => token.kind is :relation(_))?.kind
+  after = words[at..].first_where(token => token.kind is :relation(_))?.kind
+  neighbors = [before, after].filter_map(kind => kind)
+  if not neighbors.has(:relation(:unequal)) { return false }
+  if neighbors.all(kind => kind is :relation(:unequal)) { return true }
+  fail Unreadable {
+    reason: "a ± between `!=` and another sign is unclear, so the chain needs splitting",
+  }
 }
 
 // Reads "x in (1, 2] U {5, 6}", with or without the "x in", and "x = {1, 2}".

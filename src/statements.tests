@@ -44,6 +44,8 @@ test "each ± takes both signs" {
   expect true_for("x = (2 +- 4)/2 = 1 ± 2") == [-1, 3]
   expect true_for(each("x = (2+-sqrt(16))/2", "x = 1+-√4")) == [-1, 3]
   expect true_for("x = ±2 ± 1") == [-3, -1, 1, 3]
+  expect true_for("0 != x = ±1") == [-1, 1]
+  expect true_for("0 < x != ±1") == [2, 3]
 }
 
 test "intervals and sets" {
@@ -62,7 +64,10 @@ test "a line that could mean two things, or nothing, is refused" {
     == "a comma between digits could be part of a number, so it needs a space"
   expect refusal(each("2.x = 4", "2.(x + 1) = 4")) == "`2.` could be a label or a number"
   expect refusal("2x+-3 = 5") == "`+-` could mean two things, so it needs to be `+/-` or `+ -`"
-  expect refusal(each("2x + 3", "x < 1 or 2")) == "it isn't an equation or an inequality"
+  expect refusal("x = ±1 != 0")
+    == "a ± between `!=` and another sign is unclear, so the chain needs splitting"
+  expect refusal(each("2x + 3", "x < 1 or 2", "2 = x or 3"))
+    == "it isn't an equation or an inequality"
   expect refusal(each("2(x + 3 = 4", "x + 3) = 4")) == "its brackets don't match"
   expect refusal(each("x =", "x = 1 or")) == "a number or the unknown is missing"
   expect refusal("x = " + "-".repeat(1000) + "1") == "it's nested too deeply"
@@ -96,4 +101,212 @@ type Pieces = List<Piece> where it.size <= 12
 test "any jumble is read or refused, without a panic" (pieces: Pieces, junk: Text) {
   _ = refusal(pieces.map(piece => piece.text).join(""))
   _ = refusal(junk)
+}
+
+// The tests below type a line out, and work out what it means in whole numbers of halves.
+type Halves = Int where -6 <= it <= 6
+
+fn expect_meaning(typed: Str, holds: fn(Int) -> Bool) {
+  line = read(typed)
+  for x in -13..=13 {
+    expect (typed, x, line.is_true_for(number.of(x).div(number.of(2)))) == (typed, x, holds(x))
+  }
+}
+
+type Numeral = decimal(Halves) | fraction(Halves) | root(Halves)
+
+fn Numeral.halves(self) -> Int {
+  match self {
+    :decimal(n) | :fraction(n) | :root(n) => n
+  }
+}
+
+fn Numeral.typed(self) -> Text {
+  size = @halves().abs()
+  sign = if @halves() < 0 { "-" } else { "" }
+  match self {
+    :decimal(_) => if size % 2 == 0 { "{sign}{size / 2}" } else { "{sign}{size / 2}.5" }
+    :fraction(_) => "{sign}{size}/2"
+    :root(_) => "{sign}sqrt({size * size}/4)"
+  }
+}
+
+table BothSigns | text: Str {
+  symbol        | "±"
+  slashed       | "+/-"
+  joined        | "+-"
+}
+
+type Value =
+  | one(Numeral)
+  | either(BothSigns, Numeral)
+  | around(Numeral, BothSigns, Numeral)
+  | twice(Numeral, Numeral)
+
+fn Value.typed(self) -> Text {
+  match self {
+    :one(a) => a.typed()
+    :either(sign, a) => "{sign.text}{a.typed()}"
+    :around(a, sign, b) => "{a.typed()} {sign.text} {b.typed()}"
+    :twice(a, b) => "±{a.typed()} ± {b.typed()}"
+  }
+}
+
+fn Value.choices(self) -> List<Int> {
+  match self {
+    :one(a) => [a.halves()]
+    :either(_, a) => [a.halves(), -a.halves()]
+    :around(a, _, b) => [a.halves() + b.halves(), a.halves() - b.halves()]
+    :twice(a, b) => [a.halves(), -a.halves()].flat_map(n => [n + b.halves(), n - b.halves()])
+  }
+}
+
+// `signs` are those of the left side minus the right for which it holds.
+table Comparer    | text: Str | signs: List<Int> {
+  equal           | "="       | [0]
+  unequal         | "!="      | [-1, 1]
+  diamond         | "<>"      | [-1, 1]
+  slashed         | "=/="     | [-1, 1]
+  unequal_symbol  | "≠"       | [-1, 1]
+  less            | "<"       | [-1]
+  at_most         | "<="      | [-1, 0]
+  at_most_symbol  | "≤"       | [-1, 0]
+  greater         | ">"       | [1]
+  at_least        | ">="      | [0, 1]
+  at_least_symbol | "≥"       | [0, 1]
+}
+
+fn Comparer.is_unequal(self) -> Bool { @signs == [-1, 1] }
+
+// One choice of signs is enough, but != rules out every choice.
+fn Comparer.holds(self, gaps: [Int]) -> Bool {
+  if @is_unequal() { not gaps.has(0) } else { gaps.any(gap => @signs.has(gap.sign())) }
+}
+
+// A side that's none is the unknown.
+type Links = List<(Comparer, Numeral?)> where 1 <= it.size <= 3
+
+test "a chain holds where all of its links do" (first: Numeral?, links: Links) {
+  sides = [first] + links.map(link => link.1)
+  rest = links.map(((comparer, side)) => " {comparer.text} {side?.typed() else "x"}")
+  expect_meaning((first?.typed() else "x") + rest.join(""), x => {
+    values = sides.map(side => side?.halves() else x)
+    List
+      .filled_by(links.size, at => links[at].0.holds([values[at] - values[at + 1]]))
+      .all(holds => holds)
+  })
+}
+
+test "each end of a chain takes its own signs" (
+  low: Value,
+  below: Comparer,
+  above: Comparer,
+  high: Value,
+) {
+  expect_meaning("{low.typed()} {below.text} x {above.text} {high.typed()}", x => {
+    below.holds(low.choices().map(n => n - x)) and above.holds(high.choices().map(n => x - n))
+  })
+}
+
+table Joiner | text: Str {
+  comma      | ", "
+  semicolon  | ";"
+  either     | " or "
+  both       | " AND "
+}
+
+// "x = 1 or 2" if it doesn't repeat, and "x = 1 or x = 2" if it does.
+data Listing { values: Values, joiner: Joiner, repeats: Bool }
+
+type Values = List<Value> where 1 <= it.size <= 3
+
+fn Listing.typed(self, lead: Str) -> Text {
+  between = if @repeats { "{@joiner.text}{lead}" } else { "{@joiner.text}" }
+  lead + @values.map(value => value.typed()).join(between)
+}
+
+fn Listing.has(self, x: Int) -> Bool { @values.any(value => value.choices().has(x)) }
+
+test "a list gives its values, less those that a restriction rules out" (
+  given: Listing,
+  banned: Value,
+) {
+  expect_meaning(given.typed("x = "), x => given.has(x))
+  expect_meaning("{given.typed("x = ")}, x != {banned.typed()}", x => {
+    given.has(x) and not banned.choices().has(x)
+  })
+}
+
+test "a list after != rules out all of its values, unless they're separate cases" (
+  banned: Listing,
+) {
+  are_cases = banned.repeats and banned.joiner is :either
+  expect_meaning(banned.typed("x ≠ "), x => {
+    if are_cases {
+      banned.values.any(value => not value.choices().has(x))
+    } else {
+      not banned.has(x)
+    }
+  })
+}
+
+// An end that's none is infinite.
+data End { at: Numeral, is_included: Bool }
+
+type Subset = members(Values) | interval(End?, End?)
+
+fn Subset.typed(self) -> Text {
+  match self {
+    :members(values) => "\{{values.map(value => value.typed()).join(",")}}"
+    :interval(low, high) => {
+      open = if low?.is_included == true { "[" } else { "(" }
+      close = if high?.is_included == true { "]" } else { ")" }
+      "{open}{low?.at.typed() else "-inf"}, {high?.at.typed() else "∞"}{close}"
+    }
+  }
+}
+
+fn Subset.has(self, x: Int) -> Bool {
+  match self {
+    :members(values) => values.any(value => value.choices().has(x))
+    :interval(low, high) => is_past(low, x, 1) and is_past(high, x, -1)
+  }
+}
+
+fn is_past(limit: End?, x: Int, direction: Int) -> Bool {
+  end = limit else return true
+  (x - end.at.halves()).sign() == direction or (end.is_included and x == end.at.halves())
+}
+
+type Subsets = List<Subset> where 1 <= it.size <= 3
+
+test "a union has the members of its sets and intervals" (subsets: Subsets, has_symbols: Bool) {
+  (member, union) = if has_symbols { ("x ∈ ", "∪") } else { ("x in ", " U ") }
+  expect_meaning(member + subsets.map(subset => subset.typed()).join(union), x => {
+    subsets.any(subset => subset.has(x))
+  })
+}
+
+type Conditions = List<(Comparer, Value)> where 1 <= it.size <= 3
+type Cases = List<Conditions> where 1 <= it.size <= 3
+
+// Equations that are joined by `and` list solutions, and the other conditions restrict them.
+fn are_met(conditions: Conditions, x: Int) -> Bool {
+  var equations = List<Bool>()
+  for (comparer, value) in conditions {
+    holds = comparer.holds(value.choices().map(n => x - n))
+    if comparer is :equal { equations.push(holds) } else if not holds { return false }
+  }
+
+  equations.is_empty() or equations.has(true)
+}
+
+test "`and` binds more tightly than `or`" (cases: Cases, has_brackets: Bool) {
+  typed = cases.map(conditions => {
+    joined =
+      conditions.map(((comparer, value)) => "x {comparer.text} {value.typed()}").join(" and ")
+    if has_brackets { "({joined})" } else { joined }
+  })
+
+  expect_meaning(typed.join(" or "), x => cases.any(conditions => are_met(conditions, x)))
 }
