@@ -169,8 +169,31 @@ pub fn Expr.is_constant(self) -> Bool {
   self is not :unknown and @children().all(child => child.is_constant())
 }
 
+// Whether `bottom` is under a fraction bar or raised to a negative power, at any depth.
+pub spec fn Expr.divides_by(self, bottom: Expr) -> Bool {
+  match self {
+    :literal(_) | :unknown => false
+    :sum(terms) => any term in terms { term.divides_by(bottom) }
+    :negative(a) | :absolute(a) | :square_root(a) => a.divides_by(bottom)
+    :product(a, b) => a.divides_by(bottom) or b.divides_by(bottom)
+    :quotient(a, b) => b == bottom or a.divides_by(bottom) or b.divides_by(bottom)
+    :power(base, exponent) => (exponent < 0 and base == bottom) or base.divides_by(bottom)
+  }
+}
+
 pub fn Expr.denominators(self) -> List<Expr> {
-  var found = @children().flat_map(child => child.denominators())
+  claim every bottom: Expr { result.has(bottom) == @divides_by(bottom) }
+
+  children = @children()
+  var found = children.flat_map(child => child.denominators())
+  prove every child in children {
+    every bottom: Expr {
+      if child.divides_by(bottom) { found.has(bottom) }
+    }
+  }
+
+  prove if self is :product(a, b) { children.has(a) and children.has(b) }
+  prove if self is :quotient(a, b) { children.has(a) and children.has(b) }
   if self is :quotient(_, bottom) { found.push(copy bottom) }
   if self is :power(base, exponent) and exponent < 0 { found.push(copy base) }
   found
@@ -186,14 +209,32 @@ pub fn Statement.parts(self) -> List<Statement> {
   }
 }
 
+// Whether the comparison is one of the line's cases or conditions, at any depth.
+pub spec fn Statement.makes(self, comparison: Comparison) -> Bool {
+  match self {
+    :compare(only) => only == comparison
+    :all(parts) | :any(parts) => any part in parts { part.makes(comparison) }
+  }
+}
+
 pub fn Statement.comparisons(self) -> List<Comparison> {
+  claim every comparison: Comparison { result.has(comparison) == @makes(comparison) }
+
   match self {
     :compare(comparison) => [copy comparison]
     :all(parts) | :any(parts) => parts.flat_map(part => part.comparisons())
   }
 }
 
+pub spec fn Statement.divides_by(self, bottom: Expr) -> Bool {
+  any each: Comparison {
+    @makes(each) and (each.left.divides_by(bottom) or each.right.divides_by(bottom))
+  }
+}
+
 pub fn Statement.denominators(self) -> List<Expr> {
+  claim every bottom: Expr { result.has(bottom) == @divides_by(bottom) }
+
   @comparisons().flat_map(each => each.left.denominators() + each.right.denominators())
 }
 

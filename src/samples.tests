@@ -81,3 +81,23 @@ pub fn values() -> List<Number> {
   surds = [2, 3, 5, 6].map(n => number.of(n).sqrt() else panic("it isn't negative"))
   List.filled_by(25, n => number.of(n - 12).div(number.of(2))) + surds + surds.map(x => x.neg())
 }
+
+// Puts x in, and sees whether any part divides by zero. It doesn't use `denominators` or
+// `children`, so it can't miss one along with the code.
+pub fn divides_by_zero(line: Statement, x: Number) -> Bool {
+  match line {
+    :compare(each) => has_zero_below(each.left, x) or has_zero_below(each.right, x)
+    :all(parts) | :any(parts) => parts.any(part => divides_by_zero(part, x))
+  }
+}
+
+fn has_zero_below(part: Expr, x: Number) -> Bool {
+  match part {
+    :literal(_) | :unknown => false
+    :sum(terms) => terms.any(term => has_zero_below(term, x))
+    :negative(a) | :absolute(a) | :square_root(a) => has_zero_below(a, x)
+    :product(a, b) => has_zero_below(a, x) or has_zero_below(b, x)
+    :quotient(a, b) => b.value(x)?.sign() == 0 or has_zero_below(a, x) or has_zero_below(b, x)
+    :power(a, exponent) => (exponent < 0 and a.value(x)?.sign() == 0) or has_zero_below(a, x)
+  }
+}

@@ -201,9 +201,13 @@ pub type Piece = single(Point) | interval(low: Bound?, high: Bound?)
 
 // The set's separate points and intervals, in order.
 pub fn RealSet.pieces(self) -> List<Piece> {
+  claim result.is_empty() == @is_empty()
+
   var found = List<Piece>(), is_inside = @has_lowest
   var low: Bound? = none
-  for edge in @edges {
+  for at, edge in @edges {
+    invariant (found.is_empty() and not is_inside) == (at == 0 and not @has_lowest)
+
     bound = Bound { at: copy edge.at, is_included: edge.has_point }
     if is_inside { found.push(:interval(low.take(), copy bound)) }
     if not is_inside and not edge.has_above { found.push(:single(copy edge.at)) }
@@ -217,6 +221,8 @@ pub fn RealSet.pieces(self) -> List<Piece> {
 
 // A member that's easy to check by hand, or none if the set is empty.
 pub fn RealSet.example(self) -> Point? {
+  claim (result is none) == @is_empty()
+
   members = @pieces().map(piece => match piece {
     :single(x) => x
     :interval(low, high) => point.of_ratio(point.between(copy low?.at, copy high?.at))

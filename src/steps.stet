@@ -15,12 +15,35 @@ fn is_zero(take expr: Expr) -> Statement { algebra.compare(expr, :equal, :litera
 
 // True for just the values that make one of the original line's denominators zero.
 fn ban_of(original: Statement) -> Statement {
+  claim result is :any(cases) and every case: Statement {
+    cases.has(case) == any bottom: Expr { original.divides_by(bottom) and case == is_zero(bottom) }
+  }
+
   :any(original.denominators().map(denominator => is_zero(denominator)))
+}
+
+// Whether the solver finds that x makes an original denominator zero, and x compares with the
+// line's solutions as points on a line do.
+spec fn is_banned(x: Point, line: Statement, original: Statement) -> Bool {
+  solver.solve(line) returns solutions
+    and solver.solve(ban_of(original)) returns zeros
+    and solutions.lines_up(zeros, x)
+    and zeros.contains(x)
 }
 
 // A line's solutions, apart from those that the original denominators rule out, if it can be
 // solved.
 fn answers(line: Statement, original: Statement) -> RealSet? {
+  claim if result is some(found) {
+    every x: Point {
+      if solver.solve(line) returns solutions
+          and solver.solve(ban_of(original)) returns zeros
+          and solutions.lines_up(zeros, x) {
+        found.contains(x) == (solutions.contains(x) and not zeros.contains(x))
+      }
+    }
+  }
+
   solver.solve(line).without(solver.solve(ban_of(original))) catch _ { return none }
 }
 
@@ -68,6 +91,13 @@ pub fn compare(lines: [Statement]) -> Finding {
     line < lines.size
       and answers(lines[line], lines[0]) is none
       and every at in 1..line { keeps_answers(lines, at) }
+  }
+
+  // The harm: a value that makes an original denominator zero is never given as an answer.
+  claim if result is :right(found) {
+    every x: Point {
+      if is_banned(x, lines[lines.size - 1], lines[0]) { not found.contains(x) }
+    }
   }
 
   // The harm: no student is blamed without a value that shows it.

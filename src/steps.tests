@@ -1,4 +1,3 @@
-import ./number
 import ./samples { Line, Recipe, read }
 import ./writing
 
@@ -58,8 +57,28 @@ test "no answer makes an original denominator zero" (first: Line, second: Line) 
   line = Statement.any([first.statement(), second.statement()])
   :right(found) = compare([line]) else panic("it has no step and no radical")
   for x in samples.values() {
-    is_banned = line.denominators().any(each => each.value(x) == number.of(0))
+    is_banned = samples.divides_by_zero(line, x)
     expect found.has(:exact(x)) == (line.is_true_for(x) and not is_banned)
+  }
+}
+
+test "a denominator is found wherever it is, even if another case is true for its zero" {
+  side = each(
+    "1/(x - 1)",
+    "(x - 1)^-2",
+    "2 - 3/(x - 1)",
+    "x(1/(x - 1))",
+    "(1/(x - 1))x",
+    "(1/(x - 1))/2",
+    "2/(3 + 1/(x - 1))",
+    "(1/(x - 1))^0",
+    "(1/(x - 1))^-1",
+    "|1/(x - 1)|",
+    "sqrt(1/(x - 1)^2)",
+  )
+  for line in ["x > 0 or {side} = 7", "x > 0 or (x < 0 and 7 = {side})"] {
+    :right(found) = compare([read(line)]) else panic("it has no step and no radical")
+    expect not found.has(point.of(1)) and found.has(point.of(2))
   }
 }
 
@@ -106,7 +125,7 @@ test "a step that some value exposes is always marked wrong" (first: Line, secon
   lines = [first.statement(), second.statement()]
   is_marked = compare(lines) is :wrong(_)
   for x in samples.values() {
-    if lines[0].denominators().any(each => each.value(x) == number.of(0)) { continue }
+    if samples.divides_by_zero(lines[0], x) { continue }
     if lines[0].is_true_for(x) != lines[1].is_true_for(x) { expect is_marked }
   }
 }
