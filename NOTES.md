@@ -20,6 +20,8 @@
 ## Other rules
 - The original denominators are those on a problem's first line, including the base of a negative
   power. A denominator that a later line brings in can lose a solution, which makes that step wrong.
+- A last line is an answer if the unknown stands alone, opposite a number, wherever it appears, as in
+  `x = 6/2 = 3`, or if it's a set. `3 = 3` and `x = 1 or x + 1 = 0` are still working.
 - A comparison is false where a side divides by zero or takes a negative's square root. So after
   `x^2 = -4`, the line `x = ±sqrt(-4)` is right. Anything to the power 0 is 1.
 - Decimals are exact, so going from `3x = 1` to `x = 0.33` is wrong. A line with `≈` isn't checked.

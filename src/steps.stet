@@ -1,5 +1,5 @@
 // Compares each line of a problem with the one before.
-import ./algebra { Expr, Statement }
+import ./algebra { Comparison, Expr, Statement }
 import ./point { Point }
 import ./ratio
 import ./sets { RealSet }
@@ -125,14 +125,32 @@ pub fn compare(lines: [Statement]) -> Finding {
 // A value in the final answer that makes this denominator of the first line zero.
 pub data BannedAnswer { value: Point, denominator: Expr }
 
+// Whether putting the value in makes the answer true, and an original denominator zero.
+pub spec fn BannedAnswer.is_shown(self, original: Statement, last: Statement) -> Bool {
+  original.divides_by(@denominator)
+    and solver.is_true_at(is_zero(@denominator), @value) returns true
+    and solver.is_true_at(last, @value) returns true
+}
+
+pub spec fn has_no_banned_value(line: Statement, original: Statement) -> Bool {
+  solver.solve(line) returns solutions and every x: Point {
+    if is_banned(x, line, original) { not solutions.contains(x) }
+  }
+}
+
 // Clearing a denominator is a fair step, as long as the values that it lets in are dropped by the
 // end. The first and last lines have to be ones that `answers` can solve.
 pub fn banned_answer(original: Statement, last: Statement) -> BannedAnswer? {
+  claim if result is some(banned) { is_answer(last) and banned.is_shown(original, last) }
+
+  // The harm: an answer is never passed with a value that makes an original denominator zero.
+  claim if result is none and is_answer(last) { has_no_banned_value(last, original) }
+
   if not is_answer(last) { return none }
   {
     value = try solver.solve(last).within(solver.solve(ban_of(original))).example()
     for denominator in original.denominators() {
-      if solver.is_true_at(is_zero(denominator), value) {
+      if solver.is_true_at(is_zero(denominator), value) and solver.is_true_at(last, value) {
         return BannedAnswer { value, denominator }
       }
     }
@@ -143,10 +161,18 @@ pub fn banned_answer(original: Statement, last: Statement) -> BannedAnswer? {
   panic("the solver and substitution disagree")
 }
 
-// Whether the unknown stands alone, opposite a number, in each of the line's comparisons.
-fn is_answer(line: Statement) -> Bool {
-  line.comparisons().all(each => {
-    (each.left is :unknown and each.right.is_constant())
-      or (each.right is :unknown and each.left.is_constant())
+// Whether the line gives the unknown's values, and isn't just more working. The unknown has to
+// stand alone, opposite a number, wherever it appears. So x = 6/2 = 3 is an answer, but 3 = 3
+// isn't.
+pub fn is_answer(line: Statement) -> Bool {
+  comparisons = line.comparisons()
+  if comparisons.is_empty() { return true }
+  comparisons.any(each => gives_value(each)) and comparisons.all(each => {
+    gives_value(each) or (each.left.is_constant() and each.right.is_constant())
   })
+}
+
+fn gives_value(each: Comparison) -> Bool {
+  (each.left is :unknown and each.right.is_constant())
+    or (each.right is :unknown and each.left.is_constant())
 }

@@ -1,3 +1,4 @@
+import ./number
 import ./samples { Line, Recipe, read }
 import ./writing
 
@@ -46,6 +47,67 @@ test "but it can't be in the final answer" {
   expect banned("(x + 2)/(x - 1) >= 0", "x <= -2 or 1 <= x") == "x = 1 in x - 1"
   expect banned("x^-2 > 0", "all real numbers") == "x = 0 in x"
   expect banned("x^2/(x - 1) = 1/(x - 1)", each("x = -1", "x^2 = 1", "x = ±1, x != 1")) is none
+}
+
+test "an answer may show its arithmetic" {
+  last = each("x = 2/2 = 1", "1 = 2/2 = x", "x = (0 ± 2)/2 = ±1", "x = 1 or 2 = 3", "0 < 1/2 < x")
+  expect banned("x^2/(x - 1) = 1/(x - 1)", last) == "x = 1 in x - 1"
+}
+
+test "a line that's still working isn't an answer" {
+  last = each("1 = 1", "x = x", "-x = -1", "2x = 2 = 2", "x = 2x - 1", "x = 1 or x + 1 = 0")
+  expect banned("x^2/(x - 1) = 1/(x - 1)", last) is none
+}
+
+// Ways to type an answer, in which A and B stand for numbers.
+table Answer | form: Str {
+  value      | "x = A"
+  mirrored   | "A = x"
+  worked_out | "x = 2(A)/2 = A"
+  listed     | "x = A, B"
+  both_signs | "x = A ± B"
+  restricted | "x = A or x = B, x != A"
+  exception  | "x != A"
+  outside    | "x < A or x >= B"
+  chain      | "A <= x < B"
+  interval   | "x in (A, B]"
+  set        | "\{A, B}"
+  everything | "all real numbers"
+  nothing    | "no solution"
+}
+
+type Small = Int where -2 <= it <= 2
+
+test "an answer is reported just when it keeps a zero of a denominator" (
+  zeros: [Small; 3],
+  answer: Answer,
+  a: Small,
+  b: Small,
+) {
+  original = read("1/(x - {zeros[0]}) = 2 or |(x - {zeros[1]})^-2| > 3/(2x - {2 * zeros[2]})")
+  last = read(answer.form.replace("A", "{a}").replace("B", "{b}"))
+  kept = zeros.filter(n => last.is_true_for(number.of(n))).map(n => point.of(n))
+  found = banned_answer(original, last)
+  expect (found is none) == kept.is_empty()
+  if found is some(BannedAnswer { value: :exact(x), denominator }) {
+    expect kept.has(:exact(x)) and denominator.value(x) == number.of(0)
+  }
+}
+
+test "no answer to a generated line is passed with a zero of its denominators" (
+  sample: Line,
+  relation: algebra.Relation,
+  n: Small,
+) {
+  (original, last) = (sample.statement(), read("x {relation.symbol} {n}"))
+  found = banned_answer(original, last)
+  for x in samples.values() {
+    if last.is_true_for(x) and samples.divides_by_zero(original, x) { expect found is not none }
+  }
+
+  if found?.value is some(:exact(x)) {
+    expect last.is_true_for(x) and samples.divides_by_zero(original, x)
+  }
 }
 
 test "a denominator that solving never reached isn't solved for the answer" {
