@@ -10,6 +10,8 @@ import ./statements { Reading }
 import ./steps { BannedAnswer, WrongStep }
 import ./writing
 
+part verdict
+
 // Homework takes milliseconds, but a line such as (x + 1)^99999 = 2 would hold up the whole pile.
 // The search for a slip has its own limits, so that giving it up doesn't lose the verdict.
 const problem_limits = tasks.Limits { cpu: :total(10s), memory: 1 << 30 }
@@ -18,23 +20,6 @@ const slip_limits = tasks.Limits { cpu: :total(2s), memory: 1 << 30 }
 pub type Outcome = right | wrong | unchecked
 
 pub data Mark { outcome: Outcome, line_number: Int, summary: Text, details: List<Text> = [] }
-
-// The lines of a problem, as far as they could be read. `refusal` says why the next one couldn't.
-type Work { typed: List<Line>, lines: List<Statement>, letter: Text, refusal: Text? }
-
-fn read(problem: Problem, reading: Reading) -> Work {
-  var lines = List<Statement>()
-  var unknown: Text? = none
-  var refusal: Text? = none
-  for line in problem.lines {
-    lines.push(statements.parse(line.text, edit unknown, reading) catch e {
-      refusal = e.reason
-      break
-    })
-  }
-
-  Work { typed: problem.lines, lines, letter: unknown else "x", refusal }
-}
 
 pub fn mark(problem: Problem) -> Mark {
   tasks.isolated(
@@ -59,37 +44,16 @@ fn why(stop: tasks.StopReport) -> Str {
 }
 
 fn work_through(problem: Problem) -> Mark {
-  work = read(problem, :coefficient)
-  if work.lines.is_empty() {
-    return work.unchecked(0, work.refusal else panic("a line was refused"))
-  }
-
-  match steps.compare(work.lines) {
-    :wrong(step) if is_right_if_reread(problem, work, step.at) => work.unchecked(
-      step.at,
-      "it's right only if a term like 1/2x means 1/(2x), so that needs brackets",
-    )
-    :wrong(step) => work.wrong(step)
-    :unsolved(at) => work.unchecked(at, "the unknown is under a square root")
-    :right(answers) => work.finish(answers)
+  work = read(problem.lines, :coefficient)
+  match work.verdict() {
+    :right(answers) => work.right(answers)
+    :wrong_step(step) => work.wrong(step)
+    :wrong_answer(banned, answers) => work.banned(banned, answers)
+    :unchecked(at, doubt) => work.unchecked(at, doubt)
   }
 }
 
-// Students type 1/2x for both (1/2)x and 1/(2x), so a step isn't wrong unless it's wrong both ways.
-fn is_right_if_reread(problem: Problem, work: Work, at: Size) -> Bool {
-  lines = read(problem, :denominator).lines.first_items(at + 1)
-  if lines.size <= at or lines == work.lines[..at + 1] { return false }
-  steps.compare(lines) is :right(_)
-}
-
-// Marks a problem in which every line that was read keeps the answers.
-fn Work.finish(self, answers: RealSet) -> Mark {
-  if @refusal is some(reason) { return @unchecked(@lines.size, reason) }
-  if @lines.size == 1 { return @unchecked(0, "it has only one line") }
-  if steps.banned_answer(@lines[0], @lines[@lines.size - 1]) is some(banned) {
-    return @banned(banned, answers)
-  }
-
+fn Work.right(self, answers: RealSet) -> Mark {
   summary = "right: {writing.solutions(answers, @letter)}"
   Mark { outcome: :right, line_number: @typed[0].number, summary }
 }
@@ -101,7 +65,14 @@ fn Work.quote(self, positions: [Size]) -> List<Text> {
 
 fn Work.name(self, at: Size) -> Text { "line {@typed[at].number}" }
 
-fn Work.unchecked(self, at: Size, reason: Str) -> Mark {
+fn Work.unchecked(self, at: Size, doubt: Doubt) -> Mark {
+  reason: Str = match doubt {
+    :unread(why_not) => why_not
+    :radical => "the unknown is under a square root"
+    :two_readings => "it's right only if a term like 1/2x means 1/(2x), so that needs brackets"
+    :no_step => "it has only one line"
+  }
+
   summary = if at > 1 { "right so far, but not checked from here" } else { "not checked" }
   Mark {
     outcome: :unchecked,

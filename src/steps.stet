@@ -33,7 +33,7 @@ spec fn is_banned(x: Point, line: Statement, original: Statement) -> Bool {
 
 // A line's solutions, apart from those that the original denominators rule out, if it can be
 // solved.
-fn answers(line: Statement, original: Statement) -> RealSet? {
+pub fn answers(line: Statement, original: Statement) -> RealSet? {
   claim if result is some(found) {
     every x: Point {
       if solver.solve(line) returns solutions
@@ -48,10 +48,27 @@ fn answers(line: Statement, original: Statement) -> RealSet? {
 }
 
 // Whether a line and the one before it are both solved, and have the same answers.
-spec fn keeps_answers(lines: [Statement], at: Int) -> Bool {
+pub spec fn keeps_answers(lines: [Statement], at: Int) -> Bool {
   answers(lines[at - 1], lines[0]) is some(before)
     and answers(lines[at], lines[0]) is some(after)
     and before.equals(after)
+}
+
+// Whether this is the first step that changes the answers.
+pub spec fn WrongStep.is_first_in(self, lines: [Statement]) -> Bool {
+  1 <= @at < lines.size
+    and answers(lines[@at - 1], lines[0]) == @before
+    and answers(lines[@at], lines[0]) == @after
+    and not @before.equals(@after)
+    and every at in 1..@at { keeps_answers(lines, at) }
+}
+
+// Whether these are the last line's answers, and none of them makes an original denominator zero.
+pub spec fn is_final(found: RealSet, lines: [Statement]) -> Bool {
+  last = lines.last() else return false
+  answers(last, lines[0]) == found and every x: Point {
+    if is_banned(x, last, lines[0]) { not found.contains(x) }
+  }
 }
 
 // Puts the value into the lines, so that a mistake in solving them can't blame a good step.
@@ -65,7 +82,7 @@ fn exposes(x: Point, original: Statement, true_line: Statement, false_line: Stat
   }
 }
 
-fn WrongStep.is_exposed(self, lines: [Statement]) -> Bool {
+pub fn WrongStep.is_exposed(self, lines: [Statement]) -> Bool {
   (before, after) = (lines[@at - 1], lines[@at])
   if @lost is some(x) and not exposes(x, lines[0], before, after) { return false }
   if @gained is some(x) and not exposes(x, lines[0], after, before) { return false }
@@ -79,14 +96,7 @@ pub fn compare(lines: [Statement]) -> Finding {
     every at in 1..lines.size { keeps_answers(lines, at) }
   }
 
-  claim if result is :wrong(step) {
-    1 <= step.at < lines.size
-      and answers(lines[step.at - 1], lines[0]) == step.before
-      and answers(lines[step.at], lines[0]) == step.after
-      and not step.before.equals(step.after)
-      and every at in 1..step.at { keeps_answers(lines, at) }
-  }
-
+  claim if result is :wrong(step) { step.is_first_in(lines) }
   claim if result is :unsolved(line) {
     line < lines.size
       and answers(lines[line], lines[0]) is none
@@ -94,11 +104,7 @@ pub fn compare(lines: [Statement]) -> Finding {
   }
 
   // The harm: a value that makes an original denominator zero is never given as an answer.
-  claim if result is :right(found) {
-    every x: Point {
-      if is_banned(x, lines[lines.size - 1], lines[0]) { not found.contains(x) }
-    }
-  }
+  claim if result is :right(found) { is_final(found, lines) }
 
   // The harm: no student is blamed without a value that shows it.
   claim if result is :wrong(step) { step.is_exposed(lines) }

@@ -1,0 +1,98 @@
+// Decides whether a problem is right, wrong or not checked.
+part of marking
+
+// The lines of a problem, as far as they could be read. `refusal` says why the next one couldn't.
+type Work { typed: List<Line>, lines: List<Statement>, letter: Text, refusal: Text? }
+  claim @lines.size <= @typed.size and @typed.size > 0
+  claim (@refusal is none) == (@lines.size == @typed.size)
+
+fn read(typed: [Line], reading: Reading) -> Work {
+  require not typed.is_empty()
+  claim result.typed == typed
+
+  var lines = List<Statement>()
+  var unknown: Text? = none
+  var refusal: Text? = none
+  for at, line in typed {
+    invariant lines.size == at and refusal is none
+
+    lines.push(statements.parse(line.text, edit unknown, reading) catch e {
+      refusal = e.reason
+      break
+    })
+  }
+
+  Work { typed, lines, letter: unknown else "x", refusal }
+}
+
+// Why a line isn't checked.
+type Doubt = unread(Text) | radical | two_readings | no_step
+
+type Verdict =
+  | right(RealSet)
+  | wrong_step(WrongStep)
+  | wrong_answer(BannedAnswer, RealSet)
+  | unchecked(at: Size, doubt: Doubt)
+
+// Whether the first `count` lines were read, and each has the answers of the one before.
+spec fn Work.is_right_for(self, count: Int) -> Bool {
+  count <= @lines.size and every at in 1..count { steps.keeps_answers(@lines, at) }
+}
+
+spec fn Work.is_right_throughout(self) -> Bool { @typed.size > 1 and @is_right_for(@typed.size) }
+
+spec fn Work.has_cause(self, at: Size, doubt: Doubt) -> Bool {
+  match doubt {
+    :unread(reason) => at == @lines.size and @refusal == reason
+    :radical => at < @lines.size and steps.answers(@lines[at], @lines[0]) is none
+    :two_readings => at < @lines.size and @is_right_if_reread(at)
+    :no_step => @typed.size == 1
+  }
+}
+
+fn Work.verdict(self) -> Verdict {
+  claim if result is :right(answers) { @is_right_throughout() and steps.is_final(answers, @lines) }
+
+  claim if result is :right(_) and steps.is_answer(@lines[@lines.size - 1]) {
+    steps.has_no_banned_value(@lines[@lines.size - 1], @lines[0])
+  }
+
+  claim if result is :wrong_step(step) {
+    step.is_first_in(@lines) and step.is_exposed(@lines) and not @is_right_if_reread(step.at)
+  }
+
+  claim if result is :wrong_answer(banned, answers) {
+    @is_right_throughout()
+      and steps.is_final(answers, @lines)
+      and steps.is_answer(@lines[@lines.size - 1])
+      and banned.is_shown(@lines[0], @lines[@lines.size - 1])
+  }
+
+  // A line is left unchecked only for a reason, and no wrong step above it is passed over.
+  claim if result is :unchecked(at, doubt) {
+    at < @typed.size and @is_right_for(at) and @has_cause(at, doubt)
+  }
+
+  if @lines.is_empty() {
+    return :unchecked(0, :unread(@refusal else panic("a line was refused")))
+  }
+
+  match steps.compare(@lines) {
+    :wrong(step) if @is_right_if_reread(step.at) => :unchecked(step.at, :two_readings)
+    :wrong(step) => :wrong_step(step)
+    :unsolved(at) => :unchecked(at, :radical)
+    :right(answers) => {
+      if @refusal is some(reason) { return :unchecked(@lines.size, :unread(reason)) }
+      if @lines.size == 1 { return :unchecked(0, :no_step) }
+      banned = steps.banned_answer(@lines[0], @lines[@lines.size - 1]) else return :right(answers)
+      :wrong_answer(banned, answers)
+    }
+  }
+}
+
+// Students type 1/2x for both (1/2)x and 1/(2x), so a step isn't wrong unless it's wrong both ways.
+fn Work.is_right_if_reread(self, at: Size) -> Bool {
+  lines = read(@typed[..at + 1], :denominator).lines
+  if lines.size <= at or lines == @lines[..at + 1] { return false }
+  steps.compare(lines) is :right(_)
+}
