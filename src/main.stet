@@ -4,7 +4,7 @@
 import cli
 import io
 import printf
-import ./homework
+import ./homework { Problem }
 import ./marking { Mark, Outcome }
 
 // Finds the first step in each algebra problem that loses a solution or gains a false one.
@@ -29,6 +29,37 @@ fn tally(outcomes: [Outcome]) -> Text {
   "{outcomes.size.with_noun("problem", "problems")}: {right} right, {wrong} wrong, {unchecked} not checked\n"
 }
 
+fn exit_code(outcomes: [Outcome], is_file_missed: Bool) -> u8 {
+  spec is_all_checked = not is_file_missed and every each in outcomes { each is not :unchecked }
+  claim (result == 0) == (not is_file_missed and every each in outcomes { each is :right })
+  claim (result == 1) == (is_all_checked and any each in outcomes { each is :wrong })
+  claim (result == 2) == not is_all_checked
+
+  if is_file_missed or outcomes.has(:unchecked) { 2 } else if outcomes.has(:wrong) { 1 } else { 0 }
+}
+
+// Marks each problem, and reports it before it starts on the next.
+fn mark_pile(source: Str, problems: [Problem]) -> List<Outcome> {
+  claim if succeeds {
+    result.size == problems.size and io.write_stdout.calls.size == problems.size
+  }
+
+  claim if succeeds {
+    every at, problem in problems {
+      any marking.mark(asked) returned mark { asked == problem and mark.outcome == result[at] }
+    }
+  }
+
+  var outcomes = List<Outcome>()
+  for problem in problems {
+    mark = marking.mark(problem)
+    io.write_stdout(report(source, problem.title, mark))
+    outcomes.push(mark.outcome)
+  }
+
+  outcomes
+}
+
 // Returns the exit code.
 fn mark_files(files: [cli.File?]) -> u8 {
   var outcomes = List<Outcome>(), is_file_missed = false
@@ -40,15 +71,11 @@ fn mark_files(files: [cli.File?]) -> u8 {
     }
 
     source = if file is some(named) { "{named}" } else { "stdin" }
-    for problem in homework.problems(bytes.utf8_lossy()) {
-      mark = marking.mark(problem)
-      io.write_stdout(report(source, problem.title, mark))
-      outcomes.push(mark.outcome)
-    }
+    outcomes.append(mark_pile(source, homework.problems(bytes.utf8_lossy())))
   }
 
   io.write_stdout(tally(outcomes))
-  if is_file_missed or outcomes.has(:unchecked) { 2 } else if outcomes.has(:wrong) { 1 } else { 0 }
+  exit_code(outcomes, is_file_missed)
 }
 
 fn main() -> u8 {

@@ -98,6 +98,37 @@ test "a label with no space after it starts a problem" with scenarios {
   })
 }
 
+// Two typed lines, the one that the report points at, and how the report starts.
+table Work   | lines: Str           | at: Int | start: Str {
+  right      | "2x = 4\nx = 2"      | 1       | "right"
+  wrong      | "2x = 4\nx = 3"      | 2       | "wrong"
+  banned     | "x/x = x + 1\nx = 0" | 2       | "wrong"
+  unread     | "2x = 4\nx = 2?"     | 2       | "not checked"
+  unread_top | "2x = \nx = 2"       | 1       | "not checked"
+  radical    | "x = 4\nsqrt(x) = 2" | 2       | "not checked"
+  ambiguous  | "4/1x = 2\nx = 2"    | 2       | "not checked"
+}
+
+type Pile = List<Work> where it.size <= 5
+
+test "each problem in a pile is reported and counted, whatever comes before it" (pile: Pile)
+    with scenarios {
+  with_tool(() => {
+    result = run_command("", input: pile.map(work => "1){work.lines}\n").join(""))
+    reports = result.stdout.lines().filter(line => line.starts_with("stdin:"))
+    expect reports.size == pile.size
+    for index, work in pile {
+      expect reports[index].starts_with("stdin:{2 * index + work.at}: 1: {work.start}: ")
+    }
+
+    [right, wrong, unchecked] = ["right", "wrong", "not checked"].map(
+      start => pile.count(work => work.start == start)
+    ) else panic("there are three")
+    expect result.stdout.ends_with(": {right} right, {wrong} wrong, {unchecked} not checked\n")
+    expect result.exit_code == if unchecked > 0 { 2 } else if wrong > 0 { 1 } else { 0 }
+  })
+}
+
 test "a missing file doesn't stop the others" with scenarios {
   with_tool(() => {
     result = run_command("ann missing ben")

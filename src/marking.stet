@@ -21,11 +21,42 @@ pub type Outcome = right | wrong | unchecked
 
 pub data Mark { outcome: Outcome, line_number: Int, summary: Text, details: List<Text> = [] }
 
+// Whether it has the verdict's outcome, and points at the line that the verdict is about.
+spec fn Mark.follows(self, verdict: Verdict, typed: [Line]) -> Bool {
+  (outcome, at) = match verdict {
+    :right(_) => (Outcome.right, 0)
+    :wrong_step(step) => (Outcome.wrong, Int(step.at))
+    :wrong_answer(_, _) => (Outcome.wrong, typed.size - 1)
+    :unchecked(line, _) => (Outcome.unchecked, Int(line))
+  }
+
+  @outcome == outcome and typed.get(at)?.number == @line_number
+}
+
+// Whether the lines down to the one at `last` were all read and solved.
+spec fn Work.is_solved_to(self, last: Int) -> Bool {
+  0 < last < @lines.size
+    and every at in 0..=last { steps.answers(@lines[at], @lines[0]) is not none }
+}
+
+// A pass rests on all of the problem's lines, and a wrong mark on those down to its own.
+spec fn Mark.is_on_solved_lines(self, work: Work) -> Bool {
+  match @outcome {
+    :right => work.is_solved_to(work.typed.size - 1)
+    :wrong => any at, line in work.typed { line.number == @line_number and work.is_solved_to(at) }
+    :unchecked => true
+  }
+}
+
 pub fn mark(problem: Problem) -> Mark {
+  // A problem that's stopped, at a limit or by a bug, is never passed or marked wrong.
+  claim result.outcome is :unchecked
+    or any Work.mark(work) returned found { work.typed == problem.lines and found == result }
+
   tasks.isolated(
     limits: problem_limits,
     count_nested: false,
-    () => work_through(problem),
+    () => read(problem.lines, :coefficient).mark(),
   ) catch tasks.StopReport(stop) {
     Mark {
       outcome: :unchecked,
@@ -43,13 +74,20 @@ fn why(stop: tasks.StopReport) -> Str {
   }
 }
 
-fn work_through(problem: Problem) -> Mark {
-  work = read(problem.lines, :coefficient)
-  match work.verdict() {
-    :right(answers) => work.right(answers)
-    :wrong_step(step) => work.wrong(step)
-    :wrong_answer(banned, answers) => work.banned(banned, answers)
-    :unchecked(at, doubt) => work.unchecked(at, doubt)
+fn Work.mark(self) -> Mark {
+  claim any Work.verdict(work) returned verdict { work == self and result.follows(verdict, @typed) }
+
+  // The harm: a line that can't be read or solved is never passed or marked wrong.
+  claim result.is_on_solved_lines(self)
+
+  verdict = @verdict()
+  prove if verdict is :wrong_step(step) { @is_solved_to(step.at) }
+  prove if verdict is :right(_) | :wrong_answer(_, _) { @is_solved_to(@typed.size - 1) }
+  match verdict {
+    :right(answers) => @right(answers)
+    :wrong_step(step) => @wrong(step)
+    :wrong_answer(banned, answers) => @banned(banned, answers)
+    :unchecked(at, doubt) => @unchecked(at, doubt)
   }
 }
 

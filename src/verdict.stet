@@ -10,11 +10,23 @@ fn read(typed: [Line], reading: Reading) -> Work {
   require not typed.is_empty()
   claim result.typed == typed
 
+  // No line is skipped, and reading stops only at one that's refused.
+  claim every at, line in result.lines {
+    any statements.parse(text, _, _) returned found { text == typed[at].text and found == line }
+  }
+
+  claim if typed.get(result.lines.size) is some(next) { statements.parse(next.text, _, _) failed _ }
+
   var lines = List<Statement>()
   var unknown: Text? = none
   var refusal: Text? = none
   for at, line in typed {
     invariant lines.size == at and refusal is none
+    invariant every done, statement in lines {
+      any statements.parse(text, _, _) returned found {
+        text == typed[done].text and found == statement
+      }
+    }
 
     lines.push(statements.parse(line.text, edit unknown, reading) catch e {
       refusal = e.reason
