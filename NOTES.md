@@ -31,7 +31,8 @@
 - Each `±` takes both signs, independently of any other. `x != ±1` rules out both values. A chain
   with a `±` between `!=` and another sign, such as `x = ±1 != 0`, isn't checked.
 - In `x = 2 or 3`, the 3 borrows `x =`. `2 = x or 3` isn't checked.
-- `1/2x` means `(1/2)x`. A step that's right only if it means `1/(2x)` isn't checked.
+- `1/2x` means `(1/2)x`. A step or a final answer that's right only if it means `1/(2x)` isn't
+  checked. The steps above it have to be right under that reading too.
 - A step may open with an arrow, `so`, `therefore` or `Answer:`, and end with a full stop. Capitals
   don't matter.
 - A label comes first on its line. `2)` needs no space after it, but `2.` does: `2.5x = 5` starts

@@ -57,7 +57,7 @@ spec fn Work.has_cause(self, at: Size, doubt: Doubt) -> Bool {
   match doubt {
     :unread(reason) => at == @lines.size and @refusal == reason
     :radical => at < @lines.size and steps.answers(@lines[at], @lines[0]) is none
-    :two_readings => at < @lines.size and @is_right_if_reread(at)
+    :two_readings => at < @lines.size and (@is_right_if_reread(at) or @is_answer_right_if_reread())
     :no_step => @typed.size == 1
   }
 }
@@ -78,6 +78,7 @@ fn Work.verdict(self) -> Verdict {
       and steps.is_final(answers, @lines)
       and steps.is_answer(@lines[@lines.size - 1])
       and banned.is_shown(@lines[0], @lines[@lines.size - 1])
+      and not @is_answer_right_if_reread()
   }
 
   // A line is left unchecked only for a reason, and no wrong step above it is passed over.
@@ -97,6 +98,7 @@ fn Work.verdict(self) -> Verdict {
       if @refusal is some(reason) { return :unchecked(@lines.size, :unread(reason)) }
       if @lines.size == 1 { return :unchecked(0, :no_step) }
       banned = steps.banned_answer(@lines[0], @lines[@lines.size - 1]) else return :right(answers)
+      if @is_answer_right_if_reread() { return :unchecked(@lines.size - 1, :two_readings) }
       :wrong_answer(banned, answers)
     }
   }
@@ -104,7 +106,19 @@ fn Work.verdict(self) -> Verdict {
 
 // Students type 1/2x for both (1/2)x and 1/(2x), so a step isn't wrong unless it's wrong both ways.
 fn Work.is_right_if_reread(self, at: Size) -> Bool {
-  lines = read(@typed[..at + 1], :denominator).lines
-  if lines.size <= at or lines == @lines[..at + 1] { return false }
-  steps.compare(lines) is :right(_)
+  @reread(at) is some(lines) and steps.compare(lines) is :right(_)
+}
+
+// The second reading can have other denominators, so the same goes for a final answer.
+fn Work.is_answer_right_if_reread(self) -> Bool {
+  last = @lines.size - 1
+  @reread(last) is some(lines)
+    and steps.compare(lines) is :right(_)
+    and steps.banned_answer(lines[0], lines[last]) is none
+}
+
+// The lines down to the one at `last`, with 1/2x as 1/(2x). It's none if that changes nothing.
+fn Work.reread(self, last: Size) -> List<Statement>? {
+  lines = read(@typed[..last + 1], :denominator).lines
+  if lines.size <= last or lines == @lines[..last + 1] { none } else { lines }
 }
