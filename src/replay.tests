@@ -1,4 +1,4 @@
-import ./samples { Line, read }
+import ./samples { Build, Line, read }
 
 fn same(a: Str, b: Str) -> Bool { is_same_line(read(a), read(b)) }
 
@@ -30,4 +30,33 @@ test "lines that are the same have the same solutions" (a: Line, b: Line) {
   if is_same_line(a.statement(), b.statement()) {
     expect solver.solve(a.statement()).equals(solver.solve(b.statement()))
   }
+}
+
+test "a line is the same once it's rearranged, but not after a step that keeps its solutions" (
+  sample: Line,
+) {
+  (left, right) = (samples.expr(sample.left), samples.expr(sample.right))
+  (line, relation) = (sample.statement(), sample.relation)
+  padded = Expr.sum([:unknown, left, :negative(:unknown)])
+  expect is_same_line(line, algebra.compare(right, relation.reversed(), padded))
+
+  stepped = algebra.compare(:sum([left, :unknown]), relation, :sum([right, :unknown]))
+  expect is_same_line(line, stepped) == samples.look_alike(line, stepped)
+}
+
+test "a line with one part changed is the same only if it looks alike" (
+  sample: Line,
+  position: u8,
+  replacement: Build,
+) {
+  var parts: List<Build> = sample.left
+  if parts.is_empty() {
+    parts.push(replacement)
+  } else {
+    parts[Int(position) % parts.size] = replacement
+  }
+
+  (line, other) = (sample.statement(), Line { ..sample, left: parts }.statement())
+  if is_same_line(line, other) { expect samples.look_alike(line, other) }
+  expect is_same_line(line, other) == is_same_line(other, line)
 }

@@ -1,5 +1,5 @@
 // Lines for tests to use, typed or generated.
-import ./algebra { Expr, Relation, Statement }
+import ./algebra { Comparison, Expr, Relation, Statement }
 import ./number { Number }
 import ./ratio
 import ./statements
@@ -100,4 +100,26 @@ fn has_zero_below(part: Expr, x: Number) -> Bool {
     :quotient(a, b) => b.value(x)?.sign() == 0 or has_zero_below(a, x) or has_zero_below(b, x)
     :power(a, exponent) => (exponent < 0 and a.value(x)?.sign() == 0) or has_zero_below(a, x)
   }
+}
+
+// Whether the lines are alike, judging only by putting values in. Each comparison needs a twin in
+// the other line, whose sides have the same values.
+pub fn look_alike(a: Statement, b: Statement) -> Bool {
+  (ours, theirs) = (a.comparisons(), b.comparisons())
+  values().all(x => a.is_true_for(x) == b.is_true_for(x))
+    and ours.all(each => theirs.any(other => are_twins(each, other)))
+    and theirs.all(each => ours.any(other => are_twins(each, other)))
+}
+
+fn are_twins(a: Comparison, b: Comparison) -> Bool {
+  (a.relation == b.relation and agree(a.left, b.left) and agree(a.right, b.right))
+    or (a.relation == b.relation.reversed() and agree(a.left, b.right) and agree(a.right, b.left))
+}
+
+fn agree(a: Expr, b: Expr) -> Bool {
+  values().all(x => match (a.value(x), b.value(x)) {
+    (some(first), some(second)) => first.compare(second) == 0
+    (none, none) => true
+    else => false
+  })
 }

@@ -1,3 +1,6 @@
+import ./algebra { Expr, Relation }
+import ./ratio
+import ./replay { Slip }
 import ./samples { Line, read }
 import ./solver
 import ./writing
@@ -138,7 +141,133 @@ test "no slip is named unless it gives the student's line" {
   expect slip("2x + 3 = 7", "x = 5") == "none"
 }
 
-test "a named slip has the solutions of the student's line" (before: Line, after: Line) {
+// Roots within roots can make a search take minutes. The command gives it up after 2 seconds.
+type QuickLine = Line where (it.left + it.right).count(step => step is :surd(_) | :root) <= 2
+
+test "a named slip has the solutions of the student's line" (before: QuickLine, after: QuickLine) {
   found = likely_slip(before.statement(), after.statement()) else return
   expect solver.solve(found.line).equals(solver.solve(after.statement()))
+}
+
+type Numeral = Int where 2 <= it <= 9
+
+// The numbers in a line, and its sign. `direction` is for slips that only an inequality can have.
+data Draw { a: Numeral, b: Numeral, c: Numeral, relation: Relation, direction: Direction }
+
+table Direction | sign: Str | reversed: Str | loosened: Str {
+  less          | "<"       | ">"           | "<="
+  at_most       | "<="      | ">="          | "<"
+  greater       | ">"       | "<"           | ">="
+  at_least      | ">="      | "<="          | ">"
+}
+
+// A line, and what a student who makes the slip writes next. These are worked out by hand from each
+// slip's wording, and not by the code that replays it.
+fn made(kind: Slip, draw: Draw) -> (Text, Text) {
+  (a, b, c) = (Int(draw.a), Int(draw.b), Int(draw.c))
+  (r, d) = (draw.relation.symbol, draw.direction.sign)
+  root = "sqrt({b * b + 4 * a * c})"
+  match kind {
+    :minus_on_first_term => ("{a} - (x - {b}) {r} {c}", "{a - b} - x {r} {c}")
+    :multiplied_first_term => ("{a}(x + {b}) {r} {c}", "{a}x + {b} {r} {c}")
+    :divided_top_term => ("({a}x + {b})/{a} {r} {c}", "x + {b} {r} {c}")
+    :squared_each_term => ("(x + {a})^2 {r} {c}", "x^2 + {a * a} {r} {c}")
+    :missed_cross_terms => ("(x + {a})(x - {b}) {r} {c}", "x^2 - {a * b} {r} {c}")
+    :added_denominators => ("x/{a} + x/{b} {r} {c}", "2x/{a + b} {r} {c}")
+    :dropped_bars => ("|x - {a}| {r} {c}", "x - {a} {r} {c}")
+    :dropped_sign => ("{a} - {b}x {r} {c}", "{b}x + {a} {r} {c}")
+    :changed_sign => ("{a}x + {b} {r} {c}", "{a}x - {b} {r} {c}")
+    :dropped_term => ("{a}x + {b} {r} {c}", "{a}x {r} {c}")
+    :not_reversed => ("-{a}x {d} {b}", "x {d} -{b}/{a}")
+    :turned_round => ("x + {a} {d} {b}", "x + {a} {draw.direction.reversed} {b}")
+    :needlessly_reversed => ("{a}x {d} {b}", "x {draw.direction.reversed} {b}/{a}")
+    :changed_strictness => ("{a}x {d} {b}", "x {draw.direction.loosened} {b}/{a}")
+    :scaled_without_sign => ("-{a}x = {b}", "x = {b}/{a}")
+    :only_positive_case => ("(x - {a})^2 {r} {b * b}", "x - {a} {r} {b}")
+    :negative_case_not_reversed => ("|x - {a}| {d} {b}", "x - {a} {d} ±{b}")
+    :dropped_case => ("{a}x = ±{b}", "x = {b}/{a}")
+    :and_for_or => ("|x - {a}| > {b}", "-{b} > x - {a} > {b}")
+    :ignored_negative_side => ("|x - {a}| = -{b}", "x - {a} = ±{b}")
+    :negated_part_of_bars => ("|x - {a}| = {b}", "x ± {a} = {b}")
+    :root_of_negative => ("(x + {a})^2 = -{b}", "x + {a} = ±sqrt({b})")
+    :split_product => ("(x - {a})(x + {b}) {r} {c}", "x - {a} {r} {c} or x + {b} {r} {c}")
+    :divided_by_zero => ("x^2 - {a}x = {b}x", "x - {a} = {b}")
+    :multiplied_by_zero => ("x + {a} = {b}", "x^2 + {a}x = {b}x")
+    :scaled_by_any_sign => ("{a}/(x - {b}) {d} {c}", "{a} {d} {c}x - {b * c}")
+    :squared_both_sides => ("x - {a} {r} {b}", "x^2 - {2 * a}x + {a * a} {r} {b * b}")
+    :solved_reversed => ("(x + {a})(x - {b}) > 0", "-{a} < x < {b}")
+    :rounded => ("11x = {a}", "x = 0.{a * 1000 / 11}")
+    :misread_factors => ("(x - {a})(x + {a + b}) = 0", "x = -{a}, {a + b}")
+    :left_out_solution => ("x^2 - {2 * a + b}x + {a * (a + b)} = 0", "x = {a}")
+    :formula_sign_of_b => ("{a}x^2 + {b}x - {c} = 0", "x = ({b} ± {root})/{2 * a}")
+    :formula_sign_of_4ac => ("{a}x^2 + {b}x + {c} = 0", "x = (-{b} ± {root})/{2 * a}")
+    :formula_denominator => ("{a}x^2 + {b}x - {c} = 0", "x = (-{b} ± {root})/2")
+    :moved_with_its_sign => ("{a}x + {b} {r} {c}", "{a}x {r} {b + c}")
+    :added_to_one_side => ("x^2 + {2 * a}x {r} {c}", "x^2 + {2 * a}x + {a * a} {r} {c}")
+    :scaled_one_side => ("x/{a} + {b} {r} {c}", "x + {a * b} {r} {c}")
+    :missed_a_term => ("x/{a} + {b} {r} {c}", "x + {b} {r} {a * c}")
+    :scaled_opposite_ways => ("{a}x {r} {b}", "x {r} {a * b}")
+    :divided_upside_down => ("{a}x = {b}", "x = {a}/{b}")
+    :subtracted_coefficient => ("{a}x = {b}", "x = {b - a}")
+  }
+}
+
+test "each slip is named when it's made" {
+  draw = Draw { a: 3, b: 5, c: 7, relation: :equal, direction: :less }
+  for kind in Slip.all {
+    (before, after) = made(kind, draw)
+    expect likely_slip(read(before), read(after))?.slip == kind
+  }
+}
+
+// Changes the right side of each comparison, and the left side too if `is_both`.
+fn changed(line: Statement, is_both: Bool, by: Expr) -> Statement {
+  match line {
+    :compare(each) => algebra.compare(
+      if is_both { :sum([each.left, by]) } else { each.left },
+      each.relation,
+      :sum([each.right, by]),
+    )
+    :all(parts) => :all(parts.map(part => changed(part, is_both, by)))
+    :any(parts) => :any(parts.map(part => changed(part, is_both, by)))
+  }
+}
+
+test "a slip that's made on a drawn line is found, but not in a line that's only close" (
+  kind: Slip,
+  draw: Draw,
+) {
+  typed = made(kind, draw)
+  (before, after) = (read(typed.0), read(typed.1))
+  found = likely_slip(before, after) else panic("no slip leads from {typed.0} to {typed.1}")
+  expect samples.look_alike(found.line, after)
+
+  // With some numbers, a slip that's earlier in the table gives the same line.
+  expect Int(found.slip) <= Int(kind)
+
+  // The first of these has other solutions. The second has the same ones, but isn't the same line.
+  for is_both in [false, true] {
+    close = changed(after, is_both, :quotient(:literal(ratio.of(1)), :literal(ratio.of(101))))
+    if likely_slip(before, close) is some(other) {
+      expect samples.look_alike(other.line, close) and not samples.look_alike(other.line, after)
+    }
+  }
+}
+
+test "a slip that's replayed on any line is found again from what the student would type" (
+  sample: QuickLine,
+  choice: u16,
+) {
+  before = sample.statement()
+  options = proposals(before, :all([]))
+  chosen = options[Int(choice) % options.size]
+
+  // Equations that are joined by `and` are read as cases, and a line with a radical isn't checked.
+  if chosen.line is :all(_) and sample.relation is :equal { return }
+  after = read(writing.statement(chosen.line, "x"))
+  _ = solver.solve(after) catch solver.HasRadical(_) { return }
+
+  found = likely_slip(before, after) else panic("{chosen.slip.name} wasn't found")
+  expect samples.look_alike(found.line, after)
+  expect Int(found.slip) <= Int(chosen.slip)
 }
