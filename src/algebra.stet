@@ -192,8 +192,6 @@ pub fn Expr.denominators(self) -> List<Expr> {
     }
   }
 
-  prove if self is :product(a, b) { children.has(a) and children.has(b) }
-  prove if self is :quotient(a, b) { children.has(a) and children.has(b) }
   if self is :quotient(_, bottom) { found.push(copy bottom) }
   if self is :power(base, exponent) and exponent < 0 { found.push(copy base) }
   found

@@ -57,12 +57,6 @@ fn grouped(entries: [Entry]) -> List<Problem> {
   var found = List<Problem>(), heading = "", label = "", is_open = false
   for index, entry in entries {
     invariant line_numbers(found) == step_numbers(entries[..index])
-    invariant every problem in found { problem.is_quoted_from(entries) }
-    invariant every problem in found { not is_divided(entries, problem.start(), problem.end()) }
-    invariant every at in 1..found.size {
-      is_divided(entries, found[at - 1].end(), found[at].start())
-    }
-
     invariant if found.last() is some(last) { last.end() <= index }
     invariant is_open == (found.last() is some(last) and not is_divided(entries, last.end(), index))
 

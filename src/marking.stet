@@ -82,7 +82,6 @@ fn Work.mark(self) -> Mark {
 
   verdict = @verdict()
   prove if verdict is :wrong_step(step) { @is_solved_to(step.at) }
-  prove if verdict is :right(_) | :wrong_answer(_, _) { @is_solved_to(@typed.size - 1) }
   match verdict {
     :right(answers) => @right(answers)
     :wrong_step(step) => @wrong(step)

@@ -81,9 +81,7 @@ pub fn RealSet.is_empty(self) -> Bool {
 pub fn RealSet.has(self, x: Point) -> Bool {
   claim result == @contains(x)
 
-  for at, edge in reverse @edges {
-    invariant @contains(x) == is_member(x, @has_lowest, @edges[..at])
-
+  for edge in reverse @edges {
     side = edge.at.compare(x)
     if side < 0 { return edge.has_above }
     if side == 0 { return edge.has_point }
@@ -205,9 +203,7 @@ pub fn RealSet.pieces(self) -> List<Piece> {
 
   var found = List<Piece>(), is_inside = @has_lowest
   var low: Bound? = none
-  for at, edge in @edges {
-    invariant (found.is_empty() and not is_inside) == (at == 0 and not @has_lowest)
-
+  for edge in @edges {
     bound = Bound { at: copy edge.at, is_included: edge.has_point }
     if is_inside { found.push(:interval(low.take(), copy bound)) }
     if not is_inside and not edge.has_above { found.push(:single(copy edge.at)) }

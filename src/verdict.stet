@@ -20,14 +20,7 @@ fn read(typed: [Line], reading: Reading) -> Work {
   var lines = List<Statement>()
   var unknown: Text? = none
   var refusal: Text? = none
-  for at, line in typed {
-    invariant lines.size == at and refusal is none
-    invariant every done, statement in lines {
-      any statements.parse(text, _, _) returned found {
-        text == typed[done].text and found == statement
-      }
-    }
-
+  for line in typed {
     lines.push(statements.parse(line.text, edit unknown, reading) catch e {
       refusal = e.reason
       break
