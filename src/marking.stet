@@ -49,8 +49,9 @@ spec fn Mark.is_on_solved_lines(self, work: Work) -> Bool {
 }
 
 pub fn mark(problem: Problem) -> Mark {
-  // A problem that's stopped, at a limit or by a bug, is never passed or marked wrong.
-  claim result.outcome is :unchecked
+  // Only a problem that's stopped, at a limit or by a bug, goes without its mark, and it's
+  // unchecked.
+  claim (result.outcome is :unchecked and stopped called)
     or any Work.mark(work) returned found { work.typed == problem.lines and found == result }
 
   tasks.isolated(
@@ -58,11 +59,15 @@ pub fn mark(problem: Problem) -> Mark {
     count_nested: false,
     () => read(problem.lines, :coefficient).mark(),
   ) catch tasks.StopReport(stop) {
-    Mark {
-      outcome: :unchecked,
-      line_number: problem.lines[0].number,
-      summary: "not checked: {why(stop)}",
-    }
+    stopped(problem, stop)
+  }
+}
+
+fn stopped(problem: Problem, stop: tasks.StopReport) -> Mark {
+  Mark {
+    outcome: :unchecked,
+    line_number: problem.lines[0].number,
+    summary: "not checked: {why(stop)}",
   }
 }
 
