@@ -120,3 +120,11 @@ test "an answer that's right if 1/2x means 1/(2x) isn't blamed for a zero denomi
   expect marked(["(x - 2)(2x - 1)/(1/2x - 1) = 0", "x = 2, 0.5"]).summary
     == "wrong: the answer keeps a false solution"
 }
+
+test "cases that are typed side by side aren't marked wrong" {
+  unclear = "not checked: a space may separate two cases, so it needs `or`, or closing up"
+  expect marked(["(x - 2)(x - 3) = 0", "x - 2 = 0    x - 3 = 0"]).summary == unclear
+  expect marked(["|x| > 3", "x < -3 x > 3"]).summary == unclear
+  expect marked(["|x + 1| = 3", "x + 1 = 3   -x - 1 = 3"]).summary == unclear
+  expect marked(["x^2 + x = 6", "x = 2\t-3"]).summary == unclear
+}
