@@ -310,3 +310,67 @@ test "`and` binds more tightly than `or`" (cases: Cases, has_brackets: Bool) {
 
   expect_meaning(typed.join(" or "), x => cases.any(conditions => are_met(conditions, x)))
 }
+
+// For a line that could be read two ways. It may be refused, but not taken the other way.
+fn expect_meaning_or_refusal(typed: Str, holds: fn(Int) -> Bool) {
+  if refusal(typed) == "it was read" { expect_meaning(typed, holds) }
+}
+
+// A side with the unknown in it, for each way that one can start.
+table Side  | text: Str {
+  plain     | "x"
+  doubled   | "2x"
+  negated   | "-x"
+  bracketed | "(x + 1)"
+  barred    | "|x|"
+  named     | "abs(x)"
+  rooted    | "√(x²)"
+}
+
+fn Side.halves(self, x: Int) -> Int {
+  match self {
+    :plain => x
+    :doubled => 2 * x
+    :negated => -x
+    :bracketed => x + 2
+    :barred | :named | :rooted => x.abs()
+  }
+}
+
+data Case { side: Side, comparer: Comparer, value: Numeral, is_mirrored: Bool }
+
+fn Case.typed(self) -> Text {
+  sides: List<Text> = [@side.text, @value.typed()]
+  (if @is_mirrored { sides.reversed() } else { sides }).join(" {@comparer.text} ")
+}
+
+fn Case.holds(self, x: Int) -> Bool {
+  gap = @side.halves(x) - @value.halves()
+  @comparer.holds([if @is_mirrored { -gap } else { gap }])
+}
+
+table Space | text: Str {
+  one       | " "
+  two       | "  "
+  unbroken  | "\u{a0}"
+  many      | "     "
+  tab       | "\t"
+}
+
+test "cases with only space between them are never run together" (
+  first: Case,
+  space: Space,
+  second: Case,
+) {
+  expect_meaning_or_refusal("{first.typed()}{space.text}{second.typed()}", x => {
+    first.holds(x) or second.holds(x)
+  })
+}
+
+test "values with a wide space between them are never run together" (a: Numeral, b: Numeral) {
+  for space in [Space.many, Space.tab] {
+    expect_meaning_or_refusal("x = {a.typed()}{space.text}{b.typed()}", x => {
+      x == a.halves() or x == b.halves()
+    })
+  }
+}
