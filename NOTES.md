@@ -28,6 +28,8 @@
 - Equations that are joined by `and` or by commas are cases, so `x = 2 and x = 3` lists two
   solutions. After a comma, `x != 1` restricts the whole line. A comma between an inequality and
   another comparison isn't guessed at.
+- Cases with only space between them, as in `x = 2 x = 3`, aren't checked. Nor is a line that has a
+  tab or three spaces where a value could end and another start, as in `x = 2   -3`.
 - Each `±` takes both signs, independently of any other. `x != ±1` rules out both values. A chain
   with a `±` between `!=` and another sign, such as `x = ±1 != 0`, isn't checked.
 - In `x = 2 or 3`, the 3 borrows `x =`. `2 = x or 3` isn't checked.

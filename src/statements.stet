@@ -80,7 +80,7 @@ fn lead_of(words: [Token]) -> List<Token> {
 // Nothing is borrowed in "2 = x or 3", since the student can't have meant 2 = 3.
 fn with_lead(lead: [Token], words: [Token]) -> List<Token> {
   whole = lead + words
-  if is_value(words) and whole.any(token => token.kind is :unknown) { whole } else { copy words }
+  if is_value(words) and has_unknown(whole) { whole } else { copy words }
 }
 
 fn is_equation(line: Statement) -> Bool {
@@ -118,6 +118,10 @@ fn comparisons(words: [Token]) -> Statement {
     fail Unreadable { reason: "it isn't an equation or an inequality" }
   }
 
+  if has_cases_side_by_side(sides) {
+    fail Unreadable { reason: "a space may separate two cases, so it needs `or`, or closing up" }
+  }
+
   var links = List<Statement>()
   for at, token in relations {
     :relation(relation) = token.kind else panic("it was split at relations")
@@ -125,6 +129,38 @@ fn comparisons(words: [Token]) -> Statement {
   }
 
   algebra.all_of(links)
+}
+
+// One or two spaces may be a typist's habit, but more than that sets things apart.
+const wide_gap = 3
+
+// Whether a space may be all that separates two cases, as in "x = 2 x = 3" or "x = 2    -3".
+// Each side has to be one that can be read.
+fn has_cases_side_by_side(sides: [[Token]]) -> Bool {
+  for index, side in sides {
+    for at in 1..side.size {
+      // A sign that joins two terms has as much space after it as before.
+      is_sign = side[at].kind is :plus | :minus
+      gap_after = if is_sign { side[at + 1].gap } else { 0 }
+      if side[at].gap <= gap_after { continue }
+
+      (before, after) = (side[..at], side[at..])
+      is_wide = side[at].gap >= wide_gap and gap_after == 0
+      makes_two_comparisons = 0 < index < sides.size - 1
+        and (has_unknown(sides[index - 1]) or has_unknown(before))
+        and (has_unknown(after) or has_unknown(sides[index + 1]))
+      if (is_wide or makes_two_comparisons) and is_side(after) and is_side(before) { return true }
+    }
+  }
+
+  false
+}
+
+fn has_unknown(words: [Token]) -> Bool { words.any(token => token.kind is :unknown) }
+
+fn is_side(words: [Token]) -> Bool {
+  _ = expressions.parse(words) catch _ { return false }
+  true
 }
 
 // Reads the clause once for each sign of the ± at this position.

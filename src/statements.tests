@@ -58,6 +58,14 @@ test "intervals and sets" {
     != "it was read"
 }
 
+test "space that can't separate two cases is ignored" {
+  expect true_for("-1 < 2 x + 1 < 5") == [0, 1]
+  expect true_for(each("x = 5 -2 = 3", "x = 1.5 (2) = 3", "x     -  1   =   2", "2x  -6 = 0"))
+    == [3]
+  expect true_for("x < 2 - x < 3") == [0]
+  expect true_for("1 < | x | + | x - 1 | < 5") == [-1, 2]
+}
+
 test "a line that could mean two things, or nothing, is refused" {
   expect refusal("x > 1, x < 3") == "a comma beside an inequality needs to be `and` or `or`"
   expect refusal("x = 1,500")
@@ -313,7 +321,11 @@ test "`and` binds more tightly than `or`" (cases: Cases, has_brackets: Bool) {
 
 // For a line that could be read two ways. It may be refused, but not taken the other way.
 fn expect_meaning_or_refusal(typed: Str, holds: fn(Int) -> Bool) {
-  if refusal(typed) == "it was read" { expect_meaning(typed, holds) }
+  line: Statement? = read(typed) catch _ { none }
+  for x in -13..=13 {
+    truth = line?.is_true_for(number.of(x).div(number.of(2)))
+    expect truth is none or (typed, x, truth) == (typed, x, holds(x))
+  }
 }
 
 // A side with the unknown in it, for each way that one can start.

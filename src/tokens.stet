@@ -31,7 +31,8 @@ pub type Kind =
   | nothing
   | everything
 
-pub data Token { kind: Kind, text: Text }
+// `gap` is the width of the space before it.
+pub data Token { kind: Kind, text: Text, gap: Int = 0 }
 
 // The first spelling that matches wins, so a longer one comes before any that it begins with.
 const spellings: List<(Kind, List<Text>)> = [
@@ -72,8 +73,8 @@ const numeral_bytes = ascii_set("0123456789.")
 // `unknown` is the letter that the problem uses. The first letter that's read sets it.
 pub fn read(line: Str, edit unknown: Text?) -> List<Token> {
   // A word processor may type a space that doesn't break, or capitalize the first letter.
-  text = line.replace("\u{a0}", " ").lower_ascii()
-  var input = scan.new(text), found = List<Token>(), depth = 0
+  text = line.replace("\u{a0}", " ").replace("\t", "    ").lower_ascii()
+  var input = scan.new(text), found = List<Token>(), depth = 0, end = 0
   while input.skip_to_token() is not none {
     start = input.offset()
 
@@ -87,7 +88,8 @@ pub fn read(line: Str, edit unknown: Text?) -> List<Token> {
 
     if kind is :open { depth += 1 }
     if kind is :close { depth -= 1 }
-    token = Token { kind, text: input.text_since(start) }
+    token = Token { kind, text: input.text_since(start), gap: start - end }
+    end = input.offset()
     if found.last() is some(previous) {
       refuse_if_ambiguous(previous, token, input.rest, depth)
     } else if token.text.ends_with(".") {
