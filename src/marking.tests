@@ -128,3 +128,14 @@ test "cases that are typed side by side aren't marked wrong" {
   expect marked(["|x + 1| = 3", "x + 1 = 3   -x - 1 = 3"]).summary == unclear
   expect marked(["x^2 + x = 6", "x = 2\t-3"]).summary == unclear
 }
+
+test "a step that's right under another fair reading isn't marked wrong" {
+  expect marked(["x^2 - 5x + 6 = 0", "x = (5 + 1)/2 = 3 or (5 - 1)/2 = 2"]).summary
+    == "not checked: it's right only if a case like 4/2 = 2 is a value of the unknown, so it needs to say so"
+  expect marked(["x - 1 = ±(2x + 3)", "x - 1 = ±2x ± 3"]).summary
+    == "not checked: it's right only if each ± takes the same sign, so the cases need writing out"
+  expect marked(["|x - 1| < 3", "±(x - 1) < 3"]).summary
+    == "not checked: it's right only if it has to hold for both signs of ±, so the cases need writing out"
+  expect marked(["|x - 1| + |x - 2| = 0", "x - 1 = 0 and x - 2 = 0", "no solution"]).summary
+    == "not checked: it's right only if `and` means that both equations hold at once"
+}
