@@ -139,3 +139,47 @@ test "a step that's right under another fair reading isn't marked wrong" {
   expect marked(["|x - 1| + |x - 2| = 0", "x - 1 = 0 and x - 2 = 0", "no solution"]).summary
     == "not checked: it's right only if `and` means that both equations hold at once"
 }
+
+// Notation that students use in two ways.
+type Usage =
+  | half_x
+  | over_two_x
+  | independent_signs
+  | linked_signs
+  | either_sign
+  | both_signs
+  | listed_with_and
+  | simultaneous
+  | identity_case
+  | worked_out_case
+
+type Numeral = Int where 1 <= it <= 9
+
+// A line, and a step from it that's right as the student means it, unless it's off by something.
+fn Usage.step(self, a: Numeral, b: Numeral, off_by: Int) -> (Text, Text) {
+  (c, written) = (a + b, a + off_by)
+  match self {
+    :half_x => ("x = {2 * a}", "1/2x = {written}")
+    :over_two_x => ("{2 * a}x = 1", "1/2x = {written}")
+    :independent_signs => ("||x| - {c}| = {a}", "x = ±{c} ± {written}")
+    :linked_signs => ("|x - {b}| = |2x + {a}|", "x - {b} = ±2x ± {written}")
+    :either_sign => ("|x - {b}| > {a}", "±(x - {b}) > {written}")
+    :both_signs => ("|x + {b}| <= {a}", "±x ± {b} <= {written}")
+    :listed_with_and => ("(x - {a})(x + {b}) = 0", "x - {written} = 0 and x + {b} = 0")
+    :simultaneous => ("|x - {a}| + |x^2 - {a * a}| = 0", "x - {written} = 0 and x^2 = {a * a}")
+    :identity_case => ("|x - {a}| = |{a} - x|", "2x = {2 * a} or {a} = {written}")
+    :worked_out_case =>
+      ("(x - {c})(x - {a}) = 0", "x = {2 * c}/2 = {c} or {2 * written}/2 = {written}")
+  }
+}
+
+test "whichever way the notation is meant, a right step isn't blamed and a wrong one is" (
+  usage: Usage,
+  a: Numeral,
+  b: Numeral,
+) {
+  for off_by in [0, 100] {
+    (before, after) = usage.step(a, b, off_by)
+    expect (after, marked([before, after]).outcome is :wrong) == (after, off_by != 0)
+  }
+}
