@@ -33,8 +33,14 @@
 - Each `±` takes both signs, independently of any other. `x != ±1` rules out both values. A chain
   with a `±` between `!=` and another sign, such as `x = ±1 != 0`, isn't checked.
 - In `x = 2 or 3`, the 3 borrows `x =`. `2 = x or 3` isn't checked.
-- `1/2x` means `(1/2)x`. A step or a final answer that's right only if it means `1/(2x)` isn't
-  checked. The steps above it have to be right under that reading too.
+- `1/2x` means `(1/2)x`.
+- A step or a final answer isn't checked if it's right only under one of these other readings. The
+  steps above it have to be right under that reading too.
+  - `1/2x` means `1/(2x)`.
+  - Every `±` in a chain takes the same sign, as in `x - 1 = ±2x ± 3`.
+  - They do, and an inequality has to hold for both signs, as in `±(x - 1) < 3`.
+  - `and` means that two equations hold at once. So `x = 2 and x = -2` after `x^2 = -4` isn't checked.
+  - A case that's only arithmetic borrows `x =`, as in `x = 6/2 = 3 or 4/2 = 2`.
 - A step may open with an arrow, `so`, `therefore` or `Answer:`, and end with a full stop. Capitals
   don't matter.
 - A label comes first on its line. `2)` needs no space after it, but `2.` does: `2.5x = 5` starts

@@ -57,7 +57,7 @@ pub fn mark(problem: Problem) -> Mark {
   tasks.isolated(
     limits: problem_limits,
     count_nested: false,
-    () => read(problem.lines, :coefficient).mark(),
+    () => read(problem.lines, none).mark(),
   ) catch tasks.StopReport(stop) {
     stopped(problem, stop)
   }
@@ -108,10 +108,10 @@ fn Work.quote(self, positions: [Size]) -> List<Text> {
 fn Work.name(self, at: Size) -> Text { "line {@typed[at].number}" }
 
 fn Work.unchecked(self, at: Size, doubt: Doubt) -> Mark {
-  reason: Str = match doubt {
+  reason: Text = match doubt {
     :unread(why_not) => why_not
     :radical => "the unknown is under a square root"
-    :two_readings => "it's right only if a term like 1/2x means 1/(2x), so that needs brackets"
+    :two_readings(reading) => "it's right only if {reading.condition}"
     :no_step => "it has only one line"
   }
 

@@ -3,17 +3,25 @@ import ./algebra { Statement }
 import ./expressions
 import ./tokens { Kind, Token, Unreadable }
 
-// What 1/2x means: (1/2)x or 1/(2x).
-pub type Reading = coefficient | denominator
+// Each of these departs from the usual reading in one way that a student may well mean.
+pub table Reading | condition: Str {
+  wide_slash      | "a term like 1/2x means 1/(2x), so that needs brackets"
+  linked_signs    | "each ± takes the same sign, so the cases need writing out"
+  both_signs      | "it has to hold for both signs of ±, so the cases need writing out"
+  simultaneous    | "`and` means that both equations hold at once"
+  worked_out_case | "a case like 4/2 = 2 is a value of the unknown, so it needs to say so"
+}
 
 // `unknown` is the letter that the problem uses. The first letter that's read sets it.
-pub fn parse(line: Str, edit unknown: Text?, reading: Reading = :coefficient) -> Statement {
+pub fn parse(line: Str, edit unknown: Text?, reading: Reading? = none) -> Statement {
   var words = tokens.read(line, edit unknown)
   for edit word in words {
-    if reading is :denominator and word.kind is :over { word.kind = :wide_over }
+    if reading is some(:wide_slash) and word.kind is :over { word.kind = :wide_over }
   }
 
-  statement(words) catch TooDeep(_) { fail Unreadable { reason: "it's nested too deeply" } }
+  statement(words, reading) catch TooDeep(_) {
+    fail Unreadable { reason: "it's nested too deeply" }
+  }
 }
 
 // Splits at the separators that are outside all brackets.
@@ -34,7 +42,7 @@ fn split(line: [Token], is_separator: fn(Kind) -> Bool) -> (List<[Token]>, List<
 }
 
 // A comma binds most loosely, then `or`, and then `and`.
-fn statement(line: [Token]) -> Statement {
+fn statement(line: [Token], reading: Reading?) -> Statement {
   max_depth expressions.max_nesting
 
   (clauses, separators) = split(line, kind => kind is :comma | :either | :both)
@@ -42,8 +50,9 @@ fn statement(line: [Token]) -> Statement {
   var lead = List<Token>()
   for at, words in clauses {
     // In "x = 2 or 3", the 3 borrows "x =" from the clause before it.
-    if not is_value(words) { lead = lead_of(words) }
-    conditions.push(clause(with_lead(lead, words)))
+    borrows = is_value(words) or (reading is some(:worked_out_case) and is_arithmetic(words))
+    if not borrows { lead = lead_of(words) }
+    conditions.push(clause(if borrows { with_lead(lead, words) } else { copy words }, reading))
 
     // "x != 1 or 2" rules out both values.
     separator = separators.get(at)?.kind
@@ -51,7 +60,8 @@ fn statement(line: [Token]) -> Statement {
       and lead.last()?.kind is some(:relation(:unequal))
       and is_value(clauses[at + 1])
     if separator is some(:both) or is_neither { continue }
-    cases.push(listed(replace(edit conditions, [])))
+    joined = replace(edit conditions, [])
+    cases.push(if reading is some(:simultaneous) { algebra.all_of(joined) } else { listed(joined) })
     if separator is not some(:either) { items.push(algebra.any_of(replace(edit cases, []))) }
   }
 
@@ -67,6 +77,10 @@ fn is_value(words: [Token]) -> Bool {
   not words.any(token => token.kind is :relation(_) | :member | :comma | :nothing | :everything)
 }
 
+fn is_arithmetic(words: [Token]) -> Bool {
+  not has_unknown(words) and words.any(token => token.kind is :relation(:equal))
+}
+
 // The "x =" or "x !=" that a clause begins with, if any.
 fn lead_of(words: [Token]) -> List<Token> {
   at = words.find_where(token => token.kind is :relation(_)) else return []
@@ -80,7 +94,7 @@ fn lead_of(words: [Token]) -> List<Token> {
 // Nothing is borrowed in "2 = x or 3", since the student can't have meant 2 = 3.
 fn with_lead(lead: [Token], words: [Token]) -> List<Token> {
   whole = lead + words
-  if is_value(words) and has_unknown(whole) { whole } else { copy words }
+  if has_unknown(whole) { whole } else { copy words }
 }
 
 fn is_equation(line: Statement) -> Bool {
@@ -96,21 +110,23 @@ fn listed(parts: [Statement]) -> Statement {
   algebra.all_of(conditions)
 }
 
-fn clause(words: [Token]) -> Statement { set_notation(words) else comparisons(words) }
+fn clause(words: [Token], reading: Reading?) -> Statement {
+  set_notation(words, reading) else comparisons(words, reading)
+}
 
 // Reads a chain such as 1 < x <= 3, or a whole statement in brackets.
-fn comparisons(words: [Token]) -> Statement {
+fn comparisons(words: [Token], reading: Reading?) -> Statement {
   (sides, relations) = split(words, kind => kind is :relation(_))
   if relations.is_empty() and words.any(token => token.kind is :relation(_)) {
     if words[0].kind is :open and words[words.size - 1].kind is :close {
-      return statement(words[1..words.size - 1])
+      return statement(words[1..words.size - 1], reading)
     }
 
     fail Unreadable { reason: "its brackets don't match" }
   }
 
   if words.find_where(token => token.kind is :plus_or_minus) is some(at) {
-    return both_signs(words, at)
+    return each_sign(words, at, reading)
   }
 
   values = sides.map(side => expressions.parse(side))
@@ -164,16 +180,22 @@ fn is_side(words: [Token]) -> Bool {
 }
 
 // Reads the clause once for each sign of the ± at this position.
-fn both_signs(words: [Token], at: Size) -> Statement {
+fn each_sign(words: [Token], at: Size, reading: Reading?) -> Statement {
   max_depth expressions.max_nesting
 
+  are_linked = reading is some(:linked_signs | :both_signs)
   cases = [Kind.plus, Kind.minus].map(kind => {
     var signed = copy words
-    signed[at].kind = kind
-    comparisons(signed)
+    for index, word in words {
+      if index == at or (are_linked and word.kind is :plus_or_minus) { signed[index].kind = kind }
+    }
+
+    comparisons(signed, reading)
   })
 
-  if rules_out_both(words, at) { :all(cases) } else { :any(cases) }
+  has_direction = words.any(word => word.kind is :relation(relation) and relation.has_direction())
+  needs_both = rules_out_both(words, at) or (reading is some(:both_signs) and has_direction)
+  if needs_both { :all(cases) } else { :any(cases) }
 }
 
 // The ± at this position rules out two values in 0 < x != ±1, and offers two in 0 != x = ±1.
@@ -189,7 +211,7 @@ fn rules_out_both(words: [Token], at: Size) -> Bool {
 }
 
 // Reads "x in (1, 2] U {5, 6}", with or without the "x in", and "x = {1, 2}".
-fn set_notation(words: [Token]) -> Statement? {
+fn set_notation(words: [Token], reading: Reading?) -> Statement? {
   var rest = words
   if words is [first, second, third, ..] and first.kind is :unknown {
     is_set = third.text == "\{" or third.kind is :nothing
@@ -197,11 +219,11 @@ fn set_notation(words: [Token]) -> Statement? {
   }
 
   var members = List<Statement>()
-  for piece in split(rest, kind => kind is :union).0 { members.push(try set_piece(piece)) }
+  for piece in split(rest, kind => kind is :union).0 { members.push(try set_piece(piece, reading)) }
   algebra.any_of(members)
 }
 
-fn set_piece(words: [Token]) -> Statement? {
+fn set_piece(words: [Token], reading: Reading?) -> Statement? {
   if words is [only] and only.kind is :nothing { return Statement.any([]) }
   if words is [only] and only.kind is :everything { return Statement.all([]) }
   if words.size < 3 or words.any(token => token.kind is :relation(_)) { return none }
@@ -210,7 +232,7 @@ fn set_piece(words: [Token]) -> Statement? {
   items = split(words[1..words.size - 1], kind => kind is :comma).0
   if open.text == "\{" and close.text == "}" {
     lead = [Token { kind: :unknown, text: "" }, Token { kind: :relation(:equal), text: "=" }]
-    return algebra.any_of(items.map(item => comparisons(lead + item)))
+    return algebra.any_of(items.map(item => comparisons(lead + item, reading)))
   }
 
   [low, high] = items else return none

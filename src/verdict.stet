@@ -6,7 +6,7 @@ type Work { typed: List<Line>, lines: List<Statement>, letter: Text, refusal: Te
   claim @lines.size <= @typed.size and @typed.size > 0
   claim (@refusal is none) == (@lines.size == @typed.size)
 
-fn read(typed: [Line], reading: Reading) -> Work {
+fn read(typed: [Line], reading: Reading?) -> Work {
   require not typed.is_empty()
   claim result.typed == typed
 
@@ -31,7 +31,7 @@ fn read(typed: [Line], reading: Reading) -> Work {
 }
 
 // Why a line isn't checked.
-type Doubt = unread(Text) | radical | two_readings | no_step
+type Doubt = unread(Text) | radical | two_readings(Reading) | no_step
 
 type Verdict =
   | right(RealSet)
@@ -50,7 +50,8 @@ spec fn Work.has_cause(self, at: Size, doubt: Doubt) -> Bool {
   match doubt {
     :unread(reason) => at == @lines.size and @refusal == reason
     :radical => at < @lines.size and steps.answers(@lines[at], @lines[0]) is none
-    :two_readings => at < @lines.size and (@is_right_if_reread(at) or @is_answer_right_if_reread())
+    :two_readings(reading) =>
+      at < @lines.size and (@is_right_if_reread(at, reading) or @is_answer_right_if_reread(reading))
     :no_step => @typed.size == 1
   }
 }
@@ -63,7 +64,9 @@ fn Work.verdict(self) -> Verdict {
   }
 
   claim if result is :wrong_step(step) {
-    step.is_first_in(@lines) and step.is_exposed(@lines) and not @is_right_if_reread(step.at)
+    step.is_first_in(@lines)
+      and step.is_exposed(@lines)
+      and every reading: Reading { not @is_right_if_reread(step.at, reading) }
   }
 
   claim if result is :wrong_answer(banned, answers) {
@@ -71,7 +74,7 @@ fn Work.verdict(self) -> Verdict {
       and steps.is_final(answers, @lines)
       and steps.is_answer(@lines[@lines.size - 1])
       and banned.is_shown(@lines[0], @lines[@lines.size - 1])
-      and not @is_answer_right_if_reread()
+      and every reading: Reading { not @is_answer_right_if_reread(reading) }
   }
 
   // A line is left unchecked only for a reason, and no wrong step above it is passed over.
@@ -84,34 +87,46 @@ fn Work.verdict(self) -> Verdict {
   }
 
   match steps.compare(@lines) {
-    :wrong(step) if @is_right_if_reread(step.at) => :unchecked(step.at, :two_readings)
-    :wrong(step) => :wrong_step(step)
+    :wrong(step) => {
+      for reading in Reading.all {
+        if @is_right_if_reread(step.at, reading) {
+          return :unchecked(step.at, :two_readings(reading))
+        }
+      }
+
+      :wrong_step(step)
+    }
     :unsolved(at) => :unchecked(at, :radical)
     :right(answers) => {
       if @refusal is some(reason) { return :unchecked(@lines.size, :unread(reason)) }
       if @lines.size == 1 { return :unchecked(0, :no_step) }
       banned = steps.banned_answer(@lines[0], @lines[@lines.size - 1]) else return :right(answers)
-      if @is_answer_right_if_reread() { return :unchecked(@lines.size - 1, :two_readings) }
+      for reading in Reading.all {
+        if @is_answer_right_if_reread(reading) {
+          return :unchecked(@lines.size - 1, :two_readings(reading))
+        }
+      }
+
       :wrong_answer(banned, answers)
     }
   }
 }
 
-// Students type 1/2x for both (1/2)x and 1/(2x), so a step isn't wrong unless it's wrong both ways.
-fn Work.is_right_if_reread(self, at: Size) -> Bool {
-  @reread(at) is some(lines) and steps.compare(lines) is :right(_)
+// Students use some notation in two ways, so a step isn't wrong unless it's wrong in every reading.
+fn Work.is_right_if_reread(self, at: Size, reading: Reading) -> Bool {
+  @reread(at, reading) is some(lines) and steps.compare(lines) is :right(_)
 }
 
-// The second reading can have other denominators, so the same goes for a final answer.
-fn Work.is_answer_right_if_reread(self) -> Bool {
+// Another reading can have other denominators, so the same goes for a final answer.
+fn Work.is_answer_right_if_reread(self, reading: Reading) -> Bool {
   last = @lines.size - 1
-  @reread(last) is some(lines)
+  @reread(last, reading) is some(lines)
     and steps.compare(lines) is :right(_)
     and steps.banned_answer(lines[0], lines[last]) is none
 }
 
-// The lines down to the one at `last`, with 1/2x as 1/(2x). It's none if that changes nothing.
-fn Work.reread(self, last: Size) -> List<Statement>? {
-  lines = read(@typed[..last + 1], :denominator).lines
+// The lines down to the one at `last`, in another reading. It's none if that changes nothing.
+fn Work.reread(self, last: Size, reading: Reading) -> List<Statement>? {
+  lines = read(@typed[..last + 1], reading).lines
   if lines.size <= last or lines == @lines[..last + 1] { none } else { lines }
 }
