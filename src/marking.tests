@@ -183,3 +183,8 @@ test "whichever way the notation is meant, a right step isn't blamed and a wrong
     expect (after, marked([before, after]).outcome is :wrong) == (after, off_by != 0)
   }
 }
+
+test "a problem's number in brackets isn't multiplied into its first line" {
+  expect marked(["(2) x + 3 = 7", "x = 4"]).summary
+    == "not checked: `(2)` could be a label or a number"
+}
