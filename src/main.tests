@@ -145,3 +145,37 @@ test "output that's lost is an error" with scenarios {
     expect process.wait_for_exit(1m) == 3
   })
 }
+
+// Ways to number a problem, whether or not the command knows them. N stands for the number.
+table Label | form: Str {
+  bracket   | "N) "
+  full_stop | "N. "
+  lettered  | "Nb) "
+  round     | "(N) "
+  square    | "[N] "
+  closed    | "(N). "
+  colon     | "N: "
+  question  | "QN "
+  word      | "Problem N "
+}
+
+// Each has the one solution x = 2, and starts in its own way.
+const first_lines: List<Text> = [
+  "x + 3 = 5",
+  "3x = 6",
+  "-x = -2",
+  "- 3 + x = -1",
+  "(x + 1)/3 = 1",
+  "|x - 2| + 1 = 1",
+  "abs(x - 2) + 1 = 1",
+  "√4 + x = 4",
+]
+
+test "a right problem isn't marked wrong, however it's numbered" (label: Label, number: u8)
+    with scenarios {
+  prefix = label.form.replace("N", "{number}")
+  with_tool(() => {
+    stdout = marked(first_lines.map(line => "{prefix}{line}\nx = 2\n").join("\n"))
+    expect stdout.contains("\n{first_lines.size} problems: ") and stdout.contains(" 0 wrong, ")
+  })
+}
