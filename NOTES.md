@@ -44,7 +44,8 @@
 - A step may open with an arrow, `so`, `therefore` or `Answer:`, and end with a full stop. Capitals
   don't matter.
 - A label comes first on its line. `2)` needs no space after it, but `2.` does: `2.5x = 5` starts
-  with a decimal, and `2.x = 4` isn't checked. A label with no step under it isn't a problem.
+  with a decimal, and `2.x = 4` isn't checked. Nor is `(2) x = 4`, though `(2)x = 4` is a product.
+  A label with no step under it isn't a problem.
 - A line with a comparison sign is never a heading, even if it ends with a colon.
 - A problem needn't reach an answer to be right, but one with a single line isn't checked.
 - Checking stops at the first line that can't be read or solved. A wrong step before it is still

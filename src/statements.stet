@@ -15,6 +15,10 @@ pub table Reading | condition: Str {
 // `unknown` is the letter that the problem uses. The first letter that's read sets it.
 pub fn parse(line: Str, edit unknown: Text?, reading: Reading? = none) -> Statement {
   var words = tokens.read(line, edit unknown)
+  if bracketed_label(words) is some(label) {
+    fail Unreadable { reason: "`{label}` could be a label or a number" }
+  }
+
   for edit word in words {
     if reading is some(:wide_slash) and word.kind is :over { word.kind = :wide_over }
   }
@@ -22,6 +26,18 @@ pub fn parse(line: Str, edit unknown: Text?, reading: Reading? = none) -> Statem
   statement(words, reading) catch TooDeep(_) {
     fail Unreadable { reason: "it's nested too deeply" }
   }
+}
+
+// The (2) in "(2) x + 3 = 7", which may number the problem or multiply the x.
+fn bracketed_label(line: [Token]) -> Text? {
+  [open, number, close, next, ..] = line else return none
+  is_label = open.kind is :open
+    and number.kind is :numeral(value)
+    and value.is_whole()
+    and close.kind is :close
+    and next.gap > 0
+    and next.kind is :numeral(_) | :unknown | :open | :bar | :sqrt | :abs | :minus | :plus_or_minus
+  if is_label { "{open.text}{number.text}{close.text}" } else { none }
 }
 
 // Splits at the separators that are outside all brackets.

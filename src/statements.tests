@@ -63,6 +63,7 @@ test "space that can't separate two cases is ignored" {
   expect true_for(each("x = 5 -2 = 3", "x = 1.5 (2) = 3", "x     -  1   =   2", "2x  -6 = 0"))
     == [3]
   expect true_for("x < 2 - x < 3") == [0]
+  expect true_for(each("(2)x = 6", "(2) * x = 6", "(0.5) x = 1.5", "(3) = x")) == [3]
   expect true_for("1 < | x | + | x - 1 | < 5") == [-1, 2]
 }
 
