@@ -188,3 +188,10 @@ test "a problem's number in brackets isn't multiplied into its first line" {
   expect marked(["(2) x + 3 = 7", "x = 4"]).summary
     == "not checked: `(2)` could be a label or a number"
 }
+
+test "+- is read the same with a word processor's symbols, and after bars" {
+  unclear = "not checked: `+-` could mean two things, so it needs to be `+/-` or `+ -`"
+  expect marked(["x²+-5x+6 = 0", "(x - 2)(x - 3) = 0"]).summary == unclear
+  expect marked(["|x|+-1 = 2", "|x| = 3"]).summary == unclear
+  expect marked(["x^2 = 4", "x = +−2"]).summary == "right: x = -2 or x = 2"
+}
