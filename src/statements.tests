@@ -387,3 +387,41 @@ test "values with a wide space between them are never run together" (a: Numeral,
     })
   }
 }
+
+// The same thing, as it's typed plainly and in another way.
+table Spelling | plain: Str | other: Str {
+  x            | "x"        | "X"
+  two          | "2"        | "2.0"
+  squared      | "x^2"      | "x²"
+  cubed        | "x^3"      | "x**3"
+  bars         | "abs(x)"   | "|x|"
+  brackets     | "(x + 1)"  | "[x + 1]"
+  root         | "sqrt(4)"  | "√(4)"
+}
+
+table Operator | plain: Str | other: Str {
+  plus         | "+"        | "+"
+  minus        | "-"        | "−"
+  dash         | "-"        | "–"
+  plus_minus   | "+-"       | "+−"
+  plus_dash    | "+-"       | "+–"
+  slashed      | "+/-"      | "+/−"
+  either_sign  | "+/-"      | "±"
+  times        | "*"        | "×"
+  over         | "/"        | "÷"
+}
+
+test "how a line is spelled doesn't change its meaning, or whether it's refused" {
+  for left in Spelling.all {
+    for operator in Operator.all {
+      for right in Spelling.all {
+        for space in ["", " "] {
+          plain = "{left.plain}{space}{operator.plain}{space}{right.plain} = 1"
+          other = "{left.other}{space}{operator.other}{space}{right.other} = 1"
+          expect (other, refusal(other)) == (other, refusal(plain))
+          if refusal(plain) == "it was read" { expect read(other) == read(plain) }
+        }
+      }
+    }
+  }
+}
