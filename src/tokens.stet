@@ -47,7 +47,7 @@ const spellings: List<(Kind, List<Text>)> = [
   (:superscript(4), ["⁴"]),
   (:plus_or_minus, ["±", "+/-", "+-"]),
   (:plus, ["+"]),
-  (:minus, ["-", "−", "–"]),
+  (:minus, ["-"]),
   (:caret, ["^", "**"]),
   (:times, ["*", "×", "·", "⋅"]),
   (:over, ["/", "÷"]),
@@ -72,8 +72,7 @@ const numeral_bytes = ascii_set("0123456789.")
 
 // `unknown` is the letter that the problem uses. The first letter that's read sets it.
 pub fn read(line: Str, edit unknown: Text?) -> List<Token> {
-  // A word processor may type a space that doesn't break, or capitalize the first letter.
-  text = line.replace("\u{a0}", " ").replace("\t", "    ").lower_ascii()
+  text = plainly_typed(line)
   var input = scan.new(text), found = List<Token>(), depth = 0, end = 0
   while input.skip_to_token() is not none {
     start = input.offset()
@@ -102,6 +101,12 @@ pub fn read(line: Str, edit unknown: Text?) -> List<Token> {
   found
 }
 
+// A word processor may type a space that doesn't break, lengthen a minus or capitalize a letter.
+fn plainly_typed(line: Str) -> Text {
+  spaced = line.replace("\u{a0}", " ").replace("\t", "    ")
+  spaced.replace("−", "-").replace("–", "-").lower_ascii()
+}
+
 // These are the cases that turn on what follows without a space.
 fn refuse_if_ambiguous(previous: Token, token: Token, rest: Str, depth: Int) {
   byte = rest.get(0) else return
@@ -113,7 +118,8 @@ fn refuse_if_ambiguous(previous: Token, token: Token, rest: Str, depth: Int) {
 
   // In -b+-sqrt(d) it's surely ±, but 2x+-3 may add a negative.
   is_clear = byte.is_space() or rest.starts_with("sqrt") or rest.starts_with("√")
-  if token.text == "+-" and previous.kind is :numeral(_) | :unknown | :close and not is_clear {
+  follows_term = previous.kind is :numeral(_) | :unknown | :superscript(_) | :close | :bar
+  if token.text == "+-" and follows_term and not is_clear {
     fail Unreadable { reason: "`+-` could mean two things, so it needs to be `+/-` or `+ -`" }
   }
 }
