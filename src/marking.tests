@@ -195,3 +195,8 @@ test "+- is read the same with a word processor's symbols, and after bars" {
   expect marked(["|x|+-1 = 2", "|x| = 3"]).summary == unclear
   expect marked(["x^2 = 4", "x = +−2"]).summary == "right: x = -2 or x = 2"
 }
+
+test "a number with a thousands comma isn't taken for two solutions" {
+  expect marked(["2x = 3000", each("x = \{1,500}", "(x = 1,500)")]).summary
+    == "not checked: a comma between digits could be part of a number, so it needs a space"
+}
