@@ -425,3 +425,24 @@ test "how a line is spelled doesn't change its meaning, or whether it's refused"
     }
   }
 }
+
+type Thousands = Int where 1000 <= it <= 9_999_999
+
+test "a number with thousands commas is never read as smaller ones" (n: Thousands) {
+  for form in [
+    "x = N",
+    "x = 0 or N",
+    "(x = N)",
+    "x = 0 or (x > 0 and 2x = 2 * N)",
+    "\{N}",
+    "x in \{-N, N}",
+    "x in [N, inf)",
+    "x in (0,N]",
+    "|x - N| = 0",
+    "2(x - N) = 0",
+  ] {
+    typed = form.replace("N", n.with_commas())
+    line: Statement? = read(typed) catch _ { none }
+    expect line is none or (typed, line) == (typed, some(read(form.replace("N", "{n}"))))
+  }
+}
