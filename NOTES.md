@@ -32,6 +32,8 @@
   tab or three spaces where a value could end and another start, as in `x = 2   -3`.
 - Each `±` takes both signs, independently of any other. `x != ±1` rules out both values. A chain
   with a `±` between `!=` and another sign, such as `x = ±1 != 0`, isn't checked.
+- A comma between digits needs a space after it, except in an interval or a set. `{1,500}` isn't
+  checked either.
 - In `x = 2 or 3`, the 3 borrows `x =`. `2 = x or 3` isn't checked.
 - `1/2x` means `(1/2)x`.
 - A step or a final answer isn't checked if it's right only under one of these other readings. The

@@ -57,10 +57,28 @@ fn split(line: [Token], is_separator: fn(Kind) -> Bool) -> (List<[Token]>, List<
   (parts, separators)
 }
 
+// The digits that come straight after a number and a comma, outside all brackets.
+fn digits_after_commas(line: [Token]) -> List<Text> {
+  (parts, commas) = split(line, kind => kind is :comma)
+  var found = List<Text>()
+  for at, comma in commas {
+    next = parts[at + 1].first() else continue
+    is_after_number = comma.text == "," and parts[at].last()?.kind is some(:numeral(_))
+    if is_after_number and next.gap == 0 and next.text[0].is_digit() {
+      found.push(next.text.cut('.').0)
+    }
+  }
+
+  found
+}
+
+const comma_in_number = "a comma between digits could be part of a number, so it needs a space"
+
 // A comma binds most loosely, then `or`, and then `and`.
 fn statement(line: [Token], reading: Reading?) -> Statement {
   max_depth expressions.max_nesting
 
+  if not digits_after_commas(line).is_empty() { fail Unreadable { reason: comma_in_number } }
   (clauses, separators) = split(line, kind => kind is :comma | :either | :both)
   var items = List<Statement>(), cases = List<Statement>(), conditions = List<Statement>()
   var lead = List<Token>()
@@ -245,8 +263,14 @@ fn set_piece(words: [Token], reading: Reading?) -> Statement? {
   if words.size < 3 or words.any(token => token.kind is :relation(_)) { return none }
   (open, close) = (words[0], words[words.size - 1])
   if open.kind is not :open or close.kind is not :close { return none }
-  items = split(words[1..words.size - 1], kind => kind is :comma).0
+  inside = words[1..words.size - 1]
+  items = split(inside, kind => kind is :comma).0
   if open.text == "\{" and close.text == "}" {
+    // {1,5} is surely a list, but {1,500} may be one number.
+    if digits_after_commas(inside).any(digits => digits.size == 3) {
+      fail Unreadable { reason: comma_in_number }
+    }
+
     lead = [Token { kind: :unknown, text: "" }, Token { kind: :relation(:equal), text: "=" }]
     return algebra.any_of(items.map(item => comparisons(lead + item, reading)))
   }

@@ -73,7 +73,7 @@ const numeral_bytes = ascii_set("0123456789.")
 // `unknown` is the letter that the problem uses. The first letter that's read sets it.
 pub fn read(line: Str, edit unknown: Text?) -> List<Token> {
   text = plainly_typed(line)
-  var input = scan.new(text), found = List<Token>(), depth = 0, end = 0
+  var input = scan.new(text), found = List<Token>(), end = 0
   while input.skip_to_token() is not none {
     start = input.offset()
 
@@ -85,12 +85,10 @@ pub fn read(line: Str, edit unknown: Text?) -> List<Token> {
       read_kind(edit input, edit unknown)
     }
 
-    if kind is :open { depth += 1 }
-    if kind is :close { depth -= 1 }
     token = Token { kind, text: input.text_since(start), gap: start - end }
     end = input.offset()
     if found.last() is some(previous) {
-      refuse_if_ambiguous(previous, token, input.rest, depth)
+      refuse_if_ambiguous(previous, token, input.rest)
     } else if token.text.ends_with(".") {
       fail Unreadable { reason: "`{token.text}` could be a label or a number" }
     }
@@ -107,16 +105,9 @@ fn plainly_typed(line: Str) -> Text {
   spaced.replace("−", "-").replace("–", "-").lower_ascii()
 }
 
-// These are the cases that turn on what follows without a space.
-fn refuse_if_ambiguous(previous: Token, token: Token, rest: Str, depth: Int) {
+// In -b+-sqrt(d) it's surely ±, but 2x+-3 may add a negative.
+fn refuse_if_ambiguous(previous: Token, token: Token, rest: Str) {
   byte = rest.get(0) else return
-  if token.text == "," and depth == 0 and previous.kind is :numeral(_) and byte.is_digit() {
-    fail Unreadable {
-      reason: "a comma between digits could be part of a number, so it needs a space",
-    }
-  }
-
-  // In -b+-sqrt(d) it's surely ±, but 2x+-3 may add a negative.
   is_clear = byte.is_space() or rest.starts_with("sqrt") or rest.starts_with("√")
   follows_term = previous.kind is :numeral(_) | :unknown | :superscript(_) | :close | :bar
   if token.text == "+-" and follows_term and not is_clear {
