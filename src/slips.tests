@@ -1,4 +1,5 @@
 import ./algebra { Expr, Relation }
+import ./number
 import ./ratio
 import ./replay { Slip }
 import ./samples { Line, read }
@@ -278,4 +279,46 @@ test "a slip that wasn't made isn't named" {
   expect slip("2x(x - 1)/(x - 1) = 2", "x = 1") == "none"
   expect slip("x^2(x^2 + 1)/x = 0", "x = 0") == "none"
   expect slip("no solution", "all real numbers") == "none"
+}
+
+// A left side, the rest of its line, and a step from that line with no slip in it.
+fn sound_steps(draw: Draw) -> List<(Text, Text, Text)> {
+  (a, b) = (Int(draw.a), Int(draw.b))
+  (r, turned) = (draw.relation.symbol, draw.relation.reversed().symbol)
+  [
+    ("x - {a}", "{r} 0", "x - {a} {r} 0"),
+    ("x + {b}", "{r} {a + b}", "x + {b} {r} {a + b}"),
+    ("{a}x", "{r} {a * a}", "x {r} {a}"),
+    ("{b}x", "{r} {b}", "x {r} 1"),
+    ("{b}x - {a * b}", "{r} 0", "x - {a} {r} 0"),
+    ("{a} - x", "{r} 0", "x - {a} {turned} 0"),
+    ("x/{b}", "{r} {a}/{b}", "x {r} {a}"),
+    ("(x - {a})(x^2 + {b})", "{r} 0", "x - {a} {r} 0"),
+    ("x - {a}", "{r} 0", "(x - {a})(x^2 + {b}) {r} 0"),
+    ("x^2 - {a * a}", "= 0", "x = ±{a}"),
+    ("x^2", "= {a * a}", "x = ±{a}"),
+    ("(x - {a})^2", "= 0", "x - {a} = 0"),
+  ]
+}
+
+test "no slip is named when a canceled factor is all that lets a value in" (draw: Draw) {
+  for (left, rest, typed) in sound_steps(draw) {
+    after = read(typed)
+    for zero in [0, 1, Int(draw.a), 10] {
+      if not after.is_true_for(number.of(zero)) { continue }
+      before = "({left})(x - {zero})/(x - {zero}) {rest}"
+      expect (before, typed, slip(before, typed)) == (before, typed, "none")
+    }
+  }
+}
+
+test "`and` and `or` are only said to be mixed up in a line that has cases" {
+  lines = ["no solution", "all real numbers", "x > 1", "x > 1 or x < 0", "x > 1 and x < 0"]
+  for before in lines {
+    for after in lines {
+      if slip(before, after).starts_with("and_for_or") {
+        expect before.contains(" or ") or before.contains(" and ")
+      }
+    }
+  }
 }
