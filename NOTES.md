@@ -52,6 +52,8 @@
 - A problem needn't reach an answer to be right, but one with a single line isn't checked.
 - Checking stops at the first line that can't be read or solved. A wrong step before it is still
   reported.
+- Canceling a factor on top and below isn't one of the slips. If that lets a value in, the step is
+  reported with no slip named.
 - A root that the command can't write with square roots is shown to six places, but compared exactly.
 - A problem that takes over 10 seconds or 1 GiB isn't checked, and nor is a line that's nested, or
   has a run of factors, over 200 deep. The search for a slip gives up after 2 seconds, and the step

@@ -54,6 +54,7 @@ fn case_by_case(before: Statement, after: Statement) -> List<Replay> {
 
   is_and = before is :all(_)
   if changed.is_empty() {
+    if right.is_empty() { return [] }
     return [Replay { slip: :and_for_or, line: joined(right, not is_and) }]
   }
 

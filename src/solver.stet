@@ -154,9 +154,10 @@ pub fn as_fraction(expr: Expr) -> Fraction? {
   }
 }
 
+// It's none if the unknown is in a denominator, since canceling that could let in a value.
 pub fn as_polynomial(expr: Expr) -> Polynomial? {
-  value = try as_fraction(expr)
-  if value.bottom.degree() == 0 { value.top } else { none }
+  if not expr.denominators().all(bottom => bottom.is_constant()) { return none }
+  as_fraction(expr)?.top
 }
 
 fn is_piecewise(expr: Expr) -> Bool {

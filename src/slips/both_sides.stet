@@ -23,7 +23,29 @@ fn Factor.applied_to(self, expr: Expr) -> Expr {
   written = @written_on(expr)
   value = solver.as_fraction(written) else return written
   top = algebra.of_polynomial(value.top)
-  if value.bottom.degree() == 0 { top } else { :quotient(top, algebra.of_polynomial(value.bottom)) }
+  tidied: Expr = if value.bottom.degree() == 0 {
+    top
+  } else {
+    :quotient(top, algebra.of_polynomial(value.bottom))
+  }
+
+  if @loses_denominator(expr, tidied) { written } else { tidied }
+}
+
+// Multiplying clears a denominator only where the factor is zero. To lose any other would be a
+// second slip, hidden in the replay of the first.
+fn Factor.loses_denominator(self, expr: Expr, tidied: Expr) -> Bool {
+  {
+    let_in = solver.domain(tidied).without(solver.domain(expr))
+    if let_in.is_empty() { return false }
+    @is_division or not let_in.without(solver.solve(@against_zero(:equal))).is_empty()
+  } catch solver.HasRadical(_) {
+    panic("what was simplified has no unknown under a root")
+  }
+}
+
+fn Factor.against_zero(self, relation: Relation) -> Statement {
+  algebra.compare(@by, relation, :literal(ratio.of(0)))
 }
 
 fn Factor.replay(
@@ -109,6 +131,7 @@ fn by_number(line: Comparison, factor: Factor) -> List<Replay> {
 
 // The student may have canceled on either side, on both or on neither.
 fn by_unknown(line: Comparison, factor: Factor) -> List<Replay> {
+  if not is_unsafe(factor, line.relation) { return [] }
   slip: Slip = if line.relation.has_direction() {
     :scaled_by_any_sign
   } else if factor.is_division {
@@ -121,6 +144,13 @@ fn by_unknown(line: Comparison, factor: Factor) -> List<Replay> {
   if factor.is_division and line.left == :product(factor.by, :unknown) { lefts.insert(0, :unknown) }
   rights = [factor.applied_to(line.right), factor.written_on(line.right)]
   lefts.flat_map(left => rights.map(right => factor.replay(slip, left, line.relation, right)))
+}
+
+// Whether it can be zero, or for an inequality, negative.
+fn is_unsafe(factor: Factor, relation: Relation) -> Bool {
+  harm: Relation = if relation.has_direction() { :at_most } else { :equal }
+  values = solver.solve(factor.against_zero(harm)) catch solver.HasRadical(_) { return false }
+  not values.is_empty()
 }
 
 // The factors that the left side invites, to clear a coefficient or the denominators. These can't
