@@ -52,7 +52,11 @@ pub fn mark(problem: Problem) -> Mark {
   // Only a problem that's stopped, at a limit or by a bug, goes without its mark, and it's
   // unchecked.
   claim (result.outcome is :unchecked and stopped called)
-    or any Work.mark(work) returned found { work.typed == problem.lines and found == result }
+    or any read(typed, reading) returned work {
+      typed == problem.lines
+        and reading is none
+        and any Work.mark(marked) returned found { marked == work and found == result }
+    }
 
   tasks.isolated(
     limits: problem_limits,

@@ -12,7 +12,9 @@ fn read(typed: [Line], reading: Reading?) -> Work {
 
   // No line is skipped, and reading stops only at one that's refused.
   claim every at, line in result.lines {
-    any statements.parse(text, _, _) returned found { text == typed[at].text and found == line }
+    any statements.parse(text, _, used) returned found {
+      text == typed[at].text and used == reading and found == line
+    }
   }
 
   claim if typed.get(result.lines.size) is some(next) { statements.parse(next.text, _, _) failed _ }
