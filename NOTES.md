@@ -7,6 +7,23 @@
 - **How closely does a replayed slip have to give the student's line?** We ask that each side is
   the same once it's simplified. Having the same solutions isn't enough, so a slip that's mixed with
   more work on the same line may go unnamed. The line is still reported.
+- **Should a heading in the middle of a problem split it?** It does, so the step across `Simplify:`
+  or a blank line is never checked, and both halves can be passed. The heading also replaces the
+  student's name in later reports. We could take only a heading that follows a blank line.
+- **Is `x^2 = 4, x = 2` two cases or two steps?** We say cases, so it's passed though -2 is lost.
+  Such a last line isn't an answer either, so `x^2 = 1, x = ±1` and `x = 1 or x + 1 = 0` are passed
+  where 1 makes an original denominator zero. The report gives the true solutions. We could leave
+  these unchecked, or check each case that gives a value.
+- **Should missing brackets be forgiven?** Apart from `1/2x`, we read as a calculator does. So a
+  student is marked wrong who means `√(9/4)` by `√9/4`, `x^(1/2)` by `x^1/2`, or nested bars by
+  `|2|-x + 1| - 3|`. So is one whose step needs two of the other readings below, or who means `1/2x`
+  in both ways in one problem. Each could be one more reading, which would leave more unchecked.
+- **Should `x = 2 and x = -2` after `x^2 = -4` be wrong?** We leave it unchecked, since taken at its
+  word it has no solution either. But the student most likely meant two solutions.
+- **Is `#2` a label?** We say it's a comment. So `#2 3x = 9` is skipped, and a `#2` on its own line
+  doesn't start a problem, which can get the next line marked wrong.
+- **Should a label with nothing under it be reported?** It isn't, so a skipped problem isn't counted,
+  and nor is a bare answer such as `4.` checked.
 
 ## Rules that must always hold
 1. A step that keeps the same solutions is never marked wrong, however unusual it is.
@@ -24,6 +41,7 @@
   `x = 6/2 = 3`, or if it's a set. `3 = 3` and `x = 1 or x + 1 = 0` are still working.
 - A comparison is false where a side divides by zero or takes a negative's square root. So after
   `x^2 = -4`, the line `x = ±sqrt(-4)` is right. Anything to the power 0 is 1.
+- `infinitely many solutions` means all real numbers, so it's wrong after `|x| = x`.
 - Decimals are exact, so going from `3x = 1` to `x = 0.33` is wrong. A line with `≈` isn't checked.
 - Equations that are joined by `and` or by commas are cases, so `x = 2 and x = 3` lists two
   solutions. After a comma, `x != 1` restricts the whole line. A comma between an inequality and
