@@ -301,14 +301,16 @@ fn sound_steps(draw: Draw) -> List<(Text, Text, Text)> {
   ]
 }
 
-test "no slip is named when a canceled factor is all that lets a value in" (draw: Draw) {
-  for (left, rest, typed) in sound_steps(draw) {
-    after = read(typed)
-    for zero in [0, 1, Int(draw.a), 10] {
-      if not after.is_true_for(number.of(zero)) { continue }
-      before = "({left})(x - {zero})/(x - {zero}) {rest}"
-      expect (before, typed, slip(before, typed)) == (before, typed, "none")
-    }
+test "no slip is named when a canceled factor is all that lets a value in" (
+  draw: Draw,
+  choice: u8,
+) {
+  options = sound_steps(draw)
+  (left, rest, typed) = options[Int(choice) % options.size]
+  for zero in [0, 1, Int(draw.a), 10] {
+    if not read(typed).is_true_for(number.of(zero)) { continue }
+    before = "({left})(x - {zero})/(x - {zero}) {rest}"
+    expect (before, typed, slip(before, typed)) == (before, typed, "none")
   }
 }
 
