@@ -278,6 +278,7 @@ test "a slip that wasn't made isn't named" {
   expect slip("x(x - 1)/x != 0", "x - 1 != 0") == "none"
   expect slip("2x(x - 1)/(x - 1) = 2", "x = 1") == "none"
   expect slip("x^2(x^2 + 1)/x = 0", "x = 0") == "none"
+  expect slip("((x - 2)^2)(x - 2)/(x - 2) = 0", "x - 2 = 0") == "none"
   expect slip("no solution", "all real numbers") == "none"
 }
 
