@@ -179,3 +179,63 @@ test "a right problem isn't marked wrong, however it's numbered" (label: Label, 
     expect stdout.contains("\n{first_lines.size} problems: ") and stdout.contains(" 0 wrong, ")
   })
 }
+
+test "a step that changes the solutions across a remark isn't checked" with scenarios {
+  with_tool(() => {
+    input = """
+      Ann:
+      1) 2x + 3 = 7
+      2x = 4
+      Divide by 2:
+      x = 6/2
+      x = 3
+      2) 3x = 9
+      x = 3
+
+      """
+    expect run_command("", input: input) == CommandResult {
+      exit_code: 2,
+      stdout: """
+        stdin:5: Ann 1: right so far, but not checked from here: the solutions change after a remark, which may start new work
+            5 | x = 6/2
+        stdin:7: Ann 2: right: x = 3
+        2 problems: 1 right, 0 wrong, 1 not checked
+
+        """,
+    }
+  })
+}
+
+test "checking goes on past a remark, under the student's name" with scenarios {
+  with_tool(() => {
+    input = """
+      Ann:
+      1) Solve for x:
+      x^2 - 5x = 0
+      Add 5x:
+      x^2 = 5x
+      x = 5
+      Bob:
+      1) 3x = 9
+      Divide by 3:
+      x = 3
+
+      """
+    expect run_command("", input: input) == CommandResult {
+      exit_code: 1,
+      stdout: """
+        stdin:6: Ann 1: wrong: this step loses a solution
+            5 | x^2 = 5x
+            6 | x = 5
+          Likely slip: divided by x, which can be zero
+          Replaying it gives: x = 5
+          Try x = 0: line 5 is true (0 = 0), but line 6 is false (0 = 5)
+          Solutions before: x = 0 or x = 5
+          Solutions after: x = 5
+        stdin:8: Bob 1: right: x = 3
+        2 problems: 1 right, 1 wrong, 0 not checked
+
+        """,
+    }
+  })
+}
