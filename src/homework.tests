@@ -55,7 +55,7 @@ table Dressing | before: Str | after: Str     | lines_below: List<Text> {
   arrow        | "=> "       | ""             | []
   sentence     | "So "       | "."            | []
   answer       | "Answer: "  | ""             | []
-  remark       | ""          | " # 2) check:" | []
+  comment      | ""          | " # 2) check:" | []
   note_below   | ""          | ""             | ["  # x = 9"]
   answer_below | ""          | ""             | ["Answer:"]
 }
@@ -64,17 +64,27 @@ table Dressing | before: Str | after: Str     | lines_below: List<Text> {
 table Opening            | lines: List<Text>       | prefix: Str | heading: Str | label: Str {
   blank                  | [""]                    | ""          | ""           | ""
   blanks                 | [" \t", "# next", ""]   | ""          | ""           | ""
-  name                   | ["Ann:"]                | ""          | "Ann"        | ""
+  name                   | ["", "Ann:"]            | ""          | "Ann"        | ""
   heading_and_label      | ["Ben Lee: # late", ""] | "1) "       | "Ben Lee"    | "1"
   tight_number           | []                      | "2)"        | ""           | "2"
   tight_letter           | []                      | " b)"       | ""           | "b"
   full_stop              | []                      | "13a. "     | ""           | "13a"
   own_line               | ["4."]                  | ""          | ""           | "4"
   after_skipped          | ["5)", "6)", ""]        | ""          | ""           | "6"
+  instruction            | ["8) Solve for x:"]     | ""          | ""           | "8"
+  lettered_instruction   | ["c. Simplify:"]        | ""          | ""           | "c"
+  name_with_initial      | ["J. Smith:"]           | "9) "       | "J. Smith"   | "9"
   skipped_before_heading | ["7)", "Cy:"]           | ""          | "Cy"         | ""
 }
 
-type Steps = List<(Step, Dressing)> where 1 <= it.size <= 4
+// What may come between two steps of one problem.
+table Aside | lines: List<Text> {
+  nothing   | []
+  remark    | ["Divide by 2:"]
+  remarks   | ["So then: # why?", "# a note", "  Case 1:"]
+}
+
+type Steps = List<(Aside, Step, Dressing)> where 1 <= it.size <= 4
 
 test "problems that are typed out are split into the same problems" (
   pile: List<(Opening, Steps)>,
@@ -85,7 +95,8 @@ test "problems that are typed out are split into the same problems" (
     typed.extend(opening.lines)
     if not opening.heading.is_empty() { heading = opening.heading }
     var lines = List<Line>()
-    for at, (step, dressing) in steps {
+    for at, (aside, step, dressing) in steps {
+      if at > 0 { typed.extend(aside.lines) }
       prefix = if at == 0 { opening.prefix } else { "" }
       typed.push("{prefix}{dressing.before}{step.text}{dressing.after}")
       lines.push(Line { number: typed.size, text: step.text })

@@ -1,3 +1,5 @@
+import ./homework
+
 // What a line means under one reading of 1/2x. All values are in halves.
 data Meaning { solutions: List<Int>, zeros: List<Int> = [] }
 
@@ -199,4 +201,38 @@ test "+- is read the same with a word processor's symbols, and after bars" {
 test "a number with a thousands comma isn't taken for two solutions" {
   expect marked(["2x = 3000", each("x = \{1,500}", "(x = 1,500)")]).summary
     == "not checked: a comma between digits could be part of a number, so it needs a space"
+}
+
+// The title, the outcome and the line number of each report.
+fn reports(text: Str) -> List<(Text, Outcome, Int)> {
+  homework.problems(text).map(problem => {
+    found = mark(problem)
+    (copy problem.title, found.outcome, found.line_number)
+  })
+}
+
+test "a remark gets nothing wrong passed, and the step across it is never blamed" {
+  first = each(Sample.linear, Sample.square, Sample.fraction)
+  for second in Sample.all {
+    for third in Sample.all {
+      for below in [1, 2] { expect_with_remark([first, second, third], below) }
+    }
+  }
+}
+
+// `below` is the position of the step that the remark is put above.
+fn expect_with_remark(samples: [Sample], below: Size) {
+  var (outcome, at) = model(samples)
+  changes_across = model_one_way(samples, false, false) == (:wrong, below)
+
+  // The work may end at the remark, so a false answer above it needs a true one below.
+  hides_answer = outcome is :right
+    and model(samples[..below]).0 is :wrong
+    and samples[below] is not (:two | :nothing)
+  if changes_across or hides_answer { (outcome, at) = (:unchecked, below) }
+
+  var typed = samples.map(sample => sample.text())
+  typed.insert(below, "Next:")
+  number = at + if at < below { 2 } else { 3 }
+  expect (typed, reports("Ann:\n1) " + typed.join("\n"))) == (typed, [("Ann 1", outcome, number)])
 }
