@@ -7,9 +7,13 @@
 - **How closely does a replayed slip have to give the student's line?** We ask that each side is
   the same once it's simplified. Having the same solutions isn't enough, so a slip that's mixed with
   more work on the same line may go unnamed. The line is still reported.
-- **Should a heading in the middle of a problem split it?** It does, so the step across `Simplify:`
-  or a blank line is never checked, and both halves can be passed. The heading also replaces the
-  student's name in later reports. We could take only a heading that follows a blank line.
+- **Is a false answer straight below a remark wrong?** We say yes, if it's the last line and keeps a
+  zero of an original denominator. The step keeps the solutions, so it's the answer that's blamed.
+- **What about such an answer straight above a remark?** It may be final, as it is above `Check:`.
+  So unless the answers straight below the remark drop the value, a problem that would have passed
+  isn't checked from there.
+- **Is the `J.` in `J. Smith:` a label?** We say that a capital and a full stop before a heading are
+  an initial. So `A. Solve for x:` is a heading too, though `a.` and `A)` are labels there.
 - **Is `x^2 = 4, x = 2` two cases or two steps?** We say cases, so it's passed though -2 is lost.
   Such a last line isn't an answer either, so `x^2 = 1, x = ±1` and `x = 1 or x + 1 = 0` are passed
   where 1 makes an original denominator zero. The report gives the true solutions. We could leave
@@ -33,6 +37,7 @@
 5. A slip is named only if replaying it gives the student's line.
 6. A line that can't be read or solved is never passed or marked wrong. I'm told that it wasn't
    checked, and the rest of the pile is still marked.
+7. A remark never gets a wrong step passed, and the step across it is never marked wrong.
 
 ## Other rules
 - The original denominators are those on a problem's first line, including the base of a negative

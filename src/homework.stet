@@ -1,19 +1,19 @@
 // Splits a file of homework into problems.
 import unicode
 
-// `number` is the line's number in its file.
-pub data Line { number: Int, text: Text }
+// `number` is the line's number in its file. A remark is a heading between two steps of a problem.
+pub data Line { number: Int, text: Text, follows_remark: Bool = false }
 
 pub data Problem { title: Text, lines: List<Line> } where not lines.is_empty()
 
 // A step may open with one of these, which says nothing more.
 const openers: List<Text> = ["<=>", "=>", "->", "⇔", "⇒", "→", "∴", "so ", "therefore ", "answer:"]
 
-// A blank line, a heading ("Ann:") or a label ("3)" or "3.") starts a new problem.
-type Divider = blank | heading(Text) | label(Text)
+// A blank line or a label ("3)" or "3.") starts a new problem.
+type Divider = blank | label(Text)
 
-// What one typed line holds. A comment has neither part.
-data Entry { divider: Divider? = none, step: Text? = none }
+// What one typed line holds. A heading ("Ann:") has a line to itself, and a comment has no part.
+data Entry { divider: Divider? = none, heading: Text? = none, step: Text? = none }
 
 // The numbers of the lines that hold a step.
 spec fn step_numbers(entries: [Entry]) -> [Int] {
@@ -31,6 +31,10 @@ spec fn is_divided(entries: [Entry], above: Int, below: Int) -> Bool {
   any index, entry in entries { above <= index < below and entry.divider is not none }
 }
 
+spec fn has_heading(entries: [Entry], above: Int, below: Int) -> Bool {
+  any index, entry in entries { above <= index < below and entry.heading is not none }
+}
+
 spec fn Problem.start(self) -> Int { @lines[0].number }
 
 spec fn Problem.end(self) -> Int { @lines[@lines.size - 1].number }
@@ -41,12 +45,19 @@ spec fn Problem.is_quoted_from(self, entries: [Entry]) -> Bool {
   }
 }
 
+spec fn Problem.has_remarks_of(self, entries: [Entry]) -> Bool {
+  every at in 1..@lines.size {
+    @lines[at].follows_remark == has_heading(entries, @lines[at - 1].number, @lines[at].number)
+  }
+}
+
 pub fn problems(text: Str) -> List<Problem> { grouped(text.lines().map(typed => entry_of(typed))) }
 
 fn grouped(entries: [Entry]) -> List<Problem> {
   // Each step is in exactly one problem, in order and as it was typed.
   claim line_numbers(result) == step_numbers(entries)
   claim every problem in result { problem.is_quoted_from(entries) }
+  claim every problem in result { problem.has_remarks_of(entries) }
 
   // Two problems are never joined, and one is never cut in two.
   claim every problem in result { not is_divided(entries, problem.start(), problem.end()) }
@@ -55,25 +66,28 @@ fn grouped(entries: [Entry]) -> List<Problem> {
   }
 
   var found = List<Problem>(), heading = "", label = "", is_open = false
+
+  // The latest heading since the last step. The next step shows whether it's a remark.
+  var pending: Text? = none
   for index, entry in entries {
     invariant line_numbers(found) == step_numbers(entries[..index])
     invariant if found.last() is some(last) { last.end() <= index }
     invariant is_open == (found.last() is some(last) and not is_divided(entries, last.end(), index))
-
-    if entry.divider is some(divider) {
-      is_open = false
-      match divider {
-        :blank => {}
-        :heading(name) => (heading, label) = (copy name, "")
-        :label(name) => label = copy name
-      }
+    invariant if found.last() is some(last) {
+      (pending is not none) == has_heading(entries, last.end(), index)
     }
 
+    if entry.divider is not none { is_open = false }
+    if entry.divider is some(:label(name)) { label = copy name }
+    if entry.heading is some(name) { (pending, label) = (copy name, "") }
+
     text = entry.step else continue
-    line = Line { number: index + 1, text }
+    above = pending.take()
+    line = Line { number: index + 1, text, follows_remark: is_open and above is not none }
     if is_open {
       found[found.size - 1].lines.push(line)
     } else {
+      if above is some(name) { heading = name }
       found.push(Problem { title: "{heading} {label}".trim(), lines: [line] })
       (label, is_open) = ("", true)
     }
@@ -85,14 +99,21 @@ fn grouped(entries: [Entry]) -> List<Problem> {
 fn entry_of(typed: Str) -> Entry {
   if unicode.trim(typed).is_empty() { return Entry { divider: :blank } }
   line = unicode.trim(typed.cut('#').0)
-  if heading_of(line) is some(name) { return Entry { divider: :heading(name) } }
-  name = label_of(line) else return Entry { step: step_of(line) }
-  Entry { divider: :label(name), step: step_of(unicode.trim(line[name.size + 1..])) }
+  if label_of(line) is some(name) and not is_name_with_initial(line) {
+    return Entry { divider: :label(name), step: step_of(unicode.trim(line[name.size + 1..])) }
+  }
+
+  Entry { heading: heading_of(line), step: step_of(line) }
+}
+
+// If the J in "J. Smith:" were a label, Smith's work would get the name of the student above.
+fn is_name_with_initial(line: Str) -> Bool {
+  line.bytes is ['A'..='Z', '.', ..] and heading_of(line) is not none
 }
 
 fn step_of(line: Str) -> Text? {
   rest = without_opener(line)
-  if rest.is_empty() { none } else { rest.trim_suffix(".") }
+  if rest.is_empty() or heading_of(line) is not none { none } else { rest.trim_suffix(".") }
 }
 
 fn without_opener(line: Str) -> Str {

@@ -99,7 +99,8 @@ test "problems that are typed out are split into the same problems" (
       if at > 0 { typed.extend(aside.lines) }
       prefix = if at == 0 { opening.prefix } else { "" }
       typed.push("{prefix}{dressing.before}{step.text}{dressing.after}")
-      lines.push(Line { number: typed.size, text: step.text })
+      follows_remark = at > 0 and aside is not :nothing
+      lines.push(Line { number: typed.size, text: step.text, follows_remark })
       typed.extend(dressing.lines_below)
     }
 

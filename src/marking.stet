@@ -117,6 +117,7 @@ fn Work.unchecked(self, at: Size, doubt: Doubt) -> Mark {
     :radical => "the unknown is under a square root"
     :two_readings(reading) => "it's right only if {reading.condition}"
     :no_step => "it has only one line"
+    :remark => "the solutions change after a remark, which may start new work"
   }
 
   summary = if at > 1 { "right so far, but not checked from here" } else { "not checked" }

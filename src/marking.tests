@@ -236,3 +236,9 @@ fn expect_with_remark(samples: [Sample], below: Size) {
   number = at + if at < below { 2 } else { 3 }
   expect (typed, reports("Ann:\n1) " + typed.join("\n"))) == (typed, [("Ann 1", outcome, number)])
 }
+
+test "a check doesn't hide a false answer above it, but a corrected answer passes" {
+  start = "x^2/(x - 1) = 1/(x - 1)\nx = ±1\n"
+  expect reports(start + "Check:\nx = 1, -1\nx^2 = 1") == [("", :unchecked, 4)]
+  expect reports(start + "Reject 1:\n" + each("x = -1", "x = 1, -1\nx = -1")) == [("", :right, 1)]
+}

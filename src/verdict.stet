@@ -33,7 +33,7 @@ fn read(typed: [Line], reading: Reading?) -> Work {
 }
 
 // Why a line isn't checked.
-type Doubt = unread(Text) | radical | two_readings(Reading) | no_step
+type Doubt = unread(Text) | radical | two_readings(Reading) | no_step | remark
 
 type Verdict =
   | right(RealSet)
@@ -55,6 +55,9 @@ spec fn Work.has_cause(self, at: Size, doubt: Doubt) -> Bool {
     :two_readings(reading) =>
       at < @lines.size and (@is_right_if_reread(at, reading) or @is_answer_right_if_reread(reading))
     :no_step => @typed.size == 1
+    :remark => 0 < at < @lines.size
+      and @typed[at].follows_remark
+      and (not steps.keeps_answers(@lines, at) or @has_banned_answer(at - 1))
   }
 }
 
@@ -79,6 +82,9 @@ fn Work.verdict(self) -> Verdict {
       and every reading: Reading { not @is_answer_right_if_reread(reading) }
   }
 
+  // The harm: a student is never blamed for the step to a case, a check or another's work.
+  claim if result is :wrong_step(step) { not @typed[step.at].follows_remark }
+
   // A line is left unchecked only for a reason, and no wrong step above it is passed over.
   claim if result is :unchecked(at, doubt) {
     at < @typed.size and @is_right_for(at) and @has_cause(at, doubt)
@@ -90,6 +96,7 @@ fn Work.verdict(self) -> Verdict {
 
   match steps.compare(@lines) {
     :wrong(step) => {
+      if @typed[step.at].follows_remark { return :unchecked(step.at, :remark) }
       for reading in Reading.all {
         if @is_right_if_reread(step.at, reading) {
           return :unchecked(step.at, :two_readings(reading))
@@ -102,7 +109,11 @@ fn Work.verdict(self) -> Verdict {
     :right(answers) => {
       if @refusal is some(reason) { return :unchecked(@lines.size, :unread(reason)) }
       if @lines.size == 1 { return :unchecked(0, :no_step) }
-      banned = steps.banned_answer(@lines[0], @lines[@lines.size - 1]) else return :right(answers)
+      banned = steps.banned_answer(@lines[0], @lines[@lines.size - 1]) else {
+        at = @remark_after_banned_answer() else return :right(answers)
+        return :unchecked(at, :remark)
+      }
+
       for reading in Reading.all {
         if @is_answer_right_if_reread(reading) {
           return :unchecked(@lines.size - 1, :two_readings(reading))
@@ -112,6 +123,27 @@ fn Work.verdict(self) -> Verdict {
       :wrong_answer(banned, answers)
     }
   }
+}
+
+fn Work.has_banned_answer(self, at: Size) -> Bool {
+  steps.banned_answer(@lines[0], @lines[at]) is not none
+}
+
+// The answer above a remark may be the final one, as it is above "Check:". So this finds a step
+// across a remark that leaves a banned value behind, where no answer straight below drops it.
+fn Work.remark_after_banned_answer(self) -> Size? {
+  claim if result is some(at) {
+    0 < at < @lines.size and @typed[at].follows_remark and @has_banned_answer(at - 1)
+  }
+
+  for at in 1..@lines.size {
+    if not @typed[at].follows_remark or not @has_banned_answer(at - 1) { continue }
+    var next = at
+    while next < @lines.size and @has_banned_answer(next) { next += 1 }
+    if next < @lines.size and not steps.is_answer(@lines[next]) { return at }
+  }
+
+  none
 }
 
 // Students use some notation in two ways, so a step isn't wrong unless it's wrong in every reading.
