@@ -239,3 +239,52 @@ test "checking goes on past a remark, under the student's name" with scenarios {
     }
   })
 }
+
+test "#2 and (a) are labels" with scenarios {
+  with_tool(() => {
+    input = """
+      #1 2x + 1 = 5
+      2x = 6
+      x = 3
+      #2
+      3x = 9
+      # 3 goes into 9
+      x = 3
+      (a) 2x = 4
+      x = 2
+      (b) x^2 = 5x
+      x = 5
+      (c)
+      x^2 - 2x = 0
+      (x) (x - 2) = 0
+
+      """
+    expect run_command("", input: input) == CommandResult {
+      exit_code: 1,
+      stdout: """
+        stdin:2: 1: wrong: this step loses a solution and gains a false solution
+            1 | 2x + 1 = 5
+            2 | 2x = 6
+          Likely slip: moved 1 to the other side without changing its sign
+          Replaying it gives: 2x = 5 + 1
+          Try x = 2: line 1 is true (5 = 5), but line 2 is false (4 = 6)
+          Try x = 3: line 2 is true (6 = 6), but line 1 is false (7 = 5)
+          Solutions before: x = 2
+          Solutions after: x = 3
+        stdin:5: 2: right: x = 3
+        stdin:8: a: right: x = 2
+        stdin:11: b: wrong: this step loses a solution
+            10 | x^2 = 5x
+            11 | x = 5
+          Likely slip: divided by x, which can be zero
+          Replaying it gives: x = 5
+          Try x = 0: line 10 is true (0 = 0), but line 11 is false (0 = 5)
+          Solutions before: x = 0 or x = 5
+          Solutions after: x = 5
+        stdin:13: c: right: x = 0 or x = 2
+        5 problems: 3 right, 2 wrong, 0 not checked
+
+        """,
+    }
+  })
+}
