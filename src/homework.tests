@@ -113,3 +113,69 @@ test "problems that are typed out are split into the same problems" (
 test "any text can be split" (text: Text) {
   expect problems(text).sum(problem => problem.lines.size) <= text.lines().size
 }
+
+// Each way to label a problem. N stands for a number, and L for a letter.
+table Style     | form: Str | title: Str {
+  bracket       | "N)"      | "N"
+  full_stop     | "NL."     | "NL"
+  hash          | "#N"      | "N"
+  lettered_hash | "#NL"     | "NL"
+  round         | "(L)"     | "L"
+  square        | "[L]"     | "L"
+}
+
+// What comes between a label and its first step.
+table Gap     | text: Str {
+  space       | " "
+  tab         | "\t"
+  unbroken    | "\u{a0}"
+  own_line    | "\n"
+  comment     | " # hard\n"
+  instruction | " Solve for x:\n"
+}
+
+table Letter | text: Str {
+  first      | "a"
+  capital    | "B"
+  union      | "u"
+}
+
+// Each has the unknown x, whether or not it can be read.
+table Start  | text: Str {
+  plain      | "2x = 4"
+  capital    | "X = 2"
+  product    | "(x)(x - 2) = 0"
+  named      | "abs(x) = 2"
+  unreadable | "5% of x ≈ 2"
+}
+
+// None of these starts a problem, though each starts much as a label does.
+table Lookalike  | text: Str                | is_step: Bool {
+  spaced_hash    | "# 3 goes into 9"        | false
+  ordinal        | "#2nd try"               | false
+  hash_letter    | "#b is next"             | false
+  hash_equation  | "#2x=4"                  | false
+  hash_bracket   | "#2) x = 1"              | false
+  factor         | "(x) (x - 2) = 0"        | true
+  capital_factor | "(X) (x - 2) = 0"        | true
+  side           | "(x) = sqrt(4) or 3"     | true
+  member         | "(x) in (0, 1) U [2, 3]" | true
+  number         | "(2) x = 4"              | true
+}
+
+test "each label starts a problem with that title, and nothing that's like one does" (
+  pile: List<(Style, u8, Letter, Gap, Start, Lookalike)>,
+) {
+  var typed = "Ann:\n", expected = List<(Text, List<Text>)>()
+  for (style, number, letter, gap, start, next) in pile {
+    label = style.form.replace("N", "{number}").replace("L", letter.text)
+    title = style.title.replace("N", "{number}").replace("L", letter.text)
+    typed += "{label}{gap.text}{start.text}\n{next.text}\n"
+    expected.push(
+      ("Ann {title}", if next.is_step { [start.text, next.text] } else { [start.text] })
+    )
+  }
+
+  expect problems(typed).map(each => (copy each.title, each.lines.map(line => copy line.text)))
+    == expected
+}
