@@ -24,8 +24,6 @@
   in both ways in one problem. Each could be one more reading, which would leave more unchecked.
 - **Should `x = 2 and x = -2` after `x^2 = -4` be wrong?** We leave it unchecked, since taken at its
   word it has no solution either. But the student most likely meant two solutions.
-- **Is `#2` a label?** We say it's a comment. So `#2 3x = 9` is skipped, and a `#2` on its own line
-  doesn't start a problem, which can get the next line marked wrong.
 - **Should a label with nothing under it be reported?** It isn't, so a skipped problem isn't counted,
   and nor is a bare answer such as `4.` checked.
 
@@ -71,6 +69,9 @@
 - A label comes first on its line. `2)` needs no space after it, but `2.` does: `2.5x = 5` starts
   with a decimal, and `2.x = 4` isn't checked. Nor is `(2) x = 4`, though `(2)x = 4` is a product.
   A label with no step under it isn't a problem.
+- `#2` and `#2b` need a space or nothing after them, so `#2)` and `#2nd` open comments.
+- `(a)` or `[a]` is a label if the rest of its line is empty, is a heading, or has a different
+  unknown. So `(x) (x - 2) = 0` is a product.
 - A line with a comparison sign is never a heading, even if it ends with a colon.
 - A problem needn't reach an answer to be right, but one with a single line isn't checked.
 - Checking stops at the first line that can't be read or solved. A wrong step before it is still

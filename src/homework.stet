@@ -1,5 +1,6 @@
 // Splits a file of homework into problems.
 import unicode
+import ./tokens
 
 // `number` is the line's number in its file. A remark is a heading between two steps of a problem.
 pub data Line { number: Int, text: Text, follows_remark: Bool = false }
@@ -9,7 +10,7 @@ pub data Problem { title: Text, lines: List<Line> } where not lines.is_empty()
 // A step may open with one of these, which says nothing more.
 const openers: List<Text> = ["<=>", "=>", "->", "⇔", "⇒", "→", "∴", "so ", "therefore ", "answer:"]
 
-// A blank line or a label ("3)" or "3.") starts a new problem.
+// A blank line or a label ("3)", "3.", "#3" or "(c)") starts a new problem.
 type Divider = blank | label(Text)
 
 // What one typed line holds. A heading ("Ann:") has a line to itself, and a comment has no part.
@@ -97,19 +98,17 @@ fn grouped(entries: [Entry]) -> List<Problem> {
 }
 
 fn entry_of(typed: Str) -> Entry {
-  if unicode.trim(typed).is_empty() { return Entry { divider: :blank } }
-  line = unicode.trim(typed.cut('#').0)
-  if label_of(line) is some(name) and not is_name_with_initial(line) {
-    return Entry { divider: :label(name), step: step_of(unicode.trim(line[name.size + 1..])) }
+  whole = unicode.trim(typed)
+  if whole.is_empty() { return Entry { divider: :blank } }
+  line = without_comment(whole)
+  if (hash_label(whole) else closed_label(line) else bracketed_label(line)) is some(label) {
+    return Entry { divider: :label(label.name), step: step_of(without_comment(label.rest)) }
   }
 
   Entry { heading: heading_of(line), step: step_of(line) }
 }
 
-// If the J in "J. Smith:" were a label, Smith's work would get the name of the student above.
-fn is_name_with_initial(line: Str) -> Bool {
-  line.bytes is ['A'..='Z', '.', ..] and heading_of(line) is not none
-}
+fn without_comment(line: Str) -> Str { unicode.trim(line.cut('#').0) }
 
 fn step_of(line: Str) -> Text? {
   rest = without_opener(line)
@@ -128,14 +127,45 @@ fn heading_of(line: Str) -> Str? {
   if has_comparison { none } else { name }
 }
 
+// `rest` is what follows it on its line.
+data Label { name: Str, rest: Str }
+
+// Finds the 2 in "#2", and the 2b in "#2b x = 1". Any other # opens a comment.
+fn hash_label(line: Str) -> Label? {
+  label = leading_name(try line.strip_prefix("#"))
+  if label.name.get(0) is some('0'..='9') and is_apart(label.rest) { label } else { none }
+}
+
 // Finds the 12 in "12) x = 1" or "12. x = 1", and the b or 3b in "b)x = 1" or "3b. x = 1". A full
 // stop needs a space after it, since 2.5x starts with a number.
-fn label_of(line: Str) -> Str? {
+fn closed_label(line: Str) -> Label? {
+  Label { name, rest } = leading_name(line)
+  is_closed = rest.starts_with(")") or (rest.strip_prefix(".") is some(after) and is_apart(after))
+  if name.is_empty() or not is_closed or is_name_with_initial(line) { return none }
+  Label { name, rest: rest[1..] }
+}
+
+// If the J in "J. Smith:" were a label, Smith's work would get the name of the student above.
+fn is_name_with_initial(line: Str) -> Bool {
+  line.bytes is ['A'..='Z', '.', ..] and heading_of(line) is not none
+}
+
+// Finds the a in "(a)" or "(a) 2x = 4". The x in "(x) (x - 2) = 0" is a factor.
+fn bracketed_label(line: Str) -> Label? {
+  if line.bytes is not (['(', _, ')', ..] | ['[', _, ']', ..]) or not line[1].is_letter() {
+    return none
+  }
+
+  (name, rest) = (line[1..2], unicode.trim(line[3..]))
+  may_be_unknown = step_of(rest) is some(step) and not tokens.has_other_unknown(step, name)
+  if may_be_unknown { none } else { Label { name, rest } }
+}
+
+// Splits off any digits, and then one letter if there is one.
+fn leading_name(line: Str) -> Label {
   var size = line.skip(0, digits)
   if line.get(size) is some(byte) and byte.is_letter() { size += 1 }
-  rest = line[size..]
-  is_closed = rest.starts_with(")") or (rest.strip_prefix(".") is some(after) and is_apart(after))
-  if size > 0 and is_closed { line[..size] } else { none }
+  Label { name: line[..size], rest: line[size..] }
 }
 
 // Whether it's empty or starts with a space, which may be a word processor's.

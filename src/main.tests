@@ -154,6 +154,7 @@ table Label | form: Str {
   round     | "(N) "
   square    | "[N] "
   closed    | "(N). "
+  hash      | "#N "
   colon     | "N: "
   question  | "QN "
   word      | "Problem N "

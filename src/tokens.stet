@@ -99,6 +99,24 @@ pub fn read(line: Str, edit unknown: Text?) -> List<Token> {
   found
 }
 
+// Whether a letter other than this one stands alone. The line needn't be one that can be read.
+pub fn has_other_unknown(line: Str, letter: Str) -> Bool {
+  text = plainly_typed(line)
+  var start = 0
+  while text[start..].find_in(letters) is some(skipped) {
+    at = start + skipped
+    start = text.skip(at, letters)
+    word = text[at..start]
+    if word.size > 1 or word == letter.lower_ascii() { continue }
+    is_union = word == "u"
+      and text[..at].trim_end().bytes is [.., ')' | ']' | '}']
+      and text[start..].trim_start().bytes is ['(' | '[' | '{', ..]
+    if not is_union { return true }
+  }
+
+  false
+}
+
 // A word processor may type a space that doesn't break, lengthen a minus or capitalize a letter.
 fn plainly_typed(line: Str) -> Text {
   spaced = line.replace("\u{a0}", " ").replace("\t", "    ")
