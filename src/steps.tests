@@ -94,6 +94,47 @@ test "an answer is reported just when it keeps a zero of a denominator" (
   }
 }
 
+// One case of a last line, in which A stands for a number.
+table Case     | form: Str              | is_answer: Bool | is_equation: Bool {
+  value        | "x = A"                | true            | true
+  both_signs   | "x = ±A"               | true            | true
+  end_of_chain | "2x/2 = x = A"         | true            | true
+  ray          | "x >= A"               | true            | false
+  value_if     | "x = A and x + 1 > 0"  | true            | false
+  ray_except   | "x < A and x + 1 != 0" | true            | false
+  factor       | "x - A = 0"            | false           | true
+  square       | "x^2 = A"              | false           | true
+  factor_if    | "x - A = 0 and x >= 0" | false           | false
+}
+
+table Restriction | form: Str {
+  absent          | ""
+  plain           | ", x != A"
+  unsolved        | ", x - A != 0"
+}
+
+type Cases = List<(Case, Small)> where 1 <= it.size <= 3
+
+test "a zero of a denominator is reported just when some case gives it as an answer" (
+  cases: Cases,
+  has_commas: Bool,
+  restriction: Restriction,
+  ruled_out: Small,
+) {
+  typed = cases.map(((case, n)) => case.form.replace("A", "{n}"))
+  joiner = if has_commas and cases.all(each => each.0.is_equation) { ", " } else { " or " }
+  last = typed.join(joiner) + restriction.form.replace("A", "{ruled_out}")
+  for zero in -2..=2 {
+    var is_given = false
+    for at, (case, _) in cases {
+      if case.is_answer and read(typed[at]).is_true_for(number.of(zero)) { is_given = true }
+    }
+
+    is_kept = is_given and (restriction is :absent or zero != ruled_out)
+    expect (last, zero, banned("1/(x - {zero}) = 2", last) is not none) == (last, zero, is_kept)
+  }
+}
+
 test "no answer to a generated line is passed with a zero of its denominators" (
   sample: Line,
   relation: algebra.Relation,
