@@ -15,9 +15,6 @@
 - **Is the `J.` in `J. Smith:` a label?** We say that a capital and a full stop before a heading are
   an initial. So `A. Solve for x:` is a heading too, though `a.` and `A)` are labels there.
 - **Is `x^2 = 4, x = 2` two cases or two steps?** We say cases, so it's passed though -2 is lost.
-  Such a last line isn't an answer either, so `x^2 = 1, x = ±1` and `x = 1 or x + 1 = 0` are passed
-  where 1 makes an original denominator zero. The report gives the true solutions. We could leave
-  these unchecked, or check each case that gives a value.
 - **Should missing brackets be forgiven?** Apart from `1/2x`, we read as a calculator does. So a
   student is marked wrong who means `√(9/4)` by `√9/4`, `x^(1/2)` by `x^1/2`, or nested bars by
   `|2|-x + 1| - 3|`. So is one whose step needs two of the other readings below, or who means `1/2x`
@@ -31,7 +28,8 @@
 1. A step that keeps the same solutions is never marked wrong, however unusual it is.
 2. The first step that loses a solution or gains a false one is the one that's reported.
 3. The value that I'm shown really exposes the step: one line is true for it, and the other isn't.
-4. A value that makes an original denominator zero never counts as an answer.
+4. A value that makes an original denominator zero never passes as an answer, whatever working
+   shares its line.
 5. A slip is named only if replaying it gives the student's line.
 6. A line that can't be read or solved is never passed or marked wrong. I'm told that it wasn't
    checked, and the rest of the pile is still marked.
@@ -40,8 +38,9 @@
 ## Other rules
 - The original denominators are those on a problem's first line, including the base of a negative
   power. A denominator that a later line brings in can lose a solution, which makes that step wrong.
-- A last line is an answer if the unknown stands alone, opposite a number, wherever it appears, as in
-  `x = 6/2 = 3`, or if it's a set. `3 = 3` and `x = 1 or x + 1 = 0` are still working.
+- A last line, or any one of its cases, is an answer if the unknown stands alone, opposite a number,
+  wherever it appears, as in `x = 6/2 = 3`, or if it's a set. So `x = 1 or x + 1 = 0` gives 1, unless
+  a restriction such as `, x != 1` rules it out. `3 = 3` and `x - 1 = 0 and x >= 0` are still working.
 - A comparison is false where a side divides by zero or takes a negative's square root. So after
   `x^2 = -4`, the line `x = ±sqrt(-4)` is right. Anything to the power 0 is 1.
 - `infinitely many solutions` means all real numbers, so it's wrong after `|x| = x`.

@@ -131,11 +131,14 @@ pub fn compare(lines: [Statement]) -> Finding {
 // A value in the final answer that makes this denominator of the first line zero.
 pub data BannedAnswer { value: Point, denominator: Expr }
 
-// Whether putting the value in makes the answer true, and an original denominator zero.
+// Whether putting the value in makes the last line and the answer in it true, and an original
+// denominator zero.
 pub spec fn BannedAnswer.is_shown(self, original: Statement, last: Statement) -> Bool {
   original.divides_by(@denominator)
     and solver.is_true_at(is_zero(@denominator), @value) returns true
     and solver.is_true_at(last, @value) returns true
+    and answer_in(last) is some(answer)
+    and solver.is_true_at(answer, @value) returns true
 }
 
 pub spec fn has_no_banned_value(line: Statement, original: Statement) -> Bool {
@@ -147,16 +150,21 @@ pub spec fn has_no_banned_value(line: Statement, original: Statement) -> Bool {
 // Clearing a denominator is a fair step, as long as the values that it lets in are dropped by the
 // end. The first and last lines have to be ones that `answers` can solve.
 pub fn banned_answer(original: Statement, last: Statement) -> BannedAnswer? {
-  claim if result is some(banned) { is_answer(last) and banned.is_shown(original, last) }
+  claim if result is some(banned) { banned.is_shown(original, last) }
 
   // The harm: an answer is never passed with a value that makes an original denominator zero.
   claim if result is none and is_answer(last) { has_no_banned_value(last, original) }
+  claim if result is none and answer_in(last) is some(given) {
+    has_no_banned_value(given, original)
+  }
 
-  if not is_answer(last) { return none }
+  answer = try answer_in(last)
   {
-    value = try solver.solve(last).within(solver.solve(ban_of(original))).example()
+    value = try solver.solve(answer).within(solver.solve(ban_of(original))).example()
     for denominator in original.denominators() {
-      if solver.is_true_at(is_zero(denominator), value) and solver.is_true_at(last, value) {
+      if solver.is_true_at(is_zero(denominator), value)
+          and solver.is_true_at(last, value)
+          and solver.is_true_at(answer, value) {
         return BannedAnswer { value, denominator }
       }
     }
@@ -167,16 +175,68 @@ pub fn banned_answer(original: Statement, last: Statement) -> BannedAnswer? {
   panic("the solver and substitution disagree")
 }
 
+// The part of a line that gives the unknown's values, or none if it's all working.
+pub fn answer_in(line: Statement) -> Statement? {
+  if is_answer(line) { line } else { Statement.all([try answering_cases(line), line]) }
+}
+
+// The cases that would be answers by themselves, each with the conditions that are put on it.
+fn answering_cases(line: Statement) -> Statement? {
+  if is_answer(line) { return line }
+  match line {
+    :compare(_) => none
+    :any(cases) => any_answer(cases)
+    :all(parts) => {
+      // The x >= 0 in "x - 1 = 0 and x >= 0" is only a condition, and so is a restriction.
+      equations = parts.filter(part => has_equation(part))
+      bounds = parts.filter(part => not is_restriction(part))
+      given = if equations.is_empty() {
+        try every_answer(bounds)
+      } else {
+        try any_answer(equations)
+      }
+
+      // Another case may have kept the solver from reaching a radical in this one.
+      Statement.all([given] + parts.filter(part => can_solve(part)))
+    }
+  }
+}
+
+fn any_answer(cases: [Statement]) -> Statement? {
+  found = cases.filter_map(case => answering_cases(case))
+  if found.is_empty() { none } else { algebra.any_of(found) }
+}
+
+fn every_answer(bounds: [Statement]) -> Statement? {
+  found = bounds.filter_map(bound => answering_cases(bound))
+  if found.is_empty() or found.size < bounds.size { none } else { algebra.all_of(found) }
+}
+
+fn has_equation(line: Statement) -> Bool {
+  line.comparisons().any(each => each.relation is :equal and not is_arithmetic(each))
+}
+
+fn is_restriction(line: Statement) -> Bool {
+  comparisons = line.comparisons()
+  not comparisons.is_empty() and comparisons.all(each => each.relation is :unequal)
+}
+
+fn can_solve(line: Statement) -> Bool {
+  _ = solver.solve(line) catch solver.HasRadical(_) { return false }
+  true
+}
+
 // Whether the line gives the unknown's values, and isn't just more working. The unknown has to
 // stand alone, opposite a number, wherever it appears. So x = 6/2 = 3 is an answer, but 3 = 3
 // isn't.
 pub fn is_answer(line: Statement) -> Bool {
   comparisons = line.comparisons()
   if comparisons.is_empty() { return true }
-  comparisons.any(each => gives_value(each)) and comparisons.all(each => {
-    gives_value(each) or (each.left.is_constant() and each.right.is_constant())
-  })
+  comparisons.any(each => gives_value(each))
+    and comparisons.all(each => gives_value(each) or is_arithmetic(each))
 }
+
+fn is_arithmetic(each: Comparison) -> Bool { each.left.is_constant() and each.right.is_constant() }
 
 fn gives_value(each: Comparison) -> Bool {
   (each.left is :unknown and each.right.is_constant())

@@ -55,7 +55,15 @@ test "an answer may show its arithmetic" {
 }
 
 test "a line that's still working isn't an answer" {
-  last = each("1 = 1", "x = x", "-x = -1", "2x = 2 = 2", "x = 2x - 1", "x = 1 or x + 1 = 0")
+  last = each(
+    "1 = 1",
+    "x = x",
+    "-x = -1",
+    "2x = 2 = 2",
+    "x = 2x - 1",
+    "x - 1 = 0 or x = -1",
+    "x >= 1 and x + 2 > 0",
+  )
   expect banned("x^2/(x - 1) = 1/(x - 1)", last) is none
 }
 
@@ -154,6 +162,11 @@ test "no answer to a generated line is passed with a zero of its denominators" (
 test "a denominator that solving never reached isn't solved for the answer" {
   expect verdict(["1/0 + 1/sqrt(x) = 1", "no solution"]) == "right"
   expect banned("1/0 + 1/sqrt(x) = 1", "no solution") is none
+}
+
+test "nor is a radical in a case that solving never reached" {
+  expect banned("1/(x - 1) = 0", "x - 1 = 0 or x = 1 and sqrt(x) > 0") == "x = 1 in x - 1"
+  expect banned("1/x != 0", "x^2 > 0 or x = 0 and sqrt(x) > 1") is none
 }
 
 test "no answer makes an original denominator zero" (first: Line, second: Line) {

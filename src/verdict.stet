@@ -68,6 +68,10 @@ fn Work.verdict(self) -> Verdict {
     steps.has_no_banned_value(@lines[@lines.size - 1], @lines[0])
   }
 
+  claim if result is :right(_) and steps.answer_in(@lines[@lines.size - 1]) is some(answer) {
+    steps.has_no_banned_value(answer, @lines[0])
+  }
+
   claim if result is :wrong_step(step) {
     step.is_first_in(@lines)
       and step.is_exposed(@lines)
@@ -77,7 +81,6 @@ fn Work.verdict(self) -> Verdict {
   claim if result is :wrong_answer(banned, answers) {
     @is_right_throughout()
       and steps.is_final(answers, @lines)
-      and steps.is_answer(@lines[@lines.size - 1])
       and banned.is_shown(@lines[0], @lines[@lines.size - 1])
       and every reading: Reading { not @is_answer_right_if_reread(reading) }
   }
