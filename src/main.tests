@@ -324,3 +324,28 @@ test "an answer is checked though working shares its line" with scenarios {
     }
   })
 }
+
+test "a comma that could join two steps isn't passed" with scenarios {
+  with_tool(() => {
+    input = """
+      1) x^2 - 4 = 0
+      x^2 = 4, x = 2
+      2) 2x + 1 = 5
+      2x = 4, x = 2
+      3) x^2 = 5x
+      x = 0, x - 5 = 0
+
+      """
+    expect run_command("", input: input) == CommandResult {
+      exit_code: 2,
+      stdout: """
+        stdin:2: 1: not checked: the comma could join two cases or two steps
+            2 | x^2 = 4, x = 2
+        stdin:3: 2: right: x = 2
+        stdin:5: 3: right: x = 0 or x = 5
+        3 problems: 2 right, 0 wrong, 1 not checked
+
+        """,
+    }
+  })
+}
