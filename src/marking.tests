@@ -242,3 +242,45 @@ test "a check doesn't hide a false answer above it, but a corrected answer passe
   expect reports(start + "Check:\nx = 1, -1\nx^2 = 1") == [("", :unchecked, 4)]
   expect reports(start + "Reject 1:\n" + each("x = -1", "x = 1, -1\nx = -1")) == [("", :right, 1)]
 }
+
+table Equation | text: Str         | solutions: List<Int> {
+  square       | "x^2 = 4"         | [-2, 2]
+  both_signs   | "x = ±2"          | [-2, 2]
+  cases        | "x = 2 or x = -2" | [-2, 2]
+  product      | "x(x - 2) = 0"    | [0, 2]
+  doubled      | "2x = 4"          | [2]
+  two          | "x = 2"           | [2]
+  zero         | "x = 0"           | [0]
+  impossible   | "x^2 = -1"        | []
+}
+
+type Equations = List<Equation> where 2 <= it.size <= 4
+
+// Where a list of equations, L, may be in a line.
+table Place  | form: Str {
+  alone      | "L"
+  restricted | "L, x != 7"
+  bracketed  | "x < 7 and (L)"
+}
+
+test "a list passes only if it's right whether its commas join cases or steps" (
+  equations: Equations,
+  place: Place,
+) {
+  line = place.form.replace("L", equations.map(each => each.text).join(", "))
+  cases = equations.map(each => each.text).join(" or ")
+  is_unclear = equations.any(a => {
+    equations.any(b => a.solutions != b.solutions and a.solutions.any(x => b.solutions.has(x)))
+  })
+
+  for at in 0..3 {
+    var typed = [cases, cases, cases]
+    typed[at] = line
+    expect reports(typed.join("\n"))
+      == [if is_unclear { ("", :unchecked, at + 1) } else { ("", :right, 1) }]
+  }
+
+  expect reports("x = 5\n{line}") == [("", :wrong, 2)]
+  expect reports("{cases}\n{line}\nx = 5")
+    == [if is_unclear { ("", :unchecked, 2) } else { ("", :wrong, 3) }]
+}
