@@ -14,7 +14,8 @@
   isn't checked from there.
 - **Is the `J.` in `J. Smith:` a label?** We say that a capital and a full stop before a heading are
   an initial. So `A. Solve for x:` is a heading too, though `a.` and `A)` are labels there.
-- **Is `x^2 = 4, x = 2` two cases or two steps?** We say cases, so it's passed though -2 is lost.
+- **Does `x^2 = 1, x = -1` pass where 1 makes an original denominator zero?** We say yes. The
+  equations that a comma joins are compared without such values, as steps are.
 - **Should missing brackets be forgiven?** Apart from `1/2x`, we read as a calculator does. So a
   student is marked wrong who means `√(9/4)` by `√9/4`, `x^(1/2)` by `x^1/2`, or nested bars by
   `|2|-x + 1| - 3|`. So is one whose step needs two of the other readings below, or who means `1/2x`
@@ -48,6 +49,9 @@
 - Equations that are joined by `and` or by commas are cases, so `x = 2 and x = 3` lists two
   solutions. After a comma, `x != 1` restricts the whole line. A comma between an inequality and
   another comparison isn't guessed at.
+- Where commas join equations, and two of them share a solution but don't have the same solutions,
+  as in `x^2 = 4, x = 2`, a line that would have passed isn't checked, and nor are those below it.
+  That goes for a first line too. A line that's wrong stays wrong.
 - Cases with only space between them, as in `x = 2 x = 3`, aren't checked. Nor is a line that has a
   tab or three spaces where a value could end and another start, as in `x = 2   -3`.
 - Each `±` takes both signs, independently of any other. `x != ±1` rules out both values. A chain

@@ -6,7 +6,7 @@ import ./number { Number }
 import ./point { Point }
 import ./sets { RealSet }
 import ./slips
-import ./statements { Reading }
+import ./statements { Reading, Wording }
 import ./steps { BannedAnswer, WrongStep }
 import ./writing
 
@@ -118,6 +118,7 @@ fn Work.unchecked(self, at: Size, doubt: Doubt) -> Mark {
     :two_readings(reading) => "it's right only if {reading.condition}"
     :no_step => "it has only one line"
     :remark => "the solutions change after a remark, which may start new work"
+    :comma => "the comma could join two cases or two steps"
   }
 
   summary = if at > 1 { "right so far, but not checked from here" } else { "not checked" }

@@ -284,3 +284,18 @@ test "a list passes only if it's right whether its commas join cases or steps" (
   expect reports("{cases}\n{line}\nx = 5")
     == [if is_unclear { ("", :unchecked, 2) } else { ("", :wrong, 3) }]
 }
+
+test "a list's equations are compared without the zeros of the original denominators" {
+  expect marked(["x^2/(x - 1) = 1/(x - 1)", "x^2 = 1, x = -1"]).summary == "right: x = -1"
+  expect marked(["(x^3 - x)/(x - 1) = 0", "x^3 = x, x = 0"]).outcome is :unchecked
+  expect marked(["(x^3 - x)/(x - 1) = 0", "x^3 = x, x = ±1"]).summary
+    == "wrong: the answer keeps a false solution"
+}
+
+test "a list isn't passed with an equation that can't be solved by itself" {
+  expect marked(["x = x", "x = x, sqrt(x) = 2"]).outcome is :unchecked
+}
+
+test "cases may overlap if no comma joins them as equations" {
+  expect marked(["x^2 = 4", each("x^2 = 4 or x = 2", "x in \{±2, 2}")]).outcome is :right
+}

@@ -6,7 +6,7 @@ import ./statements
 
 pub fn read(line: Str) -> Statement {
   var unknown: Text? = none
-  statements.parse(line, edit unknown) catch e { panic("{line}: {e.reason}") }
+  (statements.parse(line, edit unknown).0) catch e { panic("{line}: {e.reason}") }
 }
 
 pub type Digit = Int where 0 <= it <= 4

@@ -12,8 +12,13 @@ pub table Reading | condition: Str {
   worked_out_case | "a case like 4/2 = 2 is a value of the unknown, so it needs to say so"
 }
 
+// What a line's wording leaves open, though its Statement has to settle on one meaning.
+pub data Wording {
+  comma_lists: List<List<Statement>> = [],  // equations that commas join, which are read as cases
+}
+
 // `unknown` is the letter that the problem uses. The first letter that's read sets it.
-pub fn parse(line: Str, edit unknown: Text?, reading: Reading? = none) -> Statement {
+pub fn parse(line: Str, edit unknown: Text?, reading: Reading? = none) -> (Statement, Wording) {
   var words = tokens.read(line, edit unknown)
   if bracketed_label(words) is some(label) {
     fail Unreadable { reason: "`{label}` could be a label or a number" }
@@ -23,9 +28,12 @@ pub fn parse(line: Str, edit unknown: Text?, reading: Reading? = none) -> Statem
     if reading is some(:wide_slash) and word.kind is :over { word.kind = :wide_over }
   }
 
-  statement(words, reading) catch TooDeep(_) {
+  var wording = Wording {}
+  found = statement(words, reading, edit wording) catch TooDeep(_) {
     fail Unreadable { reason: "it's nested too deeply" }
   }
+
+  (found, wording)
 }
 
 // The (2) in "(2) x + 3 = 7", which may number the problem or multiply the x.
@@ -75,7 +83,7 @@ fn digits_after_commas(line: [Token]) -> List<Text> {
 const comma_in_number = "a comma between digits could be part of a number, so it needs a space"
 
 // A comma binds most loosely, then `or`, and then `and`.
-fn statement(line: [Token], reading: Reading?) -> Statement {
+fn statement(line: [Token], reading: Reading?, edit wording: Wording) -> Statement {
   max_depth expressions.max_nesting
 
   if not digits_after_commas(line).is_empty() { fail Unreadable { reason: comma_in_number } }
@@ -86,7 +94,8 @@ fn statement(line: [Token], reading: Reading?) -> Statement {
     // In "x = 2 or 3", the 3 borrows "x =" from the clause before it.
     borrows = is_value(words) or (reading is some(:worked_out_case) and is_arithmetic(words))
     if not borrows { lead = lead_of(words) }
-    conditions.push(clause(if borrows { with_lead(lead, words) } else { copy words }, reading))
+    whole = if borrows { with_lead(lead, words) } else { copy words }
+    conditions.push(clause(whole, reading, edit wording))
 
     // "x != 1 or 2" rules out both values.
     separator = separators.get(at)?.kind
@@ -104,6 +113,7 @@ fn statement(line: [Token], reading: Reading?) -> Statement {
     fail Unreadable { reason: "a comma beside an inequality needs to be `and` or `or`" }
   }
 
+  if unrestricted.size > 1 { wording.comma_lists.push(unrestricted) }
   listed(items)
 }
 
@@ -144,21 +154,24 @@ fn listed(parts: [Statement]) -> Statement {
   algebra.all_of(conditions)
 }
 
-fn clause(words: [Token], reading: Reading?) -> Statement {
-  set_notation(words, reading) else comparisons(words, reading)
-}
-
-// Reads a chain such as 1 < x <= 3, or a whole statement in brackets.
-fn comparisons(words: [Token], reading: Reading?) -> Statement {
-  (sides, relations) = split(words, kind => kind is :relation(_))
+// Reads a set, a chain, or a whole statement in brackets.
+fn clause(words: [Token], reading: Reading?, edit wording: Wording) -> Statement {
+  if set_notation(words, reading) is some(set) { return set }
+  relations = split(words, kind => kind is :relation(_)).1
   if relations.is_empty() and words.any(token => token.kind is :relation(_)) {
     if words[0].kind is :open and words[words.size - 1].kind is :close {
-      return statement(words[1..words.size - 1], reading)
+      return statement(words[1..words.size - 1], reading, edit wording)
     }
 
     fail Unreadable { reason: "its brackets don't match" }
   }
 
+  comparisons(words, reading)
+}
+
+// Reads a chain such as 1 < x <= 3.
+fn comparisons(words: [Token], reading: Reading?) -> Statement {
+  (sides, relations) = split(words, kind => kind is :relation(_))
   if words.find_where(token => token.kind is :plus_or_minus) is some(at) {
     return each_sign(words, at, reading)
   }

@@ -2,7 +2,7 @@ import ./number
 
 fn read(line: Str) -> Statement {
   var unknown: Text? = none
-  parse(line, edit unknown)
+  parse(line, edit unknown).0
 }
 
 // The whole numbers from -3 to 3 that the line is true for.

@@ -128,6 +128,24 @@ pub fn compare(lines: [Statement]) -> Finding {
   :right(before)
 }
 
+// Whether two of the equations share an answer without having the same ones, as x^2 = 4 and x = 2
+// do. That can't be ruled out if one of them can't be solved by itself.
+pub fn may_hide_wrong_step(equations: [Statement], original: Statement) -> Bool {
+  var earlier = List<RealSet>()
+  for equation in equations {
+    found = answers(equation, original) else return true
+
+    // The earlier sets don't overlap, so one that's equal to this is the only one that meets it.
+    if earlier.find_where(other => not other.within(found).is_empty()) is some(at) {
+      if not earlier[at].equals(found) { return true }
+    } else {
+      earlier.push(found)
+    }
+  }
+
+  false
+}
+
 // A value in the final answer that makes this denominator of the first line zero.
 pub data BannedAnswer { value: Point, denominator: Expr }
 

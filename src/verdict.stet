@@ -2,8 +2,15 @@
 part of marking
 
 // The lines of a problem, as far as they could be read. `refusal` says why the next one couldn't.
-type Work { typed: List<Line>, lines: List<Statement>, letter: Text, refusal: Text? }
+type Work {
+  typed: List<Line>,
+  lines: List<Statement>,
+  wordings: List<Wording>,
+  letter: Text,
+  refusal: Text?,
+}
   claim @lines.size <= @typed.size and @typed.size > 0
+  claim @wordings.size == @lines.size
   claim (@refusal is none) == (@lines.size == @typed.size)
 
 fn read(typed: [Line], reading: Reading?) -> Work {
@@ -13,27 +20,30 @@ fn read(typed: [Line], reading: Reading?) -> Work {
   // No line is skipped, and reading stops only at one that's refused.
   claim every at, line in result.lines {
     any statements.parse(text, _, used) returned found {
-      text == typed[at].text and used == reading and found == line
+      text == typed[at].text and used == reading and found == (line, result.wordings[at])
     }
   }
 
   claim if typed.get(result.lines.size) is some(next) { statements.parse(next.text, _, _) failed _ }
 
-  var lines = List<Statement>()
+  var lines = List<Statement>(), wordings = List<Wording>()
   var unknown: Text? = none
   var refusal: Text? = none
   for line in typed {
-    lines.push(statements.parse(line.text, edit unknown, reading) catch e {
+    (statement, wording) = statements.parse(line.text, edit unknown, reading) catch e {
       refusal = e.reason
       break
-    })
+    }
+
+    lines.push(statement)
+    wordings.push(wording)
   }
 
-  Work { typed, lines, letter: unknown else "x", refusal }
+  Work { typed, lines, wordings, letter: unknown else "x", refusal }
 }
 
 // Why a line isn't checked.
-type Doubt = unread(Text) | radical | two_readings(Reading) | no_step | remark
+type Doubt = unread(Text) | radical | two_readings(Reading) | no_step | remark | comma
 
 type Verdict =
   | right(RealSet)
@@ -58,6 +68,7 @@ spec fn Work.has_cause(self, at: Size, doubt: Doubt) -> Bool {
     :remark => 0 < at < @lines.size
       and @typed[at].follows_remark
       and (not steps.keeps_answers(@lines, at) or @has_banned_answer(at - 1))
+    :comma => at < @lines.size and @has_unclear_comma(at)
   }
 }
 
@@ -93,6 +104,32 @@ fn Work.verdict(self) -> Verdict {
     at < @typed.size and @is_right_for(at) and @has_cause(at, doubt)
   }
 
+  // The harm: no line passes, whatever comes below it, if its comma may hide a wrong step.
+  claim every at in 0..@count_passed(result) { not @has_unclear_comma(at) }
+
+  verdict = @verdict_with_commas_as_cases()
+  for at in 0..@count_passed(verdict) {
+    if @has_unclear_comma(at) { return :unchecked(at, :comma) }
+  }
+
+  verdict
+}
+
+// How many lines, from the top, the verdict passes.
+fn Work.count_passed(self, verdict: Verdict) -> Int {
+  match verdict {
+    :right(_) => @lines.size
+    :wrong_step(step) => step.at
+    :wrong_answer(_, _) => @lines.size - 1
+    :unchecked(at, _) => at
+  }
+}
+
+fn Work.has_unclear_comma(self, at: Size) -> Bool {
+  @wordings[at].comma_lists.any(equations => steps.may_hide_wrong_step(equations, @lines[0]))
+}
+
+fn Work.verdict_with_commas_as_cases(self) -> Verdict {
   if @lines.is_empty() {
     return :unchecked(0, :unread(@refusal else panic("a line was refused")))
   }
