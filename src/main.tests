@@ -349,3 +349,33 @@ test "a comma that could join two steps isn't passed" with scenarios {
     }
   })
 }
+
+test "missing brackets and a chain of != aren't blamed" with scenarios {
+  with_tool(() => {
+    input = """
+      1) x^2 = 9/4
+      x = ±√9/4
+      2) x^2 = 9/16
+      x = ±√9/4
+      3) x^2 = 9
+      x = ±9^1/2
+      4) x^2 != 4
+      x != 2 != -2
+
+      """
+    expect run_command("", input: input) == CommandResult {
+      exit_code: 2,
+      stdout: """
+        stdin:2: 1: not checked: it's right only if a root covers the whole fraction, so that needs brackets
+            2 | x = ±√9/4
+        stdin:3: 2: right: x = -3/4 or x = 3/4
+        stdin:6: 3: not checked: a power like ^1/2 could be read two ways
+            6 | x = ±9^1/2
+        stdin:8: 4: not checked: a chain of != could be read two ways
+            8 | x != 2 != -2
+        4 problems: 1 right, 0 wrong, 3 not checked
+
+        """,
+    }
+  })
+}
