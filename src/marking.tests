@@ -154,6 +154,9 @@ type Usage =
   | simultaneous
   | identity_case
   | worked_out_case
+  | root_of_top
+  | root_of_fraction
+  | root_of_fraction_in_sum
 
 type Numeral = Int where 1 <= it <= 9
 
@@ -170,6 +173,9 @@ fn Usage.step(self, a: Numeral, b: Numeral, off_by: Int) -> (Text, Text) {
     :listed_with_and => ("(x - {a})(x + {b}) = 0", "x - {written} = 0 and x + {b} = 0")
     :simultaneous => ("|x - {a}| + |x^2 - {a * a}| = 0", "x - {written} = 0 and x^2 = {a * a}")
     :identity_case => ("|x - {a}| = |{a} - x|", "2x = {2 * a} or {a} = {written}")
+    :root_of_top => ("x^2 = {a}/{c * c}", "x = ±√{written}/{c}")
+    :root_of_fraction => ("x^2 = {a}/{c}", "x = ±√{written}/{c}")
+    :root_of_fraction_in_sum => ("(x - 1)^2 = {4 * a}/{c}", "x = 1 ± 2sqrt {written} / {c}")
     :worked_out_case =>
       ("(x - {c})(x - {a}) = 0", "x = {2 * c}/2 = {c} or {2 * written}/2 = {written}")
   }

@@ -446,3 +446,24 @@ test "a number with thousands commas is never read as smaller ones" (n: Thousand
     expect line is none or (typed, line) == (typed, some(read(form.replace("N", "{n}"))))
   }
 }
+
+type Base = Int where 1 <= it <= 6
+
+test "a root that's typed as a power is never read as a division" (base: Base) {
+  for degree in 2..=4 {
+    for power in ["^1/", "**1/", "^ 1 / ", "^1÷"] {
+      expect_meaning_or_refusal("x = {base.pow(degree)}{power}{degree}", x => x == 2 * base)
+    }
+  }
+}
+
+test "values that are strung together by != are never read as letting one in" (
+  a: Numeral,
+  b: Numeral,
+) {
+  for sign in Comparer.all.filter(each => each.is_unequal()) {
+    chain = "x {sign.text} {a.typed()} != {b.typed()}"
+    expect_meaning_or_refusal(chain, x => x != a.halves() and x != b.halves())
+    expect_meaning_or_refusal("0 < {chain}", x => x > 0 and x != a.halves() and x != b.halves())
+  }
+}
