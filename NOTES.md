@@ -16,10 +16,8 @@
   an initial. So `A. Solve for x:` is a heading too, though `a.` and `A)` are labels there.
 - **Does `x^2 = 1, x = -1` pass where 1 makes an original denominator zero?** We say yes. The
   equations that a comma joins are compared without such values, as steps are.
-- **Should missing brackets be forgiven?** Apart from `1/2x`, we read as a calculator does. So a
-  student is marked wrong who means `√(9/4)` by `√9/4`, `x^(1/2)` by `x^1/2`, or nested bars by
-  `|2|-x + 1| - 3|`. So is one whose step needs two of the other readings below, or who means `1/2x`
-  in both ways in one problem. Each could be one more reading, which would leave more unchecked.
+- **Is `x^-1/2` refused, as `x^1/2` is?** We say no, since its exponent isn't 1. It's `(x^-1)/2`, so a
+  student who means `x^(-1/2)` can be marked wrong.
 - **Should `x = 2 and x = -2` after `x^2 = -4` be wrong?** We leave it unchecked, since taken at its
   word it has no solution either. But the student most likely meant two solutions.
 - **Should a label with nothing under it be reported?** It isn't, so a skipped problem isn't counted,
@@ -67,6 +65,11 @@
   - They do, and an inequality has to hold for both signs, as in `±(x - 1) < 3`.
   - `and` means that two equations hold at once. So `x = 2 and x = -2` after `x^2 = -4` isn't checked.
   - A case that's only arithmetic borrows `x =`, as in `x = 6/2 = 3 or 4/2 = 2`.
+  - A `√` or `sqrt` with no brackets covers a whole fraction of two numbers, as in `√9/4`.
+- Readings aren't mixed. A step that needs two of those is wrong, and so is one that needs `1/2x` or
+  `√9/4` to be read in both ways in one problem.
+- A line isn't checked if it has an exponent of 1 followed by `/`, or a chain with two `!=` in a row.
+  `x^(1)/2` is read.
 - A step may open with an arrow, `so`, `therefore` or `Answer:`, and end with a full stop. Capitals
   don't matter.
 - A label comes first on its line. `2)` needs no space after it, but `2.` does: `2.5x = 5` starts

@@ -73,7 +73,7 @@ fn Reader.term_from(edit self, take left: Expr) -> Expr {
 // A numeral doesn't count, since x2 may be a lost power, and 2 1/2 a mixed number.
 fn Reader.is_at_implied_factor(self) -> Bool {
   match @rest.first()?.kind {
-    some(:unknown | :open | :sqrt | :abs) => true
+    some(:unknown | :open | :sqrt | :wide_sqrt | :abs) => true
     some(:bar) => not @is_inside_bars
     else => false
   }
@@ -85,8 +85,15 @@ fn Reader.factor(edit self) -> Expr {
   if @eat(:minus) { return :negative(@factor()) }
   if @eat(:plus) { return @factor() }
   if @eat(:sqrt) { return @raised(:square_root(@operand())) }
+  if @eat(:wide_sqrt) { return @raised(:square_root(@fraction_or_operand())) }
   if @eat(:abs) { return @raised(:absolute(@operand())) }
   @raised(@operand())
+}
+
+fn Reader.fraction_or_operand(edit self) -> Expr {
+  is_fraction = @rest.first_items(3).map(token => token.kind) is [:numeral(_), :over, :numeral(_)]
+  top = @operand()
+  if is_fraction and @eat(:over) { :quotient(top, @factor()) } else { top }
 }
 
 fn Reader.raised(edit self, take base: Expr) -> Expr {
@@ -102,6 +109,12 @@ fn Reader.raised(edit self, take base: Expr) -> Expr {
       and size.is_whole()
       and (not has_brackets or @eat(:close)) {
     exponent = as_size(size) else fail Unreadable { reason: "a power is too large" }
+    if sign * exponent == 1
+        and not has_brackets
+        and @rest.first()?.kind is some(:over | :wide_over) {
+      fail Unreadable { reason: "a power like ^1/2 could be read two ways" }
+    }
+
     return :power(base, sign * exponent)
   }
 

@@ -22,6 +22,7 @@ test "operators bind as they do on paper" {
   expect is_worth("1 - -x * -2", -5)
   expect is_worth("2[x - (1 - x)](x + 1)", 40)
   expect is_worth("x^-2 + x^(2)", 82, 9)
+  expect is_worth("x^2/3 + x^(1)/3 + x^-1/2 + x^1", 43, 6)
   expect is_worth("0.1x", 3, 10)
 }
 
@@ -43,6 +44,7 @@ test "what could be read two ways is refused" {
   expect refusal(each("6x/2x", "1/(x - 1)(x + 1)", "(4 + 2)/2(3)"))
     == "it's unclear where a denominator ends, so it needs brackets"
   expect refusal("|2|x| - 1|") == "it's unclear how the bars pair up, so it needs abs(…) or a *"
+  expect refusal(each("x^1/2", "9^1/x")) == "a power like ^1/2 could be read two ways"
   expect refusal("2 1/2") == "expected an operator before `1`"
   expect refusal("x2") == "expected an operator before `2`"
   expect refusal("x^2^3") == "expected an operator before `^`"

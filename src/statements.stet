@@ -10,6 +10,7 @@ pub table Reading | condition: Str {
   both_signs      | "it has to hold for both signs of ±, so the cases need writing out"
   simultaneous    | "`and` means that both equations hold at once"
   worked_out_case | "a case like 4/2 = 2 is a value of the unknown, so it needs to say so"
+  wide_root       | "a root covers the whole fraction, so that needs brackets"
 }
 
 // What a line's wording leaves open, though its Statement has to settle on one meaning.
@@ -26,6 +27,7 @@ pub fn parse(line: Str, edit unknown: Text?, reading: Reading? = none) -> (State
 
   for edit word in words {
     if reading is some(:wide_slash) and word.kind is :over { word.kind = :wide_over }
+    if reading is some(:wide_root) and word.kind is :sqrt { word.kind = :wide_sqrt }
   }
 
   var wording = Wording {}
@@ -188,6 +190,10 @@ fn comparisons(words: [Token], reading: Reading?) -> Statement {
   var links = List<Statement>()
   for at, token in relations {
     :relation(relation) = token.kind else panic("it was split at relations")
+    if relation is :unequal and relations.get(at + 1)?.kind == token.kind {
+      fail Unreadable { reason: "a chain of != could be read two ways" }
+    }
+
     links.push(algebra.compare(values[at], relation, values[at + 1]))
   }
 

@@ -192,13 +192,23 @@ fn Comparer.holds(self, gaps: [Int]) -> Bool {
   if @is_unequal() { not gaps.has(0) } else { gaps.any(gap => @signs.has(gap.sign())) }
 }
 
+const unequal_twice = "a chain of != could be read two ways"
+
 // A side that's none is the unknown.
 type Links = List<(Comparer, Numeral?)> where 1 <= it.size <= 3
 
 test "a chain holds where all of its links do" (first: Numeral?, links: Links) {
   sides = [first] + links.map(link => link.1)
   rest = links.map(((comparer, side)) => " {comparer.text} {side?.typed() else "x"}")
-  expect_meaning((first?.typed() else "x") + rest.join(""), x => {
+  chain = (first?.typed() else "x") + rest.join("")
+  for at in 1..links.size {
+    if links[at - 1].0.is_unequal() and links[at].0.is_unequal() {
+      expect refusal(chain) == unequal_twice
+      return
+    }
+  }
+
+  expect_meaning(chain, x => {
     values = sides.map(side => side?.halves() else x)
     List
       .filled_by(links.size, at => links[at].0.holds([values[at] - values[at + 1]]))
@@ -212,7 +222,13 @@ test "each end of a chain takes its own signs" (
   above: Comparer,
   high: Value,
 ) {
-  expect_meaning("{low.typed()} {below.text} x {above.text} {high.typed()}", x => {
+  chain = "{low.typed()} {below.text} x {above.text} {high.typed()}"
+  if below.is_unequal() and above.is_unequal() {
+    expect refusal(chain) == unequal_twice
+    return
+  }
+
+  expect_meaning(chain, x => {
     below.holds(low.choices().map(n => n - x)) and above.holds(high.choices().map(n => x - n))
   })
 }

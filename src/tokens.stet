@@ -21,6 +21,7 @@ pub type Kind =
   | close
   | bar
   | sqrt
+  | wide_sqrt  // a root that makes √9/4 mean √(9/4)
   | abs
   | either
   | both
