@@ -379,3 +379,35 @@ test "missing brackets and a chain of != aren't blamed" with scenarios {
     }
   })
 }
+
+test "`infinitely many solutions` is wrong only if there are finitely many" with scenarios {
+  with_tool(() => {
+    input = """
+      1) 2x > 4
+      x > 2
+      infinitely many solutions
+      2) x + 1 = x + 1
+      infinitely many solutions
+      3) 2x = 4
+      infinitely many solutions
+
+      """
+    expect run_command("", input: input) == CommandResult {
+      exit_code: 2,
+      stdout: """
+        stdin:3: 1: right so far, but not checked from here: it doesn't say which numbers are the solutions
+            3 | infinitely many solutions
+        stdin:4: 2: right: all real numbers
+        stdin:7: 3: wrong: this step gains a false solution
+            6 | 2x = 4
+            7 | infinitely many solutions
+          No familiar slip gives this line
+          Try x = 0: line 7 is true (all real numbers), but line 6 is false (0 = 4)
+          Solutions before: x = 2
+          Solutions after: all real numbers
+        3 problems: 1 right, 1 wrong, 1 not checked
+
+        """,
+    }
+  })
+}
