@@ -305,3 +305,32 @@ test "a list isn't passed with an equation that can't be solved by itself" {
 test "cases may overlap if no comma joins them as equations" {
   expect marked(["x^2 = 4", each("x^2 = 4 or x = 2", "x in \{±2, 2}")]).outcome is :right
 }
+
+// Work with each kind of solution set, and what "infinitely many solutions" gets below it. N stands
+// for a positive number.
+table Counted    | form: Str                                 | outcome: Outcome {
+  everything     | "x + N = N + x"                           | :right
+  ray            | "x > N"                                   | :unchecked
+  bounded        | "|x| <= N"                                | :unchecked
+  equation       | "|x - N| = x - N"                         | :unchecked
+  point_and_ray  | "x^2(x - N) >= 0"                         | :unchecked
+  all_but_one    | "x != N"                                  | :unchecked
+  all_but_banned | "(x - N)/(x - N) = 1"                     | :unchecked
+  cleared        | "(x - N)/(x - N) = 1\nx - N = x - N"      | :unchecked
+  two            | "x^2 = N"                                 | :wrong
+  touching       | "(x - N)^2 <= 0"                          | :wrong
+  nothing        | "|x| < -N"                                | :wrong
+  ray_is_banned  | "(x + N)/(|x| - x) = 0\nx = -N or x >= 0" | :wrong
+}
+
+test "saying that there are infinitely many solutions is blamed just when it's false" (n: Numeral) {
+  for counted in Counted.all {
+    typed = counted.form.replace("N", "{n}") + "\nInfinitely many solutions"
+    at = if counted.outcome is :right { 1 } else { typed.lines().size }
+    expect (typed, reports(typed)) == (typed, [("", counted.outcome, at)])
+
+    // These words do say which numbers they are.
+    everything = typed.replace("Infinitely many solutions", "all real numbers")
+    expect reports(everything) == [("", if counted is :everything { :right } else { :wrong }, at)]
+  }
+}
