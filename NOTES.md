@@ -42,7 +42,9 @@
   a restriction such as `, x != 1` rules it out. `3 = 3` and `x - 1 = 0 and x >= 0` are still working.
 - A comparison is false where a side divides by zero or takes a negative's square root. So after
   `x^2 = -4`, the line `x = ±sqrt(-4)` is right. Anything to the power 0 is 1.
-- `infinitely many solutions` means all real numbers, so it's wrong after `|x| = x`.
+- `infinitely many solutions` passes wherever `all real numbers` would. Otherwise it isn't checked
+  after a line that has infinitely many, even with a true restriction such as `, x != 0`. After a
+  line with finitely many, it's wrong.
 - Decimals are exact, so going from `3x = 1` to `x = 0.33` is wrong. A line with `≈` isn't checked.
 - Equations that are joined by `and` or by commas are cases, so `x = 2 and x = 3` lists two
   solutions. After a comma, `x != 1` restricts the whole line. A comma between an inequality and

@@ -119,6 +119,7 @@ fn Work.unchecked(self, at: Size, doubt: Doubt) -> Mark {
     :no_step => "it has only one line"
     :remark => "the solutions change after a remark, which may start new work"
     :comma => "the comma could join two cases or two steps"
+    :count => "it doesn't say which numbers are the solutions"
   }
 
   summary = if at > 1 { "right so far, but not checked from here" } else { "not checked" }

@@ -334,3 +334,11 @@ test "saying that there are infinitely many solutions is blamed just when it's f
     expect reports(everything) == [("", if counted is :everything { :right } else { :wrong }, at)]
   }
 }
+
+test "a true count of the solutions doesn't excuse the rest of its line, or stop what passes" {
+  expect marked(["|x|/x = 1", "infinitely many solutions, x != 0"]).outcome is :unchecked
+  expect marked(["x > 2", "infinitely many solutions, " + each("x != 3", "x > 1", "x > 3")]).outcome
+    is :wrong
+  expect marked(["2x > 4", "x > 2, infinitely many solutions"]).outcome is :right
+  expect marked(["x/x = 1", "infinitely many solutions", "x != 0"]).outcome is :right
+}

@@ -215,6 +215,8 @@ pub fn RealSet.pieces(self) -> List<Piece> {
   found
 }
 
+pub fn RealSet.is_infinite(self) -> Bool { @pieces().any(piece => piece is :interval(_, _)) }
+
 // A member that's easy to check by hand, or none if the set is empty.
 pub fn RealSet.example(self) -> Point? {
   claim (result is none) == @is_empty()

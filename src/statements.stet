@@ -16,6 +16,10 @@ pub table Reading | condition: Str {
 // What a line's wording leaves open, though its Statement has to settle on one meaning.
 pub data Wording {
   comma_lists: List<List<Statement>> = [],  // equations that commas join, which are read as cases
+
+  // It says "infinitely many solutions", which is read as all real numbers, and at most rules some
+  // out.
+  is_count: Bool = false,
 }
 
 // `unknown` is the letter that the problem uses. The first letter that's read sets it.
@@ -35,6 +39,7 @@ pub fn parse(line: Str, edit unknown: Text?, reading: Reading? = none) -> (State
     fail Unreadable { reason: "it's nested too deeply" }
   }
 
+  wording.is_count = words.any(word => word.kind is :infinitely_many) and only_restricts(found)
   (found, wording)
 }
 
@@ -110,7 +115,7 @@ fn statement(line: [Token], reading: Reading?, edit wording: Wording) -> Stateme
     if separator is not some(:either) { items.push(algebra.any_of(replace(edit cases, []))) }
   }
 
-  unrestricted = items.filter(item => not item.comparisons().all(each => each.relation is :unequal))
+  unrestricted = items.filter(item => not only_restricts(item))
   if unrestricted.size > 1 and not unrestricted.all(item => is_equation(item)) {
     fail Unreadable { reason: "a comma beside an inequality needs to be `and` or `or`" }
   }
@@ -120,7 +125,14 @@ fn statement(line: [Token], reading: Reading?, edit wording: Wording) -> Stateme
 }
 
 fn is_value(words: [Token]) -> Bool {
-  not words.any(token => token.kind is :relation(_) | :member | :comma | :nothing | :everything)
+  not words.any(
+    token => token.kind is :relation(_)
+      | :member
+      | :comma
+      | :nothing
+      | :everything
+      | :infinitely_many
+  )
 }
 
 fn is_arithmetic(words: [Token]) -> Bool {
@@ -141,6 +153,10 @@ fn lead_of(words: [Token]) -> List<Token> {
 fn with_lead(lead: [Token], words: [Token]) -> List<Token> {
   whole = lead + words
   if has_unknown(whole) { whole } else { copy words }
+}
+
+fn only_restricts(line: Statement) -> Bool {
+  line.comparisons().all(each => each.relation is :unequal)
 }
 
 fn is_equation(line: Statement) -> Bool {
@@ -278,7 +294,7 @@ fn set_notation(words: [Token], reading: Reading?) -> Statement? {
 
 fn set_piece(words: [Token], reading: Reading?) -> Statement? {
   if words is [only] and only.kind is :nothing { return Statement.any([]) }
-  if words is [only] and only.kind is :everything { return Statement.all([]) }
+  if words is [only] and only.kind is :everything | :infinitely_many { return Statement.all([]) }
   if words.size < 3 or words.any(token => token.kind is :relation(_)) { return none }
   (open, close) = (words[0], words[words.size - 1])
   if open.kind is not :open or close.kind is not :close { return none }

@@ -31,6 +31,7 @@ pub type Kind =
   | infinity
   | nothing
   | everything
+  | infinitely_many
 
 // `gap` is the width of the space before it.
 pub data Token { kind: Kind, text: Text, gap: Int = 0 }
@@ -65,7 +66,8 @@ const spellings: List<(Kind, List<Text>)> = [
   (:union, ["∪"]),
   (:infinity, ["infinity", "inf", "oo", "∞"]),
   (:nothing, ["no solutions", "no solution", "no real solutions", "no real solution", "none", "∅"]),
-  (:everything, ["all real numbers", "all reals", "infinitely many solutions", "ℝ"]),
+  (:everything, ["all real numbers", "all reals", "ℝ"]),
+  (:infinitely_many, ["infinitely many solutions"]),
 ]
 
 const letters = ascii_set("abcdefghijklmnopqrstuvwxyz")

@@ -43,7 +43,7 @@ fn read(typed: [Line], reading: Reading?) -> Work {
 }
 
 // Why a line isn't checked.
-type Doubt = unread(Text) | radical | two_readings(Reading) | no_step | remark | comma
+type Doubt = unread(Text) | radical | two_readings(Reading) | no_step | remark | comma | count
 
 type Verdict =
   | right(RealSet)
@@ -69,6 +69,7 @@ spec fn Work.has_cause(self, at: Size, doubt: Doubt) -> Bool {
       and @typed[at].follows_remark
       and (not steps.keeps_answers(@lines, at) or @has_banned_answer(at - 1))
     :comma => at < @lines.size and @has_unclear_comma(at)
+    :count => 0 < at < @lines.size and @is_true_count(at)
   }
 }
 
@@ -86,6 +87,7 @@ fn Work.verdict(self) -> Verdict {
   claim if result is :wrong_step(step) {
     step.is_first_in(@lines)
       and step.is_exposed(@lines)
+      and not @is_true_count(step.at)
       and every reading: Reading { not @is_right_if_reread(step.at, reading) }
   }
 
@@ -93,6 +95,7 @@ fn Work.verdict(self) -> Verdict {
     @is_right_throughout()
       and steps.is_final(answers, @lines)
       and banned.is_shown(@lines[0], @lines[@lines.size - 1])
+      and not @is_true_count(@lines.size - 1)
       and every reading: Reading { not @is_answer_right_if_reread(reading) }
   }
 
@@ -137,6 +140,7 @@ fn Work.verdict_with_commas_as_cases(self) -> Verdict {
   match steps.compare(@lines) {
     :wrong(step) => {
       if @typed[step.at].follows_remark { return :unchecked(step.at, :remark) }
+      if @is_true_count(step.at) { return :unchecked(step.at, :count) }
       for reading in Reading.all {
         if @is_right_if_reread(step.at, reading) {
           return :unchecked(step.at, :two_readings(reading))
@@ -154,6 +158,7 @@ fn Work.verdict_with_commas_as_cases(self) -> Verdict {
         return :unchecked(at, :remark)
       }
 
+      if @is_true_count(@lines.size - 1) { return :unchecked(@lines.size - 1, :count) }
       for reading in Reading.all {
         if @is_answer_right_if_reread(reading) {
           return :unchecked(@lines.size - 1, :two_readings(reading))
@@ -163,6 +168,16 @@ fn Work.verdict_with_commas_as_cases(self) -> Verdict {
       :wrong_answer(banned, answers)
     }
   }
+}
+
+// Whether the line rightly says that the one above has infinitely many solutions, and rules out
+// none of them.
+fn Work.is_true_count(self, at: Size) -> Bool {
+  @wordings[at].is_count
+    and steps.answers(@lines[at - 1], @lines[0]) is some(before)
+    and steps.answers(@lines[at], @lines[0]) is some(after)
+    and before.is_infinite()
+    and before.without(after).is_empty()
 }
 
 fn Work.has_banned_answer(self, at: Size) -> Bool {
