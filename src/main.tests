@@ -411,3 +411,25 @@ test "`infinitely many solutions` is wrong only if there are finitely many" with
     }
   })
 }
+
+test "CR, LF and CRLF each end one line" with scenarios {
+  with_tool(() => {
+    input = "# Monday\r1) 2x = 4\r\nx = 2\r\rx^2 = 5x\rx = 5\r"
+    expect run_command("", input: input) == CommandResult {
+      exit_code: 1,
+      stdout: """
+        stdin:2: 1: right: x = 2
+        stdin:6: wrong: this step loses a solution
+            5 | x^2 = 5x
+            6 | x = 5
+          Likely slip: divided by x, which can be zero
+          Replaying it gives: x = 5
+          Try x = 0: line 5 is true (0 = 0), but line 6 is false (0 = 5)
+          Solutions before: x = 0 or x = 5
+          Solutions after: x = 5
+        2 problems: 1 right, 1 wrong, 0 not checked
+
+        """,
+    }
+  })
+}
