@@ -179,3 +179,28 @@ test "each label starts a problem with that title, and nothing that's like one d
   expect problems(typed).map(each => (copy each.title, each.lines.map(line => copy line.text)))
     == expected
 }
+
+table LineEnd | text: Str {
+  cr          | "\r"
+  lf          | "\n"
+  crlf        | "\r\n"
+}
+
+table Content | text: Str {
+  empty       | ""
+  comment     | "# a note"
+  heading     | "Ann:"
+  label       | "1)"
+  step        | "x = 2"
+}
+
+test "a pile is split alike, whatever ends each line" (lines: List<(Content, LineEnd)>) {
+  var typed = "\u{feff}"
+  for (content, end) in lines {
+    // With nothing between them, a CR and an LF would be one CRLF.
+    if typed.ends_with("\r") and content is :empty and end is :lf { typed += " " }
+    typed += content.text + end.text
+  }
+
+  expect problems(typed) == problems(lines.map(line => line.0.text).join("\n"))
+}
