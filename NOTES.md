@@ -81,6 +81,7 @@
 - `(a)` or `[a]` is a label if the rest of its line is empty, is a heading, or has a different
   unknown. So `(x) (x - 2) = 0` is a product.
 - A line with a comparison sign is never a heading, even if it ends with a colon.
+- CR, LF and CRLF each end one line.
 - A problem needn't reach an answer to be right, but one with a single line isn't checked.
 - Checking stops at the first line that can't be read or solved. A wrong step before it is still
   reported.

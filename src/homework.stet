@@ -52,7 +52,10 @@ spec fn Problem.has_remarks_of(self, entries: [Entry]) -> Bool {
   }
 }
 
-pub fn problems(text: Str) -> List<Problem> { grouped(text.lines().map(typed => entry_of(typed))) }
+pub fn problems(text: Str) -> List<Problem> {
+  with_line_feeds = text.replace("\r\n", "\n").replace("\r", "\n")
+  grouped(with_line_feeds.lines().map(typed => entry_of(typed)))
+}
 
 fn grouped(entries: [Entry]) -> List<Problem> {
   // Each step is in exactly one problem, in order and as it was typed.

@@ -111,7 +111,8 @@ test "problems that are typed out are split into the same problems" (
 }
 
 test "any text can be split" (text: Text) {
-  expect problems(text).sum(problem => problem.lines.size) <= text.lines().size
+  lone_returns = text.count("\r") - text.count("\r\n")
+  expect problems(text).sum(problem => problem.lines.size) <= text.lines().size + lone_returns
 }
 
 // Each way to label a problem. N stands for a number, and L for a letter.
