@@ -191,11 +191,15 @@ fn Work.remark_after_banned_answer(self) -> Size? {
     0 < at < @lines.size and @typed[at].follows_remark and @has_banned_answer(at - 1)
   }
 
+  var unsettled: Size? = none
   for at in 1..@lines.size {
-    if not @typed[at].follows_remark or not @has_banned_answer(at - 1) { continue }
-    var next = at
-    while next < @lines.size and @has_banned_answer(next) { next += 1 }
-    if next < @lines.size and not steps.is_answer(@lines[next]) { return at }
+    if unsettled is none and @typed[at].follows_remark and @has_banned_answer(at - 1) {
+      unsettled = at
+    }
+
+    if unsettled is none or @has_banned_answer(at) { continue }
+    if not steps.is_answer(@lines[at]) { return unsettled }
+    unsettled = none
   }
 
   none

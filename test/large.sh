@@ -22,6 +22,9 @@ awk 'BEGIN {
 }' > pile
 expect_report pile 1 '2,000 problems: 1,000 right, 1,000 wrong, 0 not checked'
 
+{ echo 'x^2/(x - 1) = 1/(x - 1)'; repeat 3000 'x = ±1\nAgain:\n'; echo 'x = -1'; } > remarks
+expect_report remarks 0 'remarks:1: right: x = -1'
+
 printf 'x = 1%s/3\n3x = 1%s1\n' "$(repeat 2000 0)" "$(repeat 1999 0)" > digits
 expect_report digits 1 'digits:2: wrong: this step loses a solution'
 
