@@ -125,14 +125,9 @@ fn statement(line: [Token], reading: Reading?, edit wording: Wording) -> Stateme
 }
 
 fn is_value(words: [Token]) -> Bool {
-  not words.any(
-    token => token.kind is :relation(_)
-      | :member
-      | :comma
-      | :nothing
-      | :everything
-      | :infinitely_many
-  )
+  not words.any(token => {
+    token.kind is :relation(_) | :member | :comma | :nothing | :everything | :infinitely_many
+  })
 }
 
 fn is_arithmetic(words: [Token]) -> Bool {
