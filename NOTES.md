@@ -1,12 +1,6 @@
 # Notes
 
 ## Open questions
-- **Is it a wrong step to multiply out a denominator, if that lets in a value that makes it zero?**
-  We say no. Such a value never counts as an answer, so every step is compared without it. But if
-  the problem's last line is an answer that still has the value, that line is reported.
-- **How closely does a replayed slip have to give the student's line?** We ask that each side is
-  the same once it's simplified. Having the same solutions isn't enough, so a slip that's mixed with
-  more work on the same line may go unnamed. The line is still reported.
 - **Is a false answer straight below a remark wrong?** We say yes, if it's the last line and keeps a
   zero of an original denominator. The step keeps the solutions, so it's the answer that's blamed.
 - **What about such an answer straight above a remark?** It may be final, as it is above `Check:`.
@@ -18,10 +12,6 @@
   equations that a comma joins are compared without such values, as steps are.
 - **Is `x^-1/2` refused, as `x^1/2` is?** We say no, since its exponent isn't 1. It's `(x^-1)/2`, so a
   student who means `x^(-1/2)` can be marked wrong.
-- **Should `x = 2 and x = -2` after `x^2 = -4` be wrong?** We leave it unchecked, since taken at its
-  word it has no solution either. But the student most likely meant two solutions.
-- **Should a label with nothing under it be reported?** It isn't, so a skipped problem isn't counted,
-  and nor is a bare answer such as `4.` checked.
 
 ## Rules that must always hold
 1. A step that keeps the same solutions is never marked wrong, however unusual it is.
@@ -37,6 +27,8 @@
 ## Other rules
 - The original denominators are those on a problem's first line, including the base of a negative
   power. A denominator that a later line brings in can lose a solution, which makes that step wrong.
+- Clearing a denominator isn't wrong for letting in a value that makes it zero, since every step is
+  compared without those values. But a last line that gives one as an answer is wrong.
 - A last line, or any one of its cases, is an answer if the unknown stands alone, opposite a number,
   wherever it appears, as in `x = 6/2 = 3`, or if it's a set. So `x = 1 or x + 1 = 0` gives 1, unless
   a restriction such as `, x != 1` rules it out. `3 = 3` and `x - 1 = 0 and x >= 0` are still working.
@@ -70,13 +62,19 @@
   - A `√` or `sqrt` with no brackets covers a whole fraction of two numbers, as in `√9/4`.
 - Readings aren't mixed. A step that needs two of those is wrong, and so is one that needs `1/2x` or
   `√9/4` to be read in both ways in one problem.
+- A bar after a term closes the bars that are open, so `|2|-x + 1| - 3|` is `|2| - x + 1*|-3|`. A
+  student who means them to nest can be marked wrong.
 - A line isn't checked if it has an exponent of 1 followed by `/`, or a chain with two `!=` in a row.
   `x^(1)/2` is read.
 - A step may open with an arrow, `so`, `therefore` or `Answer:`, and end with a full stop. Capitals
   don't matter.
 - A label comes first on its line. `2)` needs no space after it, but `2.` does: `2.5x = 5` starts
   with a decimal, and `2.x = 4` isn't checked. Nor is `(2) x = 4`, though `(2)x = 4` is a product.
-  A label with no step under it isn't a problem.
+- A label with no step under it isn't a problem, and isn't reported. So a skipped problem isn't
+  counted, and a bare answer such as `4.` isn't checked.
+- A blank line always splits a problem, so the step across it is never checked.
+- A heading that's on a line of its own, and isn't a remark, replaces the name and any label above
+  it. That goes for `Solve for x:` too.
 - `#2` and `#2b` need a space or nothing after them, so `#2)` and `#2nd` open comments.
 - `(a)` or `[a]` is a label if the rest of its line is empty, is a heading, or has a different
   unknown. So `(x) (x - 2) = 0` is a product.
@@ -84,6 +82,9 @@
 - CR, LF and CRLF each end one line.
 - A problem needn't reach an answer to be right, but one with a single line isn't checked.
 - Checking stops at the first line that can't be read or solved. A wrong step before it is still
+  reported.
+- A replay gives the student's line if each side is the same once it's simplified. Having the same
+  solutions isn't enough, so a slip that's mixed with more work may go unnamed. The line is still
   reported.
 - Canceling a factor on top and below isn't one of the slips. If that lets a value in, the step is
   reported with no slip named.
