@@ -1,28 +1,35 @@
 # Notes
 
 ## Open questions
-- **Is a false answer straight below a remark wrong?** We say yes, if it's the last line and keeps a
-  zero of an original denominator. The step keeps the solutions, so it's the answer that's blamed.
-- **What about such an answer straight above a remark?** It may be final, as it is above `Check:`.
-  So unless the answers straight below the remark drop the value, a problem that would have passed
-  isn't checked from there.
-- **Is the `J.` in `J. Smith:` a label?** We say that a capital and a full stop before a heading are
-  an initial. So `A. Solve for x:` is a heading too, though `a.` and `A)` are labels there.
-- **Does `x^2 = 1, x = -1` pass where 1 makes an original denominator zero?** We say yes. The
-  equations that a comma joins are compared without such values, as steps are.
-- **Is `x^-1/2` refused, as `x^1/2` is?** We say no, since its exponent isn't 1. It's `(x^-1)/2`, so a
-  student who means `x^(-1/2)` can be marked wrong.
+- **Can a case be split again?** We say no, since each step in a case is compared with the one above.
+  So in `x = 0`, `x^2 = 1`, `x = 1`, `x = -1`, the `x = 1` is wrong, though the work is right.
+- **What if a step in one case only drops a solution that another case ends with?** It isn't right, so
+  it can't pass, and rule 9 says that it can't be blamed. We say that it isn't checked.
+- **Is a value against its case's condition false, if it does solve the problem?** We say no. So
+  `|x| = 2x` is right if both `x >= 0` and `x < 0` end in `x = 0`.
+- **Does an answer that only cuts the last case down to its condition close the cases?** It may share
+  a value with an earlier case, and be blamed for lacking the rest. By rule 9 we say no, if a line
+  follows it or the earlier cases were cut down too.
+- **Which `Answer:` may have a blank line above it?** Problems are split before anything is solved. So
+  we say any in numbered cases, until one has closed them by its word alone. That takes in a case's
+  own `Answer:`. After `or` or unmarked cases, the blank line still splits the problem.
 
 ## Rules that must always hold
 1. A step that keeps the same solutions is never marked wrong, however unusual it is.
-2. The first step that loses a solution or gains a false one is the one that's reported.
+2. The first step that loses a solution or gains a false one is the one that's reported. The first
+   steps of cases count together.
 3. The value that I'm shown really exposes the step: one line is true for it, and the other isn't.
+   Cases that are compared together count as one line.
 4. A value that makes an original denominator zero never passes as an answer, whatever working
-   shares its line.
+   shares its line, and in whichever case it stands.
 5. A slip is named only if replaying it gives the student's line.
 6. A line that can't be read or solved is never passed or marked wrong. I'm told that it wasn't
    checked, and the rest of the pile is still marked.
 7. A remark never gets a wrong step passed, and the step across it is never marked wrong.
+8. Cases pass only if together they have exactly the problem's solutions, and every step in each is
+   right.
+9. No step is blamed merely for lacking a solution that another case has. The step that closes the
+   cases has to have them all.
 
 ## Other rules
 - The original denominators are those on a problem's first line, including the base of a negative
@@ -32,6 +39,10 @@
 - A last line, or any one of its cases, is an answer if the unknown stands alone, opposite a number,
   wherever it appears, as in `x = 6/2 = 3`, or if it's a set. So `x = 1 or x + 1 = 0` gives 1, unless
   a restriction such as `, x != 1` rules it out. `3 = 3` and `x - 1 = 0 and x >= 0` are still working.
+- A last line that keeps a zero of an original denominator is wrong even straight below a remark. The
+  step keeps the solutions, so it's the answer that's blamed.
+- Such an answer straight above a remark may be final, as it is above `Check:`. So unless the answers
+  straight below the remark drop the value, a problem that would have passed isn't checked from there.
 - A comparison is false where a side divides by zero or takes a negative's square root. So after
   `x^2 = -4`, the line `x = ±sqrt(-4)` is right. Anything to the power 0 is 1.
 - `infinitely many solutions` passes wherever `all real numbers` would. Otherwise it isn't checked
@@ -44,6 +55,8 @@
 - Where commas join equations, and two of them share a solution but don't have the same solutions,
   as in `x^2 = 4, x = 2`, a line that would have passed isn't checked, and nor are those below it.
   That goes for a first line too. A line that's wrong stays wrong.
+- The equations that a comma joins are compared without the zeros of the original denominators, as
+  steps are. So `x^2 = 1, x = -1` passes where 1 is one.
 - Cases with only space between them, as in `x = 2 x = 3`, aren't checked. Nor is a line that has a
   tab or three spaces where a value could end and another start, as in `x = 2   -3`.
 - Each `±` takes both signs, independently of any other. `x != ±1` rules out both values. A chain
@@ -65,14 +78,17 @@
 - A bar after a term closes the bars that are open, so `|2|-x + 1| - 3|` is `|2| - x + 1*|-3|`. A
   student who means them to nest can be marked wrong.
 - A line isn't checked if it has an exponent of 1 followed by `/`, or a chain with two `!=` in a row.
-  `x^(1)/2` is read.
+  `x^(1)/2` is read. So is `x^-1/2`, as `(x^-1)/2`.
 - A step may open with an arrow, `so`, `therefore` or `Answer:`, and end with a full stop. Capitals
   don't matter.
 - A label comes first on its line. `2)` needs no space after it, but `2.` does: `2.5x = 5` starts
   with a decimal, and `2.x = 4` isn't checked. Nor is `(2) x = 4`, though `(2)x = 4` is a product.
 - A label with no step under it isn't a problem, and isn't reported. So a skipped problem isn't
   counted, and a bare answer such as `4.` isn't checked.
-- A blank line always splits a problem, so the step across it is never checked.
+- A blank line splits a problem, so the step across it is never checked, unless it's above a `Case`
+  or the `Answer:` of numbered cases.
+- A capital and a full stop before a heading are an initial, as in `J. Smith:`. So `A. Solve for x:`
+  is a heading too, though `a.` and `A)` are labels there.
 - A heading that's on a line of its own, and isn't a remark, replaces the name and any label above
   it. That goes for `Solve for x:` too.
 - `#2` and `#2b` need a space or nothing after them, so `#2)` and `#2nd` open comments.
@@ -92,3 +108,34 @@
 - A problem that takes over 10 seconds or 1 GiB isn't checked, and nor is a line that's nested, or
   has a run of factors, over 200 deep. The search for a slip gives up after 2 seconds, and the step
   is still reported.
+
+### Cases on separate lines
+- `Case 1:` is never a remark or a name, and a heading after it on its line is ignored. Numbered cases
+  aren't checked unless they're numbered 1, 2, 3…, have a split line, and each have a step. A
+  condition isn't a step. Once two or more cases are closed, the numbers may start again.
+- Without numbers, a step that only loses solutions opens a case if a later line starts with `or`, and
+  each such line opens another. Any other line that starts with `or` can't be read.
+- Otherwise, take a step that only loses solutions, and is true for some value. Each later step that
+  has some of those still missing, and no others, opens a case. If some stay missing, the step is
+  wrong. If none does, it's the first case. Such cases aren't checked if one doesn't end in an answer,
+  or a remark is among them. A remark above the first, or above the closing step, isn't among them.
+- The search for unmarked cases gives up after 2 seconds, and the step is then marked by itself.
+- If the cases' first steps don't together have the split line's solutions, the first that gains a
+  false one is blamed, or else the last. A slip is looked for as if `or` joined them.
+- No case is checked if their first steps are right only when `and` joins them, or if one of those
+  can't be read or solved.
+- A step in numbered cases that only loses solutions isn't blamed if an unreadable line below it in its
+  case starts with `or` or `case`. That line is reported as not checked.
+- If the first lines of several numbered cases divide the number line, give or take single points,
+  they're conditions. The step below each is compared with the split line. Throughout that case only
+  values that meet the condition count, though slips are looked for without it. A solution that meets
+  no condition is lost at the last condition.
+- A step from the split line is across a remark if one is above its case or an earlier one.
+- The last case ends above `Answer:`, unless an earlier case has that too. It also ends above an
+  answer, other than its first step, that changes the solutions and shares one with an earlier case's
+  last step, ignoring conditions. That closing step is compared with all the cases' last steps
+  together, each under its condition. Work then goes on as usual, so it may open cases itself.
+- If nothing closes the cases, each one's last step is a final answer if it's an answer at all. It's
+  wrong if it keeps a false solution, whether a denominator's zero or a value against its condition.
+  But if the last case ends in two answers, that problem isn't checked instead. A wrong step is
+  reported before any such answer, even one above it.
