@@ -7,7 +7,7 @@ import ./point { Point }
 import ./sets { RealSet }
 import ./slips
 import ./statements { Reading, Wording }
-import ./steps { BannedAnswer, WrongStep }
+import ./steps { BannedAnswer, Step, WrongStep }
 import ./writing
 
 part verdict
@@ -35,8 +35,9 @@ spec fn Mark.follows(self, verdict: Verdict, typed: [Line]) -> Bool {
 
 // Whether the lines down to the one at `last` were all read and solved.
 spec fn Work.is_solved_to(self, last: Int) -> Bool {
-  0 < last < @lines.size
-    and every at in 0..=last { steps.answers(@lines[at], @lines[0]) is not none }
+  0 < last < @parsed.size and every at in 0..=last {
+    @parsed[at] is :understood(line, _) and steps.answers(line, @line(0)) is not none
+  }
 }
 
 // A pass rests on all of the problem's lines, and a wrong mark on those down to its own.
@@ -134,7 +135,7 @@ fn Work.unchecked(self, at: Size, doubt: Doubt) -> Mark {
 fn Work.wrong(self, step: WrongStep) -> Mark {
   (before, after) = (step.at - 1, step.at)
   var details = @quote([before, after]), harms = List<Text>()
-  details.append(@diagnosis(@lines[before], @lines[after]))
+  details.append(@diagnosis(@line(before), @line(after)))
   if step.lost is some(x) {
     harms.push("loses a solution")
     details.push(@trial(x, before, after))
@@ -179,7 +180,7 @@ fn Work.trial(self, x: Point, true_at: Size, false_at: Size) -> Text {
 // The line with the value put in, such as " (4 = 10)", or nothing if the value can't be written.
 fn Work.substituted(self, at: Size, x: Point) -> Text {
   :exact(value) = x else return ""
-  " ({writing.statement(with_value(@lines[at], value), @letter)})"
+  " ({writing.statement(with_value(@line(at), value), @letter)})"
 }
 
 fn with_value(line: Statement, x: Number) -> Statement {
@@ -198,7 +199,7 @@ fn worked_out(expr: Expr, x: Number) -> Expr {
 }
 
 fn Work.banned(self, banned: BannedAnswer, answers: RealSet) -> Mark {
-  last = @lines.size - 1
+  last = @typed.size - 1
   value = writing.assignment(banned.value, @letter)
   denominator = writing.expr(banned.denominator, @letter)
   Mark {

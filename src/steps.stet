@@ -5,7 +5,11 @@ import ./ratio
 import ./sets { RealSet }
 import ./solver
 
-// The step from the line before `at`. Each value is one example.
+// A line is right if `before` and `after` have the same answers. Outside cases, those are the line
+// above and the line itself.
+pub data Step { line: Statement, before: Statement, after: Statement }
+
+// The step to the line at `at`. Each value is one example.
 pub data WrongStep { at: Size, before: RealSet, after: RealSet, lost: Point?, gained: Point? }
 
 // An unsolved line has a radical that the solver doesn't handle.
@@ -47,27 +51,35 @@ pub fn answers(line: Statement, original: Statement) -> RealSet? {
   solver.solve(line).without(solver.solve(ban_of(original))) catch _ { return none }
 }
 
-// Whether a line and the one before it are both solved, and have the same answers.
-pub spec fn keeps_answers(lines: [Statement], at: Int) -> Bool {
-  answers(lines[at - 1], lines[0]) is some(before)
-    and answers(lines[at], lines[0]) is some(after)
+// Whether the line was solved, and so was all that it's compared by.
+pub spec fn Step.is_solved(self, original: Statement) -> Bool {
+  answers(@line, original) is not none
+    and answers(@before, original) is not none
+    and answers(@after, original) is not none
+}
+
+// Whether a step is solved, and has the same answers after as before.
+pub spec fn keeps_answers(chain: [Step], at: Int) -> Bool {
+  answers(chain[at].line, chain[0].line) is not none
+    and answers(chain[at].before, chain[0].line) is some(before)
+    and answers(chain[at].after, chain[0].line) is some(after)
     and before.equals(after)
 }
 
 // Whether this is the first step that changes the answers.
-pub spec fn WrongStep.is_first_in(self, lines: [Statement]) -> Bool {
-  1 <= @at < lines.size
-    and answers(lines[@at - 1], lines[0]) == @before
-    and answers(lines[@at], lines[0]) == @after
+pub spec fn WrongStep.is_first_in(self, chain: [Step]) -> Bool {
+  1 <= @at < chain.size
+    and answers(chain[@at].line, chain[0].line) is not none
+    and answers(chain[@at].before, chain[0].line) == @before
+    and answers(chain[@at].after, chain[0].line) == @after
     and not @before.equals(@after)
-    and every at in 1..@at { keeps_answers(lines, at) }
+    and every at in 1..@at { keeps_answers(chain, at) }
 }
 
 // Whether these are the last line's answers, and none of them makes an original denominator zero.
-pub spec fn is_final(found: RealSet, lines: [Statement]) -> Bool {
-  last = lines.last() else return false
-  answers(last, lines[0]) == found and every x: Point {
-    if is_banned(x, last, lines[0]) { not found.contains(x) }
+pub spec fn is_final(found: RealSet, last: Statement, original: Statement) -> Bool {
+  answers(last, original) == found and every x: Point {
+    if is_banned(x, last, original) { not found.contains(x) }
   }
 }
 
@@ -82,50 +94,61 @@ fn exposes(x: Point, original: Statement, true_line: Statement, false_line: Stat
   }
 }
 
-pub fn WrongStep.is_exposed(self, lines: [Statement]) -> Bool {
-  (before, after) = (lines[@at - 1], lines[@at])
-  if @lost is some(x) and not exposes(x, lines[0], before, after) { return false }
-  if @gained is some(x) and not exposes(x, lines[0], after, before) { return false }
+pub fn WrongStep.is_exposed(self, chain: [Step]) -> Bool {
+  (original, step) = (chain[0].line, chain[@at])
+  if @lost is some(x) and not exposes(x, original, step.before, step.after) { return false }
+  if @gained is some(x) and not exposes(x, original, step.after, step.before) { return false }
   @lost is not none or @gained is not none
 }
 
-// Lines after a wrong step aren't solved, so one that's too hard can't hide it.
-pub fn compare(lines: [Statement]) -> Finding {
-  require not lines.is_empty()
+// There's a step for each line, though the first line has nothing to be compared with. Lines after
+// a wrong step aren't solved, so one that's too hard can't hide it.
+pub fn compare(chain: [Step]) -> Finding {
+  require not chain.is_empty() and chain[0].after == chain[0].line
+  claim if result is not :unsolved(0) { answers(chain[0].line, chain[0].line) is not none }
   claim if result is :right(_) {
-    every at in 1..lines.size { keeps_answers(lines, at) }
+    every at in 1..chain.size { keeps_answers(chain, at) }
   }
 
-  claim if result is :wrong(step) { step.is_first_in(lines) }
+  claim if result is :wrong(step) { step.is_first_in(chain) }
   claim if result is :unsolved(line) {
-    line < lines.size
-      and answers(lines[line], lines[0]) is none
-      and every at in 1..line { keeps_answers(lines, at) }
+    line < chain.size
+      and not chain[line].is_solved(chain[0].line)
+      and every at in 1..line { keeps_answers(chain, at) }
   }
 
   // The harm: a value that makes an original denominator zero is never given as an answer.
-  claim if result is :right(found) { is_final(found, lines) }
+  claim if result is :right(found) { is_final(found, chain[chain.size - 1].after, chain[0].line) }
 
   // The harm: no student is blamed without a value that shows it.
-  claim if result is :wrong(step) { step.is_exposed(lines) }
+  claim if result is :wrong(step) { step.is_exposed(chain) }
 
-  var before = answers(lines[0], lines[0]) else return :unsolved(0)
-  for at in 1..lines.size {
-    invariant answers(lines[at - 1], lines[0]) == before
+  original = chain[0].line
+  var latest = answers(original, original) else return :unsolved(0)
+  for at in 1..chain.size {
+    invariant answers(chain[at - 1].after, original) == latest
 
-    after = answers(lines[at], lines[0]) else return :unsolved(at)
+    step = chain[at]
+    if step.line != step.after and answers(step.line, original) is none { return :unsolved(at) }
+    before = if step.before == chain[at - 1].after {
+      latest
+    } else {
+      answers(step.before, original) else return :unsolved(at)
+    }
+
+    after = answers(step.after, original) else return :unsolved(at)
     if not before.equals(after) {
       lost = before.without(after).example()
       gained = after.without(before).example()
-      step = WrongStep { at, before, after, lost, gained }
-      if not step.is_exposed(lines) { panic("the solver and substitution disagree") }
-      return :wrong(step)
+      wrong = WrongStep { at, before, after, lost, gained }
+      if not wrong.is_exposed(chain) { panic("the solver and substitution disagree") }
+      return :wrong(wrong)
     }
 
-    before = after
+    latest = after
   }
 
-  :right(before)
+  :right(latest)
 }
 
 // Whether two of the equations share an answer without having the same ones, as x^2 = 4 and x = 2

@@ -2,8 +2,14 @@ import ./number
 import ./samples { Line, Recipe, read }
 import ./writing
 
+fn compare_in_a_row(lines: [Statement]) -> Finding {
+  compare(List.filled_by(lines.size, at => {
+    Step { line: lines[at], before: lines[max(at - 1, 0)], after: lines[at] }
+  }))
+}
+
 fn verdict(typed: [Str]) -> Text {
-  finding = compare(typed.map(line => read(line)))
+  finding = compare_in_a_row(typed.map(line => read(line)))
   if finding is :unsolved(at) { return "line {at + 1} is unsolved" }
   :wrong(step) = finding else return "right"
   var text = "line {step.at + 1}"
@@ -171,7 +177,7 @@ test "nor is a radical in a case that solving never reached" {
 
 test "no answer makes an original denominator zero" (first: Line, second: Line) {
   line = Statement.any([first.statement(), second.statement()])
-  :right(found) = compare([line]) else panic("it has no step and no radical")
+  :right(found) = compare_in_a_row([line]) else panic("it has no step and no radical")
   for x in samples.values() {
     is_banned = samples.divides_by_zero(line, x)
     expect found.has(:exact(x)) == (line.is_true_for(x) and not is_banned)
@@ -193,7 +199,7 @@ test "a denominator is found wherever it is, even if another case is true for it
     "sqrt(1/(x - 1)^2)",
   )
   for line in ["x > 0 or {side} = 7", "x > 0 or (x < 0 and 7 = {side})"] {
-    :right(found) = compare([read(line)]) else panic("it has no step and no radical")
+    :right(found) = compare_in_a_row([read(line)]) else panic("it has no step and no radical")
     expect not found.has(point.of(1)) and found.has(point.of(2))
   }
 }
@@ -234,12 +240,12 @@ test "moves that keep the solutions are never marked wrong" (
   second: Move,
 ) {
   original = start.statement()
-  expect compare([original, moved(original, first), moved(original, second)]) is :right(_)
+  expect compare_in_a_row([original, moved(original, first), moved(original, second)]) is :right(_)
 }
 
 test "a step that some value exposes is always marked wrong" (first: Line, second: Line) {
   lines = [first.statement(), second.statement()]
-  is_marked = compare(lines) is :wrong(_)
+  is_marked = compare_in_a_row(lines) is :wrong(_)
   for x in samples.values() {
     if samples.divides_by_zero(lines[0], x) { continue }
     if lines[0].is_true_for(x) != lines[1].is_true_for(x) { expect is_marked }
