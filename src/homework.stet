@@ -2,8 +2,13 @@
 import unicode
 import ./tokens
 
+// What opens a case. A "Case 1:" that no step follows is kept as a line, so that it's reported.
+pub type Marker = case(number: Int) | empty_case(number: Int)
+
 // `number` is the line's number in its file. A remark is a heading between two steps of a problem.
-pub data Line { number: Int, text: Text, follows_remark: Bool = false }
+pub data Line { number: Int, text: Text, follows_remark: Bool = false, marker: Marker? = none }
+
+pub fn Line.is_numbered_case(self) -> Bool { @marker is some(:case(_) | :empty_case(_)) }
 
 pub data Problem { title: Text, lines: List<Line> } where not lines.is_empty()
 
@@ -14,7 +19,12 @@ const openers: List<Text> = ["<=>", "=>", "->", "⇔", "⇒", "→", "∴", "so 
 type Divider = blank | label(Text)
 
 // What one typed line holds. A heading ("Ann:") has a line to itself, and a comment has no part.
-data Entry { divider: Divider? = none, heading: Text? = none, step: Text? = none }
+data Entry {
+  divider: Divider? = none,
+  heading: Text? = none,
+  step: Text? = none,
+  marker: Marker? = none,
+}
 
 // The numbers of the lines that hold a step.
 spec fn step_numbers(entries: [Entry]) -> [Int] {
@@ -54,7 +64,40 @@ spec fn Problem.has_remarks_of(self, entries: [Entry]) -> Bool {
 
 pub fn problems(text: Str) -> List<Problem> {
   with_line_feeds = text.replace("\r\n", "\n").replace("\r", "\n")
-  grouped(with_line_feeds.lines().map(typed => entry_of(typed)))
+  var entries = with_line_feeds.lines().map(typed => entry_of(typed))
+  close_gaps_in_cases(edit entries)
+  attach_markers(edit entries)
+  grouped(entries)
+}
+
+// Blank lines above a case don't split its problem.
+fn close_gaps_in_cases(edit entries: [Entry]) {
+  var gap = List<Size>()
+  for at in 0..entries.size {
+    entry = entries[at]
+    if entry.divider is some(:blank) { gap.push(at) }
+    if entry.divider is some(:blank) or entry == Entry {} { continue }
+    if entry.divider is none and entry.marker is not none {
+      for blank in gap { entries[blank].divider = none }
+    }
+
+    gap.clear()
+  }
+}
+
+// A marker that has a line to itself belongs to the next step.
+fn attach_markers(edit entries: [Entry]) {
+  var waiting: Size? = none
+  for at in 0..entries.size {
+    if entries[at].divider is not none or entries[at].marker is not none { waiting = none }
+    if entries[at].step is none { continue }
+    if waiting.take() is some(above) and entries[above].marker is some(:empty_case(number)) {
+      entries[at].marker = :case(number)
+      entries[above].step = none
+    }
+
+    if entries[at].marker is some(:empty_case(_)) { waiting = at }
+  }
 }
 
 fn grouped(entries: [Entry]) -> List<Problem> {
@@ -87,7 +130,8 @@ fn grouped(entries: [Entry]) -> List<Problem> {
 
     text = entry.step else continue
     above = pending.take()
-    line = Line { number: index + 1, text, follows_remark: is_open and above is not none }
+    follows_remark = is_open and above is not none
+    line = Line { number: index + 1, text, follows_remark, marker: entry.marker }
     if is_open {
       found[found.size - 1].lines.push(line)
     } else {
@@ -105,10 +149,31 @@ fn entry_of(typed: Str) -> Entry {
   if whole.is_empty() { return Entry { divider: :blank } }
   line = without_comment(whole)
   if (hash_label(whole) else closed_label(line) else bracketed_label(line)) is some(label) {
-    return Entry { divider: :label(label.name), step: step_of(without_comment(label.rest)) }
+    rest = content_of(without_comment(label.rest))
+    return Entry { ..rest, divider: :label(label.name), heading: none }
+  }
+
+  content_of(line)
+}
+
+fn content_of(line: Str) -> Entry {
+  if numbered_case(without_opener(line)) is some((number, rest)) {
+    step = step_of(rest) else return Entry { step: line, marker: :empty_case(number) }
+    return Entry { step, marker: :case(number) }
   }
 
   Entry { heading: heading_of(line), step: step_of(line) }
+}
+
+// Splits "Case 2: x = 1" into its number and the rest.
+fn numbered_case(line: Str) -> (Int, Str)? {
+  if not line.lower_ascii().starts_with("case") { return none }
+  (name, rest) = line["case".size..].cut(':')
+  number = unicode.trim(name)
+  if number.is_empty() or number.skip(0, digits) < number.size { return none }
+
+  // A number that's too large for an Int is out of order, as this one is.
+  (number.to_int() else Int.max_value(), unicode.trim(try rest))
 }
 
 fn without_comment(line: Str) -> Str { unicode.trim(line.cut('#').0) }

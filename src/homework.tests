@@ -81,7 +81,7 @@ table Opening            | lines: List<Text>       | prefix: Str | heading: Str 
 table Aside | lines: List<Text> {
   nothing   | []
   remark    | ["Divide by 2:"]
-  remarks   | ["So then: # why?", "# a note", "  Case 1:"]
+  remarks   | ["So then: # why?", "# a note", "  Case by case:"]
 }
 
 type Steps = List<(Aside, Step, Dressing)> where 1 <= it.size <= 4
@@ -204,4 +204,40 @@ test "a pile is split alike, whatever ends each line" (lines: List<(Content, Lin
   }
 
   expect problems(typed) == problems(lines.map(line => line.0.text).join("\n"))
+}
+
+// Each problem's lines, with what opens a case before its step.
+fn markers(text: Str) -> List<Text> {
+  problems(text).map(problem => {
+    lines = problem.lines.map(line => {
+      marker = match line.marker {
+        some(:case(number)) => "<{number}> "
+        some(:empty_case(number)) => "<{number}, empty> "
+        none => ""
+      }
+
+      "{line.number}: {if line.follows_remark { "<remark> " } else { "" }}{marker}{line.text}"
+    })
+
+    "[{problem.title}] " + lines.join(", ")
+  })
+}
+
+test "a case starts on the line of its number or on the next" {
+  number = each("Case 12:", "case 12 :", "CASE12:", "So case\u{a0}12:")
+  expect markers("a\n{number} => b.") == ["[] 1: a, 2: <12> b"]
+  expect markers("a\n{number} positive: # why?\nb") == ["[] 1: a, 3: <12> b"]
+  expect markers("a\n{number}\nPositive:\nb") == ["[] 1: a, 4: <remark> <12> b"]
+}
+
+test "a case is never a name, and isn't lost for having no step" {
+  expect markers("Ann:\nCase 1:\na\n2) Case 1:\nb") == ["[Ann] 3: <1> a", "[Ann 2] 5: <1> b"]
+  expect markers("a\nCase 1:\nCase 2: b\nCase 3:\n\nc")
+    == ["[] 1: a, 2: <1, empty> Case 1:, 3: <2> b, 4: <3, empty> Case 3:", "[] 6: c"]
+}
+
+test "blank lines above a case don't split its problem, but a label or a name below them does" {
+  expect markers("a\n\nCase 1: b\n\n# a note\n\nCase 2:\nc") == ["[] 1: a, 3: <1> b, 8: <2> c"]
+  expect markers("a\n\n2) Case 1: b") == ["[] 1: a", "[2] 3: <1> b"]
+  expect markers("a\n\nBen:\nCase 1: b") == ["[] 1: a", "[Ben] 4: <1> b"]
 }

@@ -121,6 +121,7 @@ fn Work.unchecked(self, at: Size, doubt: Doubt) -> Mark {
     :remark => "the solutions change after a remark, which may start new work"
     :comma => "the comma could join two cases or two steps"
     :count => "it doesn't say which numbers are the solutions"
+    :numbering => "cases need a step above, a step each, and the numbers 1, 2, 3 in order"
   }
 
   summary = if at > 1 { "right so far, but not checked from here" } else { "not checked" }

@@ -47,6 +47,7 @@ fn Work.wording(self, at: Size) -> read Wording {
 
 // Why a line can't be compared with anything.
 fn Work.obstacle(self, at: Size) -> Doubt? {
+  if @typed[at].is_numbered_case() { return :numbering }
   if @parsed[at] is :refused(reason) { :unread(reason) } else { none }
 }
 
@@ -62,7 +63,15 @@ fn Work.chain(self) -> List<Step> {
 }
 
 // Why a line isn't checked.
-type Doubt = unread(Text) | radical | two_readings(Reading) | no_step | remark | comma | count
+type Doubt =
+  | unread(Text)
+  | radical
+  | two_readings(Reading)
+  | no_step
+  | remark
+  | comma
+  | count
+  | numbering
 
 type Verdict =
   | right(RealSet)
@@ -80,7 +89,7 @@ spec fn Work.is_right_throughout(self) -> Bool { @typed.size > 1 and @is_right_f
 spec fn Work.has_cause(self, at: Size, doubt: Doubt) -> Bool {
   chain = @chain()
   match doubt {
-    :unread(_) => @obstacle(at) == doubt
+    :unread(_) | :numbering => @obstacle(at) == doubt
     :radical => at < chain.size and not chain[at].is_solved(chain[0].line)
     :two_readings(reading) =>
       at < chain.size and (@is_right_if_reread(at, reading) or @is_answer_right_if_reread(reading))
