@@ -2,6 +2,7 @@
 import tasks
 import ./algebra { Expr, Statement }
 import ./homework { Line, Problem }
+import ./layout { Case, Flaw, Layout, Split }
 import ./number { Number }
 import ./point { Point }
 import ./sets { RealSet }
@@ -10,7 +11,7 @@ import ./statements { Reading, Wording }
 import ./steps { BannedAnswer, Step, WrongStep }
 import ./writing
 
-part verdict
+part cases, verdict
 
 // Homework takes milliseconds, but a line such as (x + 1)^99999 = 2 would hold up the whole pile.
 // The search for a slip has its own limits, so that giving it up doesn't lose the verdict.
@@ -26,7 +27,7 @@ spec fn Mark.follows(self, verdict: Verdict, typed: [Line]) -> Bool {
   (outcome, at) = match verdict {
     :right(_) => (Outcome.right, 0)
     :wrong_step(step) => (Outcome.wrong, Int(step.at))
-    :wrong_answer(_, _) => (Outcome.wrong, typed.size - 1)
+    :wrong_answer(line, _, _) => (Outcome.wrong, Int(line))
     :unchecked(line, _) => (Outcome.unchecked, Int(line))
   }
 
@@ -90,12 +91,18 @@ fn Work.mark(self) -> Mark {
   // The harm: a line that can't be read or solved is never passed or marked wrong.
   claim result.is_on_solved_lines(self)
 
-  verdict = @verdict()
-  prove if verdict is :wrong_step(step) { @is_solved_to(step.at) }
+  // Most work has no cases, so they're only looked for where it stops as if it had.
+  plain = @verdict()
+  if plain is not :unchecked(_, :numbering) { return @worded(plain) }
+  with_cases = @with_cases()
+  with_cases.worded(with_cases.verdict())
+}
+
+fn Work.worded(self, verdict: Verdict) -> Mark {
   match verdict {
     :right(answers) => @right(answers)
     :wrong_step(step) => @wrong(step)
-    :wrong_answer(banned, answers) => @banned(banned, answers)
+    :wrong_answer(at, banned, answers) => @banned(at, banned, answers)
     :unchecked(at, doubt) => @unchecked(at, doubt)
   }
 }
@@ -112,8 +119,8 @@ fn Work.quote(self, positions: [Size]) -> List<Text> {
 
 fn Work.name(self, at: Size) -> Text { "line {@typed[at].number}" }
 
-fn Work.unchecked(self, at: Size, doubt: Doubt) -> Mark {
-  reason: Text = match doubt {
+fn Work.reason(self, doubt: Doubt) -> Text {
+  match doubt {
     :unread(why_not) => why_not
     :radical => "the unknown is under a square root"
     :two_readings(reading) => "it's right only if {reading.condition}"
@@ -122,21 +129,32 @@ fn Work.unchecked(self, at: Size, doubt: Doubt) -> Mark {
     :comma => "the comma could join two cases or two steps"
     :count => "it doesn't say which numbers are the solutions"
     :numbering => "cases need a step above, a step each, and the numbers 1, 2, 3 in order"
+    :flawed(:needs_and) =>
+      "it's right only if the cases hold at once, so they need `and` on one line"
+    :unread_case(below) => @reason(@obstacle(below) else :radical)
+    :conclusion => "this may be the final answer, so it needs `Answer:`"
   }
+}
 
-  summary = if at > 1 { "right so far, but not checked from here" } else { "not checked" }
+// The first `passed` lines are right. The mark is on the next, unless one further down is the
+// cause.
+fn Work.unchecked(self, passed: Size, doubt: Doubt) -> Mark {
+  at = if doubt is :unread_case(below) { below } else { passed }
+  is_right_so_far = at > 1 and at == passed
+  summary = if is_right_so_far { "right so far, but not checked from here" } else { "not checked" }
   Mark {
     outcome: :unchecked,
     line_number: @typed[at].number,
-    summary: "{summary}: {reason}",
+    summary: "{summary}: {@reason(doubt)}",
     details: @quote([at]),
   }
 }
 
 fn Work.wrong(self, step: WrongStep) -> Mark {
-  (before, after) = (step.at - 1, step.at)
-  var details = @quote([before, after]), harms = List<Text>()
-  details.append(@diagnosis(@line(before), @line(after)))
+  link = @layout.link(step.at)
+  (before, after) = (link.before, link.after)
+  var details = @quote(link.lines()), harms = List<Text>()
+  details.append(@diagnosis(@either(before), @either(after)))
   if step.lost is some(x) {
     harms.push("loses a solution")
     details.push(@trial(x, before, after))
@@ -151,7 +169,7 @@ fn Work.wrong(self, step: WrongStep) -> Mark {
   details.push("Solutions after: {writing.solutions(step.after, @letter)}")
   Mark {
     outcome: :wrong,
-    line_number: @typed[after].number,
+    line_number: @typed[step.at].number,
     summary: "wrong: this step {harms.join(" and ")}",
     details,
   }
@@ -172,16 +190,18 @@ fn Work.diagnosis(self, before: Statement, after: Statement) -> List<Text> {
   ]
 }
 
-fn Work.trial(self, x: Point, true_at: Size, false_at: Size) -> Text {
-  truth = "{@name(true_at)} is true{@substituted(true_at, x)}"
-  falsehood = "{@name(false_at)} is false{@substituted(false_at, x)}"
+fn Work.trial(self, x: Point, true_at: [Size], false_at: [Size]) -> Text {
+  holding: Text = if true_at is [only] { @name(only) } else { "a case" }
+  failing: Text = if false_at is [only] { @name(only) } else { "every case" }
+  truth = "{holding} is true{@substituted(@either(true_at), x)}"
+  falsehood = "{failing} is false{@substituted(@either(false_at), x)}"
   "Try {writing.assignment(x, @letter)}: {truth}, but {falsehood}"
 }
 
 // The line with the value put in, such as " (4 = 10)", or nothing if the value can't be written.
-fn Work.substituted(self, at: Size, x: Point) -> Text {
+fn Work.substituted(self, line: Statement, x: Point) -> Text {
   :exact(value) = x else return ""
-  " ({writing.statement(with_value(@line(at), value), @letter)})"
+  " ({writing.statement(with_value(line, value), @letter)})"
 }
 
 fn with_value(line: Statement, x: Number) -> Statement {
@@ -199,15 +219,14 @@ fn worked_out(expr: Expr, x: Number) -> Expr {
   expr.with_children(expr.children().map(child => worked_out(child, x)))
 }
 
-fn Work.banned(self, banned: BannedAnswer, answers: RealSet) -> Mark {
-  last = @typed.size - 1
+fn Work.banned(self, at: Size, banned: BannedAnswer, answers: RealSet) -> Mark {
   value = writing.assignment(banned.value, @letter)
   denominator = writing.expr(banned.denominator, @letter)
   Mark {
     outcome: :wrong,
-    line_number: @typed[last].number,
+    line_number: @typed[at].number,
     summary: "wrong: the answer keeps a false solution",
-    details: @quote([0, last]) + [
+    details: @quote([0, at]) + [
       "Try {value}: it makes the denominator {denominator} on {@name(0)} zero",
       "Solutions: {writing.solutions(answers, @letter)}",
     ],

@@ -3,8 +3,8 @@ part of marking
 
 type Parsed = understood(Statement, Wording) | refused(reason: Text)
 
-// The lines of a problem, and what each was read as.
-type Work { typed: List<Line>, parsed: List<Parsed>, letter: Text }
+// The lines of a problem, and what each was read as. `layout` has the cases that were found.
+type Work { typed: List<Line>, parsed: List<Parsed>, letter: Text, layout: Layout = Layout {} }
   claim @parsed.size == @typed.size and @typed.size > 0
 
 fn read(typed: [Line], reading: Reading?) -> Work {
@@ -47,7 +47,9 @@ fn Work.wording(self, at: Size) -> read Wording {
 
 // Why a line can't be compared with anything.
 fn Work.obstacle(self, at: Size) -> Doubt? {
-  if @typed[at].is_numbered_case() { return :numbering }
+  split = @layout.split_at(at)
+  if split?.flaw is some(flaw) { return :flawed(flaw) }
+  if split is none and @typed[at].is_numbered_case() { return :numbering }
   if @parsed[at] is :refused(reason) { :unread(reason) } else { none }
 }
 
@@ -56,11 +58,25 @@ fn Work.chain(self) -> List<Step> {
   var chain = List<Step>()
   for at in 0..@typed.size {
     if @obstacle(at) is not none { break }
-    chain.push(Step { line: @line(at), before: @line(max(at - 1, 0)), after: @line(at) })
+    link = @layout.link(at)
+    chain.push(Step {
+      line: @line(at),
+      before: @under(link.within, @either(link.before)),
+      after: @under(link.within, @either(link.after)),
+    })
   }
 
   chain
 }
+
+fn Work.either(self, lines: [Size]) -> Statement { algebra.any_of(lines.map(at => copy @line(at))) }
+
+fn Work.under(self, condition: Size?, take line: Statement) -> Statement {
+  if condition is some(at) { :all([@line(at), line]) } else { line }
+}
+
+// The last line, or each case's last step if nothing closes them.
+fn Work.endings(self) -> List<Size> { @layout.above(@typed.size) }
 
 // Why a line isn't checked.
 type Doubt =
@@ -72,11 +88,14 @@ type Doubt =
   | comma
   | count
   | numbering
+  | flawed(Flaw)
+  | unread_case(below: Size)  // The step can't be blamed without a line below it.
+  | conclusion
 
 type Verdict =
   | right(RealSet)
   | wrong_step(WrongStep)
-  | wrong_answer(BannedAnswer, RealSet)
+  | wrong_answer(at: Size, banned: BannedAnswer, solutions: RealSet)
   | unchecked(at: Size, doubt: Doubt)
 
 // Whether the first `count` lines were read, and each step among them keeps the answers.
@@ -89,16 +108,18 @@ spec fn Work.is_right_throughout(self) -> Bool { @typed.size > 1 and @is_right_f
 spec fn Work.has_cause(self, at: Size, doubt: Doubt) -> Bool {
   chain = @chain()
   match doubt {
-    :unread(_) | :numbering => @obstacle(at) == doubt
+    :unread(_) | :numbering | :flawed(_) => @obstacle(at) == doubt
     :radical => at < chain.size and not chain[at].is_solved(chain[0].line)
-    :two_readings(reading) =>
-      at < chain.size and (@is_right_if_reread(at, reading) or @is_answer_right_if_reread(reading))
+    :two_readings(reading) => at < chain.size
+      and (@is_right_if_reread(at, reading) or @is_answer_right_if_reread(at, reading))
     :no_step => @typed.size == 1
     :remark => 0 < at < chain.size
       and @typed[at].follows_remark
       and (not steps.keeps_answers(chain, at) or @has_banned_answer(at - 1))
     :comma => at < chain.size and @has_unclear_comma(at)
     :count => 0 < at < chain.size and @is_true_count(at, chain[at])
+    :unread_case(below) => @unread_case(at) == below
+    :conclusion => at == @typed.size - 1 and @ends_in_two_answers()
   }
 }
 
@@ -124,12 +145,12 @@ fn Work.verdict(self) -> Verdict {
       and every reading: Reading { not @is_right_if_reread(step.at, reading) }
   }
 
-  claim if result is :wrong_answer(banned, answers) {
+  claim if result is :wrong_answer(at, banned, answers) {
     @is_right_throughout()
       and steps.is_final(answers, @line(last), @line(0))
-      and banned.is_shown(@line(0), @line(last))
-      and not @is_true_count(last, chain[last])
-      and every reading: Reading { not @is_answer_right_if_reread(reading) }
+      and banned.is_shown(@line(0), @line(at))
+      and not @is_true_count(at, chain[at])
+      and every reading: Reading { not @is_answer_right_if_reread(at, reading) }
   }
 
   // The harm: a student is never blamed for the step to a case, a check or another's work.
@@ -156,7 +177,7 @@ fn Work.count_passed(self, verdict: Verdict) -> Int {
   match verdict {
     :right(_) => @typed.size
     :wrong_step(step) => step.at
-    :wrong_answer(_, _) => @typed.size - 1
+    :wrong_answer(at, _, _) => at
     :unchecked(at, _) => at
   }
 }
@@ -169,38 +190,82 @@ fn Work.verdict_with_commas_as_cases(self) -> Verdict {
   if @obstacle(0) is some(doubt) { return :unchecked(0, doubt) }
   chain = @chain()
   match steps.compare(chain) {
-    :wrong(step) => {
-      if @typed[step.at].follows_remark { return :unchecked(step.at, :remark) }
-      if @is_true_count(step.at, chain[step.at]) { return :unchecked(step.at, :count) }
-      for reading in Reading.all {
-        if @is_right_if_reread(step.at, reading) {
-          return :unchecked(step.at, :two_readings(reading))
-        }
-      }
-
-      :wrong_step(step)
-    }
+    :wrong(step) => @verdict_on_step(step, chain)
     :unsolved(at) => :unchecked(at, :radical)
     :right(answers) => {
       if chain.size < @typed.size {
         return :unchecked(chain.size, @obstacle(chain.size) else panic("the chain ends at one"))
       }
 
-      last = @typed.size - 1
       if @typed.size == 1 { return :unchecked(0, :no_step) }
-      banned = steps.banned_answer(@line(0), @line(last)) else {
-        at = @remark_after_banned_answer() else return :right(answers)
-        return :unchecked(at, :remark)
-      }
-
-      if @is_true_count(last, chain[last]) { return :unchecked(last, :count) }
-      for reading in Reading.all {
-        if @is_answer_right_if_reread(reading) { return :unchecked(last, :two_readings(reading)) }
-      }
-
-      :wrong_answer(banned, answers)
+      @verdict_on_answers(if @layout.splits.is_empty() { answers } else { @solutions() }, chain)
     }
   }
+}
+
+// The step changes the solutions, so it's wrong unless there's a doubt.
+fn Work.verdict_on_step(self, take step: WrongStep, chain: [Step]) -> Verdict {
+  if @unread_case(step.at) is some(below) { return :unchecked(step.at, :unread_case(below)) }
+  if @remark_crossed(step.at) is some(at) { return :unchecked(at, :remark) }
+  if @is_true_count(step.at, chain[step.at]) { return :unchecked(step.at, :count) }
+  for reading in Reading.all {
+    if @is_right_if_reread(step.at, reading) { return :unchecked(step.at, :two_readings(reading)) }
+  }
+
+  :wrong_step(step)
+}
+
+// Every step is right, but a final answer may keep a value that the steps were compared without.
+fn Work.verdict_on_answers(self, take solutions: RealSet, chain: [Step]) -> Verdict {
+  for at in @endings() {
+    banned = steps.banned_answer(@line(0), @line(at)) else continue
+    if @ends_in_two_answers() { return :unchecked(@typed.size - 1, :conclusion) }
+    if @is_true_count(at, chain[at]) { return :unchecked(at, :count) }
+    for reading in Reading.all {
+      if @is_answer_right_if_reread(at, reading) { return :unchecked(at, :two_readings(reading)) }
+    }
+
+    return :wrong_answer(at, banned, solutions)
+  }
+
+  if @remark_after_banned_answer() is some(at) {
+    :unchecked(at, :remark)
+  } else {
+    :right(solutions)
+  }
+}
+
+// What right work ends with. Comparing it with the problem keeps a faulty layout from passing.
+fn Work.solutions(self) -> RealSet {
+  found = steps.answers(@either(@endings()), @line(0)) else panic("each line was solved")
+  if @answers(0) is some(wanted) and found.equals(wanted) { return found }
+  panic("the cases don't have the problem's solutions")
+}
+
+// The first line of a case beside this line's, if it can't be read or solved.
+fn Work.unread_case(self, at: Size) -> Size? {
+  (try @layout.split_at(at)).first_lines().first_where(start => @answers(start) is none)
+}
+
+// The first line below a remark that the step to this line crosses. The step from a split line
+// crosses those above its own case and the earlier ones.
+fn Work.remark_crossed(self, at: Size) -> Size? {
+  var crossed = List<Size>()
+  if @layout.split_at(at) is some(split) and at == split.case_at(at).start {
+    crossed = split.first_lines().filter(start => start < at)
+  }
+
+  crossed.push(at)
+  crossed.first_where(line => @typed[line].follows_remark)
+}
+
+// Whether the work ends in a case whose last two steps are both answers.
+fn Work.ends_in_two_answers(self) -> Bool {
+  last = @typed.size - 1
+  @layout.split_at(last) is some(split)
+    and split.case_at(last).start < last
+    and steps.is_answer(@line(last - 1))
+    and steps.is_answer(@line(last))
 }
 
 // Whether the line rightly says that the one above has infinitely many solutions, and rules out
@@ -226,6 +291,14 @@ fn Work.remark_after_banned_answer(self) -> Size? {
 
   var unsettled: Size? = none
   for at in 1..@typed.size {
+    // The case above ends here, and its answer is either final or left for a closing step to mend.
+    if @layout.split_at(at) is some(split)
+        and at > split.start()
+        and split.case_at(at).start == at {
+      unsettled = none
+      continue
+    }
+
     if unsettled is none and @typed[at].follows_remark and @has_banned_answer(at - 1) {
       unsettled = at
     }
@@ -244,11 +317,10 @@ fn Work.is_right_if_reread(self, at: Size, reading: Reading) -> Bool {
 }
 
 // Another reading can have other denominators, so the same goes for a final answer.
-fn Work.is_answer_right_if_reread(self, reading: Reading) -> Bool {
-  last = @typed.size - 1
+fn Work.is_answer_right_if_reread(self, at: Size, reading: Reading) -> Bool {
   @reread(reading) is some(other)
-    and other.is_right_down_to(last)
-    and not other.has_banned_answer(last)
+    and other.is_right_down_to(@typed.size - 1)
+    and not other.has_banned_answer(at)
 }
 
 fn Work.is_right_down_to(self, last: Size) -> Bool {
@@ -259,5 +331,5 @@ fn Work.is_right_down_to(self, last: Size) -> Bool {
 // It's none if the other reading changes nothing.
 fn Work.reread(self, reading: Reading) -> Work? {
   other = read(@typed, reading)
-  if other.parsed == @parsed { none } else { other }
+  if other.parsed == @parsed { none } else { other.with_cases() }
 }

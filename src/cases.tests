@@ -1,0 +1,105 @@
+import ./homework
+
+// A semicolon stands for the end of a line.
+fn only_mark(work: Str) -> Mark {
+  [problem] = homework.problems(work.replace("; ", "\n")) else panic("it isn't one problem")
+  mark(problem)
+}
+
+fn headline(work: Str) -> Text {
+  found = only_mark(work)
+  "{found.line_number}: {found.summary}"
+}
+
+const loses = "wrong: this step loses a solution"
+const gains = "wrong: this step gains a false solution"
+const keeps = "wrong: the answer keeps a false solution"
+const so_far = "right so far, but not checked from here"
+const numbering = "cases need a step above, a step each, and the numbers 1, 2, 3 in order"
+const after_remark = "the solutions change after a remark, which may start new work"
+
+// Its only solution is -1, but clearing the denominator lets in 1.
+const fraction = "x^2/(x - 1) = 1/(x - 1)"
+
+test "numbered cases are right if their first steps have the solutions between them" {
+  expect headline("x^2 = 4; Case 1: x - 2 = 0; x = 2; Case 2:; x = -2")
+    == "1: right: x = -2 or x = 2"
+  expect headline("x(x^2 + 1) = 0; Case 1: x = 0; Case 2: x^2 = -1; no solution")
+    == "1: right: x = 0"
+  expect headline("2x = 4; Case 1: x = 2") == "1: right: x = 2"
+}
+
+test "a wrong split is blamed on the first case that gains, or else on the last" {
+  expect headline("x^3 = x; Case 1: x = 0; Case 2: x = 1") == "3: {loses}"
+  expect headline("x^2 = 4; Case 1: x = 2; Case 2: x^2 = 9; Case 3: x = -2; Case 4: x = 5")
+    == "3: {gains}"
+  expect only_mark("x^2 = 4; Case 1: x = 2").details
+    .has("Try x = -2: line 1 is true (4 = 4), but line 2 is false (-2 = 2)")
+}
+
+test "the wrong step that's nearest the top is reported" {
+  expect headline("x^2 = 4; x^3 = 4x; Case 1: x = 5; Case 3: x = 2") == "2: {gains}"
+  expect headline("x^2 = 4; Case 1: x = 2; x > 1; Case 2: x = 5") == "3: {gains}"
+  expect headline("x^2 = 4; Case 1: x > 1; x = 7; Case 2: x = -2") == "2: {gains}"
+}
+
+test "cases need a split line, a step each and the numbers in order" {
+  expect headline("Case 1: x = 2; Case 2: x = -2") == "1: not checked: {numbering}"
+  second = each("Case 1: x = -2", "Case 3: x = -2", "Case 99999999999999999999: x = -2", "Case 2:")
+  expect headline("x^2 = 4; Case 1: x = 2; x = 7; {second}") == "2: not checked: {numbering}"
+  expect headline("x^2 = 4; x = ±2; Case 0: x = 2; Case 1: x = -2") == "3: {so_far}: {numbering}"
+}
+
+test "cases that are right only if they hold at once aren't checked" {
+  expect headline("|x| < 3; Case 1: x + 1 < 4; x < 9; Case 2: x > -3")
+    == "2: not checked: it's right only if the cases hold at once, so they need `and` on one line"
+  expect headline("x = 2; Case 1: x = 2; Case 2: 2x = 4") == "1: right: x = 2"
+}
+
+test "no case is blamed if a first step can't be read or solved" {
+  for (line, reason) in [
+    ("x = -2?", "`?` isn't a known symbol"),
+    ("sqrt(x) = 2", "the unknown is under a square root"),
+  ] {
+    expect headline("x^2 = 4; Case 1: x = 2; x = 2; Case 2: {line}") == "4: {so_far}: {reason}"
+    expect headline("x^2 = 4; Case 1: x = 2; x = 3; Case 2: {line}") == "4: not checked: {reason}"
+    expect headline("x^2 = 4; Case 1: x = 3; x = 3; Case 2: {line}") == "4: not checked: {reason}"
+
+    // Further down a case, it only stops the checking.
+    expect headline("x^2 = 4; Case 1: x = 2; {line}; Case 2: x = 5") == "3: {so_far}: {reason}"
+    expect headline("x^2 = 4; Case 1: x > 1; {line}; Case 2: x = -2") == "2: {gains}"
+  }
+}
+
+test "each case's answer is final, and can't keep a zero of a denominator" {
+  expect headline("{fraction}; Case 1: x = 1; Case 2: x = -1") == "2: {keeps}"
+  expect headline("{fraction}; Case 1: x = -1; Case 2: x = 1 or x + 1 = 0") == "3: {keeps}"
+  expect headline("{fraction}; Case 1: x = 1; no solution; Case 2: x = -1") == "1: right: x = -1"
+  expect headline("{fraction}; Case 1: x - 1 = 0; Case 2: x = -2/2; x = -1") == "1: right: x = -1"
+  expect headline("{fraction}; Case 1: x = 1; Case 2: x = -2/2; x = -1")
+    == "4: {so_far}: this may be the final answer, so it needs `Answer:`"
+}
+
+test "remarks keep their rules in cases" {
+  expect headline("x^2 = 4; Split:; Case 1: x = 2; Next:; Case 2: x = -2")
+    == "1: right: x = -2 or x = 2"
+  expect headline("x^2 = 4; Split:; Case 1: x = 2; Case 2: x = 5")
+    == "3: not checked: {after_remark}"
+  expect headline("x^2 = 4; Case 1: x = 2; Next:; Case 2: x = 5") == "4: {so_far}: {after_remark}"
+  expect headline("x^2 = 4; Case 1: x = 2; So:; x = 3; Case 2: x = -2")
+    == "4: {so_far}: {after_remark}"
+  expect headline("x^2 = 4; Case 1: 2x = 4; Halve:; x = 2; Case 2: x^2 = 2x + 8") == "5: {gains}"
+  expect headline("{fraction}; Case 1: x = 1; Check:; x - 1 = 0; Case 2: x = -1")
+    == "4: {so_far}: {after_remark}"
+}
+
+test "so do commas, other readings and counts" {
+  expect headline("x^3 = x; Case 1: x = 0; Case 2: x^2 = 1, x = 1")
+    == "3: {so_far}: the comma could join two cases or two steps"
+  root = "it's right only if a root covers the whole fraction, so that needs brackets"
+  expect headline("x^2 = 9/4; Case 1: x = √9/4; Case 2: x = -√9/4") == "2: not checked: {root}"
+  expect headline("x^2 = 9/4; Case 1: x = 3/2; Case 2: x = -3/2; x = -√9/4")
+    == "4: {so_far}: {root}"
+  expect headline("|x| > 1; Case 1: x > 1; infinitely many solutions; Case 2: x < -1")
+    == "3: {so_far}: it doesn't say which numbers are the solutions"
+}
