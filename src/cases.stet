@@ -9,13 +9,17 @@ fn Work.find_cases(self) -> Layout {
   var found = Layout {}
   if @typed[0].marker is not none { return found }
   solutions = @answers(0) else return found
-  for at in 1..@typed.size {
-    if @typed[at].is_numbered_case() {
-      if @numbered_cases(at, solutions) is some(split) { found.splits.push(split) }
-      break
+  var at = 1
+  while at < @typed.size {
+    if not @typed[at].is_numbered_case() {
+      if @answers(at) is not some(after) or not after.equals(solutions) { break }
+      at += 1
+      continue
     }
 
-    if @answers(at) is not some(after) or not after.equals(solutions) { break }
+    split = @numbered_cases(at, solutions) else break
+    at = split.end()
+    found.splits.push(split)
   }
 
   found
@@ -28,14 +32,53 @@ fn Work.answers(self, at: Size) -> RealSet? {
 
 // It's none if the cases are misnumbered, or one has no step.
 fn Work.numbered_cases(self, start: Size, solutions: RealSet) -> Split? {
-  var starts = List<Size>()
+  var starts = List<Size>(), end = @typed.size
   for at in start..@typed.size {
     if not @typed[at].is_numbered_case() { continue }
+    if starts.size > 1 and @typed[at].marker == :case(1) {
+      end = at
+      break
+    }
+
     if @typed[at].marker != :case(starts.size + 1) { return none }
     starts.push(at)
   }
 
-  @split(cases_from(starts, @typed.size), solutions)
+  cases = @closed(cases_from(starts, end))
+  last = cases[cases.size - 1]
+
+  // The numbers can only start again below a closing step.
+  if last.end == last.start or (last.end == end and end < @typed.size) { return none }
+  @split(cases, solutions)
+}
+
+// Ends the last case above the closing step, if there is one.
+fn Work.closed(self, take cases: List<Case>) -> List<Case> {
+  last = cases[cases.size - 1]
+  earlier = cases[..cases.size - 1].filter_map(case => @answers(case.last_step()))
+  has_own_answers = @typed[cases[0].start..last.start].any(line => line.says_answer)
+  for at in last.start..last.end {
+    if (@typed[at].says_answer and not has_own_answers)
+        or (at > last.start and @draws_on(earlier, at)) {
+      cases[cases.size - 1].end = at
+      break
+    }
+  }
+
+  cases
+}
+
+// Whether the line is an answer that changes the solutions, and shares one with an earlier case.
+fn Work.draws_on(self, earlier: [RealSet], at: Size) -> Bool {
+  @is_answer(at)
+    and @answers(at) is some(given)
+    and earlier.any(case => not case.within(given).is_empty())
+    and @answers(at - 1) is some(above)
+    and not above.equals(given)
+}
+
+fn Work.is_answer(self, at: Size) -> Bool {
+  @parsed[at] is :understood(line, _) and steps.is_answer(line)
 }
 
 fn cases_from(starts: [Size], end: Size) -> List<Case> {

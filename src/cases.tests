@@ -103,3 +103,40 @@ test "so do commas, other readings and counts" {
   expect headline("|x| > 1; Case 1: x > 1; infinitely many solutions; Case 2: x < -1")
     == "3: {so_far}: it doesn't say which numbers are the solutions"
 }
+
+const both = "1: right: x = -2 or x = 2"
+
+test "a closing step is compared with all the cases, and work goes on from it" {
+  cases = "x^2 = 4; Case 1: x = 2; Case 2: x = -2"
+  expect headline("{cases}; " + each("x = ±2", "Answer: |x| = 2; x = ±2", "Answer:; x = ±2"))
+    == both
+  expect headline("{cases}; " + each("x = 2", "Answer: x = -2")) == "4: {loses}"
+  expect headline("{cases}; x = ±2; x = ±2 or x = 0") == "5: {gains}"
+  expect headline("{cases}; Together:; x = 2") == "5: {so_far}: {after_remark}"
+
+  // Working doesn't close them, and nor does an answer that has nothing of an earlier case.
+  expect headline("{cases}; |x| = 2") == "4: {gains}"
+  expect headline("{cases}; x = -2 or x = 7") == "4: {gains}"
+}
+
+test "`Answer:` doesn't close the cases if an earlier one has it too" {
+  cases = "x^2 = 4; Case 1: x = 2; Answer: x = 2; Case 2: x = -2; Answer: x = -2"
+  expect headline(cases + each("", "; Answer: x = ±2")) == both
+  expect headline("x^2 = 4; Case 1: x = 2; Case 2:; Answer: x = ±2")
+    == "2: not checked: {numbering}"
+}
+
+test "only the closing step's answer is final" {
+  cases = "{fraction}; Case 1: x = 1; Next:; Case 2: x + 1 = 0"
+  expect headline("{cases}; Answer: x = -1") == "1: right: x = -1"
+  expect headline("{cases}; Answer: x = ±1") == "5: {keeps}"
+}
+
+test "the numbers may start again, but only once the cases are closed" {
+  cases = "Case 1: x = 2; Case 2: x = -2"
+  expect headline("x^2 = 4; {cases}; x = ±2; {cases}") == both
+  expect headline("x^2 = 4; {cases}; x = ±2; Case 1: x = 2") == "5: {loses}"
+  expect headline("x^2 = 4; {cases}; {cases}") == "2: not checked: {numbering}"
+  expect headline("x^2 = 4; Case 1: x = 2; Answer: x = 2; Case 1: x = -2")
+    == "2: not checked: {numbering}"
+}

@@ -6,13 +6,19 @@ import ./tokens
 pub type Marker = case(number: Int) | empty_case(number: Int)
 
 // `number` is the line's number in its file. A remark is a heading between two steps of a problem.
-pub data Line { number: Int, text: Text, follows_remark: Bool = false, marker: Marker? = none }
+pub data Line {
+  number: Int,
+  text: Text,
+  follows_remark: Bool = false,
+  marker: Marker? = none,
+  says_answer: Bool = false,  // "Answer:" comes before it.
+}
 
 pub fn Line.is_numbered_case(self) -> Bool { @marker is some(:case(_) | :empty_case(_)) }
 
 pub data Problem { title: Text, lines: List<Line> } where not lines.is_empty()
 
-// A step may open with one of these, which says nothing more.
+// A step may open with one of these, which isn't part of it.
 const openers: List<Text> = ["<=>", "=>", "->", "⇔", "⇒", "→", "∴", "so ", "therefore ", "answer:"]
 
 // A blank line or a label ("3)", "3.", "#3" or "(c)") starts a new problem.
@@ -24,6 +30,7 @@ data Entry {
   heading: Text? = none,
   step: Text? = none,
   marker: Marker? = none,
+  says_answer: Bool = false,
 }
 
 // The numbers of the lines that hold a step.
@@ -70,33 +77,51 @@ pub fn problems(text: Str) -> List<Problem> {
   grouped(entries)
 }
 
-// Blank lines above a case don't split its problem.
+// Where a problem's numbered cases have had their first "Answer:". If that's in the last of them,
+// it closes them.
+type Answered = no_cases | not_yet | in_this_case | in_earlier_case
+
+// Blank lines don't split a problem above a case, or above an "Answer:" that may close the cases.
 fn close_gaps_in_cases(edit entries: [Entry]) {
-  var gap = List<Size>()
+  var gap = List<Size>(), answered = Answered.no_cases
   for at in 0..entries.size {
     entry = entries[at]
     if entry.divider is some(:blank) { gap.push(at) }
     if entry.divider is some(:blank) or entry == Entry {} { continue }
-    if entry.divider is none and entry.marker is not none {
+
+    is_case = entry.marker is not none
+    may_close = entry.says_answer and answered is :not_yet | :in_earlier_case
+    if entry.divider is none and (is_case or may_close) {
       for blank in gap { entries[blank].divider = none }
+    } else if entry.divider is not none or not gap.is_empty() {
+      answered = :no_cases
     }
 
     gap.clear()
+    if entry.marker is some(:case(1) | :empty_case(1)) { answered = :not_yet }
+    if is_case and answered is :in_this_case { answered = :in_earlier_case }
+    if entry.says_answer and answered is :not_yet { answered = :in_this_case }
   }
 }
 
-// A marker that has a line to itself belongs to the next step.
+// A marker or an "Answer:" that has a line to itself belongs to the next step.
 fn attach_markers(edit entries: [Entry]) {
   var waiting: Size? = none
+  var is_answer_waiting = false
   for at in 0..entries.size {
-    if entries[at].divider is not none or entries[at].marker is not none { waiting = none }
-    if entries[at].step is none { continue }
+    if entries[at].divider is not none or entries[at].marker is not none {
+      (waiting, is_answer_waiting) = (none, false)
+    }
+
+    if entries[at].says_answer { is_answer_waiting = true }
+    if entries[at].marker is some(:empty_case(_)) { waiting = at }
+    if entries[at].step is none or waiting == at { continue }
+
+    entries[at].says_answer = replace(edit is_answer_waiting, false)
     if waiting.take() is some(above) and entries[above].marker is some(:empty_case(number)) {
       entries[at].marker = :case(number)
       entries[above].step = none
     }
-
-    if entries[at].marker is some(:empty_case(_)) { waiting = at }
   }
 }
 
@@ -131,7 +156,14 @@ fn grouped(entries: [Entry]) -> List<Problem> {
     text = entry.step else continue
     above = pending.take()
     follows_remark = is_open and above is not none
-    line = Line { number: index + 1, text, follows_remark, marker: entry.marker }
+    line = Line {
+      number: index + 1,
+      text,
+      follows_remark,
+      marker: entry.marker,
+      says_answer: entry.says_answer,
+    }
+
     if is_open {
       found[found.size - 1].lines.push(line)
     } else {
@@ -158,12 +190,15 @@ fn entry_of(typed: Str) -> Entry {
 
 fn content_of(line: Str) -> Entry {
   if numbered_case(without_opener(line)) is some((number, rest)) {
-    step = step_of(rest) else return Entry { step: line, marker: :empty_case(number) }
-    return Entry { step, marker: :case(number) }
+    step = step_of(rest)
+    marker: Marker = if step is none { :empty_case(number) } else { :case(number) }
+    return Entry { step: step else line, marker, says_answer: says_answer(rest) }
   }
 
-  Entry { heading: heading_of(line), step: step_of(line) }
+  Entry { heading: heading_of(line), step: step_of(line), says_answer: says_answer(line) }
 }
+
+fn says_answer(line: Str) -> Bool { line.lower_ascii().starts_with("answer:") }
 
 // Splits "Case 2: x = 1" into its number and the rest.
 fn numbered_case(line: Str) -> (Int, Str)? {

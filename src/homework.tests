@@ -100,7 +100,8 @@ test "problems that are typed out are split into the same problems" (
       prefix = if at == 0 { opening.prefix } else { "" }
       typed.push("{prefix}{dressing.before}{step.text}{dressing.after}")
       follows_remark = at > 0 and aside is not :nothing
-      lines.push(Line { number: typed.size, text: step.text, follows_remark })
+      says_answer = dressing is :answer or (at > 0 and steps[at - 1].2 is :answer_below)
+      lines.push(Line { number: typed.size, text: step.text, follows_remark, says_answer })
       typed.extend(dressing.lines_below)
     }
 
@@ -240,4 +241,19 @@ test "blank lines above a case don't split its problem, but a label or a name be
   expect markers("a\n\nCase 1: b\n\n# a note\n\nCase 2:\nc") == ["[] 1: a, 3: <1> b, 8: <2> c"]
   expect markers("a\n\n2) Case 1: b") == ["[] 1: a", "[2] 3: <1> b"]
   expect markers("a\n\nBen:\nCase 1: b") == ["[] 1: a", "[Ben] 4: <1> b"]
+}
+
+test "a blank line above `Answer:` splits a problem unless numbered cases are open" {
+  answer = each("\n\nAnswer: z", "\n\n# done\nANSWER:\nz")
+  for (work, count) in [
+    ("a\nCase 1: b\nCase 2: c", 1),
+    ("a\nCase 1: b\nAnswer: b\nCase 2: c\nAnswer: c", 1),
+    ("a\nCase 1: b\nCase 2: c\nAnswer: d\nCase 1: e", 1),
+    ("a\nb", 2),
+    ("a\nCase 1: b\nCase 2: c\nAnswer: d", 2),
+    ("a\nCase 1: b\n\nc", 3),
+    ("a\nCase 1: b\n2) c", 3),
+  ] {
+    expect (work, problems(work + answer).size) == (work, count)
+  }
 }

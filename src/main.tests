@@ -433,3 +433,33 @@ test "CR, LF and CRLF each end one line" with scenarios {
     }
   })
 }
+
+test "a closing step is quoted with each case's last step" with scenarios {
+  with_tool(() => {
+    input = """
+      |x - 3| = 5
+      Case 1: x - 3 = 5
+      x = 8
+      Case 2: x - 3 = -5
+      x = -2
+      Answer: x = -2
+
+      """
+    expect run_command("", input: input) == CommandResult {
+      exit_code: 1,
+      stdout: """
+        stdin:6: wrong: this step loses a solution
+            3 | x = 8
+            5 | x = -2
+            6 | x = -2
+          Likely slip: left out one of the cases or conditions
+          Replaying it gives: x = -2
+          Try x = 8: a case is true (8 = 8 or 8 = -2), but line 6 is false (8 = -2)
+          Solutions before: x = -2 or x = 8
+          Solutions after: x = -2
+        1 problem: 0 right, 1 wrong, 0 not checked
+
+        """,
+    }
+  })
+}

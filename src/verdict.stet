@@ -264,8 +264,8 @@ fn Work.ends_in_two_answers(self) -> Bool {
   last = @typed.size - 1
   @layout.split_at(last) is some(split)
     and split.case_at(last).start < last
-    and steps.is_answer(@line(last - 1))
-    and steps.is_answer(@line(last))
+    and @is_answer(last - 1)
+    and @is_answer(last)
 }
 
 // Whether the line rightly says that the one above has infinitely many solutions, and rules out
