@@ -44,22 +44,37 @@ fn Work.numbered_cases(self, start: Size, solutions: RealSet) -> Split? {
     starts.push(at)
   }
 
-  cases = @closed(cases_from(starts, end))
-  last = cases[cases.size - 1]
+  has_conditions = @are_conditions(starts)
+  cases =
+    @closed(cases_from(starts, end).map(case => Case { ..case, has_condition: has_conditions }))
+  if cases.any(case => case.end <= case.first_step()) { return none }
 
   // The numbers can only start again below a closing step.
-  if last.end == last.start or (last.end == end and end < @typed.size) { return none }
-  @split(cases, solutions)
+  if cases[cases.size - 1].end == end and end < @typed.size { return none }
+  if has_conditions { Split { cases, blamed: starts.last() } } else { @split(cases, solutions) }
+}
+
+// Whether the lines divide the number line between them, give or take single points.
+fn Work.are_conditions(self, lines: [Size]) -> Bool {
+  var uncovered = sets.of(true, [])
+  for at in lines {
+    :understood(line, _) = @parsed[at] else return false
+    values = solver.solve(line) catch solver.HasRadical(_) { return false }
+    if values.without(uncovered).is_infinite() { return false }
+    uncovered = uncovered.without(values)
+  }
+
+  lines.size > 1 and not uncovered.is_infinite()
 }
 
 // Ends the last case above the closing step, if there is one.
 fn Work.closed(self, take cases: List<Case>) -> List<Case> {
   last = cases[cases.size - 1]
-  earlier = cases[..cases.size - 1].filter_map(case => @answers(case.last_step()))
+  earlier = cases[..cases.size - 1].filter_map(case => @answers(case.last_step().at))
   has_own_answers = @typed[cases[0].start..last.start].any(line => line.says_answer)
   for at in last.start..last.end {
     if (@typed[at].says_answer and not has_own_answers)
-        or (at > last.start and @draws_on(earlier, at)) {
+        or (at > last.first_step() and @draws_on(earlier, at)) {
       cases[cases.size - 1].end = at
       break
     }

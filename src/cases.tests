@@ -140,3 +140,66 @@ test "the numbers may start again, but only once the cases are closed" {
   expect headline("x^2 = 4; Case 1: x = 2; Answer: x = 2; Case 1: x = -2")
     == "2: not checked: {numbering}"
 }
+
+test "first lines that divide the number line are conditions, give or take single points" {
+  (above, below) = each(("x >= 0", "x < 0"), ("x > 0", "-x > 0"), ("x >= 0", "x <= 0"))
+  expect headline("|x| = 2; Case 1: {above}; x = 2; Case 2: {below}; -x = 2") == both
+  expect headline("|x| = 2; Case 1: {above}; x = 2; Case 2: {below}; x = 2") == "5: {loses}"
+  expect headline("|x| = 2; Case 1: {above}; x = 2; Case 2: {below}")
+    == "2: not checked: {numbering}"
+}
+
+test "first lines that overlap, leave a gap or stand alone are steps" {
+  (above, below) = each(("x > -1", "x < 1"), ("x > 1", "x < -1"))
+  expect headline("|x| = 2; Case 1: {above}; x = 2; Case 2: {below}; x = -2") == "2: {gains}"
+  expect headline("x/x = 1; Case 1: x != 0") == "1: right: all real numbers except x = 0"
+}
+
+test "a solution that meets no condition is lost at the last one" {
+  found = only_mark("|x| < 1; Case 1: x > 0; x < 1; Case 2: x < 0; x > -1")
+  expect (found.line_number, found.summary) == (4, loses)
+  expect found.details == [
+    "  1 | |x| < 1",
+    "  2 | x > 0",
+    "  4 | x < 0",
+    "No familiar slip gives this line",
+    "Try x = 0: line 1 is true (0 < 1), but every case is false (0 > 0 or 0 < 0)",
+    "Solutions before: -1 < x < 1",
+    "Solutions after: -1 < x < 0 or 0 < x < 1",
+  ]
+}
+
+test "a closing step is compared with each case under its condition" {
+  found = only_mark("|x - 1| = 2x; Case 1: x >= 1; x = -1; Case 2: x < 1; x = 1/3; x = -1, 1/3")
+  expect (found.line_number, found.summary) == (6, gains)
+  expect found.details.first_items(5).map(line => line[2..3]) == ["2", "3", "4", "5", "6"]
+  expect found.details.has(
+    "Try x = -1: line 6 is true (-1 = -1 or -1 = 1/3), but every case is false "
+      + "(-1 >= 1 and -1 = -1 or -1 < 1 and -1 = 1/3)"
+  )
+}
+
+test "a final answer is blamed for a value against its condition only if that's a false solution" {
+  expect headline("|x| = 2x; Case 1: x >= 0; x = 0; Case 2: x < 0; x = 0") == "1: right: x = 0"
+  expect only_mark("|x - 1| < 3; Case 1: x >= 1; x < 4; Case 2: x < 1; x > -2").details
+    .has("Try x = -3: it doesn't meet the condition on line 2")
+
+  cases = "|x - 1| = 2x; Case 1: x >= 1; x = -1"
+  expect headline("{cases}; no solution; Case 2: x < 1; x = 1/3") == "1: right: x = 1/3"
+  expect headline("{cases}; Case 2: x < 1; x = 2/6; x = 1/3")
+    .starts_with("6: {so_far}: this may be")
+  expect headline("{cases}; Check:; x + 1 = 0; Case 2: x < 1; x = 1/3")
+    == "5: {so_far}: {after_remark}"
+}
+
+test "a condition isn't an answer, and a remark beside one excuses the step from the split line" {
+  expect headline("1/x > 1; Case 1: x >= 0; Times x:; 1 > x; Case 2: x < 0; 1 < x; Answer: (0, 1)")
+    == "1: right: 0 < x < 1"
+  second = each("Case 2: x < 0; Now:; x = 5", "Now:; Case 2: x < 0; x = 5")
+  expect only_mark("|x| = 2; Case 1: x >= 0; x = 2; {second}").summary == "{so_far}: {after_remark}"
+}
+
+test "a line that can't be solved isn't passed for being solvable under its condition" {
+  expect headline("|x| = 2; Case 1: x < 0; x = -2 or sqrt(x) = 2; Case 2: x >= 0; x = 2")
+    == "3: {so_far}: the unknown is under a square root"
+}

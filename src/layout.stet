@@ -1,10 +1,21 @@
 // How a problem's lines are divided into cases, and so what each is compared with. A line is named
 // by its position in the problem.
 
-// The lines from `start` up to `end`.
-pub data Case { start: Size, end: Size }
+// A line, and the condition that it's under.
+pub data Part { at: Size, condition: Size? = none }
 
-pub fn Case.last_step(self) -> Size { @end - 1 }
+// The lines from `start` up to `end`. If it has a condition, that's the first of them.
+pub data Case { start: Size, end: Size, has_condition: Bool = false }
+
+pub fn Case.condition(self) -> Size? {
+  if @has_condition { @start } else { none }
+}
+
+pub fn Case.first_step(self) -> Size {
+  if @has_condition { @start + 1 } else { @start }
+}
+
+pub fn Case.last_step(self) -> Part { Part { at: @end - 1, condition: @condition() } }
 
 // Why none of a split's cases is checked.
 pub type Flaw = needs_and
@@ -19,7 +30,7 @@ pub fn Split.end(self) -> Size { @cases[@cases.size - 1].end }
 
 pub fn Split.first_lines(self) -> List<Size> { @cases.map(case => case.start) }
 
-pub fn Split.last_steps(self) -> List<Size> { @cases.map(case => case.last_step()) }
+pub fn Split.last_steps(self) -> List<Part> { @cases.map(case => case.last_step()) }
 
 pub fn Split.case_at(self, at: Size) -> Case {
   @cases[@cases.partition_point(case => case.end <= at)]
@@ -27,10 +38,10 @@ pub fn Split.case_at(self, at: Size) -> Case {
 
 // A line is right if `before` and `after` have the same solutions, each with `or` between its
 // lines. Only values that make the line `within` true count.
-pub data Link { before: List<Size>, after: List<Size>, within: Size? = none }
+pub data Link { before: List<Part>, after: List<Size>, within: Size? = none }
 
 pub fn Link.lines(self) -> List<Size> {
-  var found = @before + @after
+  var found = @before.map(part => part.at) + @before.filter_map(part => part.condition) + @after
   if @within is some(at) { found.push_unique(at) }
   found.sorted()
 }
@@ -44,17 +55,28 @@ pub fn Layout.split_at(self, at: Size) -> read Split? {
 }
 
 // The lines that hold the solutions once the work above `at` is done.
-pub fn Layout.above(self, at: Size) -> List<Size> {
-  if @split_at(at - 1) is some(split) { split.last_steps() } else { [at - 1] }
+pub fn Layout.above(self, at: Size) -> List<Part> {
+  if @split_at(at - 1) is some(split) { split.last_steps() } else { [Part { at: at - 1 }] }
 }
 
 pub fn Layout.link(self, at: Size) -> Link {
-  if at == 0 { return Link { before: [0], after: [0] } }
+  to_itself = Link { before: [Part { at }], after: [at] }
+  if at == 0 { return to_itself }
   split = @split_at(at) else return Link { before: @above(at), after: [at] }
-  if at > split.case_at(at).start { return Link { before: [at - 1], after: [at] } }
-  before = @above(split.start())
-  if split.blamed == at { return Link { before, after: split.first_lines() } }
+  case = split.case_at(at)
+  if at > case.first_step() {
+    return Link { before: [Part { at: at - 1 }], after: [at], within: case.condition() }
+  }
 
-  // By itself, a case's first step only has to gain nothing.
-  Link { before, after: [at], within: at }
+  before = @above(split.start())
+  if split.blamed == at {
+    // Conditions have to take in the split line's solutions, but other values don't matter.
+    within: Size? = if case.has_condition { split.start() - 1 } else { none }
+    return Link { before, after: split.first_lines(), within }
+  }
+
+  if at < case.first_step() { return to_itself }
+
+  // With no condition, a case's first step only has to gain nothing, so it serves as its own.
+  Link { before, after: [at], within: case.start }
 }

@@ -463,3 +463,54 @@ test "a closing step is quoted with each case's last step" with scenarios {
     }
   })
 }
+
+test "only values that meet a case's condition count in it" with scenarios {
+  with_tool(() => {
+    input = """
+      1) (x + 1)/(x - 2) > 3
+      Case 1: x > 2
+      x + 1 > 3x - 6
+      x < 7/2
+      Case 2: x < 2
+      x + 1 > 3x - 6
+      x < 7/2
+      2) |x - 1| = 2x
+      Case 1: x >= 1
+      x - 1 = 2x
+      x = -1
+      Case 2: x - 1 < 0
+      1 - x = 2x
+      x = 1/3
+
+      Answer: x = 1/3
+      3) |x - 1| < 3
+      Case 1: x >= 1
+      x - 1 < 3
+      x < 4
+      Case 2: x < 1
+      1 - x < 3
+      x > -2
+      -2 < x < 4
+      (-2, 4)
+
+      """
+    expect run_command("", input: input) == CommandResult {
+      exit_code: 1,
+      stdout: """
+        stdin:6: 1: wrong: this step gains a false solution
+            1 | (x + 1)/(x - 2) > 3
+            5 | x < 2
+            6 | x + 1 > 3x - 6
+          Likely slip: multiplied an inequality by x - 2, which isn't always positive
+          Replaying it gives: x + 1 > 3x - 6
+          Try x = 0: line 6 is true (1 > -6), but line 1 is false (-1/2 > 3)
+          Solutions before: no solution
+          Solutions after: x < 2
+        stdin:8: 2: right: x = 1/3
+        stdin:17: 3: right: -2 < x < 4
+        3 problems: 2 right, 1 wrong, 0 not checked
+
+        """,
+    }
+  })
+}

@@ -2,11 +2,12 @@
 import tasks
 import ./algebra { Expr, Statement }
 import ./homework { Line, Problem }
-import ./layout { Case, Flaw, Layout, Split }
+import ./layout { Case, Flaw, Layout, Part, Split }
 import ./number { Number }
 import ./point { Point }
 import ./sets { RealSet }
 import ./slips
+import ./solver
 import ./statements { Reading, Wording }
 import ./steps { BannedAnswer, Step, WrongStep }
 import ./writing
@@ -102,7 +103,7 @@ fn Work.worded(self, verdict: Verdict) -> Mark {
   match verdict {
     :right(answers) => @right(answers)
     :wrong_step(step) => @wrong(step)
-    :wrong_answer(at, banned, answers) => @banned(at, banned, answers)
+    :wrong_answer(at, kept, answers) => @wrong_answer(at, kept, answers)
     :unchecked(at, doubt) => @unchecked(at, doubt)
   }
 }
@@ -152,9 +153,9 @@ fn Work.unchecked(self, passed: Size, doubt: Doubt) -> Mark {
 
 fn Work.wrong(self, step: WrongStep) -> Mark {
   link = @layout.link(step.at)
-  (before, after) = (link.before, link.after)
+  (before, after) = (link.before, link.after.map(at => Part { at }))
   var details = @quote(link.lines()), harms = List<Text>()
-  details.append(@diagnosis(@either(before), @either(after)))
+  details.append(@diagnosis(@either(before.map(part => part.at)), @either(link.after)))
   if step.lost is some(x) {
     harms.push("loses a solution")
     details.push(@trial(x, before, after))
@@ -190,11 +191,11 @@ fn Work.diagnosis(self, before: Statement, after: Statement) -> List<Text> {
   ]
 }
 
-fn Work.trial(self, x: Point, true_at: [Size], false_at: [Size]) -> Text {
-  holding: Text = if true_at is [only] { @name(only) } else { "a case" }
-  failing: Text = if false_at is [only] { @name(only) } else { "every case" }
-  truth = "{holding} is true{@substituted(@either(true_at), x)}"
-  falsehood = "{failing} is false{@substituted(@either(false_at), x)}"
+fn Work.trial(self, x: Point, true_at: [Part], false_at: [Part]) -> Text {
+  holding: Text = if true_at is [only] { @name(only.at) } else { "a case" }
+  failing: Text = if false_at is [only] { @name(only.at) } else { "every case" }
+  truth = "{holding} is true{@substituted(@together(true_at), x)}"
+  falsehood = "{failing} is false{@substituted(@together(false_at), x)}"
   "Try {writing.assignment(x, @letter)}: {truth}, but {falsehood}"
 }
 
@@ -219,15 +220,22 @@ fn worked_out(expr: Expr, x: Number) -> Expr {
   expr.with_children(expr.children().map(child => worked_out(child, x)))
 }
 
-fn Work.banned(self, at: Size, banned: BannedAnswer, answers: RealSet) -> Mark {
-  value = writing.assignment(banned.value, @letter)
-  denominator = writing.expr(banned.denominator, @letter)
+fn Work.wrong_answer(self, at: Size, kept: FalseAnswer, answers: RealSet) -> Mark {
+  (value, source, harm) = match kept {
+    :banned(banned) => {
+      denominator = writing.expr(banned.denominator, @letter)
+      (copy banned.value, Size(0), "it makes the denominator {denominator} on {@name(0)} zero")
+    }
+    :unmet(x, condition) =>
+      (copy x, condition, "it doesn't meet the condition on {@name(condition)}")
+  }
+
   Mark {
     outcome: :wrong,
     line_number: @typed[at].number,
     summary: "wrong: the answer keeps a false solution",
-    details: @quote([0, at]) + [
-      "Try {value}: it makes the denominator {denominator} on {@name(0)} zero",
+    details: @quote([source, at]) + [
+      "Try {writing.assignment(value, @letter)}: {harm}",
       "Solutions: {writing.solutions(answers, @letter)}",
     ],
   }

@@ -216,6 +216,38 @@ pub fn banned_answer(original: Statement, last: Statement) -> BannedAnswer? {
   panic("the solver and substitution disagree")
 }
 
+// A value that a case's answer keeps, though it neither meets the condition nor solves the problem.
+// The lines have to be ones that `answers` can solve.
+pub fn unmet_answer(original: Statement, condition: Statement, last: Statement) -> Point? {
+  claim if result is some(x) { is_unmet(x, original, condition, last) }
+
+  answer = try answer_in(last)
+  {
+    allowed = Statement.any([condition, original])
+    value = try solver.solve(answer).without(solver.solve(allowed)).example()
+    if solver.is_true_at(last, value)
+        and solver.is_true_at(answer, value)
+        and not solver.is_true_at(condition, value)
+        and not solver.is_true_at(original, value) {
+      return value
+    }
+  } catch _ {
+    panic("these lines were solved before")
+  }
+
+  panic("the solver and substitution disagree")
+}
+
+// Whether putting the value in makes the last line and the answer in it true, and both the
+// condition and the original line false.
+pub spec fn is_unmet(x: Point, original: Statement, condition: Statement, last: Statement) -> Bool {
+  solver.is_true_at(last, x) returns true
+    and answer_in(last) is some(answer)
+    and solver.is_true_at(answer, x) returns true
+    and solver.is_true_at(condition, x) returns false
+    and solver.is_true_at(original, x) returns false
+}
+
 // The part of a line that gives the unknown's values, or none if it's all working.
 pub fn answer_in(line: Statement) -> Statement? {
   if is_answer(line) { line } else { Statement.all([try answering_cases(line), line]) }

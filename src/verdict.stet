@@ -61,7 +61,7 @@ fn Work.chain(self) -> List<Step> {
     link = @layout.link(at)
     chain.push(Step {
       line: @line(at),
-      before: @under(link.within, @either(link.before)),
+      before: @under(link.within, @together(link.before)),
       after: @under(link.within, @either(link.after)),
     })
   }
@@ -71,12 +71,16 @@ fn Work.chain(self) -> List<Step> {
 
 fn Work.either(self, lines: [Size]) -> Statement { algebra.any_of(lines.map(at => copy @line(at))) }
 
+fn Work.together(self, parts: [Part]) -> Statement {
+  algebra.any_of(parts.map(part => @under(part.condition, @line(part.at))))
+}
+
 fn Work.under(self, condition: Size?, take line: Statement) -> Statement {
   if condition is some(at) { :all([@line(at), line]) } else { line }
 }
 
 // The last line, or each case's last step if nothing closes them.
-fn Work.endings(self) -> List<Size> { @layout.above(@typed.size) }
+fn Work.endings(self) -> List<Part> { @layout.above(@typed.size) }
 
 // Why a line isn't checked.
 type Doubt =
@@ -92,10 +96,13 @@ type Doubt =
   | unread_case(below: Size)  // The step can't be blamed without a line below it.
   | conclusion
 
+// A value that a final answer shouldn't have kept.
+type FalseAnswer = banned(BannedAnswer) | unmet(value: Point, condition: Size)
+
 type Verdict =
   | right(RealSet)
   | wrong_step(WrongStep)
-  | wrong_answer(at: Size, banned: BannedAnswer, solutions: RealSet)
+  | wrong_answer(at: Size, kept: FalseAnswer, solutions: RealSet)
   | unchecked(at: Size, doubt: Doubt)
 
 // Whether the first `count` lines were read, and each step among them keeps the answers.
@@ -104,6 +111,13 @@ spec fn Work.is_right_for(self, count: Int) -> Bool {
 }
 
 spec fn Work.is_right_throughout(self) -> Bool { @typed.size > 1 and @is_right_for(@typed.size) }
+
+spec fn Work.is_shown(self, at: Size, kept: FalseAnswer) -> Bool {
+  match kept {
+    :banned(banned) => banned.is_shown(@line(0), @line(at))
+    :unmet(x, condition) => steps.is_unmet(x, @line(0), @line(condition), @line(at))
+  }
+}
 
 spec fn Work.has_cause(self, at: Size, doubt: Doubt) -> Bool {
   chain = @chain()
@@ -115,7 +129,7 @@ spec fn Work.has_cause(self, at: Size, doubt: Doubt) -> Bool {
     :no_step => @typed.size == 1
     :remark => 0 < at < chain.size
       and @typed[at].follows_remark
-      and (not steps.keeps_answers(chain, at) or @has_banned_answer(at - 1))
+      and (not steps.keeps_answers(chain, at) or @has_false_answer(at - 1))
     :comma => at < chain.size and @has_unclear_comma(at)
     :count => 0 < at < chain.size and @is_true_count(at, chain[at])
     :unread_case(below) => @unread_case(at) == below
@@ -145,10 +159,10 @@ fn Work.verdict(self) -> Verdict {
       and every reading: Reading { not @is_right_if_reread(step.at, reading) }
   }
 
-  claim if result is :wrong_answer(at, banned, answers) {
+  claim if result is :wrong_answer(at, kept, answers) {
     @is_right_throughout()
       and steps.is_final(answers, @line(last), @line(0))
-      and banned.is_shown(@line(0), @line(at))
+      and @is_shown(at, kept)
       and not @is_true_count(at, chain[at])
       and every reading: Reading { not @is_answer_right_if_reread(at, reading) }
   }
@@ -217,27 +231,23 @@ fn Work.verdict_on_step(self, take step: WrongStep, chain: [Step]) -> Verdict {
 
 // Every step is right, but a final answer may keep a value that the steps were compared without.
 fn Work.verdict_on_answers(self, take solutions: RealSet, chain: [Step]) -> Verdict {
-  for at in @endings() {
-    banned = steps.banned_answer(@line(0), @line(at)) else continue
+  for at in @endings().map(part => part.at) {
+    kept = @false_answer(at) else continue
     if @ends_in_two_answers() { return :unchecked(@typed.size - 1, :conclusion) }
     if @is_true_count(at, chain[at]) { return :unchecked(at, :count) }
     for reading in Reading.all {
       if @is_answer_right_if_reread(at, reading) { return :unchecked(at, :two_readings(reading)) }
     }
 
-    return :wrong_answer(at, banned, solutions)
+    return :wrong_answer(at, kept, solutions)
   }
 
-  if @remark_after_banned_answer() is some(at) {
-    :unchecked(at, :remark)
-  } else {
-    :right(solutions)
-  }
+  if @remark_after_false_answer() is some(at) { :unchecked(at, :remark) } else { :right(solutions) }
 }
 
 // What right work ends with. Comparing it with the problem keeps a faulty layout from passing.
 fn Work.solutions(self) -> RealSet {
-  found = steps.answers(@either(@endings()), @line(0)) else panic("each line was solved")
+  found = steps.answers(@together(@endings()), @line(0)) else panic("each line was solved")
   if @answers(0) is some(wanted) and found.equals(wanted) { return found }
   panic("the cases don't have the problem's solutions")
 }
@@ -251,7 +261,7 @@ fn Work.unread_case(self, at: Size) -> Size? {
 // crosses those above its own case and the earlier ones.
 fn Work.remark_crossed(self, at: Size) -> Size? {
   var crossed = List<Size>()
-  if @layout.split_at(at) is some(split) and at == split.case_at(at).start {
+  if @layout.split_at(at) is some(split) and at <= split.case_at(at).first_step() {
     crossed = split.first_lines().filter(start => start < at)
   }
 
@@ -263,7 +273,7 @@ fn Work.remark_crossed(self, at: Size) -> Size? {
 fn Work.ends_in_two_answers(self) -> Bool {
   last = @typed.size - 1
   @layout.split_at(last) is some(split)
-    and split.case_at(last).start < last
+    and split.case_at(last).first_step() < last
     and @is_answer(last - 1)
     and @is_answer(last)
 }
@@ -278,15 +288,24 @@ fn Work.is_true_count(self, at: Size, step: Step) -> Bool {
     and before.without(after).is_empty()
 }
 
-fn Work.has_banned_answer(self, at: Size) -> Bool {
-  steps.banned_answer(@line(0), @line(at)) is not none
+// What would be wrong with the line as a final answer. A condition isn't one, and it leaves a
+// case's answer alone if a closing step follows.
+fn Work.false_answer(self, at: Size) -> FalseAnswer? {
+  split = @layout.split_at(at)
+  condition = if split is some(found) { found.case_at(at).condition() } else { none }
+  if condition == at { return none }
+  if steps.banned_answer(@line(0), @line(at)) is some(banned) { return :banned(banned) }
+  if condition is not some(above) or split?.end() != @typed.size { return none }
+  :unmet(try steps.unmet_answer(@line(0), @line(above), @line(at)), above)
 }
 
+fn Work.has_false_answer(self, at: Size) -> Bool { @false_answer(at) is not none }
+
 // The answer above a remark may be the final one, as it is above "Check:". So this finds a step
-// across a remark that leaves a banned value behind, where no answer straight below drops it.
-fn Work.remark_after_banned_answer(self) -> Size? {
+// across a remark that leaves a false value behind, where no answer straight below drops it.
+fn Work.remark_after_false_answer(self) -> Size? {
   claim if result is some(at) {
-    0 < at < @typed.size and @typed[at].follows_remark and @has_banned_answer(at - 1)
+    0 < at < @typed.size and @typed[at].follows_remark and @has_false_answer(at - 1)
   }
 
   var unsettled: Size? = none
@@ -299,11 +318,11 @@ fn Work.remark_after_banned_answer(self) -> Size? {
       continue
     }
 
-    if unsettled is none and @typed[at].follows_remark and @has_banned_answer(at - 1) {
+    if unsettled is none and @typed[at].follows_remark and @has_false_answer(at - 1) {
       unsettled = at
     }
 
-    if unsettled is none or @has_banned_answer(at) { continue }
+    if unsettled is none or @has_false_answer(at) { continue }
     if not steps.is_answer(@line(at)) { return unsettled }
     unsettled = none
   }
@@ -320,7 +339,7 @@ fn Work.is_right_if_reread(self, at: Size, reading: Reading) -> Bool {
 fn Work.is_answer_right_if_reread(self, at: Size, reading: Reading) -> Bool {
   @reread(reading) is some(other)
     and other.is_right_down_to(@typed.size - 1)
-    and not other.has_banned_answer(at)
+    and not other.has_false_answer(at)
 }
 
 fn Work.is_right_down_to(self, last: Size) -> Bool {
