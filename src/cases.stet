@@ -11,15 +11,25 @@ fn Work.find_cases(self) -> Layout {
   solutions = @answers(0) else return found
   var at = 1
   while at < @typed.size {
-    if not @typed[at].is_numbered_case() {
-      if @answers(at) is not some(after) or not after.equals(solutions) { break }
-      at += 1
-      continue
+    split = if @typed[at].is_numbered_case() {
+      @numbered_cases(at, solutions) else break
+    } else {
+      if @typed[at].starts_with_or() { break }
+      after = @answers(at) else break
+      if after.equals(solutions) {
+        at += 1
+        continue
+      }
+
+      if not after.without(solutions).is_empty() { break }
+      @unnumbered_cases(at, solutions) else break
     }
 
-    split = @numbered_cases(at, solutions) else break
     at = split.end()
     found.splits.push(split)
+
+    // The last of several cases isn't a split line.
+    if @typed.get(at) is some(next) and next.is_numbered_case() { break }
   }
 
   found
@@ -67,12 +77,25 @@ fn Work.are_conditions(self, lines: [Size]) -> Bool {
   lines.size > 1 and not uncovered.is_infinite()
 }
 
+// The cases that start with a step that only loses solutions, if there are any.
+fn Work.unnumbered_cases(self, start: Size, solutions: RealSet) -> Split? {
+  var starts: List<Size> = [start], end = start + 1
+  while end < @typed.size and not @typed[end].is_numbered_case() {
+    if @typed[end].starts_with_or() { starts.push(end) }
+    end += 1
+  }
+
+  if starts.size == 1 { return none }
+  Split { ..@split(@closed(cases_from(starts, end)), solutions), has_ors: true }
+}
+
 // Ends the last case above the closing step, if there is one.
 fn Work.closed(self, take cases: List<Case>) -> List<Case> {
   last = cases[cases.size - 1]
   earlier = cases[..cases.size - 1].filter_map(case => @answers(case.last_step().at))
   has_own_answers = @typed[cases[0].start..last.start].any(line => line.says_answer)
   for at in last.start..last.end {
+    if @typed[at].starts_with_or() { continue }
     if (@typed[at].says_answer and not has_own_answers)
         or (at > last.first_step() and @draws_on(earlier, at)) {
       cases[cases.size - 1].end = at

@@ -203,3 +203,32 @@ test "a line that can't be solved isn't passed for being solvable under its cond
   expect headline("|x| = 2; Case 1: x < 0; x = -2 or sqrt(x) = 2; Case 2: x >= 0; x = 2")
     == "3: {so_far}: the unknown is under a square root"
 }
+
+const missing = "a number or the unknown is missing"
+
+test "a step that only loses solutions opens a case if `or` starts a later line" {
+  expect headline("x^2 = 4; x - 2 = 0; " + each("or x + 2 = 0", "OR; x = -2; x = ±2")) == both
+  expect headline("x^2 = 4; Roots:; x = 2; or; Next:; x = -2") == both
+  expect headline("x^2 = 4; x = 2; Answer: x = 2; or x = -2; Answer: x = -2") == both
+  expect headline("x^2 = 4; no solution; or x = 2; or x = -2") == both
+  expect headline("x^3 = x; x = 0; or; x = 1") == "4: {loses}"
+  expect headline("x^2 = 4; x = 2; or x = -2; Answer: x = -2") == "4: {loses}"
+  expect headline("{fraction}; x = 1; or x = -1") == "2: {keeps}"
+  expect headline("x^2 = 4; x = 2; or") == "3: {so_far}: {missing}"
+}
+
+test "any other leading `or` isn't checked" {
+  expect headline("or x = 2; x = 2") == "1: not checked: {missing}"
+  expect headline("x^2 = 4; or x = 2; or x = -2") == "2: not checked: {missing}"
+  expect headline("2x = 4; x = 2; or x = 2?") == "3: {so_far}: `?` isn't a known symbol"
+  expect headline("x^2 = 4; Case 1: x = 2; or 2x = 4; Case 2: x = -2") == "3: {so_far}: {missing}"
+  expect only_mark("2x = 4; x = 2; or; x = 2").details == ["  3 | or"]
+
+  // A step that gains a solution opens nothing.
+  expect headline("x^2 = 4; x > 0; or x = -2").starts_with("2: {loses} and gains")
+}
+
+test "numbered cases can't start straight below other cases" {
+  expect headline("x^3 = x; x = 0; or x^2 = 1; Case 1: x = 1; Case 2: x = -1")
+    == "4: {so_far}: {numbering}"
+}

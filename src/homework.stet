@@ -2,8 +2,11 @@
 import unicode
 import ./tokens
 
-// What opens a case. A "Case 1:" that no step follows is kept as a line, so that it's reported.
-pub type Marker = case(number: Int) | empty_case(number: Int)
+// What may open a case. One that no step follows is kept as a line, so that it's reported.
+pub type Marker =
+  | case(number: Int)
+  | empty_case(number: Int)
+  | leading_or(line_number: Int, typed: Text)  // It's reported like this if it opens no case.
 
 // `number` is the line's number in its file. A remark is a heading between two steps of a problem.
 pub data Line {
@@ -17,6 +20,8 @@ pub data Line {
 pub fn Line.is_numbered_case(self) -> Bool { @marker is some(:case(_) | :empty_case(_)) }
 
 pub data Problem { title: Text, lines: List<Line> } where not lines.is_empty()
+
+pub fn Line.starts_with_or(self) -> Bool { @marker is some(:leading_or(_, _)) }
 
 // A step may open with one of these, which isn't part of it.
 const openers: List<Text> = ["<=>", "=>", "->", "⇔", "⇒", "→", "∴", "so ", "therefore ", "answer:"]
@@ -71,7 +76,8 @@ spec fn Problem.has_remarks_of(self, entries: [Entry]) -> Bool {
 
 pub fn problems(text: Str) -> List<Problem> {
   with_line_feeds = text.replace("\r\n", "\n").replace("\r", "\n")
-  var entries = with_line_feeds.lines().map(typed => entry_of(typed))
+  var entries = List<Entry>()
+  for index, typed in with_line_feeds.lines() { entries.push(entry_of(typed, index + 1)) }
   close_gaps_in_cases(edit entries)
   attach_markers(edit entries)
   grouped(entries)
@@ -89,7 +95,7 @@ fn close_gaps_in_cases(edit entries: [Entry]) {
     if entry.divider is some(:blank) { gap.push(at) }
     if entry.divider is some(:blank) or entry == Entry {} { continue }
 
-    is_case = entry.marker is not none
+    is_case = entry.marker is some(:case(_) | :empty_case(_))
     may_close = entry.says_answer and answered is :not_yet | :in_earlier_case
     if entry.divider is none and (is_case or may_close) {
       for blank in gap { entries[blank].divider = none }
@@ -114,15 +120,19 @@ fn attach_markers(edit entries: [Entry]) {
     }
 
     if entries[at].says_answer { is_answer_waiting = true }
-    if entries[at].marker is some(:empty_case(_)) { waiting = at }
+    if entries[at].is_bare_marker() { waiting = at }
     if entries[at].step is none or waiting == at { continue }
 
     entries[at].says_answer = replace(edit is_answer_waiting, false)
-    if waiting.take() is some(above) and entries[above].marker is some(:empty_case(number)) {
-      entries[at].marker = :case(number)
-      entries[above].step = none
-    }
+    above = waiting.take() else continue
+    marker = entries[above].marker.take()
+    entries[at].marker = if marker is some(:empty_case(number)) { :case(number) } else { marker }
+    entries[above].step = none
   }
+}
+
+fn Entry.is_bare_marker(self) -> Bool {
+  @marker is some(:empty_case(_)) or (@marker is some(:leading_or(_, typed)) and @step == typed)
 }
 
 fn grouped(entries: [Entry]) -> List<Problem> {
@@ -176,26 +186,38 @@ fn grouped(entries: [Entry]) -> List<Problem> {
   found
 }
 
-fn entry_of(typed: Str) -> Entry {
+fn entry_of(typed: Str, line_number: Int) -> Entry {
   whole = unicode.trim(typed)
   if whole.is_empty() { return Entry { divider: :blank } }
   line = without_comment(whole)
   if (hash_label(whole) else closed_label(line) else bracketed_label(line)) is some(label) {
-    rest = content_of(without_comment(label.rest))
+    rest = content_of(without_comment(label.rest), line_number)
     return Entry { ..rest, divider: :label(label.name), heading: none }
   }
 
-  content_of(line)
+  content_of(line, line_number)
 }
 
-fn content_of(line: Str) -> Entry {
+fn content_of(line: Str, line_number: Int) -> Entry {
   if numbered_case(without_opener(line)) is some((number, rest)) {
     step = step_of(rest)
     marker: Marker = if step is none { :empty_case(number) } else { :case(number) }
     return Entry { step: step else line, marker, says_answer: says_answer(rest) }
   }
 
-  Entry { heading: heading_of(line), step: step_of(line), says_answer: says_answer(line) }
+  step = step_of(line)
+  if step is some(typed) and after_or(typed) is some(rest) {
+    marker = Marker.leading_or(line_number, typed)
+    return Entry { step: step_of(rest) else typed, marker, says_answer: says_answer(rest) }
+  }
+
+  Entry { heading: heading_of(line), step, says_answer: says_answer(line) }
+}
+
+fn after_or(step: Str) -> Str? {
+  if not step.lower_ascii().starts_with("or") { return none }
+  rest = step["or".size..]
+  if rest.get(0) is some(byte) and byte.is_letter() { none } else { unicode.trim(rest) }
 }
 
 fn says_answer(line: Str) -> Bool { line.lower_ascii().starts_with("answer:") }

@@ -214,6 +214,7 @@ fn markers(text: Str) -> List<Text> {
       marker = match line.marker {
         some(:case(number)) => "<{number}> "
         some(:empty_case(number)) => "<{number}, empty> "
+        some(:leading_or(number, typed)) => "<{number}: {typed}> "
         none => ""
       }
 
@@ -256,4 +257,10 @@ test "a blank line above `Answer:` splits a problem unless numbered cases are op
   ] {
     expect (work, problems(work + answer).size) == (work, count)
   }
+}
+
+test "a leading `or` is taken off its step, and is remembered as it was typed" {
+  expect markers("a\nOR so b\nor\n# a note\nc\norder\nor")
+    == ["[] 1: a, 2: <2: OR so b> b, 5: <3: or> c, 6: order, 7: <7: or> or"]
+  expect markers("a\n\nor b") == ["[] 1: a", "[] 3: <3: or b> b"]
 }

@@ -21,8 +21,12 @@ pub fn Case.last_step(self) -> Part { Part { at: @end - 1, condition: @condition
 pub type Flaw = needs_and
 
 // Cases that follow one another. `blamed` is the line that answers for all their first lines.
-pub data Split { cases: List<Case>, blamed: Size? = none, flaw: Flaw? = none }
-  where not cases.is_empty()
+pub data Split {
+  cases: List<Case>,
+  blamed: Size? = none,
+  flaw: Flaw? = none,
+  has_ors: Bool = false,
+} where not cases.is_empty()
 
 pub fn Split.start(self) -> Size { @cases[0].start }
 

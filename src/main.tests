@@ -514,3 +514,46 @@ test "only values that meet a case's condition count in it" with scenarios {
     }
   })
 }
+
+test "a wrong split is quoted with each case's first step" with scenarios {
+  with_tool(() => {
+    input = """
+      1) |x - 3| = 5
+      Case 1: x - 3 = 5
+      x = 8
+      Case 2: x + 3 = 5
+      x = 2
+      2) (x - 2)(x - 3) = 0
+      x = 2
+      or x = -3
+
+      """
+    expect run_command("", input: input) == CommandResult {
+      exit_code: 1,
+      stdout: """
+        stdin:4: 1: wrong: this step loses a solution and gains a false solution
+            1 | |x - 3| = 5
+            2 | x - 3 = 5
+            4 | x + 3 = 5
+          Likely slip: changed only some of the signs inside |x - 3| for the negative case
+          Replaying it gives: x - 3 = 5 or x + 3 = 5
+          Try x = -2: line 1 is true (5 = 5), but every case is false (-5 = 5 or 1 = 5)
+          Try x = 2: a case is true (-1 = 5 or 5 = 5), but line 1 is false (1 = 5)
+          Solutions before: x = -2 or x = 8
+          Solutions after: x = 2 or x = 8
+        stdin:8: 2: wrong: this step loses a solution and gains a false solution
+            6 | (x - 2)(x - 3) = 0
+            7 | x = 2
+            8 | x = -3
+          Likely slip: read a root off its factor with the wrong sign
+          Replaying it gives: x = 2 or x = -3
+          Try x = 3: line 6 is true (0 = 0), but every case is false (3 = 2 or 3 = -3)
+          Try x = -3: a case is true (-3 = 2 or -3 = -3), but line 6 is false (30 = 0)
+          Solutions before: x = 2 or x = 3
+          Solutions after: x = -3 or x = 2
+        2 problems: 0 right, 2 wrong, 0 not checked
+
+        """,
+    }
+  })
+}

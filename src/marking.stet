@@ -94,9 +94,18 @@ fn Work.mark(self) -> Mark {
 
   // Most work has no cases, so they're only looked for where it stops as if it had.
   plain = @verdict()
-  if plain is not :unchecked(_, :numbering) { return @worded(plain) }
+  if not may_start_cases(plain) { return @worded(plain) }
   with_cases = @with_cases()
+  if with_cases.layout.splits.is_empty() { return @worded(plain) }
   with_cases.worded(with_cases.verdict())
+}
+
+fn may_start_cases(verdict: Verdict) -> Bool {
+  match verdict {
+    :wrong_step(step) => step.gained is none
+    :unchecked(_, doubt) => doubt is :numbering | :remark | :two_readings(_)
+    :right(_) | :wrong_answer(_, _, _) => false
+  }
 }
 
 fn Work.worded(self, verdict: Verdict) -> Mark {
@@ -113,14 +122,16 @@ fn Work.right(self, answers: RealSet) -> Mark {
   Mark { outcome: :right, line_number: @typed[0].number, summary }
 }
 
-fn Work.quote(self, positions: [Size]) -> List<Text> {
+fn Work.quote(self, positions: [Size]) -> List<Text> { positions.map(at => @quoted(@typed[at])) }
+
+fn Work.quoted(self, line: Line) -> Text {
   width = "{@typed[@typed.size - 1].number}".size
-  positions.map(at => "  {"{@typed[at].number}".pad_start(width)} | {@typed[at].text}")
+  "  {"{line.number}".pad_start(width)} | {line.text}"
 }
 
 fn Work.name(self, at: Size) -> Text { "line {@typed[at].number}" }
 
-fn Work.reason(self, doubt: Doubt) -> Text {
+fn Work.reason(self, line: Line, doubt: Doubt) -> Text {
   match doubt {
     :unread(why_not) => why_not
     :radical => "the unknown is under a square root"
@@ -132,7 +143,12 @@ fn Work.reason(self, doubt: Doubt) -> Text {
     :numbering => "cases need a step above, a step each, and the numbers 1, 2, 3 in order"
     :flawed(:needs_and) =>
       "it's right only if the cases hold at once, so they need `and` on one line"
-    :unread_case(below) => @reason(@obstacle(below) else :radical)
+    :stray_or => {
+      var unknown: Text? = @letter
+      _ = statements.parse(line.text, edit unknown) catch e { return e.reason }
+      panic("no statement starts with `or`")
+    }
+    :unread_case(_) => panic("the line below has a doubt of its own")
     :conclusion => "this may be the final answer, so it needs `Answer:`"
   }
 }
@@ -140,14 +156,25 @@ fn Work.reason(self, doubt: Doubt) -> Text {
 // The first `passed` lines are right. The mark is on the next, unless one further down is the
 // cause.
 fn Work.unchecked(self, passed: Size, doubt: Doubt) -> Mark {
-  at = if doubt is :unread_case(below) { below } else { passed }
+  (at, cause) = if doubt is :unread_case(below) {
+    (below, @obstacle(below) else :radical)
+  } else {
+    (passed, doubt)
+  }
+
+  line = if cause is :stray_or and @typed[at].marker is some(:leading_or(number, text)) {
+    Line { number, text }
+  } else {
+    @typed[at]
+  }
+
   is_right_so_far = at > 1 and at == passed
   summary = if is_right_so_far { "right so far, but not checked from here" } else { "not checked" }
   Mark {
     outcome: :unchecked,
-    line_number: @typed[at].number,
-    summary: "{summary}: {@reason(doubt)}",
-    details: @quote([at]),
+    line_number: line.number,
+    summary: "{summary}: {@reason(line, cause)}",
+    details: [@quoted(line)],
   }
 }
 

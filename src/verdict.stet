@@ -50,6 +50,7 @@ fn Work.obstacle(self, at: Size) -> Doubt? {
   split = @layout.split_at(at)
   if split?.flaw is some(flaw) { return :flawed(flaw) }
   if split is none and @typed[at].is_numbered_case() { return :numbering }
+  if @typed[at].starts_with_or() and split?.has_ors != true { return :stray_or }
   if @parsed[at] is :refused(reason) { :unread(reason) } else { none }
 }
 
@@ -92,6 +93,7 @@ type Doubt =
   | comma
   | count
   | numbering
+  | stray_or
   | flawed(Flaw)
   | unread_case(below: Size)  // The step can't be blamed without a line below it.
   | conclusion
@@ -122,7 +124,7 @@ spec fn Work.is_shown(self, at: Size, kept: FalseAnswer) -> Bool {
 spec fn Work.has_cause(self, at: Size, doubt: Doubt) -> Bool {
   chain = @chain()
   match doubt {
-    :unread(_) | :numbering | :flawed(_) => @obstacle(at) == doubt
+    :unread(_) | :numbering | :stray_or | :flawed(_) => @obstacle(at) == doubt
     :radical => at < chain.size and not chain[at].is_solved(chain[0].line)
     :two_readings(reading) => at < chain.size
       and (@is_right_if_reread(at, reading) or @is_answer_right_if_reread(at, reading))
