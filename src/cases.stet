@@ -85,8 +85,34 @@ fn Work.unnumbered_cases(self, start: Size, solutions: RealSet) -> Split? {
     end += 1
   }
 
-  if starts.size == 1 { return none }
+  if starts.size == 1 { return @unmarked_cases(start, end, solutions) }
   Split { ..@split(@closed(cases_from(starts, end)), solutions), has_ors: true }
+}
+
+// It's none unless later steps, each with nothing else, supply all that the step at `start` lacks.
+fn Work.unmarked_cases(self, start: Size, end: Size, solutions: RealSet) -> Split? {
+  if start + 1 == end { return none }
+  first = solver.solve(@line(start)) catch solver.HasRadical(_) { panic("it was solved before") }
+  if first.is_empty() { return none }
+  var starts: List<Size> = [start], missing = solutions.without(first)
+  for at in start + 1..end {
+    if missing.is_empty() { break }
+    given = @answers(at) else continue
+    if given.is_empty() or not given.without(missing).is_empty() { continue }
+    starts.push(at)
+    missing = missing.without(given)
+  }
+
+  if not missing.is_empty() { return none }
+  split = Split { cases: @closed(cases_from(starts, end)), blamed: starts.last() }
+  is_clear = split.cases.all(case => @may_end_in_answer(case))
+    and not @typed[start + 1..split.end()].any(line => line.follows_remark)
+  if is_clear { split } else { Split { ..split, flaw: :needs_marking } }
+}
+
+// A last line that can't be read is left to be reported as that.
+fn Work.may_end_in_answer(self, case: Case) -> Bool {
+  case.start < case.end and (@is_answer(case.end - 1) or @parsed[case.end - 1] is :refused(_))
 }
 
 // Ends the last case above the closing step, if there is one.

@@ -232,3 +232,36 @@ test "numbered cases can't start straight below other cases" {
   expect headline("x^3 = x; x = 0; or x^2 = 1; Case 1: x = 1; Case 2: x = -1")
     == "4: {so_far}: {numbering}"
 }
+
+const unmarked = "these may be cases, so they need `Case 1:` or `or`"
+
+test "later steps that supply just the missing solutions open cases" {
+  expect headline("x^2 = 4; x - 2 = 0; x = 2; x + 2 = 0; x = -2" + each("", "; x = ±2")) == both
+  expect headline("|x| > 1; x > 1; -x > 1; x < -1") == "1: right: x < -1 or x > 1"
+  expect headline("{fraction}; x = 1; x = -1; Answer: x = -1") == "1: right: x = -1"
+  expect headline("x^2 = 4; Case 1: x = 2; Case 2: x = -2; Answer:; x = 2; x = -2") == both
+  expect headline("x^2 = 4; x = 2; x = 3; x = -2").starts_with("3: {loses} and gains")
+}
+
+test "a step is marked by itself if solutions stay missing, or it's true for nothing" {
+  rest = each("x = 0; x = 1", "x = 0; x = ±1 or x = 0", "x = 0; x = 1; x = -1?", "0 = 1; x^3 = x")
+  expect headline("x^3 = x; {rest}") == "2: {loses}"
+}
+
+test "unmarked cases need to end in answers, with no remark among them" {
+  rest = each(
+    "x - 2 = 0; x = -2",
+    "x = 2; x + 2 = 0",
+    "x = 2; Next:; x = -2",
+    "x = 2; x = -2; Check:; x = -2",
+    "x = 2; Answer: x = -2",
+  )
+  expect headline("x^2 = 4; {rest}") == "2: not checked: {unmarked}"
+  expect headline("x^2 = 4; Roots:; x = 2; x = -2; Together:; x = ±2") == both
+}
+
+test "unreadable lines and other readings keep their rules in unmarked cases" {
+  expect headline("x^2 = 4; x - 2 = 0; x = 2?; x = -2") == "3: {so_far}: `?` isn't a known symbol"
+  expect headline("x^2 = 9/4; " + each("x = √9/4; x = -√9/4", "x = 3/2; x = -√9/4"))
+    .starts_with("2: not checked: it's right only if a root covers")
+}

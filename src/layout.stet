@@ -18,7 +18,7 @@ pub fn Case.first_step(self) -> Size {
 pub fn Case.last_step(self) -> Part { Part { at: @end - 1, condition: @condition() } }
 
 // Why none of a split's cases is checked.
-pub type Flaw = needs_and
+pub type Flaw = needs_and | needs_marking
 
 // Cases that follow one another. `blamed` is the line that answers for all their first lines.
 pub data Split {

@@ -557,3 +557,180 @@ test "a wrong split is quoted with each case's first step" with scenarios {
     }
   })
 }
+
+test "cases are right in each layout" with scenarios {
+  with_tool(() => {
+    input = """
+      Ann:
+      1) |x - 3| = 5
+      Case 1: x - 3 = 5
+      x = 8
+
+      Case 2:
+      x - 3 = -5
+      so x = -2
+      x = 8 or x = -2
+      2) |x - 1| > 3
+      case 1: x - 1 > 3
+      Answer: x > 4
+      case 2: x - 1 < -3
+      Answer: x < -2
+      3) (x - 2)(x - 3) = 0
+      x - 2 = 0
+      x = 2
+      or
+      x - 3 = 0
+      x = 3
+      4) x^3 = x
+      x(x - 1)(x + 1) = 0
+      x = 0
+      x - 1 = 0
+      x = 1
+      x = -1
+
+      """
+    expect run_command("", input: input) == CommandResult {
+      stdout: """
+        stdin:2: Ann 1: right: x = -2 or x = 8
+        stdin:10: Ann 2: right: x < -2 or x > 4
+        stdin:15: Ann 3: right: x = 2 or x = 3
+        stdin:21: Ann 4: right: x = -1 or x = 0 or x = 1
+        4 problems: 4 right, 0 wrong, 0 not checked
+
+        """,
+    }
+  })
+}
+
+test "the wrong step that's nearest the top is reported, with or without cases" with scenarios {
+  with_tool(() => {
+    input = """
+      1) x^2 = 4
+      x = 2
+      x = ±2
+      2) |x - 3| = 5
+      Case 1: x - 3 = 5
+      x = 2
+      Case 2: x + 3 = 5
+      x = 2
+      3) |x - 3| = 5
+      x - 3 = 5
+      x = 2
+      x - 3 = -5
+      x = -2
+
+      """
+    expect run_command("", input: input) == CommandResult {
+      exit_code: 1,
+      stdout: """
+        stdin:2: 1: wrong: this step loses a solution
+            1 | x^2 = 4
+            2 | x = 2
+          Likely slip: kept the positive case, and forgot the negative one
+          Replaying it gives: x = 2
+          Try x = -2: line 1 is true (4 = 4), but line 2 is false (-2 = 2)
+          Solutions before: x = -2 or x = 2
+          Solutions after: x = 2
+        stdin:6: 2: wrong: this step loses a solution and gains a false solution
+            5 | x - 3 = 5
+            6 | x = 2
+          Likely slip: moved -3 to the other side without changing its sign
+          Replaying it gives: x = 5 - 3
+          Try x = 8: line 5 is true (5 = 5), but line 6 is false (8 = 2)
+          Try x = 2: line 6 is true (2 = 2), but line 5 is false (-1 = 5)
+          Solutions before: x = 8
+          Solutions after: x = 2
+        stdin:11: 3: wrong: this step loses a solution and gains a false solution
+            10 | x - 3 = 5
+            11 | x = 2
+          Likely slip: moved -3 to the other side without changing its sign
+          Replaying it gives: x = 5 - 3
+          Try x = 8: line 10 is true (5 = 5), but line 11 is false (8 = 2)
+          Try x = 2: line 11 is true (2 = 2), but line 10 is false (-1 = 5)
+          Solutions before: x = 8
+          Solutions after: x = 2
+        3 problems: 0 right, 3 wrong, 0 not checked
+
+        """,
+    }
+  })
+}
+
+test "each case's answer is final unless a step closes them" with scenarios {
+  with_tool(() => {
+    input = """
+      1) |x - 1| = 2x
+      Case 1: x >= 1
+      x - 1 = 2x
+      x = -1
+      Case 2: x < 1
+      1 - x = 2x
+      x = 1/3
+      2) x^2/(x - 1) = 1/(x - 1)
+      (x - 1)(x + 1) = 0
+      x = 1
+      x = -1
+      3) x^2/(x - 1) = 1/(x - 1)
+      (x - 1)(x + 1) = 0
+      Case 1: x = 1
+      Case 2: x = -1
+      Answer: x = -1
+
+      """
+    expect run_command("", input: input) == CommandResult {
+      exit_code: 1,
+      stdout: """
+        stdin:4: 1: wrong: the answer keeps a false solution
+            2 | x >= 1
+            4 | x = -1
+          Try x = -1: it doesn't meet the condition on line 2
+          Solutions: x = 1/3
+        stdin:10: 2: wrong: the answer keeps a false solution
+             8 | x^2/(x - 1) = 1/(x - 1)
+            10 | x = 1
+          Try x = 1: it makes the denominator x - 1 on line 8 zero
+          Solutions: x = -1
+        stdin:12: 3: right: x = -1
+        3 problems: 1 right, 2 wrong, 0 not checked
+
+        """,
+    }
+  })
+}
+
+test "cases that can't be checked are each given their reason" with scenarios {
+  with_tool(() => {
+    input = """
+      1) |x - 1| < 3
+      Case 1: x - 1 < 3
+      Case 2: x - 1 > -3
+      2) x^2 = 4
+      Case 1: x = 2
+      Case 3: x = -2
+      3) x^2 - 4 = 0
+      (x - 2)(x + 2) = 0
+      x + 2 = 0
+      x = 2
+      4) x^2/(x - 1) = 1/(x - 1)
+      Case 1: x = 1
+      Case 2: x = -1
+      so x = -1
+
+      """
+    expect run_command("", input: input) == CommandResult {
+      exit_code: 2,
+      stdout: """
+        stdin:2: 1: not checked: it's right only if the cases hold at once, so they need `and` on one line
+            2 | x - 1 < 3
+        stdin:5: 2: not checked: cases need a step above, a step each, and the numbers 1, 2, 3 in order
+            5 | x = 2
+        stdin:9: 3: right so far, but not checked from here: these may be cases, so they need `Case 1:` or `or`
+             9 | x + 2 = 0
+        stdin:14: 4: right so far, but not checked from here: this may be the final answer, so it needs `Answer:`
+            14 | x = -1
+        4 problems: 0 right, 0 wrong, 4 not checked
+
+        """,
+    }
+  })
+}

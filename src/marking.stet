@@ -15,9 +15,10 @@ import ./writing
 part cases, verdict
 
 // Homework takes milliseconds, but a line such as (x + 1)^99999 = 2 would hold up the whole pile.
-// The search for a slip has its own limits, so that giving it up doesn't lose the verdict.
+// The searches for a slip and for unmarked cases have their own limits, so that giving one up
+// doesn't lose the verdict.
 const problem_limits = tasks.Limits { cpu: :total(10s), memory: 1 << 30 }
-const slip_limits = tasks.Limits { cpu: :total(2s), memory: 1 << 30 }
+const search_limits = tasks.Limits { cpu: :total(2s), memory: 1 << 30 }
 
 pub type Outcome = right | wrong | unchecked
 
@@ -66,16 +67,12 @@ pub fn mark(problem: Problem) -> Mark {
     count_nested: false,
     () => read(problem.lines, none).mark(),
   ) catch tasks.StopReport(stop) {
-    stopped(problem, stop)
+    stopped(problem.lines, stop)
   }
 }
 
-fn stopped(problem: Problem, stop: tasks.StopReport) -> Mark {
-  Mark {
-    outcome: :unchecked,
-    line_number: problem.lines[0].number,
-    summary: "not checked: {why(stop)}",
-  }
+fn stopped(typed: [Line], stop: tasks.StopReport) -> Mark {
+  Mark { outcome: :unchecked, line_number: typed[0].number, summary: "not checked: {why(stop)}" }
 }
 
 fn why(stop: tasks.StopReport) -> Str {
@@ -95,7 +92,21 @@ fn Work.mark(self) -> Mark {
   // Most work has no cases, so they're only looked for where it stops as if it had.
   plain = @verdict()
   if not may_start_cases(plain) { return @worded(plain) }
-  with_cases = @with_cases()
+  with_cases = if @typed.any(line => line.marker is not none) {
+    @with_cases()
+  } else {
+    // A line that's too hard mustn't hide a wrong step above it.
+    layout = tasks.isolated(
+      limits: search_limits,
+      () => @find_cases(),
+    ) catch tasks.StopReport(stop) {
+      if stop.reason is :cpu | :memory { return @worded(plain) }
+      return stopped(@typed, stop)
+    }
+
+    Work { ..self, layout }
+  }
+
   if with_cases.layout.splits.is_empty() { return @worded(plain) }
   with_cases.worded(with_cases.verdict())
 }
@@ -143,6 +154,7 @@ fn Work.reason(self, line: Line, doubt: Doubt) -> Text {
     :numbering => "cases need a step above, a step each, and the numbers 1, 2, 3 in order"
     :flawed(:needs_and) =>
       "it's right only if the cases hold at once, so they need `and` on one line"
+    :flawed(:needs_marking) => "these may be cases, so they need `Case 1:` or `or`"
     :stray_or => {
       var unknown: Text? = @letter
       _ = statements.parse(line.text, edit unknown) catch e { return e.reason }
@@ -205,7 +217,7 @@ fn Work.wrong(self, step: WrongStep) -> Mark {
 
 fn Work.diagnosis(self, before: Statement, after: Statement) -> List<Text> {
   search = tasks.isolated(
-    limits: slip_limits,
+    limits: search_limits,
     () => slips.likely_slip(before, after),
   ) catch tasks.StopReport(stop) {
     return ["The search for a slip was given up: {why(stop)}"]

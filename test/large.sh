@@ -35,3 +35,7 @@ expect_report terms 1 'The search for a slip was given up'
 printf '(x + 1)^999999999999 = 2\nx = 0\n\n2x = 2\nx = 1\n' > power
 expect_report power 2 "power:1: not checked: it's too large to work through"
 grep -qF 'power:4: right: x = 1' out
+
+# The search for unmarked cases is given up, and the wrong step above the hard line still stands.
+printf 'x^2 = 4\nx = 2\n(x + 1)^999999999999 = 2\n' > below
+expect_report below 1 'below:2: wrong: this step loses a solution'
