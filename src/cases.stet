@@ -123,7 +123,7 @@ fn Work.closed(self, take cases: List<Case>) -> List<Case> {
   for at in last.start..last.end {
     if @typed[at].starts_with_or() { continue }
     if (@typed[at].says_answer and not has_own_answers)
-        or (at > last.first_step() and @draws_on(earlier, at)) {
+        or (at > last.first_step() and @draws_on(earlier, at) and not @only_cuts_down(cases, at)) {
       cases[cases.size - 1].end = at
       break
     }
@@ -139,6 +139,21 @@ fn Work.draws_on(self, earlier: [RealSet], at: Size) -> Bool {
     and earlier.any(case => not case.within(given).is_empty())
     and @answers(at - 1) is some(above)
     and not above.equals(given)
+}
+
+// Whether the answer is just what the last case has under its condition, as -2 < x < 1 is after
+// x > -2 under x < 1, and would be blamed as a closing step for lacking the other cases' solutions.
+// It still closes them if it's the last line and the student cut no earlier case down like this.
+fn Work.only_cuts_down(self, cases: [Case], at: Size) -> Bool {
+  condition = cases[cases.size - 1].condition() else return false
+  given = @answers(at) else return false
+  own = @answers_under(Part { at: at - 1, condition }) else return false
+  if not given.equals(own) or (@answers(0) is some(all) and given.equals(all)) { return false }
+  at + 1 < @typed.size or cases[..cases.size - 1].all(case => {
+    @answers(case.end - 1) is some(whole)
+      and @answers_under(case.last_step()) is some(kept)
+      and whole.equals(kept)
+  })
 }
 
 fn Work.is_answer(self, at: Size) -> Bool {

@@ -265,3 +265,35 @@ test "unreadable lines and other readings keep their rules in unmarked cases" {
   expect headline("x^2 = 9/4; " + each("x = √9/4; x = -√9/4", "x = 3/2; x = -√9/4"))
     .starts_with("2: not checked: it's right only if a root covers")
 }
+
+test "a step isn't blamed merely for dropping a solution that another case ends with" {
+  dropped = "it drops a solution of its own case, though another case has it"
+  expect headline("x^3 = x^2; Case 1: x = 0; Case 2: x^2 = x; x = 1") == "4: {so_far}: {dropped}"
+  expect headline("x^3 = x; x^2 = 1; x = 1; or x = -1; or x = 0") == "3: {so_far}: {dropped}"
+  expect headline("x^3 = x; x^2 = 1; x = 1; or x = -1; ?; or x = 0") == "3: {so_far}: {dropped}"
+
+  // Here no case keeps it, or the step does more than drop it.
+  expect headline("x^3 = x; Case 1: x^2 = x; x = 1; Case 2: x^2 = -x; x = -1") == "3: {loses}"
+  expect headline("x^3 = x^2; Case 1: x = 0; Case 2: x^2 = x; no solution") == "4: {loses}"
+  expect only_mark("x^3 = x^2; Case 1: x = 0; Case 2: x^2 = x; x = ±1").outcome is :wrong
+}
+
+test "nor for lacking what a case that can't be read may have" {
+  expect headline("x^2 = 4; Case 1: x = 2; or x = -2") == "3: not checked: {missing}"
+  expect headline("x^3 = x; Case 1: x = 0; Case 2: x^2 = 1; x = 1; or x = -1")
+    == "5: not checked: {missing}"
+  expect headline("x^2 = 4; Case 1: x = 2; " + each("Case 2 x = -2", "or Case 2: x = -2"))
+    == "3: not checked: `case` isn't a known word"
+  expect headline("x^2 = 4; Case 1: x^2 >= 4; or x = -2") == "2: {gains}"
+}
+
+test "nor for cutting the last case down to its condition" {
+  (first, right) = ("|x - 1| < 3; Case 1: x >= 1; x < 4", "1: right: -2 < x < 4")
+  expect headline("{first}; Case 2: x < 1; x > -2; -2 < x < 1; Answer: (-2, 4)") == right
+  expect headline("{first}; 1 <= x < 4; Case 2: x <= 1; x > -2; -2 < x <= 1") == right
+  expect headline("{first}; Case 2: x < 1; x > -2; -2 < x < 1") == "6: {loses}"
+}
+
+test "a case isn't split again" {
+  expect headline("x^3 = x; x = 0; x^2 = 1; x = 1; x = -1") == "4: {loses}"
+}

@@ -161,6 +161,7 @@ fn Work.reason(self, line: Line, doubt: Doubt) -> Text {
       panic("no statement starts with `or`")
     }
     :unread_case(_) => panic("the line below has a doubt of its own")
+    :other_case => "it drops a solution of its own case, though another case has it"
     :conclusion => "this may be the final answer, so it needs `Answer:`"
   }
 }

@@ -96,6 +96,7 @@ type Doubt =
   | stray_or
   | flawed(Flaw)
   | unread_case(below: Size)  // The step can't be blamed without a line below it.
+  | other_case
   | conclusion
 
 // A value that a final answer shouldn't have kept.
@@ -134,7 +135,8 @@ spec fn Work.has_cause(self, at: Size, doubt: Doubt) -> Bool {
       and (not steps.keeps_answers(chain, at) or @has_false_answer(at - 1))
     :comma => at < chain.size and @has_unclear_comma(at)
     :count => 0 < at < chain.size and @is_true_count(at, chain[at])
-    :unread_case(below) => @unread_case(at) == below
+    :unread_case(below) => steps.compare(chain) is :wrong(step) and @unread_case(step) == below
+    :other_case => steps.compare(chain) is :wrong(step) and @is_left_to_other_cases(step)
     :conclusion => at == @typed.size - 1 and @ends_in_two_answers()
   }
 }
@@ -221,14 +223,34 @@ fn Work.verdict_with_commas_as_cases(self) -> Verdict {
 
 // The step changes the solutions, so it's wrong unless there's a doubt.
 fn Work.verdict_on_step(self, take step: WrongStep, chain: [Step]) -> Verdict {
-  if @unread_case(step.at) is some(below) { return :unchecked(step.at, :unread_case(below)) }
+  if @unread_case(step) is some(below) { return :unchecked(step.at, :unread_case(below)) }
   if @remark_crossed(step.at) is some(at) { return :unchecked(at, :remark) }
   if @is_true_count(step.at, chain[step.at]) { return :unchecked(step.at, :count) }
   for reading in Reading.all {
     if @is_right_if_reread(step.at, reading) { return :unchecked(step.at, :two_readings(reading)) }
   }
 
-  :wrong_step(step)
+  if @is_left_to_other_cases(step) { :unchecked(step.at, :other_case) } else { :wrong_step(step) }
+}
+
+// Whether a step within a case gains nothing, and only loses what the other cases end with.
+fn Work.is_left_to_other_cases(self, step: WrongStep) -> Bool {
+  split = @layout.split_at(step.at) else return false
+  own = split.case_at(step.at)
+  if step.gained is not none or step.at == own.start { return false }
+  var lost = step.before.without(step.after)
+  for case in split.cases {
+    if case == own { continue }
+    ending = @answers_under(case.last_step())
+      else @answers_under(Part { ..case.last_step(), at: case.first_step() })
+    if ending is some(kept) { lost = lost.without(kept) }
+  }
+
+  lost.is_empty()
+}
+
+fn Work.answers_under(self, part: Part) -> RealSet? {
+  if @answers(part.at) is none { none } else { steps.answers(@together([part]), @line(0)) }
 }
 
 // Every step is right, but a final answer may keep a value that the steps were compared without.
@@ -254,9 +276,19 @@ fn Work.solutions(self) -> RealSet {
   panic("the cases don't have the problem's solutions")
 }
 
-// The first line of a case beside this line's, if it can't be read or solved.
-fn Work.unread_case(self, at: Size) -> Size? {
-  (try @layout.split_at(at)).first_lines().first_where(start => @answers(start) is none)
+// A line that can't be read or solved, and that a step in cases can't be blamed without. That's the
+// first line of any of them, or one that may be meant to open a case with what the step loses.
+fn Work.unread_case(self, step: WrongStep) -> Size? {
+  split = try @layout.split_at(step.at)
+  if split.first_lines().first_where(at => @answers(at) is none) is some(at) { return at }
+  if step.gained is not none { return none }
+  for at in step.at + 1..split.case_at(step.at).end {
+    if @typed[at].starts_with_or() or @typed[at].text.lower_ascii().starts_with("case") {
+      return at
+    }
+  }
+
+  none
 }
 
 // The first line below a remark that the step to this line crosses. The step from a split line
