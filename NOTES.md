@@ -9,7 +9,7 @@
   `|x| = 2x` is right if both `x >= 0` and `x < 0` end in `x = 0`.
 - **Does an answer that only cuts the last case down to its condition close the cases?** It may share
   a value with an earlier case, and be blamed for lacking the rest. By rule 9 we say no, if a line
-  follows it or the earlier cases were cut down too.
+  follows it or no earlier case ends with a false solution.
 - **Which `Answer:` may have a blank line above it?** Problems are split before anything is solved. So
   we say any in numbered cases, until one has closed them by its word alone. That takes in a case's
   own `Answer:`. After `or` or unmarked cases, the blank line still splits the problem.

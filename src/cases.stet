@@ -143,16 +143,15 @@ fn Work.draws_on(self, earlier: [RealSet], at: Size) -> Bool {
 
 // Whether the answer is just what the last case has under its condition, as -2 < x < 1 is after
 // x > -2 under x < 1, and would be blamed as a closing step for lacking the other cases' solutions.
-// It still closes them if it's the last line and the student cut no earlier case down like this.
+// It still closes them if it's the last line, and an earlier case has a false solution to drop.
 fn Work.only_cuts_down(self, cases: [Case], at: Size) -> Bool {
   condition = cases[cases.size - 1].condition() else return false
+  solutions = @answers(0) else return false
   given = @answers(at) else return false
   own = @answers_under(Part { at: at - 1, condition }) else return false
-  if not given.equals(own) or (@answers(0) is some(all) and given.equals(all)) { return false }
+  if not given.equals(own) or given.equals(solutions) { return false }
   at + 1 < @typed.size or cases[..cases.size - 1].all(case => {
-    @answers(case.end - 1) is some(whole)
-      and @answers_under(case.last_step()) is some(kept)
-      and whole.equals(kept)
+    @answers(case.end - 1) is some(ending) and ending.without(solutions).is_empty()
   })
 }
 

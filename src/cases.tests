@@ -292,6 +292,7 @@ test "nor for cutting the last case down to its condition" {
   expect headline("{first}; Case 2: x < 1; x > -2; -2 < x < 1; Answer: (-2, 4)") == right
   expect headline("{first}; 1 <= x < 4; Case 2: x <= 1; x > -2; -2 < x <= 1") == right
   expect headline("{first}; Case 2: x < 1; x > -2; -2 < x < 1") == "6: {loses}"
+  expect headline("x^2 = 4; Case 1: x >= 0; x = ±2; Case 2: x < 0; |x| = 2; x = -2") == both
 }
 
 test "a case isn't split again" {

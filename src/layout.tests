@@ -1,0 +1,257 @@
+// Compares the marks for work in cases with a slow model, which shares nothing with the code.
+import ./homework
+import ./marking { Outcome }
+
+// Each line's values are worked out by hand. They're in halves, and an odd one stands for all the
+// numbers between its neighbors, or beyond them.
+table Content | text: Str               | values: List<Int> | is_answer: Bool {
+  cubic       | "x^3 = x"               | [-2, 0, 2]        | false
+  square      | "x^2 = 1"               | [-2, 2]           | false
+  product     | "x(x - 1) = 0"          | [0, 2]            | false
+  factor      | "x + 1 = 0"             | [-2]              | false
+  all_three   | "x = -1, 0, 1"          | [-2, 0, 2]        | true
+  both_ones   | "x = ±1"                | [-2, 2]           | true
+  low_two     | "x = -1 or x = 0"       | [-2, 0]           | true
+  minus_one   | "x = -1"                | [-2]              | true
+  zero        | "x = 0"                 | [0]               | true
+  one         | "x = 1"                 | [2]               | true
+  nothing     | "no solution"           | []                | true
+  negative    | "x < 0"                 | [-3, -2, -1]      | true
+  at_most     | "x <= 0"                | [-3, -2, -1, 0]   | true
+  at_least    | "2x >= 0"               | [0, 1, 2, 3]      | false
+  positive    | "x > 0"                 | [1, 2, 3]         | true
+  fraction    | "(x^3 - x)/(x - 1) = 0" | [-2, 0]           | false
+}
+
+const everything: List<Int> = [-3, -2, -1, 0, 1, 2, 3]
+
+type Lead = bare | case | either | answer
+data Row { lead: Lead, content: Content }
+
+// `rows` are the positions of its steps, and `allowed` the values that meet its condition.
+data Branch { start: Int, rows: List<Int>, allowed: List<Int> }
+
+data Sheet { rows: List<Row> }
+
+fn common(a: [Int], b: [Int]) -> List<Int> { a.filter(x => b.has(x)) }
+
+fn apart(a: [Int], b: [Int]) -> List<Int> { a.filter(x => not b.has(x)) }
+
+fn union(parts: [List<Int>]) -> List<Int> { everything.filter(x => parts.any(part => part.has(x))) }
+
+fn positions(start: Int, end: Int) -> List<Int> {
+  List.filled_by(max(end - start, 0), n => start + n)
+}
+
+fn Sheet.zeros(self) -> List<Int> {
+  if @rows[0].content is :fraction { [2] } else { [] }
+}
+
+fn Sheet.values(self, at: Int) -> List<Int> { apart(@rows[at].content.values, @zeros()) }
+
+fn Sheet.ending(self, branch: Branch) -> List<Int> {
+  common(@values(branch.rows[branch.rows.size - 1]), branch.allowed)
+}
+
+fn Sheet.keeps_false(self, at: Int) -> Bool {
+  @rows[at].content.is_answer and not apart(@rows[at].content.values, @values(0)).is_empty()
+}
+
+// The outcome and its line's position, if all is right above `start`.
+fn Sheet.model(self, start: Int) -> (Outcome, Int) {
+  for at in start..@rows.size {
+    numbered = positions(at, @rows.size).filter(n => @rows[n].lead is :case)
+    if @rows[at].lead is :case { return @cases(numbered, @rows.size, :case) }
+    if @rows[at].lead is :either { return (:unchecked, at) }
+    if @values(at) == @values(0) { continue }
+    if not apart(@values(at), @values(0)).is_empty() { return (:wrong, at) }
+
+    end = numbered.first() else @rows.size
+    ors = positions(at, end).filter(n => @rows[n].lead is :either)
+    if not ors.is_empty() { return @cases([at] + ors, end, :either) }
+    var starts: List<Int> = [at], missing = apart(@values(0), @values(at))
+    for later in at + 1..end {
+      if @values(later).is_empty() or not apart(@values(later), missing).is_empty() { continue }
+      starts.push(later)
+      missing = apart(missing, @values(later))
+    }
+
+    if @rows[at].content is :nothing or not missing.is_empty() { return (:wrong, at) }
+    return @cases(starts, end, :bare)
+  }
+
+  if @keeps_false(@rows.size - 1) { (:wrong, @rows.size - 1) } else { (:right, 0) }
+}
+
+fn Sheet.cases(self, starts: [Int], limit: Int, lead: Lead) -> (Outcome, Int) {
+  (first, last, solutions) = (starts[0], starts[starts.size - 1], @values(0))
+  has_conditions = lead is :case and starts.size > 1 and [-3, -1, 1, 3].all(stretch => {
+    starts.count(at => @rows[at].content.values.has(stretch)) == 1
+  })
+
+  var branches = List.filled_by(starts.size, n => Branch {
+    start: starts[n],
+    rows: positions(starts[n] + if has_conditions { 1 } else { 0 }, starts.get(n + 1) else limit),
+    allowed: if has_conditions { @rows[starts[n]].content.values } else { everything },
+  })
+
+  if branches.any(branch => branch.rows.is_empty()) { return (:unchecked, first) }
+  end = positions(last, limit).first_where(at => @closes(branches, at, has_conditions)) else limit
+  branches[starts.size - 1].rows.retain(at => at < end)
+  if branches[starts.size - 1].rows.is_empty() { return (:unchecked, first) }
+  endings = branches.map(branch => branch.rows[branch.rows.size - 1])
+  if lead is :bare and not endings.all(at => @rows[at].content.is_answer) {
+    return (:unchecked, first)
+  }
+
+  joined = union(starts.map(at => @values(at)))
+  at_once = everything.filter(x => starts.all(at => @values(at).has(x)))
+  if not has_conditions and joined != solutions and at_once == solutions {
+    return (:unchecked, first)
+  }
+
+  gaining =
+    starts.first_where(at => not has_conditions and not apart(@values(at), solutions).is_empty())
+  blamed = gaining else (if apart(solutions, joined).is_empty() { -1 } else { last })
+  for branch in branches {
+    if @fault(branch, branches, blamed, gaining is none, lead) is some(found) { return found }
+  }
+
+  if end < limit { return @model(end) }
+  if limit < @rows.size { return (:unchecked, limit) }
+  false_answer = endings.first_where(at => @keeps_false(at)) else return (:right, 0)
+  final_steps = branches[starts.size - 1].rows.last_items(2)
+  if final_steps.count(at => @rows[at].content.is_answer) == 2 { return (:unchecked, limit - 1) }
+  (:wrong, false_answer)
+}
+
+fn Sheet.closes(self, branches: [Branch], at: Int, has_conditions: Bool) -> Bool {
+  (earlier, own) = (branches[..branches.size - 1], branches[branches.size - 1])
+  if @rows[at].lead is :either { return false }
+  if @rows[at].lead is :answer
+      and not @rows[branches[0].start..own.start].any(row => row.lead is :answer) {
+    return true
+  }
+
+  lasts = earlier.map(branch => @values(branch.rows[branch.rows.size - 1]))
+  only_cuts_down = has_conditions
+    and @values(at) == common(@values(at - 1), own.allowed)
+    and @values(at) != @values(0)
+    and (at + 1 < @rows.size or apart(union(lasts), @values(0)).is_empty())
+  at > own.rows[0]
+    and @rows[at].content.is_answer
+    and @values(at) != @values(at - 1)
+    and not common(@values(at), union(lasts)).is_empty()
+    and not only_cuts_down
+}
+
+// The first line of one case that doesn't pass.
+fn Sheet.fault(
+  self,
+  own: Branch,
+  all: [Branch],
+  blamed: Int,
+  only_loses: Bool,
+  lead: Lead,
+) -> (Outcome, Int)? {
+  stray = own.rows.first_where(at => @rows[at].lead is :either and lead is :case)
+  if own.start == blamed {
+    return if only_loses and stray is some(at) { (:unchecked, at) } else { (:wrong, blamed) }
+  }
+
+  elsewhere = union(all.filter(branch => branch != own).map(branch => @ending(branch)))
+  for at in own.rows.filter(n => n > own.start) {
+    if stray == at { return (:unchecked, at) }
+    before = common(@values(if at == own.rows[0] { 0 } else { at - 1 }), own.allowed)
+    after = common(@values(at), own.allowed)
+    if before == after { continue }
+    if not apart(after, before).is_empty() { return (:wrong, at) }
+    if stray is some(below) { return (:unchecked, below) }
+    return (if apart(apart(before, after), elsewhere).is_empty() { :unchecked } else { :wrong }, at)
+  }
+
+  none
+}
+
+fn typed(rows: [Row]) -> Text {
+  var text = "", number = 0
+  for row in rows {
+    if row.lead is :case { number += 1 }
+    text += match row.lead {
+      :bare => ""
+      :case => "Case {number}: "
+      :either => "or "
+      :answer => "Answer: "
+    }
+
+    text += "{row.content.text}\n"
+  }
+
+  text
+}
+
+// Right work in each layout.
+table Sample  | rows: Str {
+  numbered    | "cubic, case factor, minus_one, case product, all_three"
+  own_answers | "cubic, case zero, answer zero, case square, answer both_ones"
+  with_ors    | "cubic, zero, either factor, minus_one, either one, answer all_three"
+  unmarked    | "cubic, cubic, zero, factor, minus_one, one"
+  banned      | "fraction, cubic, one, zero, minus_one, answer low_two"
+  dropped     | "fraction, case product, zero, case factor, minus_one"
+  conditions  | "cubic, case at_least, cubic, all_three, case negative, square, minus_one"
+  overlapping | "fraction, case at_least, product, zero, case at_most, cubic, answer low_two"
+}
+
+fn Sample.work(self) -> List<Row> {
+  @rows.split_text(", ").map(row => {
+    (lead, content) = if row.cut(' ') is (word, some(rest)) { (word, rest) } else { ("bare", row) }
+    Row {
+      lead: Lead.from_name(lead) else panic("it names a lead"),
+      content: Content.from_name(content) else panic("it names a line"),
+    }
+  })
+}
+
+fn expect_as_model(rows: [Row]) {
+  text = typed(rows)
+  found = marking.mark(homework.problems(text)[0])
+  (outcome, at) = Sheet { rows }.model(1)
+  expect (text, found.outcome, found.line_number) == (text, outcome, at + 1)
+}
+
+test "right work passes in each layout" {
+  expect marking.mark(homework.problems(typed(each(Sample.all).work()))[0]).outcome is :right
+}
+
+test "work with any one line changed is marked as the model says" {
+  work = each(Sample.all).work()
+  for at in 1..work.size {
+    for content in Content.all {
+      expect_as_model(work[..at] + [Row { ..work[at], content }] + work[at + 1..])
+    }
+
+    for lead in Lead.all {
+      expect_as_model(work[..at] + [Row { ..work[at], lead }] + work[at + 1..])
+    }
+  }
+}
+
+type Edit = insert(Row) | add_line(Content) | change(Content) | lead(Lead) | repeat | remove
+type Edits = List<(u8, Edit)> where it.size <= 6
+
+test "so is work with several edits, after each of them" (sample: Sample, edits: Edits) {
+  var work = sample.work()
+  for (place, change) in edits {
+    at = 1 + place % (work.size - 1)
+    match change {
+      :insert(row) => work.insert(at + 1, row)
+      :add_line(content) => work.insert(at + 1, Row { lead: :bare, content })
+      :change(content) => work[at].content = content
+      :lead(lead) => work[at].lead = lead
+      :repeat => work.push(work[at])
+      :remove => if work.size > 2 { work.remove(at) }
+    }
+
+    expect_as_model(work)
+  }
+}
