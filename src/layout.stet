@@ -5,7 +5,7 @@
 pub data Part { at: Size, condition: Size? = none }
 
 // The lines from `start` up to `end`. If it has a condition, that's the first of them.
-pub data Case { start: Size, end: Size, has_condition: Bool = false }
+pub data Case { start: Size, end: Size, has_condition: Bool = false } where start > 0
 
 pub fn Case.condition(self) -> Size? {
   if @has_condition { @start } else { none }
@@ -15,7 +15,12 @@ pub fn Case.first_step(self) -> Size {
   if @has_condition { @start + 1 } else { @start }
 }
 
-pub fn Case.last_step(self) -> Part { Part { at: @end - 1, condition: @condition() } }
+pub fn Case.last_step(self) -> Part {
+  require @start < @end
+  claim result.at > 0
+
+  Part { at: @end - 1, condition: @condition() }
+}
 
 // Why none of a split's cases is checked.
 pub type Flaw = needs_and | needs_marking

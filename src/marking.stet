@@ -30,10 +30,15 @@ spec fn Mark.follows(self, verdict: Verdict, typed: [Line]) -> Bool {
     :right(_) => (Outcome.right, 0)
     :wrong_step(step) => (Outcome.wrong, Int(step.at))
     :wrong_answer(line, _, _) => (Outcome.wrong, Int(line))
+    :unchecked(_, :unread_case(below)) => (Outcome.unchecked, Int(below))
     :unchecked(line, _) => (Outcome.unchecked, Int(line))
   }
 
-  @outcome == outcome and typed.get(at)?.number == @line_number
+  // An `or` that opens no case may have a line to itself, above its step.
+  line = typed.get(at) else return false
+  is_on_or =
+    outcome is :unchecked and line.marker is some(:leading_or(number, _)) and number == @line_number
+  @outcome == outcome and (line.number == @line_number or is_on_or)
 }
 
 // Whether the lines down to the one at `last` were all read and solved.
@@ -84,7 +89,10 @@ fn why(stop: tasks.StopReport) -> Str {
 }
 
 fn Work.mark(self) -> Mark {
-  claim any Work.verdict(work) returned verdict { work == self and result.follows(verdict, @typed) }
+  claim (result.outcome is :unchecked and stopped called)
+    or any Work.verdict(work) returned verdict {
+      work.typed == @typed and work.parsed == @parsed and result.follows(verdict, @typed)
+    }
 
   // The harm: a line that can't be read or solved is never passed or marked wrong.
   claim result.is_on_solved_lines(self)
@@ -120,6 +128,8 @@ fn may_start_cases(verdict: Verdict) -> Bool {
 }
 
 fn Work.worded(self, verdict: Verdict) -> Mark {
+  claim result.follows(verdict, @typed)
+
   match verdict {
     :right(answers) => @right(answers)
     :wrong_step(step) => @wrong(step)

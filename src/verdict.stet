@@ -56,6 +56,18 @@ fn Work.obstacle(self, at: Size) -> Doubt? {
 
 // A step for each line, down to the first obstacle.
 fn Work.chain(self) -> List<Step> {
+  claim result.size <= @typed.size
+  claim result.size == @typed.size or @obstacle(result.size) is not none
+  claim every at, step in result { @parsed[at] is :understood(line, _) and step.line == line }
+  claim if result.first() is some(first) { first.after == first.line }
+
+  // With no cases, each line is compared with the one above.
+  claim every at in 1..result.size {
+    if @layout.splits.is_empty() {
+      result[at].before == @line(at - 1) and result[at].after == @line(at)
+    }
+  }
+
   var chain = List<Step>()
   for at in 0..@typed.size {
     if @obstacle(at) is not none { break }
@@ -81,7 +93,12 @@ fn Work.under(self, condition: Size?, take line: Statement) -> Statement {
 }
 
 // The last line, or each case's last step if nothing closes them.
-fn Work.endings(self) -> List<Part> { @layout.above(@typed.size) }
+fn Work.endings(self) -> List<Part> {
+  claim if @layout.splits.is_empty() { result.size == 1 and result[0].at == @typed.size - 1 }
+  claim every ending in result { ending.at > 0 or @typed.size == 1 }
+
+  @layout.above(@typed.size)
+}
 
 // Why a line isn't checked.
 type Doubt =
@@ -115,11 +132,45 @@ spec fn Work.is_right_for(self, count: Int) -> Bool {
 
 spec fn Work.is_right_throughout(self) -> Bool { @typed.size > 1 and @is_right_for(@typed.size) }
 
-spec fn Work.is_shown(self, at: Size, kept: FalseAnswer) -> Bool {
-  match kept {
-    :banned(banned) => banned.is_shown(@line(0), @line(at))
-    :unmet(x, condition) => steps.is_unmet(x, @line(0), @line(condition), @line(at))
+// Whether these are the last line's answers. With cases, they're those of the endings together, and
+// are the problem's too.
+spec fn Work.ends_with(self, found: RealSet) -> Bool {
+  if @layout.splits.is_empty() {
+    return steps.is_final(found, @line(@typed.size - 1), @line(0))
   }
+
+  steps.is_final(found, @together(@endings()), @line(0))
+    and @answers(0) is some(wanted)
+    and found.equals(wanted)
+}
+
+spec fn Work.has_no_banned_answer(self, at: Size) -> Bool {
+  (not steps.is_answer(@line(at)) or steps.has_no_banned_value(@line(at), @line(0)))
+    and (steps.answer_in(@line(at)) is not some(answer)
+      or steps.has_no_banned_value(answer, @line(0)))
+}
+
+spec fn Work.is_shown(self, ending: Part, kept: FalseAnswer) -> Bool {
+  match kept {
+    :banned(banned) => banned.is_shown(@line(0), @line(ending.at))
+    :unmet(x, condition) => ending.condition == condition
+      and steps.is_unmet(x, @line(0), @line(condition), @line(ending.at))
+  }
+}
+
+// Whether nothing excuses a step that changes the solutions.
+spec fn Work.is_to_blame(self, step: WrongStep, chain: [Step]) -> Bool {
+  @unread_case(step) is none
+    and not @is_left_to_other_cases(step)
+    and not @is_true_count(step.at, chain[step.at])
+    and every reading: Reading { not @is_right_if_reread(step.at, reading) }
+}
+
+spec fn Work.is_answer_to_blame(self, at: Size, kept: FalseAnswer, chain: [Step]) -> Bool {
+  0 < at < @typed.size
+    and (any ending in @endings() { ending.at == at and @is_shown(ending, kept) })
+    and not @is_true_count(at, chain[at])
+    and every reading: Reading { not @is_answer_right_if_reread(at, reading) }
 }
 
 spec fn Work.has_cause(self, at: Size, doubt: Doubt) -> Bool {
@@ -132,43 +183,44 @@ spec fn Work.has_cause(self, at: Size, doubt: Doubt) -> Bool {
     :no_step => @typed.size == 1
     :remark => 0 < at < chain.size
       and @typed[at].follows_remark
-      and (not steps.keeps_answers(chain, at) or @has_false_answer(at - 1))
+      and (@has_false_answer(at - 1) or any below in at..chain.size {
+        not steps.keeps_answers(chain, below) and @remark_crossed(below) == at
+      })
     :comma => at < chain.size and @has_unclear_comma(at)
     :count => 0 < at < chain.size and @is_true_count(at, chain[at])
-    :unread_case(below) => steps.compare(chain) is :wrong(step) and @unread_case(step) == below
-    :other_case => steps.compare(chain) is :wrong(step) and @is_left_to_other_cases(step)
+    :unread_case(below) => any step: WrongStep {
+      step.at == at and step.is_first_in(chain) and @unread_case(step) == below
+    }
+    :other_case => any step: WrongStep {
+      step.at == at and step.is_first_in(chain) and @is_left_to_other_cases(step)
+    }
     :conclusion => at == @typed.size - 1 and @ends_in_two_answers()
   }
 }
 
 fn Work.verdict(self) -> Verdict {
   spec chain = @chain()
-  spec last = @typed.size - 1
-  claim if result is :right(answers) {
-    @is_right_throughout() and steps.is_final(answers, @line(last), @line(0))
-  }
+  claim if result is :right(answers) { @is_right_throughout() and @ends_with(answers) }
 
-  claim if result is :right(_) and steps.is_answer(@line(last)) {
-    steps.has_no_banned_value(@line(last), @line(0))
-  }
-
-  claim if result is :right(_) and steps.answer_in(@line(last)) is some(answer) {
-    steps.has_no_banned_value(answer, @line(0))
+  // The harm: a zero of an original denominator never passes as an answer, in whichever case.
+  claim if result is :right(_) {
+    every ending in @endings() { @has_no_banned_answer(ending.at) }
   }
 
   claim if result is :wrong_step(step) {
-    step.is_first_in(chain)
-      and step.is_exposed(chain)
-      and not @is_true_count(step.at, chain[step.at])
-      and every reading: Reading { not @is_right_if_reread(step.at, reading) }
+    step.is_first_in(chain) and step.is_exposed(chain) and @is_to_blame(step, chain)
   }
 
   claim if result is :wrong_answer(at, kept, answers) {
-    @is_right_throughout()
-      and steps.is_final(answers, @line(last), @line(0))
-      and @is_shown(at, kept)
-      and not @is_true_count(at, chain[at])
-      and every reading: Reading { not @is_answer_right_if_reread(at, reading) }
+    @is_right_throughout() and @ends_with(answers) and @is_answer_to_blame(at, kept, chain)
+  }
+
+  // Nothing is passed or blamed without reading and solving the lines down to it.
+  claim match result {
+    :right(_) => @is_solved_to(@typed.size - 1)
+    :wrong_step(step) => @is_solved_to(step.at)
+    :wrong_answer(at, _, _) => @is_solved_to(at)
+    :unchecked(_, _) => true
   }
 
   // The harm: a student is never blamed for the step to a case, a check or another's work.
@@ -223,6 +275,14 @@ fn Work.verdict_with_commas_as_cases(self) -> Verdict {
 
 // The step changes the solutions, so it's wrong unless there's a doubt.
 fn Work.verdict_on_step(self, take step: WrongStep, chain: [Step]) -> Verdict {
+  proved require chain == @chain() and step.is_first_in(chain)
+  claim match result {
+    :wrong_step(blamed) =>
+      blamed == step and not @typed[step.at].follows_remark and @is_to_blame(step, chain)
+    :unchecked(at, doubt) => at <= step.at and @has_cause(at, doubt)
+    else => false
+  }
+
   if @unread_case(step) is some(below) { return :unchecked(step.at, :unread_case(below)) }
   if @remark_crossed(step.at) is some(at) { return :unchecked(at, :remark) }
   if @is_true_count(step.at, chain[step.at]) { return :unchecked(step.at, :count) }
@@ -255,8 +315,18 @@ fn Work.answers_under(self, part: Part) -> RealSet? {
 
 // Every step is right, but a final answer may keep a value that the steps were compared without.
 fn Work.verdict_on_answers(self, take solutions: RealSet, chain: [Step]) -> Verdict {
-  for at in @endings().map(part => part.at) {
-    kept = @false_answer(at) else continue
+  proved require chain == @chain() and chain.size == @typed.size and chain.size > 1
+  claim match result {
+    :right(found) => found == solutions
+      and every ending in @endings() { @has_no_banned_answer(ending.at) }
+    :wrong_answer(at, kept, found) => found == solutions and @is_answer_to_blame(at, kept, chain)
+    :unchecked(at, doubt) => at < @typed.size and @has_cause(at, doubt)
+    :wrong_step(_) => false
+  }
+
+  for ending in @endings() {
+    kept = @false_answer(ending) else continue
+    at = ending.at
     if @ends_in_two_answers() { return :unchecked(@typed.size - 1, :conclusion) }
     if @is_true_count(at, chain[at]) { return :unchecked(at, :count) }
     for reading in Reading.all {
@@ -294,6 +364,12 @@ fn Work.unread_case(self, step: WrongStep) -> Size? {
 // The first line below a remark that the step to this line crosses. The step from a split line
 // crosses those above its own case and the earlier ones.
 fn Work.remark_crossed(self, at: Size) -> Size? {
+  claim if result is some(line) {
+    (line == at or 0 < line < at) and @typed[line].follows_remark
+  } else {
+    not @typed[at].follows_remark
+  }
+
   var crossed = List<Size>()
   if @layout.split_at(at) is some(split) and at <= split.case_at(at).first_step() {
     crossed = split.first_lines().filter(start => start < at)
@@ -322,18 +398,30 @@ fn Work.is_true_count(self, at: Size, step: Step) -> Bool {
     and before.without(after).is_empty()
 }
 
-// What would be wrong with the line as a final answer. A condition isn't one, and it leaves a
-// case's answer alone if a closing step follows.
-fn Work.false_answer(self, at: Size) -> FalseAnswer? {
-  split = @layout.split_at(at)
-  condition = if split is some(found) { found.case_at(at).condition() } else { none }
-  if condition == at { return none }
-  if steps.banned_answer(@line(0), @line(at)) is some(banned) { return :banned(banned) }
-  if condition is not some(above) or split?.end() != @typed.size { return none }
-  :unmet(try steps.unmet_answer(@line(0), @line(above), @line(at)), above)
+fn Work.false_answer(self, ending: Part) -> FalseAnswer? {
+  claim if result is some(kept) {
+    @is_shown(ending, kept)
+  } else {
+    @has_no_banned_answer(ending.at)
+  }
+
+  if steps.banned_answer(@line(0), @line(ending.at)) is some(banned) { return :banned(banned) }
+  condition = try ending.condition
+  :unmet(try steps.unmet_answer(@line(0), @line(condition), @line(ending.at)), condition)
 }
 
-fn Work.has_false_answer(self, at: Size) -> Bool { @false_answer(at) is not none }
+// Whether the line would be wrong as a final answer. A condition isn't one, and it leaves a case's
+// answer alone if a closing step follows.
+fn Work.has_false_answer(self, at: Size) -> Bool {
+  var ending = Part { at }
+  if @layout.split_at(at) is some(split) {
+    condition = split.case_at(at).condition()
+    if condition == at { return false }
+    if split.end() == @typed.size { ending.condition = condition }
+  }
+
+  @false_answer(ending) is not none
+}
 
 // The answer above a remark may be the final one, as it is above "Check:". So this finds a step
 // across a remark that leaves a false value behind, where no answer straight below drops it.
