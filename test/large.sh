@@ -25,6 +25,16 @@ expect_report pile 1 '2,000 problems: 1,000 right, 1,000 wrong, 0 not checked'
 { echo 'x^2/(x - 1) = 1/(x - 1)'; repeat 3000 'x = ±1\nAgain:\n'; echo 'x = -1'; } > remarks
 expect_report remarks 0 'remarks:1: right: x = -1'
 
+{ printf '|x| = 2\nCase 1: x >= 0\n'; repeat 1500 'x = 2\nAgain:\n'; printf 'Case 2: x < 0\n'
+  repeat 1500 'x = -2\n'; } > long_cases
+expect_report long_cases 0 'long_cases:1: right: x = -2 or x = 2'
+
+{ echo 'x^2 = 4'; repeat 500 'x = 2\nx = -2\nx = ±2\nCase 1: x = 2\nCase 2: x = -2\nx = ±2\n'; } > splits
+expect_report splits 0 'splits:1: right: x = -2 or x = 2'
+
+awk 'BEGIN { print "0 <= x < 100"; for (n = 0; n < 100; n++) printf "%d <= x < %d\n", n, n + 1 }' > cases
+expect_report cases 0 'cases:1: right: 0 <= x < 100'
+
 printf 'x = 1%s/3\n3x = 1%s1\n' "$(repeat 2000 0)" "$(repeat 1999 0)" > digits
 expect_report digits 1 'digits:2: wrong: this step loses a solution'
 
