@@ -1,18 +1,18 @@
 # Notes
 
 ## Open questions
-- **Can a case be split again?** We say no, since each step in a case is compared with the one above.
-  So in `x = 0`, `x^2 = 1`, `x = 1`, `x = -1`, the `x = 1` is wrong, though the work is right.
-- **What if a step in one case only drops a solution that another case ends with?** It isn't right, so
-  it can't pass, and rule 9 says that it can't be blamed. We say that it isn't checked.
-- **Is a value against its case's condition false, if it does solve the problem?** We say no. So
-  `|x| = 2x` is right if both `x >= 0` and `x < 0` end in `x = 0`.
-- **Does an answer that only cuts the last case down to its condition close the cases?** It may share
-  a value with an earlier case, and be blamed for lacking the rest. By rule 9 we say no, if a line
-  follows it or no earlier case ends with a false solution.
-- **Which `Answer:` may have a blank line above it?** Problems are split before anything is solved. So
-  we say any in numbered cases, until one has closed them by its word alone. That takes in a case's
-  own `Answer:`. After `or` or unmarked cases, the blank line still splits the problem.
+- **Can a rounded answer close the cases?** We say only with `Answer:`, and it's then compared with all
+  the cases together. Without that it's inside the last case, even if it lists every solution.
+- **Is a chain such as `x = 2/3 ≈ 0.67` a rounded answer?** We say yes, since `x = 6/2 = 3` is an
+  answer, and both numbers are its values. If they don't match each other, as in
+  `x = sqrt(2) ≈ -1.41`, a line that would have passed isn't checked.
+- **What if a rounded answer keeps a denominator's zero from the line above?** Rule 4 doesn't let it
+  pass. Both lines are true for it, so rule 3 doesn't let us say that it matches no solution of that
+  line. We report that the answer keeps a false solution, as for an exact answer.
+- **Does the rule on commas go for a rounded answer?** We say yes. So `x = ±sqrt(2), x ≈ 1.41` isn't
+  checked, since it may be two steps, of which the second misses a solution.
+- **What if a step in a case loses two solutions, and another case has one and a later step the other?**
+  Neither has all that it lost, so we say that it's still wrong.
 
 ## Rules that must always hold
 1. A step that keeps the same solutions is never marked wrong, however unusual it is.
@@ -30,6 +30,8 @@
    right.
 9. No step is blamed merely for lacking a solution that another case has. The step that closes the
    cases has to have them all.
+10. Rounding is judged exactly, however many places are typed.
+11. A rounded answer never passes if it misses a solution.
 
 ## Other rules
 - The original denominators are those on a problem's first line, including the base of a negative
@@ -48,7 +50,7 @@
 - `infinitely many solutions` passes wherever `all real numbers` would. Otherwise it isn't checked
   after a line that has infinitely many, even with a true restriction such as `, x != 0`. After a
   line with finitely many, it's wrong.
-- Decimals are exact, so going from `3x = 1` to `x = 0.33` is wrong. A line with `≈` isn't checked.
+- Decimals are exact, so going from `3x = 1` to `x = 0.33` is wrong.
 - Equations that are joined by `and` or by commas are cases, so `x = 2 and x = 3` lists two
   solutions. After a comma, `x != 1` restricts the whole line. A comma between an inequality and
   another comparison isn't guessed at.
@@ -94,7 +96,7 @@
 - `#2` and `#2b` need a space or nothing after them, so `#2)` and `#2nd` open comments.
 - `(a)` or `[a]` is a label if the rest of its line is empty, is a heading, or has a different
   unknown. So `(x) (x - 2) = 0` is a product.
-- A line with a comparison sign is never a heading, even if it ends with a colon.
+- A line with a comparison sign, `≈` or `~` is never a heading, even if it ends with a colon.
 - CR, LF and CRLF each end one line.
 - A problem needn't reach an answer to be right, but one with a single line isn't checked.
 - Checking stops at the first line that can't be read or solved. A wrong step before it is still
@@ -126,6 +128,10 @@
   can't be read or solved.
 - A step in numbered cases that only loses solutions isn't blamed if an unreadable line below it in its
   case starts with `or` or `case`. That line is reported as not checked.
+- A step in a case, below its first line, isn't checked if it only drops solutions that other cases
+  end with.
+- Cases don't nest. But a step in one, even its first, isn't checked if it only loses solutions, and
+  the later steps of that case have them all between them. A closing step isn't one of those.
 - If the first lines of several numbered cases divide the number line, give or take single points,
   they're conditions. The step below each is compared with the split line. Throughout that case only
   values that meet the condition count, though slips are looked for without it. A solution that meets
@@ -135,7 +141,31 @@
   answer, other than its first step, that changes the solutions and shares one with an earlier case's
   last step, ignoring conditions. That closing step is compared with all the cases' last steps
   together, each under its condition. Work then goes on as usual, so it may open cases itself.
+- An answer that only cuts the last case down to its condition, and lacks some of the solutions,
+  doesn't close the cases if a line follows it or no earlier case ends with a false solution.
+- In numbered cases, any `Answer:` may have a blank line above it, until one has closed them by its
+  word alone. That takes in a case's own `Answer:`. After `or` or unmarked cases, the blank line still
+  splits the problem.
 - If nothing closes the cases, each one's last step is a final answer if it's an answer at all. It's
   wrong if it keeps a false solution, whether a denominator's zero or a value against its condition.
   But if the last case ends in two answers, that problem isn't checked instead. A wrong step is
   reported before any such answer, even one above it.
+- A value against its case's condition isn't false if it does solve the problem. So `|x| = 2x` is right
+  if both `x >= 0` and `x < 0` end in `x = 0`.
+
+### Rounded answers
+- A rounded answer is a last line that lists values, with `≈` or `~` for at least one `=`. After that
+  sign comes a decimal or a whole number, which may have `-` or `±`. No other line with either sign is
+  checked, and that includes one with a restriction such as `, x != 1`.
+- A bare value borrows the last sign before it, so both decimals in `x = 1 ± sqrt(2) ≈ 2.41, -0.41` are
+  rounded.
+- A rounded value matches any number that rounds to it, at as many places as were typed. Halves round
+  away from zero, and `-0.0` is `0.0`. A value after `=` matches only itself, and `sqrt(-4)` is no value.
+- The line is right if every solution of the line above is matched, and each of its own values matches
+  one. One value may match several solutions, and several may match one.
+- Otherwise it's wrong, unless a remark or another reading excuses it. No slip is looked for. The report
+  has the least solution that's missing, rounded to the most places of any rounded value, and the least
+  value that matches nothing, with its digits as typed.
+- It isn't checked inside a case, as a first line, or below a line with infinitely many solutions.
+- By rule 9, a list with rounded values can open an unmarked case, or have what a step in its case lost.
+  So after `3x^2 = x`, the lines `x = 0` and `x ≈ 0.33` aren't checked, and `x = 0` isn't blamed.
