@@ -295,6 +295,23 @@ test "nor for cutting the last case down to its condition" {
   expect headline("x^2 = 4; Case 1: x >= 0; x = ±2; Case 2: x < 0; |x| = 2; x = -2") == both
 }
 
-test "a case isn't split again" {
-  expect headline("x^3 = x; x = 0; x^2 = 1; x = 1; x = -1") == "4: {loses}"
+const nested = "this may split its case again, and cases don't nest"
+
+test "a step isn't checked if later steps of its case have all that it lost" {
+  expect headline("x^3 = x; x = 0; x^2 = 1; x = 1; x = -1") == "4: {so_far}: {nested}"
+  expect headline("x^3 = x; x^2 = 1; x = 1; ?; x = -1; or x = 0") == "3: {so_far}: {nested}"
+  expect headline("x^3 = x; Case 1: x^3 = x; x = 0; x = 1; x = -1") == "3: {so_far}: {nested}"
+  expect headline("x^3 = x; Case 1: x = 0; Case 2: x = 1; x = -1") == "3: {so_far}: {nested}"
+  expect headline("x^3 = x; Case 1: x >= 0; x = 0; x = 1; Case 2: x < 0; x = -1")
+    == "3: {so_far}: {nested}"
+}
+
+test "it's wrong if it gains too, or its own case never has some of what it lost" {
+  cases = "x^3 = x; Case 1: x = 0; Case 2: x^2 = 1"
+  expect headline("{cases}; x = 1 or x = 5; x = -1").starts_with("4: {loses} and gains")
+  expect headline("{cases}; x = 1; " + each("x = 1", "x = 0, ±1", "Answer: x = -1")) == "4: {loses}"
+  expect headline("x^3 = x; Case 1: x^3 = x; x = 0; x = 1") == "3: {loses}"
+
+  // A condition isn't a step.
+  expect headline("x^3 = x; Case 1: x > 0; x = 1; Case 2: x < 0; x = -1, 0") == "4: {loses}"
 }

@@ -156,7 +156,10 @@ fn Sheet.fault(
 ) -> (Outcome, Int)? {
   stray = own.rows.first_where(at => @rows[at].lead is :either and lead is :case)
   if own.start == blamed {
-    return if only_loses and stray is some(at) { (:unchecked, at) } else { (:wrong, blamed) }
+    if only_loses and stray is some(at) { return (:unchecked, at) }
+    given = union((all.map(branch => branch.start) + own.rows).map(n => @values(n)))
+    is_made_up = only_loses and own.rows.has(blamed) and apart(@values(0), given).is_empty()
+    return (if is_made_up { :unchecked } else { :wrong }, blamed)
   }
 
   elsewhere = union(all.filter(branch => branch != own).map(branch => @ending(branch)))
@@ -167,7 +170,9 @@ fn Sheet.fault(
     if before == after { continue }
     if not apart(after, before).is_empty() { return (:wrong, at) }
     if stray is some(below) { return (:unchecked, below) }
-    return (if apart(apart(before, after), elsewhere).is_empty() { :unchecked } else { :wrong }, at)
+    later = union(own.rows.filter(n => n > at).map(n => @values(n)))
+    is_excused = [elsewhere, later].any(kept => apart(apart(before, after), kept).is_empty())
+    return (if is_excused { :unchecked } else { :wrong }, at)
   }
 
   none
@@ -234,6 +239,12 @@ test "work with any one line changed is marked as the model says" {
       expect_as_model(work[..at] + [Row { ..work[at], lead }] + work[at + 1..])
     }
   }
+}
+
+test "so is a case that's split again, whatever its last line is" {
+  start = [(Lead.bare, Content.cubic), (:case, :zero), (:case, :square), (:bare, :one)]
+  work = start.map(((lead, content)) => Row { lead, content })
+  expect_as_model(work + [Row { lead: each(Lead.all), content: each(Content.all) }])
 }
 
 type Edit = insert(Row) | add_line(Content) | change(Content) | lead(Lead) | repeat | remove

@@ -734,3 +734,26 @@ test "cases that can't be checked are each given their reason" with scenarios {
     }
   })
 }
+
+test "a case that may be split again isn't checked" with scenarios {
+  with_tool(() => {
+    input = """
+      |x^2 - 5| = 4
+      Case 1: x^2 - 5 = 4
+      x = 3
+      x = -3
+      Case 2: x^2 - 5 = -4
+      x = ±1
+
+      """
+    expect run_command("", input: input) == CommandResult {
+      exit_code: 2,
+      stdout: """
+        stdin:3: right so far, but not checked from here: this may split its case again, and cases don't nest
+            3 | x = 3
+        1 problem: 0 right, 0 wrong, 1 not checked
+
+        """,
+    }
+  })
+}

@@ -172,6 +172,7 @@ fn Work.reason(self, line: Line, doubt: Doubt) -> Text {
     }
     :unread_case(_) => panic("the line below has a doubt of its own")
     :other_case => "it drops a solution of its own case, though another case has it"
+    :nested_case => "this may split its case again, and cases don't nest"
     :conclusion => "this may be the final answer, so it needs `Answer:`"
   }
 }

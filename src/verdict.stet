@@ -114,6 +114,7 @@ type Doubt =
   | flawed(Flaw)
   | unread_case(below: Size)  // The step can't be blamed without a line below it.
   | other_case
+  | nested_case
   | conclusion
 
 // A value that a final answer shouldn't have kept.
@@ -162,6 +163,7 @@ spec fn Work.is_shown(self, ending: Part, kept: FalseAnswer) -> Bool {
 spec fn Work.is_to_blame(self, step: WrongStep, chain: [Step]) -> Bool {
   @unread_case(step) is none
     and not @is_left_to_other_cases(step)
+    and not @may_split_case(step)
     and not @is_true_count(step.at, chain[step.at])
     and every reading: Reading { not @is_right_if_reread(step.at, reading) }
 }
@@ -193,6 +195,9 @@ spec fn Work.has_cause(self, at: Size, doubt: Doubt) -> Bool {
     }
     :other_case => any step: WrongStep {
       step.at == at and step.is_first_in(chain) and @is_left_to_other_cases(step)
+    }
+    :nested_case => any step: WrongStep {
+      step.at == at and step.is_first_in(chain) and @may_split_case(step)
     }
     :conclusion => at == @typed.size - 1 and @ends_in_two_answers()
   }
@@ -290,7 +295,8 @@ fn Work.verdict_on_step(self, take step: WrongStep, chain: [Step]) -> Verdict {
     if @is_right_if_reread(step.at, reading) { return :unchecked(step.at, :two_readings(reading)) }
   }
 
-  if @is_left_to_other_cases(step) { :unchecked(step.at, :other_case) } else { :wrong_step(step) }
+  if @is_left_to_other_cases(step) { return :unchecked(step.at, :other_case) }
+  if @may_split_case(step) { :unchecked(step.at, :nested_case) } else { :wrong_step(step) }
 }
 
 // Whether a step within a case gains nothing, and only loses what the other cases end with.
@@ -307,6 +313,20 @@ fn Work.is_left_to_other_cases(self, step: WrongStep) -> Bool {
   }
 
   lost.is_empty()
+}
+
+// Whether a step in a case gains nothing, and only loses what later steps of that case have.
+fn Work.may_split_case(self, step: WrongStep) -> Bool {
+  split = @layout.split_at(step.at) else return false
+  own = split.case_at(step.at)
+  if step.gained is not none or step.at < own.first_step() { return false }
+  var lost = step.before.without(step.after)
+  for at in step.at + 1..own.end {
+    if @answers(at) is some(given) { lost = lost.without(given) }
+    if lost.is_empty() { return true }
+  }
+
+  false
 }
 
 fn Work.answers_under(self, part: Part) -> RealSet? {
