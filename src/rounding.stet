@@ -1,0 +1,34 @@
+// Decimals that stand for all the numbers that round to them.
+import big { Integer }
+import ./point { Point }
+import ./ratio { Ratio }
+
+// It's `units` of its last decimal place, so 1.40 is 140 units at 2 places.
+pub data Rounded { units: Integer, places: Size }
+
+fn scale(places: Size) -> Integer { Integer.from_int(10).pow(places) }
+
+// Rounds x to this many places.
+pub fn of(x: Point, places: Size) -> Rounded {
+  up = Rounded { units: x.round_times(scale(places)), places }
+  if up.matches(x) { up } else { Rounded { units: up.units.sub_int(1), places } }
+}
+
+pub fn Rounded.value(self) -> Ratio { ratio.fraction(@units, scale(@places)) }
+
+// Whether x rounds to this. A half rounds away from zero.
+pub fn Rounded.matches(self, x: Point) -> Bool {
+  (top, bottom) = (@units.mul_int(2), scale(@places).mul_int(2))
+  from_low = x.compare(point.of_ratio(ratio.fraction(top.sub_int(1), bottom)))
+  from_high = x.compare(point.of_ratio(ratio.fraction(top.add_int(1), bottom)))
+  (from_low > 0 or (from_low == 0 and @units.sign() > 0))
+    and (from_high < 0 or (from_high == 0 and @units.sign() < 0))
+}
+
+pub Rounded is Shown {
+  fn text(self) -> Text {
+    var text = "{@units.abs()}".pad_start(@places + 1, '0')
+    if @places > 0 { text.insert(text.size - @places, ".") }
+    if @units.negative { "-{text}" } else { text }
+  }
+}
