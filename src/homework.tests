@@ -33,6 +33,7 @@ test "a bracket ends a label even with no space after it, but a decimal point do
 
 test "a step isn't taken for a label or a heading" {
   expect outline("2x = 6\nx = 3\nAnswer: 4.") == ["[] 1: 2x = 6, 2: x = 3, 3: 4"]
+  expect outline("3x = 1\nx ~ 0.4:") == ["[] 1: 3x = 1, 2: x ~ 0.4:"]
   expect outline("Solve 2x + 3 = 7:\n2x = 10") == ["[] 1: Solve 2x + 3 = 7:, 2: 2x = 10"]
 }
 

@@ -1,7 +1,7 @@
 // Decimals that stand for all the numbers that round to them.
 import big { Integer }
 import ./point { Point }
-import ./ratio { Ratio }
+import ./ratio
 
 // It's `units` of its last decimal place, so 1.40 is 140 units at 2 places.
 pub data Rounded { units: Integer, places: Size }
@@ -14,7 +14,13 @@ pub fn of(x: Point, places: Size) -> Rounded {
   if up.matches(x) { up } else { Rounded { units: up.units.sub_int(1), places } }
 }
 
-pub fn Rounded.value(self) -> Ratio { ratio.fraction(@units, scale(@places)) }
+// The text has to be a numeral, which may have a minus sign.
+pub fn as_typed(text: Str) -> Rounded {
+  (whole, after_point) = text.cut('.')
+  places = after_point else ""
+  units = Integer.parse_decimal("{whole}{places}", text.size) else panic("it's a numeral")
+  Rounded { units, places: places.size }
+}
 
 // Whether x rounds to this. A half rounds away from zero.
 pub fn Rounded.matches(self, x: Point) -> Bool {

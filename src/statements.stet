@@ -1,7 +1,11 @@
 // Reads a whole line: comparisons, and the words and commas that join them.
 import ./algebra { Statement }
 import ./expressions
+import ./rounding
 import ./tokens { Kind, Token, Unreadable }
+import ./value_lists { Joint, ListedValue, ValueList }
+
+part rounded_lines
 
 // Each of these departs from the usual reading in one way that a student may well mean.
 pub table Reading | condition: Str {
@@ -24,6 +28,19 @@ pub data Wording {
 
 // `unknown` is the letter that the problem uses. The first letter that's read sets it.
 pub fn parse(line: Str, edit unknown: Text?, reading: Reading? = none) -> (Statement, Wording) {
+  words = words_of(line, edit unknown, reading)
+  if words.any(word => word.kind is :about) { fail Unreadable { reason: rounded_form } }
+
+  var wording = Wording {}
+  found = statement(words, reading, edit wording) catch TooDeep(_) {
+    fail Unreadable { reason: "it's nested too deeply" }
+  }
+
+  wording.is_count = words.any(word => word.kind is :infinitely_many) and only_restricts(found)
+  (found, wording)
+}
+
+fn words_of(line: Str, edit unknown: Text?, reading: Reading?) -> List<Token> {
   var words = tokens.read(line, edit unknown)
   if bracketed_label(words) is some(label) {
     fail Unreadable { reason: "`{label}` could be a label or a number" }
@@ -34,13 +51,7 @@ pub fn parse(line: Str, edit unknown: Text?, reading: Reading? = none) -> (State
     if reading is some(:wide_root) and word.kind is :sqrt { word.kind = :wide_sqrt }
   }
 
-  var wording = Wording {}
-  found = statement(words, reading, edit wording) catch TooDeep(_) {
-    fail Unreadable { reason: "it's nested too deeply" }
-  }
-
-  wording.is_count = words.any(word => word.kind is :infinitely_many) and only_restricts(found)
-  (found, wording)
+  words
 }
 
 // The (2) in "(2) x + 3 = 7", which may number the problem or multiply the x.
@@ -126,7 +137,13 @@ fn statement(line: [Token], reading: Reading?, edit wording: Wording) -> Stateme
 
 fn is_value(words: [Token]) -> Bool {
   not words.any(token => {
-    token.kind is :relation(_) | :member | :comma | :nothing | :everything | :infinitely_many
+    token.kind is :relation(_)
+      | :about
+      | :member
+      | :comma
+      | :nothing
+      | :everything
+      | :infinitely_many
   })
 }
 
@@ -287,6 +304,12 @@ fn set_notation(words: [Token], reading: Reading?) -> Statement? {
   algebra.any_of(members)
 }
 
+// Reads a value as if "x =" came before it.
+fn equal_to(value: [Token], reading: Reading?) -> Statement {
+  lead = [Token { kind: :unknown, text: "" }, Token { kind: :relation(:equal), text: "=" }]
+  comparisons(lead + value, reading)
+}
+
 fn set_piece(words: [Token], reading: Reading?) -> Statement? {
   if words is [only] and only.kind is :nothing { return Statement.any([]) }
   if words is [only] and only.kind is :everything | :infinitely_many { return Statement.all([]) }
@@ -301,8 +324,7 @@ fn set_piece(words: [Token], reading: Reading?) -> Statement? {
       fail Unreadable { reason: comma_in_number }
     }
 
-    lead = [Token { kind: :unknown, text: "" }, Token { kind: :relation(:equal), text: "=" }]
-    return algebra.any_of(items.map(item => comparisons(lead + item, reading)))
+    return algebra.any_of(items.map(item => equal_to(item, reading)))
   }
 
   [low, high] = items else return none

@@ -9,6 +9,7 @@ pub type Kind =
   | numeral(Ratio)
   | unknown
   | relation(Relation)
+  | about
   | superscript(Int)
   | plus
   | minus
@@ -36,6 +37,10 @@ pub type Kind =
 // `gap` is the width of the space before it.
 pub data Token { kind: Kind, text: Text, gap: Int = 0 }
 
+const rounding_signs: List<Text> = ["≈", "~"]
+
+pub fn has_rounding_sign(line: Str) -> Bool { rounding_signs.any(sign => line.contains(sign)) }
+
 // The first spelling that matches wins, so a longer one comes before any that it begins with.
 const spellings: List<(Kind, List<Text>)> = [
   (:relation(:unequal), ["!=", "<>", "=/=", "≠"]),
@@ -44,6 +49,7 @@ const spellings: List<(Kind, List<Text>)> = [
   (:relation(:equal), ["="]),
   (:relation(:less), ["<"]),
   (:relation(:greater), [">"]),
+  (:about, rounding_signs),
   (:superscript(2), ["²"]),
   (:superscript(3), ["³"]),
   (:superscript(4), ["⁴"]),
