@@ -110,9 +110,10 @@ fn Work.unmarked_cases(self, start: Size, end: Size, solutions: RealSet) -> Spli
   if is_clear { split } else { Split { ..split, flaw: :needs_marking } }
 }
 
-// A last line that can't be read is left to be reported as that.
+// A last line that's rounded, or can't be read, is left to be reported as that.
 fn Work.may_end_in_answer(self, case: Case) -> Bool {
-  case.start < case.end and (@is_answer(case.end - 1) or @parsed[case.end - 1] is :refused(_))
+  case.start < case.end
+    and (@is_answer(case.end - 1) or @parsed[case.end - 1] is not :understood(_, _))
 }
 
 // Ends the last case above the closing step, if there is one.

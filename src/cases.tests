@@ -1,25 +1,6 @@
-import ./homework
+import ./headlines { after_remark, fraction, gains, headline, keeps, loses, only_mark, so_far }
 
-// A semicolon stands for the end of a line.
-fn only_mark(work: Str) -> Mark {
-  [problem] = homework.problems(work.replace("; ", "\n")) else panic("it isn't one problem")
-  mark(problem)
-}
-
-fn headline(work: Str) -> Text {
-  found = only_mark(work)
-  "{found.line_number}: {found.summary}"
-}
-
-const loses = "wrong: this step loses a solution"
-const gains = "wrong: this step gains a false solution"
-const keeps = "wrong: the answer keeps a false solution"
-const so_far = "right so far, but not checked from here"
 const numbering = "cases need a step above, a step each, and the numbers 1, 2, 3 in order"
-const after_remark = "the solutions change after a remark, which may start new work"
-
-// Its only solution is -1, but clearing the denominator lets in 1.
-const fraction = "x^2/(x - 1) = 1/(x - 1)"
 
 test "numbered cases are right if their first steps have the solutions between them" {
   expect headline("x^2 = 4; Case 1: x - 2 = 0; x = 2; Case 2:; x = -2")

@@ -757,3 +757,172 @@ test "a case that may be split again isn't checked" with scenarios {
     }
   })
 }
+
+test "a right rounded answer is reported with the exact solutions" with scenarios {
+  with_tool(() => {
+    input = """
+      Ann:
+      1) x^2 - 2x - 1 = 0
+      x = 1 ± sqrt(2)
+      x ≈ 2.41, -0.414
+      2) x^2 = 2
+      Answer: x ~ ±1.4
+      3) 3x^2 = x
+      x(3x - 1) = 0
+      x = 0 or x ≈ 0.33
+      4) x^3 = 2
+      x ≈ 1.2599210499
+
+      """
+    expect run_command("", input: input) == CommandResult {
+      stdout: """
+        stdin:2: Ann 1: right: x = 1 - sqrt(2) or x = 1 + sqrt(2)
+        stdin:5: Ann 2: right: x = -sqrt(2) or x = sqrt(2)
+        stdin:7: Ann 3: right: x = 0 or x = 1/3
+        stdin:10: Ann 4: right: x ≈ 1.259921
+        4 problems: 4 right, 0 wrong, 0 not checked
+
+        """,
+    }
+  })
+}
+
+test "halves round away from zero" with scenarios {
+  with_tool(() => {
+    input = """
+      1) 8x = -1
+      x ≈ -0.13
+      2) 200x = 201
+      x ≈ 1.01
+      3) 2x = 5
+      x ≈ 3
+
+      """
+    expect run_command("", input: input) == CommandResult {
+      stdout: """
+        stdin:1: 1: right: x = -1/8
+        stdin:3: 2: right: x = 201/200
+        stdin:5: 3: right: x = 5/2
+        3 problems: 3 right, 0 wrong, 0 not checked
+
+        """,
+    }
+  })
+}
+
+test "a badly rounded answer is wrong" with scenarios {
+  with_tool(() => {
+    input = """
+      1) 3x = 2
+      x = 2/3
+      x ≈ 0.66
+      2) x^2 = 2
+      x ≈ ±1.40
+
+      """
+    expect run_command("", input: input) == CommandResult {
+      exit_code: 1,
+      stdout: """
+        stdin:3: 1: wrong: this step loses a solution and gains a false solution
+            2 | x = 2/3
+            3 | x ≈ 0.66
+          Try x = 2/3: it solves line 2 and rounds to 0.67, but line 3 doesn't give it
+          Try x = 0.66: line 3 gives it, but it matches no solution of line 2
+          Solutions: x = 2/3
+        stdin:5: 2: wrong: this step loses a solution and gains a false solution
+            4 | x^2 = 2
+            5 | x ≈ ±1.40
+          Try x = -sqrt(2): it solves line 4 and rounds to -1.41, but line 5 doesn't give it
+          Try x = -1.40: line 5 gives it, but it matches no solution of line 4
+          Solutions: x = -sqrt(2) or x = sqrt(2)
+        2 problems: 0 right, 2 wrong, 0 not checked
+
+        """,
+    }
+  })
+}
+
+test "so is a rounded answer with too few values, or too many" with scenarios {
+  with_tool(() => {
+    input = """
+      1) x^2 = 5
+      x ≈ 2.236
+      2) 3x = 1
+      x ≈ 0.3 or x = 2
+
+      """
+    expect run_command("", input: input) == CommandResult {
+      exit_code: 1,
+      stdout: """
+        stdin:2: 1: wrong: this step loses a solution
+            1 | x^2 = 5
+            2 | x ≈ 2.236
+          Try x = -sqrt(5): it solves line 1 and rounds to -2.236, but line 2 doesn't give it
+          Solutions: x = -sqrt(5) or x = sqrt(5)
+        stdin:4: 2: wrong: this step gains a false solution
+            3 | 3x = 1
+            4 | x ≈ 0.3 or x = 2
+          Try x = 2: line 4 gives it, but it matches no solution of line 3
+          Solutions: x = 1/3
+        2 problems: 0 right, 2 wrong, 0 not checked
+
+        """,
+    }
+  })
+}
+
+test "other lines with a sign of rounding aren't checked" with scenarios {
+  with_tool(() => {
+    input = """
+      1) 6x = 4
+      x = 2/3
+      x ≈ 0.67
+      x = 2/3
+      2) 2x = sqrt(2)
+      2x ≈ 1.41
+      3) 3x > 1
+      x ≈ 0.33
+
+      """
+    expect run_command("", input: input) == CommandResult {
+      exit_code: 2,
+      stdout: """
+        stdin:3: 1: right so far, but not checked from here: a rounded answer has to be a last line such as `x ≈ 1.41`
+            3 | x ≈ 0.67
+        stdin:6: 2: not checked: a rounded answer has to be a last line such as `x ≈ 1.41`
+            6 | 2x ≈ 1.41
+        stdin:8: 3: not checked: a rounded answer needs a line above with finitely many solutions, outside any case
+            8 | x ≈ 0.33
+        3 problems: 0 right, 0 wrong, 3 not checked
+
+        """,
+    }
+  })
+}
+
+test "a rounded answer is checked below closed cases, but not inside one" with scenarios {
+  with_tool(() => {
+    input = """
+      1) |3x - 1| = 3
+      Case 1: x = 4/3
+      Case 2: x = -2/3
+      x = 4/3 or x = -2/3
+      x ≈ 1.33 or x ≈ -0.67
+      2) |3x - 1| = 3
+      Case 1: x = 4/3
+      Case 2: x = -2/3
+      x ≈ -0.67
+
+      """
+    expect run_command("", input: input) == CommandResult {
+      exit_code: 2,
+      stdout: """
+        stdin:1: 1: right: x = -2/3 or x = 4/3
+        stdin:9: 2: right so far, but not checked from here: a rounded answer needs a line above with finitely many solutions, outside any case
+            9 | x ≈ -0.67
+        2 problems: 1 right, 0 wrong, 1 not checked
+
+        """,
+    }
+  })
+}

@@ -5,14 +5,17 @@ import ./homework { Line, Problem }
 import ./layout { Case, Flaw, Layout, Part, Split }
 import ./number { Number }
 import ./point { Point }
+import ./rounding
 import ./sets { RealSet }
 import ./slips
 import ./solver
 import ./statements { Reading, Wording }
 import ./steps { BannedAnswer, Step, WrongStep }
+import ./tokens
+import ./value_lists { Mismatch, ValueList }
 import ./writing
 
-part cases, verdict
+part cases, rounded_answers, verdict
 
 // Homework takes milliseconds, but a line such as (x + 1)^99999 = 2 would hold up the whole pile.
 // The searches for a slip and for unmarked cases have their own limits, so that giving one up
@@ -27,7 +30,8 @@ pub data Mark { outcome: Outcome, line_number: Int, summary: Text, details: List
 // Whether it has the verdict's outcome, and points at the line that the verdict is about.
 spec fn Mark.follows(self, verdict: Verdict, typed: [Line]) -> Bool {
   (outcome, at) = match verdict {
-    :right(_) => (Outcome.right, 0)
+    :right(_) | :right_rounding(_) => (Outcome.right, 0)
+    :wrong_rounding(_, _) => (Outcome.wrong, typed.size - 1)
     :wrong_step(step) => (Outcome.wrong, Int(step.at))
     :wrong_answer(line, _, _) => (Outcome.wrong, Int(line))
     :unchecked(_, :unread_case(below)) => (Outcome.unchecked, Int(below))
@@ -123,7 +127,7 @@ fn may_start_cases(verdict: Verdict) -> Bool {
   match verdict {
     :wrong_step(step) => step.gained is none
     :unchecked(_, doubt) => doubt is :numbering | :remark | :two_readings(_)
-    :right(_) | :wrong_answer(_, _, _) => false
+    :right(_) | :wrong_answer(_, _, _) | :right_rounding(_) | :wrong_rounding(_, _) => false
   }
 }
 
@@ -131,7 +135,8 @@ fn Work.worded(self, verdict: Verdict) -> Mark {
   claim result.follows(verdict, @typed)
 
   match verdict {
-    :right(answers) => @right(answers)
+    :right(answers) | :right_rounding(answers) => @right(answers)
+    :wrong_rounding(mismatch, answers) => @wrong_rounding(mismatch, answers)
     :wrong_step(step) => @wrong(step)
     :wrong_answer(at, kept, answers) => @wrong_answer(at, kept, answers)
     :unchecked(at, doubt) => @unchecked(at, doubt)
@@ -173,6 +178,8 @@ fn Work.reason(self, line: Line, doubt: Doubt) -> Text {
     :unread_case(_) => panic("the line below has a doubt of its own")
     :other_case => "it drops a solution of its own case, though another case has it"
     :nested_case => "this may split its case again, and cases don't nest"
+    :nothing_to_round =>
+      "a rounded answer needs a line above with finitely many solutions, outside any case"
     :conclusion => "this may be the final answer, so it needs `Answer:`"
   }
 }
@@ -202,26 +209,33 @@ fn Work.unchecked(self, passed: Size, doubt: Doubt) -> Mark {
   }
 }
 
+const loses_solution = "loses a solution"
+const gains_solution = "gains a false solution"
+
 fn Work.wrong(self, step: WrongStep) -> Mark {
   link = @layout.link(step.at)
   (before, after) = (link.before, link.after.map(at => Part { at }))
   var details = @quote(link.lines()), harms = List<Text>()
   details.append(@diagnosis(@either(before.map(part => part.at)), @either(link.after)))
   if step.lost is some(x) {
-    harms.push("loses a solution")
+    harms.push(loses_solution)
     details.push(@trial(x, before, after))
   }
 
   if step.gained is some(x) {
-    harms.push("gains a false solution")
+    harms.push(gains_solution)
     details.push(@trial(x, after, before))
   }
 
   details.push("Solutions before: {writing.solutions(step.before, @letter)}")
   details.push("Solutions after: {writing.solutions(step.after, @letter)}")
+  @blame(step.at, harms, details)
+}
+
+fn Work.blame(self, at: Size, harms: [Text], take details: List<Text>) -> Mark {
   Mark {
     outcome: :wrong,
-    line_number: @typed[step.at].number,
+    line_number: @typed[at].number,
     summary: "wrong: this step {harms.join(" and ")}",
     details,
   }

@@ -217,6 +217,12 @@ pub fn RealSet.pieces(self) -> List<Piece> {
 
 pub fn RealSet.is_infinite(self) -> Bool { @pieces().any(piece => piece is :interval(_, _)) }
 
+// The members in order, or none if there are infinitely many.
+pub fn RealSet.points(self) -> List<Point>? {
+  if @has_lowest or @edges.any(edge => edge.has_above) { return none }
+  @edges.filter(edge => edge.has_point).map(edge => copy edge.at)
+}
+
 // A member that's easy to check by hand, or none if the set is empty.
 pub fn RealSet.example(self) -> Point? {
   claim (result is none) == @is_empty()

@@ -1,11 +1,16 @@
 // The values that a rounded answer lists, and how they match a problem's solutions.
 import ./algebra { Expr }
 import ./number { Number }
+import ./point { Point }
 import ./rounding { Rounded }
 import ./writing
 
 // `text` has its digits as they were typed.
 pub data ListedValue { number: Number, text: Text, rounded: Rounded? = none }
+
+pub fn ListedValue.matches(self, x: Point) -> Bool {
+  if @rounded is some(decimal) { decimal.matches(x) } else { x.compare(:exact(@number)) == 0 }
+}
 
 // A chain is the numbers in x = 2/3 ≈ 0.67.
 pub type Joint = comma | either | chain
@@ -23,4 +28,18 @@ pub fn ValueList.values(self) -> List<ListedValue> {
     }
     :joined(_, parts) => parts.flat_map(part => part.values())
   }
+}
+
+// The least solution that no value matches, and the least value that matches no solution. `places`
+// is the most that any value is rounded to.
+pub data Mismatch { missing: Point?, unmatched: ListedValue?, places: Size }
+
+// The solutions have to be in order.
+pub fn mismatch(values: [ListedValue], solutions: [Point]) -> Mismatch? {
+  missing = copy solutions.first_where(x => not values.any(value => value.matches(x)))
+  var unmatched = values.filter(value => not solutions.any(x => value.matches(x)))
+  if missing is none and unmatched.is_empty() { return none }
+  unmatched.sort_with((a, b) => a.number.compare(b.number) < 0)
+  places = values.filter_map(value => value.rounded?.places).max() else 0
+  Mismatch { missing, unmatched: unmatched.first(), places }
 }

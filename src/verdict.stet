@@ -1,7 +1,7 @@
 // Decides whether a problem is right, wrong or not checked.
 part of marking
 
-type Parsed = understood(Statement, Wording) | refused(reason: Text)
+type Parsed = understood(Statement, Wording) | rounded(ValueList) | refused(reason: Text)
 
 // The lines of a problem, and what each was read as. `layout` has the cases that were found.
 type Work { typed: List<Line>, parsed: List<Parsed>, letter: Text, layout: Layout = Layout {} }
@@ -17,22 +17,30 @@ fn read(typed: [Line], reading: Reading?) -> Work {
       :understood(line, wording) => any statements.parse(text, _, used) returned found {
         text == typed[at].text and used == reading and found == (line, wording)
       }
+      :rounded(list) => any statements.parse_rounded(text, _, used) returned found {
+        text == typed[at].text and used == reading and found == list
+      }
       :refused(_) => statements.parse(typed[at].text, _, _) failed _
+        or statements.parse_rounded(typed[at].text, _, _) failed _
     }
   }
 
   var parsed = List<Parsed>()
   var unknown: Text? = none
   for line in typed {
-    (statement, wording) = statements.parse(line.text, edit unknown, reading) catch e {
-      parsed.push(:refused(e.reason))
-      continue
-    }
-
-    parsed.push(:understood(statement, wording))
+    parsed.push(read_line(line.text, edit unknown, reading) catch e { :refused(e.reason) })
   }
 
   Work { typed, parsed, letter: unknown else "x" }
+}
+
+fn read_line(text: Str, edit unknown: Text?, reading: Reading?) -> Parsed {
+  if tokens.has_rounding_sign(text) {
+    return :rounded(statements.parse_rounded(text, edit unknown, reading))
+  }
+
+  (statement, wording) = statements.parse(text, edit unknown, reading)
+  :understood(statement, wording)
 }
 
 fn Work.line(self, at: Size) -> read Statement {
@@ -45,13 +53,18 @@ fn Work.wording(self, at: Size) -> read Wording {
   wording
 }
 
-// Why a line can't be compared with anything.
+// Why a line can't be compared as a step. A rounded answer may still be marked in its own way.
 fn Work.obstacle(self, at: Size) -> Doubt? {
   split = @layout.split_at(at)
   if split?.flaw is some(flaw) { return :flawed(flaw) }
   if split is none and @typed[at].is_numbered_case() { return :numbering }
   if @typed[at].starts_with_or() and split?.has_ors != true { return :stray_or }
-  if @parsed[at] is :refused(reason) { :unread(reason) } else { none }
+  match @parsed[at] {
+    :understood(_, _) => none
+    :rounded(_) if at == @typed.size - 1 => :nothing_to_round
+    :rounded(_) => :unread(statements.rounded_form)
+    :refused(reason) => :unread(reason)
+  }
 }
 
 // A step for each line, down to the first obstacle.
@@ -116,6 +129,7 @@ type Doubt =
   | other_case
   | nested_case
   | conclusion
+  | nothing_to_round
 
 // A value that a final answer shouldn't have kept.
 type FalseAnswer = banned(BannedAnswer) | unmet(value: Point, condition: Size)
@@ -124,6 +138,8 @@ type Verdict =
   | right(RealSet)
   | wrong_step(WrongStep)
   | wrong_answer(at: Size, kept: FalseAnswer, solutions: RealSet)
+  | right_rounding(solutions: RealSet)
+  | wrong_rounding(Mismatch, solutions: RealSet)
   | unchecked(at: Size, doubt: Doubt)
 
 // Whether the first `count` lines were read, and each step among them keeps the answers.
@@ -199,6 +215,8 @@ spec fn Work.has_cause(self, at: Size, doubt: Doubt) -> Bool {
     :nested_case => any step: WrongStep {
       step.at == at and step.is_first_in(chain) and @may_split_case(step)
     }
+    :nothing_to_round => @obstacle(at) == doubt
+      and (at == 0 or @layout.split_at(at) is not none or @solutions_above(at).points() is none)
     :conclusion => at == @typed.size - 1 and @ends_in_two_answers()
   }
 }
@@ -222,7 +240,7 @@ fn Work.verdict(self) -> Verdict {
 
   // Nothing is passed or blamed without reading and solving the lines down to it.
   claim match result {
-    :right(_) => @is_solved_to(@typed.size - 1)
+    :right(_) | :right_rounding(_) | :wrong_rounding(_, _) => @is_solved_to(@typed.size - 1)
     :wrong_step(step) => @is_solved_to(step.at)
     :wrong_answer(at, _, _) => @is_solved_to(at)
     :unchecked(_, _) => true
@@ -250,7 +268,8 @@ fn Work.verdict(self) -> Verdict {
 // How many lines, from the top, the verdict passes.
 fn Work.count_passed(self, verdict: Verdict) -> Int {
   match verdict {
-    :right(_) => @typed.size
+    :right(_) | :right_rounding(_) => @typed.size
+    :wrong_rounding(_, _) => @typed.size - 1
     :wrong_step(step) => step.at
     :wrong_answer(at, _, _) => at
     :unchecked(at, _) => at
@@ -258,6 +277,7 @@ fn Work.count_passed(self, verdict: Verdict) -> Int {
 }
 
 fn Work.has_unclear_comma(self, at: Size) -> Bool {
+  if @parsed[at] is :rounded(_) { return false }
   @wording(at).comma_lists.any(equations => steps.may_hide_wrong_step(equations, @line(0)))
 }
 
@@ -269,11 +289,17 @@ fn Work.verdict_with_commas_as_cases(self) -> Verdict {
     :unsolved(at) => :unchecked(at, :radical)
     :right(answers) => {
       if chain.size < @typed.size {
-        return :unchecked(chain.size, @obstacle(chain.size) else panic("the chain ends at one"))
+        doubt = @obstacle(chain.size) else panic("the chain ends at one")
+        if doubt is :nothing_to_round and @parsed[chain.size] is :rounded(list) {
+          return @verdict_on_rounding(list)
+        }
+
+        return :unchecked(chain.size, doubt)
       }
 
       if @typed.size == 1 { return :unchecked(0, :no_step) }
-      @verdict_on_answers(if @layout.splits.is_empty() { answers } else { @solutions() }, chain)
+      solutions = if @layout.splits.is_empty() { answers } else { @solutions_above(@typed.size) }
+      @verdict_on_answers(solutions, chain)
     }
   }
 }
@@ -341,7 +367,7 @@ fn Work.verdict_on_answers(self, take solutions: RealSet, chain: [Step]) -> Verd
       and every ending in @endings() { @has_no_banned_answer(ending.at) }
     :wrong_answer(at, kept, found) => found == solutions and @is_answer_to_blame(at, kept, chain)
     :unchecked(at, doubt) => at < @typed.size and @has_cause(at, doubt)
-    :wrong_step(_) => false
+    else => false
   }
 
   for ending in @endings() {
@@ -359,9 +385,10 @@ fn Work.verdict_on_answers(self, take solutions: RealSet, chain: [Step]) -> Verd
   if @remark_after_false_answer() is some(at) { :unchecked(at, :remark) } else { :right(solutions) }
 }
 
-// What right work ends with. Comparing it with the problem keeps a faulty layout from passing.
-fn Work.solutions(self) -> RealSet {
-  found = steps.answers(@together(@endings()), @line(0)) else panic("each line was solved")
+// What the right work above a line ends with. Comparing it with the problem keeps a faulty layout
+// from passing.
+fn Work.solutions_above(self, at: Size) -> RealSet {
+  found = steps.answers(@together(@layout.above(at)), @line(0)) else panic("each line was solved")
   if @answers(0) is some(wanted) and found.equals(wanted) { return found }
   panic("the cases don't have the problem's solutions")
 }
@@ -452,6 +479,9 @@ fn Work.remark_after_false_answer(self) -> Size? {
 
   var unsettled: Size? = none
   for at in 1..@typed.size {
+    // A rounded answer that gets this far is right, so it has dropped any false value.
+    if @parsed[at] is :rounded(_) { break }
+
     // The case above ends here, and its answer is either final or left for a closing step to mend.
     if @layout.split_at(at) is some(split)
         and at > split.start()
