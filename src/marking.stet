@@ -12,7 +12,7 @@ import ./solver
 import ./statements { Reading, Wording }
 import ./steps { BannedAnswer, Step, WrongStep }
 import ./tokens
-import ./value_lists { Mismatch, ValueList }
+import ./value_lists { ListedValue, Mismatch, ValueList }
 import ./writing
 
 part cases, rounded_answers, verdict
@@ -136,7 +136,9 @@ fn Work.worded(self, verdict: Verdict) -> Mark {
 
   match verdict {
     :right(answers) | :right_rounding(answers) => @right(answers)
-    :wrong_rounding(mismatch, answers) => @wrong_rounding(mismatch, answers)
+    :wrong_rounding(:mismatch(mismatch), answers) => @wrong_rounding(mismatch, answers)
+    :wrong_rounding(:banned(kept), answers) =>
+      @wrong_answer(@typed.size - 1, :banned(kept), answers)
     :wrong_step(step) => @wrong(step)
     :wrong_answer(at, kept, answers) => @wrong_answer(at, kept, answers)
     :unchecked(at, doubt) => @unchecked(at, doubt)

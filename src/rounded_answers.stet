@@ -1,19 +1,53 @@
 // Marks a last line such as x ≈ 1.41, once the steps above it are found to be right.
 part of marking
 
+type RoundingFault = mismatch(Mismatch) | banned(BannedAnswer)
+
 // Every step above the last line is right.
 fn Work.verdict_on_rounding(self, list: ValueList) -> Verdict {
   at = @typed.size - 1
   if @layout.split_at(at) is not none { return :unchecked(at, :nothing_to_round) }
   solutions = @solutions_above(at)
   points = solutions.points() else return :unchecked(at, :nothing_to_round)
-  mismatch = value_lists.mismatch(list.values(), points) else {
+  fault = @rounding_fault(list.values(), points) else {
     if @remark_after_false_answer() is some(line) { return :unchecked(line, :remark) }
     return :right_rounding(solutions)
   }
 
-  if @typed[at].follows_remark { return :unchecked(at, :remark) }
-  :wrong_rounding(mismatch, solutions)
+  if fault is :mismatch(_) and @typed[at].follows_remark { return :unchecked(at, :remark) }
+  :wrong_rounding(fault, solutions)
+}
+
+// The line above may still be true for a zero of an original denominator. A value that keeps one is
+// blamed as an exact answer would be, since it doesn't show the two lines to differ.
+fn Work.rounding_fault(self, values: [ListedValue], solutions: [Point]) -> RoundingFault? {
+  plain = try value_lists.mismatch(values, solutions, [])
+  let_in = @true_above(values)
+  if value_lists.mismatch(values, solutions, let_in) is some(mismatch) {
+    if mismatch.missing is some(x) and not @solves_line_above(x) {
+      panic("the solver and substitution disagree")
+    }
+
+    return :mismatch(mismatch)
+  }
+
+  kept = let_in.first_where(x => plain.unmatched is some(value) and value.matches(x))
+    else panic("that's all that the two searches differ by")
+  :banned(steps.why_banned(kept, @line(0)))
+}
+
+fn Work.line_above_last(self) -> Statement { @together(@layout.above(@typed.size - 1)) }
+
+fn Work.solves_line_above(self, x: Point) -> Bool {
+  solver.is_true_at(@line_above_last(), x) catch _ { panic("it was solved before") }
+}
+
+// The separate numbers that the line above is true for, whatever the original denominators rule
+// out, and any of the listed numbers that it's true for.
+fn Work.true_above(self, values: [ListedValue]) -> List<Point> {
+  found = solver.solve(@line_above_last()) catch _ { panic("it was solved before") }
+  listed = values.map(value => Point.exact(value.number)).filter(x => @solves_line_above(x))
+  found.pieces().filter_map(piece => if piece is :single(x) { some(x) } else { none }) + listed
 }
 
 fn Work.wrong_rounding(self, mismatch: Mismatch, solutions: RealSet) -> Mark {

@@ -1,4 +1,4 @@
-import ./headlines { after_remark, fraction, gains, headline, loses, only_mark, so_far }
+import ./headlines { after_remark, fraction, gains, headline, keeps, loses, only_mark, so_far }
 
 const misplaced = "a rounded answer has to be a last line such as `x ≈ 1.41`"
 
@@ -36,4 +36,19 @@ test "remarks keep their rules above a rounded answer" {
   expect headline("3x = 2; Round:; x ≈ 0.66") == "3: not checked: {after_remark}"
   expect headline("{fraction}; x = ±1; Reject 1:; x ≈ -1.0") == "1: right: x = -1"
   expect headline("{fraction}; x = ±1; Check:; x^2 = 1; x ≈ -1.0") == "4: {so_far}: {after_remark}"
+}
+
+test "a zero of an original denominator is never needed, and never passes" {
+  expect headline("{fraction}; x = ±1; x ≈ -1.0") == "1: right: x = -1"
+  expect headline("{fraction}; x = -1; x ≈ ±1.0") == "3: {gains}"
+  expect headline("{fraction}; x^2 = 1; " + each("x ≈ ±1.0", "x = 1 or x ≈ -1")) == "3: {keeps}"
+  expect headline("{fraction}; x^2 = 1; Round:; x ≈ ±1.0") == "4: {keeps}"
+  expect headline("{fraction}; x^2 = 1; x ≈ 1.0") == "3: {loses}"
+  expect headline("(x + 1)/(|x| - x) = 0; x = -1 or x >= 0; x ≈ -1, 2") == "3: {keeps}"
+  expect only_mark("(x^3 - 2x)/(x^2 - 2) = 0; x^3 = 2x; x ≈ 0, ±1.4").details
+    .has("Try x = -sqrt(2): it makes the denominator x^2 - 2 on line 1 zero")
+}
+
+test "a solution may round to a zero of a denominator" {
+  expect headline("1/x = 1000; x ≈ 0.0") == "1: right: x = 1/1000"
 }

@@ -216,6 +216,19 @@ pub fn banned_answer(original: Statement, last: Statement) -> BannedAnswer? {
   panic("the solver and substitution disagree")
 }
 
+// The value has to be one that `answers` left out.
+pub fn why_banned(value: Point, original: Statement) -> BannedAnswer {
+  for denominator in original.denominators() {
+    is_cause = solver.is_true_at(is_zero(denominator), value) catch _ {
+      panic("the denominators were solved before")
+    }
+
+    if is_cause { return BannedAnswer { value, denominator } }
+  }
+
+  panic("the solver and substitution disagree")
+}
+
 // A value that a case's answer keeps, though it neither meets the condition nor solves the problem.
 // The lines have to be ones that `answers` can solve.
 pub fn unmet_answer(original: Statement, condition: Statement, last: Statement) -> Point? {

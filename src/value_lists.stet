@@ -12,6 +12,8 @@ pub fn ListedValue.matches(self, x: Point) -> Bool {
   if @rounded is some(decimal) { decimal.matches(x) } else { x.compare(:exact(@number)) == 0 }
 }
 
+fn ListedValue.matches_any(self, points: [Point]) -> Bool { points.any(x => @matches(x)) }
+
 // A chain is the numbers in x = 2/3 ≈ 0.67.
 pub type Joint = comma | either | chain
 
@@ -34,10 +36,12 @@ pub fn ValueList.values(self) -> List<ListedValue> {
 // is the most that any value is rounded to.
 pub data Mismatch { missing: Point?, unmatched: ListedValue?, places: Size }
 
-// The solutions have to be in order.
-pub fn mismatch(values: [ListedValue], solutions: [Point]) -> Mismatch? {
+// The solutions have to be in order. A value may match one of `others` instead, though those
+// needn't be matched.
+pub fn mismatch(values: [ListedValue], solutions: [Point], others: [Point]) -> Mismatch? {
   missing = copy solutions.first_where(x => not values.any(value => value.matches(x)))
-  var unmatched = values.filter(value => not solutions.any(x => value.matches(x)))
+  var unmatched =
+    values.filter(value => not value.matches_any(solutions) and not value.matches_any(others))
   if missing is none and unmatched.is_empty() { return none }
   unmatched.sort_with((a, b) => a.number.compare(b.number) < 0)
   places = values.filter_map(value => value.rounded?.places).max() else 0

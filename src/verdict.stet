@@ -139,7 +139,7 @@ type Verdict =
   | wrong_step(WrongStep)
   | wrong_answer(at: Size, kept: FalseAnswer, solutions: RealSet)
   | right_rounding(solutions: RealSet)
-  | wrong_rounding(Mismatch, solutions: RealSet)
+  | wrong_rounding(RoundingFault, solutions: RealSet)
   | unchecked(at: Size, doubt: Doubt)
 
 // Whether the first `count` lines were read, and each step among them keeps the answers.
