@@ -4,8 +4,8 @@
 - **Can a rounded answer close the cases?** We say only with `Answer:`, and it's then compared with all
   the cases together. Without that it's inside the last case, even if it lists every solution.
 - **Is a chain such as `x = 2/3 ≈ 0.67` a rounded answer?** We say yes, since `x = 6/2 = 3` is an
-  answer, and both numbers are its values. If they don't match each other, as in
-  `x = sqrt(2) ≈ -1.41`, a line that would have passed isn't checked.
+  answer, and both numbers are its values. But a line that would have passed isn't checked if a chain's
+  parts share no solution, or only part of a chain matches one, as in `x = ±sqrt(2) ≈ 1.41`.
 - **What if a rounded answer keeps a denominator's zero from the line above?** Rule 4 doesn't let it
   pass. Both lines are true for it, so rule 3 doesn't let us say that it matches no solution of that
   line. We report that the answer keeps a false solution, as for an exact answer.

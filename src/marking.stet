@@ -182,6 +182,7 @@ fn Work.reason(self, line: Line, doubt: Doubt) -> Text {
     :nested_case => "this may split its case again, and cases don't nest"
     :nothing_to_round =>
       "a rounded answer needs a line above with finitely many solutions, outside any case"
+    :broken_chain => "the numbers in one chain stand for different solutions"
     :conclusion => "this may be the final answer, so it needs `Answer:`"
   }
 }

@@ -11,11 +11,26 @@ fn Work.verdict_on_rounding(self, list: ValueList) -> Verdict {
   points = solutions.points() else return :unchecked(at, :nothing_to_round)
   fault = @rounding_fault(list.values(), points) else {
     if @remark_after_false_answer() is some(line) { return :unchecked(line, :remark) }
+    if list.has_broken_chain(points) { return :unchecked(at, :broken_chain) }
     return :right_rounding(solutions)
   }
 
   if fault is :mismatch(_) and @typed[at].follows_remark { return :unchecked(at, :remark) }
+  for reading in Reading.all {
+    if @is_rounding_right_if_reread(reading) { return :unchecked(at, :two_readings(reading)) }
+  }
+
   :wrong_rounding(fault, solutions)
+}
+
+fn Work.is_rounding_right_if_reread(self, reading: Reading) -> Bool {
+  at = @typed.size - 1
+  @reread(reading) is some(other)
+    and other.parsed[at] is :rounded(list)
+    and other.layout.split_at(at) is none
+    and other.is_right_down_to(at - 1)
+    and other.solutions_above(at).points() is some(points)
+    and value_lists.mismatch(list.values(), points, []) is none
 }
 
 // The line above may still be true for a zero of an original denominator. A value that keeps one is

@@ -52,3 +52,35 @@ test "a zero of an original denominator is never needed, and never passes" {
 test "a solution may round to a zero of a denominator" {
   expect headline("1/x = 1000; x ≈ 0.0") == "1: right: x = 1/1000"
 }
+
+test "another reading excuses a rounded answer only if it makes all the work right" {
+  for (work, condition) in [
+    ("1/2x = 3; x ≈ 0.17", "a term like 1/2x"),
+    ("x^2 = 9/4; x = √9/4 or x ≈ -1.5", "a root covers"),
+    ("x = ±1 ± sqrt(2); x ≈ ±2.41", "each ± takes"),
+    ("x^2 = -2; x ≈ 1.41 and x ≈ -1.41", "`and` means"),
+  ] {
+    expect headline(work).starts_with("2: not checked: it's right only if {condition}")
+  }
+
+  wrong = each("1/2x = 3; x ≈ 0.16", "1/2x = 3; x = 6; x ≈ 0.17", "x^2 = -2; x ≈ 1.41 and x ≈ 1.4")
+  expect only_mark(wrong).outcome is :wrong
+}
+
+const both_roots = "1: right: x = -sqrt(2) or x = sqrt(2)"
+
+test "a comma can't hide a step that misses a solution" {
+  expect headline("x^2 = 2; x = ±sqrt(2), x ≈ 1.41")
+    == "2: not checked: the comma could join two cases or two steps"
+  answer = each("x = ±sqrt(2), x ≈ ±1.41", "x = ±sqrt(2) or x ≈ 1.41", "x ≈ 1.4, 1.41, -1")
+  expect headline("x^2 = 2; {answer}") == both_roots
+}
+
+test "each number in a chain is checked, and they have to share a solution" {
+  expect headline("x^2 = 2; x = ±√2 ≈ " + each("±1.41", "1.41, -1.41")) == both_roots
+  expect headline("x^2 = 2; " + each("x = ±√2 ≈ ±1.42", "x = ±√3 ≈ ±1.41")) == "2: {gains}"
+  expect headline("x^2 = 2; x = √2 ≈ 1.41") == "2: {loses}"
+  broken = each("x = √2 ≈ -1.41", "x = ±√2 ≈ 1.41", "x = √2 ≈ -1.41 or x ≈ ±1.4")
+  expect headline("x^2 = 2; {broken}")
+    == "2: not checked: the numbers in one chain stand for different solutions"
+}

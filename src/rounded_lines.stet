@@ -12,14 +12,13 @@ pub fn parse_rounded(line: Str, edit unknown: Text?, reading: Reading? = none) -
   found else fail Unreadable { reason: rounded_form }
 }
 
-const joints: List<(Kind, Joint)> = [(:comma, :comma), (:either, :either), (:both, :either)]
-
 // `lead` is the "x =" or "x ≈" that a bare value borrows from the clause before it.
 fn value_list(words: [Token], reading: Reading?, edit lead: List<Token>) -> ValueList? {
   max_depth expressions.max_nesting
 
   if not digits_after_commas(words).is_empty() { return none }
-  for (separator, joint) in joints {
+  both: Joint = if reading is some(:simultaneous) { :at_once } else { :either }
+  for (separator, joint) in [(Kind.comma, Joint.comma), (:either, :either), (Kind.both, both)] {
     clauses = split(words, kind => kind == separator).0
     if clauses.size == 1 { continue }
     var parts = List<ValueList>()

@@ -15,7 +15,7 @@ pub fn ListedValue.matches(self, x: Point) -> Bool {
 fn ListedValue.matches_any(self, points: [Point]) -> Bool { points.any(x => @matches(x)) }
 
 // A chain is the numbers in x = 2/3 ≈ 0.67.
-pub type Joint = comma | either | chain
+pub type Joint = comma | either | at_once | chain
 
 // An expression isn't worked out until it's needed, so that a huge one can't hide a wrong step
 // above it.
@@ -28,8 +28,64 @@ pub fn ValueList.values(self) -> List<ListedValue> {
       exact = constant.value(number.of(0)) else return []
       [ListedValue { number: exact, text: writing.expr(constant, "") }]
     }
-    :joined(_, parts) => parts.flat_map(part => part.values())
+    :joined(joint, parts) => {
+      lists = parts.map(part => part.values())
+      var found = lists.flat_map(list => copy list)
+      if joint is :at_once {
+        found.retain(value => lists.all(list => list.any(other => value.agrees_with(other))))
+      }
+
+      found
+    }
   }
+}
+
+fn ListedValue.agrees_with(self, other: ListedValue) -> Bool {
+  @matches(:exact(other.number)) or other.matches(:exact(@number))
+}
+
+// The positions of the solutions that it stands for. In a chain, each part has to match them.
+fn ValueList.matched(self, solutions: [Point]) -> Set<Size> {
+  var found = Set<Size>()
+  if self is :joined(joint, parts) {
+    for at, part in parts {
+      own = part.matched(solutions)
+      found = if joint is :chain and at > 0 { found.intersection(own) } else { found.union(own) }
+    }
+
+    return found
+  }
+
+  for value in @values() {
+    for at, x in solutions {
+      if value.matches(x) { found.add(at) }
+    }
+  }
+
+  found
+}
+
+// Whether a comma joins two parts that share a solution without having the same ones, as in
+// x = ±sqrt(2), x ≈ 1.41.
+pub fn ValueList.may_hide_wrong_step(self, solutions: [Point]) -> Bool {
+  :joined(joint, parts) = self else return false
+  if parts.any(part => part.may_hide_wrong_step(solutions)) { return true }
+  if joint is not :comma { return false }
+  var distinct = List<Set<Size>>()
+  for part in parts { distinct.push_unique(part.matched(solutions)) }
+  distinct.any(a => distinct.any(b => a != b and not a.intersection(b).is_empty()))
+}
+
+// Whether a chain's parts share no solution, or one is matched only by part of a chain, as in
+// x = ±sqrt(2) ≈ 1.41. Every solution has to be matched by some value.
+pub fn ValueList.has_broken_chain(self, solutions: [Point]) -> Bool {
+  @matched(solutions).size < solutions.size or @has_empty_chain(solutions)
+}
+
+fn ValueList.has_empty_chain(self, solutions: [Point]) -> Bool {
+  :joined(joint, parts) = self else return false
+  if joint is not :chain { return parts.any(part => part.has_empty_chain(solutions)) }
+  parts.size > 1 and @matched(solutions).is_empty()
 }
 
 // The least solution that no value matches, and the least value that matches no solution. `places`

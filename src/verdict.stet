@@ -130,6 +130,7 @@ type Doubt =
   | nested_case
   | conclusion
   | nothing_to_round
+  | broken_chain
 
 // A value that a final answer shouldn't have kept.
 type FalseAnswer = banned(BannedAnswer) | unmet(value: Point, condition: Size)
@@ -217,6 +218,10 @@ spec fn Work.has_cause(self, at: Size, doubt: Doubt) -> Bool {
     }
     :nothing_to_round => @obstacle(at) == doubt
       and (at == 0 or @layout.split_at(at) is not none or @solutions_above(at).points() is none)
+    :broken_chain => at > 0
+      and @parsed[at] is :rounded(list)
+      and @solutions_above(at).points() is some(points)
+      and list.has_broken_chain(points)
     :conclusion => at == @typed.size - 1 and @ends_in_two_answers()
   }
 }
@@ -277,7 +282,10 @@ fn Work.count_passed(self, verdict: Verdict) -> Int {
 }
 
 fn Work.has_unclear_comma(self, at: Size) -> Bool {
-  if @parsed[at] is :rounded(_) { return false }
+  if @parsed[at] is :rounded(list) {
+    return @answers(0)?.points() is some(points) and list.may_hide_wrong_step(points)
+  }
+
   @wording(at).comma_lists.any(equations => steps.may_hide_wrong_step(equations, @line(0)))
 }
 
