@@ -40,6 +40,12 @@ fn Work.answers(self, at: Size) -> RealSet? {
   if @parsed[at] is :understood(line, _) { steps.answers(line, @line(0)) } else { none }
 }
 
+// A line with rounded values isn't checked in a case, but it still shows which of the solutions the
+// student has, so that no step is blamed for lacking them.
+fn Work.supplied(self, at: Size, solutions: RealSet) -> RealSet? {
+  if @parsed[at] is :rounded(list) { list.chosen_from(solutions) } else { @answers(at) }
+}
+
 // It's none if the cases are misnumbered, or one has no step.
 fn Work.numbered_cases(self, start: Size, solutions: RealSet) -> Split? {
   var starts = List<Size>(), end = @typed.size
@@ -97,7 +103,7 @@ fn Work.unmarked_cases(self, start: Size, end: Size, solutions: RealSet) -> Spli
   var starts: List<Size> = [start], missing = solutions.without(first)
   for at in start + 1..end {
     if missing.is_empty() { break }
-    given = @answers(at) else continue
+    given = @supplied(at, solutions) else continue
     if given.is_empty() or not given.without(missing).is_empty() { continue }
     starts.push(at)
     missing = missing.without(given)

@@ -84,3 +84,37 @@ test "each number in a chain is checked, and they have to share a solution" {
   expect headline("x^2 = 2; {broken}")
     == "2: not checked: the numbers in one chain stand for different solutions"
 }
+
+test "only `Answer:` lets a rounded answer close the cases" {
+  cases =
+    "x^2 = 2; " + each("Case 1: x = √2; Case 2: x = -√2", "x = √2; or x = -√2", "x = √2; x = -√2")
+  expect headline("{cases}; x ≈ ±1.41") == "4: {so_far}: {needs_line}"
+  expect headline("{cases}; Answer: x ≈ ±1.41") == both_roots
+  expect only_mark("{cases}; Answer: x ≈ -1.41, 1.5").details == [
+    "  2 | x = √2",
+    "  3 | x = -√2",
+    "  4 | x ≈ -1.41, 1.5",
+    "Try x = sqrt(2): it solves a case and rounds to 1.41, but line 4 doesn't give it",
+    "Try x = 1.5: line 4 gives it, but it matches no solution of any case",
+    "Solutions: x = -sqrt(2) or x = sqrt(2)",
+  ]
+}
+
+test "it's then compared with each case under its condition" {
+  cases = "|x - 1| = 2x; Case 1: x >= 1; x = -1; Case 2: x < 1; x = 1/3"
+  expect headline("{cases}; Answer: x ≈ 0.33") == "1: right: x = 1/3"
+  expect headline("{cases}; Answer: x ≈ 0.33, -1") == "6: {gains}"
+}
+
+test "no step is blamed for lacking what a rounded line gives in a case" {
+  expect headline("3x^2 = x; " + each("x = 0;", "x = 0; or", "Case 1: x = 0; Case 2:") + " x ≈ 0.3")
+    == "3: {so_far}: {needs_line}"
+  expect headline("x^3 = 2x; x = 0; x ≈ 1.41; x ≈ -1.41") == "3: {so_far}: {misplaced}"
+  expect headline("x^2 = 2; x = √2; x ≈ 1.41; x = -√2; x ≈ -1.41") == "3: {so_far}: {misplaced}"
+  expect headline("x^3 = 2x; Case 1: x = 0; Case 2: x^2 = 2; x = √2; x ≈ -1.41")
+    .starts_with("4: {so_far}: this may split its case again")
+
+  // These don't give just what's missing.
+  expect headline("3x^2 = x; x = 0; x ≈ " + each("0.4", "0.3, 7", "0.3, 0.0")) == "2: {loses}"
+  expect headline("3x = 1; or x ≈ 0.33") == "2: not checked: {misplaced}"
+}

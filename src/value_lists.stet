@@ -3,6 +3,7 @@ import ./algebra { Expr }
 import ./number { Number }
 import ./point { Point }
 import ./rounding { Rounded }
+import ./sets { Edge, RealSet }
 import ./writing
 
 // `text` has its digits as they were typed.
@@ -63,6 +64,14 @@ fn ValueList.matched(self, solutions: [Point]) -> Set<Size> {
   }
 
   found
+}
+
+// The members that its values match. It's none if a value matches none, or the set is infinite.
+pub fn ValueList.chosen_from(self, set: RealSet) -> RealSet? {
+  (values, points) = (@values(), try set.points())
+  if not values.all(value => value.matches_any(points)) { return none }
+  chosen = points.filter(x => values.any(value => value.matches(x)))
+  sets.of(false, chosen.map(at => Edge { at, has_point: true, has_above: false }))
 }
 
 // Whether a comma joins two parts that share a solution without having the same ones, as in

@@ -356,7 +356,7 @@ fn Work.may_split_case(self, step: WrongStep) -> Bool {
   if step.gained is not none or step.at < own.first_step() { return false }
   var lost = step.before.without(step.after)
   for at in step.at + 1..own.end {
-    if @answers(at) is some(given) { lost = lost.without(given) }
+    if @supplied(at, step.before) is some(given) { lost = lost.without(given) }
     if lost.is_empty() { return true }
   }
 
