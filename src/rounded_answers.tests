@@ -118,3 +118,74 @@ test "no step is blamed for lacking what a rounded line gives in a case" {
   expect headline("3x^2 = x; x = 0; x ≈ " + each("0.4", "0.3, 7", "0.3, 0.0")) == "2: {loses}"
   expect headline("3x = 1; or x ≈ 0.33") == "2: not checked: {misplaced}"
 }
+
+// The slow model below works in whole numbers. Its solutions are in 24ths, which gives both halves
+// and decimals that never end.
+type Top = Int where -30 <= it <= 30
+type Tops = List<Top> where 1 <= it.size <= 3
+type Places = Int where 0 <= it <= 3
+
+table Accuracy | sign: Str | off_by: Int {
+  close        | "≈"       | 0
+  tilde        | "~"       | 0
+  high         | "≈"       | 1
+  low          | "≈"       | -1
+  exact        | "="       | 0
+}
+
+type Entries = List<(u8, Places, Accuracy)> where it.size <= 3
+
+data Written { units: Int, places: Places, sign: Text }
+
+fn school_rounding(top: Int, places: Places) -> Int {
+  digits = top.abs() * 10.pow(places + 1) / 24
+  top.sign() * (digits / 10 + if digits % 10 >= 5 { 1 } else { 0 })
+}
+
+fn Written.fits(self, top: Int) -> Bool {
+  if @sign == "=" { return @units * 24 == top * 10.pow(@places) }
+  @units == school_rounding(top, @places)
+}
+
+fn digits(units: Int, places: Places) -> Text {
+  (F64(units) / F64(10.pow(places))).to_fixed(places)
+}
+
+fn expect_as_model(tops: [Top], values: [Written]) {
+  most = values.filter(value => value.sign != "=").map(value => value.places).max() else return
+  work = tops.map(top => "(24x - ({top}))").join("")
+    + " = 0; "
+    + values.map(value => "x {value.sign} {digits(value.units, value.places)}").join(" or ")
+
+  var expected = List<Text>()
+  if tops.filter(top => not values.any(value => value.fits(top))).min() is some(top) {
+    expected.push("rounds to {digits(school_rounding(top, most), most)}, but")
+  }
+
+  unmatched = values.filter(value => not tops.any(top => value.fits(top)))
+  if unmatched.min_by(value => value.units * 10.pow(3 - value.places)) is some(least) {
+    expected.push("Try x = {digits(least.units, least.places)}: line 2 gives it")
+  }
+
+  found = only_mark(work)
+  trials = found.details.filter(line => line.starts_with("Try"))
+  outcome: Outcome = if expected.is_empty() { :right } else { :wrong }
+  expect (work, found.outcome, trials.size) == (work, outcome, expected.size)
+  for at, words in expected { expect trials[at].contains(words) }
+}
+
+test "a right answer, with values added and then taken away, is marked as the model says" (
+  tops: Tops,
+  usual: Places,
+  entries: Entries,
+) {
+  var values =
+    tops.map(top => Written { units: school_rounding(top, usual), places: usual, sign: "≈" })
+  for (which, places, accuracy) in entries {
+    expect_as_model(tops, values)
+    units = school_rounding(tops[which % tops.size], places) + accuracy.off_by
+    values.push(Written { units, places, sign: accuracy.sign })
+  }
+
+  for start in 0..values.size { expect_as_model(tops, values[start..]) }
+}
