@@ -123,6 +123,19 @@ pub fn Number.compare(self, other: Number) -> Int {
   @sub(other).sign()
 }
 
+// A whole number near this times the scale, which has to be positive. A larger scale doesn't put
+// it further off.
+pub fn Number.estimate_times(self, scale: Integer) -> Integer {
+  match self {
+    :rational(r) => r.mul(ratio.whole(scale)).floor()
+    :surd(plain, multiple, radicand) => {
+      root = radicand.estimate_times(scale).mul(scale).magnitude.sqrt().to_integer()
+      term = ratio.fraction(multiple.estimate_times(scale).mul(root), scale)
+      plain.estimate_times(scale).add(term.floor())
+    }
+  }
+}
+
 // Returns none for a negative number.
 pub fn Number.sqrt(self) -> Number? {
   if @sign() < 0 { return none }

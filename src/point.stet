@@ -70,15 +70,32 @@ pub fn Point.compare(self, other: Point) -> Int {
 // The largest n for which n / scale is at most this point. The scale has to be positive.
 pub fn Point.floor_times(self, scale: Integer) -> Integer {
   if self is :exact(:rational(r)) { return r.mul(ratio.whole(scale)).floor() }
-  var low = Integer.from_int(-1), high = Integer.from_int(1)
-  while @is_below(low, scale) { low = low.shl(1) }
-  while not @is_below(high, scale) { high = high.shl(1) }
+
+  // Halving finds one bit at a time, so a large scale needs a close start.
+  start = if scale.to_int() is none { @estimate_times(scale) } else { Integer.from_int(0) }
+  var low = start.sub_int(1), high = start.add_int(1)
+  while @is_below(low, scale) { low = low.shl(1).sub(start) }
+  while not @is_below(high, scale) { high = high.shl(1).sub(start) }
   while low.add_int(1) != high {
     middle = low.add(high).shr(1)
     if @is_below(middle, scale) { high = middle } else { low = middle }
   }
 
   low
+}
+
+// A poor estimate only costs time. For a root, one step of Newton's method doubles the digits.
+fn Point.estimate_times(self, scale: Integer) -> Integer {
+  match self {
+    :exact(x) => x.estimate_times(scale)
+    :root(root) => {
+      coarse = scale.magnitude.sqrt().to_integer()
+      var x = Number.rational(ratio.fraction(@floor_times(coarse), coarse))
+      slope = root.polynomial.derivative().at(x)
+      if not slope.is_zero() { x = x.sub(root.polynomial.at(x).div(slope)) }
+      x.estimate_times(scale)
+    }
+  }
 }
 
 // The nearest n / scale, with a tie going up.

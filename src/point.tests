@@ -63,3 +63,14 @@ test "a value between two points is a simple one" {
   expect "{between(of(-3), of(-2))}" == "-5/2"
   expect "{between(:exact(sqrt(2)), over(3, 2))}" == "71/50"
 }
+
+test "a floor is exact at a scale that's large enough to start from an estimate" {
+  nested = sqrt(2).add(number.of(1)).sqrt() else panic("it isn't negative")
+  with_surd = polynomial.of([sqrt(2), number.of(1), number.of(0), number.of(1)])
+  exact = [nested, sqrt(2).sub(sqrt(3)).mul(number.of(1_000_000))].map(x => Point.exact(x))
+  scale = Integer.from_int(10).pow(each(19, 45))
+  for x in exact + roots(of_ints([1, -3, 0, 1])) + roots(with_surd) {
+    floor = x.floor_times(scale)
+    expect not x.is_below(floor, scale) and x.is_below(floor.add_int(1), scale)
+  }
+}

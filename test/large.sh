@@ -38,6 +38,17 @@ expect_report cases 0 'cases:1: right: 0 <= x < 100'
 printf 'x = 1%s/3\n3x = 1%s1\n' "$(repeat 2000 0)" "$(repeat 1999 0)" > digits
 expect_report digits 1 'digits:2: wrong: this step loses a solution'
 
+printf '3x = 2\nx ~ 0.%s7\n' "$(repeat 5000 6)" > places
+expect_report places 0 'places:1: right: x = 2/3'
+
+# Each report has a root rounded to 5,000 places.
+printf 'x^2 = 2\nx ~ 1.%s\n\nx^3 = 2\nx ~ 1.%s\n' "$(repeat 5000 4)" "$(repeat 5000 2)" > roots
+expect_report roots 1 'rounds to -1.4142135623730950488016887242096980785696'
+grep -qF 'rounds to 1.2599210498948731647672106072782283505702' out
+
+printf 'x^2 = 2\nx ~ %s1.4\n' "$(repeat 5000 '1.41, -1.41, ')" > values
+expect_report values 0 'values:1: right: x = -sqrt(2) or x = sqrt(2)'
+
 # The verdict stands, though there are too many slips to try.
 printf '%s1 = 0\nx = 5\n' "$(repeat 5000 'x + ')" > terms
 expect_report terms 1 'The search for a slip was given up'
