@@ -45,10 +45,15 @@ spec fn Mark.follows(self, verdict: Verdict, typed: [Line]) -> Bool {
   @outcome == outcome and (line.number == @line_number or is_on_or)
 }
 
-// Whether the lines down to the one at `last` were all read and solved.
+// Whether the lines down to the one at `last` were all read and solved. A rounded answer is only
+// read, since it has nothing to solve.
 spec fn Work.is_solved_to(self, last: Int) -> Bool {
   0 < last < @parsed.size and every at in 0..=last {
-    @parsed[at] is :understood(line, _) and steps.answers(line, @line(0)) is not none
+    match @parsed[at] {
+      :understood(line, _) => steps.answers(line, @line(0)) is not none
+      :rounded(_) => at == @parsed.size - 1
+      :refused(_) => false
+    }
   }
 }
 

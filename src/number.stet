@@ -119,6 +119,8 @@ pub fn Number.abs(self) -> Number {
 
 // Returns -1, 0 or 1, as this is less than, equal to or greater than the other.
 pub fn Number.compare(self, other: Number) -> Int {
+  claim if self is :rational(x) and other is :rational(y) { result == x.compare(y) }
+
   if self is :rational(x) and other is :rational(y) { return x.compare(y) }
   @sub(other).sign()
 }
@@ -127,7 +129,7 @@ pub fn Number.compare(self, other: Number) -> Int {
 // it further off.
 pub fn Number.estimate_times(self, scale: Integer) -> Integer {
   match self {
-    :rational(r) => r.mul(ratio.whole(scale)).floor()
+    :rational(r) => ratio.fraction(r.top.mul(scale), r.bottom).floor()
     :surd(plain, multiple, radicand) => {
       root = radicand.estimate_times(scale).mul(scale).magnitude.sqrt().to_integer()
       term = ratio.fraction(multiple.estimate_times(scale).mul(root), scale)

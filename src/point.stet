@@ -56,6 +56,8 @@ pub fn Point.sign_of(self, asked: Polynomial) -> Int {
 
 // Returns -1, 0 or 1, as this is less than, equal to or greater than the other.
 pub fn Point.compare(self, other: Point) -> Int {
+  claim if self is :exact(:rational(x)) and other is :exact(:rational(y)) { result == x.compare(y) }
+
   match (self, other) {
     (:exact(x), :exact(y)) => x.compare(y)
     (:root(_), :exact(_)) => -other.compare(self)

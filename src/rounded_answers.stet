@@ -3,8 +3,43 @@ part of marking
 
 type RoundingFault = mismatch(Mismatch) | banned(BannedAnswer)
 
+// Whether the last line is a rounded answer outside any case, and these are the solutions both of
+// the work above it and of the problem.
+spec fn Work.rounds_off(self, solutions: RealSet) -> Bool {
+  @typed.size > 1
+    and @parsed[@typed.size - 1] is :rounded(_)
+    and @layout.split_at(@typed.size - 1) is none
+    and steps.is_final(solutions, @line_above_last(), @line(0))
+    and @answers(0) is some(wanted)
+    and solutions.equals(wanted)
+}
+
+spec fn Work.matches_up(self, solutions: RealSet) -> Bool {
+  @parsed[@typed.size - 1] is :rounded(list)
+    and solutions.points() is some(points)
+    and value_lists.match_up(list.values(), points)
+}
+
+spec fn Work.is_rounding_to_blame(self, fault: RoundingFault, solutions: RealSet) -> Bool {
+  @parsed[@typed.size - 1] is :rounded(list)
+    and solutions.points() is some(points)
+    and not value_lists.match_up(list.values(), points)
+    and (fault is not :mismatch(found)
+      or (found.is_real(list.values(), points) and not @typed[@typed.size - 1].follows_remark))
+    and every reading: Reading { not @is_rounding_right_if_reread(reading) }
+}
+
 // Every step above the last line is right.
 fn Work.verdict_on_rounding(self, list: ValueList) -> Verdict {
+  proved require @typed.size > 1 and @chain().size == @typed.size - 1
+  proved require @parsed[@typed.size - 1] == :rounded(list)
+  claim match result {
+    :right_rounding(found) => @rounds_off(found) and @matches_up(found)
+    :wrong_rounding(fault, found) => @rounds_off(found) and @is_rounding_to_blame(fault, found)
+    :unchecked(line, doubt) => line < @typed.size and @has_cause(line, doubt)
+    else => false
+  }
+
   at = @typed.size - 1
   if @layout.split_at(at) is not none { return :unchecked(at, :nothing_to_round) }
   solutions = @solutions_above(at)
@@ -36,6 +71,9 @@ fn Work.is_rounding_right_if_reread(self, reading: Reading) -> Bool {
 // The line above may still be true for a zero of an original denominator. A value that keeps one is
 // blamed as an exact answer would be, since it doesn't show the two lines to differ.
 fn Work.rounding_fault(self, values: [ListedValue], solutions: [Point]) -> RoundingFault? {
+  claim (result is none) == value_lists.match_up(values, solutions)
+  claim if result is some(:mismatch(found)) { found.is_real(values, solutions) }
+
   plain = try value_lists.mismatch(values, solutions, [])
   let_in = @true_above(values)
   if value_lists.mismatch(values, solutions, let_in) is some(mismatch) {

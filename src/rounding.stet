@@ -6,7 +6,11 @@ import ./ratio
 // It's `units` of its last decimal place, so 1.40 is 140 units at 2 places.
 pub data Rounded { units: Integer, places: Size }
 
-fn scale(places: Size) -> Integer { Integer.from_int(10).pow(places) }
+fn scale(places: Size) -> Integer {
+  claim result.value() == big.power(10, places)
+
+  Integer.from_int(10).pow(places)
+}
 
 // Rounds x to this many places.
 pub fn of(x: Point, places: Size) -> Rounded {
@@ -22,13 +26,34 @@ pub fn as_typed(text: Str) -> Rounded {
   Rounded { units, places: places.size }
 }
 
+// Whether top / bottom rounds to this whole number.
+spec fn is_nearest(whole: Int, top: Int, bottom: Int) -> Bool {
+  gap = (top - whole * bottom).abs()
+  2 * gap < bottom or (2 * gap == bottom and top.abs() < (whole * bottom).abs())
+}
+
 // Whether x rounds to this. A half rounds away from zero.
 pub fn Rounded.matches(self, x: Point) -> Bool {
+  // A fraction is under half a unit away, or else just half a unit away and nearer to zero.
+  claim if x is :exact(:rational(r)) {
+    is_nearest(@units.value(), r.top.value() * scale(@places).value(), r.bottom.value()) == result
+  }
+
   (top, bottom) = (@units.mul_int(2), scale(@places).mul_int(2))
-  from_low = x.compare(point.of_ratio(ratio.fraction(top.sub_int(1), bottom)))
-  from_high = x.compare(point.of_ratio(ratio.fraction(top.add_int(1), bottom)))
+  from_low = side_of(x, top.sub_int(1), bottom)
+  from_high = side_of(x, top.add_int(1), bottom)
   (from_low > 0 or (from_low == 0 and @units.sign() > 0))
     and (from_high < 0 or (from_high == 0 and @units.sign() < 0))
+}
+
+// Returns -1, 0 or 1, as x is less than, equal to or greater than top / bottom.
+fn side_of(x: Point, top: Integer, bottom: Integer) -> Int {
+  require bottom.sign() > 0
+  claim if x is :exact(:rational(r)) {
+    result == (r.top.value() * bottom.value() - top.value() * r.bottom.value()).sign()
+  }
+
+  x.compare(point.of_ratio(ratio.fraction(top, bottom)))
 }
 
 pub Rounded is Shown {

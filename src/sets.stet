@@ -219,6 +219,14 @@ pub fn RealSet.is_infinite(self) -> Bool { @pieces().any(piece => piece is :inte
 
 // The members in order, or none if there are infinitely many.
 pub fn RealSet.points(self) -> List<Point>? {
+  claim if result is some(found) {
+    every x: Point {
+      if @contains(x) {
+        any member in found { order(member, x) == 0 }
+      }
+    }
+  }
+
   if @has_lowest or @edges.any(edge => edge.has_above) { return none }
   @edges.filter(edge => edge.has_point).map(edge => copy edge.at)
 }

@@ -101,9 +101,31 @@ fn ValueList.has_empty_chain(self, solutions: [Point]) -> Bool {
 // is the most that any value is rounded to.
 pub data Mismatch { missing: Point?, unmatched: ListedValue?, places: Size }
 
+// Whether every solution is matched, and each value matches one.
+pub spec fn match_up(values: [ListedValue], solutions: [Point]) -> Bool {
+  (every x in solutions {
+    any value in values { value.matches(x) }
+  })
+    and every value in values {
+      any x in solutions { value.matches(x) }
+    }
+}
+
+// Whether it has a solution or a value to show, and whichever it has is really without a match.
+pub spec fn Mismatch.is_real(self, values: [ListedValue], solutions: [Point]) -> Bool {
+  (@missing is not none or @unmatched is not none)
+    and (@missing is not some(x)
+      or (solutions.has(x) and every value in values { not value.matches(x) }))
+    and (@unmatched is not some(stray)
+      or (values.has(stray) and every each in solutions { not stray.matches(each) }))
+}
+
 // The solutions have to be in order. A value may match one of `others` instead, though those
 // needn't be matched.
 pub fn mismatch(values: [ListedValue], solutions: [Point], others: [Point]) -> Mismatch? {
+  claim if result is some(found) { found.is_real(values, solutions) }
+  claim if result is none and others.is_empty() { match_up(values, solutions) }
+
   missing = copy solutions.first_where(x => not values.any(value => value.matches(x)))
   var unmatched =
     values.filter(value => not value.matches_any(solutions) and not value.matches_any(others))

@@ -197,15 +197,21 @@ spec fn Work.has_cause(self, at: Size, doubt: Doubt) -> Bool {
   match doubt {
     :unread(_) | :numbering | :stray_or | :flawed(_) => @obstacle(at) == doubt
     :radical => at < chain.size and not chain[at].is_solved(chain[0].line)
+    :two_readings(reading) if at == chain.size =>
+      at == @typed.size - 1 and @is_rounding_right_if_reread(reading)
     :two_readings(reading) => at < chain.size
       and (@is_right_if_reread(at, reading) or @is_answer_right_if_reread(at, reading))
     :no_step => @typed.size == 1
+    :remark if at == chain.size => 0 < at
+      and @typed[at].follows_remark
+      and @parsed[at] is :rounded(_)
+      and not @matches_up(@solutions_above(at))
     :remark => 0 < at < chain.size
       and @typed[at].follows_remark
       and (@has_false_answer(at - 1) or any below in at..chain.size {
         not steps.keeps_answers(chain, below) and @remark_crossed(below) == at
       })
-    :comma => at < chain.size and @has_unclear_comma(at)
+    :comma => (at < chain.size or @parsed[at] is :rounded(_)) and @has_unclear_comma(at)
     :count => 0 < at < chain.size and @is_true_count(at, chain[at])
     :unread_case(below) => any step: WrongStep {
       step.at == at and step.is_first_in(chain) and @unread_case(step) == below
@@ -216,7 +222,7 @@ spec fn Work.has_cause(self, at: Size, doubt: Doubt) -> Bool {
     :nested_case => any step: WrongStep {
       step.at == at and step.is_first_in(chain) and @may_split_case(step)
     }
-    :nothing_to_round => @obstacle(at) == doubt
+    :nothing_to_round => @parsed[at] is :rounded(_)
       and (at == 0 or @layout.split_at(at) is not none or @solutions_above(at).points() is none)
     :broken_chain => at > 0
       and @parsed[at] is :rounded(list)
@@ -241,6 +247,17 @@ fn Work.verdict(self) -> Verdict {
 
   claim if result is :wrong_answer(at, kept, answers) {
     @is_right_throughout() and @ends_with(answers) and @is_answer_to_blame(at, kept, chain)
+  }
+
+  // The harm: a rounded answer never passes if it misses a solution, or has a value too many.
+  claim if result is :right_rounding(answers) {
+    @is_right_for(@typed.size - 1) and @rounds_off(answers) and @matches_up(answers)
+  }
+
+  claim if result is :wrong_rounding(fault, answers) {
+    @is_right_for(@typed.size - 1)
+      and @rounds_off(answers)
+      and @is_rounding_to_blame(fault, answers)
   }
 
   // Nothing is passed or blamed without reading and solving the lines down to it.
@@ -396,6 +413,9 @@ fn Work.verdict_on_answers(self, take solutions: RealSet, chain: [Step]) -> Verd
 // What the right work above a line ends with. Comparing it with the problem keeps a faulty layout
 // from passing.
 fn Work.solutions_above(self, at: Size) -> RealSet {
+  claim steps.is_final(result, @together(@layout.above(at)), @line(0))
+  claim @answers(0) is some(wanted) and result.equals(wanted)
+
   found = steps.answers(@together(@layout.above(at)), @line(0)) else panic("each line was solved")
   if @answers(0) is some(wanted) and found.equals(wanted) { return found }
   panic("the cases don't have the problem's solutions")
@@ -484,6 +504,8 @@ fn Work.remark_after_false_answer(self) -> Size? {
   claim if result is some(at) {
     0 < at < @typed.size and @typed[at].follows_remark and @has_false_answer(at - 1)
   }
+
+  claim if result is some(at) { @parsed[at] is not :rounded(_) }
 
   var unsettled: Size? = none
   for at in 1..@typed.size {
