@@ -42,6 +42,12 @@ pub fn Rounded.matches(self, x: Point) -> Bool {
   (top, bottom) = (@units.mul_int(2), scale(@places).mul_int(2))
   from_low = side_of(x, top.sub_int(1), bottom)
   from_high = side_of(x, top.add_int(1), bottom)
+  prove if x is :exact(:rational(r)) {
+    gap = r.top.value() * scale(@places).value() - @units.value() * r.bottom.value()
+    from_low == (2 * gap + r.bottom.value()).sign()
+      and from_high == (2 * gap - r.bottom.value()).sign()
+  }
+
   (from_low > 0 or (from_low == 0 and @units.sign() > 0))
     and (from_high < 0 or (from_high == 0 and @units.sign() < 0))
 }
