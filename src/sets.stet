@@ -107,6 +107,8 @@ fn RealSet.combine(self, other: RealSet, rule: Rule) -> RealSet {
   var i = 0, j = 0
   while i < @edges.size or j < other.edges.size {
     invariant 0 <= i <= @edges.size and 0 <= j <= other.edges.size
+
+    // Above its last edge, the new set has what the rule makes of the other two.
     invariant set.has_after(set.edges.size) == rule.keeps(@has_after(i), other.has_after(j))
     invariant every x: Point {
       if @lines_up(other, x) {
