@@ -1,18 +1,7 @@
 # Notes
 
 ## Open questions
-- **Can a rounded answer close the cases?** We say only with `Answer:`, and it's then compared with all
-  the cases together. Without that it's inside the last case, even if it lists every solution.
-- **Is a chain such as `x = 2/3 ≈ 0.67` a rounded answer?** We say yes, since `x = 6/2 = 3` is an
-  answer, and both numbers are its values. But a line that would have passed isn't checked if a chain's
-  parts share no solution, or only part of a chain matches one, as in `x = ±sqrt(2) ≈ 1.41`.
-- **What if a rounded answer keeps a denominator's zero from the line above?** Rule 4 doesn't let it
-  pass. Both lines are true for it, so rule 3 doesn't let us say that it matches no solution of that
-  line. We report that the answer keeps a false solution, as for an exact answer.
-- **Does the rule on commas go for a rounded answer?** We say yes. So `x = ±sqrt(2), x ≈ 1.41` isn't
-  checked, since it may be two steps, of which the second misses a solution.
-- **What if a step in a case loses two solutions, and another case has one and a later step the other?**
-  Neither has all that it lost, so we say that it's still wrong.
+None.
 
 ## Rules that must always hold
 1. A step that keeps the same solutions is never marked wrong, however unusual it is.
@@ -132,6 +121,8 @@
   end with.
 - Cases don't nest. But a step in one, even its first, isn't checked if it only loses solutions, and
   the later steps of that case have them all between them. A closing step isn't one of those.
+- A step in a case is still wrong if other cases have only part of what it lost, and its own later steps
+  only the rest.
 - If the first lines of several numbered cases divide the number line, give or take single points,
   they're conditions. The step below each is compared with the split line. Throughout that case only
   values that meet the condition count, though slips are looked for without it. A solution that meets
@@ -166,6 +157,14 @@
 - Otherwise it's wrong, unless a remark or another reading excuses it. No slip is looked for. The report
   has the least solution that's missing, rounded to the most places of any rounded value, and the least
   value that matches nothing, with its digits as typed.
+- A value that matches only a denominator's zero from the line above is reported as a false solution
+  that the answer keeps, as an exact one is.
+- A chain such as `x = 2/3 ≈ 0.67` is a rounded answer, and both numbers are its values. But a line that
+  would have passed isn't checked if a chain's parts share no solution, or only part of a chain matches
+  one, as in `x = ±sqrt(2) ≈ 1.41`.
+- The rule on commas goes for a rounded answer too, so `x = ±sqrt(2), x ≈ 1.41` isn't checked.
 - It isn't checked inside a case, as a first line, or below a line with infinitely many solutions.
+- It closes the cases only with `Answer:`, and is then compared with all of them together. Without that
+  it's inside the last case, even if it lists every solution.
 - By rule 9, a list with rounded values can open an unmarked case, or have what a step in its case lost.
   So after `3x^2 = x`, the lines `x = 0` and `x ≈ 0.33` aren't checked, and `x = 0` isn't blamed.
