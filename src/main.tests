@@ -926,3 +926,41 @@ test "a rounded answer is checked below closed cases, but not inside one" with s
     }
   })
 }
+
+test "a conclusion that's untrue of the working beside it isn't checked" with scenarios {
+  with_tool(() => {
+    input = """
+      1) 2(x + 1) = 2x + 3
+      2x + 2 = 2x + 3
+      2 = 3, all real numbers
+      2) 2(x + 1) = 2x + 3
+      2 = 2 and no solution
+      3) 5x = 3x
+      2x = 0
+      x = 0, infinitely many solutions
+      4) 2(x + 1) = 2x + 3
+      2 = 3, no solution
+      5) x/(x - 2) = 2/(x - 2)
+      x = 2, no solution
+      6) 2x > 4
+      x > 2, infinitely many solutions
+
+      """
+    expect run_command("", input: input) == CommandResult {
+      exit_code: 2,
+      stdout: """
+        stdin:3: 1: right so far, but not checked from here: the conclusion doesn't agree with the working beside it
+            3 | 2 = 3, all real numbers
+        stdin:5: 2: not checked: the conclusion doesn't agree with the working beside it
+            5 | 2 = 2 and no solution
+        stdin:8: 3: right so far, but not checked from here: the conclusion doesn't agree with the working beside it
+            8 | x = 0, infinitely many solutions
+        stdin:9: 4: right: no solution
+        stdin:11: 5: right: no solution
+        stdin:13: 6: right: x > 2
+        6 problems: 3 right, 0 wrong, 3 not checked
+
+        """,
+    }
+  })
+}
