@@ -1,7 +1,8 @@
 # Notes
 
 ## Open questions
-None.
+- **Is `x = -1, no solution` true under `Case 1: x >= 1`?** We say yes, since only values that meet the
+  condition count in a case.
 
 ## Rules that must always hold
 1. A step that keeps the same solutions is never marked wrong, however unusual it is.
@@ -21,6 +22,7 @@ None.
    cases has to have them all.
 10. Rounding is judged exactly, however many places are typed.
 11. A rounded answer never passes if it misses a solution.
+12. A conclusion in words never passes if it's untrue.
 
 ## Other rules
 - The original denominators are those on a problem's first line, including the base of a negative
@@ -99,6 +101,16 @@ None.
 - A problem that takes over 10 seconds or 1 GiB isn't checked, and nor is a line that's nested, or
   has a run of factors, over 200 deep. The search for a slip gives up after 2 seconds, and the step
   is still reported.
+
+### Conclusions beside working
+- Where a comma or `and` joins working to `no solution`, `all real numbers` or `infinitely many
+  solutions`, in any wording or order, the words are the student's conclusion. `∅`, `x ∈ ℝ` and
+  `(-inf, inf)` are such wordings.
+- If they're untrue of that working, apart from the zeros of the original denominators, a line that would
+  have passed isn't checked, and nor are those below it. That goes for a first line too. A line that's
+  wrong stays wrong. So `x = 2, no solution` passes only where 2 is such a zero.
+- A comparison with `!=` isn't working. But `all real numbers` and `infinitely many solutions` are untrue
+  if the rest of the line leaves only finitely many, as `0 != 0` or `no solution` does.
 
 ### Cases on separate lines
 - `Case 1:` is never a remark or a name, and a heading after it on its line is ignored. Numbered cases

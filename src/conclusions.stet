@@ -1,1 +1,65 @@
 // Judges the words that conclude a line, such as "no solution" in "2 = 3, no solution".
+//
+// The line is compared with others as if the words were one more condition, and that alone would
+// let untrue ones through.
+import ./algebra { Statement }
+import ./number
+import ./sets { RealSet }
+import ./statements { Wording }
+import ./steps
+
+// The values that count. They meet any case's condition, and make no original denominator zero.
+pub data Scope { original: Statement, condition: Statement }
+
+// It's none if the line can't be solved.
+fn Scope.answers(self, line: Statement) -> RealSet? {
+  steps.answers(:all([@condition, line]), @original)
+}
+
+// What `and` and commas join, however they're nested. Unlike `Statement.parts`, it keeps any words.
+fn joined_parts(line: Statement) -> List<Statement> {
+  if line is :all(parts) and not parts.is_empty() {
+    parts.flat_map(part => joined_parts(part))
+  } else {
+    [copy line]
+  }
+}
+
+fn is_words(part: Statement) -> Bool { part.comparisons().is_empty() }
+
+// "infinitely many solutions" is read as this too.
+fn is_all_reals(part: Statement) -> Bool { is_words(part) and part.is_true_for(number.of(0)) }
+
+// Whether all the words on the line are true of what they're joined to. It's none if that can't be
+// solved by itself.
+pub fn are_true(line: Statement, wording: Wording, scope: Scope) -> Bool? {
+  parts = joined_parts(line)
+  if parts.size > 1 and parts.any(is_words) and not (try agree(parts, wording, scope)) {
+    return false
+  }
+
+  for part in parts {
+    :any(cases) = part else continue
+    for case in cases {
+      if not (try are_true(case, wording, scope)) { return false }
+    }
+  }
+
+  true
+}
+
+fn agree(parts: [Statement], wording: Wording, scope: Scope) -> Bool? {
+  working = parts.filter(part => not statements.only_restricts(part))
+  found = try scope.answers(:all(working))
+  says_none = parts.any(part => is_words(part) and not is_all_reals(part))
+  if says_none and not working.is_empty() and not found.is_empty() { return false }
+  if not parts.any(is_all_reals) { return true }
+
+  // A restriction may take some values from "all real numbers", but 0 != 0 leaves none.
+  if not (try steps.answers(:all(copy parts), scope.original)).is_infinite() { return false }
+  if wording.intervals.any(is_all_reals) {
+    found.equals(try scope.answers(:all([])))
+  } else {
+    found.is_infinite()
+  }
+}

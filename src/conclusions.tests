@@ -1,4 +1,4 @@
-import ./headlines { headline }
+import ./headlines { gains, headline, so_far }
 
 // What a line is true for, apart from 1. That's a zero of each problem's denominator.
 table Solutions | problem: Str          | report: Str {
@@ -65,4 +65,40 @@ test "words pass only if they're true of their working, and a wrong line stays w
       expect (work, headline(work).first_bytes(expected.size)) == (work, expected)
     }
   }
+}
+
+test "checking stops at untrue words, even on a first line, but not above them" {
+  expect headline("2 = 3, all real numbers; no solution") == "1: {disagrees}"
+  expect headline("x = x + 1; 0 = 1, all reals; x = 5") == "2: {disagrees}"
+  expect headline("x = x + 1; x = 5; 0 = 1, all reals") == "2: {gains}"
+}
+
+test "a comparison with != isn't working, but it can't leave all real numbers empty" {
+  expect headline("x = x + 1; 0 != 1, no solution") == "1: right: no solution"
+  expect headline("2x != 2; all real numbers, x != 1") == "1: right: all real numbers except x = 1"
+  expect headline("x = x + 1; x = 2, x != 2, no solution") == "2: {disagrees}"
+  expect headline("x != x; 0 != 0, " + each("all reals", "infinitely many solutions"))
+    == "2: {disagrees}"
+}
+
+test "each conclusion on a line has to be true" {
+  expect headline("x = x; 0 = 0, all reals, infinitely many solutions")
+    == "1: right: all real numbers"
+  expect headline("x > 2; 2x > 4, all reals, infinitely many solutions") == "2: {disagrees}"
+  expect headline("x = x + 1; " + each("0 = 1, ", "") + "no solution, all reals")
+    == "2: {disagrees}"
+  expect headline("x = x + 1; 0 = 1, all reals or infinitely many solutions") == "2: {disagrees}"
+}
+
+test "words in a case are about that case, and the values that meet its condition" {
+  expect headline("x^3 = -x; x = 0 or x^2 = -1 and no solution") == "1: right: x = 0"
+  expect headline("x^3 = -x; Case 1: x = 0; Case 2: x^2 = -1, all reals")
+    .starts_with("3: {so_far}: the conclusion")
+  expect headline("|x - 1| = 2x; Case 1: x >= 1; x = -1, no solution; Case 2: x < 1; x = 1/3")
+    == "1: right: x = 1/3"
+}
+
+test "words aren't passed beside working that can't be solved" {
+  expect headline("x = x + 1; no solution and sqrt(x) > 1")
+    == "2: not checked: the unknown is under a square root"
 }

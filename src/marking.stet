@@ -1,6 +1,7 @@
 // Marks one problem, and words the result for the tutor.
 import tasks
 import ./algebra { Expr, Statement }
+import ./conclusions { Scope }
 import ./homework { Line, Problem }
 import ./layout { Case, Flaw, Layout, Part, Split }
 import ./number { Number }
@@ -172,6 +173,7 @@ fn Work.reason(self, line: Line, doubt: Doubt) -> Text {
     :no_step => "it has only one line"
     :remark => "the solutions change after a remark, which may start new work"
     :comma => "the comma could join two cases or two steps"
+    :untrue_words => "the conclusion doesn't agree with the working beside it"
     :count => "it doesn't say which numbers are the solutions"
     :numbering => "cases need a step above, a step each, and the numbers 1, 2, 3 in order"
     :flawed(:needs_and) =>

@@ -24,6 +24,9 @@ pub data Wording {
   // It says "infinitely many solutions", which is read as all real numbers, and at most rules some
   // out.
   is_count: Bool = false,
+
+  // The sets on it that have an interval. "all real numbers" is one, but a count isn't.
+  intervals: List<Statement> = [],
 }
 
 // `unknown` is the letter that the problem uses. The first letter that's read sets it.
@@ -167,7 +170,7 @@ fn with_lead(lead: [Token], words: [Token]) -> List<Token> {
   if has_unknown(whole) { whole } else { copy words }
 }
 
-fn only_restricts(line: Statement) -> Bool {
+pub fn only_restricts(line: Statement) -> Bool {
   line.comparisons().all(each => each.relation is :unequal)
 }
 
@@ -186,7 +189,12 @@ fn listed(parts: [Statement]) -> Statement {
 
 // Reads a set, a chain, or a whole statement in brackets.
 fn clause(words: [Token], reading: Reading?, edit wording: Wording) -> Statement {
-  if set_notation(words, reading) is some(set) { return set }
+  if set_notation(words, reading) is some(set) {
+    is_count = words.any(word => word.kind is :infinitely_many)
+    if not is_count and not is_equation(set) and set != :any([]) { wording.intervals.push(set) }
+    return set
+  }
+
   relations = split(words, kind => kind is :relation(_)).1
   if relations.is_empty() and words.any(token => token.kind is :relation(_)) {
     if words[0].kind is :open and words[words.size - 1].kind is :close {

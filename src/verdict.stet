@@ -121,6 +121,7 @@ type Doubt =
   | no_step
   | remark
   | comma
+  | untrue_words
   | count
   | numbering
   | stray_or
@@ -196,7 +197,8 @@ spec fn Work.has_cause(self, at: Size, doubt: Doubt) -> Bool {
   chain = @chain()
   match doubt {
     :unread(_) | :numbering | :stray_or | :flawed(_) => @obstacle(at) == doubt
-    :radical => at < chain.size and not chain[at].is_solved(chain[0].line)
+    :radical =>
+      at < chain.size and (not chain[at].is_solved(chain[0].line) or @has_true_words(at) is none)
     :two_readings(reading) if at == chain.size =>
       at == @typed.size - 1 and @is_rounding_right_if_reread(reading)
     :two_readings(reading) => at < chain.size
@@ -212,6 +214,7 @@ spec fn Work.has_cause(self, at: Size, doubt: Doubt) -> Bool {
         not steps.keeps_answers(chain, below) and @remark_crossed(below) == at
       })
     :comma => (at < chain.size or @parsed[at] is :rounded(_)) and @has_unclear_comma(at)
+    :untrue_words => at < chain.size and @has_true_words(at) == false
     :count => 0 < at < chain.size and @is_true_count(at, chain[at])
     :unread_case(below) => any step: WrongStep {
       step.at == at and step.is_first_in(chain) and @unread_case(step) == below
@@ -279,9 +282,14 @@ fn Work.verdict(self) -> Verdict {
   // The harm: no line passes, whatever comes below it, if its comma may hide a wrong step.
   claim every at in 0..@count_passed(result) { not @has_unclear_comma(at) }
 
+  // The harm: nor does a line whose words are untrue of its working.
+  claim every at in 0..@count_passed(result) { @has_true_words(at) == true }
+
   verdict = @verdict_with_commas_as_cases()
   for at in 0..@count_passed(verdict) {
     if @has_unclear_comma(at) { return :unchecked(at, :comma) }
+    is_true = @has_true_words(at) else return :unchecked(at, :radical)
+    if not is_true { return :unchecked(at, :untrue_words) }
   }
 
   verdict
@@ -304,6 +312,17 @@ fn Work.has_unclear_comma(self, at: Size) -> Bool {
   }
 
   @wording(at).comma_lists.any(equations => steps.may_hide_wrong_step(equations, @line(0)))
+}
+
+// It's none if the working beside them can't be solved.
+fn Work.has_true_words(self, at: Size) -> Bool? {
+  :understood(line, wording) = @parsed[at] else return true
+  conclusions.are_true(line, wording, @scope(at))
+}
+
+fn Work.scope(self, at: Size) -> Scope {
+  condition = if @layout.split_at(at) is some(split) { split.case_at(at).condition() } else { none }
+  Scope { original: @line(0), condition: @under(condition, :all([])) }
 }
 
 fn Work.verdict_with_commas_as_cases(self) -> Verdict {
