@@ -964,3 +964,29 @@ test "a conclusion that's untrue of the working beside it isn't checked" with sc
     }
   })
 }
+
+test "working doesn't hide a zero of a denominator in the conclusion beside it" with scenarios {
+  with_tool(() => {
+    input = """
+      1) (x^2 - 1)/(x - 1) = x + 1
+      x + 1 = x + 1
+      0 = 0, all real numbers
+      2) (x^2 - 1)/(x - 1) = x + 1
+      0 = 0, all real numbers, x != 1
+
+      """
+    expect run_command("", input: input) == CommandResult {
+      exit_code: 1,
+      stdout: """
+        stdin:3: 1: wrong: the answer keeps a false solution
+            1 | (x^2 - 1)/(x - 1) = x + 1
+            3 | 0 = 0, all real numbers
+          Try x = 1: it makes the denominator x - 1 on line 1 zero
+          Solutions: all real numbers except x = 1
+        stdin:4: 2: right: all real numbers except x = 1
+        2 problems: 1 right, 1 wrong, 0 not checked
+
+        """,
+    }
+  })
+}
