@@ -102,3 +102,37 @@ test "words aren't passed beside working that can't be solved" {
   expect headline("x = x + 1; no solution and sqrt(x) > 1")
     == "2: not checked: the unknown is under a square root"
 }
+
+// Right conclusions for a problem, apart from its zero, and working that may stand beside each.
+table Conclusion | text: Str                   | solutions: Solutions {
+  all_reals      | "all real numbers"          | :everything
+  symbol         | "x in ℝ"                    | :everything
+  interval       | "x in (-inf, inf)"          | :everything
+  union          | "(-inf, 1] U (1, inf)"      | :everything
+  without_zero   | "(-inf, 1) U (1, inf)"      | :everything
+  count          | "infinitely many solutions" | :everything
+  ray            | "x in (2, inf)"             | :ray
+  ray_and_zero   | "x in \{1} U (2, inf)"      | :ray
+}
+
+table Ending | text: Str {
+  bare       | ""
+  restricted | ", x != 1"
+  unsolved   | ", x - 1 != 0"
+  in_a_case  | " or x < x"
+  checked    | "; Check:; 3 = 3"
+}
+
+test "a true conclusion is marked just as it would be without its working" (
+  conclusion: Conclusion,
+  ending: Ending,
+) {
+  problem = conclusion.solutions.problem
+  alone = headline("{problem}; {conclusion.text}{ending.text}")
+  for working in Working.all.filter(each => each.solutions == conclusion.solutions) {
+    for line in ["{working.text} and {conclusion.text}", "{conclusion.text} and {working.text}"] {
+      work = "{problem}; {line}{ending.text}"
+      expect (work, headline(work)) == (work, alone)
+    }
+  }
+}
