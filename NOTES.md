@@ -3,6 +3,11 @@
 ## Open questions
 - **Is `x = -1, no solution` true under `Case 1: x >= 1`?** We say yes, since only values that meet the
   condition count in a case.
+- **Can a conclusion beside working keep a value against its case's condition?** We say no, since the
+  ticket speaks only of zeros. So `0 = 0, all real numbers` can end `Case 1: x >= 0`, though the words
+  alone would be wrong there.
+- **What of `0 = 0, infinitely many solutions`, where a value makes a denominator zero?** We say that it
+  isn't checked, as it wouldn't be without `0 = 0`.
 
 ## Rules that must always hold
 1. A step that keeps the same solutions is never marked wrong, however unusual it is.
@@ -10,8 +15,8 @@
    steps of cases count together.
 3. The value that I'm shown really exposes the step: one line is true for it, and the other isn't.
    Cases that are compared together count as one line.
-4. A value that makes an original denominator zero never passes as an answer, whatever working
-   shares its line, and in whichever case it stands.
+4. A value that makes an original denominator zero never passes as an answer, whether it's exact or
+   covered by words, whatever working shares its line, and in whichever case it stands.
 5. A slip is named only if replaying it gives the student's line.
 6. A line that can't be read or solved is never passed or marked wrong. I'm told that it wasn't
    checked, and the rest of the pile is still marked.
@@ -111,6 +116,11 @@
   wrong stays wrong. So `x = 2, no solution` passes only where 2 is such a zero.
 - A comparison with `!=` isn't working. But `all real numbers` and `infinitely many solutions` are untrue
   if the rest of the line leaves only finitely many, as `0 != 0` or `no solution` does.
+- A final answer's true conclusion keeps a denominator's zero just as it would without its working. That
+  goes for a set too, unless the working narrows it. So the set is only a condition in
+  `x - 1 = 0 and x in [0, inf)`.
+- Beside a set or `infinitely many solutions`, something like `x > 0` is part of the answer. Beside
+  `all real numbers`, only `!=` rules a value out.
 
 ### Cases on separate lines
 - `Case 1:` is never a remark or a name, and a heading after it on its line is ignored. Numbered cases

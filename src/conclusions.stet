@@ -1,7 +1,7 @@
-// Judges the words that conclude a line, such as "no solution" in "2 = 3, no solution".
+// Judges the words or the set that conclude a line, such as "no solution" in "2 = 3, no solution".
 //
-// The line is compared with others as if the words were one more condition, and that alone would
-// let untrue ones through.
+// Steps are compared as if a conclusion were one more condition. That alone would let it be untrue,
+// or hide a zero of a denominator.
 import ./algebra { Statement }
 import ./number
 import ./sets { RealSet }
@@ -16,10 +16,11 @@ fn Scope.answers(self, line: Statement) -> RealSet? {
   steps.answers(:all([@condition, line]), @original)
 }
 
-// What `and` and commas join, however they're nested. Unlike `Statement.parts`, it keeps any words.
-fn joined_parts(line: Statement) -> List<Statement> {
-  if line is :all(parts) and not parts.is_empty() {
-    parts.flat_map(part => joined_parts(part))
+// What `and` and commas join, however they're nested. Unlike `Statement.parts`, it keeps any words,
+// and leaves a set whole.
+fn joined_parts(line: Statement, wording: Wording) -> List<Statement> {
+  if line is :all(parts) and not parts.is_empty() and not wording.intervals.has(line) {
+    parts.flat_map(part => joined_parts(part, wording))
   } else {
     [copy line]
   }
@@ -33,7 +34,7 @@ fn is_all_reals(part: Statement) -> Bool { is_words(part) and part.is_true_for(n
 // Whether all the words on the line are true of what they're joined to. It's none if that can't be
 // solved by itself.
 pub fn are_true(line: Statement, wording: Wording, scope: Scope) -> Bool? {
-  parts = joined_parts(line)
+  parts = joined_parts(line, wording)
   if parts.size > 1 and parts.any(is_words) and not (try agree(parts, wording, scope)) {
     return false
   }
@@ -62,4 +63,31 @@ fn agree(parts: [Statement], wording: Wording, scope: Scope) -> Bool? {
   } else {
     found.is_infinite()
   }
+}
+
+// The line without any working that only leads to the conclusion beside it.
+pub fn without_working(line: Statement, wording: Wording, scope: Scope) -> Statement {
+  match line {
+    :compare(_) => copy line
+    :any(cases) => :any(cases.map(case => without_working(case, wording, scope)))
+    :all(parts) => conclusion_of(line, wording, scope)
+      else :all(parts.map(part => without_working(part, wording, scope)))
+  }
+}
+
+// It's none if the working narrows the conclusion, which is then only a condition, as the set is in
+// "x - 1 = 0 and x in [0, inf)".
+fn conclusion_of(line: Statement, wording: Wording, scope: Scope) -> Statement? {
+  parts = joined_parts(line, wording)
+  if not parts.any(part => is_all_reals(part) or wording.intervals.has(part)) { return none }
+
+  // Beside a count or a set, x > 0 is part of the answer. But "all real numbers" overrules it.
+  overrules = parts.any(is_all_reals) and wording.intervals.any(is_all_reals)
+  kept = parts.filter(part => {
+    statements.only_restricts(part) or (steps.is_answer(part) and not overrules)
+  })
+
+  if kept.size == parts.size { return none }
+  found = algebra.all_of(kept)
+  if (try scope.answers(found)).equals(try scope.answers(line)) { found } else { none }
 }

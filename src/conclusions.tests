@@ -1,4 +1,4 @@
-import ./headlines { gains, headline, so_far }
+import ./headlines { gains, headline, keeps, so_far }
 
 // What a line is true for, apart from 1. That's a zero of each problem's denominator.
 table Solutions | problem: Str          | report: Str {
@@ -135,4 +135,19 @@ test "a true conclusion is marked just as it would be without its working" (
       expect (work, headline(work)) == (work, alone)
     }
   }
+}
+
+test "`all real numbers` covers a zero that its working leaves out, in any case" {
+  expect headline("x/x = 1; " + each("x/x = 1", "x < 0 or x > 0") + ", all reals") == "2: {keeps}"
+  expect headline("x = x, x in (-inf, inf); x = x") == "1: right: all real numbers"
+  expect headline("x/x = 1; x = x, x in (-inf, inf)") == "2: {keeps}"
+  expect headline("x/x = 1; Case 1: x > 0; x > 0; Case 2: x < 0; 1 = 1, all reals") == "5: {keeps}"
+}
+
+test "a set that its working narrows is only a condition, and an answer beside it still counts" {
+  expect headline("(x - 1)/x = 0; x - 1 = 0 and x in [0, inf)") == "1: right: x = 1"
+  expect headline("|x|/x = 1; x in [0, inf) and x > 0") == "1: right: x > 0"
+  expect headline("|x|/x = 1; 2x >= 0 and x in [0, inf)") == "2: {keeps}"
+  expect headline("x/x = 1; x < 0 or x > 0, infinitely many solutions").starts_with("1: right")
+  expect headline("x/x = 1; x < 0 or x >= 0, infinitely many solutions") == "2: {keeps}"
 }

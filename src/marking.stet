@@ -297,7 +297,7 @@ fn worked_out(expr: Expr, x: Number) -> Expr {
 
 fn Work.wrong_answer(self, at: Size, kept: FalseAnswer, answers: RealSet) -> Mark {
   (value, source, harm) = match kept {
-    :banned(banned) => {
+    :banned(banned) | :covered(banned) => {
       denominator = writing.expr(banned.denominator, @letter)
       (copy banned.value, Size(0), "it makes the denominator {denominator} on {@name(0)} zero")
     }

@@ -133,8 +133,12 @@ type Doubt =
   | nothing_to_round
   | broken_chain
 
-// A value that a final answer shouldn't have kept.
-type FalseAnswer = banned(BannedAnswer) | unmet(value: Point, condition: Size)
+// A value that a final answer shouldn't have kept. A covered one is in the line's conclusion, once
+// the working beside that is left out.
+type FalseAnswer =
+  | banned(BannedAnswer)
+  | covered(BannedAnswer)
+  | unmet(value: Point, condition: Size)
 
 type Verdict =
   | right(RealSet)
@@ -164,14 +168,20 @@ spec fn Work.ends_with(self, found: RealSet) -> Bool {
 }
 
 spec fn Work.has_no_banned_answer(self, at: Size) -> Bool {
-  (not steps.is_answer(@line(at)) or steps.has_no_banned_value(@line(at), @line(0)))
-    and (steps.answer_in(@line(at)) is not some(answer)
-      or steps.has_no_banned_value(answer, @line(0)))
+  @gives_no_banned_value(@line(at))
+    and (@conclusion(at) is not some(concluded) or @gives_no_banned_value(concluded))
+}
+
+spec fn Work.gives_no_banned_value(self, line: Statement) -> Bool {
+  (not steps.is_answer(line) or steps.has_no_banned_value(line, @line(0)))
+    and (steps.answer_in(line) is not some(answer) or steps.has_no_banned_value(answer, @line(0)))
 }
 
 spec fn Work.is_shown(self, ending: Part, kept: FalseAnswer) -> Bool {
   match kept {
     :banned(banned) => banned.is_shown(@line(0), @line(ending.at))
+    :covered(banned) =>
+      @conclusion(ending.at) is some(concluded) and banned.is_shown(@line(0), concluded)
     :unmet(x, condition) => ending.condition == condition
       and steps.is_unmet(x, @line(0), @line(condition), @line(ending.at))
   }
@@ -190,6 +200,7 @@ spec fn Work.is_answer_to_blame(self, at: Size, kept: FalseAnswer, chain: [Step]
   0 < at < @typed.size
     and (any ending in @endings() { ending.at == at and @is_shown(ending, kept) })
     and not @is_true_count(at, chain[at])
+    and not @is_only_counted(at, kept)
     and every reading: Reading { not @is_answer_right_if_reread(at, reading) }
 }
 
@@ -215,7 +226,10 @@ spec fn Work.has_cause(self, at: Size, doubt: Doubt) -> Bool {
       })
     :comma => (at < chain.size or @parsed[at] is :rounded(_)) and @has_unclear_comma(at)
     :untrue_words => at < chain.size and @has_true_words(at) == false
-    :count => 0 < at < chain.size and @is_true_count(at, chain[at])
+    :count => 0 < at < chain.size
+      and (@is_true_count(at, chain[at]) or any ending in @endings() {
+        ending.at == at and @false_answer(ending) is some(kept) and @is_only_counted(at, kept)
+      })
     :unread_case(below) => any step: WrongStep {
       step.at == at and step.is_first_in(chain) and @unread_case(step) == below
     }
@@ -418,7 +432,7 @@ fn Work.verdict_on_answers(self, take solutions: RealSet, chain: [Step]) -> Verd
     kept = @false_answer(ending) else continue
     at = ending.at
     if @ends_in_two_answers() { return :unchecked(@typed.size - 1, :conclusion) }
-    if @is_true_count(at, chain[at]) { return :unchecked(at, :count) }
+    if @is_true_count(at, chain[at]) or @is_only_counted(at, kept) { return :unchecked(at, :count) }
     for reading in Reading.all {
       if @is_answer_right_if_reread(at, reading) { return :unchecked(at, :two_readings(reading)) }
     }
@@ -492,6 +506,11 @@ fn Work.is_true_count(self, at: Size, step: Step) -> Bool {
     and before.without(after).is_empty()
 }
 
+// Whether all that covers the value is "infinitely many solutions".
+fn Work.is_only_counted(self, at: Size, kept: FalseAnswer) -> Bool {
+  kept is :covered(_) and @wording(at).intervals.is_empty()
+}
+
 fn Work.false_answer(self, ending: Part) -> FalseAnswer? {
   claim if result is some(kept) {
     @is_shown(ending, kept)
@@ -500,8 +519,18 @@ fn Work.false_answer(self, ending: Part) -> FalseAnswer? {
   }
 
   if steps.banned_answer(@line(0), @line(ending.at)) is some(banned) { return :banned(banned) }
-  condition = try ending.condition
-  :unmet(try steps.unmet_answer(@line(0), @line(condition), @line(ending.at)), condition)
+  if ending.condition is some(condition)
+      and steps.unmet_answer(@line(0), @line(condition), @line(ending.at)) is some(x) {
+    return :unmet(x, condition)
+  }
+
+  :covered(try steps.banned_answer(@line(0), try @conclusion(ending.at)))
+}
+
+// The line without the working beside its conclusion, if it has both and that can be solved.
+fn Work.conclusion(self, at: Size) -> Statement? {
+  found = conclusions.without_working(@line(at), @wording(at), @scope(at))
+  if found == @line(at) or steps.answers(found, @line(0)) is none { none } else { found }
 }
 
 // Whether the line would be wrong as a final answer. A condition isn't one, and it leaves a case's
