@@ -990,3 +990,40 @@ test "working doesn't hide a zero of a denominator in the conclusion beside it" 
     }
   })
 }
+
+test "a mark after #1 doesn't make its line a comment" with scenarios {
+  with_tool(() => {
+    input = """
+      #1. 2x + 3 = 7
+      2x = 10
+      x = 5
+      #2: 3x = 9
+      x = 3
+      #3b)
+      2x = 4
+      #2nd try
+      # 4. is next
+      #2.5 was my guess
+      x = 2
+
+      """
+    expect run_command("", input: input) == CommandResult {
+      exit_code: 1,
+      stdout: """
+        stdin:2: 1: wrong: this step loses a solution and gains a false solution
+            1 | 2x + 3 = 7
+            2 | 2x = 10
+          Likely slip: moved 3 to the other side without changing its sign
+          Replaying it gives: 2x = 7 + 3
+          Try x = 2: line 1 is true (7 = 7), but line 2 is false (4 = 10)
+          Try x = 5: line 2 is true (10 = 10), but line 1 is false (13 = 7)
+          Solutions before: x = 2
+          Solutions after: x = 5
+        stdin:4: 2: right: x = 3
+        stdin:7: 3b: right: x = 2
+        3 problems: 2 right, 1 wrong, 0 not checked
+
+        """,
+    }
+  })
+}
