@@ -123,6 +123,9 @@ table Style     | form: Str | title: Str {
   full_stop     | "NL."     | "NL"
   hash          | "#N"      | "N"
   lettered_hash | "#NL"     | "NL"
+  hash_stop     | "#N."     | "N"
+  hash_colon    | "#NL:"    | "NL"
+  hash_bracket  | "#N)"     | "N"
   round         | "(L)"     | "L"
   square        | "[L]"     | "L"
 }
@@ -158,7 +161,10 @@ table Lookalike  | text: Str                | is_step: Bool {
   ordinal        | "#2nd try"               | false
   hash_letter    | "#b is next"             | false
   hash_equation  | "#2x=4"                  | false
-  hash_bracket   | "#2) x = 1"              | false
+  spaced_number  | "# 2. x = 1"             | false
+  hash_decimal   | "#2.5 was my guess"      | false
+  tight_bracket  | "#2)x = 1"               | false
+  two_marks      | "#2.) x = 1"             | false
   factor         | "(x) (x - 2) = 0"        | true
   capital_factor | "(X) (x - 2) = 0"        | true
   side           | "(x) = sqrt(4) or 3"     | true

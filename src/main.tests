@@ -147,17 +147,20 @@ test "output that's lost is an error" with scenarios {
 }
 
 // Ways to number a problem, whether or not the command knows them. N stands for the number.
-table Label | form: Str {
-  bracket   | "N) "
-  full_stop | "N. "
-  lettered  | "Nb) "
-  round     | "(N) "
-  square    | "[N] "
-  closed    | "(N). "
-  hash      | "#N "
-  colon     | "N: "
-  question  | "QN "
-  word      | "Problem N "
+table Label    | form: Str {
+  bracket      | "N) "
+  full_stop    | "N. "
+  lettered     | "Nb) "
+  round        | "(N) "
+  square       | "[N] "
+  closed       | "(N). "
+  hash         | "#N "
+  hash_stop    | "#N. "
+  hash_colon   | "#Nb: "
+  hash_bracket | "#N) "
+  colon        | "N: "
+  question     | "QN "
+  word         | "Problem N "
 }
 
 // Each has the one solution x = 2, and starts in its own way.
@@ -178,6 +181,14 @@ test "a right problem isn't marked wrong, however it's numbered" (label: Label, 
   with_tool(() => {
     stdout = marked(first_lines.map(line => "{prefix}{line}\nx = 2\n").join("\n"))
     expect stdout.contains("\n{first_lines.size} problems: ") and stdout.contains(" 0 wrong, ")
+  })
+}
+
+test "nor does a wrong first step pass" (label: Label, number: u8) with scenarios {
+  prefix = label.form.replace("N", "{number}")
+  with_tool(() => {
+    stdout = marked(first_lines.map(line => "{prefix}{line}\n2x = 10\nx = 5\n").join("\n"))
+    expect stdout.contains("\n{first_lines.size} problems: 0 right, ")
   })
 }
 
