@@ -89,7 +89,8 @@
   is a heading too, though `a.` and `A)` are labels there.
 - A heading that's on a line of its own, and isn't a remark, replaces the name and any label above
   it. That goes for `Solve for x:` too.
-- `#2` and `#2b` need a space or nothing after them, so `#2)` and `#2nd` open comments.
+- `#2` and `#2b` may end in `.`, `:` or `)`, and then need a space or nothing after them. So `#2nd`,
+  `# 2.` and `#2.5` open comments.
 - `(a)` or `[a]` is a label if the rest of its line is empty, is a heading, or has a different
   unknown. So `(x) (x - 2) = 0` is a product.
 - A line with a comparison sign, `≈` or `~` is never a heading, even if it ends with a colon.

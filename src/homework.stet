@@ -256,10 +256,15 @@ fn heading_of(line: Str) -> Str? {
 // `rest` is what follows it on its line.
 data Label { name: Str, rest: Str }
 
-// Finds the 2 in "#2", and the 2b in "#2b x = 1". Any other # opens a comment.
+// Finds the 2 in "#2" or "#2:", and the 2b in "#2b. x = 1". Any other # opens a comment.
 fn hash_label(line: Str) -> Label? {
-  label = leading_name(try line.strip_prefix("#"))
-  if label.name.get(0) is some('0'..='9') and is_apart(label.rest) { label } else { none }
+  Label { name, rest } = leading_name(try line.strip_prefix("#"))
+  after = if rest.get(0) is some('.' | ':' | ')') { rest[1..] } else { rest }
+  if name.get(0) is some('0'..='9') and is_apart(after) {
+    Label { name, rest: after }
+  } else {
+    none
+  }
 }
 
 // Finds the 12 in "12) x = 1" or "12. x = 1", and the b or 3b in "b)x = 1" or "3b. x = 1". A full
