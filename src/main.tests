@@ -1038,3 +1038,51 @@ test "a mark after #1 doesn't make its line a comment" with scenarios {
     }
   })
 }
+
+test "a rounded answer can't keep a zero of a denominator" with scenarios {
+  with_tool(() => {
+    input = """
+      (3x^2 - x)/x = 0
+      3x^2 - x = 0
+      x = 1/3 or 0
+      x ≈ 0.33 or 0
+
+      """
+    expect run_command("", input: input) == CommandResult {
+      exit_code: 1,
+      stdout: """
+        stdin:4: wrong: the answer keeps a false solution
+            1 | (3x^2 - x)/x = 0
+            4 | x ≈ 0.33 or 0
+          Try x = 0: it makes the denominator x on line 1 zero
+          Solutions: x = 1/3
+        1 problem: 0 right, 1 wrong, 0 not checked
+
+        """,
+    }
+  })
+}
+
+test "nor does it pass if it only rounds to one" with scenarios {
+  with_tool(() => {
+    input = """
+      1) 1/(x - 2) = 30
+      x = 61/30
+      x ≈ 2.0
+      2) 1/(x - 2) = 30
+      x = 61/30
+      x ≈ 2.03
+
+      """
+    expect run_command("", input: input) == CommandResult {
+      exit_code: 2,
+      stdout: """
+        stdin:3: 1: right so far, but not checked from here: a rounded value here makes a denominator zero
+            3 | x ≈ 2.0
+        stdin:4: 2: right: x = 61/30
+        2 problems: 1 right, 0 wrong, 1 not checked
+
+        """,
+    }
+  })
+}
