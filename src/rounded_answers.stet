@@ -20,6 +20,15 @@ spec fn Work.matches_up(self, solutions: RealSet) -> Bool {
     and value_lists.match_up(list.values(), points)
 }
 
+// Whether each value, taken exactly as it was typed, leaves every original denominator nonzero.
+spec fn Work.lists_no_zero(self) -> Bool {
+  @parsed[@typed.size - 1] is :rounded(list) and every value in list.values() {
+    every bottom: Expr {
+      if @line(0).divides_by(bottom) { bottom.value(value.number)?.is_zero() != true }
+    }
+  }
+}
+
 spec fn Work.is_rounding_to_blame(self, fault: RoundingFault, solutions: RealSet) -> Bool {
   @parsed[@typed.size - 1] is :rounded(list)
     and solutions.points() is some(points)

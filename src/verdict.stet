@@ -271,6 +271,9 @@ fn Work.verdict(self) -> Verdict {
     @is_right_for(@typed.size - 1) and @rounds_off(answers) and @matches_up(answers)
   }
 
+  // The harm: nor does it pass with a value that makes an original denominator zero.
+  claim if result is :right_rounding(_) { @lists_no_zero() }
+
   claim if result is :wrong_rounding(fault, answers) {
     @is_right_for(@typed.size - 1)
       and @rounds_off(answers)
