@@ -15,8 +15,8 @@
    steps of cases count together.
 3. The value that I'm shown really exposes the step: one line is true for it, and the other isn't.
    Cases that are compared together count as one line.
-4. A value that makes an original denominator zero never passes as an answer, whether it's exact or
-   covered by words, whatever working shares its line, and in whichever case it stands.
+4. A value that makes an original denominator zero never passes as an answer, whether it's exact,
+   rounded or covered by words, whatever working shares its line, and in whichever case it stands.
 5. A slip is named only if replaying it gives the student's line.
 6. A line that can't be read or solved is never passed or marked wrong. I'm told that it wasn't
    checked, and the rest of the pile is still marked.
@@ -182,6 +182,9 @@
   value that matches nothing, with its digits as typed.
 - A value that matches only a denominator's zero from the line above is reported as a false solution
   that the answer keeps, as an exact one is.
+- A rounded value that's such a zero, taken exactly as typed, never passes, even if a solution rounds to
+  it. Where it would have, the answer keeps a false solution if the line above is true for that value.
+  If not, the line isn't checked.
 - A chain such as `x = 2/3 ≈ 0.67` is a rounded answer, and both numbers are its values. But a line that
   would have passed isn't checked if a chain's parts share no solution, or only part of a chain matches
   one, as in `x = ±sqrt(2) ≈ 1.41`.

@@ -32,7 +32,8 @@ spec fn Work.lists_no_zero(self) -> Bool {
 spec fn Work.is_rounding_to_blame(self, fault: RoundingFault, solutions: RealSet) -> Bool {
   @parsed[@typed.size - 1] is :rounded(list)
     and solutions.points() is some(points)
-    and not value_lists.match_up(list.values(), points)
+    and (not value_lists.match_up(list.values(), points)
+      or (fault is :banned(_) and @kept_zero(list) is not none))
     and (fault is not :mismatch(found)
       or (found.is_real(list.values(), points) and not @typed[@typed.size - 1].follows_remark))
     and every reading: Reading { not @is_rounding_right_if_reread(reading) }
@@ -43,7 +44,7 @@ fn Work.verdict_on_rounding(self, list: ValueList) -> Verdict {
   proved require @typed.size > 1 and @chain().size == @typed.size - 1
   proved require @parsed[@typed.size - 1] == :rounded(list)
   claim match result {
-    :right_rounding(found) => @rounds_off(found) and @matches_up(found)
+    :right_rounding(found) => @rounds_off(found) and @matches_up(found) and @lists_no_zero()
     :wrong_rounding(fault, found) => @rounds_off(found) and @is_rounding_to_blame(fault, found)
     :unchecked(line, doubt) => line < @typed.size and @has_cause(line, doubt)
     else => false
@@ -56,7 +57,12 @@ fn Work.verdict_on_rounding(self, list: ValueList) -> Verdict {
   fault = @rounding_fault(list.values(), points) else {
     if @remark_after_false_answer() is some(line) { return :unchecked(line, :remark) }
     if list.has_broken_chain(points) { return :unchecked(at, :broken_chain) }
-    return :right_rounding(solutions)
+    if @zeros_in(list).is_empty() { return :right_rounding(solutions) }
+    if @has_unclear_comma(at) { return :unchecked(at, :comma) }
+
+    // Unless the line above has the zero, it may be a sound rounding of a solution.
+    kept = @kept_zero(list) else return :unchecked(at, :rounded_zero)
+    :banned(steps.why_banned(:exact(kept), @line(0)))
   }
 
   if fault is :mismatch(_) and @typed[at].follows_remark { return :unchecked(at, :remark) }
@@ -75,6 +81,19 @@ fn Work.is_rounding_right_if_reread(self, reading: Reading) -> Bool {
     and other.is_right_down_to(at - 1)
     and other.solutions_above(at).points() is some(points)
     and value_lists.mismatch(list.values(), points, []) is none
+    and other.kept_zero(list) is none
+}
+
+// The values that make an original denominator zero, if they're taken exactly as they were typed.
+fn Work.zeros_in(self, list: ValueList) -> List<Number> {
+  bottoms = @line(0).denominators()
+  numbers = list.values().map(value => copy value.number)
+  numbers.filter(x => bottoms.any(bottom => bottom.value(x)?.is_zero() == true))
+}
+
+// The first of those that the line above is true for.
+fn Work.kept_zero(self, list: ValueList) -> Number? {
+  copy @zeros_in(list).first_where(x => @solves_line_above(:exact(x)))
 }
 
 // The line above may still be true for a zero of an original denominator. A value that keeps one is

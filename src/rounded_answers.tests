@@ -49,8 +49,21 @@ test "a zero of an original denominator is never needed, and never passes" {
     .has("Try x = -sqrt(2): it makes the denominator x^2 - 2 on line 1 zero")
 }
 
-test "a solution may round to a zero of a denominator" {
-  expect headline("1/x = 1000; x ≈ 0.0") == "1: right: x = 1/1000"
+test "nor does a zero pass because a solution rounds to it" {
+  expect headline("1/x = 1000; x ≈ " + each("0.0", "-0", "0.001, 0.00"))
+    == "2: not checked: a rounded value here makes a denominator zero"
+  expect headline("1/x = 1000; x ≈ 0.001") == "1: right: x = 1/1000"
+
+  kept = "(3x^2 - x)/x = 0; x = 1/3 or 0"
+  expect headline("{kept}; x ≈ 0.33" + each(", 0", " and 0", " or x ~ -0")) == "3: {keeps}"
+  expect headline("{kept}; Round:; x ≈ 0") == "4: {keeps}"
+  expect headline("(3x^2 - x)/x = 0; Case 1: x = 0; Case 2: x = 1/3; Answer: x ≈ 0") == "4: {keeps}"
+}
+
+test "a line with such a zero keeps its mark if it wouldn't have passed anyway" {
+  expect headline("(3x^2 - x)/x = 0; x = 1/3 or 0; x ≈ 0 or 7") == "3: {gains}"
+  expect headline("(9x^3 - x)/x = 0; 9x^3 = x; x ≈ 0.33, 0")
+    == "3: {so_far}: the comma could join two cases or two steps"
 }
 
 test "another reading excuses a rounded answer only if it makes all the work right" {

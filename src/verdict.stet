@@ -132,6 +132,7 @@ type Doubt =
   | conclusion
   | nothing_to_round
   | broken_chain
+  | rounded_zero
 
 // A value that a final answer shouldn't have kept. A covered one is in the line's conclusion, once
 // the working beside that is left out.
@@ -245,6 +246,7 @@ spec fn Work.has_cause(self, at: Size, doubt: Doubt) -> Bool {
       and @parsed[at] is :rounded(list)
       and @solutions_above(at).points() is some(points)
       and list.has_broken_chain(points)
+    :rounded_zero => @parsed[at] is :rounded(list) and not @zeros_in(list).is_empty()
     :conclusion => at == @typed.size - 1 and @ends_in_two_answers()
   }
 }
