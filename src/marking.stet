@@ -16,7 +16,7 @@ import ./tokens
 import ./value_lists { ListedValue, Mismatch, ValueList }
 import ./writing
 
-part cases, rounded_answers, verdict
+part cases, notes, rounded_answers, verdict
 
 // Homework takes milliseconds, but a line such as (x + 1)^99999 = 2 would hold up the whole pile.
 // The searches for a slip and for unmarked cases have their own limits, so that giving one up

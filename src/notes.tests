@@ -1,0 +1,47 @@
+import ./headlines { only_mark }
+
+// Each has the zeros 0 and 1, and the solutions -2 and 2.
+const problem = "(x^2 - 4)/(x^2 - x) = 0"
+
+table Note | text: Str {
+  one      | "x != 0"
+  mirrored | "1 ≠ x"
+  both     | "x != 0, 1"
+  with_and | "x != 1 and x - 0 != 0"
+  unsolved | "x(x - 1) != 0"
+  domain   | "x ∈ ℝ, x != 1"
+}
+
+type Notes = List<Note> where 1 <= it.size <= 3
+
+// Work below the problem, both right and wrong, in each layout.
+const works: List<Text> = [
+  "x^2 = 4; x = ±2",
+  "x^2 = -4",
+  "x^2 = 4; x = 2",
+  "x = 0, ±2",
+  "x^3 = 4x; x = 0, ±2",
+  "x ≈ ±2.0",
+  "x ≈ 2.0",
+  "x ≈ 1.0, ±2.0",
+  "Multiply:; x^2 = 4",
+  "Multiply:; x^2 = 9",
+  "x^2 = 4?",
+  "x^2 = 4; x != 0; x = ±2",
+  "x != 3; x = ±2",
+  "x = 2; x = -2",
+  "x = 2; or x = -3",
+  "Case 1: x = 2; Case 2: x = -2; x = ±2",
+  "Case 1: x = 2; Case 2: x = -3",
+  "Case 1: x != 0; x = 2; Case 2: x = -2",
+  "Case 1: x > 0; x = 2; Case 2: x < 0; x = -2",
+  "Case 1: x > 2; no solution; Case 2: x < 2; x = -2",
+]
+
+test "work below notes gets just the report that it would below comments" (notes: Notes) {
+  for work in works {
+    with_notes = "{problem}; {notes.map(note => note.text).join("; ")}; {work}"
+    with_comments = "{problem}; {notes.map(note => "# {note.text}").join("; ")}; {work}"
+    expect (with_notes, only_mark(with_notes)) == (with_notes, only_mark(with_comments))
+  }
+}
