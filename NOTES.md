@@ -8,6 +8,8 @@
   alone would be wrong there.
 - **What of `0 = 0, infinitely many solutions`, where a value makes a denominator zero?** We say that it
   isn't checked, as it wouldn't be without `0 = 0`.
+- **What if a remark such as `Restrictions:` is above a note, and the next step is wrong?** That step is
+  across the remark, so rule 7 outranks rule 13. It isn't checked, and doesn't pass.
 
 ## Rules that must always hold
 1. A step that keeps the same solutions is never marked wrong, however unusual it is.
@@ -28,6 +30,7 @@
 10. Rounding is judged exactly, however many places are typed.
 11. A rounded answer never passes if it misses a solution.
 12. A conclusion in words never passes if it's untrue.
+13. Every wrong step below a note is still found.
 
 ## Other rules
 - The original denominators are those on a problem's first line, including the base of a negative
@@ -107,6 +110,14 @@
 - A problem that takes over 10 seconds or 1 GiB isn't checked, and nor is a line that's nested, or
   has a run of factors, over 200 deep. The search for a slip gives up after 2 seconds, and the step
   is still reported.
+
+### Notes
+- Take a line that compares only by `!=`, and is false for one or more zeros of the original denominators
+  and nothing else. It's a note, and not a step, if a step follows it and only notes stand between it and
+  the first line. The next step, or the cases, are then compared with the first line.
+- Any other such line is a step. So is one that opens a case, or says `infinitely many solutions`.
+- A note doesn't excuse a final answer that keeps a zero.
+- A remark above a note counts as one above the next step.
 
 ### Conclusions beside working
 - Where a comma or `and` joins working to `no solution`, `all real numbers` or `infinitely many

@@ -6,10 +6,12 @@ fn Work.with_cases(self) -> Work { Work { ..self, layout: @find_cases() } }
 
 // Every right step keeps the problem's solutions, so they're also those of any split line.
 fn Work.find_cases(self) -> Layout {
-  var found = Layout {}
+  claim result.notes == @layout.notes
+
+  var found = Layout { notes: @layout.notes }
   if @typed[0].marker is not none { return found }
   solutions = @answers(0) else return found
-  var at = 1
+  var at = found.notes + 1
   while at < @typed.size {
     split = if @typed[at].is_numbered_case() {
       @numbered_cases(at, solutions) else break

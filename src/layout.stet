@@ -55,8 +55,8 @@ pub fn Link.lines(self) -> List<Size> {
   found.sorted()
 }
 
-// The splits are in order.
-pub data Layout { splits: List<Split> = [] }
+// `notes` is how many lines below the first only state its restrictions. The splits are in order.
+pub data Layout { notes: Size = 0, splits: List<Split> = [] }
 
 pub fn Layout.split_at(self, at: Size) -> read Split? {
   split = try @splits.get(@splits.partition_point(each => each.end() <= at))
@@ -65,12 +65,16 @@ pub fn Layout.split_at(self, at: Size) -> read Split? {
 
 // The lines that hold the solutions once the work above `at` is done.
 pub fn Layout.above(self, at: Size) -> List<Part> {
-  if @split_at(at - 1) is some(split) { split.last_steps() } else { [Part { at: at - 1 }] }
+  if @split_at(at - 1) is some(split) { split.last_steps() } else { [Part { at: @step_above(at) }] }
+}
+
+fn Layout.step_above(self, at: Size) -> Size {
+  if at - 1 == @notes { 0 } else { at - 1 }
 }
 
 pub fn Layout.link(self, at: Size) -> Link {
   to_itself = Link { before: [Part { at }], after: [at] }
-  if at == 0 { return to_itself }
+  if at <= @notes { return to_itself }
   split = @split_at(at) else return Link { before: @above(at), after: [at] }
   case = split.case_at(at)
   if at > case.first_step() {
@@ -80,7 +84,7 @@ pub fn Layout.link(self, at: Size) -> Link {
   before = @above(split.start())
   if split.blamed == at {
     // Conditions have to take in the split line's solutions, but other values don't matter.
-    within: Size? = if case.has_condition { split.start() - 1 } else { none }
+    within: Size? = if case.has_condition { @step_above(split.start()) } else { none }
     return Link { before, after: split.first_lines(), within }
   }
 

@@ -108,24 +108,25 @@ fn Work.mark(self) -> Mark {
   claim result.is_on_solved_lines(self)
 
   // Most work has no cases, so they're only looked for where it stops as if it had.
-  plain = @verdict()
-  if not may_start_cases(plain) { return @worded(plain) }
+  noted = @with_notes()
+  plain = noted.verdict()
+  if not may_start_cases(plain) { return noted.worded(plain) }
   with_cases = if @typed.any(line => line.marker is not none) {
-    @with_cases()
+    noted.with_cases()
   } else {
     // A line that's too hard mustn't hide a wrong step above it.
     layout = tasks.isolated(
       limits: search_limits,
-      () => @find_cases(),
+      () => noted.find_cases(),
     ) catch tasks.StopReport(stop) {
-      if stop.reason is :cpu | :memory { return @worded(plain) }
+      if stop.reason is :cpu | :memory { return noted.worded(plain) }
       return stopped(@typed, stop)
     }
 
     Work { ..self, layout }
   }
 
-  if with_cases.layout.splits.is_empty() { return @worded(plain) }
+  if with_cases.layout.splits.is_empty() { return noted.worded(plain) }
   with_cases.worded(with_cases.verdict())
 }
 
@@ -210,7 +211,7 @@ fn Work.unchecked(self, passed: Size, doubt: Doubt) -> Mark {
     @typed[at]
   }
 
-  is_right_so_far = at > 1 and at == passed
+  is_right_so_far = at > @layout.notes + 1 and at == passed
   summary = if is_right_so_far { "right so far, but not checked from here" } else { "not checked" }
   Mark {
     outcome: :unchecked,

@@ -1,4 +1,4 @@
-import ./headlines { only_mark }
+import ./headlines { after_remark, gains, headline, keeps, only_mark }
 
 // Each has the zeros 0 and 1, and the solutions -2 and 2.
 const problem = "(x^2 - 4)/(x^2 - x) = 0"
@@ -44,4 +44,36 @@ test "work below notes gets just the report that it would below comments" (notes
     with_comments = "{problem}; {notes.map(note => "# {note.text}").join("; ")}; {work}"
     expect (with_notes, only_mark(with_notes)) == (with_notes, only_mark(with_comments))
   }
+}
+
+test "a remark above a note is above the next step too" {
+  for work in works {
+    with_note = "{problem}; Restrictions:; x != 0; {work}"
+    with_comment = "{problem}; Restrictions:; # x != 0; {work}"
+    expect (with_note, only_mark(with_note)) == (with_note, only_mark(with_comment))
+  }
+
+  expect headline("1/x = 2; Note:; x != 0; 1 = 3x") == "4: not checked: {after_remark}"
+}
+
+test "a line is a step if it rules out no zero, or anything else, or says more" {
+  line = each(
+    "x != 3",
+    "x != 0, 3",
+    "x^2 != -1",
+    "x < 0 or x > 0",
+    "x != 0, infinitely many solutions",
+    "Case 1: x != 0",
+  )
+  expect headline("1/x = 2; {line}; x = 1/2") == "2: {gains}"
+}
+
+test "so is a last line" {
+  expect headline("1/x = 2; x != 0") == "2: {gains}"
+  expect headline("{problem}; x != 0; x != 1") == "3: {gains}"
+  expect headline("(x^2 - x)/(x^2 - x) = 1; x != 0; x != 1") == "3: {keeps}"
+}
+
+test "a line isn't blamed if it's a note under another reading" {
+  expect headline("1/2x = 3; x != 0; x = 1/6").starts_with("2: not checked: it's right only if")
 }

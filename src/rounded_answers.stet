@@ -35,7 +35,7 @@ spec fn Work.is_rounding_to_blame(self, fault: RoundingFault, solutions: RealSet
     and (not value_lists.match_up(list.values(), points)
       or (fault is :banned(_) and @kept_zero(list) is not none))
     and (fault is not :mismatch(found)
-      or (found.is_real(list.values(), points) and not @typed[@typed.size - 1].follows_remark))
+      or (found.is_real(list.values(), points) and not @follows_remark(@typed.size - 1)))
     and every reading: Reading { not @is_rounding_right_if_reread(reading) }
 }
 
@@ -65,7 +65,7 @@ fn Work.verdict_on_rounding(self, list: ValueList) -> Verdict {
     :banned(steps.why_banned(:exact(kept), @line(0)))
   }
 
-  if fault is :mismatch(_) and @typed[at].follows_remark { return :unchecked(at, :remark) }
+  if fault is :mismatch(_) and @follows_remark(at) { return :unchecked(at, :remark) }
   for reading in Reading.all {
     if @is_rounding_right_if_reread(reading) { return :unchecked(at, :two_readings(reading)) }
   }

@@ -169,6 +169,18 @@ pub fn may_hide_wrong_step(equations: [Statement], original: Statement) -> Bool 
   false
 }
 
+// Whether the line compares only by !=, and is false for one or more zeros of the original
+// denominators and nothing else.
+pub fn only_rules_out_zeros(line: Statement, original: Statement) -> Bool {
+  if not is_restriction(line) { return false }
+  {
+    ruled_out = sets.of(true, []).without(solver.solve(line))
+    not ruled_out.is_empty() and ruled_out.without(solver.solve(ban_of(original))).is_empty()
+  } catch solver.HasRadical(_) {
+    false
+  }
+}
+
 // A value in the final answer that makes this denominator of the first line zero.
 pub data BannedAnswer { value: Point, denominator: Expr }
 

@@ -3,9 +3,11 @@ part of marking
 
 type Parsed = understood(Statement, Wording) | rounded(ValueList) | refused(reason: Text)
 
-// The lines of a problem, and what each was read as. `layout` has the cases that were found.
+// The lines of a problem, and what each was read as. `layout` has the notes and cases that were
+// found.
 type Work { typed: List<Line>, parsed: List<Parsed>, letter: Text, layout: Layout = Layout {} }
   claim @parsed.size == @typed.size and @typed.size > 0
+  claim @layout.notes == 0 or @layout.notes < @typed.size - 1
 
 fn read(typed: [Line], reading: Reading?) -> Work {
   require not typed.is_empty()
@@ -74,10 +76,12 @@ fn Work.chain(self) -> List<Step> {
   claim every at, step in result { @parsed[at] is :understood(line, _) and step.line == line }
   claim if result.first() is some(first) { first.after == first.line }
 
-  // With no cases, each line is compared with the one above.
-  claim every at in 1..result.size {
+  // With no cases, the first step is compared with the first line, and any other with the one
+  // above.
+  claim every at in @layout.notes + 1..result.size {
     if @layout.splits.is_empty() {
-      result[at].before == @line(at - 1) and result[at].after == @line(at)
+      above = if at == @layout.notes + 1 { 0 } else { at - 1 }
+      result[at].before == @line(above) and result[at].after == @line(at)
     }
   }
 
@@ -217,11 +221,11 @@ spec fn Work.has_cause(self, at: Size, doubt: Doubt) -> Bool {
       and (@is_right_if_reread(at, reading) or @is_answer_right_if_reread(at, reading))
     :no_step => @typed.size == 1
     :remark if at == chain.size => 0 < at
-      and @typed[at].follows_remark
+      and @follows_remark(at)
       and @parsed[at] is :rounded(_)
       and not @matches_up(@solutions_above(at))
     :remark => 0 < at < chain.size
-      and @typed[at].follows_remark
+      and @follows_remark(at)
       and (@has_false_answer(at - 1) or any below in at..chain.size {
         not steps.keeps_answers(chain, below) and @remark_crossed(below) == at
       })
@@ -291,7 +295,7 @@ fn Work.verdict(self) -> Verdict {
   }
 
   // The harm: a student is never blamed for the step to a case, a check or another's work.
-  claim if result is :wrong_step(step) { not @typed[step.at].follows_remark }
+  claim if result is :wrong_step(step) { not @follows_remark(step.at) }
 
   // A line is left unchecked only for a reason, and no wrong step above it is passed over.
   claim if result is :unchecked(at, doubt) {
@@ -372,7 +376,7 @@ fn Work.verdict_on_step(self, take step: WrongStep, chain: [Step]) -> Verdict {
   proved require chain == @chain() and step.is_first_in(chain)
   claim match result {
     :wrong_step(blamed) =>
-      blamed == step and not @typed[step.at].follows_remark and @is_to_blame(step, chain)
+      blamed == step and not @follows_remark(step.at) and @is_to_blame(step, chain)
     :unchecked(at, doubt) => at <= step.at and @has_cause(at, doubt)
     else => false
   }
@@ -478,9 +482,9 @@ fn Work.unread_case(self, step: WrongStep) -> Size? {
 // crosses those above its own case and the earlier ones.
 fn Work.remark_crossed(self, at: Size) -> Size? {
   claim if result is some(line) {
-    (line == at or 0 < line < at) and @typed[line].follows_remark
+    (line == at or 0 < line < at) and @follows_remark(line)
   } else {
-    not @typed[at].follows_remark
+    not @follows_remark(at)
   }
 
   var crossed = List<Size>()
@@ -489,7 +493,7 @@ fn Work.remark_crossed(self, at: Size) -> Size? {
   }
 
   crossed.push(at)
-  crossed.first_where(line => @typed[line].follows_remark)
+  crossed.first_where(line => @follows_remark(line))
 }
 
 // Whether the work ends in a case whose last two steps are both answers.
@@ -538,9 +542,10 @@ fn Work.conclusion(self, at: Size) -> Statement? {
   if found == @line(at) or steps.answers(found, @line(0)) is none { none } else { found }
 }
 
-// Whether the line would be wrong as a final answer. A condition isn't one, and it leaves a case's
-// answer alone if a closing step follows.
+// Whether the line would be wrong as a final answer. A note isn't one, and nor is a condition,
+// which leaves a case's answer alone if a closing step follows.
 fn Work.has_false_answer(self, at: Size) -> Bool {
+  if 0 < at <= @layout.notes { return false }
   var ending = Part { at }
   if @layout.split_at(at) is some(split) {
     condition = split.case_at(at).condition()
@@ -555,7 +560,7 @@ fn Work.has_false_answer(self, at: Size) -> Bool {
 // across a remark that leaves a false value behind, where no answer straight below drops it.
 fn Work.remark_after_false_answer(self) -> Size? {
   claim if result is some(at) {
-    0 < at < @typed.size and @typed[at].follows_remark and @has_false_answer(at - 1)
+    0 < at < @typed.size and @follows_remark(at) and @has_false_answer(at - 1)
   }
 
   claim if result is some(at) { @parsed[at] is not :rounded(_) }
@@ -573,9 +578,7 @@ fn Work.remark_after_false_answer(self) -> Size? {
       continue
     }
 
-    if unsettled is none and @typed[at].follows_remark and @has_false_answer(at - 1) {
-      unsettled = at
-    }
+    if unsettled is none and @follows_remark(at) and @has_false_answer(at - 1) { unsettled = at }
 
     if unsettled is none or @has_false_answer(at) { continue }
     if not steps.is_answer(@line(at)) { return unsettled }
@@ -605,5 +608,5 @@ fn Work.is_right_down_to(self, last: Size) -> Bool {
 // It's none if the other reading changes nothing.
 fn Work.reread(self, reading: Reading) -> Work? {
   other = read(@typed, reading)
-  if other.parsed == @parsed { none } else { other.with_cases() }
+  if other.parsed == @parsed { none } else { other.with_notes().with_cases() }
 }
