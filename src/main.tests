@@ -1159,3 +1159,37 @@ test "a note excuses no wrong step or answer, and any other restriction is a ste
     }
   })
 }
+
+test "a step that joins the cases again closes them" with scenarios {
+  with_tool(() => {
+    input = """
+      1) |2x - 3| = 5
+      Case 1: 2x - 3 = 5
+      Case 2: 2x - 3 = -5
+      2x = 8 or 2x = -2
+      x = 4 or x = -1
+      2) |x - 1| > 3
+      x - 1 > 3
+      or x - 1 < -3
+      x - 4 > 0 or x + 2 < 0
+      x > 4
+
+      """
+    expect run_command("", input: input) == CommandResult {
+      exit_code: 1,
+      stdout: """
+        stdin:1: 1: right: x = -1 or x = 4
+        stdin:10: 2: wrong: this step loses a solution
+             9 | x - 4 > 0 or x + 2 < 0
+            10 | x > 4
+          Likely slip: left out one of the cases or conditions
+          Replaying it gives: x > 4
+          Try x = -3: line 9 is true (-7 > 0 or -1 < 0), but line 10 is false (-3 > 4)
+          Solutions before: x < -2 or x > 4
+          Solutions after: x > 4
+        2 problems: 1 right, 1 wrong, 0 not checked
+
+        """,
+    }
+  })
+}
