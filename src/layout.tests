@@ -133,6 +133,7 @@ fn Sheet.closes(self, branches: [Branch], at: Int, has_conditions: Bool) -> Bool
     return true
   }
 
+  if @joins_again(branches, at) { return true }
   lasts = earlier.map(branch => @values(branch.rows[branch.rows.size - 1]))
   only_cuts_down = has_conditions
     and @values(at) == common(@values(at - 1), own.allowed)
@@ -143,6 +144,19 @@ fn Sheet.closes(self, branches: [Branch], at: Int, has_conditions: Bool) -> Bool
     and @values(at) != @values(at - 1)
     and not common(@values(at), union(lasts)).is_empty()
     and not only_cuts_down
+}
+
+// Whether it would be the first step to be blamed, but has just what the cases have together.
+fn Sheet.joins_again(self, branches: [Branch], at: Int) -> Bool {
+  above = branches.map(branch => Branch { ..branch, rows: branch.rows.filter(n => n < at) })
+  own = above[above.size - 1]
+  if own.rows.is_empty() { return false }
+  together = union(above.map(branch => @ending(branch)))
+  is_right_above = together == @values(0) and above.all(branch => {
+    branch.rows.all(n => common(@values(n), branch.allowed) == @ending(branch))
+  })
+
+  is_right_above and common(@values(at), own.allowed) != @ending(own) and @values(at) == together
 }
 
 // The first line of one case that doesn't pass.
@@ -196,15 +210,18 @@ fn typed(rows: [Row]) -> Text {
 }
 
 // Right work in each layout.
-table Sample  | rows: Str {
-  numbered    | "cubic, case factor, minus_one, case product, all_three"
-  own_answers | "cubic, case zero, answer zero, case square, answer both_ones"
-  with_ors    | "cubic, zero, either factor, minus_one, either one, answer all_three"
-  unmarked    | "cubic, cubic, zero, factor, minus_one, one"
-  banned      | "fraction, cubic, one, zero, minus_one, answer low_two"
-  dropped     | "fraction, case product, zero, case factor, minus_one"
-  conditions  | "cubic, case at_least, cubic, all_three, case negative, square, minus_one"
-  overlapping | "fraction, case at_least, product, zero, case at_most, cubic, answer low_two"
+table Sample   | rows: Str {
+  numbered     | "cubic, case factor, minus_one, case product, all_three"
+  own_answers  | "cubic, case zero, answer zero, case square, answer both_ones"
+  with_ors     | "cubic, zero, either factor, minus_one, either one, answer all_three"
+  unmarked     | "cubic, cubic, zero, factor, minus_one, one"
+  banned       | "fraction, cubic, one, zero, minus_one, answer low_two"
+  dropped      | "fraction, case product, zero, case factor, minus_one"
+  conditions   | "cubic, case at_least, cubic, all_three, case negative, square, minus_one"
+  overlapping  | "fraction, case at_least, product, zero, case at_most, cubic, answer low_two"
+  rejoined     | "cubic, case factor, case product, product, cubic, all_three"
+  ors_rejoined | "fraction, factor, either zero, cubic, low_two"
+  split_twice  | "cubic, zero, both_ones, cubic, case product, case factor, cubic"
 }
 
 fn Sample.work(self) -> List<Row> {
@@ -226,6 +243,15 @@ fn expect_as_model(rows: [Row]) {
 
 test "right work passes in each layout" {
   expect marking.mark(homework.problems(typed(each(Sample.all).work()))[0]).outcome is :right
+}
+
+test "a last line that has just the solutions, and no false one, is never blamed below right work" {
+  work = each(Sample.all).work()
+  sheet = Sheet { rows: work }
+  for content in Content.all.filter(each => each.values == sheet.values(0)) {
+    text = typed(work + [Row { lead: :bare, content }])
+    expect (text, marking.mark(homework.problems(text)[0]).outcome is :wrong) == (text, false)
+  }
 }
 
 test "work with any one line changed is marked as the model says" {
