@@ -10,6 +10,8 @@
   isn't checked, as it wouldn't be without `0 = 0`.
 - **What if a remark such as `Restrictions:` is above a note, and the next step is wrong?** That step is
   across the remark, so rule 7 outranks rule 13. It isn't checked, and doesn't pass.
+- **Does working join the cases again straight below a remark?** We say no, since it wouldn't be blamed
+  there, and may be a check. It isn't checked.
 
 ## Rules that must always hold
 1. A step that keeps the same solutions is never marked wrong, however unusual it is.
@@ -30,7 +32,7 @@
 10. Rounding is judged exactly, however many places are typed.
 11. A rounded answer never passes if it misses a solution.
 12. A conclusion in words never passes if it's untrue.
-13. Every wrong step below a note is still found.
+13. Every wrong step below a note, or below cases that are joined again, is still found.
 
 ## Other rules
 - The original denominators are those on a problem's first line, including the base of a negative
@@ -166,6 +168,8 @@
   answer, other than its first step, that changes the solutions and shares one with an earlier case's
   last step, ignoring conditions. That closing step is compared with all the cases' last steps
   together, each under its condition. Work then goes on as usual, so it may open cases itself.
+- A step of the last case, other than its first, also closes the cases if it would be blamed but has
+  exactly the solutions of all of them together. Under a condition, such a step is never blamed.
 - An answer that only cuts the last case down to its condition, and lacks some of the solutions,
   doesn't close the cases if a line follows it or no earlier case ends with a false solution.
 - In numbered cases, any `Answer:` may have a blank line above it, until one has closed them by its

@@ -129,9 +129,11 @@ fn Work.closed(self, take cases: List<Case>) -> List<Case> {
   last = cases[cases.size - 1]
   earlier = cases[..cases.size - 1].filter_map(case => @answers(case.last_step().at))
   has_own_answers = @typed[cases[0].start..last.start].any(line => line.says_answer)
+  joining = @joining_step(cases)
   for at in last.start..last.end {
     if @typed[at].starts_with_or() { continue }
-    if (@typed[at].says_answer and not has_own_answers)
+    if at == joining
+        or (@typed[at].says_answer and not has_own_answers)
         or (at > last.first_step() and @draws_on(earlier, at) and not @only_cuts_down(cases, at)) {
       cases[cases.size - 1].end = at
       break
@@ -139,6 +141,40 @@ fn Work.closed(self, take cases: List<Case>) -> List<Case> {
   }
 
   cases
+}
+
+// The step of the last case that would be blamed, though it has just the solutions of all the
+// cases. Under a condition, such a step is right as it stands. Nothing below a wrong step is
+// solved, so a line that's too hard can't hide one.
+fn Work.joining_step(self, cases: [Case]) -> Size? {
+  last = cases[cases.size - 1]
+  if last.has_condition or last.end == last.start + 1 { return none }
+  solutions = try @answers(0)
+  var missing = copy solutions
+  for case in cases {
+    first = try @answers(case.start)
+    if not first.without(solutions).is_empty() { return none }
+    missing = missing.without(first)
+  }
+
+  if not missing.is_empty() { return none }
+  for case in cases {
+    at = @first_change(case) else continue
+    is_joined = case == last and not @follows_remark(at) and (try @answers(at)).equals(solutions)
+    return if is_joined { at } else { none }
+  }
+
+  none
+}
+
+// The first line of a case that doesn't have the solutions of its first, or can't be solved.
+fn Work.first_change(self, case: Case) -> Size? {
+  first = @answers(case.start) else return case.start
+  for at in case.start + 1..case.end {
+    if @answers(at)?.equals(first) != true { return at }
+  }
+
+  none
 }
 
 // Whether the line is an answer that changes the solutions, and shares one with an earlier case.

@@ -95,9 +95,23 @@ test "a closing step is compared with all the cases, and work goes on from it" {
   expect headline("{cases}; x = ±2; x = ±2 or x = 0") == "5: {gains}"
   expect headline("{cases}; Together:; x = 2") == "5: {so_far}: {after_remark}"
 
-  // Working doesn't close them, and nor does an answer that has nothing of an earlier case.
-  expect headline("{cases}; |x| = 2") == "4: {gains}"
+  // An answer that has nothing of an earlier case doesn't close them.
   expect headline("{cases}; x = -2 or x = 7") == "4: {gains}"
+}
+
+test "working closes them if it has just their solutions, and would be blamed otherwise" {
+  cases = "x^2 = 4; " + each("Case 1: x = 2; Case 2: x = -2", "x = 2; or x = -2", "x = 2; x = -2")
+  expect headline("{cases}; |x| = 2" + each("", "; x ≈ ±2.0", "; Case 1: x = 2; Case 2: x = -2"))
+    == both
+  expect headline("{cases}; |x| = 2; x = -2") == "5: {loses}"
+  expect headline("{cases}; x^3 = 4x; x^3 = 4x; x = 0, ±2") == "4: {gains}"
+}
+
+test "so it doesn't below a remark, in an earlier case or under a condition" {
+  expect headline("x^2 = 4; Case 1: x = 2; Case 2: x = -2; Check:; x^2 = 4")
+    == "5: {so_far}: {after_remark}"
+  expect headline("x^2 = 4; Case 1: x = 2; x^2 = 4; Case 2: x = -2; x = -2") == "3: {gains}"
+  expect headline("|x| = 2; Case 1: x >= 0; x = 2; Case 2: x < 0; -x = 2; x^2 = 4; x = -2") == both
 }
 
 test "`Answer:` doesn't close the cases if an earlier one has it too" {

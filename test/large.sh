@@ -60,3 +60,7 @@ grep -qF 'power:4: right: x = 1' out
 # The search for unmarked cases is given up, and the wrong step above the hard line still stands.
 printf 'x^2 = 4\nx = 2\n(x + 1)^999999999999 = 2\n' > below
 expect_report below 1 'below:2: wrong: this step loses a solution'
+
+# Nor does the search for a step that joins the cases again get as far as the hard line.
+printf 'x^2 = 4\nCase 1: x = 2\nx > 1\nCase 2: x = -2\n(x + 1)^999999999999 = 2\nx + 2 = 0\n' > in_case
+expect_report in_case 1 'in_case:3: wrong: this step gains a false solution'
