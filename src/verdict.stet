@@ -78,10 +78,11 @@ fn Work.chain(self) -> List<Step> {
 
   // With no cases, the first step is compared with the first line, and any other with the one
   // above.
-  claim every at in @layout.notes + 1..result.size {
+  claim every at in 1..result.size {
     if @layout.splits.is_empty() {
-      above = if at == @layout.notes + 1 { 0 } else { at - 1 }
-      result[at].before == @line(above) and result[at].after == @line(at)
+      result[at].after == @line(at)
+        and (at != @layout.notes + 1 or result[at].before == @line(0))
+        and (at <= @layout.notes + 1 or result[at].before == @line(at - 1))
     }
   }
 
