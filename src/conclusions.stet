@@ -4,15 +4,15 @@
 // or hide a zero of a denominator.
 import ./algebra { Statement }
 import ./number
-import ./sets { RealSet }
 import ./statements { Wording }
 import ./steps
+import ./sets
 
 // The values that count. They meet any case's condition, and make no original denominator zero.
 pub data Scope { original: Statement, condition: Statement }
 
 // It's none if the line can't be solved.
-fn Scope.answers(self, line: Statement) -> RealSet? {
+fn Scope.answers(self, line: Statement) -> sets.RealSet? {
   steps.answers(:all([@condition, line]), @original)
 }
 

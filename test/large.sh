@@ -32,6 +32,15 @@ expect_report long_cases 0 'long_cases:1: right: x = -2 or x = 2'
 { echo 'x^2 = 4'; repeat 500 'x = 2\nx = -2\nx = ±2\nCase 1: x = 2\nCase 2: x = -2\nx = ±2\n'; } > splits
 expect_report splits 0 'splits:1: right: x = -2 or x = 2'
 
+{ echo 'x^2 = 4'; repeat 500 'Case 1: x = 2\nCase 2: x = -2\n|x| = 2\n'; } > rejoined
+expect_report rejoined 0 'rejoined:1: right: x = -2 or x = 2'
+
+{ echo '1/x = 2'; repeat 3000 'Note:\nx != 0\n'; echo 'x = 1/2'; } > notes
+expect_report notes 0 'notes:1: right: x = 1/2'
+
+printf 'x/x = 1\n%sall reals\n' "$(repeat 3000 'x = x, all reals, ')" > conclusions
+expect_report conclusions 1 'conclusions:2: wrong: the answer keeps a false solution'
+
 awk 'BEGIN { print "0 <= x < 100"; for (n = 0; n < 100; n++) printf "%d <= x < %d\n", n, n + 1 }' > cases
 expect_report cases 0 'cases:1: right: 0 <= x < 100'
 
