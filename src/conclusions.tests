@@ -123,10 +123,8 @@ table Ending | text: Str {
   checked    | "; Check:; 3 = 3"
 }
 
-test "a true conclusion is marked just as it would be without its working" (
-  conclusion: Conclusion,
-  ending: Ending,
-) {
+test "a true conclusion is marked just as it would be without its working" {
+  (conclusion, ending) = (each(Conclusion.all), each(Ending.all))
   problem = conclusion.solutions.problem
   alone = headline("{problem}; {conclusion.text}{ending.text}")
   for working in Working.all.filter(each => each.solutions == conclusion.solutions) {

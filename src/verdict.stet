@@ -516,9 +516,13 @@ fn Work.is_true_count(self, at: Size, step: Step) -> Bool {
     and before.without(after).is_empty()
 }
 
-// Whether all that covers the value is "infinitely many solutions".
+// Whether the conclusion that covers the value says "infinitely many solutions", and at most rules
+// some out.
 fn Work.is_only_counted(self, at: Size, kept: FalseAnswer) -> Bool {
-  kept is :covered(_) and @wording(at).intervals.is_empty()
+  kept is :covered(_)
+    and @wording(at).intervals.is_empty()
+    and @conclusion(at) is some(concluded)
+    and statements.only_restricts(concluded)
 }
 
 fn Work.false_answer(self, ending: Part) -> FalseAnswer? {
