@@ -45,10 +45,8 @@ table Joining | form: Str {
 
 const disagrees = "not checked: the conclusion doesn't agree with the working beside it"
 
-test "words pass only if they're true of their working, and a wrong line stays wrong" (
-  words: Words,
-  joining: Joining,
-) {
+test "words pass only if they're true of their working, and a wrong line stays wrong" {
+  (words, joining) = (each(Words.all), each(Joining.all))
   for working in Working.all {
     line = joining.form.replace("W", words.text).replace("K", working.text)
     meant = if words.true_of == [:nothing] { Solutions.nothing } else { working.solutions }

@@ -38,19 +38,24 @@ const works: List<Text> = [
   "Case 1: x > 2; no solution; Case 2: x < 2; x = -2",
 ]
 
-test "work below notes gets just the report that it would below comments" (notes: Notes) {
-  for work in works {
-    with_notes = "{problem}; {notes.map(note => note.text).join("; ")}; {work}"
-    with_comments = "{problem}; {notes.map(note => "# {note.text}").join("; ")}; {work}"
-    expect (with_notes, only_mark(with_notes)) == (with_notes, only_mark(with_comments))
-  }
+fn expect_as_if_comments(above: Str, notes: [Note], work: Str) {
+  with_notes = "{above}; {notes.map(note => note.text).join("; ")}; {work}"
+  with_comments = "{above}; {notes.map(note => "# {note.text}").join("; ")}; {work}"
+  expect (with_notes, only_mark(with_notes)) == (with_notes, only_mark(with_comments))
+}
+
+test "work below a note gets just the report that it would below a comment" {
+  note = each(Note.all)
+  for work in works { expect_as_if_comments(problem, [note], work) }
+}
+
+test "so does work below several" (notes: Notes, which: u8) {
+  expect_as_if_comments(problem, notes, works[which % works.size])
 }
 
 test "a remark above a note is above the next step too" {
   for work in works {
-    with_note = "{problem}; Restrictions:; x != 0; {work}"
-    with_comment = "{problem}; Restrictions:; # x != 0; {work}"
-    expect (with_note, only_mark(with_note)) == (with_note, only_mark(with_comment))
+    expect_as_if_comments("{problem}; Restrictions:", [:one], work)
   }
 
   expect headline("1/x = 2; Note:; x != 0; 1 = 3x") == "4: not checked: {after_remark}"
