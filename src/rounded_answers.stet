@@ -65,11 +65,16 @@ fn Work.verdict_on_rounding(self, list: ValueList) -> Verdict {
     :banned(steps.why_banned(:exact(kept), @line(0)))
   }
 
+  prove not value_lists.match_up(list.values(), points)
+    or (fault is :banned(_) and @kept_zero(list) is not none)
+
   if fault is :mismatch(_) and @follows_remark(at) { return :unchecked(at, :remark) }
   for reading in Reading.all {
     if @is_rounding_right_if_reread(reading) { return :unchecked(at, :two_readings(reading)) }
   }
 
+  prove every reading: Reading { not @is_rounding_right_if_reread(reading) }
+  prove fault is not :mismatch(found) or found.is_real(list.values(), points)
   :wrong_rounding(fault, solutions)
 }
 
