@@ -1,17 +1,7 @@
 # Notes
 
 ## Open questions
-- **Is `x = -1, no solution` true under `Case 1: x >= 1`?** We say yes, since only values that meet the
-  condition count in a case.
-- **Can a conclusion beside working keep a value against its case's condition?** We say no, since the
-  ticket speaks only of zeros. So `0 = 0, all real numbers` can end `Case 1: x >= 0`, though the words
-  alone would be wrong there.
-- **What of `0 = 0, infinitely many solutions`, where a value makes a denominator zero?** We say that it
-  isn't checked, as it wouldn't be without `0 = 0`.
-- **What if a remark such as `Restrictions:` is above a note, and the next step is wrong?** That step is
-  across the remark, so rule 7 outranks rule 13. It isn't checked, and doesn't pass.
-- **Does working join the cases again straight below a remark?** We say no, since it wouldn't be blamed
-  there, and may be a check. It isn't checked.
+None.
 
 ## Rules that must always hold
 1. A step that keeps the same solutions is never marked wrong, however unusual it is.
@@ -32,7 +22,8 @@
 10. Rounding is judged exactly, however many places are typed.
 11. A rounded answer never passes if it misses a solution.
 12. A conclusion in words never passes if it's untrue.
-13. Every wrong step below a note, or below cases that are joined again, is still found.
+13. Every wrong step below a note, or below cases that are joined again, is still found, unless it's
+    across a remark.
 
 ## Other rules
 - The original denominators are those on a problem's first line, including the base of a negative
@@ -119,7 +110,8 @@
   the first line. The next step, or the cases, are then compared with the first line.
 - Any other such line is a step. So is one that opens a case, or says `infinitely many solutions`.
 - A note doesn't excuse a final answer that keeps a zero.
-- A remark above a note counts as one above the next step.
+- A remark above a note, such as `Restrictions:`, counts as one above the next step. So if that step is
+  wrong, it isn't checked, and doesn't pass.
 
 ### Conclusions beside working
 - Where a comma or `and` joins working to `no solution`, `all real numbers` or `infinitely many
@@ -128,11 +120,16 @@
 - If they're untrue of that working, apart from the zeros of the original denominators, a line that would
   have passed isn't checked, and nor are those below it. That goes for a first line too. A line that's
   wrong stays wrong. So `x = 2, no solution` passes only where 2 is such a zero.
+- In a case, only values that meet its condition count. So `x = -1, no solution` is true under
+  `Case 1: x >= 1`.
 - A comparison with `!=` isn't working. But `all real numbers` and `infinitely many solutions` are untrue
   if the rest of the line leaves only finitely many, as `0 != 0` or `no solution` does.
 - A final answer's true conclusion keeps a denominator's zero just as it would without its working. That
   goes for a set too, unless the working narrows it. So the set is only a condition in
   `x - 1 = 0 and x in [0, inf)`.
+- So where there's a zero, `0 = 0, infinitely many solutions` isn't checked, just as without `0 = 0`.
+- A conclusion beside working never keeps a value against its case's condition. So `0 = 0, all real
+  numbers` can end `Case 1: x >= 0`, though the words alone would be wrong there.
 - Beside a set or `infinitely many solutions`, something like `x > 0` is part of the answer. Beside
   `all real numbers`, only `!=` rules a value out.
 
@@ -170,6 +167,7 @@
   together, each under its condition. Work then goes on as usual, so it may open cases itself.
 - A step of the last case, other than its first, also closes the cases if it would be blamed but has
   exactly the solutions of all of them together. Under a condition, such a step is never blamed.
+  Straight below a remark, it may be a check, so it doesn't close them and isn't checked.
 - An answer that only cuts the last case down to its condition, and lacks some of the solutions,
   doesn't close the cases if a line follows it or no earlier case ends with a false solution.
 - In numbered cases, any `Answer:` may have a blank line above it, until one has closed them by its
