@@ -1193,3 +1193,84 @@ test "a step that joins the cases again closes them" with scenarios {
     }
   })
 }
+
+test "an answer that leaves a zero out is right, though it names the domain" with scenarios {
+  with_tool(() => {
+    input = """
+      1/x^2 > 0
+      x < 0 or x > 0, x ∈ ℝ
+
+      """
+    expect run_command("", input: input) == CommandResult {
+      stdout: """
+        stdin:1: right: all real numbers except x = 0
+        1 problem: 1 right, 0 wrong, 0 not checked
+
+        """,
+    }
+  })
+}
+
+test "a wrong answer that names the domain gets its slip" with scenarios {
+  with_tool(() => {
+    input = """
+      -2x >= 6
+      x >= -3, x ∈ ℝ
+
+      """
+    expect run_command("", input: input) == CommandResult {
+      exit_code: 1,
+      stdout: """
+        stdin:2: wrong: this step loses a solution and gains a false solution
+            1 | -2x >= 6
+            2 | x >= -3, x ∈ ℝ
+          Likely slip: divided by -2, which is negative, without reversing the inequality
+          Replaying it gives: x >= -3
+          Try x = -4: line 1 is true (8 >= 6), but line 2 is false (-4 >= -3)
+          Try x = 0: line 2 is true (0 >= -3), but line 1 is false (0 >= 6)
+          Solutions before: x <= -3
+          Solutions after: x >= -3
+        1 problem: 0 right, 1 wrong, 0 not checked
+
+        """,
+    }
+  })
+}
+
+test "`x ∈ ℝ` is a conclusion beside working or alone, and so are other wordings" with scenarios {
+  with_tool(() => {
+    input = """
+      1) 2(x + 1) = 2x + 3
+      2 = 3, x ∈ ℝ
+      2) 2x + 3 < 7
+      2x < 4, x ∈ ℝ
+      x < 2
+      3) 2x > 4
+      x > 2, all real numbers
+      4) (x^2 - 1)/(x - 1) = x + 1
+      0 = 0, x ∈ ℝ
+      5) x + 1 = 1 + x
+      x ∈ ℝ
+
+      """
+    expect run_command("", input: input) == CommandResult {
+      exit_code: 2,
+      stdout: """
+        stdin:2: 1: not checked: the conclusion doesn't agree with the working beside it
+            2 | 2 = 3, x ∈ ℝ
+        stdin:4: 2: not checked: the conclusion doesn't agree with the working beside it
+            4 | 2x < 4, x ∈ ℝ
+        stdin:7: 3: not checked: the conclusion doesn't agree with the working beside it
+            7 | x > 2, all real numbers
+        stdin:9: 4: wrong: the answer keeps a false solution
+            8 | (x^2 - 1)/(x - 1) = x + 1
+            9 | 0 = 0, x ∈ ℝ
+          Try x = 1: it makes the denominator x - 1 on line 8 zero
+          Solutions: all real numbers except x = 1
+        stdin:10: 5: right: all real numbers
+        5 problems: 1 right, 1 wrong, 3 not checked
+
+        """,
+    }
+  })
+}
