@@ -1,7 +1,10 @@
 # Notes
 
 ## Open questions
-None.
+- **Does `x^2 = -4, no solution, x ∈ ℝ` only name the domain?** We say yes, since the rest of the line
+  says `no solution`, though it has working too. Those words still have to be true of that working.
+- **Is a restriction an answer that `x ∈ ℝ` can name the domain of?** We say no. So below a first line,
+  `x ∈ ℝ, x != 1` concludes that every other number is a solution.
 
 ## Rules that must always hold
 1. A step that keeps the same solutions is never marked wrong, however unusual it is.
@@ -24,6 +27,7 @@ None.
 12. A conclusion in words never passes if it's untrue.
 13. Every wrong step below a note, or below cases that are joined again, is still found, unless it's
     across a remark.
+14. Naming the domain beside an exact answer never changes the mark.
 
 ## Other rules
 - The original denominators are those on a problem's first line, including the base of a negative
@@ -115,8 +119,8 @@ None.
 
 ### Conclusions beside working
 - Where a comma or `and` joins working to `no solution`, `all real numbers` or `infinitely many
-  solutions`, in any wording or order, the words are the student's conclusion. `∅`, `x ∈ ℝ` and
-  `(-inf, inf)` are such wordings.
+  solutions`, in any wording or order, the words are the student's conclusion. `∅` and `(-inf, inf)`
+  are such wordings, and so is `x ∈ ℝ` unless it only names the domain.
 - If they're untrue of that working, apart from the zeros of the original denominators, a line that would
   have passed isn't checked, and nor are those below it. That goes for a first line too. A line that's
   wrong stays wrong. So `x = 2, no solution` passes only where 2 is such a zero.
@@ -132,6 +136,16 @@ None.
   numbers` can end `Case 1: x >= 0`, though the words alone would be wrong there.
 - Beside a set or `infinitely many solutions`, something like `x > 0` is part of the answer. Beside
   `all real numbers`, only `!=` rules a value out.
+
+### Naming the domain
+- `x ∈ ℝ` or `x in ℝ`, in the problem's letter, only names the domain where a comma or `and` joins it, in
+  either order, to the rest of a line that says `no solution`, or only gives values, bounds or a set, with
+  or without restrictions. The report is then as it would be without those words, apart from the quotes.
+- `all real numbers` is a set there, and `x = 6/2 = 3` gives a value. A count, a rounded value or a clause
+  such as `0 = 0` does neither.
+- The words may stand in the middle of the line, in a bracketed case, or more than once. Between a comma
+  and `and`, they take the `and` with them. Next to `or`, only `and` joins them, so they're a case of their
+  own in `x = 2, x ∈ ℝ or x = 3`.
 
 ### Cases on separate lines
 - `Case 1:` is never a remark or a name, and a heading after it on its line is ignored. Numbered cases

@@ -50,11 +50,12 @@ test "words pass only if they're true of their working, and a wrong line stays w
   for working in Working.all {
     line = joining.form.replace("W", words.text).replace("K", working.text)
     meant = if words.true_of == [:nothing] { Solutions.nothing } else { working.solutions }
+    names_domain = words is :symbol and working is :value and joining is not :in_a_case
     for solutions in Solutions.all {
       work = "{solutions.problem}; {line}"
       expected = if solutions != meant {
         "2: wrong: this step"
-      } else if words.true_of.has(working.solutions) {
+      } else if names_domain or words.true_of.has(working.solutions) {
         "1: right: {solutions.report}"
       } else {
         "2: {disagrees}"

@@ -15,15 +15,21 @@ fn Joining.around(self, rest: Str) -> Text { @form.replace("K", rest) }
 // The mark for work whose $ stands for the line, with $ again wherever that's quoted.
 fn mark_with(work: Str, line: Str) -> Mark {
   found = only_mark(work.replace("$", line))
-  details = found.details.map(detail => {
-    if detail.starts_with("  ") { detail.replace("| {line}", "| $") } else { copy detail }
-  })
-
+  number = work.cut('$').0.count("; ") + 1
+  details = found.details.map(detail => detail.replace(" {number} | {line}", " {number} | $"))
   Mark { ..found, details }
 }
 
 fn expect_same_mark(work: Str, line: Str, other: Str) {
   expect (work, line, mark_with(work, line)) == (work, line, mark_with(work, other))
+}
+
+fn expect_only_domain(work: Str, rest: Str) {
+  without = mark_with(work, rest)
+  for at, joining in Joining.all {
+    line = joining.around(rest).replace("D", if at % 2 == 0 { "x ∈ ℝ" } else { "X in ℝ" })
+    expect (work, line, mark_with(work, line)) == (work, line, without)
+  }
 }
 
 // Work with a place for a later line, in each layout. Where there's a denominator, its zero is 0.
@@ -68,12 +74,7 @@ const answers: List<Text> = [
 
 test "an answer that names the domain gets just the report that it would without" {
   work = places[each(0..places.size)]
-  for at, answer in answers {
-    for joining in Joining.all {
-      domain = if at % 2 == 0 { "x ∈ ℝ" } else { "X in ℝ" }
-      expect_same_mark(work, joining.around(answer).replace("D", domain), answer)
-    }
-  }
+  for answer in answers { expect_only_domain(work, answer) }
 }
 
 test "the domain may stand anywhere in an answer" {

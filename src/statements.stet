@@ -2,10 +2,11 @@
 import ./algebra { Statement }
 import ./expressions
 import ./rounding
+import ./steps
 import ./tokens { Kind, Token, Unreadable }
 import ./value_lists { Joint, ListedValue, ValueList }
 
-part rounded_lines
+part domain, rounded_lines
 
 // Each of these departs from the usual reading in one way that a student may well mean.
 pub table Reading | condition: Str {
@@ -33,7 +34,10 @@ pub data Wording {
 pub fn parse(line: Str, edit unknown: Text?, reading: Reading? = none) -> (Statement, Wording) {
   words = words_of(line, edit unknown, reading)
   if words.any(word => word.kind is :about) { fail Unreadable { reason: rounded_form } }
+  answer_beside_domain(words, reading) else whole_line(words, reading)
+}
 
+fn whole_line(words: [Token], reading: Reading?) -> (Statement, Wording) {
   var wording = Wording {}
   found = statement(words, reading, edit wording) catch TooDeep(_) {
     fail Unreadable { reason: "it's nested too deeply" }
@@ -103,12 +107,14 @@ fn digits_after_commas(line: [Token]) -> List<Text> {
 
 const comma_in_number = "a comma between digits could be part of a number, so it needs a space"
 
+fn joins_clauses(kind: Kind) -> Bool { kind is :comma | :either | :both }
+
 // A comma binds most loosely, then `or`, and then `and`.
 fn statement(line: [Token], reading: Reading?, edit wording: Wording) -> Statement {
   max_depth expressions.max_nesting
 
   if not digits_after_commas(line).is_empty() { fail Unreadable { reason: comma_in_number } }
-  (clauses, separators) = split(line, kind => kind is :comma | :either | :both)
+  (clauses, separators) = split(line, joins_clauses)
   var items = List<Statement>(), cases = List<Statement>(), conditions = List<Statement>()
   var lead = List<Token>()
   for at, words in clauses {
@@ -195,16 +201,19 @@ fn clause(words: [Token], reading: Reading?, edit wording: Wording) -> Statement
     return set
   }
 
+  if not compares_only_in_brackets(words) { return comparisons(words, reading) }
+  inside = unbracketed(words) else fail Unreadable { reason: "its brackets don't match" }
+  statement(inside, reading, edit wording)
+}
+
+fn compares_only_in_brackets(words: [Token]) -> Bool {
   relations = split(words, kind => kind is :relation(_)).1
-  if relations.is_empty() and words.any(token => token.kind is :relation(_)) {
-    if words[0].kind is :open and words[words.size - 1].kind is :close {
-      return statement(words[1..words.size - 1], reading, edit wording)
-    }
+  relations.is_empty() and words.any(token => token.kind is :relation(_))
+}
 
-    fail Unreadable { reason: "its brackets don't match" }
-  }
-
-  comparisons(words, reading)
+fn unbracketed(words: [Token]) -> [Token]? {
+  is_bracketed = words is [first, .., last] and first.kind is :open and last.kind is :close
+  if is_bracketed { words[1..words.size - 1] } else { none }
 }
 
 // Reads a chain such as 1 < x <= 3.

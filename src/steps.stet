@@ -314,7 +314,7 @@ fn has_equation(line: Statement) -> Bool {
   line.comparisons().any(each => each.relation is :equal and not is_arithmetic(each))
 }
 
-fn is_restriction(line: Statement) -> Bool {
+pub fn is_restriction(line: Statement) -> Bool {
   comparisons = line.comparisons()
   not comparisons.is_empty() and comparisons.all(each => each.relation is :unequal)
 }
