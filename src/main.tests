@@ -1274,3 +1274,111 @@ test "`x ∈ ℝ` is a conclusion beside working or alone, and so are other word
     }
   })
 }
+
+test "a wrong step is found below a question that names the domain" with scenarios {
+  with_tool(() => {
+    input = """
+      2x + 3 < 7, x ∈ ℝ
+      2x < 10
+      x < 5
+
+      """
+    expect run_command("", input: input) == CommandResult {
+      exit_code: 1,
+      stdout: """
+        stdin:2: wrong: this step gains a false solution
+            1 | 2x + 3 < 7, x ∈ ℝ
+            2 | 2x < 10
+          Likely slip: moved 3 to the other side without changing its sign
+          Replaying it gives: 2x < 7 + 3
+          Try x = 3: line 2 is true (6 < 10), but line 1 is false (9 < 7)
+          Solutions before: x < 2
+          Solutions after: x < 5
+        1 problem: 0 right, 1 wrong, 0 not checked
+
+        """,
+    }
+  })
+}
+
+test "right work that names the domain passes" with scenarios {
+  with_tool(() => {
+    input = """
+      1) 1/x^2 > 0
+      x < 0 or x > 0, x ∈ ℝ
+      2) -3 < 2x + 1 <= 7, x ∈ ℝ
+      -4 < 2x <= 6
+      x in ℝ, -2 < x <= 3
+      3) t^2 + 4 = 0 and t in ℝ
+      t^2 = -4
+      no solution, t ∈ ℝ
+      4) x ∈ ℝ, x^2 = 2
+      x ≈ ±1.41
+      5) 2x > 4
+      x ∈ (2, ∞), x ∈ ℝ
+
+      """
+    expect run_command("", input: input) == CommandResult {
+      stdout: """
+        stdin:1: 1: right: all real numbers except x = 0
+        stdin:3: 2: right: -2 < x <= 3
+        stdin:6: 3: right: no solution
+        stdin:9: 4: right: x = -sqrt(2) or x = sqrt(2)
+        stdin:11: 5: right: x > 2
+        5 problems: 5 right, 0 wrong, 0 not checked
+
+        """,
+    }
+  })
+}
+
+test "naming the domain doesn't excuse a zero, or hide a restriction" with scenarios {
+  with_tool(() => {
+    input = """
+      1) (x + 2)/(x - 1) >= 0, x ∈ ℝ
+      x <= -2 or x >= 1, x ∈ ℝ
+      2) (x + 2)/(x - 1) >= 0, x ∈ ℝ, x != 1
+      x <= -2 or x >= 1, x ∈ ℝ, x != 1
+
+      """
+    expect run_command("", input: input) == CommandResult {
+      exit_code: 1,
+      stdout: """
+        stdin:2: 1: wrong: the answer keeps a false solution
+            1 | (x + 2)/(x - 1) >= 0, x ∈ ℝ
+            2 | x <= -2 or x >= 1, x ∈ ℝ
+          Try x = 1: it makes the denominator x - 1 on line 1 zero
+          Solutions: x <= -2 or x > 1
+        stdin:3: 2: right: x <= -2 or x > 1
+        2 problems: 1 right, 1 wrong, 0 not checked
+
+        """,
+    }
+  })
+}
+
+test "notes and cases may follow a question that names the domain" with scenarios {
+  with_tool(() => {
+    input = """
+      1) 1/x = 2, x ∈ ℝ
+      x != 0
+      1 = 2x
+      x = 1/2
+      2) |x - 3| = 5, x ∈ ℝ
+      Case 1: x - 3 = 5
+      x = 8
+      Case 2: x - 3 = -5
+      x = -2
+      Answer: x = 8 or x = -2, x ∈ ℝ
+
+      """
+    expect run_command("", input: input) == CommandResult {
+      stdout: """
+        stdin:1: 1: right: x = 1/2
+        stdin:5: 2: right: x = -2 or x = 8
+        2 problems: 2 right, 0 wrong, 0 not checked
+
+        """,
+    }
+  })
+}
