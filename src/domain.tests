@@ -1,5 +1,7 @@
 import ./headlines { only_mark }
 import ./marking { Mark }
+import ./samples
+import ./writing
 
 // Ways to join the rest of a line, K, to the domain, D.
 table Joining  | form: Str {
@@ -123,4 +125,47 @@ test "so it is alone, beside `or`, or inside a set" {
   line =
     each("D", "x > 2 or D", "D or x = 2", "x = 2, D or x = -2", "\{2, -2, D}", "x = 2, D ∪ \{3}")
   for work in places { expect_conclusion(work, line) }
+}
+
+// What may follow a first line.
+const works: List<Text> = [
+  "$",
+  "$; x = 2",
+  "$; 2x > 4; x > 2",
+  "$; x != 0; x ∈ ℝ",
+  "$; Case 1: x = 2; Case 2: x = -2",
+  "$; x ≈ ±2.0",
+]
+
+// First lines that are unclear, or can't be read or solved, or have a conclusion of their own.
+const odd_questions: List<Text> = [
+  "x^2 = 4, x = 2",
+  "2x > 4, 3x < 9",
+  "1/2x = 1/4",
+  "(2) x = 4",
+  "2x =",
+  "sqrt(x) = 2",
+  "2 = 3, all real numbers",
+]
+
+test "any first line that names the domain gets just the report that it would without" {
+  work = works[each(0..works.size)]
+  for question in answers + others + odd_questions { expect_only_domain(work, question) }
+}
+
+test "so does a drawn one, above a right or a wrong step" (question: samples.Line, is_right: Bool) {
+  typed = writing.statement(question.statement(), "x")
+  expect_only_domain(if is_right { "$; {typed}" } else { "$; x = 7" }, typed)
+}
+
+test "on a first line too, it has to be joined, and in the problem's letter" {
+  for work in works {
+    expect_conclusion(work, each("D", "2x > 4 or D", "t^2 = 4, D", "D, t^2 = 4"))
+  }
+}
+
+test "other wordings are conclusions on a first line and beside an answer" {
+  words = each("all real numbers", "x ∈ all reals", "ℝ")
+  work = each("2x > 4, {words}; x > 2", "2x > 4; x > 2, {words}")
+  expect only_mark(work).summary.ends_with("doesn't agree with the working beside it")
 }
