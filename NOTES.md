@@ -27,7 +27,7 @@
 12. A conclusion in words never passes if it's untrue.
 13. Every wrong step below a note, or below cases that are joined again, is still found, unless it's
     across a remark.
-14. Naming the domain beside an exact answer never changes the mark.
+14. Naming the domain beside a question or an exact answer never changes the mark.
 
 ## Other rules
 - The original denominators are those on a problem's first line, including the base of a negative
@@ -139,8 +139,10 @@
 
 ### Naming the domain
 - `x ∈ ℝ` or `x in ℝ`, in the problem's letter, only names the domain where a comma or `and` joins it, in
-  either order, to the rest of a line that says `no solution`, or only gives values, bounds or a set, with
-  or without restrictions. The report is then as it would be without those words, apart from the quotes.
+  either order, to anything on a first line. On a later line, the rest has to say `no solution`, or only
+  give values, bounds or a set, with or without restrictions. The report is then just as it would be
+  without those words, though the lines are quoted as typed.
+- Any letter will do if no other is on that line or above it, and the words don't make it the unknown.
 - `all real numbers` is a set there, and `x = 6/2 = 3` gives a value. A count, a rounded value or a clause
   such as `0 = 0` does neither.
 - The words may stand in the middle of the line, in a bracketed case, or more than once. Between a comma

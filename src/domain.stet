@@ -2,19 +2,28 @@
 // is read as "all real numbers".
 part of statements
 
-// What a line says without `x ∈ ℝ`, if that's joined to an answer.
-fn answer_beside_domain(line: [Token], reading: Reading?) -> (Statement, Wording)? {
-  if not line.any(is_real_sign) { return none }
-  rest = without_domain(line) catch TooDeep(_) { return none }
-  (found, wording) = whole_line(rest, reading) catch Unreadable(_) { return none }
-  if says_no_solution(found) { return (found, wording) }
+const real_sign = "ℝ"
+
+// The text to read for a line. `unknown` is the problem's letter, if a line above has it.
+pub fn without_domain(line: Str, unknown: Text?, is_first: Bool) -> Text {
+  if not line.contains(real_sign) { return line }
+  var letter = copy unknown
+  words = without_domain_clauses(tokens.read(line, edit letter)) catch _ { return line }
+  rest = words.map(word => " ".repeat(word.gap) + word.text).join("")
+  if is_first or is_exact_answer(rest, words, unknown) { rest } else { line }
+}
+
+// Whether the line, whose tokens these are, says "no solution" or only gives values, bounds or a
+// set.
+fn is_exact_answer(line: Str, words: [Token], take unknown: Text?) -> Bool {
+  (found, wording) = parse(line, edit unknown) catch Unreadable(_) { return false }
+  if says_no_solution(found) { return true }
 
   // With only a restriction, as in "x ∈ ℝ, x != 1", the words themselves are the answer.
-  is_answer = only_gives_values(found)
+  only_gives_values(found)
     and not (steps.is_restriction(found) and wording.intervals.is_empty())
-    and not rest.any(word => word.kind is :infinitely_many)
-    and not rest.split_where(word => joins_clauses(word.kind)).any(only_compares_numbers)
-  if is_answer { (found, wording) } else { none }
+    and not words.any(word => word.kind is :infinitely_many)
+    and not words.split_where(word => joins_clauses(word.kind)).any(only_compares_numbers)
 }
 
 fn says_no_solution(line: Statement) -> Bool {
@@ -38,17 +47,15 @@ fn only_compares_numbers(words: [Token]) -> Bool {
   not has_unknown(words) and words.any(word => word.kind is :relation(_))
 }
 
-fn is_real_sign(word: Token) -> Bool { word.text == "ℝ" }
-
 fn is_domain(words: [Token]) -> Bool {
   words is [letter, member, set]
     and letter.kind is :unknown
     and member.kind is :member
-    and is_real_sign(set)
+    and set.text == real_sign
 }
 
 // Drops each `x ∈ ℝ`, along with the comma or `and` that joins it.
-fn without_domain(line: [Token]) -> List<Token> {
+fn without_domain_clauses(line: [Token]) -> List<Token> {
   max_depth expressions.max_nesting
 
   (clauses, separators) = split(line, joins_clauses)
@@ -65,7 +72,7 @@ fn without_domain(line: [Token]) -> List<Token> {
       some(:after) => continue
       some(:before) => _ = kept.pop()
       none => if unbracketed(words) is some(inside) and compares_only_in_brackets(words) {
-        kept.append([words[0]] + without_domain(inside) + [words[words.size - 1]])
+        kept.append([words[0]] + without_domain_clauses(inside) + [words[words.size - 1]])
       } else {
         kept.extend(words)
       }

@@ -34,10 +34,7 @@ pub data Wording {
 pub fn parse(line: Str, edit unknown: Text?, reading: Reading? = none) -> (Statement, Wording) {
   words = words_of(line, edit unknown, reading)
   if words.any(word => word.kind is :about) { fail Unreadable { reason: rounded_form } }
-  answer_beside_domain(words, reading) else whole_line(words, reading)
-}
 
-fn whole_line(words: [Token], reading: Reading?) -> (Statement, Wording) {
   var wording = Wording {}
   found = statement(words, reading, edit wording) catch TooDeep(_) {
     fail Unreadable { reason: "it's nested too deeply" }

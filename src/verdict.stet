@@ -9,6 +9,13 @@ type Work { typed: List<Line>, parsed: List<Parsed>, letter: Text, layout: Layou
   claim @parsed.size == @typed.size and @typed.size > 0
   claim @layout.notes == 0 or @layout.notes < @typed.size - 1
 
+// Whether it's the line at `at`, apart from any words that only name the domain there.
+spec fn is_text_of(text: Str, typed: [Line], at: Int) -> Bool {
+  any letter: Text? {
+    text == statements.without_domain(typed[at].text, letter, at == 0)
+  }
+}
+
 fn read(typed: [Line], reading: Reading?) -> Work {
   require not typed.is_empty()
   claim result.typed == typed
@@ -17,20 +24,21 @@ fn read(typed: [Line], reading: Reading?) -> Work {
   claim every at, each in result.parsed {
     match each {
       :understood(line, wording) => any statements.parse(text, _, used) returned found {
-        text == typed[at].text and used == reading and found == (line, wording)
+        is_text_of(text, typed, at) and used == reading and found == (line, wording)
       }
       :rounded(list) => any statements.parse_rounded(text, _, used) returned found {
-        text == typed[at].text and used == reading and found == list
+        is_text_of(text, typed, at) and used == reading and found == list
       }
-      :refused(_) => statements.parse(typed[at].text, _, _) failed _
-        or statements.parse_rounded(typed[at].text, _, _) failed _
+      :refused(_) => (any statements.parse(text, _, _) failed _ { is_text_of(text, typed, at) })
+        or any statements.parse_rounded(text, _, _) failed _ { is_text_of(text, typed, at) }
     }
   }
 
   var parsed = List<Parsed>()
   var unknown: Text? = none
-  for line in typed {
-    parsed.push(read_line(line.text, edit unknown, reading) catch e { :refused(e.reason) })
+  for at, line in typed {
+    text = statements.without_domain(line.text, unknown, is_first: at == 0)
+    parsed.push(read_line(text, edit unknown, reading) catch e { :refused(e.reason) })
   }
 
   Work { typed, parsed, letter: unknown else "x" }
