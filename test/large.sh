@@ -41,6 +41,13 @@ expect_report notes 0 'notes:1: right: x = 1/2'
 printf 'x/x = 1\n%sall reals\n' "$(repeat 3000 'x = x, all reals, ')" > conclusions
 expect_report conclusions 1 'conclusions:2: wrong: the answer keeps a false solution'
 
+domains=$(repeat 20000 'x ∈ ℝ, ')
+{ echo "${domains}1/x^2 > 0"; repeat 3000 'x < 0 or x > 0, x ∈ ℝ\n'; echo "${domains}x > 0 or x < 0"; } > domains
+expect_report domains 0 'domains:1: right: all real numbers except x = 0'
+
+printf '%sx > 2, x ∈ ℝ%s\nx > 2\n' "$(repeat 5000 '(')" "$(repeat 5000 ')')" > deep_domain
+expect_report deep_domain 2 "deep_domain:1: not checked: it's nested too deeply"
+
 awk 'BEGIN { print "0 <= x < 100"; for (n = 0; n < 100; n++) printf "%d <= x < %d\n", n, n + 1 }' > cases
 expect_report cases 0 'cases:1: right: 0 <= x < 100'
 
