@@ -1,4 +1,3 @@
-import ./algebra { Relation }
 import ./headlines { only_mark }
 import ./marking { Mark }
 import ./samples
@@ -154,17 +153,14 @@ test "any first line that names the domain gets just the report that it would wi
   for question in answers + others + odd_questions { expect_only_domain(work, question) }
 }
 
-type Short = List<samples.Build> where it.size <= 3
-
-test "so does a drawn one" (left: Short, relation: Relation, right: Short, joining: Joining) {
-  typed = writing.statement(samples.Line { left, relation, right }.statement(), "x")
-  expect_same_mark("$; {typed}", joining.around(typed).replace("D", "x ∈ ℝ"), typed)
+test "so does a drawn one, above a right or a wrong step" (question: samples.Line, is_right: Bool) {
+  typed = writing.statement(question.statement(), "x")
+  expect_only_domain(if is_right { "$; {typed}" } else { "$; x = 7" }, typed)
 }
 
 test "on a first line too, it has to be joined, and in the problem's letter" {
-  for work in works {
-    expect_conclusion(work, each("D", "2x > 4 or D", "t^2 = 4, D", "D, t^2 = 4"))
-  }
+  line = each("D", "2x > 4 or D", "t^2 = 4, D", "D, t^2 = 4")
+  for work in works { expect_conclusion(work, line) }
 }
 
 test "other wordings are conclusions on a first line and beside an answer" {
