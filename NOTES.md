@@ -132,8 +132,8 @@
   goes for a set too, unless the working narrows it. So the set is only a condition in
   `x - 1 = 0 and x in [0, inf)`.
 - So where there's a zero, `0 = 0, infinitely many solutions` isn't checked, just as without `0 = 0`.
-- A conclusion beside working never keeps a value against its case's condition. So `0 = 0, all real
-  numbers` can end `Case 1: x >= 0`, though the words alone would be wrong there.
+- A conclusion beside working isn't blamed for a value against its case's condition. So
+  `0 = 0, all real numbers` can end `Case 1: x >= 0`, though the words alone would be wrong there.
 - Beside a set or `infinitely many solutions`, something like `x > 0` is part of the answer. Beside
   `all real numbers`, only `!=` rules a value out.
 
