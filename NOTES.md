@@ -1,11 +1,5 @@
 # Notes
 
-## Open questions
-- **Does `x^2 = -4, no solution, x ∈ ℝ` only name the domain?** We say yes, since the rest of the line
-  says `no solution`, though it has working too. Those words still have to be true of that working.
-- **Is a restriction an answer that `x ∈ ℝ` can name the domain of?** We say no. So below a first line,
-  `x ∈ ℝ, x != 1` concludes that every other number is a solution.
-
 ## Rules that must always hold
 1. A step that keeps the same solutions is never marked wrong, however unusual it is.
 2. The first step that loses a solution or gains a false one is the one that's reported. The first
@@ -142,6 +136,9 @@
   either order, to anything on a first line. On a later line, the rest has to say `no solution`, or only
   give values, bounds or a set, with or without restrictions. The report is then just as it would be
   without those words, though the lines are quoted as typed.
+- So the words only name the domain in `x^2 = -4, no solution, x ∈ ℝ`, where `no solution` still has to be
+  true of the working. A restriction alone isn't an answer, so below a first line `x ∈ ℝ, x != 1` concludes
+  that every other number is a solution.
 - Any letter will do if no other is on that line or above it, and the words don't make it the unknown.
 - `all real numbers` is a set there, and `x = 6/2 = 3` gives a value. A count, a rounded value or a clause
   such as `0 = 0` does neither.
