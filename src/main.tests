@@ -1382,3 +1382,239 @@ test "notes and cases may follow a question that names the domain" with scenario
     }
   })
 }
+
+test "each report names its file, and one count covers all the files" with scenarios {
+  files = [
+    ("ann.txt", "Ann:\n1) 3(x - 2) = 9\n3x - 2 = 9\n2) 2x + 5 = 11\n2x = 6\nx = 3\n"),
+    ("bob.txt", "Bob:\n1) (x + 3)^2 = 25\nx^2 + 9 = 25\n"),
+  ]
+  scenarios.run(main, autostart: false, files: files.map(x => (x.0, x.1.bytes)), () => {
+    expect run_command("ann.txt gone.txt bob.txt") == CommandResult {
+      exit_code: 2,
+      stderr: "wrongline: \"gone.txt\": no such file or folder\n",
+      stdout: """
+        ann.txt:3: Ann 1: wrong: this step loses a solution and gains a false solution
+            2 | 3(x - 2) = 9
+            3 | 3x - 2 = 9
+          Likely slip: multiplied only the first term in the brackets of 3(x - 2)
+          Replaying it gives: 3x - 2 = 9
+          Try x = 5: line 2 is true (9 = 9), but line 3 is false (13 = 9)
+          Try x = 11/3: line 3 is true (9 = 9), but line 2 is false (5 = 9)
+          Solutions before: x = 5
+          Solutions after: x = 11/3
+        ann.txt:4: Ann 2: right: x = 3
+        bob.txt:3: Bob 1: wrong: this step loses a solution and gains a false solution
+            2 | (x + 3)^2 = 25
+            3 | x^2 + 9 = 25
+          Likely slip: squared (x + 3)^2 term by term
+          Replaying it gives: x^2 + 3^2 = 25
+          Try x = 2: line 2 is true (25 = 25), but line 3 is false (13 = 25)
+          Try x = 4: line 3 is true (25 = 25), but line 2 is false (49 = 25)
+          Solutions before: x = -8 or x = 2
+          Solutions after: x = -4 or x = 4
+        3 problems: 1 right, 2 wrong, 0 not checked
+
+        """,
+    }
+  })
+}
+
+test "intervals, sets and a word processor's symbols are read as answers" with scenarios {
+  with_tool(() => {
+    input = """
+      1) t² − t − 6 ≥ 0
+      (t − 3)(t + 2) ≥ 0
+      t ∈ (−∞, −2] ∪ [3, ∞)
+      2) |2x - 1| < 5
+      -5 < 2x - 1 < 5
+      x in (-2, 3]
+      3) x^2 = x
+      x in \{0, 1}
+
+      """
+    expect run_command("", input: input) == CommandResult {
+      exit_code: 1,
+      stdout: """
+        stdin:1: 1: right: t <= -2 or t >= 3
+        stdin:6: 2: wrong: this step gains a false solution
+            5 | -5 < 2x - 1 < 5
+            6 | x in (-2, 3]
+          No familiar slip gives this line
+          Try x = 3: line 6 is true (-2 < 3 <= 3), but line 5 is false (-5 < 5 < 5)
+          Solutions before: -2 < x < 3
+          Solutions after: -2 < x <= 3
+        stdin:7: 3: right: x = 0 or x = 1
+        3 problems: 2 right, 1 wrong, 0 not checked
+
+        """,
+    }
+  })
+}
+
+test "a line that could mean two things, or is beyond the command, is given its reason"
+    with scenarios {
+  with_tool(() => {
+    input = """
+      1) 1/2x = 4
+      1 = 8x
+      2) 2x + y = 4
+      2x = 4 - y
+      3) sqrt(x) = 3
+      x = 9
+      4) 2x = 4
+      5) 4x = 10
+      x = 2 1/2
+
+      """
+    expect run_command("", input: input) == CommandResult {
+      exit_code: 2,
+      stdout: """
+        stdin:2: 1: not checked: it's right only if a term like 1/2x means 1/(2x), so that needs brackets
+            2 | 1 = 8x
+        stdin:3: 2: not checked: there are two unknowns, x and y
+            3 | 2x + y = 4
+        stdin:5: 3: not checked: the unknown is under a square root
+            5 | sqrt(x) = 3
+        stdin:7: 4: not checked: it has only one line
+            7 | 2x = 4
+        stdin:9: 5: not checked: expected an operator before `1`
+            9 | x = 2 1/2
+        5 problems: 0 right, 0 wrong, 5 not checked
+
+        """,
+    }
+  })
+}
+
+test "a chain, a remark and a zero each have their own report on a rounded answer" with scenarios {
+  with_tool(() => {
+    input = """
+      1) x^2 = 2
+      x = ±sqrt(2) ≈ 1.41
+      2) 3x = 2
+      Round it:
+      x ≈ 0.66
+      3) x^2/(x - 1) = 1/(x - 1)
+      x^2 = 1
+      x ≈ ±1.0
+      4) 3x = 2
+      x = 2/3 ≈ 0.67
+
+      """
+    expect run_command("", input: input) == CommandResult {
+      exit_code: 2,
+      stdout: """
+        stdin:2: 1: not checked: the numbers in one chain stand for different solutions
+            2 | x = ±sqrt(2) ≈ 1.41
+        stdin:5: 2: not checked: the solutions change after a remark, which may start new work
+            5 | x ≈ 0.66
+        stdin:8: 3: wrong: the answer keeps a false solution
+            6 | x^2/(x - 1) = 1/(x - 1)
+            8 | x ≈ ±1.0
+          Try x = 1: it makes the denominator x - 1 on line 6 zero
+          Solutions: x = -1
+        stdin:9: 4: right: x = 2/3
+        4 problems: 1 right, 1 wrong, 2 not checked
+
+        """,
+    }
+  })
+}
+
+test "notes don't count as steps that are right so far" with scenarios {
+  with_tool(() => {
+    input = """
+      1) 1/x = 2
+      Restrictions:
+      x != 0
+      1 = 3x
+      2) 4/x = x
+      x != 0
+      Case 1: x = 2
+      Case 2: x = -2
+      3) 1/x = 2
+      x != 0
+      1 = 2x +
+      4) 1/x = 2
+      x != 0
+      1 = 2x
+      x = 1/
+
+      """
+    expect run_command("", input: input) == CommandResult {
+      exit_code: 2,
+      stdout: """
+        stdin:4: 1: not checked: the solutions change after a remark, which may start new work
+            4 | 1 = 3x
+        stdin:5: 2: right: x = -2 or x = 2
+        stdin:11: 3: not checked: a number or the unknown is missing
+            11 | 1 = 2x +
+        stdin:15: 4: right so far, but not checked from here: a number or the unknown is missing
+            15 | x = 1/
+        4 problems: 1 right, 0 wrong, 3 not checked
+
+        """,
+    }
+  })
+}
+
+test "a stray `or` or a case that can't be read is reported on its own line" with scenarios {
+  with_tool(() => {
+    input = """
+      1) 2x = 4
+      or x = 2
+      2) |x - 3| = 5
+      Case 1: x - 3 = 5
+      x = 2
+      Case 2: x - 3 =\u{20}
+      3) x^2 = 4
+      Case 1: x = 2
+      or x = -2
+
+      """
+    expect run_command("", input: input) == CommandResult {
+      exit_code: 2,
+      stdout: """
+        stdin:2: 1: not checked: a number or the unknown is missing
+            2 | or x = 2
+        stdin:6: 2: not checked: a number or the unknown is missing
+            6 | x - 3 =
+        stdin:9: 3: not checked: a number or the unknown is missing
+            9 | or x = -2
+        3 problems: 0 right, 0 wrong, 3 not checked
+
+        """,
+    }
+  })
+}
+
+test "the domain is only named beside `no solution`, but is the answer beside a restriction"
+    with scenarios {
+  with_tool(() => {
+    input = """
+      1) x^2 + 4 = 0
+      x^2 = -4, no solution, x ∈ ℝ
+      2) (x - 1)/(x - 1) = 1
+      x ∈ ℝ, x != 1
+      3) 2x = 4
+      x ∈ ℝ, x != 1
+
+      """
+    expect run_command("", input: input) == CommandResult {
+      exit_code: 1,
+      stdout: """
+        stdin:1: 1: right: no solution
+        stdin:3: 2: right: all real numbers except x = 1
+        stdin:6: 3: wrong: this step gains a false solution
+            5 | 2x = 4
+            6 | x ∈ ℝ, x != 1
+          No familiar slip gives this line
+          Try x = 0: line 6 is true (all real numbers and 0 != 1), but line 5 is false (0 = 4)
+          Solutions before: x = 2
+          Solutions after: all real numbers except x = 1
+        3 problems: 2 right, 1 wrong, 0 not checked
+
+        """,
+    }
+  })
+}
