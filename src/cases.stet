@@ -37,11 +37,6 @@ fn Work.find_cases(self) -> Layout {
   found
 }
 
-// It's none if the line can't be read or solved.
-fn Work.answers(self, at: Size) -> RealSet? {
-  if @parsed[at] is :understood(line, _) { steps.answers(line, @line(0)) } else { none }
-}
-
 // A line with rounded values isn't checked in a case, but it still shows which of the solutions the
 // student has, so that no step is blamed for lacking them.
 fn Work.supplied(self, at: Size, solutions: RealSet) -> RealSet? {
@@ -198,10 +193,6 @@ fn Work.only_cuts_down(self, cases: [Case], at: Size) -> Bool {
   at + 1 < @typed.size or cases[..cases.size - 1].all(case => {
     @answers(case.end - 1) is some(ending) and ending.without(solutions).is_empty()
   })
-}
-
-fn Work.is_answer(self, at: Size) -> Bool {
-  @parsed[at] is :understood(line, _) and steps.is_answer(line)
 }
 
 fn cases_from(starts: [Size], end: Size) -> List<Case> {

@@ -16,7 +16,7 @@ import ./tokens
 import ./value_lists { ListedValue, Mismatch, ValueList }
 import ./writing
 
-part cases, notes, rounded_answers, verdict
+part cases, chain, notes, rounded_answers, rules, verdict, work
 
 // Homework takes milliseconds, but a line such as (x + 1)^99999 = 2 would hold up the whole pile.
 // The searches for a slip and for unmarked cases have their own limits, so that giving one up
@@ -44,18 +44,6 @@ spec fn Mark.follows(self, verdict: Verdict, typed: [Line]) -> Bool {
   is_on_or =
     outcome is :unchecked and line.marker is some(:leading_or(number, _)) and number == @line_number
   @outcome == outcome and (line.number == @line_number or is_on_or)
-}
-
-// Whether the lines down to the one at `last` were all read and solved. A rounded answer is only
-// read, since it has nothing to solve.
-spec fn Work.is_solved_to(self, last: Int) -> Bool {
-  0 < last < @parsed.size and every at in 0..=last {
-    match @parsed[at] {
-      :understood(line, _) => steps.answers(line, @line(0)) is not none
-      :rounded(_) => at == @parsed.size - 1
-      :refused(_) => false
-    }
-  }
 }
 
 // A pass rests on all of the problem's lines, and a wrong mark on those down to its own.

@@ -1,131 +1,6 @@
 // Decides whether a problem is right, wrong or not checked.
 part of marking
 
-type Parsed = understood(Statement, Wording) | rounded(ValueList) | refused(reason: Text)
-
-// The lines of a problem, and what each was read as. `layout` has the notes and cases that were
-// found.
-type Work { typed: List<Line>, parsed: List<Parsed>, letter: Text, layout: Layout = Layout {} }
-  claim @parsed.size == @typed.size and @typed.size > 0
-  claim @layout.notes == 0 or @layout.notes < @typed.size - 1
-
-// Whether it's the line at `at`, apart from any words that only name the domain there.
-spec fn is_text_of(text: Str, typed: [Line], at: Int) -> Bool {
-  any letter: Text? {
-    text == statements.without_domain(typed[at].text, letter, at == 0)
-  }
-}
-
-fn read(typed: [Line], reading: Reading?) -> Work {
-  require not typed.is_empty()
-  claim result.typed == typed
-
-  // No line is skipped, and none is given up on unless it's refused.
-  claim every at, each in result.parsed {
-    match each {
-      :understood(line, wording) => any statements.parse(text, _, used) returned found {
-        is_text_of(text, typed, at) and used == reading and found == (line, wording)
-      }
-      :rounded(list) => any statements.parse_rounded(text, _, used) returned found {
-        is_text_of(text, typed, at) and used == reading and found == list
-      }
-      :refused(_) => (any statements.parse(text, _, _) failed _ { is_text_of(text, typed, at) })
-        or any statements.parse_rounded(text, _, _) failed _ { is_text_of(text, typed, at) }
-    }
-  }
-
-  var parsed = List<Parsed>()
-  var unknown: Text? = none
-  for at, line in typed {
-    text = statements.without_domain(line.text, unknown, is_first: at == 0)
-    parsed.push(read_line(text, edit unknown, reading) catch e { :refused(e.reason) })
-  }
-
-  Work { typed, parsed, letter: unknown else "x" }
-}
-
-fn read_line(text: Str, edit unknown: Text?, reading: Reading?) -> Parsed {
-  if tokens.has_rounding_sign(text) {
-    return :rounded(statements.parse_rounded(text, edit unknown, reading))
-  }
-
-  (statement, wording) = statements.parse(text, edit unknown, reading)
-  :understood(statement, wording)
-}
-
-fn Work.line(self, at: Size) -> read Statement {
-  :understood(line, _) = @parsed[at] else panic("only lines that were read are used")
-  line
-}
-
-fn Work.wording(self, at: Size) -> read Wording {
-  :understood(_, wording) = @parsed[at] else panic("only lines that were read are used")
-  wording
-}
-
-// Why a line can't be compared as a step. A rounded answer may still be marked in its own way.
-fn Work.obstacle(self, at: Size) -> Doubt? {
-  split = @layout.split_at(at)
-  if split?.flaw is some(flaw) { return :flawed(flaw) }
-  if split is none and @typed[at].is_numbered_case() { return :numbering }
-  if @typed[at].starts_with_or() and split?.has_ors != true { return :stray_or }
-  match @parsed[at] {
-    :understood(_, _) => none
-    :rounded(_) if at == @typed.size - 1 => :nothing_to_round
-    :rounded(_) => :unread(statements.rounded_form)
-    :refused(reason) => :unread(reason)
-  }
-}
-
-// A step for each line, down to the first obstacle.
-fn Work.chain(self) -> List<Step> {
-  claim result.size <= @typed.size
-  claim result.size == @typed.size or @obstacle(result.size) is not none
-  claim every at, step in result { @parsed[at] is :understood(line, _) and step.line == line }
-  claim if result.first() is some(first) { first.after == first.line }
-
-  // With no cases, the first step is compared with the first line, and any other with the one
-  // above.
-  claim every at in 1..result.size {
-    if @layout.splits.is_empty() {
-      result[at].after == @line(at)
-        and (at != @layout.notes + 1 or result[at].before == @line(0))
-        and (at <= @layout.notes + 1 or result[at].before == @line(at - 1))
-    }
-  }
-
-  var chain = List<Step>()
-  for at in 0..@typed.size {
-    if @obstacle(at) is not none { break }
-    link = @layout.link(at)
-    chain.push(Step {
-      line: @line(at),
-      before: @under(link.within, @together(link.before)),
-      after: @under(link.within, @either(link.after)),
-    })
-  }
-
-  chain
-}
-
-fn Work.either(self, lines: [Size]) -> Statement { algebra.any_of(lines.map(at => copy @line(at))) }
-
-fn Work.together(self, parts: [Part]) -> Statement {
-  algebra.any_of(parts.map(part => @under(part.condition, @line(part.at))))
-}
-
-fn Work.under(self, condition: Size?, take line: Statement) -> Statement {
-  if condition is some(at) { :all([@line(at), line]) } else { line }
-}
-
-// The last line, or each case's last step if nothing closes them.
-fn Work.endings(self) -> List<Part> {
-  claim if @layout.splits.is_empty() { result.size == 1 and result[0].at == @typed.size - 1 }
-  claim every ending in result { ending.at > 0 or @typed.size == 1 }
-
-  @layout.above(@typed.size)
-}
-
 // Why a line isn't checked.
 type Doubt =
   | unread(Text)
@@ -161,108 +36,6 @@ type Verdict =
   | right_rounding(solutions: RealSet)
   | wrong_rounding(RoundingFault, solutions: RealSet)
   | unchecked(at: Size, doubt: Doubt)
-
-// Whether the first `count` lines were read, and each step among them keeps the answers.
-spec fn Work.is_right_for(self, count: Int) -> Bool {
-  count <= @chain().size and every at in 1..count { steps.keeps_answers(@chain(), at) }
-}
-
-spec fn Work.is_right_throughout(self) -> Bool { @typed.size > 1 and @is_right_for(@typed.size) }
-
-// Whether these are the last line's answers. With cases, they're those of the endings together, and
-// are the problem's too.
-spec fn Work.ends_with(self, found: RealSet) -> Bool {
-  if @layout.splits.is_empty() {
-    return steps.is_final(found, @line(@typed.size - 1), @line(0))
-  }
-
-  steps.is_final(found, @together(@endings()), @line(0))
-    and @answers(0) is some(wanted)
-    and found.equals(wanted)
-}
-
-spec fn Work.has_no_banned_answer(self, at: Size) -> Bool {
-  @gives_no_banned_value(@line(at))
-    and (@conclusion(at) is not some(concluded) or @gives_no_banned_value(concluded))
-}
-
-spec fn Work.gives_no_banned_value(self, line: Statement) -> Bool {
-  (not steps.is_answer(line) or steps.has_no_banned_value(line, @line(0)))
-    and (steps.answer_in(line) is not some(answer) or steps.has_no_banned_value(answer, @line(0)))
-}
-
-spec fn Work.is_shown(self, ending: Part, kept: FalseAnswer) -> Bool {
-  match kept {
-    :banned(banned) => banned.is_shown(@line(0), @line(ending.at))
-    :covered(banned) =>
-      @conclusion(ending.at) is some(concluded) and banned.is_shown(@line(0), concluded)
-    :unmet(x, condition) => ending.condition == condition
-      and steps.is_unmet(x, @line(0), @line(condition), @line(ending.at))
-  }
-}
-
-// Whether nothing excuses a step that changes the solutions.
-spec fn Work.is_to_blame(self, step: WrongStep, chain: [Step]) -> Bool {
-  @unread_case(step) is none
-    and not @is_left_to_other_cases(step)
-    and not @may_split_case(step)
-    and not @is_true_count(step.at, chain[step.at])
-    and every reading: Reading { not @is_right_if_reread(step.at, reading) }
-}
-
-spec fn Work.is_answer_to_blame(self, at: Size, kept: FalseAnswer, chain: [Step]) -> Bool {
-  0 < at < @typed.size
-    and (any ending in @endings() { ending.at == at and @is_shown(ending, kept) })
-    and not @is_true_count(at, chain[at])
-    and not @is_only_counted(at, kept)
-    and every reading: Reading { not @is_answer_right_if_reread(at, reading) }
-}
-
-spec fn Work.has_cause(self, at: Size, doubt: Doubt) -> Bool {
-  chain = @chain()
-  match doubt {
-    :unread(_) | :numbering | :stray_or | :flawed(_) => @obstacle(at) == doubt
-    :radical =>
-      at < chain.size and (not chain[at].is_solved(chain[0].line) or @has_true_words(at) is none)
-    :two_readings(reading) if at == chain.size =>
-      at == @typed.size - 1 and @is_rounding_right_if_reread(reading)
-    :two_readings(reading) => at < chain.size
-      and (@is_right_if_reread(at, reading) or @is_answer_right_if_reread(at, reading))
-    :no_step => @typed.size == 1
-    :remark if at == chain.size => 0 < at
-      and @follows_remark(at)
-      and @parsed[at] is :rounded(_)
-      and not @matches_up(@solutions_above(at))
-    :remark => 0 < at < chain.size
-      and @follows_remark(at)
-      and (@has_false_answer(at - 1) or any below in at..chain.size {
-        not steps.keeps_answers(chain, below) and @remark_crossed(below) == at
-      })
-    :comma => (at < chain.size or @parsed[at] is :rounded(_)) and @has_unclear_comma(at)
-    :untrue_words => at < chain.size and @has_true_words(at) == false
-    :count => 0 < at < chain.size
-      and (@is_true_count(at, chain[at]) or any ending in @endings() {
-        ending.at == at and @false_answer(ending) is some(kept) and @is_only_counted(at, kept)
-      })
-    :unread_case(below) => any step: WrongStep {
-      step.at == at and step.is_first_in(chain) and @unread_case(step) == below
-    }
-    :other_case => any step: WrongStep {
-      step.at == at and step.is_first_in(chain) and @is_left_to_other_cases(step)
-    }
-    :nested_case => any step: WrongStep {
-      step.at == at and step.is_first_in(chain) and @may_split_case(step)
-    }
-    :nothing_to_round => @parsed[at] is :rounded(_)
-      and (at == 0 or @layout.split_at(at) is not none or @solutions_above(at).points() is none)
-    :broken_chain => at > 0
-      and @parsed[at] is :rounded(list)
-      and @solutions_above(at).points() is some(points)
-      and list.has_broken_chain(points)
-    :rounded_zero => @parsed[at] is :rounded(list) and not @zeros_in(list).is_empty()
-    :conclusion => at == @typed.size - 1 and @ends_in_two_answers()
-  }
-}
 
 fn Work.verdict(self) -> Verdict {
   spec chain = @chain()
@@ -431,10 +204,6 @@ fn Work.may_split_case(self, step: WrongStep) -> Bool {
   false
 }
 
-fn Work.answers_under(self, part: Part) -> RealSet? {
-  if @answers(part.at) is none { none } else { steps.answers(@together([part]), @line(0)) }
-}
-
 // Every step is right, but a final answer may keep a value that the steps were compared without.
 fn Work.verdict_on_answers(self, take solutions: RealSet, chain: [Step]) -> Verdict {
   proved require chain == @chain() and chain.size == @typed.size and chain.size > 1
@@ -459,17 +228,6 @@ fn Work.verdict_on_answers(self, take solutions: RealSet, chain: [Step]) -> Verd
   }
 
   if @remark_after_false_answer() is some(at) { :unchecked(at, :remark) } else { :right(solutions) }
-}
-
-// What the right work above a line ends with. Comparing it with the problem keeps a faulty layout
-// from passing.
-fn Work.solutions_above(self, at: Size) -> RealSet {
-  claim steps.is_final(result, @together(@layout.above(at)), @line(0))
-  claim @answers(0) is some(wanted) and result.equals(wanted)
-
-  found = steps.answers(@together(@layout.above(at)), @line(0)) else panic("each line was solved")
-  if @answers(0) is some(wanted) and found.equals(wanted) { return found }
-  panic("the cases don't have the problem's solutions")
 }
 
 // A line that can't be read or solved, and that a step in cases can't be blamed without. That's the
