@@ -16,7 +16,14 @@ import ./tokens
 import ./value_lists { ListedValue, Mismatch, ValueList }
 import ./writing
 
-part cases, chain, notes, rounded_answers, rules, verdict, work
+// These read the work, and find what each line is compared with.
+part work, notes, cases, chain
+
+// These decide the verdict, and state the rules that it has to follow.
+part verdict, rounded_answers, rules
+
+// These find what a verdict rests on, besides the solutions.
+part excuses, false_answers, readings, remarks, wording
 
 // Homework takes milliseconds, but a line such as (x + 1)^99999 = 2 would hold up the whole pile.
 // The searches for a slip and for unmarked cases have their own limits, so that giving one up

@@ -20,9 +20,3 @@ fn Work.may_be_note(self, at: Size) -> Bool {
     and not wording.is_count
     and steps.only_rules_out_zeros(line, original)
 }
-
-// Whether there's a remark between the line and the step above it, which may have notes below it.
-fn Work.follows_remark(self, at: Size) -> Bool {
-  @typed[at].follows_remark
-    or (at == @layout.notes + 1 and @typed[1..at].any(note => note.follows_remark))
-}
