@@ -187,7 +187,7 @@ fn Work.reason(self, line: Line, doubt: Doubt) -> Text {
       "a rounded answer needs a line above with finitely many solutions, outside any case"
     :broken_chain => "the numbers in one chain stand for different solutions"
     :rounded_zero => "a rounded value here makes a denominator zero"
-    :conclusion => "this may be the final answer, so it needs `Answer:`"
+    :two_answers => "this may be the final answer, so it needs `Answer:`"
   }
 }
 

@@ -112,6 +112,6 @@ spec fn Work.has_cause(self, at: Size, doubt: Doubt) -> Bool {
       and @solutions_above(at).points() is some(points)
       and list.has_broken_chain(points)
     :rounded_zero => @parsed[at] is :rounded(list) and not @zeros_in(list).is_empty()
-    :conclusion => at == @typed.size - 1 and @ends_in_two_answers()
+    :two_answers => at == @typed.size - 1 and @ends_in_two_answers()
   }
 }

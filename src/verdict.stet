@@ -17,7 +17,7 @@ type Doubt =
   | unread_case(below: Size)  // The step can't be blamed without a line below it.
   | other_case
   | nested_case
-  | conclusion
+  | two_answers  // The last case ends in two, and the second may be meant to close the cases.
   | nothing_to_round
   | broken_chain
   | rounded_zero
@@ -83,7 +83,7 @@ fn Work.verdict(self) -> Verdict {
   // The harm: nor does a line whose words are untrue of its working.
   claim every at in 0..@count_passed(result) { @has_true_words(at) == true }
 
-  verdict = @verdict_with_commas_as_cases()
+  verdict = @verdict_at_face_value()
   for at in 0..@count_passed(verdict) {
     if @has_unclear_comma(at) { return :unchecked(at, :comma) }
     is_true = @has_true_words(at) else return :unchecked(at, :radical)
@@ -104,7 +104,9 @@ fn Work.count_passed(self, verdict: Verdict) -> Int {
   }
 }
 
-fn Work.verdict_with_commas_as_cases(self) -> Verdict {
+// Takes each comma to join cases, and each conclusion to be true of its working. `verdict` then
+// checks both, on just the lines that this passes, so that a wrong line stays wrong.
+fn Work.verdict_at_face_value(self) -> Verdict {
   if @obstacle(0) is some(doubt) { return :unchecked(0, doubt) }
   chain = @chain()
   match steps.compare(chain) {
@@ -162,7 +164,7 @@ fn Work.verdict_on_answers(self, take solutions: RealSet, chain: [Step]) -> Verd
   for ending in @endings() {
     kept = @false_answer(ending) else continue
     at = ending.at
-    if @ends_in_two_answers() { return :unchecked(@typed.size - 1, :conclusion) }
+    if @ends_in_two_answers() { return :unchecked(@typed.size - 1, :two_answers) }
     if @is_true_count(at, chain[at]) or @is_only_counted(at, kept) { return :unchecked(at, :count) }
     for reading in Reading.all {
       if @is_answer_right_if_reread(at, reading) { return :unchecked(at, :two_readings(reading)) }

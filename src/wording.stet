@@ -1,5 +1,4 @@
-// Finds the commas and conclusions that keep a line from passing, though it has the right
-// solutions.
+// Finds the commas and conclusions that keep a line with the right solutions from passing.
 part of marking
 
 fn Work.has_unclear_comma(self, at: Size) -> Bool {
