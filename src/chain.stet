@@ -6,7 +6,10 @@ fn Work.obstacle(self, at: Size) -> Doubt? {
   split = @layout.split_at(at)
   if split?.flaw is some(flaw) { return :flawed(flaw) }
   if split is none and @typed[at].is_numbered_case() { return :numbering }
-  if @typed[at].starts_with_or() and split?.has_ors != true { return :stray_or }
+  if @typed[at].starts_with_or() and split?.has_ors != true {
+    return :stray_or(@refusal_with_or(at))
+  }
+
   match @parsed[at] {
     :understood(_, _) => none
     :rounded(_) if at == @typed.size - 1 => :nothing_to_round

@@ -23,6 +23,11 @@ pub data Problem { title: Text, lines: List<Line> } where not lines.is_empty()
 
 pub fn Line.starts_with_or(self) -> Bool { @marker is some(:leading_or(_, _)) }
 
+// The typed line that has this step's leading `or`, which may be a line above the step.
+pub fn Line.with_or(self) -> Line {
+  if @marker is some(:leading_or(number, text)) { Line { number, text } } else { self }
+}
+
 // A step may open with one of these, which isn't part of it.
 const openers: List<Text> = ["<=>", "=>", "->", "⇔", "⇒", "→", "∴", "so ", "therefore ", "answer:"]
 

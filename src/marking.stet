@@ -42,7 +42,7 @@ spec fn Mark.follows(self, verdict: Verdict, typed: [Line]) -> Bool {
     :wrong_rounding(_, _) => (Outcome.wrong, typed.size - 1)
     :wrong_step(step) => (Outcome.wrong, Int(step.at))
     :wrong_answer(line, _, _) => (Outcome.wrong, Int(line))
-    :unchecked(_, :unread_case(below)) => (Outcome.unchecked, Int(below))
+    :unread_case(_, below) => (Outcome.unchecked, Int(below))
     :unchecked(line, _) => (Outcome.unchecked, Int(line))
   }
 
@@ -130,6 +130,7 @@ fn may_start_cases(verdict: Verdict) -> Bool {
     :wrong_step(step) => step.gained is none
     :unchecked(_, doubt) => doubt is :numbering | :remark | :two_readings(_)
     :right(_) | :wrong_answer(_, _, _) | :right_rounding(_) | :wrong_rounding(_, _) => false
+    :unread_case(_, _) => false
   }
 }
 
@@ -143,7 +144,9 @@ fn Work.worded(self, verdict: Verdict) -> Mark {
       @wrong_answer(@typed.size - 1, :banned(kept), answers)
     :wrong_step(step) => @wrong(step)
     :wrong_answer(at, kept, answers) => @wrong_answer(at, kept, answers)
-    :unchecked(at, doubt) => @unchecked(at, doubt)
+    :unchecked(at, doubt) => @unchecked(at, doubt, is_right_above: true)
+    :unread_case(_, below) =>
+      @unchecked(below, @obstacle(below) else :radical, is_right_above: false)
   }
 }
 
@@ -161,9 +164,9 @@ fn Work.quoted(self, line: Line) -> Text {
 
 fn Work.name(self, at: Size) -> Text { "line {@typed[at].number}" }
 
-fn Work.reason(self, line: Line, doubt: Doubt) -> Text {
-  match doubt {
-    :unread(why_not) => why_not
+fn Doubt.reason(self) -> Text {
+  match self {
+    :unread(why_not) | :stray_or(why_not) => why_not
     :radical => "the unknown is under a square root"
     :two_readings(reading) => "it's right only if {reading.condition}"
     :no_step => "it has only one line"
@@ -175,12 +178,6 @@ fn Work.reason(self, line: Line, doubt: Doubt) -> Text {
     :flawed(:needs_and) =>
       "it's right only if the cases hold at once, so they need `and` on one line"
     :flawed(:needs_marking) => "these may be cases, so they need `Case 1:` or `or`"
-    :stray_or => {
-      var unknown: Text? = @letter
-      _ = statements.parse(line.text, edit unknown) catch e { return e.reason }
-      panic("no statement starts with `or`")
-    }
-    :unread_case(_) => panic("the line below has a doubt of its own")
     :other_case => "it drops a solution of its own case, though another case has it"
     :nested_case => "this may split its case again, and cases don't nest"
     :nothing_to_round =>
@@ -191,27 +188,14 @@ fn Work.reason(self, line: Line, doubt: Doubt) -> Text {
   }
 }
 
-// The first `passed` lines are right. The mark is on the next, unless one further down is the
-// cause.
-fn Work.unchecked(self, passed: Size, doubt: Doubt) -> Mark {
-  (at, cause) = if doubt is :unread_case(below) {
-    (below, @obstacle(below) else :radical)
-  } else {
-    (passed, doubt)
-  }
-
-  line = if cause is :stray_or and @typed[at].marker is some(:leading_or(number, text)) {
-    Line { number, text }
-  } else {
-    @typed[at]
-  }
-
-  is_right_so_far = at > @layout.notes + 1 and at == passed
+fn Work.unchecked(self, at: Size, doubt: Doubt, is_right_above: Bool) -> Mark {
+  line = if doubt is :stray_or(_) { @typed[at].with_or() } else { @typed[at] }
+  is_right_so_far = is_right_above and at > @layout.notes + 1
   summary = if is_right_so_far { "right so far, but not checked from here" } else { "not checked" }
   Mark {
     outcome: :unchecked,
     line_number: line.number,
-    summary: "{summary}: {@reason(line, cause)}",
+    summary: "{summary}: {doubt.reason()}",
     details: [@quoted(line)],
   }
 }

@@ -73,7 +73,7 @@ spec fn Work.is_answer_to_blame(self, at: Size, kept: FalseAnswer, chain: [Step]
 spec fn Work.has_cause(self, at: Size, doubt: Doubt) -> Bool {
   chain = @chain()
   match doubt {
-    :unread(_) | :numbering | :stray_or | :flawed(_) => @obstacle(at) == doubt
+    :unread(_) | :numbering | :stray_or(_) | :flawed(_) => @obstacle(at) == doubt
     :radical =>
       at < chain.size and (not chain[at].is_solved(chain[0].line) or @has_true_words(at) is none)
     :two_readings(reading) if at == chain.size =>
@@ -96,9 +96,6 @@ spec fn Work.has_cause(self, at: Size, doubt: Doubt) -> Bool {
       and (@is_true_count(at, chain[at]) or any ending in @endings() {
         ending.at == at and @false_answer(ending) is some(kept) and @is_only_counted(at, kept)
       })
-    :unread_case(below) => any step: WrongStep {
-      step.at == at and step.is_first_in(chain) and @unread_case(step) == below
-    }
     :other_case => any step: WrongStep {
       step.at == at and step.is_first_in(chain) and @is_left_to_other_cases(step)
     }
@@ -113,5 +110,12 @@ spec fn Work.has_cause(self, at: Size, doubt: Doubt) -> Bool {
       and list.has_broken_chain(points)
     :rounded_zero => @parsed[at] is :rounded(list) and not @zeros_in(list).is_empty()
     :two_answers => at == @typed.size - 1 and @ends_in_two_answers()
+  }
+}
+
+// Whether the first wrong step is at `at`, and can't be blamed without the line at `below`.
+spec fn Work.needs_line_below(self, at: Size, below: Size) -> Bool {
+  any step: WrongStep {
+    step.at == at and step.is_first_in(@chain()) and @unread_case(step) == below
   }
 }

@@ -12,9 +12,8 @@ type Doubt =
   | untrue_words
   | count
   | numbering
-  | stray_or
+  | stray_or(Text)  // The `or` opens no case, and this is why the line can't be read with it.
   | flawed(Flaw)
-  | unread_case(below: Size)  // The step can't be blamed without a line below it.
   | other_case
   | nested_case
   | two_answers  // The last case ends in two, and the second may be meant to close the cases.
@@ -29,6 +28,7 @@ type Verdict =
   | right_rounding(solutions: RealSet)
   | wrong_rounding(RoundingFault, solutions: RealSet)
   | unchecked(at: Size, doubt: Doubt)
+  | unread_case(at: Size, below: Size)  // The step can't be blamed without a line below it.
 
 fn Work.verdict(self) -> Verdict {
   spec chain = @chain()
@@ -66,7 +66,7 @@ fn Work.verdict(self) -> Verdict {
     :right(_) | :right_rounding(_) | :wrong_rounding(_, _) => @is_solved_to(@typed.size - 1)
     :wrong_step(step) => @is_solved_to(step.at)
     :wrong_answer(at, _, _) => @is_solved_to(at)
-    :unchecked(_, _) => true
+    :unchecked(_, _) | :unread_case(_, _) => true
   }
 
   // The harm: a student is never blamed for the step to a case, a check or another's work.
@@ -75,6 +75,10 @@ fn Work.verdict(self) -> Verdict {
   // A line is left unchecked only for a reason, and no wrong step above it is passed over.
   claim if result is :unchecked(at, doubt) {
     at < @typed.size and @is_right_for(at) and @has_cause(at, doubt)
+  }
+
+  claim if result is :unread_case(at, below) {
+    at < @typed.size and @is_right_for(at) and @needs_line_below(at, below)
   }
 
   // The harm: no line passes, whatever comes below it, if its comma may hide a wrong step.
@@ -100,7 +104,7 @@ fn Work.count_passed(self, verdict: Verdict) -> Int {
     :wrong_rounding(_, _) => @typed.size - 1
     :wrong_step(step) => step.at
     :wrong_answer(at, _, _) => at
-    :unchecked(at, _) => at
+    :unchecked(at, _) | :unread_case(at, _) => at
   }
 }
 
@@ -136,10 +140,11 @@ fn Work.verdict_on_step(self, take step: WrongStep, chain: [Step]) -> Verdict {
     :wrong_step(blamed) =>
       blamed == step and not @follows_remark(step.at) and @is_to_blame(step, chain)
     :unchecked(at, doubt) => at <= step.at and @has_cause(at, doubt)
+    :unread_case(at, below) => at == step.at and @needs_line_below(at, below)
     else => false
   }
 
-  if @unread_case(step) is some(below) { return :unchecked(step.at, :unread_case(below)) }
+  if @unread_case(step) is some(below) { return :unread_case(step.at, below) }
   if @remark_crossed(step.at) is some(at) { return :unchecked(at, :remark) }
   if @is_true_count(step.at, chain[step.at]) { return :unchecked(step.at, :count) }
   for reading in Reading.all {

@@ -53,6 +53,14 @@ fn read_line(text: Str, edit unknown: Text?, reading: Reading?) -> Parsed {
   :understood(statement, wording)
 }
 
+// A leading `or` is taken off its line before that's read. If it turns out to open no case, it's
+// part of the line after all, and this is why that can't be read.
+fn Work.refusal_with_or(self, at: Size) -> Text {
+  var unknown: Text? = @letter
+  _ = statements.parse(@typed[at].with_or().text, edit unknown) catch e { return e.reason }
+  panic("no statement starts with `or`")
+}
+
 fn Work.line(self, at: Size) -> read Statement {
   :understood(line, _) = @parsed[at] else panic("only lines that were read are used")
   line
