@@ -139,9 +139,7 @@ fn Work.worded(self, verdict: Verdict) -> Mark {
 
   match verdict {
     :right(answers) | :right_rounding(answers) => @right(answers)
-    :wrong_rounding(:mismatch(mismatch), answers) => @wrong_rounding(mismatch, answers)
-    :wrong_rounding(:banned(kept), answers) =>
-      @wrong_answer(@typed.size - 1, :banned(kept), answers)
+    :wrong_rounding(mismatch, answers) => @wrong_rounding(mismatch, answers)
     :wrong_step(step) => @wrong(step)
     :wrong_answer(at, kept, answers) => @wrong_answer(at, kept, answers)
     :unchecked(at, doubt) => @unchecked(at, doubt, is_right_above: true)

@@ -108,7 +108,7 @@ spec fn Work.has_cause(self, at: Size, doubt: Doubt) -> Bool {
       and @parsed[at] is :rounded(list)
       and @solutions_above(at).points() is some(points)
       and list.has_broken_chain(points)
-    :rounded_zero => @parsed[at] is :rounded(list) and not @zeros_in(list).is_empty()
+    :rounded_zero => @parsed[at] is :rounded(list) and not @zeros_in(list.values()).is_empty()
     :two_answers => at == @typed.size - 1 and @ends_in_two_answers()
   }
 }
@@ -117,5 +117,63 @@ spec fn Work.has_cause(self, at: Size, doubt: Doubt) -> Bool {
 spec fn Work.needs_line_below(self, at: Size, below: Size) -> Bool {
   any step: WrongStep {
     step.at == at and step.is_first_in(@chain()) and @unread_case(step) == below
+  }
+}
+
+// Whether the last line is a rounded answer outside any case, and these are the solutions both of
+// the work above it and of the problem.
+spec fn Work.rounds_off(self, solutions: RealSet) -> Bool {
+  @typed.size > 1
+    and @parsed[@typed.size - 1] is :rounded(_)
+    and @layout.split_at(@typed.size - 1) is none
+    and steps.is_final(solutions, @line_above_last(), @line(0))
+    and @answers(0) is some(wanted)
+    and solutions.equals(wanted)
+}
+
+spec fn Work.matches_up(self, solutions: RealSet) -> Bool {
+  @parsed[@typed.size - 1] is :rounded(list)
+    and solutions.points() is some(points)
+    and value_lists.match_up(list.values(), points)
+}
+
+// Whether each value, taken exactly as it was typed, leaves every original denominator nonzero.
+spec fn Work.lists_no_zero(self) -> Bool {
+  @parsed[@typed.size - 1] is :rounded(list) and every value in list.values() {
+    every bottom: Expr {
+      if @line(0).divides_by(bottom) { bottom.value(value.number)?.is_zero() != true }
+    }
+  }
+}
+
+spec fn Work.is_mismatch_to_blame(self, mismatch: Mismatch, solutions: RealSet) -> Bool {
+  @parsed[@typed.size - 1] is :rounded(list)
+    and solutions.points() is some(points)
+    and not value_lists.match_up(list.values(), points)
+    and mismatch.is_real(list.values(), points)
+    and not @follows_remark(@typed.size - 1)
+    and every reading: Reading { not @is_rounding_right_if_reread(reading) }
+}
+
+spec fn Work.is_rounded_zero_to_blame(self, solutions: RealSet) -> Bool {
+  @parsed[@typed.size - 1] is :rounded(list)
+    and solutions.points() is some(points)
+    and (not value_lists.match_up(list.values(), points)
+      or @kept_zero(@zeros_in(list.values())) is not none)
+    and every reading: Reading { not @is_rounding_right_if_reread(reading) }
+}
+
+// What a verdict on a rounded answer has to meet, given that the steps above it are right.
+spec fn Work.is_fair_to_rounding(self, verdict: Verdict) -> Bool {
+  match verdict {
+    :right_rounding(found) => @rounds_off(found) and @matches_up(found) and @lists_no_zero()
+    :wrong_rounding(mismatch, found) =>
+      @rounds_off(found) and @is_mismatch_to_blame(mismatch, found)
+    :wrong_answer(at, kept, found) => at == @typed.size - 1
+      and kept is :banned(_)
+      and @rounds_off(found)
+      and @is_rounded_zero_to_blame(found)
+    :unchecked(at, doubt) => at < @typed.size and @has_cause(at, doubt)
+    :right(_) | :wrong_step(_) | :unread_case(_, _) => false
   }
 }

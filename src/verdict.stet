@@ -26,7 +26,7 @@ type Verdict =
   | wrong_step(WrongStep)
   | wrong_answer(at: Size, kept: FalseAnswer, solutions: RealSet)
   | right_rounding(solutions: RealSet)
-  | wrong_rounding(RoundingFault, solutions: RealSet)
+  | wrong_rounding(Mismatch, solutions: RealSet)
   | unchecked(at: Size, doubt: Doubt)
   | unread_case(at: Size, below: Size)  // The step can't be blamed without a line below it.
 
@@ -43,7 +43,7 @@ fn Work.verdict(self) -> Verdict {
     step.is_first_in(chain) and step.is_exposed(chain) and @is_to_blame(step, chain)
   }
 
-  claim if result is :wrong_answer(at, kept, answers) {
+  claim if result is :wrong_answer(at, kept, answers) and @parsed[at] is not :rounded(_) {
     @is_right_throughout() and @ends_with(answers) and @is_answer_to_blame(at, kept, chain)
   }
 
@@ -55,10 +55,18 @@ fn Work.verdict(self) -> Verdict {
   // The harm: nor does it pass with a value that makes an original denominator zero.
   claim if result is :right_rounding(_) { @lists_no_zero() }
 
-  claim if result is :wrong_rounding(fault, answers) {
+  claim if result is :wrong_rounding(mismatch, answers) {
     @is_right_for(@typed.size - 1)
       and @rounds_off(answers)
-      and @is_rounding_to_blame(fault, answers)
+      and @is_mismatch_to_blame(mismatch, answers)
+  }
+
+  claim if result is :wrong_answer(at, kept, answers) and @parsed[at] is :rounded(_) {
+    at == @typed.size - 1
+      and kept is :banned(_)
+      and @is_right_for(at)
+      and @rounds_off(answers)
+      and @is_rounded_zero_to_blame(answers)
   }
 
   // Nothing is passed or blamed without reading and solving the lines down to it.
