@@ -11,7 +11,7 @@ fn Work.find_cases(self) -> Layout {
   var found = Layout { notes: @layout.notes }
   if @typed[0].marker is not none { return found }
   solutions = @answers(0) else return found
-  var at = found.notes + 1
+  var at = found.first_step()
   while at < @typed.size {
     split = if @typed[at].is_numbered_case() {
       @numbered_cases(at, solutions) else break
@@ -155,7 +155,7 @@ fn Work.joining_step(self, cases: [Case]) -> Size? {
   if not missing.is_empty() { return none }
   for case in cases {
     at = @first_change(case) else continue
-    is_joined = case == last and not @follows_remark(at) and (try @answers(at)).equals(solutions)
+    is_joined = case == last and not @is_across_remark(at) and (try @answers(at)).equals(solutions)
     return if is_joined { at } else { none }
   }
 

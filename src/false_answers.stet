@@ -33,7 +33,7 @@ fn Work.conclusion(self, at: Size) -> Statement? {
 // Whether the line would be wrong as a final answer. A note isn't one, and nor is a condition,
 // which leaves a case's answer alone if a closing step follows.
 fn Work.has_false_answer(self, at: Size) -> Bool {
-  if 0 < at <= @layout.notes { return false }
+  if @layout.is_note(at) { return false }
   var ending = Part { at }
   if @layout.split_at(at) is some(split) {
     condition = split.case_at(at).condition()

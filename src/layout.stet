@@ -58,6 +58,16 @@ pub fn Link.lines(self) -> List<Size> {
 // `notes` is how many lines below the first only state its restrictions. The splits are in order.
 pub data Layout { notes: Size = 0, splits: List<Split> = [] }
 
+// The first line that's compared with another.
+pub fn Layout.first_step(self) -> Size { @notes + 1 }
+
+pub fn Layout.is_note(self, at: Size) -> Bool { 0 < at < @first_step() }
+
+// The nearest line above that isn't a note. The line itself has to be a step.
+fn Layout.step_above(self, at: Size) -> Size {
+  if at == @first_step() { 0 } else { at - 1 }
+}
+
 pub fn Layout.split_at(self, at: Size) -> read Split? {
   split = try @splits.get(@splits.partition_point(each => each.end() <= at))
   if split.start() <= at { split } else { none }
@@ -68,13 +78,9 @@ pub fn Layout.above(self, at: Size) -> List<Part> {
   if @split_at(at - 1) is some(split) { split.last_steps() } else { [Part { at: @step_above(at) }] }
 }
 
-fn Layout.step_above(self, at: Size) -> Size {
-  if at - 1 == @notes { 0 } else { at - 1 }
-}
-
 pub fn Layout.link(self, at: Size) -> Link {
   to_itself = Link { before: [Part { at }], after: [at] }
-  if at <= @notes { return to_itself }
+  if at < @first_step() { return to_itself }
   split = @split_at(at) else return Link { before: @above(at), after: [at] }
   case = split.case_at(at)
   if at > case.first_step() {

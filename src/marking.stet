@@ -188,7 +188,7 @@ fn Doubt.reason(self) -> Text {
 
 fn Work.unchecked(self, at: Size, doubt: Doubt, is_right_above: Bool) -> Mark {
   line = if doubt is :stray_or(_) { @typed[at].with_or() } else { @typed[at] }
-  is_right_so_far = is_right_above and at > @layout.notes + 1
+  is_right_so_far = is_right_above and at > @layout.first_step()
   summary = if is_right_so_far { "right so far, but not checked from here" } else { "not checked" }
   Mark {
     outcome: :unchecked,

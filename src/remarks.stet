@@ -1,19 +1,20 @@
 // Finds the remarks, such as "Check:", that may start new work and so stop the checking.
 part of marking
 
-// Whether there's a remark between the line and the step above it, which may have notes below it.
-fn Work.follows_remark(self, at: Size) -> Bool {
+// Whether there's a remark between the line and the step above it. Unlike `Line.follows_remark`,
+// this looks past any notes.
+fn Work.is_across_remark(self, at: Size) -> Bool {
   @typed[at].follows_remark
-    or (at == @layout.notes + 1 and @typed[1..at].any(note => note.follows_remark))
+    or (at == @layout.first_step() and @typed[1..at].any(note => note.follows_remark))
 }
 
 // The first line below a remark that the step to this line crosses. The step from a split line
 // crosses those above its own case and the earlier ones.
 fn Work.remark_crossed(self, at: Size) -> Size? {
   claim if result is some(line) {
-    (line == at or 0 < line < at) and @follows_remark(line)
+    (line == at or 0 < line < at) and @is_across_remark(line)
   } else {
-    not @follows_remark(at)
+    not @is_across_remark(at)
   }
 
   var crossed = List<Size>()
@@ -22,14 +23,14 @@ fn Work.remark_crossed(self, at: Size) -> Size? {
   }
 
   crossed.push(at)
-  crossed.first_where(line => @follows_remark(line))
+  crossed.first_where(line => @is_across_remark(line))
 }
 
 // The answer above a remark may be the final one, as it is above "Check:". So this finds a step
 // across a remark that leaves a false value behind, where no answer straight below drops it.
 fn Work.remark_after_false_answer(self) -> Size? {
   claim if result is some(at) {
-    0 < at < @typed.size and @follows_remark(at) and @has_false_answer(at - 1)
+    0 < at < @typed.size and @is_across_remark(at) and @has_false_answer(at - 1)
   }
 
   claim if result is some(at) { @parsed[at] is not :rounded(_) }
@@ -47,7 +48,7 @@ fn Work.remark_after_false_answer(self) -> Size? {
       continue
     }
 
-    if unsettled is none and @follows_remark(at) and @has_false_answer(at - 1) { unsettled = at }
+    if unsettled is none and @is_across_remark(at) and @has_false_answer(at - 1) { unsettled = at }
 
     if unsettled is none or @has_false_answer(at) { continue }
     if not steps.is_answer(@line(at)) { return unsettled }

@@ -64,7 +64,7 @@ fn Work.verdict_on_mismatch(
       panic("the solver and substitution disagree")
     }
 
-    if @follows_remark(at) { return :unchecked(at, :remark) }
+    if @is_across_remark(at) { return :unchecked(at, :remark) }
     return :wrong_rounding(mismatch, solutions)
   }
 

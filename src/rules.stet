@@ -82,11 +82,11 @@ spec fn Work.has_cause(self, at: Size, doubt: Doubt) -> Bool {
       and (@is_right_if_reread(at, reading) or @is_answer_right_if_reread(at, reading))
     :no_step => @typed.size == 1
     :remark if at == chain.size => 0 < at
-      and @follows_remark(at)
+      and @is_across_remark(at)
       and @parsed[at] is :rounded(_)
       and not @matches_up(@solutions_above(at))
     :remark => 0 < at < chain.size
-      and @follows_remark(at)
+      and @is_across_remark(at)
       and (@has_false_answer(at - 1) or any below in at..chain.size {
         not steps.keeps_answers(chain, below) and @remark_crossed(below) == at
       })
@@ -151,7 +151,7 @@ spec fn Work.is_mismatch_to_blame(self, mismatch: Mismatch, solutions: RealSet) 
     and solutions.points() is some(points)
     and not value_lists.match_up(list.values(), points)
     and mismatch.is_real(list.values(), points)
-    and not @follows_remark(@typed.size - 1)
+    and not @is_across_remark(@typed.size - 1)
     and every reading: Reading { not @is_rounding_right_if_reread(reading) }
 }
 

@@ -78,7 +78,7 @@ fn Work.verdict(self) -> Verdict {
   }
 
   // The harm: a student is never blamed for the step to a case, a check or another's work.
-  claim if result is :wrong_step(step) { not @follows_remark(step.at) }
+  claim if result is :wrong_step(step) { not @is_across_remark(step.at) }
 
   // A line is left unchecked only for a reason, and no wrong step above it is passed over.
   claim if result is :unchecked(at, doubt) {
@@ -146,7 +146,7 @@ fn Work.verdict_on_step(self, take step: WrongStep, chain: [Step]) -> Verdict {
   proved require chain == @chain() and step.is_first_in(chain)
   claim match result {
     :wrong_step(blamed) =>
-      blamed == step and not @follows_remark(step.at) and @is_to_blame(step, chain)
+      blamed == step and not @is_across_remark(step.at) and @is_to_blame(step, chain)
     :unchecked(at, doubt) => at <= step.at and @has_cause(at, doubt)
     :unread_case(at, below) => at == step.at and @needs_line_below(at, below)
     else => false
