@@ -2,7 +2,15 @@
 // then checks each step in it.
 part of marking
 
-fn Work.with_cases(self) -> Work { Work { ..self, layout: @find_cases() } }
+// Unmarked cases are only a guess, so a line that's too hard to solve ends the search for them, and
+// doesn't hide a wrong step above it. A student who marks cases is owed the whole search.
+fn Work.search_for_cases(self) -> Layout {
+  if @typed.any(line => line.marker is not none) { return @find_cases() }
+  tasks.isolated(limits: search_limits, () => @find_cases()) catch tasks.StopReport(stop) {
+    if stop.reason is not (:cpu | :memory) { fail stop }
+    copy @layout
+  }
+}
 
 // Every right step keeps the problem's solutions, so they're also those of any split line.
 fn Work.find_cases(self) -> Layout {
@@ -121,21 +129,41 @@ fn Work.may_end_in_answer(self, case: Case) -> Bool {
 
 // Ends the last case above the closing step, if there is one.
 fn Work.closed(self, take cases: List<Case>) -> List<Case> {
+  if @closing_step(cases) is some(at) { cases[cases.size - 1].end = at }
+  cases
+}
+
+// The first line in the last case that joins the cases again, is announced as their answer, or
+// gathers their answers.
+fn Work.closing_step(self, cases: [Case]) -> Size? {
   last = cases[cases.size - 1]
   earlier = cases[..cases.size - 1].filter_map(case => @answers(case.last_step().at))
-  has_own_answers = @typed[cases[0].start..last.start].any(line => line.says_answer)
-  joining = @joining_step(cases)
+  (joining, announced) = (@joining_step(cases), @announced_answer(cases))
   for at in last.start..last.end {
     if @typed[at].starts_with_or() { continue }
-    if at == joining
-        or (@typed[at].says_answer and not has_own_answers)
-        or (at > last.first_step() and @draws_on(earlier, at) and not @only_cuts_down(cases, at)) {
-      cases[cases.size - 1].end = at
-      break
-    }
+    if at == joining or at == announced or @gathers_answers(cases, earlier, at) { return at }
   }
 
-  cases
+  none
+}
+
+// The first line of the last case that has "Answer:". If an earlier case has that too, each is only
+// giving its own.
+fn Work.announced_answer(self, cases: [Case]) -> Size? {
+  last = cases[cases.size - 1]
+  if @typed[cases[0].start..last.start].any(line => line.says_answer) { return none }
+  for at in last.start..last.end {
+    if @typed[at].says_answer and not @typed[at].starts_with_or() { return at }
+  }
+
+  none
+}
+
+// Whether a later step of the last case brings in what an earlier one ended with.
+fn Work.gathers_answers(self, cases: [Case], earlier: [RealSet], at: Size) -> Bool {
+  at > cases[cases.size - 1].first_step()
+    and @draws_on(earlier, at)
+    and not @only_cuts_down(cases, at)
 }
 
 // The step of the last case that would be blamed, though it has just the solutions of all the

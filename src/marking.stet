@@ -106,22 +106,9 @@ fn Work.mark(self) -> Mark {
   noted = @with_notes()
   plain = noted.verdict()
   if not may_start_cases(plain) { return noted.worded(plain) }
-  with_cases = if @typed.any(line => line.marker is not none) {
-    noted.with_cases()
-  } else {
-    // A line that's too hard mustn't hide a wrong step above it.
-    layout = tasks.isolated(
-      limits: search_limits,
-      () => noted.find_cases(),
-    ) catch tasks.StopReport(stop) {
-      if stop.reason is :cpu | :memory { return noted.worded(plain) }
-      return stopped(@typed, stop)
-    }
-
-    Work { ..self, layout }
-  }
-
-  if with_cases.layout.splits.is_empty() { return noted.worded(plain) }
+  layout = noted.search_for_cases() catch tasks.StopReport(stop) { return stopped(@typed, stop) }
+  if layout.splits.is_empty() { return noted.worded(plain) }
+  with_cases = Work { ..self, layout }
   with_cases.worded(with_cases.verdict())
 }
 

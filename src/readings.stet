@@ -21,5 +21,6 @@ fn Work.is_right_down_to(self, last: Size) -> Bool {
 // It's none if the other reading changes nothing.
 fn Work.reread(self, reading: Reading) -> Work? {
   other = read(@typed, reading)
-  if other.parsed == @parsed { none } else { other.with_notes().with_cases() }
+  if other.parsed == @parsed { return none }
+  Work { ..other, layout: other.with_notes().find_cases() }
 }
