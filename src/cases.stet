@@ -3,7 +3,7 @@
 part of marking
 
 // Unmarked cases are only a guess, so a line that's too hard to solve ends the search for them, and
-// doesn't hide a wrong step above it. A student who marks cases is owed the whole search.
+// doesn't hide a wrong step above it. Marked cases have only the problem's own limits.
 fn Work.search_for_cases(self) -> Layout {
   if @typed.any(line => line.marker is not none) { return @find_cases() }
   tasks.isolated(limits: search_limits, () => @find_cases()) catch tasks.StopReport(stop) {

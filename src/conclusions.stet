@@ -3,7 +3,7 @@
 // Steps are compared as if a conclusion were one more condition. That alone would let it be untrue,
 // or hide a zero of a denominator.
 import ./algebra { Statement }
-import ./number
+import ./kinds { is_all_reals, is_words }
 import ./statements { Wording }
 import ./steps
 import ./sets
@@ -26,11 +26,6 @@ fn joined_parts(line: Statement, wording: Wording) -> List<Statement> {
   }
 }
 
-fn is_words(part: Statement) -> Bool { part.comparisons().is_empty() }
-
-// "infinitely many solutions" is read as this too.
-fn is_all_reals(part: Statement) -> Bool { is_words(part) and part.is_true_for(number.of(0)) }
-
 // Whether all the words on the line are true of what they're joined to. It's none if that can't be
 // solved by itself.
 pub fn are_true(line: Statement, wording: Wording, scope: Scope) -> Bool? {
@@ -50,7 +45,7 @@ pub fn are_true(line: Statement, wording: Wording, scope: Scope) -> Bool? {
 }
 
 fn agree(parts: [Statement], wording: Wording, scope: Scope) -> Bool? {
-  working = parts.filter(part => not statements.only_restricts(part))
+  working = parts.filter(part => not kinds.is_words_or_restriction(part))
   found = try scope.answers(:all(working))
   says_none = parts.any(part => is_words(part) and not is_all_reals(part))
   if says_none and not working.is_empty() and not found.is_empty() { return false }
@@ -84,7 +79,7 @@ fn conclusion_of(line: Statement, wording: Wording, scope: Scope) -> Statement? 
   // Beside a count or a set, x > 0 is part of the answer. But "all real numbers" overrules it.
   overrules = parts.any(is_all_reals) and wording.intervals.any(is_all_reals)
   kept = parts.filter(part => {
-    statements.only_restricts(part) or (steps.is_answer(part) and not overrules)
+    kinds.is_words_or_restriction(part) or (kinds.is_answer(part) and not overrules)
   })
 
   if kept.size == parts.size { return none }

@@ -17,29 +17,13 @@ pub fn without_domain(line: Str, unknown: Text?, is_first: Bool) -> Text {
 // set.
 fn is_exact_answer(line: Str, words: [Token], take unknown: Text?) -> Bool {
   (found, wording) = parse(line, edit unknown) catch Unreadable(_) { return false }
-  if says_no_solution(found) { return true }
+  if kinds.says_no_solution(found) { return true }
 
   // With only a restriction, as in "x ∈ ℝ, x != 1", the words themselves are the answer.
-  only_gives_values(found)
-    and not (steps.is_restriction(found) and wording.intervals.is_empty())
+  kinds.is_restricted_answer(found)
+    and not (kinds.is_restriction(found) and wording.intervals.is_empty())
     and not words.any(word => word.kind is :infinitely_many)
     and not words.split_where(word => joins_clauses(word.kind)).any(only_compares_numbers)
-}
-
-fn says_no_solution(line: Statement) -> Bool {
-  line == :any([]) or (line is :all(parts) and parts.any(says_no_solution))
-}
-
-// Whether it's an answer, apart from any restrictions on it.
-fn only_gives_values(line: Statement) -> Bool {
-  steps.is_answer(line) or match line {
-    :compare(_) => false
-    :any(cases) => cases.all(only_gives_values)
-    :all(parts) => {
-      unsolved = parts.filter(part => not only_gives_values(part))
-      unsolved.size < parts.size and unsolved.all(steps.is_restriction)
-    }
-  }
 }
 
 // A clause such as 0 = 0 is working, though the 6/2 = 3 in the chain x = 6/2 = 3 isn't.

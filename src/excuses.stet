@@ -72,5 +72,5 @@ fn Work.is_only_counted(self, at: Size, kept: FalseAnswer) -> Bool {
   kept is :covered(_)
     and @wording(at).intervals.is_empty()
     and @conclusion(at) is some(concluded)
-    and statements.only_restricts(concluded)
+    and kinds.is_words_or_restriction(concluded)
 }

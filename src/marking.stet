@@ -1,8 +1,10 @@
 // Marks one problem, and words the result for the tutor.
 import tasks
 import ./algebra { Expr, Statement }
+import ./answer_parts
 import ./conclusions { Scope }
 import ./homework { Line, Problem }
+import ./kinds
 import ./layout { Case, Flaw, Layout, Part, Split }
 import ./number { Number }
 import ./point { Point }

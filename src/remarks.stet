@@ -51,7 +51,7 @@ fn Work.remark_after_false_answer(self) -> Size? {
     if unsettled is none and @is_across_remark(at) and @has_false_answer(at - 1) { unsettled = at }
 
     if unsettled is none or @has_false_answer(at) { continue }
-    if not steps.is_answer(@line(at)) { return unsettled }
+    if not kinds.is_answer(@line(at)) { return unsettled }
     unsettled = none
   }
 

@@ -88,7 +88,8 @@ fn decimals(side: [Token], is_rounded: Bool) -> ValueList? {
 // It's none unless each comparison is the unknown, `=` and a number.
 fn exact_values(line: Statement) -> ValueList? {
   given = line.comparisons()
-  if is_equation(line) and given.all(each => each.left is :unknown and each.right.is_constant()) {
+  if kinds.is_equation(line)
+      and given.all(each => each.left is :unknown and each.right.is_constant()) {
     :joined(:either, given.map(each => ValueList.expression(each.right)))
   } else {
     none

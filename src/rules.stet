@@ -39,8 +39,9 @@ spec fn Work.has_no_banned_answer(self, at: Size) -> Bool {
 }
 
 spec fn Work.gives_no_banned_value(self, line: Statement) -> Bool {
-  (not steps.is_answer(line) or steps.has_no_banned_value(line, @line(0)))
-    and (steps.answer_in(line) is not some(answer) or steps.has_no_banned_value(answer, @line(0)))
+  (not kinds.is_answer(line) or steps.has_no_banned_value(line, @line(0)))
+    and (answer_parts.answer_in(line) is not some(answer)
+      or steps.has_no_banned_value(answer, @line(0)))
 }
 
 spec fn Work.is_shown(self, ending: Part, kept: FalseAnswer) -> Bool {

@@ -1,8 +1,8 @@
 // Reads a whole line: comparisons, and the words and commas that join them.
 import ./algebra { Statement }
 import ./expressions
+import ./kinds
 import ./rounding
-import ./steps
 import ./tokens { Kind, Token, Unreadable }
 import ./value_lists { Joint, ListedValue, ValueList }
 
@@ -40,7 +40,8 @@ pub fn parse(line: Str, edit unknown: Text?, reading: Reading? = none) -> (State
     fail Unreadable { reason: "it's nested too deeply" }
   }
 
-  wording.is_count = words.any(word => word.kind is :infinitely_many) and only_restricts(found)
+  wording.is_count =
+    words.any(word => word.kind is :infinitely_many) and kinds.is_words_or_restriction(found)
   (found, wording)
 }
 
@@ -132,8 +133,8 @@ fn statement(line: [Token], reading: Reading?, edit wording: Wording) -> Stateme
     if separator is not some(:either) { items.push(algebra.any_of(replace(edit cases, []))) }
   }
 
-  unrestricted = items.filter(item => not only_restricts(item))
-  if unrestricted.size > 1 and not unrestricted.all(item => is_equation(item)) {
+  unrestricted = items.filter(item => not kinds.is_words_or_restriction(item))
+  if unrestricted.size > 1 and not unrestricted.all(item => kinds.is_equation(item)) {
     fail Unreadable { reason: "a comma beside an inequality needs to be `and` or `or`" }
   }
 
@@ -173,19 +174,10 @@ fn with_lead(lead: [Token], words: [Token]) -> List<Token> {
   if has_unknown(whole) { whole } else { copy words }
 }
 
-pub fn only_restricts(line: Statement) -> Bool {
-  line.comparisons().all(each => each.relation is :unequal)
-}
-
-fn is_equation(line: Statement) -> Bool {
-  comparisons = line.comparisons()
-  not comparisons.is_empty() and comparisons.all(each => each.relation is :equal)
-}
-
 // Joins by `and` or by commas. A student who writes "x = 2 and x = 3" is listing solutions.
 fn listed(parts: [Statement]) -> Statement {
-  equations = parts.filter(part => is_equation(part))
-  var conditions = parts.filter(part => not is_equation(part))
+  equations = parts.filter(part => kinds.is_equation(part))
+  var conditions = parts.filter(part => not kinds.is_equation(part))
   if not equations.is_empty() { conditions.insert(0, algebra.any_of(equations)) }
   algebra.all_of(conditions)
 }
@@ -194,7 +186,10 @@ fn listed(parts: [Statement]) -> Statement {
 fn clause(words: [Token], reading: Reading?, edit wording: Wording) -> Statement {
   if set_notation(words, reading) is some(set) {
     is_count = words.any(word => word.kind is :infinitely_many)
-    if not is_count and not is_equation(set) and set != :any([]) { wording.intervals.push(set) }
+    if not is_count and not kinds.is_equation(set) and set != :any([]) {
+      wording.intervals.push(set)
+    }
+
     return set
   }
 

@@ -1,5 +1,7 @@
 // Compares each line of a problem with the one before.
-import ./algebra { Comparison, Expr, Statement }
+import ./algebra { Expr, Statement }
+import ./answer_parts { answer_in }
+import ./kinds
 import ./point { Point }
 import ./ratio
 import ./sets { RealSet }
@@ -172,7 +174,7 @@ pub fn may_hide_wrong_step(equations: [Statement], original: Statement) -> Bool 
 // Whether the line compares only by !=, and is false for one or more zeros of the original
 // denominators and nothing else.
 pub fn only_rules_out_zeros(line: Statement, original: Statement) -> Bool {
-  if not is_restriction(line) { return false }
+  if not kinds.is_restriction(line) { return false }
   {
     ruled_out = sets.of(true, []).without(solver.solve(line))
     not ruled_out.is_empty() and ruled_out.without(solver.solve(ban_of(original))).is_empty()
@@ -206,7 +208,7 @@ pub fn banned_answer(original: Statement, last: Statement) -> BannedAnswer? {
   claim if result is some(banned) { banned.is_shown(original, last) }
 
   // The harm: an answer is never passed with a value that makes an original denominator zero.
-  claim if result is none and is_answer(last) { has_no_banned_value(last, original) }
+  claim if result is none and kinds.is_answer(last) { has_no_banned_value(last, original) }
   claim if result is none and answer_in(last) is some(given) {
     has_no_banned_value(given, original)
   }
@@ -271,72 +273,4 @@ pub spec fn is_unmet(x: Point, original: Statement, condition: Statement, last: 
     and solver.is_true_at(answer, x) returns true
     and solver.is_true_at(condition, x) returns false
     and solver.is_true_at(original, x) returns false
-}
-
-// The part of a line that gives the unknown's values, or none if it's all working.
-pub fn answer_in(line: Statement) -> Statement? {
-  if is_answer(line) { line } else { Statement.all([try answering_cases(line), line]) }
-}
-
-// The cases that would be answers by themselves, each with the conditions that are put on it.
-fn answering_cases(line: Statement) -> Statement? {
-  if is_answer(line) { return line }
-  match line {
-    :compare(_) => none
-    :any(cases) => any_answer(cases)
-    :all(parts) => {
-      // The x >= 0 in "x - 1 = 0 and x >= 0" is only a condition, and so is a restriction.
-      equations = parts.filter(part => has_equation(part))
-      bounds = parts.filter(part => not is_restriction(part))
-      given = if equations.is_empty() {
-        try every_answer(bounds)
-      } else {
-        try any_answer(equations)
-      }
-
-      // Another case may have kept the solver from reaching a radical in this one.
-      Statement.all([given] + parts.filter(part => can_solve(part)))
-    }
-  }
-}
-
-fn any_answer(cases: [Statement]) -> Statement? {
-  found = cases.filter_map(case => answering_cases(case))
-  if found.is_empty() { none } else { algebra.any_of(found) }
-}
-
-fn every_answer(bounds: [Statement]) -> Statement? {
-  found = bounds.filter_map(bound => answering_cases(bound))
-  if found.is_empty() or found.size < bounds.size { none } else { algebra.all_of(found) }
-}
-
-fn has_equation(line: Statement) -> Bool {
-  line.comparisons().any(each => each.relation is :equal and not is_arithmetic(each))
-}
-
-pub fn is_restriction(line: Statement) -> Bool {
-  comparisons = line.comparisons()
-  not comparisons.is_empty() and comparisons.all(each => each.relation is :unequal)
-}
-
-fn can_solve(line: Statement) -> Bool {
-  _ = solver.solve(line) catch solver.HasRadical(_) { return false }
-  true
-}
-
-// Whether the line gives the unknown's values, and isn't just more working. The unknown has to
-// stand alone, opposite a number, wherever it appears. So x = 6/2 = 3 is an answer, but 3 = 3
-// isn't.
-pub fn is_answer(line: Statement) -> Bool {
-  comparisons = line.comparisons()
-  if comparisons.is_empty() { return true }
-  comparisons.any(each => gives_value(each))
-    and comparisons.all(each => gives_value(each) or is_arithmetic(each))
-}
-
-fn is_arithmetic(each: Comparison) -> Bool { each.left.is_constant() and each.right.is_constant() }
-
-fn gives_value(each: Comparison) -> Bool {
-  (each.left is :unknown and each.right.is_constant())
-    or (each.right is :unknown and each.left.is_constant())
 }

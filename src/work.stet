@@ -77,5 +77,5 @@ fn Work.answers(self, at: Size) -> RealSet? {
 }
 
 fn Work.is_answer(self, at: Size) -> Bool {
-  @parsed[at] is :understood(line, _) and steps.is_answer(line)
+  @parsed[at] is :understood(line, _) and kinds.is_answer(line)
 }
