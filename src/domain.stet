@@ -19,16 +19,13 @@ fn is_exact_answer(line: Str, words: [Token], take unknown: Text?) -> Bool {
   (found, wording) = parse(line, edit unknown) catch Unreadable(_) { return false }
   if kinds.says_no_solution(found) { return true }
 
+  // A clause such as 0 = 0 is working, though the 6/2 = 3 in the chain x = 6/2 = 3 isn't.
+  if words.split_where(word => joins_clauses(word.kind)).any(only_compares_numbers) { return false }
+
   // With only a restriction, as in "x ∈ ℝ, x != 1", the words themselves are the answer.
   kinds.is_restricted_answer(found)
     and not (kinds.is_restriction(found) and wording.intervals.is_empty())
     and not words.any(word => word.kind is :infinitely_many)
-    and not words.split_where(word => joins_clauses(word.kind)).any(only_compares_numbers)
-}
-
-// A clause such as 0 = 0 is working, though the 6/2 = 3 in the chain x = 6/2 = 3 isn't.
-fn only_compares_numbers(words: [Token]) -> Bool {
-  not has_unknown(words) and words.any(word => word.kind is :relation(_))
 }
 
 fn is_domain(words: [Token]) -> Bool {

@@ -253,9 +253,7 @@ fn without_opener(line: Str) -> Str {
 // "Solve 2x = 6:" isn't a heading, or the step from it would be skipped without a word.
 fn heading_of(line: Str) -> Str? {
   name = try without_opener(line).strip_suffix(":")
-  has_comparison =
-    name.chars.any(char => char is '=' | '<' | '>' | '≠' | '≤' | '≥' | '≈' | '~' | '∈')
-  if has_comparison { none } else { name }
+  if tokens.has_comparison_sign(name) { none } else { name }
 }
 
 // `rest` is what follows it on its line.

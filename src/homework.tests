@@ -37,6 +37,12 @@ test "a step isn't taken for a label or a heading" {
   expect outline("Solve 2x + 3 = 7:\n2x = 10") == ["[] 1: Solve 2x + 3 = 7:, 2: 2x = 10"]
 }
 
+test "a line that ends with a colon is a heading unless it has a comparison sign" {
+  sign = each("=", "!=", "<", "<=", ">", ">=", "≠", "≤", "≥", "≈", "~", "∈")
+  expect heading_of("Solve x {sign} 2:") is none
+  expect heading_of("Put in x + 1/2!:") == "Put in x + 1/2!"
+}
+
 // Several of these start much as a label does.
 table Step     | text: Str {
   plain        | "x = 2"

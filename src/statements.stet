@@ -47,7 +47,7 @@ pub fn parse(line: Str, edit unknown: Text?, reading: Reading? = none) -> (State
 
 fn words_of(line: Str, edit unknown: Text?, reading: Reading?) -> List<Token> {
   var words = tokens.read(line, edit unknown)
-  if bracketed_label(words) is some(label) {
+  if bracketed_number(words) is some(label) {
     fail Unreadable { reason: "`{label}` could be a label or a number" }
   }
 
@@ -60,7 +60,7 @@ fn words_of(line: Str, edit unknown: Text?, reading: Reading?) -> List<Token> {
 }
 
 // The (2) in "(2) x + 3 = 7", which may number the problem or multiply the x.
-fn bracketed_label(line: [Token]) -> Text? {
+fn bracketed_number(line: [Token]) -> Text? {
   [open, number, close, next, ..] = line else return none
   is_label = open.kind is :open
     and number.kind is :numeral(value)
@@ -117,7 +117,7 @@ fn statement(line: [Token], reading: Reading?, edit wording: Wording) -> Stateme
   var lead = List<Token>()
   for at, words in clauses {
     // In "x = 2 or 3", the 3 borrows "x =" from the clause before it.
-    borrows = is_value(words) or (reading is some(:worked_out_case) and is_arithmetic(words))
+    borrows = is_value(words) or (reading is some(:worked_out_case) and is_worked_out_value(words))
     if not borrows { lead = lead_of(words) }
     whole = if borrows { with_lead(lead, words) } else { copy words }
     conditions.push(clause(whole, reading, edit wording))
@@ -154,8 +154,13 @@ fn is_value(words: [Token]) -> Bool {
   })
 }
 
-fn is_arithmetic(words: [Token]) -> Bool {
-  not has_unknown(words) and words.any(token => token.kind is :relation(:equal))
+fn only_compares_numbers(words: [Token]) -> Bool {
+  not has_unknown(words) and words.any(token => token.kind is :relation(_))
+}
+
+// It needs an `=`, since 4/2 = 2 may be a value that's worked out, but 2 < 3 can't be.
+fn is_worked_out_value(words: [Token]) -> Bool {
+  only_compares_numbers(words) and words.any(token => token.kind is :relation(:equal))
 }
 
 // The "x =" or "x !=" that a clause begins with, if any.
