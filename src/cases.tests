@@ -1,4 +1,4 @@
-import ./headlines { after_remark, fraction, gains, headline, keeps, loses, only_mark, so_far }
+import ./marks { after_remark, fraction, gains, headline, keeps, loses, only_mark, so_far }
 
 const numbering = "cases need a step above, a step each, and the numbers 1, 2, 3 in order"
 

@@ -1,4 +1,4 @@
-import ./headlines { gains, headline, keeps, so_far }
+import ./marks { gains, headline, keeps, so_far }
 
 // What a line is true for, apart from 1. That's a zero of each problem's denominator.
 table Solutions | problem: Str          | report: Str {

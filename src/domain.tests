@@ -1,4 +1,4 @@
-import ./headlines { only_mark }
+import ./marks { only_mark }
 import ./marking { Mark }
 import ./samples
 import ./writing

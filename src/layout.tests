@@ -1,6 +1,6 @@
 // Compares the marks for work in cases with a slow model, which shares nothing with the code.
-import ./homework
 import ./marking { Outcome }
+import ./marks { expect_outcome, only_mark }
 
 // Each line's values are worked out by hand. They're in halves, and an odd one stands for all the
 // numbers between its neighbors, or beyond them.
@@ -235,14 +235,12 @@ fn Sample.work(self) -> List<Row> {
 }
 
 fn expect_as_model(rows: [Row]) {
-  text = typed(rows)
-  found = marking.mark(homework.problems(text)[0])
   (outcome, at) = Sheet { rows }.model(1)
-  expect (text, found.outcome, found.line_number) == (text, outcome, at + 1)
+  expect_outcome(typed(rows), outcome, at + 1)
 }
 
 test "right work passes in each layout" {
-  expect marking.mark(homework.problems(typed(each(Sample.all).work()))[0]).outcome is :right
+  expect only_mark(typed(each(Sample.all).work())).outcome is :right
 }
 
 test "a last line that has just the solutions, and no false one, is never blamed below right work" {
@@ -250,7 +248,7 @@ test "a last line that has just the solutions, and no false one, is never blamed
   sheet = Sheet { rows: work }
   for content in Content.all.filter(each => each.values == sheet.values(0)) {
     text = typed(work + [Row { lead: :bare, content }])
-    expect (text, marking.mark(homework.problems(text)[0]).outcome is :wrong) == (text, false)
+    expect (text, only_mark(text).outcome is :wrong) == (text, false)
   }
 }
 

@@ -6,7 +6,7 @@ fn with_tool(scene: fn()) {
   scenarios.run(main, autostart: false, files: files.map(x => (x.0, x.1.bytes)), scene)
 }
 
-fn marked(input: Str) -> Text { run_command("", input: input).stdout }
+fn printed(input: Str) -> Text { run_command("", input: input).stdout }
 
 test "right work" with scenarios {
   with_tool(() => {
@@ -37,15 +37,15 @@ test "a wrong step, with the values that expose it" with scenarios {
           """,
       }
 
-    expect marked("x^2 = 3x\nx^2/x = 3").contains("line 2 is false (0/0 = 3)")
-    expect marked("x^3 = 2\nx^6 = 4")
+    expect printed("x^2 = 3x\nx^2/x = 3").contains("line 2 is false (0/0 = 3)")
+    expect printed("x^3 = 2\nx^6 = 4")
       .contains("Try x ≈ -1.259921: line 2 is true, but line 1 is false\n")
   })
 }
 
 test "an answer that makes a denominator zero" with scenarios {
   with_tool(() => {
-    expect marked("x^2/(x - 1) = 1/(x - 1)\nx^2 = 1\nx = ±1") == """
+    expect printed("x^2/(x - 1) = 1/(x - 1)\nx^2 = 1\nx = ±1") == """
       stdin:3: wrong: the answer keeps a false solution
           1 | x^2/(x - 1) = 1/(x - 1)
           3 | x = ±1
@@ -77,22 +77,22 @@ test "what can't be checked is said, and the rest is still marked" with scenario
         """,
     }
 
-    expect marked("x = 1\nx = 2\n???").starts_with("stdin:2: wrong:")
+    expect printed("x = 1\nx = 2\n???").starts_with("stdin:2: wrong:")
   })
 }
 
 test "a step that's right under another reading of 1/2x isn't marked wrong" with scenarios {
   with_tool(() => {
-    expect marked("1/2x + 1 = 3\nx = 4").starts_with("stdin:1: right: x = 4\n")
-    expect marked("1/2x + 1 = 3\n1/2x = 4").starts_with("stdin:2: wrong:")
-    expect marked("1/x + 1/2x = 3\n2 + 1 = 6x")
+    expect printed("1/2x + 1 = 3\nx = 4").starts_with("stdin:1: right: x = 4\n")
+    expect printed("1/2x + 1 = 3\n1/2x = 4").starts_with("stdin:2: wrong:")
+    expect printed("1/x + 1/2x = 3\n2 + 1 = 6x")
       .starts_with("stdin:2: not checked: it's right only if")
   })
 }
 
 test "a label with no space after it starts a problem" with scenarios {
   with_tool(() => {
-    stdout = marked("1) x^2 = 4\nx = 2\n2)2x = 4\nx = 3")
+    stdout = printed("1) x^2 = 4\nx = 2\n2)2x = 4\nx = 3")
     expect stdout.starts_with("stdin:2: 1: wrong:") and stdout.contains("\nstdin:4: 2: wrong:")
     expect stdout.ends_with("2 problems: 0 right, 2 wrong, 0 not checked\n")
   })
@@ -179,7 +179,7 @@ test "a right problem isn't marked wrong, however it's numbered" (label: Label, 
     with scenarios {
   prefix = label.form.replace("N", "{number}")
   with_tool(() => {
-    stdout = marked(first_lines.map(line => "{prefix}{line}\nx = 2\n").join("\n"))
+    stdout = printed(first_lines.map(line => "{prefix}{line}\nx = 2\n").join("\n"))
     expect stdout.contains("\n{first_lines.size} problems: ") and stdout.contains(" 0 wrong, ")
   })
 }
@@ -187,7 +187,7 @@ test "a right problem isn't marked wrong, however it's numbered" (label: Label, 
 test "nor does a wrong first step pass" (label: Label, number: u8) with scenarios {
   prefix = label.form.replace("N", "{number}")
   with_tool(() => {
-    stdout = marked(first_lines.map(line => "{prefix}{line}\n2x = 10\nx = 5\n").join("\n"))
+    stdout = printed(first_lines.map(line => "{prefix}{line}\n2x = 10\nx = 5\n").join("\n"))
     expect stdout.contains("\n{first_lines.size} problems: 0 right, ")
   })
 }

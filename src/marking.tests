@@ -1,4 +1,4 @@
-import ./homework
+import ./marks { expect_outcome, only_mark }
 
 // What a line means under one reading of 1/2x. All values are in halves.
 data Meaning { solutions: List<Int>, zeros: List<Int> = [] }
@@ -76,14 +76,12 @@ fn model(samples: [Sample]) -> (Outcome, Int) {
   (if is_excused { :unchecked } else { :wrong }, at)
 }
 
-fn marked(texts: [Str]) -> Mark {
-  lines = List.filled_by(texts.size, at => Line { number: 10 + 2 * at, text: texts[at] })
-  mark(Problem { title: "", lines })
-}
-
 fn expect_as_model(samples: [Sample]) {
   texts = samples.map(sample => sample.text())
-  (found, (outcome, at)) = (marked(texts), model(samples))
+
+  // Comments keep each line's number apart from its position.
+  found = only_mark("#; ".repeat(9) + texts.join("; #; "))
+  (outcome, at) = model(samples)
   expect (texts, found.outcome, found.line_number) == (texts, outcome, 10 + 2 * at)
   expect found.summary.starts_with(match outcome {
     :right => "right: "
@@ -115,30 +113,30 @@ test "a longer problem is marked as the model says, and so is what's left withou
 }
 
 test "an answer that's right if 1/2x means 1/(2x) isn't blamed for a zero denominator" {
-  expect marked(["(x - 2)/(1/2x - 1) = 0", "x = 2"]).summary
+  expect only_mark("(x - 2)/(1/2x - 1) = 0; x = 2").summary
     == "not checked: it's right only if a term like 1/2x means 1/(2x), so that needs brackets"
 
   // Here the answer has a zero of a denominator under either reading.
-  expect marked(["(x - 2)(2x - 1)/(1/2x - 1) = 0", "x = 2, 0.5"]).summary
+  expect only_mark("(x - 2)(2x - 1)/(1/2x - 1) = 0; x = 2, 0.5").summary
     == "wrong: the answer keeps a false solution"
 }
 
 test "cases that are typed side by side aren't marked wrong" {
   unclear = "not checked: a space may separate two cases, so it needs `or`, or closing up"
-  expect marked(["(x - 2)(x - 3) = 0", "x - 2 = 0    x - 3 = 0"]).summary == unclear
-  expect marked(["|x| > 3", "x < -3 x > 3"]).summary == unclear
-  expect marked(["|x + 1| = 3", "x + 1 = 3   -x - 1 = 3"]).summary == unclear
-  expect marked(["x^2 + x = 6", "x = 2\t-3"]).summary == unclear
+  expect only_mark("(x - 2)(x - 3) = 0; x - 2 = 0    x - 3 = 0").summary == unclear
+  expect only_mark("|x| > 3; x < -3 x > 3").summary == unclear
+  expect only_mark("|x + 1| = 3; x + 1 = 3   -x - 1 = 3").summary == unclear
+  expect only_mark("x^2 + x = 6; x = 2\t-3").summary == unclear
 }
 
 test "a step that's right under another fair reading isn't marked wrong" {
-  expect marked(["x^2 - 5x + 6 = 0", "x = (5 + 1)/2 = 3 or (5 - 1)/2 = 2"]).summary
+  expect only_mark("x^2 - 5x + 6 = 0; x = (5 + 1)/2 = 3 or (5 - 1)/2 = 2").summary
     == "not checked: it's right only if a case like 4/2 = 2 is a value of the unknown, so it needs to say so"
-  expect marked(["x - 1 = ±(2x + 3)", "x - 1 = ±2x ± 3"]).summary
+  expect only_mark("x - 1 = ±(2x + 3); x - 1 = ±2x ± 3").summary
     == "not checked: it's right only if each ± takes the same sign, so the cases need writing out"
-  expect marked(["|x - 1| < 3", "±(x - 1) < 3"]).summary
+  expect only_mark("|x - 1| < 3; ±(x - 1) < 3").summary
     == "not checked: it's right only if it has to hold for both signs of ±, so the cases need writing out"
-  expect marked(["|x - 1| + |x - 2| = 0", "x - 1 = 0 and x - 2 = 0", "no solution"]).summary
+  expect only_mark("|x - 1| + |x - 2| = 0; x - 1 = 0 and x - 2 = 0; no solution").summary
     == "not checked: it's right only if `and` means that both equations hold at once"
 }
 
@@ -188,33 +186,25 @@ test "whichever way the notation is meant, a right step isn't blamed and a wrong
 ) {
   for off_by in [0, 100] {
     (before, after) = usage.step(a, b, off_by)
-    expect (after, marked([before, after]).outcome is :wrong) == (after, off_by != 0)
+    expect (after, only_mark("{before}; {after}").outcome is :wrong) == (after, off_by != 0)
   }
 }
 
 test "a problem's number in brackets isn't multiplied into its first line" {
-  expect marked(["(2) x + 3 = 7", "x = 4"]).summary
+  expect only_mark("(2) x + 3 = 7; x = 4").summary
     == "not checked: `(2)` could be a label or a number"
 }
 
 test "+- is read the same with a word processor's symbols, and after bars" {
   unclear = "not checked: `+-` could mean two things, so it needs to be `+/-` or `+ -`"
-  expect marked(["x²+-5x+6 = 0", "(x - 2)(x - 3) = 0"]).summary == unclear
-  expect marked(["|x|+-1 = 2", "|x| = 3"]).summary == unclear
-  expect marked(["x^2 = 4", "x = +−2"]).summary == "right: x = -2 or x = 2"
+  expect only_mark("x²+-5x+6 = 0; (x - 2)(x - 3) = 0").summary == unclear
+  expect only_mark("|x|+-1 = 2; |x| = 3").summary == unclear
+  expect only_mark("x^2 = 4; x = +−2").summary == "right: x = -2 or x = 2"
 }
 
 test "a number with a thousands comma isn't taken for two solutions" {
-  expect marked(["2x = 3000", each("x = \{1,500}", "(x = 1,500)")]).summary
+  expect only_mark("2x = 3000; " + each("x = \{1,500}", "(x = 1,500)")).summary
     == "not checked: a comma between digits could be part of a number, so it needs a space"
-}
-
-// The title, the outcome and the line number of each report.
-fn reports(text: Str) -> List<(Text, Outcome, Int)> {
-  homework.problems(text).map(problem => {
-    found = mark(problem)
-    (copy problem.title, found.outcome, found.line_number)
-  })
 }
 
 test "a remark gets nothing wrong passed, and the step across it is never blamed" {
@@ -240,13 +230,13 @@ fn expect_with_remark(samples: [Sample], below: Size) {
   var typed = samples.map(sample => sample.text())
   typed.insert(below, "Next:")
   number = at + if at < below { 2 } else { 3 }
-  expect (typed, reports("Ann:\n1) " + typed.join("\n"))) == (typed, [("Ann 1", outcome, number)])
+  expect_outcome("Ann:; 1) " + typed.join("; "), outcome, number, title: "Ann 1")
 }
 
 test "a check doesn't hide a false answer above it, but a corrected answer passes" {
-  start = "x^2/(x - 1) = 1/(x - 1)\nx = ±1\n"
-  expect reports(start + "Check:\nx = 1, -1\nx^2 = 1") == [("", :unchecked, 4)]
-  expect reports(start + "Reject 1:\n" + each("x = -1", "x = 1, -1\nx = -1")) == [("", :right, 1)]
+  start = "x^2/(x - 1) = 1/(x - 1); x = ±1"
+  expect_outcome("{start}; Check:; x = 1, -1; x^2 = 1", :unchecked, 4)
+  expect_outcome("{start}; Reject 1:; " + each("x = -1", "x = 1, -1; x = -1"), :right, 1)
 }
 
 table Equation | text: Str         | solutions: List<Int> {
@@ -282,28 +272,36 @@ test "a list passes only if it's right whether its commas join cases or steps" (
   for at in 0..3 {
     var typed = [cases, cases, cases]
     typed[at] = line
-    expect reports(typed.join("\n"))
-      == [if is_unclear { ("", :unchecked, at + 1) } else { ("", :right, 1) }]
+    work = typed.join("; ")
+    if is_unclear {
+      expect_outcome(work, :unchecked, at + 1)
+    } else {
+      expect_outcome(work, :right, 1)
+    }
   }
 
-  expect reports("x = 5\n{line}") == [("", :wrong, 2)]
-  expect reports("{cases}\n{line}\nx = 5")
-    == [if is_unclear { ("", :unchecked, 2) } else { ("", :wrong, 3) }]
+  expect_outcome("x = 5; {line}", :wrong, 2)
+  above_wrong = "{cases}; {line}; x = 5"
+  if is_unclear {
+    expect_outcome(above_wrong, :unchecked, 2)
+  } else {
+    expect_outcome(above_wrong, :wrong, 3)
+  }
 }
 
 test "a list's equations are compared without the zeros of the original denominators" {
-  expect marked(["x^2/(x - 1) = 1/(x - 1)", "x^2 = 1, x = -1"]).summary == "right: x = -1"
-  expect marked(["(x^3 - x)/(x - 1) = 0", "x^3 = x, x = 0"]).outcome is :unchecked
-  expect marked(["(x^3 - x)/(x - 1) = 0", "x^3 = x, x = ±1"]).summary
+  expect only_mark("x^2/(x - 1) = 1/(x - 1); x^2 = 1, x = -1").summary == "right: x = -1"
+  expect only_mark("(x^3 - x)/(x - 1) = 0; x^3 = x, x = 0").outcome is :unchecked
+  expect only_mark("(x^3 - x)/(x - 1) = 0; x^3 = x, x = ±1").summary
     == "wrong: the answer keeps a false solution"
 }
 
 test "a list isn't passed with an equation that can't be solved by itself" {
-  expect marked(["x = x", "x = x, sqrt(x) = 2"]).outcome is :unchecked
+  expect only_mark("x = x; x = x, sqrt(x) = 2").outcome is :unchecked
 }
 
 test "cases may overlap if no comma joins them as equations" {
-  expect marked(["x^2 = 4", each("x^2 = 4 or x = 2", "x in \{±2, 2}")]).outcome is :right
+  expect only_mark("x^2 = 4; " + each("x^2 = 4 or x = 2", "x in \{±2, 2}")).outcome is :right
 }
 
 // Work with each kind of solution set, and what "infinitely many solutions" gets below it. N stands
@@ -327,18 +325,18 @@ test "saying that there are infinitely many solutions is blamed just when it's f
   for counted in Counted.all {
     typed = counted.form.replace("N", "{n}") + "\nInfinitely many solutions"
     at = if counted.outcome is :right { 1 } else { typed.lines().size }
-    expect (typed, reports(typed)) == (typed, [("", counted.outcome, at)])
+    expect_outcome(typed, counted.outcome, at)
 
     // These words do say which numbers they are.
     everything = typed.replace("Infinitely many solutions", "all real numbers")
-    expect reports(everything) == [("", if counted is :everything { :right } else { :wrong }, at)]
+    expect_outcome(everything, if counted is :everything { :right } else { :wrong }, at)
   }
 }
 
 test "a true count of the solutions doesn't excuse the rest of its line, or stop what passes" {
-  expect marked(["|x|/x = 1", "infinitely many solutions, x != 0"]).outcome is :unchecked
-  expect marked(["x > 2", "infinitely many solutions, " + each("x != 3", "x > 1", "x > 3")]).outcome
+  expect only_mark("|x|/x = 1; infinitely many solutions, x != 0").outcome is :unchecked
+  expect only_mark("x > 2; infinitely many solutions, " + each("x != 3", "x > 1", "x > 3")).outcome
     is :wrong
-  expect marked(["2x > 4", "x > 2, infinitely many solutions"]).outcome is :right
-  expect marked(["x/x = 1", "infinitely many solutions", "x != 0"]).outcome is :right
+  expect only_mark("2x > 4; x > 2, infinitely many solutions").outcome is :right
+  expect only_mark("x/x = 1; infinitely many solutions; x != 0").outcome is :right
 }

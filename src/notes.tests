@@ -1,4 +1,4 @@
-import ./headlines { after_remark, gains, headline, keeps, only_mark }
+import ./marks { after_remark, gains, headline, keeps, only_mark }
 
 // Each has the zeros 0 and 1, and the solutions -2 and 2.
 const problem = "(x^2 - 4)/(x^2 - x) = 0"

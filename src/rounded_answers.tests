@@ -1,4 +1,4 @@
-import ./headlines { after_remark, fraction, gains, headline, keeps, loses, only_mark, so_far }
+import ./marks { after_remark, fraction, gains, headline, keeps, loses, only_mark, so_far }
 
 const misplaced = "a rounded answer has to be a last line such as `x ≈ 1.41`"
 

@@ -1,16 +1,25 @@
-// Marks work that a test types on one line.
-import ./homework
-import ./marking { Mark }
+// Marks work that a test types on one line, where a semicolon stands for the end of a line.
+import ./homework { Problem }
+import ./marking { Mark, Outcome }
 
-// A semicolon stands for the end of a line.
-pub fn only_mark(work: Str) -> Mark {
+fn only_problem(work: Str) -> Problem {
   [problem] = homework.problems(work.replace("; ", "\n")) else panic("it isn't one problem")
-  marking.mark(problem)
+  problem
 }
+
+pub fn only_mark(work: Str) -> Mark { marking.mark(only_problem(work)) }
 
 pub fn headline(work: Str) -> Text {
   found = only_mark(work)
   "{found.line_number}: {found.summary}"
+}
+
+// For a model, which says where a report points but not how it's worded.
+pub fn expect_outcome(work: Str, outcome: Outcome, line_number: Int, title: Str = "") {
+  problem = only_problem(work)
+  found = marking.mark(problem)
+  expect (work, problem.title, found.outcome, found.line_number)
+    == (work, title, outcome, line_number)
 }
 
 pub const loses = "wrong: this step loses a solution"
