@@ -1,17 +1,17 @@
 import ./number
 
-fn read(text: Str) -> Expr {
+fn side(text: Str) -> Expr {
   var unknown: Text? = none
   parse(tokens.read(text, edit unknown))
 }
 
 // Whether the text has the value top/bottom when its unknown is 3.
 fn is_worth(text: Str, top: Int, bottom: Int = 1) -> Bool {
-  read(text).value(number.of(3)) == number.of(top).div(number.of(bottom))
+  side(text).value(number.of(3)) == number.of(top).div(number.of(bottom))
 }
 
 fn refusal(text: Str) -> Text {
-  _ = read(text) catch Unreadable(e) { return e.reason }
+  _ = side(text) catch Unreadable(e) { return e.reason }
   "it was read"
 }
 
@@ -62,4 +62,4 @@ test "a refusal says what's wrong" {
   expect refusal(each("x^99999999999999999999", "x^92233720368547758")) == "a power is too large"
 }
 
-expect read("(".repeat(1000)) fails TooDeep {}
+expect side("(".repeat(1000)) fails TooDeep {}

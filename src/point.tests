@@ -1,8 +1,4 @@
-fn of_ints(coefficients: [Int]) -> Polynomial { polynomial.of(coefficients.map(n => number.of(n))) }
-
-fn over(top: Int, bottom: Int) -> Point { :exact(number.of(top).div(number.of(bottom))) }
-
-fn sqrt(n: Int) -> Number { number.of(n).sqrt() else panic("it isn't negative") }
+import ./exact { of_ints, over, sqrt }
 
 type Top = Int where -9 <= it <= 9
 type Bottom = Int where 1 <= it <= 4

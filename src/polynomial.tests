@@ -1,19 +1,17 @@
+import ./exact { of_ints }
+
 type Small = Int where -5 <= it <= 5
 type Coefficients = List<Small> where it.size <= 6
 
-fn of_ints(coefficients: [Int]) -> Polynomial { of(coefficients.map(n => number.of(n))) }
-
-fn sample(coefficients: Coefficients) -> Polynomial { of(coefficients.map(n => number.of(n))) }
-
 test "arithmetic agrees with putting a number in" (a: Coefficients, b: Coefficients, n: Small) {
-  (p, q, x) = (sample(a), sample(b), number.of(n))
+  (p, q, x) = (of_ints(a), of_ints(b), number.of(n))
   expect p.sub(q).at(x) == p.at(x).sub(q.at(x))
   expect p.mul(q).at(x) == p.at(x).mul(q.at(x))
   expect p.pow(3).at(x) == p.at(x).pow(3)
 }
 
 test "division leaves a smaller remainder" (a: Coefficients, b: Coefficients) {
-  (p, divisor) = (sample(a), sample(b))
+  (p, divisor) = (of_ints(a), of_ints(b))
   if divisor.is_zero() { return }
   division = p.divide(divisor)
   expect division.quotient.mul(divisor).add(division.remainder) == p
@@ -21,7 +19,7 @@ test "division leaves a smaller remainder" (a: Coefficients, b: Coefficients) {
 }
 
 test "a square's root is found" (a: Coefficients) {
-  p = sample(a)
+  p = of_ints(a)
   expect p.mul(p).sqrt() == if p.leading().sign() < 0 { p.neg() } else { p }
 }
 

@@ -1,7 +1,4 @@
-import ./number
-import ./polynomial
-
-fn over(top: Int, bottom: Int) -> Point { :exact(number.of(top).div(number.of(bottom))) }
+import ./exact { of_ints, over, sqrt }
 
 fn shown(top: Int, bottom: Int, places: Size) -> Text { "{of(over(top, bottom), places)}" }
 
@@ -37,13 +34,13 @@ test "a square root rounds as its whole-number root says, far past a float's pla
   (n, places) = (each(2, 3, 99), each(0, 1, 17, 60))
   digits = Integer.from_int(100).pow(places + 1).mul_int(n).magnitude.sqrt().to_integer()
   units = ratio.fraction(digits.add_int(5), Integer.from_int(10)).floor()
-  root = number.of(n).sqrt() else panic("it isn't negative")
+  root = sqrt(n)
   expect_rounding(:exact(root), units, places)
   expect_rounding(:exact(root.neg()), units.neg(), places)
 }
 
 test "so does a root with no formula" {
-  cube_root = point.roots(polynomial.of([-2, 0, 0, 1].map(n => number.of(n))))[0]
+  cube_root = point.roots(of_ints([-2, 0, 0, 1]))[0]
   units = Integer.parse_decimal("1259921049894873164767210607278") else panic("it's a number")
   expect_rounding(cube_root, units, 30)
 }

@@ -1,12 +1,14 @@
 // Lines for tests to use, typed or generated.
 import ./algebra { Comparison, Expr, Relation, Statement }
+import ./exact
 import ./number { Number }
 import ./ratio
 import ./statements
 
+// It fails if the line is refused.
 pub fn read(line: Str) -> Statement {
   var unknown: Text? = none
-  (statements.parse(line, edit unknown).0) catch e { panic("{line}: {e.reason}") }
+  statements.parse(line, edit unknown).0
 }
 
 pub type Digit = Int where 0 <= it <= 4
@@ -78,7 +80,7 @@ pub fn Line.statement(self) -> Statement { algebra.compare(expr(@left), @relatio
 
 // The halves from -6 to 6, and the surds that a recipe can have, with either sign.
 pub fn values() -> List<Number> {
-  surds = [2, 3, 5, 6].map(n => number.of(n).sqrt() else panic("it isn't negative"))
+  surds = [2, 3, 5, 6].map(n => exact.sqrt(n))
   List.filled_by(25, n => number.of(n - 12).div(number.of(2))) + surds + surds.map(x => x.neg())
 }
 

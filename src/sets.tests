@@ -1,7 +1,6 @@
 import sim
 import tasks
-import ./number { Number }
-import ./polynomial
+import ./exact { of_ints, over, sqrt }
 
 // The set's choices for below 0, then 0, between 0 and 2, then 2, and so on to above 6. So the
 // number n, from -1 to 7, is in it if choices[n + 1] is true.
@@ -50,12 +49,8 @@ test "an example is a member, and only an empty set has none" (choices: [Bool; 9
   if set.example() is some(x) { expect set.has(x) } else { expect set.is_empty() }
 }
 
-fn over(top: Int, bottom: Int) -> Point { :exact(number.of(top).div(number.of(bottom))) }
-
-fn sqrt(n: Int) -> Number { number.of(n).sqrt() else panic("it isn't negative") }
-
 fn top_root(coefficients: [Int]) -> Point {
-  roots = point.roots(polynomial.of(coefficients.map(n => number.of(n))))
+  roots = point.roots(of_ints(coefficients))
   roots[roots.size - 1]
 }
 

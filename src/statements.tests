@@ -1,9 +1,5 @@
 import ./number
-
-fn read(line: Str) -> Statement {
-  var unknown: Text? = none
-  parse(line, edit unknown).0
-}
+import ./samples { read }
 
 // The whole numbers from -3 to 3 that the line is true for.
 fn true_for(line: Str) -> List<Int> {
