@@ -18,7 +18,7 @@ test "a wrong split is blamed on the first case that gains, or else on the last"
     .has("Try x = -2: line 1 is true (4 = 4), but line 2 is false (-2 = 2)")
 }
 
-test "the wrong step that's nearest the top is reported" {
+test "the wrong step that's nearest the top is reported, whichever case it's in" {
   expect headline("x^2 = 4; x^3 = 4x; Case 1: x = 5; Case 3: x = 2") == "2: {gains}"
   expect headline("x^2 = 4; Case 1: x = 2; x > 1; Case 2: x = 5") == "3: {gains}"
   expect headline("x^2 = 4; Case 1: x > 1; x = 7; Case 2: x = -2") == "2: {gains}"
@@ -74,7 +74,7 @@ test "remarks keep their rules in cases" {
     == "4: {so_far}: {after_remark}"
 }
 
-test "so do commas, other readings and counts" {
+test "commas, other readings and counts keep their rules in cases" {
   expect headline("x^3 = x; Case 1: x = 0; Case 2: x^2 = 1, x = 1")
     == "3: {so_far}: the comma could join two cases or two steps"
   root = "it's right only if a root covers the whole fraction, so that needs brackets"
@@ -99,7 +99,7 @@ test "a closing step is compared with all the cases, and work goes on from it" {
   expect headline("{cases}; x = -2 or x = 7") == "4: {gains}"
 }
 
-test "working closes them if it has just their solutions, and would be blamed otherwise" {
+test "working closes the cases if it has just their solutions, and would be blamed otherwise" {
   cases = "x^2 = 4; " + each("Case 1: x = 2; Case 2: x = -2", "x = 2; or x = -2", "x = 2; x = -2")
   expect headline("{cases}; |x| = 2" + each("", "; x ≈ ±2.0", "; Case 1: x = 2; Case 2: x = -2"))
     == both
@@ -107,7 +107,7 @@ test "working closes them if it has just their solutions, and would be blamed ot
   expect headline("{cases}; x^3 = 4x; x^3 = 4x; x = 0, ±2") == "4: {gains}"
 }
 
-test "so it doesn't below a remark, in an earlier case or under a condition" {
+test "working doesn't close the cases below a remark, in an earlier case or under a condition" {
   expect headline("x^2 = 4; Case 1: x = 2; Case 2: x = -2; Check:; x^2 = 4")
     == "5: {so_far}: {after_remark}"
   expect headline("x^2 = 4; Case 1: x = 2; x^2 = 4; Case 2: x = -2; x = -2") == "3: {gains}"
@@ -127,7 +127,7 @@ test "only the closing step's answer is final" {
   expect headline("{cases}; Answer: x = ±1") == "5: {keeps}"
 }
 
-test "the numbers may start again, but only once the cases are closed" {
+test "case numbers may start again, but only once the cases are closed" {
   cases = "Case 1: x = 2; Case 2: x = -2"
   expect headline("x^2 = 4; {cases}; x = ±2; {cases}") == both
   expect headline("x^2 = 4; {cases}; x = ±2; Case 1: x = 2") == "5: {loses}"
@@ -212,7 +212,7 @@ test "a step that only loses solutions opens a case if `or` starts a later line"
   expect headline("x^2 = 4; x = 2; or") == "3: {so_far}: {missing}"
 }
 
-test "any other leading `or` isn't checked" {
+test "a leading `or` that opens no case isn't checked" {
   expect headline("or x = 2; x = 2") == "1: not checked: {missing}"
   expect headline("x^2 = 4; or x = 2; or x = -2") == "2: not checked: {missing}"
   expect headline("2x = 4; x = 2; or x = 2?") == "3: {so_far}: `?` isn't a known symbol"
@@ -273,7 +273,7 @@ test "a step isn't blamed merely for dropping a solution that another case ends 
   expect only_mark("x^3 = x^2; Case 1: x = 0; Case 2: x^2 = x; x = ±1").outcome is :wrong
 }
 
-test "nor for lacking what a case that can't be read may have" {
+test "a step isn't blamed for lacking what a case that can't be read may have" {
   expect headline("x^2 = 4; Case 1: x = 2; or x = -2") == "3: not checked: {missing}"
   expect headline("x^3 = x; Case 1: x = 0; Case 2: x^2 = 1; x = 1; or x = -1")
     == "5: not checked: {missing}"
@@ -282,7 +282,7 @@ test "nor for lacking what a case that can't be read may have" {
   expect headline("x^2 = 4; Case 1: x^2 >= 4; or x = -2") == "2: {gains}"
 }
 
-test "nor for cutting the last case down to its condition" {
+test "a step isn't blamed for cutting the last case down to its condition" {
   (first, right) = ("|x - 1| < 3; Case 1: x >= 1; x < 4", "1: right: -2 < x < 4")
   expect headline("{first}; Case 2: x < 1; x > -2; -2 < x < 1; Answer: (-2, 4)") == right
   expect headline("{first}; 1 <= x < 4; Case 2: x <= 1; x > -2; -2 < x <= 1") == right
@@ -301,7 +301,7 @@ test "a step isn't checked if later steps of its case have all that it lost" {
     == "3: {so_far}: {nested}"
 }
 
-test "it's wrong if it gains too, or its own case never has some of what it lost" {
+test "a step in a case is wrong if it gains too, or that case never has some of what it lost" {
   cases = "x^3 = x; Case 1: x = 0; Case 2: x^2 = 1"
   expect headline("{cases}; x = 1 or x = 5; x = -1").starts_with("4: {loses} and gains")
   expect headline("{cases}; x = 1; " + each("x = 1", "x = 0, ±1", "Answer: x = -1")) == "4: {loses}"

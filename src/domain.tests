@@ -114,14 +114,14 @@ fn expect_conclusion(work: Str, line: Str) {
   expect_same_mark(work, line.replace("D", "x ∈ ℝ"), line.replace("D", "x ∈ all reals"))
 }
 
-test "beside anything else on a later line, it's a conclusion like any other" {
+test "`x ∈ ℝ` is a conclusion on a later line, beside anything but an exact answer" {
   work = places[each(0..places.size)]
   for other in others {
     for joining in Joining.all { expect_conclusion(work, joining.around(other)) }
   }
 }
 
-test "so it is alone, beside `or`, or inside a set" {
+test "`x ∈ ℝ` is a conclusion alone, beside `or`, or inside a set" {
   line =
     each("D", "x > 2 or D", "D or x = 2", "x = 2, D or x = -2", "\{2, -2, D}", "x = 2, D ∪ \{3}")
   for work in places { expect_conclusion(work, line) }
@@ -153,17 +153,20 @@ test "any first line that names the domain gets just the report that it would wi
   for question in answers + others + odd_questions { expect_only_domain(work, question) }
 }
 
-test "so does a drawn one, above a right or a wrong step" (question: samples.Line, is_right: Bool) {
+test "naming the domain on a drawn first line changes no report" (
+  question: samples.Line,
+  is_right: Bool,
+) {
   typed = writing.statement(question.statement(), "x")
   expect_only_domain(if is_right { "$; {typed}" } else { "$; x = 7" }, typed)
 }
 
-test "on a first line too, it has to be joined, and in the problem's letter" {
+test "`x ∈ ℝ` names the domain on a first line only if it's joined, and in the problem's letter" {
   line = each("D", "2x > 4 or D", "t^2 = 4, D", "D, t^2 = 4")
   for work in works { expect_conclusion(work, line) }
 }
 
-test "other wordings are conclusions on a first line and beside an answer" {
+test "other wordings of `x ∈ ℝ` are conclusions on a first line and beside an answer" {
   words = each("all real numbers", "x ∈ all reals", "ℝ")
   work = each("2x > 4, {words}; x > 2", "2x > 4; x > 2, {words}")
   expect only_mark(work).summary.ends_with("doesn't agree with the working beside it")

@@ -265,7 +265,7 @@ test "work with any one line changed is marked as the model says" {
   }
 }
 
-test "so is a case that's split again, whatever its last line is" {
+test "a case that's split again is marked as the model says, whatever its last line is" {
   start = [(Lead.bare, Content.cubic), (:case, :zero), (:case, :square), (:bare, :one)]
   work = start.map(((lead, content)) => Row { lead, content })
   expect_as_model(work + [Row { lead: each(Lead.all), content: each(Content.all) }])
@@ -274,7 +274,10 @@ test "so is a case that's split again, whatever its last line is" {
 type Edit = insert(Row) | add_line(Content) | change(Content) | lead(Lead) | repeat | remove
 type Edits = List<(u8, Edit)> where it.size <= 6
 
-test "so is work with several edits, after each of them" (sample: Sample, edits: Edits) {
+test "work in cases is marked as the model says after each of several edits" (
+  sample: Sample,
+  edits: Edits,
+) {
   var work = sample.work()
   for (place, change) in edits {
     at = 1 + place % (work.size - 1)

@@ -8,7 +8,7 @@ fn with_tool(scene: fn()) {
 
 fn printed(input: Str) -> Text { run_command("", input: input).stdout }
 
-test "right work" with scenarios {
+test "right work, or none at all, exits with 0" with scenarios {
   with_tool(() => {
     stdout = "ann:1: 1: right: x = 2\n1 problem: 1 right, 0 wrong, 0 not checked\n"
     expect run_command("ann") == CommandResult { stdout }
@@ -17,7 +17,7 @@ test "right work" with scenarios {
   })
 }
 
-test "a wrong step, with the values that expose it" with scenarios {
+test "a wrong step is reported with its slip and the values that expose it" with scenarios {
   with_tool(() => {
     expect run_command("", input: "Ann:\n4t + 6 = 14\n2t + 3 = 7\n2t = 10\nt = 5\n")
       == CommandResult {
@@ -43,7 +43,7 @@ test "a wrong step, with the values that expose it" with scenarios {
   })
 }
 
-test "an answer that makes a denominator zero" with scenarios {
+test "an answer that makes a denominator zero is reported with that denominator" with scenarios {
   with_tool(() => {
     expect printed("x^2/(x - 1) = 1/(x - 1)\nx^2 = 1\nx = ±1") == """
       stdin:3: wrong: the answer keeps a false solution
@@ -184,7 +184,8 @@ test "a right problem isn't marked wrong, however it's numbered" (label: Label, 
   })
 }
 
-test "nor does a wrong first step pass" (label: Label, number: u8) with scenarios {
+test "a wrong first step doesn't pass, however its problem is numbered" (label: Label, number: u8)
+    with scenarios {
   prefix = label.form.replace("N", "{number}")
   with_tool(() => {
     stdout = printed(first_lines.map(line => "{prefix}{line}\n2x = 10\nx = 5\n").join("\n"))
@@ -853,7 +854,7 @@ test "a badly rounded answer is wrong" with scenarios {
   })
 }
 
-test "so is a rounded answer with too few values, or too many" with scenarios {
+test "a rounded answer with too few values, or too many, is wrong" with scenarios {
   with_tool(() => {
     input = """
       1) x^2 = 5
@@ -882,7 +883,7 @@ test "so is a rounded answer with too few values, or too many" with scenarios {
   })
 }
 
-test "other lines with a sign of rounding aren't checked" with scenarios {
+test "a line with a sign of rounding isn't checked unless it's a rounded answer" with scenarios {
   with_tool(() => {
     input = """
       1) 6x = 4
@@ -1063,7 +1064,8 @@ test "a rounded answer can't keep a zero of a denominator" with scenarios {
   })
 }
 
-test "nor does it pass if it only rounds to one" with scenarios {
+test "a rounded answer isn't checked if a solution only rounds to a denominator's zero"
+    with scenarios {
   with_tool(() => {
     input = """
       1) 1/(x - 2) = 30

@@ -49,7 +49,10 @@ test "work below a note gets just the report that it would below a comment" {
   for work in works { expect_as_if_comments(problem, [note], work) }
 }
 
-test "so does work below several" (notes: Notes, which: u8) {
+test "work below several notes gets the report that it would below comments" (
+  notes: Notes,
+  which: u8,
+) {
   expect_as_if_comments(problem, notes, works[which % works.size])
 }
 
@@ -61,7 +64,7 @@ test "a remark above a note is above the next step too" {
   expect headline("1/x = 2; Note:; x != 0; 1 = 3x") == "4: not checked: {after_remark}"
 }
 
-test "a line is a step if it rules out no zero, or anything else, or says more" {
+test "a restriction is a step if it rules out no zero, or anything else, or says more" {
   line = each(
     "x != 3",
     "x != 0, 3",
@@ -73,7 +76,7 @@ test "a line is a step if it rules out no zero, or anything else, or says more" 
   expect headline("1/x = 2; {line}; x = 1/2") == "2: {gains}"
 }
 
-test "so is a last line" {
+test "a restriction on the last line is a step, and not a note" {
   expect headline("1/x = 2; x != 0") == "2: {gains}"
   expect headline("{problem}; x != 0; x != 1") == "3: {gains}"
   expect headline("(x^2 - x)/(x^2 - x) = 1; x != 0; x != 1") == "3: {keeps}"

@@ -49,7 +49,7 @@ test "a zero of an original denominator is never needed, and never passes" {
     .has("Try x = -sqrt(2): it makes the denominator x^2 - 2 on line 1 zero")
 }
 
-test "nor does a zero pass because a solution rounds to it" {
+test "a denominator's zero doesn't pass because a solution rounds to it" {
   expect headline("1/x = 1000; x ≈ " + each("0.0", "-0", "0.001, 0.00"))
     == "2: not checked: a rounded value here makes a denominator zero"
   expect headline("1/x = 1000; x ≈ 0.001") == "1: right: x = 1/1000"
@@ -60,7 +60,7 @@ test "nor does a zero pass because a solution rounds to it" {
   expect headline("(3x^2 - x)/x = 0; Case 1: x = 0; Case 2: x = 1/3; Answer: x ≈ 0") == "4: {keeps}"
 }
 
-test "a line with such a zero keeps its mark if it wouldn't have passed anyway" {
+test "a rounded answer with a denominator's zero keeps its mark if it wouldn't have passed anyway" {
   expect headline("(3x^2 - x)/x = 0; x = 1/3 or 0; x ≈ 0 or 7") == "3: {gains}"
   expect headline("(9x^3 - x)/x = 0; 9x^3 = x; x ≈ 0.33, 0")
     == "3: {so_far}: the comma could join two cases or two steps"
@@ -113,7 +113,7 @@ test "only `Answer:` lets a rounded answer close the cases" {
   ]
 }
 
-test "it's then compared with each case under its condition" {
+test "a rounded answer that closes the cases is compared with each under its condition" {
   cases = "|x - 1| = 2x; Case 1: x >= 1; x = -1; Case 2: x < 1; x = 1/3"
   expect headline("{cases}; Answer: x ≈ 0.33") == "1: right: x = 1/3"
   expect headline("{cases}; Answer: x ≈ 0.33, -1") == "6: {gains}"

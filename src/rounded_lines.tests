@@ -22,7 +22,7 @@ test listing {
   "x ≈ 1,414"                  => comma_in_number
 }
 
-test "any other line with a sign of rounding is refused" {
+test "a line with a sign of rounding is refused unless it only lists values" {
   for line in [
     "2x ≈ 1.41",
     "1.41 ≈ x",

@@ -39,7 +39,7 @@ test "a square root rounds as its whole-number root says, far past a float's pla
   expect_rounding(:exact(root.neg()), units.neg(), places)
 }
 
-test "so does a root with no formula" {
+test "a root with no formula rounds to its known digits" {
   cube_root = point.roots(of_ints([-2, 0, 0, 1]))[0]
   units = Integer.parse_decimal("1259921049894873164767210607278") else panic("it's a number")
   expect_rounding(cube_root, units, 30)

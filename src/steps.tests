@@ -48,7 +48,7 @@ fn banned(original: Str, last: Str) -> Text? {
   "{writing.assignment(found.value, "x")} in {writing.expr(found.denominator, "x")}"
 }
 
-test "but it can't be in the final answer" {
+test "a final answer can't keep a value that makes an original denominator zero" {
   expect banned("x^2/(x - 1) = 1/(x - 1)", "x = ±1") == "x = 1 in x - 1"
   expect banned("(x + 2)/(x - 1) >= 0", "x <= -2 or 1 <= x") == "x = 1 in x - 1"
   expect banned("x^-2 > 0", "all real numbers") == "x = 0 in x"
@@ -170,7 +170,7 @@ test "a denominator that solving never reached isn't solved for the answer" {
   expect banned("1/0 + 1/sqrt(x) = 1", "no solution") is none
 }
 
-test "nor is a radical in a case that solving never reached" {
+test "a radical in a case that solving never reached isn't solved for the answer" {
   expect banned("1/(x - 1) = 0", "x - 1 = 0 or x = 1 and sqrt(x) > 0") == "x = 1 in x - 1"
   expect banned("1/x != 0", "x^2 > 0 or x = 0 and sqrt(x) > 1") is none
 }
