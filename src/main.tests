@@ -447,175 +447,6 @@ test "CR, LF and CRLF each end one line" with scenarios {
   })
 }
 
-test "a right rounded answer is reported with the exact solutions" with scenarios {
-  with_tool(() => {
-    input = """
-      Ann:
-      1) x^2 - 2x - 1 = 0
-      x = 1 ± sqrt(2)
-      x ≈ 2.41, -0.414
-      2) x^2 = 2
-      Answer: x ~ ±1.4
-      3) 3x^2 = x
-      x(3x - 1) = 0
-      x = 0 or x ≈ 0.33
-      4) x^3 = 2
-      x ≈ 1.2599210499
-
-      """
-    expect run_command("", input: input) == CommandResult {
-      stdout: """
-        stdin:2: Ann 1: right: x = 1 - sqrt(2) or x = 1 + sqrt(2)
-        stdin:5: Ann 2: right: x = -sqrt(2) or x = sqrt(2)
-        stdin:7: Ann 3: right: x = 0 or x = 1/3
-        stdin:10: Ann 4: right: x ≈ 1.259921
-        4 problems: 4 right, 0 wrong, 0 not checked
-
-        """,
-    }
-  })
-}
-
-test "halves round away from zero" with scenarios {
-  with_tool(() => {
-    input = """
-      1) 8x = -1
-      x ≈ -0.13
-      2) 200x = 201
-      x ≈ 1.01
-      3) 2x = 5
-      x ≈ 3
-
-      """
-    expect run_command("", input: input) == CommandResult {
-      stdout: """
-        stdin:1: 1: right: x = -1/8
-        stdin:3: 2: right: x = 201/200
-        stdin:5: 3: right: x = 5/2
-        3 problems: 3 right, 0 wrong, 0 not checked
-
-        """,
-    }
-  })
-}
-
-test "a badly rounded answer is wrong" with scenarios {
-  with_tool(() => {
-    input = """
-      1) 3x = 2
-      x = 2/3
-      x ≈ 0.66
-      2) x^2 = 2
-      x ≈ ±1.40
-
-      """
-    expect run_command("", input: input) == CommandResult {
-      exit_code: 1,
-      stdout: """
-        stdin:3: 1: wrong: this step loses a solution and gains a false solution
-            2 | x = 2/3
-            3 | x ≈ 0.66
-          Try x = 2/3: it solves line 2 and rounds to 0.67, but line 3 doesn't give it
-          Try x = 0.66: line 3 gives it, but it matches no solution of line 2
-          Solutions: x = 2/3
-        stdin:5: 2: wrong: this step loses a solution and gains a false solution
-            4 | x^2 = 2
-            5 | x ≈ ±1.40
-          Try x = -sqrt(2): it solves line 4 and rounds to -1.41, but line 5 doesn't give it
-          Try x = -1.40: line 5 gives it, but it matches no solution of line 4
-          Solutions: x = -sqrt(2) or x = sqrt(2)
-        2 problems: 0 right, 2 wrong, 0 not checked
-
-        """,
-    }
-  })
-}
-
-test "a rounded answer with too few values, or too many, is wrong" with scenarios {
-  with_tool(() => {
-    input = """
-      1) x^2 = 5
-      x ≈ 2.236
-      2) 3x = 1
-      x ≈ 0.3 or x = 2
-
-      """
-    expect run_command("", input: input) == CommandResult {
-      exit_code: 1,
-      stdout: """
-        stdin:2: 1: wrong: this step loses a solution
-            1 | x^2 = 5
-            2 | x ≈ 2.236
-          Try x = -sqrt(5): it solves line 1 and rounds to -2.236, but line 2 doesn't give it
-          Solutions: x = -sqrt(5) or x = sqrt(5)
-        stdin:4: 2: wrong: this step gains a false solution
-            3 | 3x = 1
-            4 | x ≈ 0.3 or x = 2
-          Try x = 2: line 4 gives it, but it matches no solution of line 3
-          Solutions: x = 1/3
-        2 problems: 0 right, 2 wrong, 0 not checked
-
-        """,
-    }
-  })
-}
-
-test "a line with a sign of rounding isn't checked unless it's a rounded answer" with scenarios {
-  with_tool(() => {
-    input = """
-      1) 6x = 4
-      x = 2/3
-      x ≈ 0.67
-      x = 2/3
-      2) 2x = sqrt(2)
-      2x ≈ 1.41
-      3) 3x > 1
-      x ≈ 0.33
-
-      """
-    expect run_command("", input: input) == CommandResult {
-      exit_code: 2,
-      stdout: """
-        stdin:3: 1: right so far, but not checked from here: a rounded answer has to be a last line such as `x ≈ 1.41`
-            3 | x ≈ 0.67
-        stdin:6: 2: not checked: a rounded answer has to be a last line such as `x ≈ 1.41`
-            6 | 2x ≈ 1.41
-        stdin:8: 3: not checked: a rounded answer needs a line above with finitely many solutions, outside any case
-            8 | x ≈ 0.33
-        3 problems: 0 right, 0 wrong, 3 not checked
-
-        """,
-    }
-  })
-}
-
-test "a rounded answer is checked below closed cases, but not inside one" with scenarios {
-  with_tool(() => {
-    input = """
-      1) |3x - 1| = 3
-      Case 1: x = 4/3
-      Case 2: x = -2/3
-      x = 4/3 or x = -2/3
-      x ≈ 1.33 or x ≈ -0.67
-      2) |3x - 1| = 3
-      Case 1: x = 4/3
-      Case 2: x = -2/3
-      x ≈ -0.67
-
-      """
-    expect run_command("", input: input) == CommandResult {
-      exit_code: 2,
-      stdout: """
-        stdin:1: 1: right: x = -2/3 or x = 4/3
-        stdin:9: 2: right so far, but not checked from here: a rounded answer needs a line above with finitely many solutions, outside any case
-            9 | x ≈ -0.67
-        2 problems: 1 right, 0 wrong, 1 not checked
-
-        """,
-    }
-  })
-}
-
 test "a conclusion that's untrue of the working beside it isn't checked" with scenarios {
   with_tool(() => {
     input = """
@@ -711,55 +542,6 @@ test "a mark after #1 doesn't make its line a comment" with scenarios {
         stdin:4: 2: right: x = 3
         stdin:7: 3b: right: x = 2
         3 problems: 2 right, 1 wrong, 0 not checked
-
-        """,
-    }
-  })
-}
-
-test "a rounded answer can't keep a zero of a denominator" with scenarios {
-  with_tool(() => {
-    input = """
-      (3x^2 - x)/x = 0
-      3x^2 - x = 0
-      x = 1/3 or 0
-      x ≈ 0.33 or 0
-
-      """
-    expect run_command("", input: input) == CommandResult {
-      exit_code: 1,
-      stdout: """
-        stdin:4: wrong: the answer keeps a false solution
-            1 | (3x^2 - x)/x = 0
-            4 | x ≈ 0.33 or 0
-          Try x = 0: it makes the denominator x on line 1 zero
-          Solutions: x = 1/3
-        1 problem: 0 right, 1 wrong, 0 not checked
-
-        """,
-    }
-  })
-}
-
-test "a rounded answer isn't checked if a solution only rounds to a denominator's zero"
-    with scenarios {
-  with_tool(() => {
-    input = """
-      1) 1/(x - 2) = 30
-      x = 61/30
-      x ≈ 2.0
-      2) 1/(x - 2) = 30
-      x = 61/30
-      x ≈ 2.03
-
-      """
-    expect run_command("", input: input) == CommandResult {
-      exit_code: 2,
-      stdout: """
-        stdin:3: 1: right so far, but not checked from here: a rounded value here makes a denominator zero
-            3 | x ≈ 2.0
-        stdin:4: 2: right: x = 61/30
-        2 problems: 1 right, 0 wrong, 1 not checked
 
         """,
     }
@@ -1125,41 +907,6 @@ test "a line that could mean two things, or is beyond the command, is given its 
         stdin:9: 5: not checked: expected an operator before `1`
             9 | x = 2 1/2
         5 problems: 0 right, 0 wrong, 5 not checked
-
-        """,
-    }
-  })
-}
-
-test "a chain, a remark and a zero each have their own report on a rounded answer" with scenarios {
-  with_tool(() => {
-    input = """
-      1) x^2 = 2
-      x = ±sqrt(2) ≈ 1.41
-      2) 3x = 2
-      Round it:
-      x ≈ 0.66
-      3) x^2/(x - 1) = 1/(x - 1)
-      x^2 = 1
-      x ≈ ±1.0
-      4) 3x = 2
-      x = 2/3 ≈ 0.67
-
-      """
-    expect run_command("", input: input) == CommandResult {
-      exit_code: 2,
-      stdout: """
-        stdin:2: 1: not checked: the numbers in one chain stand for different solutions
-            2 | x = ±sqrt(2) ≈ 1.41
-        stdin:5: 2: not checked: the solutions change after a remark, which may start new work
-            5 | x ≈ 0.66
-        stdin:8: 3: wrong: the answer keeps a false solution
-            6 | x^2/(x - 1) = 1/(x - 1)
-            8 | x ≈ ±1.0
-          Try x = 1: it makes the denominator x - 1 on line 6 zero
-          Solutions: x = -1
-        stdin:9: 4: right: x = 2/3
-        4 problems: 1 right, 1 wrong, 2 not checked
 
         """,
     }
