@@ -1,3 +1,5 @@
+import server/scenarios { CommandResult, run_command }
+import ./main { with_tool }
 import ./marks { gains, headline, keeps, so_far }
 
 // What a line is true for, apart from 1. That's a zero of each problem's denominator.
@@ -66,6 +68,44 @@ test "words pass only if they're true of their working, and a wrong line stays w
   }
 }
 
+test "a conclusion that's untrue of the working beside it isn't checked" with scenarios {
+  with_tool(() => {
+    input = """
+      1) 2(x + 1) = 2x + 3
+      2x + 2 = 2x + 3
+      2 = 3, all real numbers
+      2) 2(x + 1) = 2x + 3
+      2 = 2 and no solution
+      3) 5x = 3x
+      2x = 0
+      x = 0, infinitely many solutions
+      4) 2(x + 1) = 2x + 3
+      2 = 3, no solution
+      5) x/(x - 2) = 2/(x - 2)
+      x = 2, no solution
+      6) 2x > 4
+      x > 2, infinitely many solutions
+
+      """
+    expect run_command("", input: input) == CommandResult {
+      exit_code: 2,
+      stdout: """
+        stdin:3: 1: right so far, but not checked from here: the conclusion doesn't agree with the working beside it
+            3 | 2 = 3, all real numbers
+        stdin:5: 2: not checked: the conclusion doesn't agree with the working beside it
+            5 | 2 = 2 and no solution
+        stdin:8: 3: right so far, but not checked from here: the conclusion doesn't agree with the working beside it
+            8 | x = 0, infinitely many solutions
+        stdin:9: 4: right: no solution
+        stdin:11: 5: right: no solution
+        stdin:13: 6: right: x > 2
+        6 problems: 3 right, 0 wrong, 3 not checked
+
+        """,
+    }
+  })
+}
+
 test "checking stops at untrue words, even on a first line, but not above them" {
   expect headline("2 = 3, all real numbers; no solution") == "1: {disagrees}"
   expect headline("x = x + 1; 0 = 1, all reals; x = 5") == "2: {disagrees}"
@@ -132,6 +172,32 @@ test "a true conclusion is marked just as it would be without its working" {
       expect (work, headline(work)) == (work, alone)
     }
   }
+}
+
+test "working doesn't hide a zero of a denominator in the conclusion beside it" with scenarios {
+  with_tool(() => {
+    input = """
+      1) (x^2 - 1)/(x - 1) = x + 1
+      x + 1 = x + 1
+      0 = 0, all real numbers
+      2) (x^2 - 1)/(x - 1) = x + 1
+      0 = 0, all real numbers, x != 1
+
+      """
+    expect run_command("", input: input) == CommandResult {
+      exit_code: 1,
+      stdout: """
+        stdin:3: 1: wrong: the answer keeps a false solution
+            1 | (x^2 - 1)/(x - 1) = x + 1
+            3 | 0 = 0, all real numbers
+          Try x = 1: it makes the denominator x - 1 on line 1 zero
+          Solutions: all real numbers except x = 1
+        stdin:4: 2: right: all real numbers except x = 1
+        2 problems: 1 right, 1 wrong, 0 not checked
+
+        """,
+    }
+  })
 }
 
 test "`all real numbers` covers a zero that its working leaves out, in any case" {

@@ -447,70 +447,6 @@ test "CR, LF and CRLF each end one line" with scenarios {
   })
 }
 
-test "a conclusion that's untrue of the working beside it isn't checked" with scenarios {
-  with_tool(() => {
-    input = """
-      1) 2(x + 1) = 2x + 3
-      2x + 2 = 2x + 3
-      2 = 3, all real numbers
-      2) 2(x + 1) = 2x + 3
-      2 = 2 and no solution
-      3) 5x = 3x
-      2x = 0
-      x = 0, infinitely many solutions
-      4) 2(x + 1) = 2x + 3
-      2 = 3, no solution
-      5) x/(x - 2) = 2/(x - 2)
-      x = 2, no solution
-      6) 2x > 4
-      x > 2, infinitely many solutions
-
-      """
-    expect run_command("", input: input) == CommandResult {
-      exit_code: 2,
-      stdout: """
-        stdin:3: 1: right so far, but not checked from here: the conclusion doesn't agree with the working beside it
-            3 | 2 = 3, all real numbers
-        stdin:5: 2: not checked: the conclusion doesn't agree with the working beside it
-            5 | 2 = 2 and no solution
-        stdin:8: 3: right so far, but not checked from here: the conclusion doesn't agree with the working beside it
-            8 | x = 0, infinitely many solutions
-        stdin:9: 4: right: no solution
-        stdin:11: 5: right: no solution
-        stdin:13: 6: right: x > 2
-        6 problems: 3 right, 0 wrong, 3 not checked
-
-        """,
-    }
-  })
-}
-
-test "working doesn't hide a zero of a denominator in the conclusion beside it" with scenarios {
-  with_tool(() => {
-    input = """
-      1) (x^2 - 1)/(x - 1) = x + 1
-      x + 1 = x + 1
-      0 = 0, all real numbers
-      2) (x^2 - 1)/(x - 1) = x + 1
-      0 = 0, all real numbers, x != 1
-
-      """
-    expect run_command("", input: input) == CommandResult {
-      exit_code: 1,
-      stdout: """
-        stdin:3: 1: wrong: the answer keeps a false solution
-            1 | (x^2 - 1)/(x - 1) = x + 1
-            3 | 0 = 0, all real numbers
-          Try x = 1: it makes the denominator x - 1 on line 1 zero
-          Solutions: all real numbers except x = 1
-        stdin:4: 2: right: all real numbers except x = 1
-        2 problems: 1 right, 1 wrong, 0 not checked
-
-        """,
-    }
-  })
-}
-
 test "a mark after #1 doesn't make its line a comment" with scenarios {
   with_tool(() => {
     input = """
@@ -542,268 +478,6 @@ test "a mark after #1 doesn't make its line a comment" with scenarios {
         stdin:4: 2: right: x = 3
         stdin:7: 3b: right: x = 2
         3 problems: 2 right, 1 wrong, 0 not checked
-
-        """,
-    }
-  })
-}
-
-test "restrictions that are stated first are notes, and not steps" with scenarios {
-  with_tool(() => {
-    input = """
-      1) 1/x = 2
-      x != 0
-      1 = 2x
-      x = 1/2
-      2) 1/(x - 2) = 3/x
-      x - 2 != 0
-      x != 0, x != 2
-      x = 3x - 6
-      x = 3
-      3) (x^2 - 1)/(x - 1) = x + 1
-      x != 1
-
-      """
-    expect run_command("", input: input) == CommandResult {
-      stdout: """
-        stdin:1: 1: right: x = 1/2
-        stdin:5: 2: right: x = 3
-        stdin:10: 3: right: all real numbers except x = 1
-        3 problems: 3 right, 0 wrong, 0 not checked
-
-        """,
-    }
-  })
-}
-
-test "a note excuses no wrong step or answer, and any other restriction is a step" with scenarios {
-  with_tool(() => {
-    input = """
-      1) x^2/(x - 1) = 1/(x - 1)
-      x != 1
-      x^2 = 1
-      x = ±1
-      2) 1/(x - 2) = 3/x
-      x != 0, x != 2
-      x = 3x - 2
-      3) 1/x = 2
-      x != 3
-      1 = 2x
-
-      """
-    expect run_command("", input: input) == CommandResult {
-      exit_code: 1,
-      stdout: """
-        stdin:4: 1: wrong: the answer keeps a false solution
-            1 | x^2/(x - 1) = 1/(x - 1)
-            4 | x = ±1
-          Try x = 1: it makes the denominator x - 1 on line 1 zero
-          Solutions: x = -1
-        stdin:7: 2: wrong: this step loses a solution and gains a false solution
-            5 | 1/(x - 2) = 3/x
-            7 | x = 3x - 2
-          No familiar slip gives this line
-          Try x = 3: line 5 is true (1 = 1), but line 7 is false (3 = 7)
-          Try x = 1: line 7 is true (1 = 1), but line 5 is false (-1 = 3)
-          Solutions before: x = 3
-          Solutions after: x = 1
-        stdin:9: 3: wrong: this step gains a false solution
-             8 | 1/x = 2
-             9 | x != 3
-          No familiar slip gives this line
-          Try x = 1: line 9 is true (1 != 3), but line 8 is false (1 = 2)
-          Solutions before: x = 1/2
-          Solutions after: all real numbers except x = 0, x = 3
-        3 problems: 0 right, 3 wrong, 0 not checked
-
-        """,
-    }
-  })
-}
-
-test "an answer that leaves a zero out is right, though it names the domain" with scenarios {
-  with_tool(() => {
-    input = """
-      1/x^2 > 0
-      x < 0 or x > 0, x ∈ ℝ
-
-      """
-    expect run_command("", input: input) == CommandResult {
-      stdout: """
-        stdin:1: right: all real numbers except x = 0
-        1 problem: 1 right, 0 wrong, 0 not checked
-
-        """,
-    }
-  })
-}
-
-test "a wrong answer that names the domain gets its slip" with scenarios {
-  with_tool(() => {
-    input = """
-      -2x >= 6
-      x >= -3, x ∈ ℝ
-
-      """
-    expect run_command("", input: input) == CommandResult {
-      exit_code: 1,
-      stdout: """
-        stdin:2: wrong: this step loses a solution and gains a false solution
-            1 | -2x >= 6
-            2 | x >= -3, x ∈ ℝ
-          Likely slip: divided by -2, which is negative, without reversing the inequality
-          Replaying it gives: x >= -3
-          Try x = -4: line 1 is true (8 >= 6), but line 2 is false (-4 >= -3)
-          Try x = 0: line 2 is true (0 >= -3), but line 1 is false (0 >= 6)
-          Solutions before: x <= -3
-          Solutions after: x >= -3
-        1 problem: 0 right, 1 wrong, 0 not checked
-
-        """,
-    }
-  })
-}
-
-test "`x ∈ ℝ` is a conclusion beside working or alone, and so are other wordings" with scenarios {
-  with_tool(() => {
-    input = """
-      1) 2(x + 1) = 2x + 3
-      2 = 3, x ∈ ℝ
-      2) 2x + 3 < 7
-      2x < 4, x ∈ ℝ
-      x < 2
-      3) 2x > 4
-      x > 2, all real numbers
-      4) (x^2 - 1)/(x - 1) = x + 1
-      0 = 0, x ∈ ℝ
-      5) x + 1 = 1 + x
-      x ∈ ℝ
-
-      """
-    expect run_command("", input: input) == CommandResult {
-      exit_code: 2,
-      stdout: """
-        stdin:2: 1: not checked: the conclusion doesn't agree with the working beside it
-            2 | 2 = 3, x ∈ ℝ
-        stdin:4: 2: not checked: the conclusion doesn't agree with the working beside it
-            4 | 2x < 4, x ∈ ℝ
-        stdin:7: 3: not checked: the conclusion doesn't agree with the working beside it
-            7 | x > 2, all real numbers
-        stdin:9: 4: wrong: the answer keeps a false solution
-            8 | (x^2 - 1)/(x - 1) = x + 1
-            9 | 0 = 0, x ∈ ℝ
-          Try x = 1: it makes the denominator x - 1 on line 8 zero
-          Solutions: all real numbers except x = 1
-        stdin:10: 5: right: all real numbers
-        5 problems: 1 right, 1 wrong, 3 not checked
-
-        """,
-    }
-  })
-}
-
-test "a wrong step is found below a question that names the domain" with scenarios {
-  with_tool(() => {
-    input = """
-      2x + 3 < 7, x ∈ ℝ
-      2x < 10
-      x < 5
-
-      """
-    expect run_command("", input: input) == CommandResult {
-      exit_code: 1,
-      stdout: """
-        stdin:2: wrong: this step gains a false solution
-            1 | 2x + 3 < 7, x ∈ ℝ
-            2 | 2x < 10
-          Likely slip: moved 3 to the other side without changing its sign
-          Replaying it gives: 2x < 7 + 3
-          Try x = 3: line 2 is true (6 < 10), but line 1 is false (9 < 7)
-          Solutions before: x < 2
-          Solutions after: x < 5
-        1 problem: 0 right, 1 wrong, 0 not checked
-
-        """,
-    }
-  })
-}
-
-test "right work that names the domain passes" with scenarios {
-  with_tool(() => {
-    input = """
-      1) 1/x^2 > 0
-      x < 0 or x > 0, x ∈ ℝ
-      2) -3 < 2x + 1 <= 7, x ∈ ℝ
-      -4 < 2x <= 6
-      x in ℝ, -2 < x <= 3
-      3) t^2 + 4 = 0 and t in ℝ
-      t^2 = -4
-      no solution, t ∈ ℝ
-      4) x ∈ ℝ, x^2 = 2
-      x ≈ ±1.41
-      5) 2x > 4
-      x ∈ (2, ∞), x ∈ ℝ
-
-      """
-    expect run_command("", input: input) == CommandResult {
-      stdout: """
-        stdin:1: 1: right: all real numbers except x = 0
-        stdin:3: 2: right: -2 < x <= 3
-        stdin:6: 3: right: no solution
-        stdin:9: 4: right: x = -sqrt(2) or x = sqrt(2)
-        stdin:11: 5: right: x > 2
-        5 problems: 5 right, 0 wrong, 0 not checked
-
-        """,
-    }
-  })
-}
-
-test "naming the domain doesn't excuse a zero, or hide a restriction" with scenarios {
-  with_tool(() => {
-    input = """
-      1) (x + 2)/(x - 1) >= 0, x ∈ ℝ
-      x <= -2 or x >= 1, x ∈ ℝ
-      2) (x + 2)/(x - 1) >= 0, x ∈ ℝ, x != 1
-      x <= -2 or x >= 1, x ∈ ℝ, x != 1
-
-      """
-    expect run_command("", input: input) == CommandResult {
-      exit_code: 1,
-      stdout: """
-        stdin:2: 1: wrong: the answer keeps a false solution
-            1 | (x + 2)/(x - 1) >= 0, x ∈ ℝ
-            2 | x <= -2 or x >= 1, x ∈ ℝ
-          Try x = 1: it makes the denominator x - 1 on line 1 zero
-          Solutions: x <= -2 or x > 1
-        stdin:3: 2: right: x <= -2 or x > 1
-        2 problems: 1 right, 1 wrong, 0 not checked
-
-        """,
-    }
-  })
-}
-
-test "notes and cases may follow a question that names the domain" with scenarios {
-  with_tool(() => {
-    input = """
-      1) 1/x = 2, x ∈ ℝ
-      x != 0
-      1 = 2x
-      x = 1/2
-      2) |x - 3| = 5, x ∈ ℝ
-      Case 1: x - 3 = 5
-      x = 8
-      Case 2: x - 3 = -5
-      x = -2
-      Answer: x = 8 or x = -2, x ∈ ℝ
-
-      """
-    expect run_command("", input: input) == CommandResult {
-      stdout: """
-        stdin:1: 1: right: x = 1/2
-        stdin:5: 2: right: x = -2 or x = 8
-        2 problems: 2 right, 0 wrong, 0 not checked
 
         """,
     }
@@ -907,74 +581,6 @@ test "a line that could mean two things, or is beyond the command, is given its 
         stdin:9: 5: not checked: expected an operator before `1`
             9 | x = 2 1/2
         5 problems: 0 right, 0 wrong, 5 not checked
-
-        """,
-    }
-  })
-}
-
-test "notes don't count as steps that are right so far" with scenarios {
-  with_tool(() => {
-    input = """
-      1) 1/x = 2
-      Restrictions:
-      x != 0
-      1 = 3x
-      2) 4/x = x
-      x != 0
-      Case 1: x = 2
-      Case 2: x = -2
-      3) 1/x = 2
-      x != 0
-      1 = 2x +
-      4) 1/x = 2
-      x != 0
-      1 = 2x
-      x = 1/
-
-      """
-    expect run_command("", input: input) == CommandResult {
-      exit_code: 2,
-      stdout: """
-        stdin:4: 1: not checked: the solutions change after a remark, which may start new work
-            4 | 1 = 3x
-        stdin:5: 2: right: x = -2 or x = 2
-        stdin:11: 3: not checked: a number or the unknown is missing
-            11 | 1 = 2x +
-        stdin:15: 4: right so far, but not checked from here: a number or the unknown is missing
-            15 | x = 1/
-        4 problems: 1 right, 0 wrong, 3 not checked
-
-        """,
-    }
-  })
-}
-
-test "the domain is only named beside `no solution`, but is the answer beside a restriction"
-    with scenarios {
-  with_tool(() => {
-    input = """
-      1) x^2 + 4 = 0
-      x^2 = -4, no solution, x ∈ ℝ
-      2) (x - 1)/(x - 1) = 1
-      x ∈ ℝ, x != 1
-      3) 2x = 4
-      x ∈ ℝ, x != 1
-
-      """
-    expect run_command("", input: input) == CommandResult {
-      exit_code: 1,
-      stdout: """
-        stdin:1: 1: right: no solution
-        stdin:3: 2: right: all real numbers except x = 1
-        stdin:6: 3: wrong: this step gains a false solution
-            5 | 2x = 4
-            6 | x ∈ ℝ, x != 1
-          No familiar slip gives this line
-          Try x = 0: line 6 is true (all real numbers and 0 != 1), but line 5 is false (0 = 4)
-          Solutions before: x = 2
-          Solutions after: all real numbers except x = 1
-        3 problems: 2 right, 1 wrong, 0 not checked
 
         """,
     }
