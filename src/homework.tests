@@ -1,3 +1,6 @@
+import server/scenarios { CommandResult, run_command }
+import ./main { printed, with_tool }
+
 fn outline(text: Str) -> List<Text> {
   problems(text).map(problem => {
     "[{problem.title}] " + problem.lines.map(line => "{line.number}: {line.text}").join(", ")
@@ -195,6 +198,149 @@ test "each label starts a problem with that title, and nothing that's like one d
     == expected
 }
 
+test "a label with no space after it starts a problem" with scenarios {
+  with_tool(() => {
+    stdout = printed("1) x^2 = 4\nx = 2\n2)2x = 4\nx = 3")
+    expect stdout.starts_with("stdin:2: 1: wrong:") and stdout.contains("\nstdin:4: 2: wrong:")
+    expect stdout.ends_with("2 problems: 0 right, 2 wrong, 0 not checked\n")
+  })
+}
+
+test "#2 and (a) are labels" with scenarios {
+  with_tool(() => {
+    input = """
+      #1 2x + 1 = 5
+      2x = 6
+      x = 3
+      #2
+      3x = 9
+      # 3 goes into 9
+      x = 3
+      (a) 2x = 4
+      x = 2
+      (b) x^2 = 5x
+      x = 5
+      (c)
+      x^2 - 2x = 0
+      (x) (x - 2) = 0
+
+      """
+    expect run_command("", input: input) == CommandResult {
+      exit_code: 1,
+      stdout: """
+        stdin:2: 1: wrong: this step loses a solution and gains a false solution
+            1 | 2x + 1 = 5
+            2 | 2x = 6
+          Likely slip: moved 1 to the other side without changing its sign
+          Replaying it gives: 2x = 5 + 1
+          Try x = 2: line 1 is true (5 = 5), but line 2 is false (4 = 6)
+          Try x = 3: line 2 is true (6 = 6), but line 1 is false (7 = 5)
+          Solutions before: x = 2
+          Solutions after: x = 3
+        stdin:5: 2: right: x = 3
+        stdin:8: a: right: x = 2
+        stdin:11: b: wrong: this step loses a solution
+            10 | x^2 = 5x
+            11 | x = 5
+          Likely slip: divided by x, which can be zero
+          Replaying it gives: x = 5
+          Try x = 0: line 10 is true (0 = 0), but line 11 is false (0 = 5)
+          Solutions before: x = 0 or x = 5
+          Solutions after: x = 5
+        stdin:13: c: right: x = 0 or x = 2
+        5 problems: 3 right, 2 wrong, 0 not checked
+
+        """,
+    }
+  })
+}
+
+test "a mark after #1 doesn't make its line a comment" with scenarios {
+  with_tool(() => {
+    input = """
+      #1. 2x + 3 = 7
+      2x = 10
+      x = 5
+      #2: 3x = 9
+      x = 3
+      #3b)
+      2x = 4
+      #2nd try
+      # 4. is next
+      #2.5 was my guess
+      x = 2
+
+      """
+    expect run_command("", input: input) == CommandResult {
+      exit_code: 1,
+      stdout: """
+        stdin:2: 1: wrong: this step loses a solution and gains a false solution
+            1 | 2x + 3 = 7
+            2 | 2x = 10
+          Likely slip: moved 3 to the other side without changing its sign
+          Replaying it gives: 2x = 7 + 3
+          Try x = 2: line 1 is true (7 = 7), but line 2 is false (4 = 10)
+          Try x = 5: line 2 is true (10 = 10), but line 1 is false (13 = 7)
+          Solutions before: x = 2
+          Solutions after: x = 5
+        stdin:4: 2: right: x = 3
+        stdin:7: 3b: right: x = 2
+        3 problems: 2 right, 1 wrong, 0 not checked
+
+        """,
+    }
+  })
+}
+
+// Ways to number a problem, whether or not the command knows them. N stands for the number.
+table Numbering | form: Str {
+  bracket       | "N) "
+  full_stop     | "N. "
+  lettered      | "Nb) "
+  round         | "(N) "
+  square        | "[N] "
+  closed        | "(N). "
+  hash          | "#N "
+  hash_stop     | "#N. "
+  hash_colon    | "#Nb: "
+  hash_bracket  | "#N) "
+  colon         | "N: "
+  question      | "QN "
+  word          | "Problem N "
+}
+
+// Each has the one solution x = 2, and starts in its own way.
+const first_lines: List<Text> = [
+  "x + 3 = 5",
+  "3x = 6",
+  "-x = -2",
+  "- 3 + x = -1",
+  "(x + 1)/3 = 1",
+  "|x - 2| + 1 = 1",
+  "abs(x - 2) + 1 = 1",
+  "√4 + x = 4",
+]
+
+test "a right problem isn't marked wrong, however it's numbered" (label: Numbering, number: u8)
+    with scenarios {
+  prefix = label.form.replace("N", "{number}")
+  with_tool(() => {
+    stdout = printed(first_lines.map(line => "{prefix}{line}\nx = 2\n").join("\n"))
+    expect stdout.contains("\n{first_lines.size} problems: ") and stdout.contains(" 0 wrong, ")
+  })
+}
+
+test "a wrong first step doesn't pass, however its problem is numbered" (
+  label: Numbering,
+  number: u8,
+) with scenarios {
+  prefix = label.form.replace("N", "{number}")
+  with_tool(() => {
+    stdout = printed(first_lines.map(line => "{prefix}{line}\n2x = 10\nx = 5\n").join("\n"))
+    expect stdout.contains("\n{first_lines.size} problems: 0 right, ")
+  })
+}
+
 table LineEnd | text: Str {
   cr          | "\r"
   lf          | "\n"
@@ -218,6 +364,28 @@ test "a pile is split alike, whatever ends each line" (lines: List<(Content, Lin
   }
 
   expect problems(typed) == problems(lines.map(line => line.0.text).join("\n"))
+}
+
+test "CR, LF and CRLF each end one line" with scenarios {
+  with_tool(() => {
+    input = "# Monday\r1) 2x = 4\r\nx = 2\r\rx^2 = 5x\rx = 5\r"
+    expect run_command("", input: input) == CommandResult {
+      exit_code: 1,
+      stdout: """
+        stdin:2: 1: right: x = 2
+        stdin:6: wrong: this step loses a solution
+            5 | x^2 = 5x
+            6 | x = 5
+          Likely slip: divided by x, which can be zero
+          Replaying it gives: x = 5
+          Try x = 0: line 5 is true (0 = 0), but line 6 is false (0 = 5)
+          Solutions before: x = 0 or x = 5
+          Solutions after: x = 5
+        2 problems: 1 right, 1 wrong, 0 not checked
+
+        """,
+    }
+  })
 }
 
 // Each problem's lines, with what opens a case before its step.

@@ -121,14 +121,6 @@ test "an answer that's right if 1/2x means 1/(2x) isn't blamed for a zero denomi
     == "wrong: the answer keeps a false solution"
 }
 
-test "cases that are typed side by side aren't marked wrong" {
-  unclear = "not checked: a space may separate two cases, so it needs `or`, or closing up"
-  expect only_mark("(x - 2)(x - 3) = 0; x - 2 = 0    x - 3 = 0").summary == unclear
-  expect only_mark("|x| > 3; x < -3 x > 3").summary == unclear
-  expect only_mark("|x + 1| = 3; x + 1 = 3   -x - 1 = 3").summary == unclear
-  expect only_mark("x^2 + x = 6; x = 2\t-3").summary == unclear
-}
-
 test "a step that's right under another fair reading isn't marked wrong" {
   expect only_mark("x^2 - 5x + 6 = 0; x = (5 + 1)/2 = 3 or (5 - 1)/2 = 2").summary
     == "not checked: it's right only if a case like 4/2 = 2 is a value of the unknown, so it needs to say so"
@@ -188,23 +180,6 @@ test "whichever way the notation is meant, a right step isn't blamed and a wrong
     (before, after) = usage.step(a, b, off_by)
     expect (after, only_mark("{before}; {after}").outcome is :wrong) == (after, off_by != 0)
   }
-}
-
-test "a problem's number in brackets isn't multiplied into its first line" {
-  expect only_mark("(2) x + 3 = 7; x = 4").summary
-    == "not checked: `(2)` could be a label or a number"
-}
-
-test "+- is read the same with a word processor's symbols, and after bars" {
-  unclear = "not checked: `+-` could mean two things, so it needs to be `+/-` or `+ -`"
-  expect only_mark("x²+-5x+6 = 0; (x - 2)(x - 3) = 0").summary == unclear
-  expect only_mark("|x|+-1 = 2; |x| = 3").summary == unclear
-  expect only_mark("x^2 = 4; x = +−2").summary == "right: x = -2 or x = 2"
-}
-
-test "a number with a thousands comma isn't taken for two solutions" {
-  expect only_mark("2x = 3000; " + each("x = \{1,500}", "(x = 1,500)")).summary
-    == "not checked: a comma between digits could be part of a number, so it needs a space"
 }
 
 test "a remark gets nothing wrong passed, and the step across it is never blamed" {

@@ -1,3 +1,6 @@
+import server/scenarios { CommandResult, run_command }
+import ./main { with_tool }
+import ./marks { only_mark }
 import ./number
 import ./samples { read }
 
@@ -54,6 +57,38 @@ test "intervals and sets" {
     != "it was read"
 }
 
+test "intervals, sets and a word processor's symbols are read as answers" with scenarios {
+  with_tool(() => {
+    input = """
+      1) t² − t − 6 ≥ 0
+      (t − 3)(t + 2) ≥ 0
+      t ∈ (−∞, −2] ∪ [3, ∞)
+      2) |2x - 1| < 5
+      -5 < 2x - 1 < 5
+      x in (-2, 3]
+      3) x^2 = x
+      x in \{0, 1}
+
+      """
+    expect run_command("", input: input) == CommandResult {
+      exit_code: 1,
+      stdout: """
+        stdin:1: 1: right: t <= -2 or t >= 3
+        stdin:6: 2: wrong: this step gains a false solution
+            5 | -5 < 2x - 1 < 5
+            6 | x in (-2, 3]
+          No familiar slip gives this line
+          Try x = 3: line 6 is true (-2 < 3 <= 3), but line 5 is false (-5 < 5 < 5)
+          Solutions before: -2 < x < 3
+          Solutions after: -2 < x <= 3
+        stdin:7: 3: right: x = 0 or x = 1
+        3 problems: 2 right, 1 wrong, 0 not checked
+
+        """,
+    }
+  })
+}
+
 test "space that can't separate two cases is ignored" {
   expect true_for("-1 < 2 x + 1 < 5") == [0, 1]
   expect true_for(each("x = 5 -2 = 3", "x = 1.5 (2) = 3", "x     -  1   =   2", "2x  -6 = 0"))
@@ -76,6 +111,66 @@ test "a line that could mean two things, or nothing, is refused" {
   expect refusal(each("2(x + 3 = 4", "x + 3) = 4")) == "its brackets don't match"
   expect refusal(each("x =", "x = 1 or")) == "a number or the unknown is missing"
   expect refusal("x = " + "-".repeat(1000) + "1") == "it's nested too deeply"
+}
+
+test "a line that could mean two things, or is beyond the command, is given its reason"
+    with scenarios {
+  with_tool(() => {
+    input = """
+      1) 1/2x = 4
+      1 = 8x
+      2) 2x + y = 4
+      2x = 4 - y
+      3) sqrt(x) = 3
+      x = 9
+      4) 2x = 4
+      5) 4x = 10
+      x = 2 1/2
+
+      """
+    expect run_command("", input: input) == CommandResult {
+      exit_code: 2,
+      stdout: """
+        stdin:2: 1: not checked: it's right only if a term like 1/2x means 1/(2x), so that needs brackets
+            2 | 1 = 8x
+        stdin:3: 2: not checked: there are two unknowns, x and y
+            3 | 2x + y = 4
+        stdin:5: 3: not checked: the unknown is under a square root
+            5 | sqrt(x) = 3
+        stdin:7: 4: not checked: it has only one line
+            7 | 2x = 4
+        stdin:9: 5: not checked: expected an operator before `1`
+            9 | x = 2 1/2
+        5 problems: 0 right, 0 wrong, 5 not checked
+
+        """,
+    }
+  })
+}
+
+test "cases that are typed side by side aren't marked wrong" {
+  unclear = "not checked: a space may separate two cases, so it needs `or`, or closing up"
+  expect only_mark("(x - 2)(x - 3) = 0; x - 2 = 0    x - 3 = 0").summary == unclear
+  expect only_mark("|x| > 3; x < -3 x > 3").summary == unclear
+  expect only_mark("|x + 1| = 3; x + 1 = 3   -x - 1 = 3").summary == unclear
+  expect only_mark("x^2 + x = 6; x = 2\t-3").summary == unclear
+}
+
+test "a problem's number in brackets isn't multiplied into its first line" {
+  expect only_mark("(2) x + 3 = 7; x = 4").summary
+    == "not checked: `(2)` could be a label or a number"
+}
+
+test "+- is read the same with a word processor's symbols, and after bars" {
+  unclear = "not checked: `+-` could mean two things, so it needs to be `+/-` or `+ -`"
+  expect only_mark("x²+-5x+6 = 0; (x - 2)(x - 3) = 0").summary == unclear
+  expect only_mark("|x|+-1 = 2; |x| = 3").summary == unclear
+  expect only_mark("x^2 = 4; x = +−2").summary == "right: x = -2 or x = 2"
+}
+
+test "a number with a thousands comma isn't taken for two solutions" {
+  expect only_mark("2x = 3000; " + each("x = \{1,500}", "(x = 1,500)")).summary
+    == "not checked: a comma between digits could be part of a number, so it needs a space"
 }
 
 table Piece   | text: Str {
