@@ -1,6 +1,7 @@
 import server/scenarios { CommandResult, run_command }
 import ./main { with_tool }
-import ./marks { gains, headline, keeps, so_far }
+import ./marking { Outcome }
+import ./marks { expect_outcome, gains, headline, keeps, only_mark, so_far }
 
 // What a line is true for, apart from 1. That's a zero of each problem's denominator.
 table Solutions | problem: Str          | report: Str {
@@ -213,4 +214,77 @@ test "a set that its working narrows is only a condition, and an answer beside i
   expect headline("|x|/x = 1; 2x >= 0 and x in [0, inf)") == "2: {keeps}"
   expect headline("x/x = 1; x < 0 or x > 0, infinitely many solutions").starts_with("1: right")
   expect headline("x/x = 1; x < 0 or x >= 0, infinitely many solutions") == "2: {keeps}"
+}
+
+// Work with each kind of solution set, and what "infinitely many solutions" gets below it. N stands
+// for a positive number.
+table Counted    | form: Str                                 | outcome: Outcome {
+  everything     | "x + N = N + x"                           | :right
+  ray            | "x > N"                                   | :unchecked
+  bounded        | "|x| <= N"                                | :unchecked
+  equation       | "|x - N| = x - N"                         | :unchecked
+  point_and_ray  | "x^2(x - N) >= 0"                         | :unchecked
+  all_but_one    | "x != N"                                  | :unchecked
+  all_but_banned | "(x - N)/(x - N) = 1"                     | :unchecked
+  cleared        | "(x - N)/(x - N) = 1\nx - N = x - N"      | :unchecked
+  two            | "x^2 = N"                                 | :wrong
+  touching       | "(x - N)^2 <= 0"                          | :wrong
+  nothing        | "|x| < -N"                                | :wrong
+  ray_is_banned  | "(x + N)/(|x| - x) = 0\nx = -N or x >= 0" | :wrong
+}
+
+type Positive = Int where 1 <= it <= 9
+
+test "saying that there are infinitely many solutions is blamed just when it's false" (
+  n: Positive,
+) {
+  for counted in Counted.all {
+    typed = counted.form.replace("N", "{n}") + "\nInfinitely many solutions"
+    at = if counted.outcome is :right { 1 } else { typed.lines().size }
+    expect_outcome(typed, counted.outcome, at)
+
+    // These words do say which numbers they are.
+    everything = typed.replace("Infinitely many solutions", "all real numbers")
+    expect_outcome(everything, if counted is :everything { :right } else { :wrong }, at)
+  }
+}
+
+test "a true count of the solutions doesn't excuse the rest of its line, or stop what passes" {
+  expect only_mark("|x|/x = 1; infinitely many solutions, x != 0").outcome is :unchecked
+  expect only_mark("x > 2; infinitely many solutions, " + each("x != 3", "x > 1", "x > 3")).outcome
+    is :wrong
+  expect only_mark("2x > 4; x > 2, infinitely many solutions").outcome is :right
+  expect only_mark("x/x = 1; infinitely many solutions; x != 0").outcome is :right
+}
+
+test "`infinitely many solutions` is wrong only if there are finitely many" with scenarios {
+  with_tool(() => {
+    input = """
+      1) 2x > 4
+      x > 2
+      infinitely many solutions
+      2) x + 1 = x + 1
+      infinitely many solutions
+      3) 2x = 4
+      infinitely many solutions
+
+      """
+    expect run_command("", input: input) == CommandResult {
+      exit_code: 2,
+      stdout: """
+        stdin:3: 1: right so far, but not checked from here: it doesn't say which numbers are the solutions
+            3 | infinitely many solutions
+        stdin:4: 2: right: all real numbers
+        stdin:7: 3: wrong: this step gains a false solution
+            6 | 2x = 4
+            7 | infinitely many solutions
+          No familiar slip gives this line
+          Try x = 0: line 7 is true (all real numbers), but line 6 is false (0 = 4)
+          Solutions before: x = 2
+          Solutions after: all real numbers
+        3 problems: 1 right, 1 wrong, 1 not checked
+
+        """,
+    }
+  })
 }

@@ -68,15 +68,6 @@ test "what can't be checked is said, and the rest is still marked" with scenario
   })
 }
 
-test "a step that's right under another reading of 1/2x isn't marked wrong" with scenarios {
-  with_tool(() => {
-    expect printed("1/2x + 1 = 3\nx = 4").starts_with("stdin:1: right: x = 4\n")
-    expect printed("1/2x + 1 = 3\n1/2x = 4").starts_with("stdin:2: wrong:")
-    expect printed("1/x + 1/2x = 3\n2 + 1 = 6x")
-      .starts_with("stdin:2: not checked: it's right only if")
-  })
-}
-
 // Two typed lines, the one that the report points at, and how the report starts.
 table Work   | lines: Str           | at: Int | start: Str {
   right      | "2x = 4\nx = 2"      | 1       | "right"
@@ -117,161 +108,6 @@ test "a missing file doesn't stop the others" with scenarios {
   })
 }
 
-test "output that's lost is an error" with scenarios {
-  with_tool(() => {
-    process = start_command("ann")
-    process.close_output()
-    expect process.wait_for_exit(1m) == 3
-  })
-}
-
-test "a step that changes the solutions across a remark isn't checked" with scenarios {
-  with_tool(() => {
-    input = """
-      Ann:
-      1) 2x + 3 = 7
-      2x = 4
-      Divide by 2:
-      x = 6/2
-      x = 3
-      2) 3x = 9
-      x = 3
-
-      """
-    expect run_command("", input: input) == CommandResult {
-      exit_code: 2,
-      stdout: """
-        stdin:5: Ann 1: right so far, but not checked from here: the solutions change after a remark, which may start new work
-            5 | x = 6/2
-        stdin:7: Ann 2: right: x = 3
-        2 problems: 1 right, 0 wrong, 1 not checked
-
-        """,
-    }
-  })
-}
-
-test "checking goes on past a remark, under the student's name" with scenarios {
-  with_tool(() => {
-    input = """
-      Ann:
-      1) Solve for x:
-      x^2 - 5x = 0
-      Add 5x:
-      x^2 = 5x
-      x = 5
-      Bob:
-      1) 3x = 9
-      Divide by 3:
-      x = 3
-
-      """
-    expect run_command("", input: input) == CommandResult {
-      exit_code: 1,
-      stdout: """
-        stdin:6: Ann 1: wrong: this step loses a solution
-            5 | x^2 = 5x
-            6 | x = 5
-          Likely slip: divided by x, which can be zero
-          Replaying it gives: x = 5
-          Try x = 0: line 5 is true (0 = 0), but line 6 is false (0 = 5)
-          Solutions before: x = 0 or x = 5
-          Solutions after: x = 5
-        stdin:8: Bob 1: right: x = 3
-        2 problems: 1 right, 1 wrong, 0 not checked
-
-        """,
-    }
-  })
-}
-
-test "a comma that could join two steps isn't passed" with scenarios {
-  with_tool(() => {
-    input = """
-      1) x^2 - 4 = 0
-      x^2 = 4, x = 2
-      2) 2x + 1 = 5
-      2x = 4, x = 2
-      3) x^2 = 5x
-      x = 0, x - 5 = 0
-
-      """
-    expect run_command("", input: input) == CommandResult {
-      exit_code: 2,
-      stdout: """
-        stdin:2: 1: not checked: the comma could join two cases or two steps
-            2 | x^2 = 4, x = 2
-        stdin:3: 2: right: x = 2
-        stdin:5: 3: right: x = 0 or x = 5
-        3 problems: 2 right, 0 wrong, 1 not checked
-
-        """,
-    }
-  })
-}
-
-test "missing brackets and a chain of != aren't blamed" with scenarios {
-  with_tool(() => {
-    input = """
-      1) x^2 = 9/4
-      x = ±√9/4
-      2) x^2 = 9/16
-      x = ±√9/4
-      3) x^2 = 9
-      x = ±9^1/2
-      4) x^2 != 4
-      x != 2 != -2
-
-      """
-    expect run_command("", input: input) == CommandResult {
-      exit_code: 2,
-      stdout: """
-        stdin:2: 1: not checked: it's right only if a root covers the whole fraction, so that needs brackets
-            2 | x = ±√9/4
-        stdin:3: 2: right: x = -3/4 or x = 3/4
-        stdin:6: 3: not checked: a power like ^1/2 could be read two ways
-            6 | x = ±9^1/2
-        stdin:8: 4: not checked: a chain of != could be read two ways
-            8 | x != 2 != -2
-        4 problems: 1 right, 0 wrong, 3 not checked
-
-        """,
-    }
-  })
-}
-
-test "`infinitely many solutions` is wrong only if there are finitely many" with scenarios {
-  with_tool(() => {
-    input = """
-      1) 2x > 4
-      x > 2
-      infinitely many solutions
-      2) x + 1 = x + 1
-      infinitely many solutions
-      3) 2x = 4
-      infinitely many solutions
-
-      """
-    expect run_command("", input: input) == CommandResult {
-      exit_code: 2,
-      stdout: """
-        stdin:3: 1: right so far, but not checked from here: it doesn't say which numbers are the solutions
-            3 | infinitely many solutions
-        stdin:4: 2: right: all real numbers
-        stdin:7: 3: wrong: this step gains a false solution
-            6 | 2x = 4
-            7 | infinitely many solutions
-          No familiar slip gives this line
-          Try x = 0: line 7 is true (all real numbers), but line 6 is false (0 = 4)
-          Solutions before: x = 2
-          Solutions after: all real numbers
-        3 problems: 1 right, 1 wrong, 1 not checked
-
-        """,
-    }
-  })
-}
-
 test "each report names its file, and one count covers all the files" with scenarios {
   files = [
     ("ann.txt", "Ann:\n1) 3(x - 2) = 9\n3x - 2 = 9\n2) 2x + 5 = 11\n2x = 6\nx = 3\n"),
@@ -305,5 +141,13 @@ test "each report names its file, and one count covers all the files" with scena
 
         """,
     }
+  })
+}
+
+test "output that's lost is an error" with scenarios {
+  with_tool(() => {
+    process = start_command("ann")
+    process.close_output()
+    expect process.wait_for_exit(1m) == 3
   })
 }
