@@ -5,7 +5,17 @@ part of marking
 fn Work.verdict_on_rounding(self, list: ValueList) -> Verdict {
   proved require @typed.size > 1 and @chain().size == @typed.size - 1
   proved require @parsed[@typed.size - 1] == :rounded(list)
-  claim @is_fair_to_rounding(result)
+  claim match result {
+    :right_rounding(found) => @rounds_off(found) and @matches_up(found) and @lists_no_zero()
+    :wrong_rounding(mismatch, found) =>
+      @rounds_off(found) and @is_mismatch_to_blame(mismatch, found)
+    :wrong_answer(line, kept, found) => line == @typed.size - 1
+      and kept is :banned(_)
+      and @rounds_off(found)
+      and @is_rounded_zero_to_blame(found)
+    :unchecked(line, doubt) => line < @typed.size and @has_cause(line, doubt)
+    else => false
+  }
 
   at = @typed.size - 1
   if @layout.split_at(at) is not none { return :unchecked(at, :nothing_to_round) }
@@ -22,6 +32,7 @@ fn Work.verdict_on_rounding(self, list: ValueList) -> Verdict {
     if @is_rounding_right_if_reread(reading) { return :unchecked(at, :two_readings(reading)) }
   }
 
+  prove every reading: Reading { not @is_rounding_right_if_reread(reading) }
   verdict
 }
 
@@ -33,6 +44,19 @@ fn Work.verdict_on_match(
   points: [Point],
   solutions: RealSet,
 ) -> Verdict {
+  proved require @typed.size > 1 and @parsed[@typed.size - 1] == :rounded(list)
+  proved require values == list.values() and @solutions_above(@typed.size - 1).points() == points
+  proved require @chain().size == @typed.size - 1
+  claim match result {
+    :right_rounding(found) => found == solutions and @lists_no_zero()
+    :wrong_answer(line, kept, found) => line == @typed.size - 1
+      and kept is :banned(_)
+      and found == solutions
+      and @kept_zero(@zeros_in(values)) is not none
+    :unchecked(line, doubt) => line < @typed.size and @has_cause(line, doubt)
+    else => false
+  }
+
   at = @typed.size - 1
   if @remark_after_false_answer() is some(line) { return :unchecked(line, :remark) }
   if list.has_broken_chain(points) { return :unchecked(at, :broken_chain) }
@@ -57,6 +81,17 @@ fn Work.verdict_on_mismatch(
   points: [Point],
   solutions: RealSet,
 ) -> Verdict {
+  claim match result {
+    :wrong_rounding(mismatch, found) => found == solutions
+      and mismatch.is_real(values, points)
+      and not @is_across_remark(@typed.size - 1)
+    :wrong_answer(line, kept, found) =>
+      line == @typed.size - 1 and kept is :banned(_) and found == solutions
+    :unchecked(line, doubt) =>
+      line == @typed.size - 1 and doubt is :remark and @is_across_remark(line)
+    else => false
+  }
+
   at = @typed.size - 1
   let_in = @true_above(values)
   if value_lists.mismatch(values, points, let_in) is some(mismatch) {

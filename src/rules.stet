@@ -163,18 +163,3 @@ spec fn Work.is_rounded_zero_to_blame(self, solutions: RealSet) -> Bool {
       or @kept_zero(@zeros_in(list.values())) is not none)
     and every reading: Reading { not @is_rounding_right_if_reread(reading) }
 }
-
-// What a verdict on a rounded answer has to meet, given that the steps above it are right.
-spec fn Work.is_fair_to_rounding(self, verdict: Verdict) -> Bool {
-  match verdict {
-    :right_rounding(found) => @rounds_off(found) and @matches_up(found) and @lists_no_zero()
-    :wrong_rounding(mismatch, found) =>
-      @rounds_off(found) and @is_mismatch_to_blame(mismatch, found)
-    :wrong_answer(at, kept, found) => at == @typed.size - 1
-      and kept is :banned(_)
-      and @rounds_off(found)
-      and @is_rounded_zero_to_blame(found)
-    :unchecked(at, doubt) => at < @typed.size and @has_cause(at, doubt)
-    :right(_) | :wrong_step(_) | :unread_case(_, _) => false
-  }
-}
