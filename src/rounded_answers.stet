@@ -46,7 +46,7 @@ fn Work.verdict_on_match(
 ) -> Verdict {
   proved require @typed.size > 1 and @parsed[@typed.size - 1] == :rounded(list)
   proved require values == list.values() and @solutions_above(@typed.size - 1).points() == points
-  proved require @chain().size == @typed.size - 1
+  proved require @chain().size == @typed.size - 1 and value_lists.match_up(values, points)
   claim match result {
     :right_rounding(found) => found == solutions and @lists_no_zero()
     :wrong_answer(line, kept, found) => line == @typed.size - 1
@@ -81,6 +81,7 @@ fn Work.verdict_on_mismatch(
   points: [Point],
   solutions: RealSet,
 ) -> Verdict {
+  proved require not value_lists.match_up(values, points)
   claim match result {
     :wrong_rounding(mismatch, found) => found == solutions
       and mismatch.is_real(values, points)
