@@ -6,16 +6,17 @@ fn Work.obstacle(self, at: Size) -> Doubt? {
   split = @layout.split_at(at)
   if split?.flaw is some(flaw) { return :flawed(flaw) }
   if split is none and @typed[at].is_numbered_case() { return :numbering }
-  if @typed[at].starts_with_or() and split?.has_ors != true {
-    return :stray_or(@refusal_with_or(at))
-  }
-
+  if @has_stray_or(at) { return :stray_or(@refusal_with_or(at)) }
   match @parsed[at] {
     :understood(_, _) => none
     :rounded(_) if at == @typed.size - 1 => :nothing_to_round
     :rounded(_) => :unread(statements.rounded_form)
     :refused(reason) => :unread(reason)
   }
+}
+
+fn Work.has_stray_or(self, at: Size) -> Bool {
+  @typed[at].starts_with_or() and @layout.split_at(at)?.has_ors != true
 }
 
 // A step for each line, down to the first obstacle.
@@ -37,7 +38,8 @@ fn Work.chain(self) -> List<Step> {
 
   var chain = List<Step>()
   for at in 0..@typed.size {
-    if @obstacle(at) is not none { break }
+    // Asking about an `or` first saves working out a reason that isn't needed here.
+    if @has_stray_or(at) or @obstacle(at) is not none { break }
     link = @layout.link(at)
     chain.push(Step {
       line: @line(at),

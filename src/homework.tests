@@ -41,7 +41,7 @@ test "a step isn't taken for a label or a heading" {
 }
 
 test "a line that ends with a colon is a heading unless it has a comparison sign" {
-  sign = each("=", "!=", "<", "<=", ">", ">=", "≠", "≤", "≥", "≈", "~", "∈")
+  sign = each("=", "!=", "<", "<=", ">", ">=", "<>", "=/=", "≠", "≤", "≥", "≈", "~", "∈")
   expect heading_of("Solve x {sign} 2:") is none
   expect heading_of("Put in x + 1/2!:") == "Put in x + 1/2!"
 }

@@ -79,13 +79,14 @@ const spellings: List<(Kind, List<Text>)> = [
 const letters = ascii_set("abcdefghijklmnopqrstuvwxyz")
 const numeral_bytes = ascii_set("0123456789.")
 
-// The word `in` is left out, since a heading may have it too.
-const comparison_signs: List<Text> = spellings
+// A longer sign, such as <=, has one of these in it. The word `in` doesn't, and suits a heading.
+const comparison_signs: List<Char> = spellings
   .filter(((kind, _)) => kind is :relation(_) | :about | :member)
-  .flat_map(((_, texts)) => texts.filter(text => not letters.has(text[0])))
+  .flat_map(((_, texts)) => texts.filter(text => text.char_count() == 1))
+  .flat_map(sign => sign.char_list())
 
 // The line needn't be one that can be read.
-pub fn has_comparison_sign(line: Str) -> Bool { comparison_signs.any(sign => line.contains(sign)) }
+pub fn has_comparison_sign(line: Str) -> Bool { line.chars.any(char => comparison_signs.has(char)) }
 
 // `unknown` is the letter that the problem uses. The first letter that's read sets it.
 pub fn read(line: Str, edit unknown: Text?) -> List<Token> {
