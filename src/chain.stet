@@ -22,7 +22,9 @@ fn Work.has_stray_or(self, at: Size) -> Bool {
 // A step for each line, down to the first obstacle.
 fn Work.chain(self) -> List<Step> {
   claim result.size <= @typed.size
-  claim result.size == @typed.size or @obstacle(result.size) is not none
+  claim result.size == @typed.size
+    or @has_stray_or(result.size)
+    or @obstacle(result.size) is not none
   claim every at, step in result { @parsed[at] is :understood(line, _) and step.line == line }
   claim if result.first() is some(first) { first.after == first.line }
 
